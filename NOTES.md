@@ -1,0 +1,22 @@
+# Notes
+
+## Open questions about the spec
+- **May a missing balloon take the receiver?** It has been unheard for longest, but its bursts can't
+  be predicted, and it may be dead. If it always won, one dead balloon would silence the rest. If it
+  never won, one that sends in step with another would never be found. So the search uses spare
+  time, and claims the receiver for one dwell in eight. The others lose about an eighth of their
+  packets until it's found or forgotten.
+- **Which chip, and which packets?** The spec names neither, so both are made up, after radiosondes
+  in the 400 MHz band.
+- **What are "its own false signals"?** Taken to be both mirrors and the whistles that the
+  oscillator makes near a multiple of its reference clock.
+
+## Rules that must always hold
+1. No sample is accepted while the oscillator is unlocked.
+2. A balloon's track changes only on a valid packet bearing its identity.
+3. When bursts conflict, the balloon unheard for longest gets the receiver, with ties going to the
+   lower identity.
+4. Every burst up to a balloon's latest packet is either returned or reported as missed, just once.
+5. A mirror is never reported as a balloon's frequency.
+6. The receiver is never tuned onto one of its own whistles.
+7. A balloon that falls silent doesn't keep the receiver from the others.
