@@ -6,12 +6,21 @@
 //    4 bytes  the burst's sequence number   | the body
 //   16 bytes  the payload                   |
 //    4 bytes  a CRC-32 of those three      /
+//
+// There are two tones, one on each side of the carrier. A one changes the tone and a zero keeps it,
+// so the bits read the same wherever the carrier has drifted to, and in a mirror too.
 import crc
+import ../radio
 
 pub const payload_size = 16
 pub const body_size = 26
 pub const burst_size = 32
 pub const sync_word: u32 = 0x9acf_fc1d
+pub const burst_bits = burst_size * 8
+pub const burst_time: Duration = radio.sample_time * burst_bits
+
+// How far each tone is from the carrier.
+pub const deviation = 2_400
 
 const checked_size = body_size - 4
 
