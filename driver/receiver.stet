@@ -1,0 +1,62 @@
+// Keeps the chip tuned and locked, and decodes what it hears.
+import ../radio { Block, Radio }
+import ./bands { Bands }
+import ./decoder { Decoded, Decoder }
+import ./tuning { Tuning }
+
+// A gap means that the chip's queue overflowed, because it wasn't read in time.
+pub data Accepted { decoded: Decoded, ends_at: Duration, follows_gap: Bool }
+
+pub type Receiver { bands: Bands, decoder: Decoder, locked_to: Tuning? }
+
+pub fn Receiver.new() -> Receiver {
+  Receiver { bands: Bands(), decoder: Decoder(), locked_to: none }
+}
+
+// Listens for one block. Returns none if the oscillator didn't lock, or didn't stay locked.
+pub fn Receiver.listen(edit self, wanted: Tuning) -> Accepted? {
+  claim before Decoder.push(_, block) {
+    last read_if_locked returned some(checked) and block == checked
+  }
+
+  claim (result is not none) == (last read_if_locked returned some(_))
+  claim if result is some(accepted) {
+    last Decoder.push returned decoded and accepted.decoded == decoded
+  }
+
+  // Once the lock is lost, nothing is read until a retune has emptied the queue and locked again.
+  claim @locked_to == if result is none { none } else { some(wanted) }
+  claim before Radio.read() {
+    old @locked_to == wanted or (Radio.tune called and last Radio.lock returned :locked)
+  }
+
+  if @locked_to != wanted {
+    @locked_to = none
+    @decoder = Decoder()
+    if not @bands.lock_onto(wanted) { return none }
+  }
+
+  block = read_if_locked() else {
+    @locked_to = none
+    return none
+  }
+
+  @locked_to = wanted
+  follows_gap = @decoder.has_gap_before(block)
+  Accepted {
+    decoded: @decoder.push(block),
+    ends_at: block.starts_at + radio.block_time,
+    follows_gap,
+  }
+}
+
+// The lock detector latches, so one look after the block has arrived covers all of its samples.
+fn read_if_locked() -> Block? {
+  claim before Radio.lock() { Radio.read.calls.size == 1 }
+  claim Radio.read.calls.size == 1 and Radio.lock.calls.size == 1 and Radio.tune never called
+  claim (result is not none) == (Radio.lock returned :locked)
+  claim if result is some(block) { last Radio.read returned taken and block == taken }
+
+  block = Radio.read()
+  if Radio.lock() is :locked { block } else { none }
+}
