@@ -1,0 +1,110 @@
+// What has been learned of one balloon's timing and frequency. It's made only from packets.
+import ../radio { Frequency }
+import ./decoder { Frame }
+import ./mirror { Sighting }
+import ./packet { Packet, burst_time }
+import ./tuning { Side, Tuning }
+
+pub type Period = Duration where it >= burst_time
+
+// A measured period that's further than this from the old one replaces it, with no smoothing.
+const period_tolerance = 2ms
+
+// The drift is averaged over about this long, since each reading is off by some tens of hertz.
+const drift_memory = 10s
+
+pub data Carrier { frequency: Frequency, drift_per_minute: Int }
+
+pub type Track {
+  // When the latest packet began, and its number.
+  pub readonly heard_at: Duration,
+  pub readonly sequence: u32,
+
+  // This takes two packets.
+  pub readonly period: Period?,
+
+  // This takes a packet from each side, since until then the signal may be a mirror.
+  pub readonly carrier: Carrier?,
+
+  sighting: Sighting,
+}
+
+pub Track is Equal
+
+pub fn Track.new(frame: Frame, tuned: Tuning) -> Track {
+  claim result.heard_at == frame.starts_at and result.sequence == frame.packet.sequence
+  claim result.period is none and result.carrier is none
+
+  Track {
+    heard_at: frame.starts_at,
+    sequence: frame.packet.sequence,
+    period: none,
+    carrier: none,
+    sighting: Sighting { tuning: tuned, offset: frame.offset },
+  }
+}
+
+// A count that doesn't advance means that the balloon has been restarted.
+pub fn Track.is_continued_by(self, next: Packet) -> Bool { next.sequence > @sequence }
+
+// Returns the track after another packet. A period above `longest` is taken to come from a restart
+// that went unnoticed, since waiting that long for each burst would lose the balloon.
+pub fn Track.after(self, frame: Frame, tuned: Tuning, longest: Duration) -> Track {
+  claim result.heard_at == frame.starts_at and result.sequence == frame.packet.sequence
+
+  fresh = Track(frame, tuned)
+  if not @is_continued_by(frame.packet) or frame.starts_at <= @heard_at { return fresh }
+  elapsed = frame.starts_at - @heard_at
+  Track {
+    ..fresh,
+    period: @period_after(elapsed, frame.packet.sequence - @sequence, longest),
+    carrier: @carrier_after(elapsed, fresh.sighting),
+  }
+}
+
+fn Track.period_after(self, elapsed: Duration, bursts: u32, longest: Duration) -> Period? {
+  require bursts > 0
+
+  measured = elapsed / bursts
+  if measured > longest { return none }
+  if @period is some(known) and (measured - known).abs() <= period_tolerance {
+    // The old period counts as three more bursts.
+    return Period.of((known * 3 + elapsed) / (Int(bursts) + 3))
+  }
+
+  Period.of(measured)
+}
+
+fn Track.carrier_after(self, elapsed: Duration, sighting: Sighting) -> Carrier? {
+  require elapsed > 0s
+
+  known = @carrier else return Carrier {
+    frequency: try Frequency.of(try sighting.unmask(@sighting)),
+    drift_per_minute: 0,
+  }
+
+  frequency = try Frequency.of(try sighting.follow(known.frequency))
+  moved = known.drift_per_minute * drift_memory.ms() + (frequency - known.frequency) * 60_000
+  Carrier { frequency, drift_per_minute: moved / (drift_memory + elapsed).ms() }
+}
+
+// Where the balloon was last heard, or the channel that it seemed to be on.
+pub fn Track.last_frequency(self) -> Frequency {
+  @carrier?.frequency else nearest_frequency(
+    if @sighting.tuning.side is :above { @sighting.lower() } else { @sighting.upper() }
+  )
+}
+
+// Returns the tuning on which to expect a burst at that time. Each failed attempt gives another.
+pub fn Track.aim(self, time: Duration, attempt: Size) -> Tuning {
+  carrier = @carrier else return @sighting.retune(attempt)
+  drifted = carrier.drift_per_minute * (time - @heard_at).ms() / 60_000
+  tuned = @sighting.tuning
+  side: Side = if tuned.oscillator > carrier.frequency { :above } else { :below }
+  Tuning.for_attempt(nearest_frequency(carrier.frequency + drifted), side, tuned.filter, attempt)
+}
+
+// A signal just outside the chip's range can still be heard from its edge.
+fn nearest_frequency(hertz: Int) -> Frequency {
+  hertz.clamp(radio.lowest_frequency, radio.highest_frequency)
+}
