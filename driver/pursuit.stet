@@ -1,0 +1,142 @@
+// One balloon that the driver follows: its track, and what has happened since its latest packet.
+import ../radio { Frequency }
+import ./account { Missed, Reason }
+import ./decoder { Frame }
+import ./packet { Identity, Packet, burst_time }
+import ./schedule { Request }
+import ./track { Period, Track }
+import ./tuning { Tuning }
+
+// Where to look for a balloon. A narrower spread and a shorter period both find it sooner.
+pub data Balloon {
+  id: Identity,
+  near: Frequency,
+  spread: Size = 50_000,
+  longest_period: Period = 2s,
+}
+
+pub data Reception {
+  packet: Packet,
+  sent_at: Duration,
+
+  // This is none until the balloon has been told from its mirror.
+  frequency: Frequency?,
+
+  // The bursts between the last packet that was returned and this one. For a balloon's first
+  // packet, and its first after a restart, they're all of those that it numbered before this one.
+  missed: Missed,
+  restarted: Bool,
+}
+
+// A balloon is lost once this many attempts in a row have failed. That's enough for each tuning.
+const patience = 5
+
+// The time to finish the block that's being read, and then to calibrate a band.
+pub const lead_time: Duration = radio.block_time + radio.settling_time * 9
+
+// A burst may be this far from its predicted time, and further for each period of the prediction.
+const margin = 4ms
+const margin_per_period = 1ms
+
+pub type Pursuit {
+  pub readonly balloon: Balloon,
+  pub readonly track: Track? = none,
+
+  // The predicted bursts that have gone by since the latest packet.
+  pub readonly missed: Missed = Missed {},
+
+  // How often the receiver has listened for it in vain since then.
+  failures: Size = 0,
+}
+
+pub data Burst { starts_at: Duration, request: Request }
+
+pub fn Pursuit.new(balloon: Balloon) -> Pursuit { Pursuit { balloon } }
+
+pub fn Pursuit.is_missing(self) -> Bool { @track is none or @failures >= patience }
+
+// A little more than the caller said, since a crystal changes as it cools.
+pub fn Pursuit.longest_period(self) -> Duration {
+  @balloon.longest_period + @balloon.longest_period / 64
+}
+
+// Returns none if the balloon is missing, or its period isn't known yet.
+pub fn Pursuit.next_burst(self) -> Burst? {
+  claim if result is some(burst) {
+    burst.request.id == @balloon.id and burst.request.heard_at == @track?.heard_at
+  }
+
+  claim if @failures >= 5 { result is none }
+
+  if @is_missing() { return none }
+  known = try @track
+  period = try known.period
+  periods = @missed.total() + 1
+  starts_at = known.heard_at + period * periods
+  slack = min(margin + margin_per_period * periods, period / 2)
+  request = Request {
+    id: @balloon.id,
+    heard_at: known.heard_at,
+    opens: starts_at - slack - lead_time,
+    closes: starts_at + burst_time + slack,
+  }
+
+  Burst { starts_at, request }
+}
+
+// Returns the tuning for the next attempt, if the balloon has ever been heard.
+pub fn Pursuit.aim(self, time: Duration) -> Tuning? { (try @track).aim(time, @failures) }
+
+// Records that the receiver was given to this balloon, and no packet came.
+pub fn Pursuit.listened_in_vain(edit self, reason: Reason) {
+  if @next_burst() is not none { account.record(edit @missed, reason, 1) }
+  if reason is not :unwatched and not @is_missing() { @failures += 1 }
+}
+
+// Records the predicted bursts that have begun by that time without the receiver.
+pub fn Pursuit.write_off(edit self, time: Duration, reason: Reason) {
+  burst = @next_burst() else return
+  period = @track?.period else return
+  if burst.starts_at <= time {
+    account.record(edit @missed, reason, (time - burst.starts_at) / period + 1)
+  }
+}
+
+pub fn Pursuit.receive(edit self, frame: Frame, tuned: Tuning) -> Reception {
+  proved require frame.packet.id == @balloon.id
+  claim result.packet == frame.packet and @balloon == old @balloon
+  claim @track is some(now)
+    and now.sequence == frame.packet.sequence
+    and now.heard_at == frame.starts_at
+  claim accounts_for_the_gap(result, old @track)
+
+  var unheard: Size = frame.packet.sequence, restarted = false
+  var next = Track(frame, tuned)
+  if @track is some(known) {
+    restarted = not known.is_continued_by(frame.packet)
+    if not restarted { unheard -= Int(known.sequence) + 1 }
+    next = known.after(frame, tuned, @longest_period())
+  }
+
+  missed = account.reconcile(if restarted { Missed {} } else { @missed }, unheard)
+  self = Pursuit { balloon: @balloon, track: next }
+  Reception {
+    packet: frame.packet,
+    sent_at: frame.starts_at,
+    frequency: next.carrier?.frequency,
+    missed,
+    restarted,
+  }
+}
+
+// Every burst since the last packet is counted as missed, for exactly one reason.
+pub spec fn accounts_for_the_gap(reception: Reception, before: Track?) -> Bool {
+  missed = reception.missed
+  total = missed.conflict + missed.unlocked + missed.damaged + missed.silent + missed.unwatched
+  sequence = Int(reception.packet.sequence)
+  if before is some(known) and known.sequence < sequence {
+    not reception.restarted and known.sequence + total + 1 == sequence
+  } else {
+    reception.restarted == (before is not none) and total == sequence
+  }
+}

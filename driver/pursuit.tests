@@ -1,0 +1,59 @@
+fn Pursuit.hear(edit self, sequence: u32, starts_at: Duration) -> Reception {
+  frame = Frame { packet: Packet { id: 1, sequence, payload: [0; 16] }, starts_at, offset: 0 }
+  @receive(frame, Tuning(402_100_000, if sequence % 2 == 0 { :above } else { :below }, :low))
+}
+
+// A balloon that sends each second, and was last heard at 11 s.
+fn tracked() -> Pursuit {
+  var pursuit = Pursuit(Balloon { id: 1, near: 402_100_000 })
+  expect pursuit.hear(10, 10s).missed == Missed { unwatched: 10 }
+  expect pursuit.next_burst() is none
+  expect pursuit.hear(11, 11s).frequency == 402_100_000
+  pursuit
+}
+
+test "the receiver is asked for ahead of the next burst, and for longer after a miss" {
+  var pursuit = tracked()
+  expect pursuit.next_burst()?.request
+    == Request { id: 1, heard_at: 11s, opens: 11_990ms, closes: 12_056_200us }
+  pursuit.listened_in_vain(:silent)
+  expect pursuit.next_burst()?.request
+    == Request { id: 1, heard_at: 11s, opens: 12_989ms, closes: 13_057_200us }
+}
+
+test "a packet comes with the reason for each burst that was missed" {
+  var pursuit = tracked()
+  pursuit.write_off(11_999ms, :unlocked)
+  pursuit.write_off(13s, :conflict)
+  pursuit.listened_in_vain(:damaged)
+  pursuit.listened_in_vain(:unlocked)
+  expect pursuit.hear(19, 19s).missed
+    == Missed { conflict: 2, damaged: 1, unlocked: 1, unwatched: 3 }
+  expect pursuit.hear(20, 20s).missed == Missed {}
+}
+
+test "bursts that were predicted but never sent aren't counted" {
+  var pursuit = tracked()
+  pursuit.write_off(14s, :conflict)
+  expect pursuit.hear(13, 15s).missed == Missed { unwatched: 1 }
+}
+
+test "a restart begins a new account" {
+  var pursuit = tracked()
+  pursuit.listened_in_vain(:silent)
+  reception = pursuit.hear(2, 15s)
+  expect reception.restarted and reception.missed == Missed { unwatched: 2 }
+}
+
+test "five failures lose a balloon, and leave its track alone" {
+  var pursuit = tracked()
+  pursuit.write_off(100s, :conflict)
+  pursuit.listened_in_vain(:unwatched)
+  for _ in 0..5 {
+    expect not pursuit.is_missing()
+    pursuit.listened_in_vain(:silent)
+  }
+
+  expect pursuit.is_missing() and pursuit.next_burst() is none
+  expect pursuit.track == tracked().track
+}
