@@ -4,6 +4,7 @@ import ./account { Missed, Reason }
 import ./decoder { Frame }
 import ./packet { Identity, Packet, burst_time }
 import ./schedule { Request }
+import ./search { Look, Search }
 import ./track { Period, Track }
 import ./tuning { Tuning }
 
@@ -47,16 +48,24 @@ pub type Pursuit {
 
   // How often the receiver has listened for it in vain since then.
   failures: Size = 0,
+
+  search: Search = Search(),
+
+  // When it last had a dwell or was heard, so that balloons can take turns at dwelling.
+  pub readonly last_turn: Duration = 0s,
 }
 
 pub data Burst { starts_at: Duration, request: Request }
+
+// A balloon whose bursts can't be predicted is listened for throughout its longest period.
+pub data Dwell { tuning: Tuning, insists: Bool, request: Request }
 
 pub fn Pursuit.new(balloon: Balloon) -> Pursuit { Pursuit { balloon } }
 
 pub fn Pursuit.is_missing(self) -> Bool { @track is none or @failures >= patience }
 
 // A little more than the caller said, since a crystal changes as it cools.
-pub fn Pursuit.longest_period(self) -> Duration {
+fn Pursuit.longest_period(self) -> Duration {
   @balloon.longest_period + @balloon.longest_period / 64
 }
 
@@ -86,6 +95,23 @@ pub fn Pursuit.next_burst(self) -> Burst? {
 
 // Returns the tuning for the next attempt, if the balloon has ever been heard.
 pub fn Pursuit.aim(self, time: Duration) -> Tuning? { (try @track).aim(time, @failures) }
+
+pub fn Pursuit.start_dwell(edit self, now: Duration) -> Dwell {
+  claim identical(@track, old @track) and @balloon == old @balloon
+  claim result.request.id == @balloon.id and result.request.heard_at == @track?.heard_at
+
+  // One that has just been heard is known to be there, so it needn't wait for spare time.
+  look = if not @is_missing() and @aim(now) is some(tuned) {
+    Look { tuning: tuned, insists: true }
+  } else {
+    @search.next(@balloon.near, @balloon.spread, @track, now)
+  }
+
+  @last_turn = now
+  closes = now + lead_time + @longest_period() + burst_time
+  request = Request { id: @balloon.id, heard_at: @track?.heard_at, opens: now, closes }
+  Dwell { tuning: look.tuning, insists: look.insists, request }
+}
 
 // Records that the receiver was given to this balloon, and no packet came.
 pub fn Pursuit.listened_in_vain(edit self, reason: Reason) {
@@ -119,7 +145,7 @@ pub fn Pursuit.receive(edit self, frame: Frame, tuned: Tuning) -> Reception {
   }
 
   missed = account.reconcile(if restarted { Missed {} } else { @missed }, unheard)
-  self = Pursuit { balloon: @balloon, track: next }
+  self = Pursuit { balloon: @balloon, track: next, last_turn: frame.starts_at }
   Reception {
     packet: frame.packet,
     sent_at: frame.starts_at,

@@ -57,3 +57,13 @@ test "five failures lose a balloon, and leave its track alone" {
   expect pursuit.is_missing() and pursuit.next_burst() is none
   expect pursuit.track == tracked().track
 }
+
+test "a dwell spans a period, and insists only once the balloon has been heard" {
+  var pursuit = Pursuit(Balloon { id: 1, near: 402_100_000 })
+  first = pursuit.start_dwell(5s)
+  expect not first.insists and first.tuning.side == :above
+  expect first.request == Request { id: 1, heard_at: none, opens: 5s, closes: 7_087_450us }
+  _ = pursuit.hear(6, 6s)
+  second = pursuit.start_dwell(7s)
+  expect second.insists and second.tuning.side == :below
+}

@@ -105,6 +105,6 @@ pub fn Track.aim(self, time: Duration, attempt: Size) -> Tuning {
 }
 
 // A signal just outside the chip's range can still be heard from its edge.
-fn nearest_frequency(hertz: Int) -> Frequency {
+pub fn nearest_frequency(hertz: Int) -> Frequency {
   hertz.clamp(radio.lowest_frequency, radio.highest_frequency)
 }

@@ -1,0 +1,65 @@
+// Chooses where to look for a balloon that's missing. Each look is a dwell on one tuning.
+import ../radio { Frequency, highest_frequency, lowest_frequency }
+import ./track { Track }
+import ./tuning { Tuning }
+
+// A carrier is heard up to 7.6 kHz from the tuned channel, so neighboring channels overlap.
+const channel_step = 12_000
+
+// The search for a lost balloon widens by this many hertz a second.
+const widening = 50
+
+// A dwell usually gives way to every predicted burst, so it can't hear a balloon that sends in step
+// with another. One in this many insists on the receiver.
+const dwells_per_insistence = 8
+
+pub data Look { tuning: Tuning, insists: Bool }
+
+// The two kinds of dwell sweep separately, so that each kind visits every channel.
+pub type Search { dwells: Size = 0, yielding: Sweep = Sweep {}, insisting: Sweep = Sweep {} }
+
+type Sweep { looks: Size = 0, step: Size = 0, passes: Size = 0 }
+
+pub fn Search.new() -> Search { Search {} }
+
+pub fn Search.next(edit self, near: Frequency, spread: Size, lost: Track?, now: Duration) -> Look {
+  claim @dwells == old @dwells + 1 and result.insists == (@dwells % 8 == 0)
+
+  @dwells += 1
+  insists = @dwells % dwells_per_insistence == 0
+  edit sweep = if insists { @insisting } else { @yielding }
+  known = lost else return Look { tuning: sweep.next_channel(near, spread), insists }
+
+  // Most likely it has only faded, so every other look is where its drift should have taken it.
+  sweep.looks += 1
+  if sweep.looks % 2 == 1 {
+    return Look { tuning: known.aim(now, sweep.looks / 2), insists }
+  }
+
+  reach = spread + widening * (now - known.heard_at).seconds()
+  Look { tuning: sweep.next_channel(known.last_frequency(), reach), insists }
+}
+
+// Works outward from the center, on both sides in turn. Each pass tunes in another way.
+fn Sweep.next_channel(edit self, center: Frequency, reach: Int) -> Tuning {
+  room_above = min(reach, highest_frequency - center)
+  room_below = min(reach, center - lowest_frequency)
+  loop {
+    distance = (@step + 1) / 2 * channel_step
+    is_above = @step % 2 == 1
+    nearest_heard = distance - channel_step / 2
+    if @step == 0 or nearest_heard < if is_above { room_above } else { room_below } {
+      @step += 1
+      channel =
+        track.nearest_frequency(if is_above { center + distance } else { center - distance })
+      return Tuning.for_attempt(channel, :above, :low, @passes)
+    }
+
+    if nearest_heard < max(room_above, room_below) {
+      @step += 1
+    } else {
+      @step = 0
+      @passes += 1
+    }
+  }
+}

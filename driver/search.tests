@@ -1,0 +1,45 @@
+import ./decoder { Frame }
+import ./packet { Packet }
+
+fn channel_of(tuned: Tuning) -> Int {
+  tuned.oscillator + if tuned.side is :above { -tuned.filter.center } else { tuned.filter.center }
+}
+
+test "a sweep works outward, and then starts again from the other side" {
+  var search = Search()
+  looks = List.filled_by(7, _ => search.next(402_100_000, 25_000, none, 0s).tuning)
+  expect looks.map(look => channel_of(look) - 402_100_000)
+    == [0, 12_000, -12_000, 24_000, -24_000, 0, 12_000]
+  expect looks[4].side == :above and looks[5].side == :below
+}
+
+test "both kinds of dwell come within 6 kHz of every frequency in the spread" (
+  near: Frequency,
+  spread: Size,
+  real: Frequency,
+) {
+  reach = max(spread, (real - near).abs())
+  var search = Search(), kinds = Set<Bool>()
+  for _ in 0..8 * 520 {
+    look = search.next(near, reach, none, 0s)
+    if (channel_of(look.tuning) - real).abs() <= 6_000 { kinds.add(look.insists) }
+    if kinds.size == 2 { break }
+  }
+
+  expect kinds.size == 2
+}
+
+test "the search for a lost balloon starts where it was, and widens with time" {
+  frame = Frame {
+    packet: Packet { id: 1, sequence: 0, payload: [0; 16] },
+    starts_at: 0s,
+    offset: 0,
+  }
+
+  lost = Track(frame, Tuning(403_100_000, :above, :low))
+  (now, furthest) = each((1s, 0), (10m, 24_000))
+  var search = Search()
+  looks = List.filled_by(100, _ => channel_of(search.next(402_100_000, 0, lost, now).tuning))
+  expect looks[0] == 403_100_000
+  expect looks.min() == 403_100_000 - furthest
+}
