@@ -1,8 +1,170 @@
 // A driver that shares one radio receiver among several drifting weather balloons.
+//
+// Tell a Tuner which balloons to `follow`, provide `Radio`, and call `listen` in a loop.
 
 pub module
 
+import ./radio { Radio }
+import ./driver/account
+import ./driver/decoder { Frame }
 import ./driver/packet
+import ./driver/pursuit { Dwell, Pursuit, lead_time }
+import ./driver/receiver { Receiver }
+import ./driver/schedule { Request }
+import ./driver/track
+import ./driver/tuning { Tuning }
 
 pub type Identity = packet.Identity
 pub type Packet = packet.Packet
+pub type Balloon = pursuit.Balloon
+pub type Reception = pursuit.Reception
+pub type Missed = account.Missed
+pub type Track = track.Track
+pub type Carrier = track.Carrier
+pub type Period = track.Period
+
+// Both `nothing` and `unlocked` mean that the time ran out, the latter with the oscillator
+// unlocked.
+pub type Heard = packet(Reception) | nothing | unlocked
+
+pub data AlreadyFollowed { id: Identity }
+
+AlreadyFollowed is Shown {
+  fn text(self) -> Text { "balloon {@id} is already being followed" }
+}
+
+// What the receiver does until the next decision. It's either serving a predicted burst, or using
+// the time before one. `outcome` is what the burst's account will say if no packet comes.
+data Job { tuning: Tuning, until: Duration, serves: Request?, outcome: account.Reason = :silent }
+
+pub type Tuner { pursuits: Map<Identity, Pursuit>, receiver: Receiver, dwell: Dwell?, job: Job? }
+  claim every id, each in @pursuits { each.balloon.id == id }
+
+pub fn Tuner.new() -> Tuner {
+  Tuner { pursuits: Map(), receiver: Receiver(), dwell: none, job: none }
+}
+
+pub fn Tuner.follow(edit self, balloon: Balloon) fails AlreadyFollowed {
+  if @pursuits.has(balloon.id) { fail AlreadyFollowed { id: balloon.id } }
+  @pursuits[balloon.id] = Pursuit(balloon)
+}
+
+// Returns none until the balloon has been heard. A track stays as it was while its balloon is lost.
+pub fn Tuner.track(self, id: Identity) -> Track? { @pursuits.get(id)?.track }
+
+// Runs the receiver until a packet arrives from a balloon that's followed, or the time is up. The
+// next call carries on from there, so a short timeout loses nothing.
+pub fn Tuner.listen(edit self, timeout: Duration) -> Heard uses Radio {
+  deadline = Radio.now() + timeout
+  loop {
+    (heard, time) = @step()
+    if heard is :packet(_) or time >= deadline { return heard }
+  }
+}
+
+// Listens for one block, and returns how far in time that has got.
+fn Tuner.step(edit self) -> (Heard, Duration) {
+  if @job is none { @job = @plan(Radio.now()) }
+  edit job = @job else panic("it has just been planned")
+  accepted = @receiver.listen(job.tuning) else {
+    job.outcome = :unlocked
+    now = Radio.now()
+    @end_job_if_due(now)
+    return (:unlocked, now)
+  }
+
+  if accepted.follows_gap { job.outcome = :unwatched }
+  match accepted.decoded {
+    :nothing => {}
+    :damaged => job.outcome = :damaged
+    :frame(frame) => if @deliver(frame, job.tuning) is some(reception) {
+      @end_job(accepted.ends_at)
+      return (:packet(reception), accepted.ends_at)
+    }
+  }
+
+  @end_job_if_due(accepted.ends_at)
+  (:nothing, accepted.ends_at)
+}
+
+// Returns none for a stranger's packet.
+fn Tuner.deliver(edit self, frame: Frame, tuned: Tuning) -> Reception? {
+  id = frame.packet.id
+  edit sender = try @pursuits.get(id)
+  if @dwell?.request.id == id { @dwell = none }
+  sender.receive(frame, tuned)
+}
+
+fn Tuner.end_job_if_due(edit self, time: Duration) {
+  edit job = @job else return
+  if time < job.until { return }
+  if job.serves is some(request) and edit @pursuits.get(request.id) is some(served) {
+    served.listened_in_vain(job.outcome)
+  }
+
+  @end_job(time)
+}
+
+// The bursts that began during a job lost out to it. Any after its time only went by because the
+// program didn't call.
+fn Tuner.end_job(edit self, time: Duration) {
+  job = @job.take() else return
+  @write_off(min(time, job.until + lead_time), :conflict)
+}
+
+fn Tuner.write_off(edit self, time: Duration, reason: account.Reason) {
+  for _, edit each in @pursuits { each.write_off(time, reason) }
+}
+
+fn Tuner.plan(edit self, now: Duration) -> Job {
+  @write_off(now, :unwatched)
+  @renew_dwell(now)
+  @next_job(now)
+}
+
+// The balloons whose bursts can't be predicted take turns at a dwell.
+fn Tuner.renew_dwell(edit self, now: Duration) {
+  if @dwell is some(dwell) {
+    if now < dwell.request.closes { return }
+    if edit @pursuits.get(dwell.request.id) is some(sought) { sought.listened_in_vain(:silent) }
+    @dwell = none
+  }
+
+  waiting = @pursuits.filter_map((id, each) => {
+    if each.next_burst() is none { (each.last_turn, id) } else { none }
+  })
+
+  (_, id) = waiting.min() else return
+  edit next = @pursuits.get(id) else panic("it has just been listed")
+  @dwell = next.start_dwell(now)
+}
+
+fn Tuner.next_job(self, now: Duration) -> Job {
+  bursts = @pursuits.filter_map((_, each) => each.next_burst())
+  hold = if @dwell is some(dwell) and dwell.insists { dwell.request } else { none }
+  chosen = schedule.choose(bursts.map(burst => burst.request), hold).map(at => bursts[at])
+
+  // With nobody to follow, it idles on any channel.
+  var job = Job { tuning: Tuning(radio.lowest_frequency, :above, :low), until: now, serves: none }
+  if chosen is some(burst) {
+    aimed = @pursuits.get(burst.request.id)?.aim(burst.starts_at) else panic("a burst has a track")
+    if burst.request.opens <= now {
+      return Job { tuning: aimed, until: burst.request.closes, serves: burst.request }
+    }
+
+    job = Job { tuning: aimed, until: burst.request.opens, serves: none }
+  }
+
+  if @dwell is some(dwell) {
+    job.tuning = dwell.tuning
+    job.until = if chosen is none {
+      dwell.request.closes
+    } else {
+      min(job.until, dwell.request.closes)
+    }
+  }
+
+  // When a burst that gave way goes by, the same balloon's next one has to be considered.
+  for burst in bursts { job.until = min(job.until, burst.starts_at) }
+  job
+}

@@ -31,7 +31,7 @@ pub type Track {
 
 pub Track is Equal
 
-pub fn Track.new(frame: Frame, tuned: Tuning) -> Track {
+internal fn Track.new(frame: Frame, tuned: Tuning) -> Track {
   claim result.heard_at == frame.starts_at and result.sequence == frame.packet.sequence
   claim result.period is none and result.carrier is none
 
@@ -45,11 +45,11 @@ pub fn Track.new(frame: Frame, tuned: Tuning) -> Track {
 }
 
 // A count that doesn't advance means that the balloon has been restarted.
-pub fn Track.is_continued_by(self, next: Packet) -> Bool { next.sequence > @sequence }
+internal fn Track.is_continued_by(self, next: Packet) -> Bool { next.sequence > @sequence }
 
 // Returns the track after another packet. A period above `longest` is taken to come from a restart
 // that went unnoticed, since waiting that long for each burst would lose the balloon.
-pub fn Track.after(self, frame: Frame, tuned: Tuning, longest: Duration) -> Track {
+internal fn Track.after(self, frame: Frame, tuned: Tuning, longest: Duration) -> Track {
   claim result.heard_at == frame.starts_at and result.sequence == frame.packet.sequence
 
   fresh = Track(frame, tuned)
@@ -89,14 +89,14 @@ fn Track.carrier_after(self, elapsed: Duration, sighting: Sighting) -> Carrier? 
 }
 
 // Where the balloon was last heard, or the channel that it seemed to be on.
-pub fn Track.last_frequency(self) -> Frequency {
+internal fn Track.last_frequency(self) -> Frequency {
   @carrier?.frequency else nearest_frequency(
     if @sighting.tuning.side is :above { @sighting.lower() } else { @sighting.upper() }
   )
 }
 
 // Returns the tuning on which to expect a burst at that time. Each failed attempt gives another.
-pub fn Track.aim(self, time: Duration, attempt: Size) -> Tuning {
+internal fn Track.aim(self, time: Duration, attempt: Size) -> Tuning {
   carrier = @carrier else return @sighting.retune(attempt)
   drifted = carrier.drift_per_minute * (time - @heard_at).ms() / 60_000
   tuned = @sighting.tuning

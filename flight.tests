@@ -1,0 +1,56 @@
+// Helpers for tests that fly simulated balloons.
+import ./radio { Radio }
+import ./sky { Sky, Transmitter, Truth }
+import ./tuner { Balloon, Identity, Missed, Reception, Tuner }
+
+pub fn following(transmitters: [Transmitter]) -> Tuner {
+  var tuner = Tuner()
+  for each in transmitters {
+    tuner.follow(Balloon {
+      id: each.id,
+      near: each.frequency,
+      longest_period: each.period,
+    }) catch _ {
+      panic("the identities are different")
+    }
+  }
+
+  tuner
+}
+
+// Returns the packets that arrive by that time, having checked each against the simulation's truth.
+pub fn fly(edit tuner: Tuner, edit sky: Sky, until: Duration) -> List<Reception> {
+  var receptions = List<Reception>()
+  with Radio = edit sky {
+    while Radio.now() < until {
+      if tuner.listen(until - Radio.now()) is :packet(reception) {
+        truth = Truth.from_payload(reception.packet.payload)
+        expect (reception.sent_at - truth.sent_at).abs() < 200us
+        expect reception.frequency is none or error_of(reception) < 200
+        receptions.push(reception)
+      }
+    }
+  }
+
+  receptions
+}
+
+fn error_of(reception: Reception) -> Int {
+  found = reception.frequency else panic("the caller has checked")
+  (found - Truth.from_payload(reception.packet.payload).frequency).abs()
+}
+
+pub fn senders(receptions: [Reception]) -> List<Identity> { receptions.map(each => each.packet.id) }
+
+pub fn sequences(receptions: [Reception], id: Identity) -> List<Int> {
+  receptions.filter(each => each.packet.id == id).map(each => Int(each.packet.sequence))
+}
+
+pub fn missed_by(receptions: [Reception], id: Identity) -> Missed {
+  var missed = Missed {}
+  for each in receptions {
+    if each.packet.id == id { missed = missed.plus(each.missed) }
+  }
+
+  missed
+}
