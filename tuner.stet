@@ -49,6 +49,19 @@ pub fn Tuner.follow(edit self, balloon: Balloon) fails AlreadyFollowed {
   @pursuits[balloon.id] = Pursuit(balloon)
 }
 
+// Stops listening for a balloon, so that the search for one that has landed no longer costs the
+// others anything. Returns whether it was being followed.
+pub fn Tuner.forget(edit self, id: Identity) -> Bool {
+  if @dwell?.request.id == id { @dwell = none }
+  if @job?.serves?.id == id { @job = none }
+  @pursuits.swap_remove(id) is not none
+}
+
+// Whether the balloon is being searched for, because it has been lost or was never heard.
+pub fn Tuner.is_missing(self, id: Identity) -> Bool {
+  @pursuits.get(id) is some(followed) and followed.is_missing()
+}
+
 // Returns none until the balloon has been heard. A track stays as it was while its balloon is lost.
 pub fn Tuner.track(self, id: Identity) -> Track? { @pursuits.get(id)?.track }
 

@@ -13,6 +13,10 @@ const widening = 50
 // with another. One in this many insists on the receiver.
 const dwells_per_insistence = 8
 
+// A missing balloon has most likely faded, or is late, or its mirror is jammed. So one look in this
+// many goes back to where it should be, and tunes in another way each time.
+const looks_per_guess = 3
+
 pub data Look { tuning: Tuning, insists: Bool }
 
 // The two kinds of dwell sweep separately, so that each kind visits every channel.
@@ -28,14 +32,15 @@ pub fn Search.next(edit self, near: Frequency, spread: Size, lost: Track?, now: 
   @dwells += 1
   insists = @dwells % dwells_per_insistence == 0
   edit sweep = if insists { @insisting } else { @yielding }
-  known = lost else return Look { tuning: sweep.next_channel(near, spread), insists }
-
-  // Most likely it has only faded, so every other look is where its drift should have taken it.
+  look = sweep.looks
   sweep.looks += 1
-  if sweep.looks % 2 == 1 {
-    return Look { tuning: known.aim(now, sweep.looks / 2), insists }
+  if look % looks_per_guess == 0 {
+    attempt = look / looks_per_guess
+    guess = lost?.aim(now, attempt) else Tuning.for_attempt(near, :above, :low, attempt)
+    return Look { tuning: guess, insists }
   }
 
+  known = lost else return Look { tuning: sweep.next_channel(near, spread), insists }
   reach = spread + widening * (now - known.heard_at).seconds()
   Look { tuning: sweep.next_channel(known.last_frequency(), reach), insists }
 }

@@ -6,11 +6,17 @@ fn channel_of(tuned: Tuning) -> Int {
 }
 
 test "a sweep works outward, and then starts again from the other side" {
-  var search = Search()
-  looks = List.filled_by(7, _ => search.next(402_100_000, 25_000, none, 0s).tuning)
+  var sweep = Sweep {}
+  looks = List.filled_by(7, _ => sweep.next_channel(402_100_000, 25_000))
   expect looks.map(look => channel_of(look) - 402_100_000)
     == [0, 12_000, -12_000, 24_000, -24_000, 0, 12_000]
   expect looks[4].side == :above and looks[5].side == :below
+}
+
+test "every third look goes back to the likeliest channel, in another way" {
+  var search = Search()
+  looks = List.filled_by(7, _ => search.next(402_100_000, 500_000, none, 0s).tuning)
+  expect [0, 3, 6].map(at => looks[at].oscillator) == [402_400_000, 401_800_000, 402_550_000]
 }
 
 test "both kinds of dwell come within 6 kHz of every frequency in the spread" (
@@ -20,7 +26,7 @@ test "both kinds of dwell come within 6 kHz of every frequency in the spread" (
 ) {
   reach = max(spread, (real - near).abs())
   var search = Search(), kinds = Set<Bool>()
-  for _ in 0..8 * 520 {
+  for _ in 0..12 * 520 {
     look = search.next(near, reach, none, 0s)
     if (channel_of(look.tuning) - real).abs() <= 6_000 { kinds.add(look.insists) }
     if kinds.size == 2 { break }
