@@ -45,6 +45,8 @@ pub fn Tuner.new() -> Tuner {
 }
 
 pub fn Tuner.follow(edit self, balloon: Balloon) fails AlreadyFollowed {
+  claim every id: Identity { @track(id) == (old self).track(id) }
+
   if @pursuits.has(balloon.id) { fail AlreadyFollowed { id: balloon.id } }
   @pursuits[balloon.id] = Pursuit(balloon)
 }
@@ -52,6 +54,8 @@ pub fn Tuner.follow(edit self, balloon: Balloon) fails AlreadyFollowed {
 // Stops listening for a balloon, so that the search for one that has landed no longer costs the
 // others anything. Returns whether it was being followed.
 pub fn Tuner.forget(edit self, id: Identity) -> Bool {
+  claim every other: Identity { other == id or @track(other) == (old self).track(other) }
+
   if @dwell?.request.id == id { @dwell = none }
   if @job?.serves?.id == id { @job = none }
   @pursuits.swap_remove(id) is not none
@@ -68,8 +72,26 @@ pub fn Tuner.track(self, id: Identity) -> Track? { @pursuits.get(id)?.track }
 // Runs the receiver until a packet arrives from a balloon that's followed, or the time is up. The
 // next call carries on from there, so a short timeout loses nothing.
 pub fn Tuner.listen(edit self, timeout: Duration) -> Heard uses Radio {
+  // A track changes only on a packet that bears its identity, and that packet is returned.
+  claim match result {
+    :packet(reception) => records(reception, old @pursuits, @pursuits)
+    :nothing | :unlocked => same_tracks(old @pursuits, @pursuits)
+  }
+
+  // The packet is one that the receiver has just accepted.
+  claim if result is :packet(reception) {
+    last Receiver.listen returned some(accepted)
+      and accepted.decoded is :frame(frame)
+      and frame.packet == reception.packet
+  }
+
+  claim never uses Radio.read except [Receiver.listen]
+  claim before Radio.tune(oscillator, _, _) { not tuning.is_near_a_harmonic(oscillator) }
+
   deadline = Radio.now() + timeout
   loop {
+    invariant same_tracks(old @pursuits, @pursuits)
+
     (heard, time) = @step()
     if heard is :packet(_) or time >= deadline { return heard }
   }
@@ -77,6 +99,11 @@ pub fn Tuner.listen(edit self, timeout: Duration) -> Heard uses Radio {
 
 // Listens for one block, and returns how far in time that has got.
 fn Tuner.step(edit self) -> (Heard, Duration) {
+  claim match result.0 {
+    :packet(reception) => records(reception, old @pursuits, @pursuits)
+    :nothing | :unlocked => same_tracks(old @pursuits, @pursuits)
+  }
+
   if @job is none { @job = @plan(Radio.now()) }
   edit job = @job else panic("it has just been planned")
   accepted = @receiver.listen(job.tuning) else {
@@ -102,6 +129,12 @@ fn Tuner.step(edit self) -> (Heard, Duration) {
 
 // Returns none for a stranger's packet.
 fn Tuner.deliver(edit self, frame: Frame, tuned: Tuning) -> Reception? {
+  claim if result is some(reception) {
+    reception.packet == frame.packet and records(reception, old @pursuits, @pursuits)
+  } else {
+    same_tracks(old @pursuits, @pursuits) and not @pursuits.has(frame.packet.id)
+  }
+
   id = frame.packet.id
   edit sender = try @pursuits.get(id)
   if @dwell?.request.id == id { @dwell = none }
@@ -109,6 +142,8 @@ fn Tuner.deliver(edit self, frame: Frame, tuned: Tuning) -> Reception? {
 }
 
 fn Tuner.end_job_if_due(edit self, time: Duration) {
+  claim same_tracks(old @pursuits, @pursuits)
+
   edit job = @job else return
   if time < job.until { return }
   if job.serves is some(request) and edit @pursuits.get(request.id) is some(served) {
@@ -121,15 +156,21 @@ fn Tuner.end_job_if_due(edit self, time: Duration) {
 // The bursts that began during a job lost out to it. Any after its time only went by because the
 // program didn't call.
 fn Tuner.end_job(edit self, time: Duration) {
+  claim same_tracks(old @pursuits, @pursuits)
+
   job = @job.take() else return
   @write_off(min(time, job.until + lead_time), :conflict)
 }
 
 fn Tuner.write_off(edit self, time: Duration, reason: account.Reason) {
+  claim same_tracks(old @pursuits, @pursuits)
+
   for _, edit each in @pursuits { each.write_off(time, reason) }
 }
 
 fn Tuner.plan(edit self, now: Duration) -> Job {
+  claim same_tracks(old @pursuits, @pursuits)
+
   @write_off(now, :unwatched)
   @renew_dwell(now)
   @next_job(now)
@@ -137,6 +178,8 @@ fn Tuner.plan(edit self, now: Duration) -> Job {
 
 // The balloons whose bursts can't be predicted take turns at a dwell.
 fn Tuner.renew_dwell(edit self, now: Duration) {
+  claim same_tracks(old @pursuits, @pursuits)
+
   if @dwell is some(dwell) {
     if now < dwell.request.closes { return }
     if edit @pursuits.get(dwell.request.id) is some(sought) { sought.listened_in_vain(:silent) }
@@ -152,10 +195,42 @@ fn Tuner.renew_dwell(edit self, now: Duration) {
   @dwell = next.start_dwell(now)
 }
 
+fn Tuner.hold(self) -> Request? {
+  if @dwell is some(dwell) and dwell.insists { dwell.request } else { none }
+}
+
 fn Tuner.next_job(self, now: Duration) -> Job {
+  // A burst is never served while a balloon that has been unheard for longer has one due.
+  claim if result.serves is some(served) {
+    every _, rival in @pursuits {
+      if rival.next_burst() is some(burst) { not schedule.must_give_way(served, burst.request) }
+    }
+  }
+
+  // What's served is a balloon's own burst, on that balloon's tuning and to its end.
+  claim if result.serves is some(served) {
+    @pursuits.get(served.id) is some(owner)
+      and owner.next_burst() is some(burst)
+      and burst.request == served
+      and owner.aim(burst.starts_at) == result.tuning
+      and result.until == served.closes
+  }
+
+  // The receiver is only put to other use while every burst that's due has to give way.
+  claim if result.serves is none {
+    every _, each in @pursuits {
+      if each.next_burst() is some(burst) and burst.request.opens <= now {
+        (@hold() is some(search) and schedule.must_give_way(burst.request, search))
+          or any _, rival in @pursuits {
+            rival.next_burst() is some(other)
+              and schedule.must_give_way(burst.request, other.request)
+          }
+      }
+    }
+  }
+
   bursts = @pursuits.filter_map((_, each) => each.next_burst())
-  hold = if @dwell is some(dwell) and dwell.insists { dwell.request } else { none }
-  chosen = schedule.choose(bursts.map(burst => burst.request), hold).map(at => bursts[at])
+  chosen = schedule.choose(bursts.map(burst => burst.request), @hold()).map(at => bursts[at])
 
   // With nobody to follow, it idles on any channel.
   var job = Job { tuning: Tuning(radio.lowest_frequency, :above, :low), until: now, serves: none }
@@ -180,4 +255,25 @@ fn Tuner.next_job(self, now: Duration) -> Job {
   // When a burst that gave way goes by, the same balloon's next one has to be considered.
   for burst in bursts { job.until = min(job.until, burst.starts_at) }
   job
+}
+
+spec fn same_tracks(before: Map<Identity, Pursuit>, after: Map<Identity, Pursuit>) -> Bool {
+  every id: Identity { after.get(id)?.track == before.get(id)?.track }
+}
+
+// The sender's track has moved on to this packet, the bursts in between are accounted for, and no
+// other track has changed.
+spec fn records(
+  reception: Reception,
+  before: Map<Identity, Pursuit>,
+  after: Map<Identity, Pursuit>,
+) -> Bool {
+  sender = reception.packet.id
+  after.get(sender)?.track is some(now)
+    and now.sequence == reception.packet.sequence
+    and now.heard_at == reception.sent_at
+    and pursuit.accounts_for_the_gap(reception, before.get(sender)?.track)
+    and every id: Identity {
+      id == sender or after.get(id)?.track == before.get(id)?.track
+    }
 }

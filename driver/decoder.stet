@@ -36,6 +36,9 @@ pub fn Decoder.has_gap_before(self, block: Block) -> Bool {
 
 pub fn Decoder.push(edit self, block: Block) -> Decoded {
   claim never allocates
+  claim if result is :frame(frame) {
+    last packet.parse returned some(valid) and valid == frame.packet
+  }
 
   var changes = tone_changes(@blocks[@newest][block_size - 1], block.samples)
   if @expected_at != block.starts_at {
