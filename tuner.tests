@@ -1,4 +1,5 @@
 import ./flight { fly, following, missed_by, senders, sequences }
+import ./radio { Frequency }
 import ./sky { Mishap, Scenario, Sky, Transmitter, Trouble }
 
 const first = Transmitter { id: 1, frequency: 401_200_000, on_at: 100ms }
@@ -185,4 +186,110 @@ test "a balloon that restarts is learned afresh" {
   expect heard[0].restarted and heard[0].missed == Missed { unwatched: heard[0].packet.sequence }
   expect heard.count(each => each.restarted) == 1
   expect tuner.track(1)?.period == 700ms
+}
+
+type Millis = Int where 0 <= it <= 10_000
+type PeriodMillis = Int where 400 <= it <= 1_200
+type Misjudged = Int where -17_000 <= it <= 17_000
+type Cooling = Int where -30_000 <= it <= 30_000
+data Launch { channel: u8, misjudged: Misjudged, period: PeriodMillis, at: Millis, drift: Cooling }
+type Launches = List<Launch> where 1 <= it.size <= 3
+data Accident { trouble: Trouble, at: Millis, lasts: Millis }
+
+// Each balloon has a part of the band to itself, since two on one channel can jam each other.
+fn launch(launches: Launches, mishaps: List<Mishap>) -> (Tuner, Sky) {
+  var tuner = Tuner(), transmitters = List<Transmitter>()
+  for i, each in launches {
+    near: Frequency = 400_200_000 + 2_000_000 * i + 3_900 * Int(each.channel)
+    period = 1ms * each.period
+    tuner.follow(Balloon { id: u16(i), near, spread: 20_000, longest_period: period })
+    transmitters.push(Transmitter {
+      id: u16(i),
+      frequency: near + each.misjudged,
+      period,
+      on_at: 1ms * each.at,
+      drift: each.drift,
+    })
+  }
+
+  (tuner, Sky(Scenario { transmitters, mishaps }))
+}
+
+test "whatever goes wrong, each burst is accounted for and none is taken while unlocked" (
+  launches: Launches,
+  accidents: List<Accident>,
+) {
+  set_time_limit(120s)
+  mishaps = accidents.first_items(4).map(each => Mishap {
+    trouble: if each.trouble is :fade(id) { :fade(id % 3) } else { each.trouble },
+    from: 2ms * each.at,
+    until: 2ms * each.at + 1ms * each.lasts,
+  })
+
+  var (tuner, sky) = launch(launches, mishaps)
+  heard = fly(edit tuner, edit sky, 30s)
+  for id in 0..launches.size {
+    numbers = sequences(heard, u16(id))
+    expect numbers.size + missed_by(heard, u16(id)).total() == (numbers.last() else -1) + 1
+  }
+
+  // The preamble isn't used, and takes the first 3 ms of the burst.
+  expect heard.all(each => not mishaps.any(mishap => {
+    mishap.trouble is :unlock
+      and mishap.from < each.sent_at + 51ms
+      and each.sent_at + 3ms < mishap.until
+  }))
+}
+
+test "in a clear sky every balloon is found, and then only misses bursts that conflict" (
+  launches: Launches,
+) {
+  set_time_limit(120s)
+  var (tuner, sky) = launch(launches, [])
+  ids = List.filled_by(launches.size, i => u16(i))
+  while ids.any(id => tuner.is_missing(id) or tuner.track(id)?.carrier is none) {
+    expect sky.time < 10m
+    _ = fly(edit tuner, edit sky, sky.time + 1s)
+  }
+
+  _ = fly(edit tuner, edit sky, sky.time + 5s)
+  start = sky.time
+  heard = fly(edit tuner, edit sky, start + 15s)
+  for at, each in heard {
+    expect each.missed == Missed { conflict: each.missed.conflict }
+
+    // A balloon waits at most one turn for each of the others.
+    expect each.missed.conflict < launches.size
+    previous = heard[..at].last_where(other => other.packet.id == each.packet.id) else continue
+    for skipped in 1..=each.missed.conflict {
+      due = previous.sent_at + 1ms * launches[each.packet.id].period * skipped
+      expect heard.any(other => (other.sent_at - due).abs() < 160ms)
+    }
+  }
+
+  expect ids.all(id => senders(heard).has(id))
+}
+
+test "no answers from the chip can make the driver panic" (balloons: List<Balloon>, steps: u8) {
+  var tuner = Tuner()
+  for each in balloons {
+    tuner.follow(each) catch _ {}
+  }
+
+  for _ in 0..steps { expect tuner.step().0 is not :packet(_) }
+}
+
+// A generated flight found this. The burst at 32.391 s begins just as another ends.
+test "a burst that's caught after it gave way doesn't spoil the account" {
+  var (tuner, sky) = launch(
+    [
+      Launch { channel: 0, misjudged: 0, period: 998, at: 0, drift: 0 },
+      Launch { channel: 0, misjudged: 7_574, period: 1_115, at: 4, drift: 29_072 },
+      Launch { channel: 0, misjudged: 0, period: 410, at: 1, drift: 0 },
+    ],
+    [],
+  )
+
+  caught = fly(edit tuner, edit sky, 33s).first_where(each => each.sent_at == 32_391ms)
+  expect caught?.missed == Missed { conflict: 1 }
 }

@@ -22,24 +22,42 @@ pub fn Missed.plus(self, other: Missed) -> Missed {
   }
 }
 
-pub fn record(edit missed: Missed, reason: Reason, count: Size) {
-  claim missed.total() == (old missed).total() + count
+// The predicted bursts that have gone by since a balloon's latest packet. The last of them is kept
+// apart, since a burst is recorded as it begins, and its packet may still get through.
+pub type Ledger { earlier: Missed = Missed {}, latest: Reason? = none }
 
-  match reason {
-    :conflict => missed.conflict += count
-    :unlocked => missed.unlocked += count
-    :damaged => missed.damaged += count
-    :silent => missed.silent += count
-    :unwatched => missed.unwatched += count
-  }
+pub fn Ledger.new() -> Ledger { Ledger {} }
+
+pub fn Ledger.size(self) -> Int { @earlier.total() + Int(@latest is not none) }
+
+pub fn Ledger.record(edit self, reason: Reason, count: Size) {
+  require count > 0
+  claim @size() == (old self).size() + count
+
+  @earlier = @all().plus(missed_for(reason, count - 1))
+  @latest = reason
 }
 
-// Squares the reasons that were recorded for predicted bursts with the number that the balloon
-// really sent. If it sent fewer, the predictions were wrong, and so the reasons can't be trusted.
-pub fn reconcile(recorded: Missed, sent: Size) -> Missed {
+// Squares the ledger with the number of bursts that the balloon really sent before this packet. If
+// it sent too few, the predictions were wrong, and so the reasons can't be trusted.
+pub fn Ledger.close(self, sent: Size) -> Missed {
   claim result.total() == sent
-  claim if recorded.total() <= sent { result == Missed { ..recorded, unwatched: result.unwatched } }
 
-  if recorded.total() > sent { return Missed { unwatched: sent } }
-  Missed { ..recorded, unwatched: recorded.unwatched + sent - recorded.total() }
+  if @earlier.total() == sent { return @earlier }
+  if @size() > sent { return Missed { unwatched: sent } }
+  @all().plus(Missed { unwatched: sent - @size() })
+}
+
+fn Ledger.all(self) -> Missed {
+  if @latest is some(reason) { @earlier.plus(missed_for(reason, 1)) } else { @earlier }
+}
+
+fn missed_for(reason: Reason, count: Size) -> Missed {
+  match reason {
+    :conflict => Missed { conflict: count }
+    :unlocked => Missed { unlocked: count }
+    :damaged => Missed { damaged: count }
+    :silent => Missed { silent: count }
+    :unwatched => Missed { unwatched: count }
+  }
 }

@@ -1,6 +1,6 @@
 // One balloon that the driver follows: its track, and what has happened since its latest packet.
 import ../radio { Frequency }
-import ./account { Missed, Reason }
+import ./account { Ledger, Missed, Reason }
 import ./decoder { Frame }
 import ./packet { Identity, Packet, burst_time }
 import ./schedule { Request }
@@ -42,11 +42,9 @@ const margin_per_period = 1ms
 pub type Pursuit {
   pub readonly balloon: Balloon,
   pub readonly track: Track? = none,
+  ledger: Ledger = Ledger(),
 
-  // The predicted bursts that have gone by since the latest packet.
-  pub readonly missed: Missed = Missed {},
-
-  // How often the receiver has listened for it in vain since then.
+  // How often the receiver has listened for it in vain since its latest packet.
   failures: Size = 0,
 
   search: Search = Search(),
@@ -80,7 +78,7 @@ pub fn Pursuit.next_burst(self) -> Burst? {
   if @is_missing() { return none }
   known = try @track
   period = try known.period
-  periods = @missed.total() + 1
+  periods = @ledger.size() + 1
   starts_at = known.heard_at + period * periods
   slack = min(margin + margin_per_period * periods, period / 2)
   request = Request {
@@ -115,7 +113,7 @@ pub fn Pursuit.start_dwell(edit self, now: Duration) -> Dwell {
 
 // Records that the receiver was given to this balloon, and no packet came.
 pub fn Pursuit.listened_in_vain(edit self, reason: Reason) {
-  if @next_burst() is not none { account.record(edit @missed, reason, 1) }
+  if @next_burst() is not none { @ledger.record(reason, 1) }
   if reason is not :unwatched and not @is_missing() { @failures += 1 }
 }
 
@@ -124,7 +122,7 @@ pub fn Pursuit.write_off(edit self, time: Duration, reason: Reason) {
   burst = @next_burst() else return
   period = @track?.period else return
   if burst.starts_at <= time {
-    account.record(edit @missed, reason, (time - burst.starts_at) / period + 1)
+    @ledger.record(reason, (time - burst.starts_at) / period + 1)
   }
 }
 
@@ -144,7 +142,7 @@ pub fn Pursuit.receive(edit self, frame: Frame, tuned: Tuning) -> Reception {
     next = known.after(frame, tuned, @longest_period())
   }
 
-  missed = account.reconcile(if restarted { Missed {} } else { @missed }, unheard)
+  missed = if restarted { Missed { unwatched: unheard } } else { @ledger.close(unheard) }
   self = Pursuit { balloon: @balloon, track: next, last_turn: frame.starts_at }
   Reception {
     packet: frame.packet,

@@ -67,3 +67,10 @@ test "a dwell spans a period, and insists only once the balloon has been heard" 
   second = pursuit.start_dwell(7s)
   expect second.insists and second.tuning.side == :below
 }
+
+test "a burst that was written off and then heard leaves the other reasons standing" {
+  var pursuit = tracked()
+  pursuit.listened_in_vain(:silent)
+  pursuit.write_off(14s, :conflict)
+  expect pursuit.hear(14, 14s).missed == Missed { silent: 1, conflict: 1 }
+}
