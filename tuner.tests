@@ -188,6 +188,24 @@ test "a balloon that restarts is learned afresh" {
   expect tuner.track(1)?.period == 700ms
 }
 
+test "a balloon that's slower than it was said to be is learned, and leaves the others alone" {
+  transmitters = [first, Transmitter { ..second, period: 3s }]
+  var tuner = following([first, second]), sky = Sky(Scenario { transmitters })
+  _ = fly(edit tuner, edit sky, 60s)
+  heard = fly(edit tuner, edit sky, 90s)
+  expect tuner.track(2)?.period == 3s
+  expect sequences(heard, 1).size == 30 and sequences(heard, 2).size == 10
+}
+
+test "a balloon that's heard just once holds the receiver for at most five dwells" {
+  transmitters = [first, Transmitter { ..second, on_at: 5_400ms, off_at: 6s }]
+  var tuner = following([first]), sky = Sky(Scenario { transmitters })
+  _ = fly(edit tuner, edit sky, 5s)
+  tuner.follow(Balloon { id: 2, near: second.frequency, longest_period: 1s })
+  heard = fly(edit tuner, edit sky, 15s)
+  expect sequences(heard, 2) == [0] and sequences(heard, 1) == [5, 6, 11, 12, 13, 14]
+}
+
 type Millis = Int where 0 <= it <= 10_000
 type PeriodMillis = Int where 400 <= it <= 1_200
 type Misjudged = Int where -17_000 <= it <= 17_000

@@ -62,9 +62,10 @@ pub fn Pursuit.new(balloon: Balloon) -> Pursuit { Pursuit { balloon } }
 
 pub fn Pursuit.is_missing(self) -> Bool { @track is none or @failures >= patience }
 
-// A little more than the caller said, since a crystal changes as it cools.
+// This allows a little extra, since a crystal changes as it cools.
 fn Pursuit.longest_period(self) -> Duration {
-  @balloon.longest_period + @balloon.longest_period / 64
+  longest = max(@balloon.longest_period, @track?.period else @balloon.longest_period)
+  longest + longest / 64
 }
 
 // Returns none if the balloon is missing, or its period isn't known yet.

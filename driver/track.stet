@@ -27,6 +27,9 @@ pub type Track {
   pub readonly carrier: Carrier?,
 
   sighting: Sighting,
+
+  // The period that the last two packets suggest, whether or not it's believed.
+  spacing: Duration? = none,
 }
 
 pub Track is Equal
@@ -47,17 +50,19 @@ internal fn Track.new(frame: Frame, tuned: Tuning) -> Track {
 // A count that doesn't advance means that the balloon has been restarted.
 internal fn Track.is_continued_by(self, next: Packet) -> Bool { next.sequence > @sequence }
 
-// Returns the track after another packet. A period above `longest` is taken to come from a restart
-// that went unnoticed, since waiting that long for each burst would lose the balloon.
+// Returns the track after another packet. A period above `longest` has to be measured twice. It may
+// come from a restart that went unnoticed, and waiting that long would lose the balloon.
 internal fn Track.after(self, frame: Frame, tuned: Tuning, longest: Duration) -> Track {
   claim result.heard_at == frame.starts_at and result.sequence == frame.packet.sequence
 
   fresh = Track(frame, tuned)
   if not @is_continued_by(frame.packet) or frame.starts_at <= @heard_at { return fresh }
   elapsed = frame.starts_at - @heard_at
+  bursts = frame.packet.sequence - @sequence
   Track {
     ..fresh,
-    period: @period_after(elapsed, frame.packet.sequence - @sequence, longest),
+    spacing: elapsed / bursts,
+    period: @period_after(elapsed, bursts, longest),
     carrier: @carrier_after(elapsed, fresh.sighting),
   }
 }
@@ -66,14 +71,16 @@ fn Track.period_after(self, elapsed: Duration, bursts: u32, longest: Duration) -
   require bursts > 0
 
   measured = elapsed / bursts
-  if measured > longest { return none }
-  if @period is some(known) and (measured - known).abs() <= period_tolerance {
+  if @period is some(known) and agree(measured, known) {
     // The old period counts as three more bursts.
     return Period.of((known * 3 + elapsed) / (Int(bursts) + 3))
   }
 
-  Period.of(measured)
+  is_repeated = @spacing is some(before) and agree(measured, before)
+  if measured <= longest or is_repeated { Period.of(measured) } else { none }
 }
+
+fn agree(a: Duration, b: Duration) -> Bool { (a - b).abs() <= period_tolerance }
 
 fn Track.carrier_after(self, elapsed: Duration, sighting: Sighting) -> Carrier? {
   require elapsed > 0s
