@@ -20,3 +20,20 @@
 5. A mirror is never reported as a balloon's frequency.
 6. The receiver is never tuned onto one of its own whistles.
 7. A balloon that falls silent doesn't keep the receiver from the others.
+
+## Other rules
+- Bursts conflict when their windows overlap. A window opens about 10 ms early, to retune, and closes
+  about 5 ms late. It widens by 1 ms at each end for every burst since the last packet.
+- A burst gives way to a rival even if that rival then gives way to a third.
+- A balloon that has never been heard counts as unheard for longest.
+- A balloon is missing once five attempts in a row have failed. Each attempt tunes in another way.
+- Until its second packet, a balloon's bursts can't be predicted, so it claims the receiver for a
+  whole `longest_period` at a time, up to five times.
+- The search for a lost balloon centers on its last frequency, widens by 50 Hz a second, and never
+  gives up.
+- A period above `longest_period` is believed once it has been measured twice running.
+- A balloon numbers its bursts from 0, so its first packet reports all earlier ones as unwatched.
+- A sequence number that doesn't advance means a restart. The track and the account then start
+  afresh, and the packet says `restarted`.
+- If a balloon sent fewer bursts than were predicted, all that were missed count as unwatched.
+- Packets from balloons that aren't followed are dropped.
