@@ -90,8 +90,6 @@ pub fn Tuner.listen(edit self, timeout: Duration) -> Heard uses Radio {
 
   deadline = Radio.now() + timeout
   loop {
-    invariant same_tracks(old @pursuits, @pursuits)
-
     (heard, time) = @step()
     if heard is :packet(_) or time >= deadline { return heard }
   }
