@@ -6,6 +6,9 @@
   never won, one that sends in step with another would never be found. So the search uses spare
   time, and claims the receiver for one dwell in eight. The others lose about an eighth of their
   packets until it's found or forgotten.
+- **Does the lower identity keep winning among balloons that have never been heard?** They're tied
+  for ever, so one that was never launched would hide all those above it. So the lowest goes first,
+  and then they take turns.
 - **Which chip, and which packets?** The spec names neither, so both are made up, after radiosondes
   in the 400 MHz band.
 - **What are "its own false signals"?** Taken to be both mirrors and the whistles that the
@@ -26,6 +29,8 @@
   about 5 ms late. It widens by 1 ms at each end for every burst since the last packet.
 - A burst gives way to a rival even if that rival then gives way to a third.
 - A balloon that has never been heard counts as unheard for longest.
+- Balloons whose bursts can't be predicted take turns at a dwell, which is one `longest_period` of
+  listening. The next goes to the one that has gone longest without either a dwell or a packet.
 - A balloon is missing once five attempts in a row have failed. Each attempt tunes in another way.
 - Until its second packet, a balloon's bursts can't be predicted, so it claims the receiver for a
   whole `longest_period` at a time, up to five times.

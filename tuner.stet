@@ -170,27 +170,54 @@ fn Tuner.plan(edit self, now: Duration) -> Job {
   claim same_tracks(old @pursuits, @pursuits)
 
   @write_off(now, :unwatched)
+  @end_dwell_if_due(now)
   @renew_dwell(now)
   @next_job(now)
+}
+
+fn Tuner.end_dwell_if_due(edit self, now: Duration) {
+  claim same_tracks(old @pursuits, @pursuits)
+  claim @dwell
+    == if old @dwell is some(dwell) and now < dwell.request.closes { dwell } else { none }
+
+  dwell = @dwell else return
+  if now < dwell.request.closes { return }
+  if edit @pursuits.get(dwell.request.id) is some(sought) { sought.listened_in_vain(:silent) }
+  @dwell = none
 }
 
 // The balloons whose bursts can't be predicted take turns at a dwell.
 fn Tuner.renew_dwell(edit self, now: Duration) {
   claim same_tracks(old @pursuits, @pursuits)
+  claim if old @dwell is not none {
+    @dwell == old @dwell
+  } else if @dwell is some(next) {
+    is_next_in_turn(next.request.id, old @pursuits)
+      and @pursuits.get(next.request.id)?.last_turn == now
+  } else {
+    every _, each in @pursuits { each.next_burst() is not none }
+  }
 
-  if @dwell is some(dwell) {
-    if now < dwell.request.closes { return }
-    if edit @pursuits.get(dwell.request.id) is some(sought) { sought.listened_in_vain(:silent) }
-    @dwell = none
+  if @dwell is not none { return }
+  id = @next_to_dwell() else return
+  edit next = @pursuits.get(id) else panic("it has just been listed")
+  @dwell = next.start_dwell(now)
+}
+
+fn Tuner.next_to_dwell(self) -> Identity? {
+  claim if result is some(id) {
+    is_next_in_turn(id, @pursuits)
+  } else {
+    every _, each in @pursuits { each.next_burst() is not none }
   }
 
   waiting = @pursuits.filter_map((id, each) => {
-    if each.next_burst() is none { (each.last_turn, id) } else { none }
+    if each.next_burst() is not none { return none }
+    (each.last_turn is not none, each.last_turn else 0s, id)
   })
 
-  (_, id) = waiting.min() else return
-  edit next = @pursuits.get(id) else panic("it has just been listed")
-  @dwell = next.start_dwell(now)
+  (_, _, id) = try waiting.min()
+  id
 }
 
 fn Tuner.hold(self) -> Request? {
@@ -253,6 +280,19 @@ fn Tuner.next_job(self, now: Duration) -> Job {
   // When a burst that gave way goes by, the same balloon's next one has to be considered.
   for burst in bursts { job.until = min(job.until, burst.starts_at) }
   job
+}
+
+// Of the balloons that need a dwell, this one has waited longest for a turn, with ties going to the
+// lower identity. Those that have never had a turn are all tied.
+spec fn is_next_in_turn(id: Identity, pursuits: Map<Identity, Pursuit>) -> Bool {
+  pursuits.get(id) is some(next) and next.next_burst() is none and every other, rival in pursuits {
+    rival.next_burst() is not none or match (next.last_turn, rival.last_turn) {
+      (some(mine), some(theirs)) => mine < theirs or (mine == theirs and id <= other)
+      (some(_), none) => false
+      (none, some(_)) => true
+      (none, none) => id <= other
+    }
+  }
 }
 
 spec fn same_tracks(before: Map<Identity, Pursuit>, after: Map<Identity, Pursuit>) -> Bool {

@@ -38,6 +38,20 @@ test "balloons whose bursts all conflict take turns" {
   expect heard.all(each => each.missed == Missed { conflict: 2 })
 }
 
+test "of balloons that have never been heard, the lower identity gets the receiver first" {
+  together = [first, second, third].map(each => Transmitter { ..each, on_at: 500ms })
+  order = each([0, 1, 2], [2, 1, 0], [1, 2, 0])
+  var tuner = following(order.map(at => together[at]))
+  var sky = Sky(Scenario { transmitters: together })
+  sky.pass(each(0s, 10s))
+  expect senders(fly(edit tuner, edit sky, sky.time + 3s)) == [1, 2, 3]
+}
+
+test "a balloon that isn't there has one dwell, and then it's the next one's turn" {
+  var tuner = following([first, second]), sky = Sky(Scenario { transmitters: [second] })
+  expect sequences(fly(edit tuner, edit sky, 2s), 2) == [1]
+}
+
 test "a balloon is followed far outside the filter as it cools" {
   cooling = Transmitter { ..first, drift: -60_000, cooling_time: 1m }
   var (tuner, sky) = aloft([cooling], 5s)

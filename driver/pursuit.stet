@@ -50,7 +50,7 @@ pub type Pursuit {
   search: Search = Search(),
 
   // When it last had a dwell or was heard, so that balloons can take turns at dwelling.
-  pub readonly last_turn: Duration = 0s,
+  pub readonly last_turn: Duration? = none,
 }
 
 pub data Burst { starts_at: Duration, request: Request }
@@ -98,6 +98,7 @@ pub fn Pursuit.aim(self, time: Duration) -> Tuning? { (try @track).aim(time, @fa
 pub fn Pursuit.start_dwell(edit self, now: Duration) -> Dwell {
   claim identical(@track, old @track) and @balloon == old @balloon
   claim result.request.id == @balloon.id and result.request.heard_at == @track?.heard_at
+  claim @last_turn == now
 
   // One that has just been heard is known to be there, so it needn't wait for spare time.
   look = if not @is_missing() and @aim(now) is some(tuned) {
