@@ -34,11 +34,21 @@ AlreadyFollowed is Shown {
 }
 
 // What the receiver does until the next decision. It's either serving a predicted burst, or using
-// the time before one. `outcome` is what the burst's account will say if no packet comes.
-data Job { tuning: Tuning, until: Duration, serves: Request?, outcome: account.Reason = :silent }
+// the time before one.
+data Job {
+  tuning: Tuning,
+  until: Duration,
+  serves: Request?,
+  outcome: account.Reason = :silent,  // What the burst's account will say if no packet comes.
+  reached: Duration = 0s,             // How far in time the listening has got.
+}
 
 pub type Tuner { pursuits: Map<Identity, Pursuit>, receiver: Receiver, dwell: Dwell?, job: Job? }
   claim every id, each in @pursuits { each.balloon.id == id }
+
+  // The receiver is only ever held for a balloon that's followed.
+  claim if @dwell is some(dwell) { @pursuits.has(dwell.request.id) }
+  claim if @job?.serves is some(served) { @pursuits.has(served.id) }
 
 pub fn Tuner.new() -> Tuner {
   Tuner { pursuits: Map(), receiver: Receiver(), dwell: none, job: none }
@@ -55,10 +65,23 @@ pub fn Tuner.follow(edit self, balloon: Balloon) fails AlreadyFollowed {
 // others anything. Returns whether it was being followed.
 pub fn Tuner.forget(edit self, id: Identity) -> Bool {
   claim every other: Identity { other == id or @track(other) == (old self).track(other) }
+  claim result == (old @pursuits).has(id) and not @pursuits.has(id) and @track(id) is none
 
+  // Another balloon's dwell or burst goes on, and nothing else that was planned does.
+  claim @dwell == if (old @dwell)?.request.id == id { none } else { old @dwell }
+  claim @job == if not result or (old self).serves_other_than(id) { old @job } else { none }
+
+  if not @pursuits.has(id) { return false }
   if @dwell?.request.id == id { @dwell = none }
-  if @job?.serves?.id == id { @job = none }
-  @pursuits.swap_remove(id) is not none
+
+  // A job that serves nobody may be carrying out this balloon's dwell, or waiting for its burst.
+  if @job is some(job) and not @serves_other_than(id) { @end_job(job.reached) }
+  _ = @pursuits.swap_remove(id)
+  true
+}
+
+fn Tuner.serves_other_than(self, id: Identity) -> Bool {
+  @job?.serves is some(served) and served.id != id
 }
 
 // Whether the balloon is being searched for, because it has been lost or was never heard.
@@ -143,6 +166,7 @@ fn Tuner.end_job_if_due(edit self, time: Duration) {
   claim same_tracks(old @pursuits, @pursuits)
 
   edit job = @job else return
+  job.reached = time
   if time < job.until { return }
   if job.serves is some(request) and edit @pursuits.get(request.id) is some(served) {
     served.listened_in_vain(job.outcome)

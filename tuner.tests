@@ -176,6 +176,43 @@ test "a dead balloon costs the one it conflicted with an eighth, and nothing onc
   expect fly(edit tuner, edit sky, 100s).size == 20
 }
 
+test "a balloon that's forgotten during its dwell gives up the receiver at once" {
+  var tuner = Tuner(), sky = Sky(Scenario { transmitters: [first] })
+  tuner.follow(Balloon { id: 2, near: second.frequency, longest_period: 1m })
+  _ = fly(edit tuner, edit sky, 1s)
+  tuner.follow(Balloon { id: 1, near: first.frequency })
+  expect tuner.forget(2)
+  expect sequences(fly(edit tuner, edit sky, 4s), 1) == [1, 2, 3]
+}
+
+// The two take turns, and it's about to be the first one's. Their bursts begin at 100 and 130 ms.
+test "forgetting a balloon frees the burst that was giving way to it, unless that has begun" {
+  (forgotten_at, next, missed) = each((50ms, 0s, 0), (110ms, 0s, 0), (140ms, 1s, 1))
+  var (tuner, sky) = aloft([first, Transmitter { ..second, on_at: 130ms }])
+  while senders(fly(edit tuner, edit sky, sky.time + 1s)) != [2] { expect sky.time < 30s }
+  start = 1s * sky.time.seconds()
+  expect fly(edit tuner, edit sky, start + forgotten_at) == []
+  expect tuner.forget(1)
+  heard = fly(edit tuner, edit sky, start + 2s)
+  expect heard[0].sent_at == start + next + 130ms and heard[0].missed == Missed { conflict: missed }
+}
+
+test "forgetting a balloon doesn't disturb another's burst" {
+  var (tuner, sky) = aloft([first, second], 20_120ms)
+  (id, was_followed) = each((u16(2), true), (u16(9), false))
+  expect tuner.forget(id) == was_followed
+  expect sequences(fly(edit tuner, edit sky, 20_300ms), 1) == [20]
+}
+
+test "a balloon that's forgotten and followed again is looked for in the new place" {
+  var tuner = Tuner(), sky = Sky(Scenario { transmitters: [first] })
+  tuner.follow(Balloon { id: 1, near: second.frequency, longest_period: 1m })
+  _ = fly(edit tuner, edit sky, 1s)
+  expect tuner.forget(1)
+  tuner.follow(Balloon { id: 1, near: first.frequency })
+  expect sequences(fly(edit tuner, edit sky, 4s), 1) == [1, 2, 3]
+}
+
 test "a balloon that's launched in step with another is found" {
   hidden = Transmitter { ..second, on_at: 10_100ms }
   var tuner = following([first]), sky = Sky(Scenario { transmitters: [first, hidden] })
