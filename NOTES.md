@@ -27,7 +27,11 @@
 ## Other rules
 - Bursts conflict when their windows overlap. A window opens about 10 ms early, to retune, and closes
   about 5 ms late. It widens by 1 ms at each end for every burst since the last packet.
-- A burst gives way to a rival even if that rival then gives way to a third.
+- A burst gives way to a rival that hasn't begun yet, even if that rival then gives way to a third.
+  It doesn't give way to one that has already been heard or missed. So a burst is missed just when
+  such a rival is still to come, or it begins while the receiver is on another balloon's burst.
+- The driver decides between blocks of samples, which last 3.2 ms. A burst that begins within that
+  long of a decision may go either way.
 - A balloon that has never been heard counts as unheard for longest.
 - Balloons whose bursts can't be predicted take turns at a dwell, which is one `longest_period` of
   listening. The next goes to the one that has gone longest without either a dwell or a packet.
