@@ -30,6 +30,8 @@
 - A burst gives way to a rival that hasn't begun yet, even if that rival then gives way to a third.
   It doesn't give way to one that has already been heard or missed. So a burst is missed just when
   such a rival is still to come, or it begins while the receiver is on another balloon's burst.
+- Once the receiver is waiting for a burst, it stays until that packet comes or the window closes.
+  Another balloon's packet that it overhears is returned too.
 - The driver decides between blocks of samples, which last 3.2 ms. A burst that begins within that
   long of a decision may go either way.
 - A balloon that has never been heard counts as unheard for longest.

@@ -125,6 +125,21 @@ fn Tuner.step(edit self) -> (Heard, Duration) {
     :nothing | :unlocked => same_tracks(old @pursuits, @pursuits)
   }
 
+  // The receiver does what was planned, for as long as was planned.
+  claim before Receiver.listen(_, wanted) {
+    if old @job is some(job) {
+      wanted == job.tuning
+    } else {
+      last Tuner.plan returned job and wanted == job.tuning
+    }
+  }
+
+  claim if old @job is some(job) {
+    is_seen_through(job, result, @job)
+  } else {
+    last Tuner.plan returned job and is_seen_through(job, result, @job)
+  }
+
   if @job is none { @job = @plan(Radio.now()) }
   edit job = @job else panic("it has just been planned")
   accepted = @receiver.listen(job.tuning) else {
@@ -139,7 +154,14 @@ fn Tuner.step(edit self) -> (Heard, Duration) {
     :nothing => {}
     :damaged => job.outcome = :damaged
     :frame(frame) => if @deliver(frame, job.tuning) is some(reception) {
-      @end_job(accepted.ends_at)
+      // A packet from a neighbor on the same channel doesn't end the wait for the burst that's
+      // being served. If it did, a dead balloon might never be found to be missing.
+      if @serves_other_than(frame.packet.id) {
+        @end_job_if_due(accepted.ends_at)
+      } else {
+        @end_job(accepted.ends_at)
+      }
+
       return (:packet(reception), accepted.ends_at)
     }
   }
@@ -156,6 +178,8 @@ fn Tuner.deliver(edit self, frame: Frame, tuned: Tuning) -> Reception? {
     same_tracks(old @pursuits, @pursuits) and not @pursuits.has(frame.packet.id)
   }
 
+  claim @job == old @job
+
   id = frame.packet.id
   edit sender = try @pursuits.get(id)
   if @dwell?.request.id == id { @dwell = none }
@@ -164,6 +188,8 @@ fn Tuner.deliver(edit self, frame: Frame, tuned: Tuning) -> Reception? {
 
 fn Tuner.end_job_if_due(edit self, time: Duration) {
   claim same_tracks(old @pursuits, @pursuits)
+  claim @job
+    == if old @job is some(job) and time < job.until { Job { ..job, reached: time } } else { none }
 
   edit job = @job else return
   job.reached = time
@@ -178,7 +204,7 @@ fn Tuner.end_job_if_due(edit self, time: Duration) {
 // The bursts that began during a job lost out to it. Any after its time only went by because the
 // program didn't call.
 fn Tuner.end_job(edit self, time: Duration) {
-  claim same_tracks(old @pursuits, @pursuits)
+  claim same_tracks(old @pursuits, @pursuits) and @job is none
 
   job = @job.take() else return
   @write_off(min(time, job.until + lead_time), :conflict)
@@ -192,6 +218,7 @@ fn Tuner.write_off(edit self, time: Duration, reason: account.Reason) {
 
 fn Tuner.plan(edit self, now: Duration) -> Job {
   claim same_tracks(old @pursuits, @pursuits)
+  claim result == @next_job(now)
 
   @write_off(now, :unwatched)
   @end_dwell_if_due(now)
@@ -304,6 +331,19 @@ fn Tuner.next_job(self, now: Duration) -> Job {
   // When a burst that gave way goes by, the same balloon's next one has to be considered.
   for burst in bursts { job.until = min(job.until, burst.starts_at) }
   job
+}
+
+// A job lasts until its time is up or the packet that it's for has come, and no longer. One that
+// serves no burst ends on any packet.
+spec fn is_seen_through(job: Job, stepped: (Heard, Duration), after: Job?) -> Bool {
+  (heard, time) = stepped
+  is_answered = heard is :packet(got) and (job.serves is none or job.serves?.id == got.packet.id)
+  if is_answered or time >= job.until {
+    after is none
+  } else {
+    after is some(same)
+      and (same.tuning, same.until, same.serves) == (job.tuning, job.until, job.serves)
+  }
 }
 
 // Of the balloons that need a dwell, this one has waited longest for a turn, with ties going to the

@@ -176,6 +176,19 @@ test "a dead balloon costs the one it conflicted with an eighth, and nothing onc
   expect fly(edit tuner, edit sky, 100s).size == 20
 }
 
+test "a dead balloon goes missing even if another is heard in its place" {
+  offset = each(2_000, 600_000, -600_000)
+  heir = Transmitter { id: 2, frequency: first.frequency + offset, on_at: 30_090ms }
+  transmitters = [Transmitter { ..first, off_at: 30s }, heir, third]
+  var tuner = following([first, third]), sky = Sky(Scenario { transmitters })
+  _ = fly(edit tuner, edit sky, 30s)
+  tuner.follow(Balloon { id: 2, near: heir.frequency, longest_period: 1s })
+  _ = fly(edit tuner, edit sky, 50s)
+  expect tuner.is_missing(1)
+  heard = fly(edit tuner, edit sky, 90s)
+  expect sequences(heard, 2).size >= 34 and sequences(heard, 3).size >= 34
+}
+
 test "a balloon that's forgotten during its dwell gives up the receiver at once" {
   var tuner = Tuner(), sky = Sky(Scenario { transmitters: [first] })
   tuner.follow(Balloon { id: 2, near: second.frequency, longest_period: 1m })
