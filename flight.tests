@@ -18,21 +18,41 @@ pub fn following(transmitters: [Transmitter]) -> Tuner {
   tuner
 }
 
-// Returns the packets that arrive by that time, having checked each against the simulation's truth.
+// Returns the packets that arrive by that time.
 pub fn fly(edit tuner: Tuner, edit sky: Sky, until: Duration) -> List<Reception> {
   var receptions = List<Reception>()
-  with Radio = edit sky {
-    while Radio.now() < until {
-      if tuner.listen(until - Radio.now()) is :packet(reception) {
-        truth = Truth.from_payload(reception.packet.payload)
-        expect (reception.sent_at - truth.sent_at).abs() < 200us
-        expect reception.frequency is none or error_of(reception) < 200
-        receptions.push(reception)
-      }
-    }
+  while sky.time < until {
+    if listen(edit tuner, edit sky, until - sky.time) is some(got) { receptions.push(got) }
   }
 
   receptions
+}
+
+// The same, for a program that calls `listen(timeout)` and then works for a while.
+pub fn fly_and_work(
+  edit tuner: Tuner,
+  edit sky: Sky,
+  until: Duration,
+  timeout: Duration,
+  work: Duration,
+) -> List<Reception> {
+  var receptions = List<Reception>()
+  while sky.time < until {
+    if listen(edit tuner, edit sky, timeout) is some(got) { receptions.push(got) }
+    sky.pass(work)
+  }
+
+  receptions
+}
+
+// Returns the packet from one call, having checked it against the simulation's truth.
+pub fn listen(edit tuner: Tuner, edit sky: Sky, timeout: Duration) -> Reception? {
+  heard = with Radio = edit sky { tuner.listen(timeout) }
+  :packet(reception) = heard else return none
+  truth = Truth.from_payload(reception.packet.payload)
+  expect (reception.sent_at - truth.sent_at).abs() < 200us
+  expect reception.frequency is none or error_of(reception) < 200
+  reception
 }
 
 fn error_of(reception: Reception) -> Int {

@@ -1,4 +1,4 @@
-import ./flight { fly, following, missed_by, senders, sequences }
+import ./flight { fly, fly_and_work, following, missed_by, senders, sequences }
 import ./radio { Frequency }
 import ./sky { Mishap, Scenario, Sky, Transmitter, Trouble }
 
@@ -187,6 +187,15 @@ test "a dead balloon goes missing even if another is heard in its place" {
   expect tuner.is_missing(1)
   heard = fly(edit tuner, edit sky, 90s)
   expect sequences(heard, 2).size >= 34 and sequences(heard, 3).size >= 34
+}
+
+// After the long pause, the dead balloon's window is so wide that the program is busy in every one.
+test "a dead balloon goes missing even if the program keeps dropping samples" {
+  var (tuner, sky) = aloft([Transmitter { ..first, off_at: 20s }, second])
+  sky.pass(10m)
+  _ = fly_and_work(edit tuner, edit sky, sky.time + 12s, timeout: 500ms, work: 60ms)
+  expect tuner.is_missing(1)
+  expect fly_and_work(edit tuner, edit sky, sky.time + 40s, timeout: 500ms, work: 60ms).size >= 34
 }
 
 test "a balloon that's forgotten during its dwell gives up the receiver at once" {

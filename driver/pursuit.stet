@@ -32,6 +32,10 @@ pub data Reception {
 // A balloon is lost once this many attempts in a row have failed. That's enough for each tuning.
 const patience = 5
 
+// An attempt isn't held against a balloon if the program was too slow to take the samples. That's
+// only excused this many times, or a slow program would wait for a dead balloon for ever.
+const excuses = 5
+
 // The time to finish the block that's being read, and then to calibrate a band.
 pub const lead_time: Duration = radio.block_time + radio.settling_time * 9
 
@@ -46,12 +50,16 @@ pub type Pursuit {
 
   // How often the receiver has listened for it in vain since its latest packet.
   failures: Size = 0,
+  excused: Size = 0,
 
   search: Search = Search(),
 
   // When it last had a dwell or was heard, so that balloons can take turns at dwelling.
   pub readonly last_turn: Duration? = none,
 }
+  // After each packet, a balloon has at most ten attempts, and only another packet gives it more.
+  claim @failures <= 5 and @excused <= 5
+  claim every pub method except [receive] { @attempts_left() <= (old self).attempts_left() }
 
 pub data Burst { starts_at: Duration, request: Request }
 
@@ -61,6 +69,12 @@ pub data Dwell { tuning: Tuning, insists: Bool, request: Request }
 pub fn Pursuit.new(balloon: Balloon) -> Pursuit { Pursuit { balloon } }
 
 pub fn Pursuit.is_missing(self) -> Bool { @track is none or @failures >= patience }
+
+pub spec fn Pursuit.attempts_left(self) -> Int {
+  claim 0 <= result <= 10 and (result == 0) == @is_missing()
+
+  if @is_missing() { 0 } else { 10 - @failures - @excused }
+}
 
 // This allows a little extra, since a crystal changes as it cools.
 fn Pursuit.longest_period(self) -> Duration {
@@ -115,8 +129,11 @@ pub fn Pursuit.start_dwell(edit self, now: Duration) -> Dwell {
 
 // Records that the receiver was given to this balloon, and no packet came.
 pub fn Pursuit.listened_in_vain(edit self, reason: Reason) {
+  claim @is_missing() or @attempts_left() < (old self).attempts_left()
+
+  if @is_missing() { return }
   if @next_burst() is not none { @ledger.record(reason, 1) }
-  if reason is not :unwatched and not @is_missing() { @failures += 1 }
+  if reason is :unwatched and @excused < excuses { @excused += 1 } else { @failures += 1 }
 }
 
 // Records the predicted bursts that have begun by that time without the receiver.

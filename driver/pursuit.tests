@@ -74,3 +74,13 @@ test "a burst that was written off and then heard leaves the other reasons stand
   pursuit.write_off(14s, :conflict)
   expect pursuit.hear(14, 14s).missed == Missed { silent: 1, conflict: 1 }
 }
+
+test "five attempts that the program cut short are excused, and five more lose the balloon" {
+  var pursuit = tracked()
+  for _ in 0..10 {
+    expect not pursuit.is_missing()
+    pursuit.listened_in_vain(:unwatched)
+  }
+
+  expect pursuit.is_missing()
+}
