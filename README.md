@@ -39,7 +39,7 @@ fn main() {
 | Call | What it does |
 |-|-|
 | `follow(balloon)` | Starts looking within `spread` of `near` (50 kHz by default), for bursts up to `longest_period` apart (2 s). |
-| `listen(timeout)` | Runs the receiver until a packet comes or the time is up. Call it again within 50 ms, or the chip drops samples. |
+| `listen(timeout)` | Runs the receiver until a packet comes or the time is up. Call it again within 5 ms, or see "Pauses" below. |
 | `track(id)` | Returns the balloon's period, frequency and drift, as far as they're known. |
 | `is_missing(id)` | Says whether the balloon is being searched for. |
 | `forget(id)` | Stops following it. Do this when one lands, since a search costs the others an eighth of their packets. |
@@ -55,6 +55,27 @@ The demo flies three balloons for two hours, through a fade, a loss of lock and 
 about a quarter of a second, simulation included:
 
     stet build demo/main.stet -o tmp/demo && tmp/demo
+
+## Pauses
+The driver only retunes inside `listen`, so work between calls can cost packets. Once every balloon
+has been found, and in a clear sky, this is what happens to a burst that loses no conflict:
+
+| Pause between calls | What it costs |
+|-|-|
+| Up to 5 ms | Nothing, whatever the timeout. |
+| Up to 50 ms | The burst may be lost if the pause covers any of the last 10 ms before it begins. |
+| Longer | The chip drops samples too, so a burst that's under way may be lost as well. |
+
+Such a burst is counted as `unwatched`. Pauses of up to 50 ms never make a balloon go missing.
+
+The losses can fall on one balloon again and again. Of three that send each second, 300 ms apart, a
+program that works for 10 ms after each `listen(100ms)` gets 224 of the first one's 300 packets. So
+if there's work to do, use a timeout that's longer than the periods. Pauses then only come just after
+a packet, and are safe if they end 10 ms before the next burst.
+
+A loss also widens that balloon's window, until it conflicts with its neighbor and takes a turn from
+it. With bursts that begin 80 ms apart and 40 ms of work, the first balloon is heard 280 times in
+300, and the second only 20.
 
 ## What's proved
 - A block of samples reaches the decoder only if the lock detector said `locked` after it was read.

@@ -93,7 +93,8 @@ pub fn Tuner.is_missing(self, id: Identity) -> Bool {
 pub fn Tuner.track(self, id: Identity) -> Track? { @pursuits.get(id)?.track }
 
 // Runs the receiver until a packet arrives from a balloon that's followed, or the time is up. The
-// next call carries on from there, so a short timeout loses nothing.
+// next call carries on from there. Nothing is retuned in between, so a pause of over 5 ms can cost
+// a burst that begins during it, or just after.
 pub fn Tuner.listen(edit self, timeout: Duration) -> Heard uses Radio {
   // A track changes only on a packet that bears its identity, and that packet is returned.
   claim match result {

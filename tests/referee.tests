@@ -44,8 +44,16 @@ pub fn take_off(transmitters: List<Transmitter>) -> (Flight, Tuner, Sky) {
 // `last_heard` is when its balloon's previous packet began.
 pub data Burst { id: Identity, starts_at: Duration, last_heard: Duration, widening: Duration }
 
-pub fn Burst.opens(self) -> Duration { @starts_at - 10ms - @widening }
-pub fn Burst.closes(self) -> Duration { @starts_at + burst_time + 5ms + @widening }
+fn Burst.opens(self) -> Duration { @starts_at - 10ms - @widening }
+fn Burst.closes(self) -> Duration { @starts_at + burst_time + 5ms + @widening }
+
+// Whether the two conflict, and this one's balloon has been unheard for longer.
+pub fn Burst.outranks(self, other: Burst) -> Bool {
+  @id != other.id
+    and @last_heard < other.last_heard
+    and @opens() < other.closes()
+    and other.opens() < @closes()
+}
 
 // A balloon's bursts that begin between two times, as they look to someone at the first.
 fn Flight.bursts_of(self, sender: Transmitter, from: Duration, until: Duration) -> List<Burst> {
@@ -64,11 +72,11 @@ fn Flight.bursts_of(self, sender: Transmitter, from: Duration, until: Duration) 
   bursts
 }
 
-// All that was sent after the balloons were found, leaving a second at each end.
-pub fn Flight.bursts(self, ended_at: Duration) -> List<Burst> {
+// All the bursts that begin between two times, each as it looks when it begins.
+pub fn Flight.bursts(self, from: Duration, until: Duration) -> List<Burst> {
   var bursts = List<Burst>()
   for sender in @transmitters {
-    for sent in @bursts_of(sender, @found_at + 1s, ended_at - 1s) {
+    for sent in @bursts_of(sender, from, until) {
       bursts.append(@bursts_of(sender, sent.starts_at, sent.starts_at + 1us))
     }
   }
@@ -80,15 +88,10 @@ pub fn Flight.was_heard(self, burst: Burst) -> Bool {
   @heard.any(each => each.packet.id == burst.id and each.sent_at == burst.starts_at)
 }
 
-// Whether it conflicts with a burst that begins at `from` or later, from a balloon that has been
-// unheard for longer.
-pub fn Flight.has_rival(self, burst: Burst, from: Duration) -> Bool {
+// Whether it's outranked by a burst that begins at `from` or later.
+fn Flight.has_rival(self, burst: Burst, from: Duration) -> Bool {
   @transmitters.any(sender => {
-    sender.id != burst.id and @bursts_of(sender, from, burst.closes() + 1s).any(rival => {
-      rival.last_heard < burst.last_heard
-        and rival.opens() < burst.closes()
-        and burst.opens() < rival.closes()
-    })
+    @bursts_of(sender, from, burst.closes() + 1s).any(rival => rival.outranks(burst))
   })
 }
 
@@ -101,7 +104,7 @@ fn Flight.is_too_late(self, burst: Burst) -> Bool {
 }
 
 pub fn Flight.expect_the_conflict_rule(self, ended_at: Duration) {
-  bursts = @bursts(ended_at)
+  bursts = @bursts(@found_at + 1s, ended_at - 1s)
   expect @transmitters.all(sender => bursts.any(each => each.id == sender.id and @was_heard(each)))
   for burst in bursts {
     if @was_heard(burst) {

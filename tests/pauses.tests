@@ -1,0 +1,93 @@
+// What a program can rely on if it works between calls of `listen`, as README.md words it.
+import ../flight { listen, sequences }
+import ../sky { Sky, Transmitter }
+import ../tuner { Missed, Tuner }
+import ./referee { Burst, Flight, Rhythms, balloons, take_off }
+
+// The program calls `listen(timeout)`, and then works.
+data Turn { timeout: Duration, work: Duration }
+data Pause { from: Duration, until: Duration }
+
+// Takes those turns over and over, and checks the promise for every burst.
+fn take_turns(
+  edit flight: Flight,
+  edit tuner: Tuner,
+  edit sky: Sky,
+  turns: [Turn],
+  until: Duration,
+) {
+  var pauses = List<Pause>()
+  while sky.time < until {
+    turn = turns[pauses.size % turns.size]
+    if listen(edit tuner, edit sky, turn.timeout) is some(got) { flight.heard.push(got) }
+    pauses.push(Pause { from: sky.time, until: sky.time + turn.work })
+    sky.pass(turn.work)
+    expect flight.transmitters.all(each => not tuner.is_missing(each.id))
+  }
+
+  long_pauses = pauses.filter(pause => pause.until - pause.from > 5ms)
+  lost = lost_without_a_conflict(flight, until)
+  for burst in lost {
+    expect long_pauses.any(pause => pause.from <= burst.starts_at <= pause.until + 10ms)
+  }
+
+  for got in flight.heard.filter(each => each.sent_at > flight.found_at + 3s) {
+    expect got.missed == Missed { conflict: got.missed.conflict, unwatched: got.missed.unwatched }
+    previous = flight.heard.last_where(
+      each => each.packet.id == got.packet.id and each.sent_at < got.sent_at
+    ) else panic("it had been found")
+    expect got.missed.unwatched
+      >= lost.count(burst => burst.id == got.packet.id and burst.last_heard == previous.sent_at)
+  }
+}
+
+fn lost_without_a_conflict(flight: Flight, ended_at: Duration) -> List<Burst> {
+  all = flight.bursts(flight.found_at, ended_at)
+  flight.bursts(flight.found_at + 1s, ended_at - 1s)
+    .filter(burst => not flight.was_heard(burst) and not all.any(rival => rival.outranks(burst)))
+}
+
+type WorkMicros = Int where 0 <= it <= 50_000
+data Habit { timeout_ms: u8, work: WorkMicros }
+type Habits = List<Habit> where 1 <= it.size <= 4
+
+test "a pause only costs a burst if it's over 5 ms, and comes just as the burst begins" (
+  rhythms: Rhythms,
+  habits: Habits,
+  is_quick: Bool,
+) {
+  set_time_limit(120s)
+  turns = habits.map(habit => Turn {
+    timeout: 1ms * Int(habit.timeout_ms),
+    work: 1us * if is_quick { 5_000 - habit.work / 10 } else { 50_000 - habit.work },
+  })
+
+  var (flight, tuner, sky) = take_off(balloons(rhythms))
+  take_turns(edit flight, edit tuner, edit sky, turns, sky.time + 12s)
+}
+
+// Returns how many of each balloon's 300 packets are heard. They send each second, at these times.
+fn packets_heard(phases: List<Int>, timeout: Duration, work: Duration) -> List<Int> {
+  transmitters = List.filled_by(phases.size, i => Transmitter {
+    id: u16(i),
+    frequency: 400_500_000 + 1_300_000 * i,
+    on_at: 1ms * phases[i],
+  })
+
+  var (flight, tuner, sky) = take_off(transmitters)
+  start = sky.time
+  take_turns(edit flight, edit tuner, edit sky, [Turn { timeout, work }], start + 301s)
+  heard = flight.heard.filter(each => start <= each.sent_at < start + 300s)
+  transmitters.map(each => sequences(heard, each.id).size)
+}
+
+test packets_heard {
+  [100, 400, 700], 0s, 5ms     => [300, 300, 300]
+  [100, 400, 700], 100ms, 5ms  => [300, 300, 300]
+  [100, 400, 700], 100ms, 10ms => [224, 300, 300]
+
+  // With a long timeout, the program only pauses just after a packet.
+  [100, 400, 700], 1s, 200ms   => [300, 300, 300]
+  [100, 180], 1s, 5ms          => [300, 300]
+  [100, 180], 1s, 40ms         => [280, 20]
+}
