@@ -109,7 +109,16 @@ pub fn Tuner.listen(edit self, timeout: Duration) -> Heard uses Radio {
       and frame.packet == reception.packet
   }
 
+  // Neither the packet's frequency nor the track's is a mirror.
+  claim if result is :packet(reception) {
+    last Receiver.listen(_, tuned) returned _
+      and @track(reception.packet.id) is some(now)
+      and now.carrier?.frequency == reception.frequency
+      and track.avoids_the_mirror((old self).track(reception.packet.id), tuned, now)
+  }
+
   claim never uses Radio.read except [Receiver.listen]
+  claim never uses Radio.tune except [Receiver.listen]
   claim before Radio.tune(oscillator, _, _) { not tuning.is_near_a_harmonic(oscillator) }
 
   deadline = Radio.now() + timeout
@@ -124,6 +133,12 @@ fn Tuner.step(edit self) -> (Heard, Duration) {
   claim match result.0 {
     :packet(reception) => records(reception, old @pursuits, @pursuits)
     :nothing | :unlocked => same_tracks(old @pursuits, @pursuits)
+  }
+
+  claim if result.0 is :packet(reception) {
+    last Receiver.listen(_, tuned) returned _
+      and @track(reception.packet.id) is some(now)
+      and track.avoids_the_mirror((old self).track(reception.packet.id), tuned, now)
   }
 
   // The receiver does what was planned, for as long as was planned.
@@ -179,6 +194,11 @@ fn Tuner.deliver(edit self, frame: Frame, tuned: Tuning) -> Reception? {
     same_tracks(old @pursuits, @pursuits) and not @pursuits.has(frame.packet.id)
   }
 
+  claim if result is not none {
+    @track(frame.packet.id) is some(now)
+      and track.avoids_the_mirror((old self).track(frame.packet.id), tuned, now)
+  }
+
   claim @job == old @job
 
   id = frame.packet.id
@@ -191,6 +211,9 @@ fn Tuner.end_job_if_due(edit self, time: Duration) {
   claim same_tracks(old @pursuits, @pursuits)
   claim @job
     == if old @job is some(job) and time < job.until { Job { ..job, reached: time } } else { none }
+  claim if old @job is some(job) and time >= job.until and job.serves is some(served) {
+    last Pursuit.listened_in_vain(owner, _) returned _ and owner.balloon.id == served.id
+  }
 
   edit job = @job else return
   job.reached = time
@@ -380,6 +403,7 @@ spec fn records(
   after.get(sender)?.track is some(now)
     and now.sequence == reception.packet.sequence
     and now.heard_at == reception.sent_at
+    and now.carrier?.frequency == reception.frequency
     and pursuit.accounts_for_the_gap(reception, before.get(sender)?.track)
     and every id: Identity {
       id == sender or after.get(id)?.track == before.get(id)?.track

@@ -20,6 +20,12 @@ pub spec fn Sighting.fits(self, frequency: Int) -> Bool {
   (frequency - @tuning.oscillator).abs() == @tuning.filter.center + @offset
 }
 
+// Whether a frequency is a reading of a transmitter on `real`, however badly its offset was
+// measured. Its mirror is more than ten times as far away.
+pub spec fn is_a_reading_of(frequency: Int, real: Int) -> Bool {
+  (frequency - real).abs() <= 43_000
+}
+
 // Returns the frequency of a balloon that was last on `known`, unless it has moved too far to tell.
 pub fn Sighting.follow(self, known: Frequency) -> Int? {
   claim every real: Int {

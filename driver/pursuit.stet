@@ -151,6 +151,8 @@ pub fn Pursuit.receive(edit self, frame: Frame, tuned: Tuning) -> Reception {
   claim @track is some(now)
     and now.sequence == frame.packet.sequence
     and now.heard_at == frame.starts_at
+    and now.carrier?.frequency == result.frequency
+    and track.avoids_the_mirror(old @track, tuned, now)
   claim accounts_for_the_gap(result, old @track)
 
   var unheard: Size = frame.packet.sequence, restarted = false

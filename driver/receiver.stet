@@ -30,6 +30,11 @@ pub fn Receiver.listen(edit self, wanted: Tuning) -> Accepted? {
     old @locked_to == wanted or (Radio.tune called and last Radio.lock returned :locked)
   }
 
+  // What's heard is heard on the tuning that was asked for.
+  claim before Radio.tune(oscillator, _, filter) {
+    oscillator == wanted.oscillator and filter == wanted.filter
+  }
+
   if @locked_to != wanted {
     @locked_to = none
     @decoder = Decoder()

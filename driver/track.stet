@@ -34,6 +34,29 @@ pub type Track {
 
 pub Track is Equal
 
+// Whether the latest packet could have been sent on `real`, and any carrier is that frequency and
+// not its mirror.
+pub spec fn Track.is_true_to(self, real: Int) -> Bool {
+  @sighting.tuning.passes(real)
+    and if @carrier is some(carrier) { mirror.is_a_reading_of(carrier.frequency, real) }
+}
+
+// If `before` was true to the balloon, then so is `after`, given a packet heard on that tuning. The
+// balloon may have moved by up to 400 kHz in between.
+pub spec fn avoids_the_mirror(before: Track?, tuned: Tuning, after: Track) -> Bool {
+  opaque
+
+  every real: Int {
+    every earlier: Int {
+      is_comparable = if before is some(known) {
+        known.is_true_to(earlier) and (real - earlier).abs() <= 400_000
+      }
+
+      if tuned.passes(real) and is_comparable { after.is_true_to(real) }
+    }
+  }
+}
+
 internal fn Track.new(frame: Frame, tuned: Tuning) -> Track {
   claim result.heard_at == frame.starts_at and result.sequence == frame.packet.sequence
   claim result.period is none and result.carrier is none
@@ -54,6 +77,7 @@ internal fn Track.is_continued_by(self, next: Packet) -> Bool { next.sequence > 
 // come from a restart that went unnoticed, and waiting that long would lose the balloon.
 internal fn Track.after(self, frame: Frame, tuned: Tuning, longest: Duration) -> Track {
   claim result.heard_at == frame.starts_at and result.sequence == frame.packet.sequence
+  claim avoids_the_mirror(self, tuned, result)
 
   fresh = Track(frame, tuned)
   if not @is_continued_by(frame.packet) or frame.starts_at <= @heard_at { return fresh }

@@ -58,3 +58,8 @@ pub spec fn is_near_a_harmonic(oscillator: Int) -> Bool {
   past = oscillator % radio.reference_clock
   min(past, radio.reference_clock - past) <= radio.whistle_reach
 }
+
+// Whether the chip lets a transmitter on this frequency through, on either side of the oscillator.
+pub spec fn Tuning.passes(self, frequency: Int) -> Bool {
+  ((frequency - @oscillator).abs() - @filter.center).abs() <= radio.filter_reach
+}
