@@ -50,3 +50,4 @@
 - If a balloon sent fewer bursts than were predicted, all that were missed count as unwatched.
 - Packets from balloons that aren't followed are dropped.
 - `forget` frees the receiver at once, unless it's in the middle of another balloon's burst or dwell.
+- A balloon just outside the band is still heard, but its packets have no frequency.

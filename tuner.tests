@@ -69,6 +69,35 @@ test "a mirror is unmasked" {
   expect heard.map(each => each.frequency is none) == [true, false, false, false, false]
 }
 
+type Channel = Frequency where it <= 405_100_000
+
+fn expect_to_be_unmasked(near: Channel, miss: i8) {
+  oscillator = Tuning(near, :above, :low).oscillator
+  real = 2 * oscillator - near + 50 * Int(miss)
+  var tuner = Tuner()
+  var sky = Sky(Scenario { transmitters: [Transmitter { ..first, frequency: real }] })
+  tuner.follow(Balloon { id: 1, near, longest_period: 1s })
+  heard = fly(edit tuner, edit sky, 4s)
+  expect heard.map(each => each.frequency is none) == [true, false, false]
+  expect tuner.track(1)?.carrier is some(carrier) and (carrier.frequency - real).abs() < 200
+}
+
+// The proof that it's never the mirror would hold of a driver that gave no frequency at all.
+test "a balloon that's first heard in a mirror gets its real frequency" (near: Channel, miss: i8) {
+  expect_to_be_unmasked(near, miss)
+}
+
+test "a mirror is unmasked even if it seems to be just outside the band" {
+  expect_to_be_unmasked(radio.lowest_frequency, each(0, 100))
+}
+
+test "a balloon that has drifted just outside the band is still heard, without a frequency" {
+  leaving = Transmitter { ..first, frequency: 406_100_000, drift: 4_000, cooling_time: 1s }
+  var tuner = following([leaving]), sky = Sky(Scenario { transmitters: [leaving] })
+  _ = fly(edit tuner, edit sky, 5s)
+  expect fly(edit tuner, edit sky, 15s).map(each => each.frequency) == List.filled(10, none)
+}
+
 test "a stranger's packets aren't returned, and change no track" {
   stranger = Transmitter { id: 9, frequency: first.frequency + 3_000, on_at: 10_100ms }
   transmitters = [Transmitter { ..first, off_at: 10s }, stranger]

@@ -66,8 +66,12 @@ pub fn Sighting.retune(self, attempt: Size) -> Tuning {
   if turn == 4 { return @tuning }
   filter = if turn < 2 { @tuning.filter } else { tuning.other_filter(@tuning.filter) }
   side = if turn % 2 == 0 { @tuning.side.opposite() } else { @tuning.side }
-  candidate = Frequency.of(if side is :above { @upper() } else { @lower() }) else return @tuning
-  Tuning(candidate, side, filter)
+  candidate = if side is :above { @upper() } else { @lower() }
+
+  // The tuned channel has to be tried even if the signal seems to be just beyond the band's edge.
+  // Staying put would hear the same packet from the same side, and never get to the next attempt.
+  if turn % 2 == 1 and Frequency.of(candidate) is none { return @tuning }
+  Tuning(tuning.nearest_frequency(candidate), side, filter)
 }
 
 fn is_close(a: Int, b: Int) -> Bool { (a - b).abs() <= tolerance }

@@ -56,7 +56,7 @@ fn Sweep.next_channel(edit self, center: Frequency, reach: Int) -> Tuning {
     if @step == 0 or nearest_heard < if is_above { room_above } else { room_below } {
       @step += 1
       channel =
-        track.nearest_frequency(if is_above { center + distance } else { center - distance })
+        tuning.nearest_frequency(if is_above { center + distance } else { center - distance })
       return Tuning.for_attempt(channel, :above, :low, @passes)
     }
 

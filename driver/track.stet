@@ -3,7 +3,7 @@ import ../radio { Frequency }
 import ./decoder { Frame }
 import ./mirror { Sighting }
 import ./packet { Packet, burst_time }
-import ./tuning { Side, Tuning }
+import ./tuning { Side, Tuning, nearest_frequency }
 
 pub type Period = Duration where it >= burst_time
 
@@ -133,9 +133,4 @@ internal fn Track.aim(self, time: Duration, attempt: Size) -> Tuning {
   tuned = @sighting.tuning
   side: Side = if tuned.oscillator > carrier.frequency { :above } else { :below }
   Tuning.for_attempt(nearest_frequency(carrier.frequency + drifted), side, tuned.filter, attempt)
-}
-
-// A signal just outside the chip's range can still be heard from its edge.
-pub fn nearest_frequency(hertz: Int) -> Frequency {
-  hertz.clamp(radio.lowest_frequency, radio.highest_frequency)
 }

@@ -63,3 +63,8 @@ pub spec fn is_near_a_harmonic(oscillator: Int) -> Bool {
 pub spec fn Tuning.passes(self, frequency: Int) -> Bool {
   ((frequency - @oscillator).abs() - @filter.center).abs() <= radio.filter_reach
 }
+
+// A signal just outside the chip's range can still be heard from its edge.
+pub fn nearest_frequency(hertz: Int) -> Frequency {
+  hertz.clamp(radio.lowest_frequency, radio.highest_frequency)
+}
