@@ -196,6 +196,16 @@ test "a balloon that drifts during a long fade is found again" {
   expect heard[0].missed.silent == 5 and heard[0].frequency is not none and not tuner.is_missing(1)
 }
 
+test "a balloon that drifts onto its own mirror while it's unheard isn't taken to have stayed" {
+  var (tuner, sky) = aloft([Transmitter { ..first, drift: each(600_000, -600_000) }], 5s)
+  sky.pass(3h)
+
+  // The search hears the upper mirror at once, and has to sweep for the lower. `fly` checks each
+  // frequency that it's given.
+  heard = fly(edit tuner, edit sky, sky.time + 5m)
+  expect heard[0].frequency is none and heard[1].frequency is not none
+}
+
 test "a dead balloon costs the one it conflicted with an eighth, and nothing once it's forgotten" {
   var (tuner, sky) = aloft([first, Transmitter { ..second, on_at: 110ms, off_at: 30s }], 30s)
   expect sequences(fly(edit tuner, edit sky, 40s), 1).size >= 4

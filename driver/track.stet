@@ -13,6 +13,9 @@ const period_tolerance = 2ms
 // The drift is averaged over about this long, since each reading is off by some tens of hertz.
 const drift_memory = 10s
 
+// In a longer silence than this, a balloon may have drifted to where its mirror was.
+const longest_silence = 10m
+
 pub data Carrier { frequency: Frequency, drift_per_minute: Int }
 
 pub type Track {
@@ -41,18 +44,21 @@ pub spec fn Track.is_true_to(self, real: Int) -> Bool {
     and if @carrier is some(carrier) { mirror.is_a_reading_of(carrier.frequency, real) }
 }
 
-// If `before` was true to the balloon, then so is `after`, given a packet heard on that tuning. The
-// balloon may have moved by up to 400 kHz in between.
+// After a packet on that tuning, the track is true to the balloon that sent it. That needs nothing
+// more for a first packet, a restart or a long silence. Otherwise the track has to have been true
+// before, and the balloon can have moved by up to 400 kHz since.
 pub spec fn avoids_the_mirror(before: Track?, tuned: Tuning, after: Track) -> Bool {
   opaque
 
   every real: Int {
     every earlier: Int {
-      is_comparable = if before is some(known) {
-        known.is_true_to(earlier) and (real - earlier).abs() <= 400_000
+      is_covered = if before is some(known) {
+        after.sequence <= known.sequence
+          or (after.sequence > Int(known.sequence) + 1 and after.heard_at - known.heard_at > 10m)
+          or (known.is_true_to(earlier) and (real - earlier).abs() <= 400_000)
       }
 
-      if tuned.passes(real) and is_comparable { after.is_true_to(real) }
+      if tuned.passes(real) and is_covered { after.is_true_to(real) }
     }
   }
 }
@@ -83,11 +89,12 @@ internal fn Track.after(self, frame: Frame, tuned: Tuning, longest: Duration) ->
   if not @is_continued_by(frame.packet) or frame.starts_at <= @heard_at { return fresh }
   elapsed = frame.starts_at - @heard_at
   bursts = frame.packet.sequence - @sequence
+  is_stale = bursts > 1 and elapsed > longest_silence
   Track {
     ..fresh,
     spacing: elapsed / bursts,
     period: @period_after(elapsed, bursts, longest),
-    carrier: @carrier_after(elapsed, fresh.sighting),
+    carrier: if is_stale { none } else { @carrier_after(elapsed, fresh.sighting) },
   }
 }
 

@@ -60,3 +60,12 @@ test "a frequency that jumps has to be confirmed again" {
   track.hear(12, 12s, 402_400_000)
   expect track.period == 1s and track.carrier is none
 }
+
+test "a frequency has to be confirmed again after a silence of over ten minutes" {
+  (sequence, silence, is_kept) =
+    each((u32(611), 10m, true), (u32(612), 601s, false), (u32(12), 601s, true))
+  var track = first_heard()
+  track.hear(11, 11s)
+  track.hear(sequence, 11s + silence)
+  expect (track.carrier is not none) == is_kept
+}
