@@ -320,17 +320,30 @@ fn Tuner.next_job(self, now: Duration) -> Job {
   claim if result.serves is none {
     every _, each in @pursuits {
       if each.next_burst() is some(burst) and burst.request.opens <= now {
-        (@hold() is some(search) and schedule.must_give_way(burst.request, search))
-          or any _, rival in @pursuits {
-            rival.next_burst() is some(other)
-              and schedule.must_give_way(burst.request, other.request)
-          }
+        @is_outranked(burst.request)
+      }
+    }
+  }
+
+  // The next decision is planned in time: by the start of every burst, and by the opening of any
+  // that doesn't have to give way.
+  claim if result.serves is none {
+    every _, each in @pursuits {
+      if each.next_burst() is some(burst) {
+        result.until <= burst.starts_at
+          and (result.until <= burst.request.opens or @is_outranked(burst.request))
       }
     }
   }
 
   bursts = @pursuits.filter_map((_, each) => each.next_burst())
   chosen = schedule.choose(bursts.map(burst => burst.request), @hold()).map(at => bursts[at])
+
+  // This step makes both claims about waiting quick to prove.
+  prove every burst in bursts {
+    @is_outranked(burst.request)
+      or (chosen is some(first) and first.request.opens <= burst.request.opens)
+  }
 
   // With nobody to follow, it idles on any channel.
   var job = Job { tuning: Tuning(radio.lowest_frequency, :above, :low), until: now, serves: none }
@@ -355,6 +368,14 @@ fn Tuner.next_job(self, now: Duration) -> Job {
   // When a burst that gave way goes by, the same balloon's next one has to be considered.
   for burst in bursts { job.until = min(job.until, burst.starts_at) }
   job
+}
+
+// Whether a burst has to give way, to a search or to another balloon's next burst.
+spec fn Tuner.is_outranked(self, request: Request) -> Bool {
+  (@hold() is some(search) and schedule.must_give_way(request, search))
+    or any _, rival in @pursuits {
+      rival.next_burst() is some(other) and schedule.must_give_way(request, other.request)
+    }
 }
 
 // A job lasts until its time is up or the packet that it's for has come, and no longer. One that

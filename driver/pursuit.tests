@@ -1,5 +1,10 @@
 fn Pursuit.hear(edit self, sequence: u32, starts_at: Duration) -> Reception {
-  frame = Frame { packet: Packet { id: 1, sequence, payload: [0; 16] }, starts_at, offset: 0 }
+  frame = Frame {
+    packet: Packet { id: @balloon.id, sequence, payload: [0; 16] },
+    starts_at,
+    offset: 0,
+  }
+
   @receive(frame, Tuning(402_100_000, if sequence % 2 == 0 { :above } else { :below }, :low))
 }
 
@@ -83,4 +88,12 @@ test "five attempts that the program cut short are excused, and five more lose t
   }
 
   expect pursuit.is_missing()
+}
+
+test "a dwell spans the longer of the period that was given and the one that was measured" {
+  (period, closes) = each((1s, 102_087_450us), (3_200ms, 103_306_200us))
+  var pursuit = Pursuit(Balloon { id: 1, near: 402_100_000 })
+  for n in 0..3 { _ = pursuit.hear(u32(n), period * n) }
+  for _ in 0..5 { pursuit.listened_in_vain(:silent) }
+  expect pursuit.start_dwell(100s).request.closes == closes
 }

@@ -38,12 +38,12 @@ test "both kinds of dwell come within 6 kHz of every frequency in the spread" (
 test "the search for a lost balloon starts where it was, and widens with time" {
   frame = Frame {
     packet: Packet { id: 1, sequence: 0, payload: [0; 16] },
-    starts_at: 0s,
+    starts_at: 1h,
     offset: 0,
   }
 
   lost = Track(frame, Tuning(403_100_000, :above, :low))
-  (now, furthest) = each((1s, 0), (10m, 24_000))
+  (now, furthest) = each((1h + 1s, 0), (1h + 10m, 24_000))
   var search = Search()
   looks = List.filled_by(100, _ => channel_of(search.next(402_100_000, 0, lost, now).tuning))
   expect looks[0] == 403_100_000

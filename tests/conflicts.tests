@@ -9,6 +9,21 @@ test "every burst of a flight is heard or missed as the conflict rule says" (rhy
   flight.expect_the_conflict_rule(sky.time)
 }
 
+test "a balloon that dies goes missing, and then no other is left unheard" (rhythms: Rhythms) {
+  set_time_limit(120s)
+  var transmitters = balloons(rhythms)
+  transmitters[0].off_at = 1m
+  var (_, tuner, sky) = take_off(transmitters)
+
+  // It may take one round of turns to become the one that's unheard for longest, and then has five.
+  _ = fly(edit tuner, edit sky, 65s)
+  expect tuner.is_missing(0)
+  for _ in 0..5 {
+    heard = senders(fly(edit tuner, edit sky, sky.time + 3s))
+    expect transmitters[1..].all(each => heard.has(each.id))
+  }
+}
+
 // Balloons 1, 2 and 3 are last heard in that order, and then their bursts begin this many
 // milliseconds from the 21st second. Returns which of those bursts are heard.
 fn heard_of(one: Int, two: Int, three: Int) -> List<Int> {
