@@ -26,7 +26,8 @@
 
 ## Other rules
 - Bursts conflict when their windows overlap. A window opens about 10 ms early, to retune, and closes
-  about 5 ms late. It widens by 1 ms at each end for every burst since the last packet.
+  about 5 ms late. It widens by 1 ms at each end for every burst since the last packet, up
+  to half a period.
 - A burst gives way to a rival that hasn't begun yet, even if that rival then gives way to a third.
   It doesn't give way to one that has already been heard or missed. So a burst is missed just when
   such a rival is still to come, or it begins while the receiver is on another balloon's burst.
@@ -51,5 +52,5 @@
   afresh, and the packet says `restarted`.
 - If a balloon sent fewer bursts than were predicted, all that were missed count as unwatched.
 - Packets from balloons that aren't followed are dropped.
-- `forget` frees the receiver at once, unless it's in the middle of another balloon's burst or dwell.
+- `forget` frees the receiver at once. Another balloon's burst or dwell goes on.
 - A balloon just outside the band is still heard, but its packets have no frequency.

@@ -82,22 +82,36 @@ it. With bursts that begin 80 ms apart and 40 ms of work, the first balloon is h
   After a loss of lock, nothing is read until a retune has locked. This trusts the chip's detector
   to latch, and a retune to empty its queue.
 - A balloon's track changes only when `listen` returns a packet with its identity, and every packet
-  that's returned has passed its checksum. `forget` drops just that balloon's track.
+  that's returned has passed its checksum.
+- `forget` drops that balloon's track and no other. The receiver is no longer held for it, and
+  another balloon's burst isn't cut short.
 - The scheduler never picks a burst that overlaps the next burst of a balloon that's been unheard for
-  longer, or equally long with a lower identity. It only leaves the receiver to a search while every
-  burst that's due has to give way by that rule. Predicting the bursts, asking the scheduler in time
-  and doing what it says are only tested.
+  longer, or equally long with a lower identity. It only waits or searches while every burst that's
+  due has to give way by that rule, and plans to decide again by the time one doesn't. The receiver
+  then stays on the chosen burst's tuning until its packet comes or its window closes. Predicting the
+  bursts is only tested, and so is who gets heard over a whole flight.
+- Balloons whose bursts can't be predicted are given the search in turn. Among those that have never
+  had a turn, the lowest identity goes first. Where the search then tunes is only tested.
+- After each of its packets, at most ten of a balloon's predicted bursts are listened for in vain
+  before it counts as missing. The share that the search then takes from the others is only tested.
 - A packet's account adds up to exactly the gap in its balloon's sequence numbers. Which reason each
   burst gets is only tested.
+- The frequency that `listen` and `track` give is never the mirror. It's within 43 kHz of the
+  balloon's, and a mirror is over 500 kHz away. This assumes that the packets came through the chip's
+  filter, and that the balloon never moves by over 400 kHz from one packet to the next. It may move
+  any distance at a restart that's reported, or while its bursts are missed for over ten minutes.
+  That a frequency is given at all, and is right to 200 Hz, is only tested.
 - The oscillator is never tuned to where it whistles.
 - A calibration takes at most seven tries. That it finds the band is tested, for every pair of an old
   and a new band.
-- Comparing two packets never picks the mirror, if the balloon moved at most 400 kHz between them.
-  If it moved at most 100 kHz, hearing it from both sides always gives its frequency. Measuring each
-  packet's offset, and keeping the answer in the track, are only tested.
 
 ## What's only tested
-The decoder is compared with a plain one. The search, the estimates of period and drift, and recovery
-from fades, jamming, restarts and dead balloons are tested on simulated flights, both written and
-generated. Nothing has run on real hardware, and the simulation has no weak signals or timing jitter.
-Indexes and arithmetic that aren't proved safe are checked at run time.
+- In generated flights, a referee checks that each burst is heard or missed as the conflict rule
+  says, and that pauses cost no more than "Pauses" allows. Those balloons don't drift or fade.
+- The decoder is compared with a plain one.
+- The search, the estimates of period and drift, and recovery from fades, jamming, restarts and dead
+  balloons are tested on simulated flights, both written and generated.
+
+Nothing has run on real hardware, and the simulation has no weak signals or timing jitter. Indexes
+and arithmetic that aren't proved safe are checked at run time, and the proofs say nothing about a
+call that panics.
