@@ -45,8 +45,8 @@ pub spec fn Track.is_true_to(self, real: Int) -> Bool {
 }
 
 // After a packet on that tuning, the track is true to the balloon that sent it. That needs nothing
-// more for a first packet, a restart or a long silence. Otherwise the track has to have been true
-// before, and the balloon can have moved by up to 400 kHz since.
+// more for a first packet, a possible restart or a long silence. Otherwise the track has to have
+// been true before, and the balloon can have moved by up to 400 kHz since.
 pub spec fn avoids_the_mirror(before: Track?, tuned: Tuning, after: Track) -> Bool {
   opaque
 
@@ -54,6 +54,7 @@ pub spec fn avoids_the_mirror(before: Track?, tuned: Tuning, after: Track) -> Bo
     every earlier: Int {
       is_covered = if before is some(known) {
         after.sequence <= known.sequence
+          or had_time_to_restart(known, after)
           or (after.sequence > Int(known.sequence) + 1 and after.heard_at - known.heard_at > 10m)
           or (known.is_true_to(earlier) and (real - earlier).abs() <= 400_000)
       }
@@ -61,6 +62,14 @@ pub spec fn avoids_the_mirror(before: Track?, tuned: Tuning, after: Track) -> Bo
       if tuned.passes(real) and is_covered { after.is_true_to(real) }
     }
   }
+}
+
+// Whether the balloon could have begun again from 0 since the earlier packet, and counted up to the
+// later one at the same period.
+spec fn had_time_to_restart(before: Track, after: Track) -> Bool {
+  before.sequence > 0
+    and before.period is some(period)
+    and (after.heard_at - before.heard_at).micros() >= period.micros() * after.sequence
 }
 
 internal fn Track.new(frame: Frame, tuned: Tuning) -> Track {

@@ -1,6 +1,6 @@
 // A restart doesn't show in the sequence numbers if the balloon has counted past its old number by
 // the time it's found again.
-import ../flight { fly, following }
+import ../flight { fly, following, listen }
 import ../sky { Scenario, Sky, Transmitter }
 
 test "a balloon that's restarted on its own mirror isn't taken to have stayed" {
@@ -14,4 +14,34 @@ test "a balloon that's restarted on its own mirror isn't taken to have stayed" {
   heard = fly(edit tuner, edit sky, 1m)
   expect not heard[0].restarted and heard[0].frequency is none
   expect fly(edit tuner, edit sky, 70s).count(each => each.frequency is not none) == 10
+}
+
+type PeriodMillis = Int where 200 <= it <= 2_000
+type Bursts = Int where 2 <= it <= 12
+type Millis = Int where 0 <= it <= 30_000
+
+// The balloon sends some bursts, is off for a while, and is then on for a while before the program
+// listens again.
+data Restart { period: PeriodMillis, bursts: Bursts, off_for: Millis, unwatched_for: Millis }
+
+test "after any restart, a balloon is only ever given its real frequency" (
+  restart: Restart,
+  miss: i8,
+) {
+  set_time_limit(120s)
+  period = 1ms * restart.period
+  off_at = period * restart.bursts
+  before = Transmitter { id: 1, frequency: 402_200_000, period, on_at: 100ms, off_at }
+
+  // It comes back on its own channel, or on any of that channel's mirrors.
+  moved = each(0, 600_000, -600_000, 900_000, -900_000) + 40 * Int(miss)
+  on_at = off_at + 1ms * restart.off_for
+  after = Transmitter { id: 1, frequency: before.frequency + moved, period, on_at }
+
+  var tuner = following([before]), sky = Sky(Scenario { transmitters: [before, after] })
+  expect fly(edit tuner, edit sky, off_at).last()?.frequency is not none
+  sky.pass(1ms * (restart.off_for + restart.unwatched_for))
+  while listen(edit tuner, edit sky, 1s)?.frequency is none { expect sky.time < 5m }
+  expect fly(edit tuner, edit sky, sky.time + period * 3).count(each => each.frequency is not none)
+    >= 2
 }
