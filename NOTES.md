@@ -44,8 +44,9 @@
   whole `longest_period` at a time, up to five times.
 - The search for a lost balloon centers on its last frequency, widens by 50 Hz a second, and never
   gives up.
-- A frequency has to be confirmed again if it jumps by over 100 kHz, or if bursts have been missed
-  for over ten minutes. Until then it's none.
+- A frequency has to be confirmed again if it jumps by over 100 kHz, if bursts have been missed for
+  over ten minutes, or if a packet is off its time by over half a period or a 64th of the wait.
+  Until then it's none.
 - A period above `longest_period` is believed once it has been measured twice running.
 - A balloon numbers its bursts from 0, so its first packet reports all earlier ones as unwatched.
 - A sequence number that doesn't advance means a restart. The track and the account then start

@@ -99,7 +99,8 @@ it. With bursts that begin 80 ms apart and 40 ms of work, the first balloon is h
 - The frequency that `listen` and `track` give is never the mirror. It's within 43 kHz of the
   balloon's, and a mirror is over 500 kHz away. This assumes that the packets came through the chip's
   filter, and that the balloon never moves by over 400 kHz from one packet to the next. It may move
-  any distance at a restart that's reported, or while its bursts are missed for over ten minutes.
+  any distance at a restart that's reported or that keeps the period it was known to have, or while
+  its bursts are missed for over ten minutes.
   That a frequency is given at all, and is right to 200 Hz, is only tested.
 - The oscillator is never tuned to where it whistles.
 - A calibration takes at most seven tries. That it finds the band is tested, for every pair of an old

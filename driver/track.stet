@@ -98,13 +98,20 @@ internal fn Track.after(self, frame: Frame, tuned: Tuning, longest: Duration) ->
   if not @is_continued_by(frame.packet) or frame.starts_at <= @heard_at { return fresh }
   elapsed = frame.starts_at - @heard_at
   bursts = frame.packet.sequence - @sequence
-  is_stale = bursts > 1 and elapsed > longest_silence
+  is_stale = (bursts > 1 and elapsed > longest_silence) or not @is_on_time(elapsed, bursts)
   Track {
     ..fresh,
     spacing: elapsed / bursts,
     period: @period_after(elapsed, bursts, longest),
     carrier: if is_stale { none } else { @carrier_after(elapsed, fresh.sighting) },
   }
+}
+
+// A packet that's far from its time may follow a restart that its number doesn't show. A restart
+// costs at least a period, and cooling changes the time by much less than a 64th.
+fn Track.is_on_time(self, elapsed: Duration, bursts: u32) -> Bool {
+  period = @period else @spacing else return true
+  (elapsed - period * bursts).abs() <= min(period / 2, elapsed / 64)
 }
 
 fn Track.period_after(self, elapsed: Duration, bursts: u32, longest: Duration) -> Period? {

@@ -62,10 +62,26 @@ test "a frequency that jumps has to be confirmed again" {
 }
 
 test "a frequency has to be confirmed again after a silence of over ten minutes" {
-  (sequence, silence, is_kept) =
-    each((u32(611), 10m, true), (u32(612), 601s, false), (u32(12), 601s, true))
+  (period, bursts, is_kept) = each((1s, 600, true), (1s, 601, false), (601s, 1, true))
+  var track = first_heard()
+  track.hear(11, 10s + period)
+  track.hear(u32(11 + bursts), track.heard_at + period * bursts)
+  expect (track.carrier is not none) == is_kept
+}
+
+// Whether a balloon that sends each second keeps its frequency, if a packet is that late.
+fn keeps_its_frequency(bursts: Int, late: Duration) -> Bool {
   var track = first_heard()
   track.hear(11, 11s)
-  track.hear(sequence, 11s + silence)
-  expect (track.carrier is not none) == is_kept
+  track.hear(u32(11 + bursts), 11s + 1s * bursts + late)
+  track.carrier is not none
+}
+
+test keeps_its_frequency {
+  1, 15ms    => true
+  1, 16ms    => false
+  1, -16ms   => false
+  1, 600s    => false
+  100, 500ms => true
+  100, 501ms => false
 }
