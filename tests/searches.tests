@@ -12,3 +12,23 @@ test "a balloon that sends in step with the search isn't silenced by it" {
   heard = fly(edit tuner, edit sky, live.period * 103)
   expect heard.size >= 80 and heard.all(each => each.missed.total() <= 1)
 }
+
+type LongestMillis = Int where 100 <= it <= 300
+type Dwells = Int where 2 <= it <= 17
+type Slip = Int where 0 <= it <= 4_000
+data Beat { longest: LongestMillis, dwells: Dwells, slip_micros: Slip, phase: u8 }
+
+// The live balloon's period is close to a whole number of dwells, so that it keeps in step with
+// any pattern that they have.
+test "the search never costs a slower balloon two bursts in a row" (beat: Beat) {
+  set_time_limit(120s)
+  longest_period = 1ms * beat.longest
+  dwell = longest_period * 65 / 64 + 56ms + 1us * beat.slip_micros
+  period = dwell * each(8, beat.dwells)
+  live = Transmitter { id: 1, frequency: 401_200_000, period, on_at: 100ms }
+  var tuner = following([live]), sky = Sky(Scenario { transmitters: [live] })
+  _ = fly(edit tuner, edit sky, period * 2 + period * Int(beat.phase) / 256)
+  tuner.follow(Balloon { id: 2, near: 402_700_000, longest_period })
+  heard = fly(edit tuner, edit sky, sky.time + period * 12)
+  expect heard.size >= 6 and heard.all(each => each.missed.total() <= 1)
+}
