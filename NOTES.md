@@ -40,6 +40,8 @@
   listening. The next goes to the one that has gone longest without either a dwell or a packet.
 - A balloon is missing once five attempts in a row have failed. Each attempt tunes in another way.
   Up to five more are excused, if the chip dropped samples because the program was slow.
+- The search puts off its claim on the receiver if that would take a burst from a balloon that
+  hasn't been heard since the last claim.
 - Until its second packet, a balloon's bursts can't be predicted, so it claims the receiver for a
   whole `longest_period` at a time, up to five times.
 - The search for a lost balloon centers on its last frequency, widens by 50 Hz a second, and never

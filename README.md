@@ -93,7 +93,9 @@ it. With bursts that begin 80 ms apart and 40 ms of work, the first balloon is h
 - Balloons whose bursts can't be predicted are given the search in turn. Among those that have never
   had a turn, the lowest identity goes first. Where the search then tunes is only tested.
 - After each of its packets, at most ten of a balloon's predicted bursts are listened for in vain
-  before it counts as missing. The share that the search then takes from the others is only tested.
+  before it counts as missing.
+- The search for a missing balloon never claims the receiver over the next burst of one that hasn't
+  been heard since the last claim. The share that it takes from the others is only tested.
 - A packet's account adds up to exactly the gap in its balloon's sequence numbers. Which reason each
   burst gets is only tested.
 - The frequency that `listen` and `track` give is never the mirror. It's within 43 kHz of the

@@ -43,7 +43,13 @@ data Job {
   reached: Duration = 0s,             // How far in time the listening has got.
 }
 
-pub type Tuner { pursuits: Map<Identity, Pursuit>, receiver: Receiver, dwell: Dwell?, job: Job? }
+pub type Tuner {
+  pursuits: Map<Identity, Pursuit>,
+  receiver: Receiver,
+  dwell: Dwell?,
+  job: Job?,
+  insisted_at: Duration? = none,  // When a dwell last began to insist on the receiver.
+}
   claim every id, each in @pursuits { each.balloon.id == id }
 
   // The receiver is only ever held for a balloon that's followed.
@@ -273,10 +279,39 @@ fn Tuner.renew_dwell(edit self, now: Duration) {
     every _, each in @pursuits { each.next_burst() is not none }
   }
 
+  // A search never insists over a balloon that hasn't been heard since a dwell last insisted.
+  claim if old @dwell is none and @hold() is some(search) {
+    @insisted_at == now and every _, each in old @pursuits {
+      if (old self).is_missing(search.id)
+          and each.next_burst() is some(burst)
+          and schedule.must_give_way(burst.request, search)
+          and old @insisted_at is some(last_time) {
+        each.track is some(known) and known.heard_at >= last_time
+      }
+    }
+  } else {
+    @insisted_at == old @insisted_at
+  }
+
   if @dwell is not none { return }
   id = @next_to_dwell() else return
+  promised_at = @promised_at()
   edit next = @pursuits.get(id) else panic("it has just been listed")
-  @dwell = next.start_dwell(now)
+  dwell = next.start_dwell(now, promised_at)
+  if dwell.insists { @insisted_at = now }
+  @dwell = dwell
+}
+
+// When the receiver is next needed by a balloon that hasn't been heard since a dwell insisted. If
+// the search could take that burst too, it would silence a balloon that sends in step with it.
+fn Tuner.promised_at(self) -> Duration? {
+  insisted_at = try @insisted_at
+  @pursuits
+    .filter_map((_, each) => {
+      if (try each.track).heard_at >= insisted_at { return none }
+      each.next_burst()?.request.opens
+    })
+    .min()
 }
 
 fn Tuner.next_to_dwell(self) -> Identity? {

@@ -109,20 +109,26 @@ pub fn Pursuit.next_burst(self) -> Burst? {
 // Returns the tuning for the next attempt, if the balloon has ever been heard.
 pub fn Pursuit.aim(self, time: Duration) -> Tuning? { (try @track).aim(time, @failures) }
 
-pub fn Pursuit.start_dwell(edit self, now: Duration) -> Dwell {
+// The search for a missing balloon doesn't insist on a dwell that would last beyond `promised_at`.
+pub fn Pursuit.start_dwell(edit self, now: Duration, promised_at: Duration?) -> Dwell {
   claim identical(@track, old @track) and @balloon == old @balloon
   claim result.request.id == @balloon.id and result.request.heard_at == @track?.heard_at
   claim @last_turn == now
+  claim if result.insists and @is_missing() and promised_at is some(time) {
+    result.request.closes <= time
+  }
+
+  closes = now + lead_time + @longest_period() + burst_time
 
   // One that has just been heard is known to be there, so it needn't wait for spare time.
   look = if not @is_missing() and @aim(now) is some(tuned) {
     Look { tuning: tuned, insists: true }
   } else {
-    @search.next(@balloon.near, @balloon.spread, @track, now)
+    may_insist = closes <= (promised_at else closes)
+    @search.next(@balloon.near, @balloon.spread, @track, now, may_insist)
   }
 
   @last_turn = now
-  closes = now + lead_time + @longest_period() + burst_time
   request = Request { id: @balloon.id, heard_at: @track?.heard_at, opens: now, closes }
   Dwell { tuning: look.tuning, insists: look.insists, request }
 }

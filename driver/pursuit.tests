@@ -65,11 +65,11 @@ test "five failures lose a balloon, and leave its track alone" {
 
 test "a dwell spans a period, and insists only once the balloon has been heard" {
   var pursuit = Pursuit(Balloon { id: 1, near: 402_100_000 })
-  first = pursuit.start_dwell(5s)
+  first = pursuit.start_dwell(5s, none)
   expect not first.insists and first.tuning.side == :above
   expect first.request == Request { id: 1, heard_at: none, opens: 5s, closes: 7_087_450us }
   _ = pursuit.hear(6, 6s)
-  second = pursuit.start_dwell(7s)
+  second = pursuit.start_dwell(7s, none)
   expect second.insists and second.tuning.side == :below
 }
 
@@ -95,5 +95,5 @@ test "a dwell spans the longer of the period that was given and the one that was
   var pursuit = Pursuit(Balloon { id: 1, near: 402_100_000 })
   for n in 0..3 { _ = pursuit.hear(u32(n), period * n) }
   for _ in 0..5 { pursuit.listened_in_vain(:silent) }
-  expect pursuit.start_dwell(100s).request.closes == closes
+  expect pursuit.start_dwell(100s, none).request.closes == closes
 }

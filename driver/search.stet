@@ -10,7 +10,7 @@ const channel_step = 12_000
 const widening = 50
 
 // A dwell usually gives way to every predicted burst, so it can't hear a balloon that sends in step
-// with another. One in this many insists on the receiver.
+// with another. One in this many insists on the receiver, or a later one if it may not.
 const dwells_per_insistence = 8
 
 // A missing balloon has most likely faded, or is late, or its mirror is jammed. So one look in this
@@ -20,17 +20,29 @@ const looks_per_guess = 3
 pub data Look { tuning: Tuning, insists: Bool }
 
 // The two kinds of dwell sweep separately, so that each kind visits every channel.
-pub type Search { dwells: Size = 0, yielding: Sweep = Sweep {}, insisting: Sweep = Sweep {} }
+pub type Search {
+  yielded: Size = 0,  // How many dwells there have been since one insisted.
+  yielding: Sweep = Sweep {},
+  insisting: Sweep = Sweep {},
+}
 
 type Sweep { looks: Size = 0, step: Size = 0, passes: Size = 0 }
 
 pub fn Search.new() -> Search { Search {} }
 
-pub fn Search.next(edit self, near: Frequency, spread: Size, lost: Track?, now: Duration) -> Look {
-  claim @dwells == old @dwells + 1 and result.insists == (@dwells % 8 == 0)
+pub fn Search.next(
+  edit self,
+  near: Frequency,
+  spread: Size,
+  lost: Track?,
+  now: Duration,
+  may_insist: Bool,
+) -> Look {
+  claim result.insists == (may_insist and old @yielded >= 7)
+  claim @yielded == if result.insists { 0 } else { old @yielded + 1 }
 
-  @dwells += 1
-  insists = @dwells % dwells_per_insistence == 0
+  insists = may_insist and @yielded + 1 >= dwells_per_insistence
+  @yielded = if insists { 0 } else { @yielded + 1 }
   edit sweep = if insists { @insisting } else { @yielding }
   look = sweep.looks
   sweep.looks += 1

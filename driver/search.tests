@@ -15,7 +15,7 @@ test "a sweep works outward, and then starts again from the other side" {
 
 test "every third look goes back to the likeliest channel, in another way" {
   var search = Search()
-  looks = List.filled_by(7, _ => search.next(402_100_000, 500_000, none, 0s).tuning)
+  looks = List.filled_by(7, _ => search.next(402_100_000, 500_000, none, 0s, true).tuning)
   expect [0, 3, 6].map(at => looks[at].oscillator) == [402_400_000, 401_800_000, 402_550_000]
 }
 
@@ -27,7 +27,7 @@ test "both kinds of dwell come within 6 kHz of every frequency in the spread" (
   reach = max(spread, (real - near).abs())
   var search = Search(), kinds = Set<Bool>()
   for _ in 0..12 * 520 {
-    look = search.next(near, reach, none, 0s)
+    look = search.next(near, reach, none, 0s, true)
     if (channel_of(look.tuning) - real).abs() <= 6_000 { kinds.add(look.insists) }
     if kinds.size == 2 { break }
   }
@@ -45,7 +45,7 @@ test "the search for a lost balloon starts where it was, and widens with time" {
   lost = Track(frame, Tuning(403_100_000, :above, :low))
   (now, furthest) = each((1h + 1s, 0), (1h + 10m, 24_000))
   var search = Search()
-  looks = List.filled_by(100, _ => channel_of(search.next(402_100_000, 0, lost, now).tuning))
+  looks = List.filled_by(100, _ => channel_of(search.next(402_100_000, 0, lost, now, true).tuning))
   expect looks[0] == 403_100_000
   expect looks.min() == 403_100_000 - furthest
 }

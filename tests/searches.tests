@@ -32,3 +32,21 @@ test "the search never costs a slower balloon two bursts in a row" (beat: Beat) 
   heard = fly(edit tuner, edit sky, sky.time + period * 12)
   expect heard.size >= 6 and heard.all(each => each.missed.total() <= 1)
 }
+
+// At any time, one of these has been unheard for longer than eight dwells.
+test "a search that has to wait for the others still gets its turn" {
+  transmitters = List.filled_by(12, i => Transmitter {
+    id: u16(i),
+    frequency: 400_400_000 + 470_000 * i,
+    period: 200ms,
+  })
+
+  var tuner = following(transmitters[..10]), sky = Sky(Scenario { transmitters })
+  _ = fly(edit tuner, edit sky, 1m)
+  for each in transmitters[10..] {
+    tuner.follow(Balloon { id: each.id, near: each.frequency, longest_period: each.period })
+  }
+
+  _ = fly(edit tuner, edit sky, 80s)
+  expect transmitters.all(each => not tuner.is_missing(each.id))
+}
