@@ -1,5 +1,5 @@
 // What the search for one balloon costs the others, and how soon it starts.
-import ../flight { fly, following }
+import ../flight { fly, following, sequences }
 import ../sky { Scenario, Sky, Transmitter }
 import ../tuner { Balloon }
 
@@ -49,4 +49,13 @@ test "a search that has to wait for the others still gets its turn" {
 
   _ = fly(edit tuner, edit sky, 80s)
   expect transmitters.all(each => not tuner.is_missing(each.id))
+}
+
+test "a balloon is looked for as soon as it's followed" {
+  slow = Transmitter { id: 1, frequency: 401_200_000, period: 1m, on_at: 100ms }
+  added = Transmitter { id: 2, frequency: 402_700_000, on_at: 400ms }
+  var tuner = following([slow]), sky = Sky(Scenario { transmitters: [slow, added] })
+  _ = fly(edit tuner, edit sky, 125s)
+  tuner.follow(Balloon { id: 2, near: added.frequency })
+  expect sequences(fly(edit tuner, edit sky, 128s), 2) == [125, 126, 127]
 }
