@@ -56,6 +56,11 @@ pub type Tuner {
   claim if @dwell is some(dwell) { @pursuits.has(dwell.request.id) }
   claim if @job?.serves is some(served) { @pursuits.has(served.id) }
 
+  // The receiver never idles while there's a balloon to look for.
+  claim every pub method {
+    if not (old self).idles_needlessly() { not @idles_needlessly() }
+  }
+
 pub fn Tuner.new() -> Tuner {
   Tuner { pursuits: Map(), receiver: Receiver(), dwell: none, job: none }
 }
@@ -129,6 +134,8 @@ pub fn Tuner.listen(edit self, timeout: Duration) -> Heard uses Radio {
 
   deadline = Radio.now() + timeout
   loop {
+    invariant (old self).idles_needlessly() or not @idles_needlessly()
+
     (heard, time) = @step()
     if heard is :packet(_) or time >= deadline { return heard }
   }
@@ -161,6 +168,8 @@ fn Tuner.step(edit self) -> (Heard, Duration) {
   } else {
     last Tuner.plan returned job and is_seen_through(job, result, @job)
   }
+
+  claim (old self).idles_needlessly() or not @idles_needlessly()
 
   if @job is none { @job = @plan(Radio.now()) }
   edit job = @job else panic("it has just been planned")
@@ -206,6 +215,7 @@ fn Tuner.deliver(edit self, frame: Frame, tuned: Tuning) -> Reception? {
   }
 
   claim @job == old @job
+  claim if result is none { identical(self, old self) }
 
   id = frame.packet.id
   edit sender = try @pursuits.get(id)
@@ -220,6 +230,8 @@ fn Tuner.end_job_if_due(edit self, time: Duration) {
   claim if old @job is some(job) and time >= job.until and job.serves is some(served) {
     last Pursuit.listened_in_vain(owner, _) returned _ and owner.balloon.id == served.id
   }
+
+  claim if @job is not none { identical(@pursuits, old @pursuits) and @dwell == old @dwell }
 
   edit job = @job else return
   job.reached = time
@@ -249,6 +261,7 @@ fn Tuner.write_off(edit self, time: Duration, reason: account.Reason) {
 fn Tuner.plan(edit self, now: Duration) -> Job {
   claim same_tracks(old @pursuits, @pursuits)
   claim result == @next_job(now)
+  claim @dwell is not none or every _, each in @pursuits { each.next_burst() is not none }
 
   @write_off(now, :unwatched)
   @end_dwell_if_due(now)
@@ -403,6 +416,13 @@ fn Tuner.next_job(self, now: Duration) -> Job {
   // When a burst that gave way goes by, the same balloon's next one has to be considered.
   for burst in bursts { job.until = min(job.until, burst.starts_at) }
   job
+}
+
+spec fn Tuner.idles_needlessly(self) -> Bool {
+  @job is some(job)
+    and job.serves is none
+    and @dwell is none
+    and any _, each in @pursuits { each.next_burst() is none }
 }
 
 // Whether a burst has to give way, to a search or to another balloon's next burst.
