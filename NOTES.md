@@ -55,5 +55,6 @@
   afresh, and the packet says `restarted`.
 - If a balloon sent fewer bursts than were predicted, all that were missed count as unwatched.
 - Packets from balloons that aren't followed are dropped.
+- The search for a balloon starts when it's followed, once any burst or dwell that's under way ends.
 - `forget` frees the receiver at once. Another balloon's burst or dwell goes on.
 - A balloon just outside the band is still heard, but its packets have no frequency.

@@ -90,8 +90,9 @@ it. With bursts that begin 80 ms apart and 40 ms of work, the first balloon is h
   due has to give way by that rule, and plans to decide again by the time one doesn't. The receiver
   then stays on the chosen burst's tuning until its packet comes or its window closes. Predicting the
   bursts is only tested, and so is who gets heard over a whole flight.
-- Balloons whose bursts can't be predicted are given the search in turn. Among those that have never
-  had a turn, the lowest identity goes first. Where the search then tunes is only tested.
+- The receiver never idles while there's a balloon whose bursts can't be predicted. Such balloons are
+  given the search in turn, and among those that have never had a turn, the lowest identity goes
+  first. Where the search then tunes is only tested.
 - After each of its packets, at most ten of a balloon's predicted bursts are listened for in vain
   before it counts as missing.
 - The search for a missing balloon never claims the receiver over the next burst of one that hasn't

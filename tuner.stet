@@ -68,7 +68,14 @@ pub fn Tuner.new() -> Tuner {
 pub fn Tuner.follow(edit self, balloon: Balloon) fails AlreadyFollowed {
   claim every id: Identity { @track(id) == (old self).track(id) }
 
+  // Another balloon's dwell or burst goes on.
+  claim @dwell == old @dwell
+  claim if @dwell is not none or (old @job)?.serves is not none { @job == old @job }
+
   if @pursuits.has(balloon.id) { fail AlreadyFollowed { id: balloon.id } }
+
+  // A job that only waits for a burst leaves time to search.
+  if @job is some(job) and job.serves is none and @dwell is none { @end_job(job.reached) }
   @pursuits[balloon.id] = Pursuit(balloon)
 }
 
