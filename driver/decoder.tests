@@ -65,6 +65,19 @@ test "a frame isn't put together across a gap" {
   expect decode(tones(sample_packet, 0), gap_at: 16 * each(1..16)) == []
 }
 
+type ErrorMicros = Int where -49 <= it <= 49
+
+test "a gap is seen just when a sample was lost, even by a rough clock" (
+  errors: [ErrorMicros; 2],
+  lost: u8,
+) {
+  var decoder = Decoder()
+  _ = decoder.push(Block { starts_at: 1s + 1us * errors[0], samples: [0; 16] })
+  samples_lost = each(0, 1, Int(lost))
+  starts_at = 1s + 200us * (16 + samples_lost) + 1us * errors[1]
+  expect decoder.has_gap_before(Block { starts_at, samples: [0; 16] }) == (samples_lost > 0)
+}
+
 // Tries every position, a bit at a time.
 fn plain_packets(samples: [i16]) -> List<(Packet, Duration)> {
   var found = List<(Packet, Duration)>()

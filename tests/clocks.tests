@@ -41,3 +41,10 @@ fn heard_with(errors: List<Duration>) -> List<(u32, Missed)> {
 test "a clock that's a microsecond out costs no packets" {
   expect heard_with([0us, 1us]) == List.filled_by(5, i => (u32(i), Missed {}))
 }
+
+type ErrorMicros = Int where -49 <= it <= 49
+type Errors = List<ErrorMicros> where not it.is_empty()
+
+test "a clock that's out by under a quarter of a sample costs no packets" (errors: Errors) {
+  expect heard_with(errors.map(error => 1us * error)) == List.filled_by(5, i => (u32(i), Missed {}))
+}
