@@ -48,8 +48,8 @@ Frequencies are in hertz, from 399.9 to 406.1 MHz. A packet's `frequency` is non
 has been heard from both sides. Its `missed` counts the bursts since the last packet, by reason:
 `conflict`, `unlocked`, `damaged`, `silent` or `unwatched`.
 
-For real hardware, provide the four operations of `Radio` in radio.stet in place of `Sky`. The packet
-format is at the top of driver/packet.stet.
+For real hardware, provide the four operations of `Radio` in radio.stet in place of `Sky`. Each
+block's time has to be out by less than 50 µs. The packet format is at the top of driver/packet.stet.
 
 The demo flies three balloons for two hours, through a fade, a loss of lock and a mirror. It takes
 about a quarter of a second, simulation included:

@@ -29,9 +29,10 @@ type Slot = Int where 0 <= it < 16
 
 pub fn Decoder.new() -> Decoder { Decoder {} }
 
-// Whether samples were lost between the last block and this one.
+// Whether samples were lost between the last block and this one. Less than half a sample is only
+// the clock's error.
 pub fn Decoder.has_gap_before(self, block: Block) -> Bool {
-  @expected_at is some(time) and time != block.starts_at
+  @expected_at is some(time) and (block.starts_at - time).abs() >= radio.sample_time / 2
 }
 
 pub fn Decoder.push(edit self, block: Block) -> Decoded {
@@ -41,7 +42,7 @@ pub fn Decoder.push(edit self, block: Block) -> Decoded {
   }
 
   var changes = tone_changes(@blocks[@newest][block_size - 1], block.samples)
-  if @expected_at != block.starts_at {
+  if @expected_at is none or @has_gap_before(block) {
     // The sync word begins with a one, so a frame can't reach back into these zeros.
     @bits = [0; 4]
     changes &= 0x7fff
