@@ -9,6 +9,24 @@
 - **Does the lower identity keep winning among balloons that have never been heard?** They're tied
   for ever, so one that was never launched would hide all those above it. So the lowest goes first,
   and then they take turns.
+- **Should a frequency be confirmed again whenever its balloon has been missing?** It isn't. So a
+  balloon that moves onto its own mirror within ten minutes, and keeps time, breaks rule 5 from then
+  on and loses most of its packets. That takes a move of over 500 kHz, far more than cooling gives.
+  Confirming would end it, but a balloon that often fades would lose more packets and frequencies.
+- **Is a packet that's very late a restart?** A balloon may restart, and count past its old number
+  before it's found. But one that pauses or slows down looks the same, so only its frequency is
+  doubted. The packet doesn't say `restarted`, and its account is short, which breaks rule 4. If
+  the balloon had no frequency yet, one packet may also give its mirror.
+- **Do packets matter more than a frequency?** A balloon that's jammed from the other side, with
+  both filters, never gets a frequency. The driver keeps trying, and so hears one packet in five.
+  Trying less often would hear nearly all of them, but unmask a mirror later.
+- **May a balloon that has been heard just once hold the receiver?** It does, until a second packet
+  gives its period. If it dies first, the others lose five of its `longest_period`s: 10 s by
+  default, but five minutes if that's a minute. Holding it less would make every balloon slower to
+  learn.
+- **Must the driver make up for a slow program?** It doesn't. With bursts 300 ms apart and 250 ms of
+  work after each packet, the second balloon is heard once in 300. Retuning before `listen` returns
+  should save a burst that begins in the last 50 ms of a pause, but no earlier one.
 - **Which chip, and which packets?** The spec names neither, so both are made up, after radiosondes
   in the 400 MHz band.
 - **What are "its own false signals"?** Taken to be both mirrors and the whistles that the
@@ -50,6 +68,8 @@
   over ten minutes, or if a packet is off its time by over half a period or a 64th of the wait.
   Until then it's none.
 - A period above `longest_period` is believed once it has been measured twice running.
+- Bursts that go by while a balloon is missing count as unwatched, even if the oscillator was
+  unlocked.
 - A balloon numbers its bursts from 0, so its first packet reports all earlier ones as unwatched.
 - A sequence number that doesn't advance means a restart. The track and the account then start
   afresh, and the packet says `restarted`.
@@ -57,4 +77,5 @@
 - Packets from balloons that aren't followed are dropped.
 - The search for a balloon starts when it's followed, once any burst or dwell that's under way ends.
 - `forget` frees the receiver at once. Another balloon's burst or dwell goes on.
-- A balloon just outside the band is still heard, but its packets have no frequency.
+- A balloon just outside the band is still heard, but its packets have no frequency. On the very
+  edge, only some have.

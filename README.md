@@ -87,9 +87,10 @@ it. With bursts that begin 80 ms apart and 40 ms of work, the first balloon is h
   another balloon's burst isn't cut short.
 - The scheduler never picks a burst that overlaps the next burst of a balloon that's been unheard for
   longer, or equally long with a lower identity. It only waits or searches while every burst that's
-  due has to give way by that rule, and plans to decide again by the time one doesn't. The receiver
-  then stays on the chosen burst's tuning until its packet comes or its window closes. Predicting the
-  bursts is only tested, and so is who gets heard over a whole flight.
+  due has to give way by that rule, to another burst or to a search that has claimed the receiver.
+  It plans to decide again by the time one doesn't. The receiver then stays on the chosen burst's
+  tuning until its packet comes or its window closes. Predicting the bursts is only tested, and so is
+  who gets heard over a whole flight.
 - The receiver never idles while there's a balloon whose bursts can't be predicted. Such balloons are
   given the search in turn, and among those that have never had a turn, the lowest identity goes
   first. Where the search then tunes is only tested.
@@ -97,14 +98,15 @@ it. With bursts that begin 80 ms apart and 40 ms of work, the first balloon is h
   before it counts as missing.
 - The search for a missing balloon never claims the receiver over the next burst of one that hasn't
   been heard since the last claim. The share that it takes from the others is only tested.
-- A packet's account adds up to exactly the gap in its balloon's sequence numbers. Which reason each
-  burst gets is only tested.
-- The frequency that `listen` and `track` give is never the mirror. It's within 43 kHz of the
-  balloon's, and a mirror is over 500 kHz away. This assumes that the packets came through the chip's
-  filter, and that the balloon never moves by over 400 kHz from one packet to the next. It may move
-  any distance at a restart that's reported or that keeps the period it was known to have, or while
-  its bursts are missed for over ten minutes.
-  That a frequency is given at all, and is right to 200 Hz, is only tested.
+- A packet's account adds up to exactly the gap in its balloon's sequence numbers. That's too few
+  after a restart that the numbers don't show. Which reason each burst gets is only tested.
+- The frequency that `listen` and `track` give is never the mirror. It's within 43 kHz of where
+  the latest packet was sent, and a mirror is over 500 kHz away. This assumes that the packets came
+  through the chip's filter, and that the balloon never moves by over 400 kHz from one packet to the
+  next. It may move any distance at a restart that's reported, at one that keeps the period in its
+  track, or while its bursts are missed for over ten minutes. That a frequency is given at all is
+  only tested, and so is that it's right to 200 Hz. It can be a little further out if another burst
+  overlaps the packet on the same channel.
 - The oscillator is never tuned to where it whistles.
 - A calibration takes at most seven tries. That it finds the band is tested, for every pair of an old
   and a new band.
@@ -116,6 +118,6 @@ it. With bursts that begin 80 ms apart and 40 ms of work, the first balloon is h
 - The search, the estimates of period and drift, and recovery from fades, jamming, restarts and dead
   balloons are tested on simulated flights, both written and generated.
 
-Nothing has run on real hardware, and the simulation has no weak signals or timing jitter. Indexes
-and arithmetic that aren't proved safe are checked at run time, and the proofs say nothing about a
-call that panics.
+Nothing has run on real hardware, and the simulation has no weak signals or timing jitter. Bursts
+have to keep time to about a millisecond, or some are missed. Indexes and arithmetic that aren't
+proved safe are checked at run time, and the proofs say nothing about a call that panics.
