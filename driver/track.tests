@@ -85,3 +85,12 @@ test keeps_its_frequency {
   100, 500ms => true
   100, 501ms => false
 }
+
+test "a packet has to be on time even if the period is too long to be believed yet" {
+  (time, is_kept) = each((16s, true), (20s, false))
+  var track = first_heard()
+  track.hear(11, 13s)
+  expect track.period is none and track.carrier is not none
+  track.hear(12, time)
+  expect (track.carrier is not none) == is_kept
+}
