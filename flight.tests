@@ -1,6 +1,6 @@
 // Helpers for tests that fly simulated balloons.
 import ./radio { Radio }
-import ./sky { Sky, Transmitter, Truth }
+import ./sky { Mishap, Scenario, Sky, Transmitter, Truth }
 import ./tuner { Balloon, Identity, Missed, Reception, Tuner }
 
 pub fn following(transmitters: [Transmitter]) -> Tuner {
@@ -16,6 +16,19 @@ pub fn following(transmitters: [Transmitter]) -> Tuner {
   }
 
   tuner
+}
+
+// Starts a flight in which each balloon is followed on its own frequency, with the defaults.
+pub fn start(transmitters: List<Transmitter>, mishaps: List<Mishap> = []) -> (Tuner, Sky) {
+  var tuner = Tuner()
+  for each in transmitters {
+    // One that's restarted is listed twice.
+    if not tuner.is_missing(each.id) {
+      tuner.follow(Balloon { id: each.id, near: each.frequency }) catch e { panic("{e}") }
+    }
+  }
+
+  (tuner, Sky(Scenario { transmitters, mishaps }))
 }
 
 // Returns the packets that arrive by that time.
