@@ -135,6 +135,13 @@ pub fn Tuner.listen(edit self, timeout: Duration) -> Heard uses Radio {
       and track.avoids_the_mirror((old self).track(reception.packet.id), tuned, now)
   }
 
+  // The first packet from a balloon that was missing has no frequency.
+  claim if result is :packet(reception) {
+    last Pursuit.receive(sender, _, _) returned _
+      and sender.balloon.id == reception.packet.id
+      and if sender.is_missing() { reception.frequency is none }
+  }
+
   claim never uses Radio.read except [Receiver.listen]
   claim never uses Radio.tune except [Receiver.listen]
   claim before Radio.tune(oscillator, _, _) { not tuning.is_near_a_harmonic(oscillator) }

@@ -161,6 +161,9 @@ pub fn Pursuit.receive(edit self, frame: Frame, tuned: Tuning) -> Reception {
     and track.avoids_the_mirror(old @track, tuned, now)
   claim accounts_for_the_gap(result, old @track)
 
+  // A balloon that was missing may be anywhere, so no earlier packet has a say in its frequency.
+  claim if (old self).is_missing() { @track is some(now) and now.rests_only_on(frame, tuned) }
+
   var unheard: Size = frame.packet.sequence, restarted = false
   var next = Track(frame, tuned)
   if @track is some(known) {

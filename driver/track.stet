@@ -44,6 +44,12 @@ pub spec fn Track.is_true_to(self, real: Int) -> Bool {
     and if @carrier is some(carrier) { mirror.is_a_reading_of(carrier.frequency, real) }
 }
 
+// Whether all that the track knows of the frequency is how this one packet was heard. That's too
+// little to give one.
+internal spec fn Track.rests_only_on(self, frame: Frame, tuned: Tuning) -> Bool {
+  @carrier is none and @sighting.tuning == tuned and @sighting.offset == frame.offset
+}
+
 // After a packet on that tuning, the track is true to the balloon that sent it. That needs nothing
 // more for a first packet, a possible restart or a long silence. Otherwise the track has to have
 // been true before, and the balloon can have moved by up to 400 kHz since.

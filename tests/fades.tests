@@ -1,6 +1,6 @@
 // A balloon may be anywhere by the time it's found again, even on its own mirror. `fly` checks each
 // frequency that it's given.
-import ../flight { fly, sequences, start }
+import ../flight { fly, listen, sequences, start }
 import ../sky { Mishap, Transmitter }
 import ../tuner { Missed }
 
@@ -35,4 +35,36 @@ test "a fade only costs a balloon its frequency if it goes missing" {
   expect after[0].frequency is none and after[1..].all(each => each.frequency is not none)
   expect sequences(after, 1).last() == 103 and after.last()?.missed == Missed { silent: 3 }
   expect not (before + after).any(each => each.restarted)
+}
+
+type Tenths = Int where 0 <= it <= 150
+data Spell { clear_for: Tenths, faded_for: Tenths }
+type Spells = List<Spell> where it.size <= 4
+
+// The claim that a missing balloon loses its frequency would hold if it never got one back.
+test "after a balloon has been missing, it's the second packet that has a frequency" (
+  spells: Spells,
+) {
+  set_time_limit(120s)
+  var fades = List<Mishap>(), time = 3s
+  for spell in spells {
+    from = time + 100ms * spell.clear_for
+    time = from + 100ms * spell.faded_for
+    fades.push(fade(from, time))
+  }
+
+  var (tuner, sky) = start([Transmitter { id: 1, frequency: 401_200_000, on_at: 100ms }], fades)
+  var was_missing = true, had_frequency = false
+  while sky.time < time + 10s {
+    was_missing = was_missing or tuner.is_missing(1)
+    got = listen(edit tuner, edit sky, 10ms) else continue
+    if was_missing {
+      expect got.frequency is none
+    } else if had_frequency or got.missed.total() == 0 {
+      expect got.frequency is not none
+    }
+
+    was_missing = false
+    had_frequency = got.frequency is not none
+  }
 }
