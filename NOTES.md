@@ -9,10 +9,6 @@
 - **Does the lower identity keep winning among balloons that have never been heard?** They're tied
   for ever, so one that was never launched would hide all those above it. So the lowest goes first,
   and then they take turns.
-- **Should a frequency be confirmed again whenever its balloon has been missing?** It isn't. So a
-  balloon that moves onto its own mirror within ten minutes, and keeps time, breaks rule 5 from then
-  on and loses most of its packets. That takes a move of over 500 kHz, far more than cooling gives.
-  Confirming would end it, but a balloon that often fades would lose more packets and frequencies.
 - **Is a packet that's very late a restart?** A balloon may restart, and count past its old number
   before it's found. But one that pauses or slows down looks the same, so only its frequency is
   doubted. The packet doesn't say `restarted`, and its account is short, which breaks rule 4. If
@@ -38,9 +34,11 @@
 3. When bursts conflict, the balloon unheard for longest gets the receiver, with ties going to the
    lower identity.
 4. Every burst up to a balloon's latest packet is either returned or reported as missed, just once.
-5. A mirror is never reported as a balloon's frequency.
+5. A mirror is never reported as a balloon's frequency, within the limit that README.md gives.
 6. The receiver is never tuned onto one of its own whistles.
 7. A balloon that falls silent doesn't keep the receiver from the others.
+8. A balloon that has been missing is never given a frequency that rests on a packet from before it
+   went missing.
 
 ## Other rules
 - Bursts conflict when their windows overlap. A window opens about 10 ms early, to retune, and closes
@@ -64,9 +62,10 @@
   whole `longest_period` at a time, up to five times.
 - The search for a lost balloon centers on its last frequency, widens by 50 Hz a second, and never
   gives up.
-- A frequency has to be confirmed again if it jumps by over 100 kHz, if bursts have been missed for
-  over ten minutes, or if a packet is off its time by over half a period or a 64th of the wait.
-  Until then it's none.
+- A frequency has to be confirmed again if its balloon has been missing, if it jumps by over
+  100 kHz, if bursts have been missed for over ten minutes, or if a packet is off its time by over
+  half a period or a 64th of the wait. That takes two new packets, and until then it's none. The
+  track keeps the old frequency until the first of them comes.
 - A period above `longest_period` is believed once it has been measured twice running.
 - Bursts that go by while a balloon is missing count as unwatched, even if the oscillator was
   unlocked.

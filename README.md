@@ -45,8 +45,9 @@ fn main() {
 | `forget(id)` | Stops following it. Do this when one lands, since a search costs the others an eighth of their packets. |
 
 Frequencies are in hertz, from 399.9 to 406.1 MHz. A packet's `frequency` is none until its balloon
-has been heard from both sides. Its `missed` counts the bursts since the last packet, by reason:
-`conflict`, `unlocked`, `damaged`, `silent` or `unwatched`.
+has been heard from both sides, and that starts afresh whenever the balloon has been missing. Its
+`missed` counts the bursts since the last packet, by reason: `conflict`, `unlocked`, `damaged`,
+`silent` or `unwatched`.
 
 For real hardware, provide the four operations of `Radio` in radio.stet in place of `Sky`. Each
 block's time has to be out by less than 50 µs. The packet format is at the top of driver/packet.stet.
@@ -55,6 +56,12 @@ The demo flies three balloons for two hours, through a fade, a loss of lock and 
 about a quarter of a second, simulation included:
 
     stet build demo/main.stet -o tmp/demo && tmp/demo
+
+## Limits
+- A balloon can still be reported on its mirror if it moves there without going missing, keeps time,
+  and is heard again within ten minutes. That takes a move of over 500 kHz, in a fade of under five
+  attempts or while nobody is listening for it. The mistake lasts until the frequency is next
+  confirmed.
 
 ## Pauses
 The driver only retunes inside `listen`, so work between calls can cost packets. Once every balloon
@@ -107,6 +114,8 @@ it. With bursts that begin 80 ms apart and 40 ms of work, the first balloon is h
   track, or while its bursts are missed for over ten minutes. That a frequency is given at all is
   only tested, and so is that it's right to 200 Hz. It can be a little further out if another burst
   overlaps the packet on the same channel.
+- The first packet from a balloon that was missing has no frequency, and its track then keeps no
+  earlier sighting to confirm one by. So it may have moved any distance meanwhile.
 - The oscillator is never tuned to where it whistles.
 - A calibration takes at most seven tries. That it finds the band is tested, for every pair of an old
   and a new band.

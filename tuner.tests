@@ -193,7 +193,8 @@ test "a balloon that drifts during a long fade is found again" {
   expect fly(edit tuner, edit sky, 140s) == []
   expect tuner.is_missing(1) and tuner.track(1) == track
   heard = fly(edit tuner, edit sky, 145s)
-  expect heard[0].missed.silent == 5 and heard[0].frequency is not none and not tuner.is_missing(1)
+  expect heard[0].missed.silent == 5 and not tuner.is_missing(1)
+  expect heard[0].frequency is none and heard[1].frequency is not none
 }
 
 test "a balloon that drifts onto its own mirror while it's unheard isn't taken to have stayed" {

@@ -170,6 +170,7 @@ pub fn Pursuit.receive(edit self, frame: Frame, tuned: Tuning) -> Reception {
     restarted = not known.is_continued_by(frame.packet)
     if not restarted { unheard -= Int(known.sequence) + 1 }
     next = known.after(frame, tuned, @longest_period())
+    if @is_missing() { next = next.unconfirmed() }
   }
 
   missed = if restarted { Missed { unwatched: unheard } } else { @ledger.close(unheard) }

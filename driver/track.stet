@@ -113,6 +113,9 @@ internal fn Track.after(self, frame: Frame, tuned: Tuning, longest: Duration) ->
   }
 }
 
+// The same track, with its frequency to be confirmed by the latest packet and one more.
+internal fn Track.unconfirmed(self) -> Track { Track { ..self, carrier: none } }
+
 // A packet that's far from its time may follow a restart that its number doesn't show. A restart
 // costs at least a period, and cooling changes the time by much less than a 64th.
 fn Track.is_on_time(self, elapsed: Duration, bursts: u32) -> Bool {
