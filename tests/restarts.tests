@@ -1,7 +1,19 @@
 // A restart doesn't show in the sequence numbers if the balloon has counted past its old number by
 // the time it's found again.
-import ../flight { fly, following, listen }
-import ../sky { Scenario, Sky, Transmitter }
+import ../flight { fly, following, listen, start }
+import ../sky { Mishap, Scenario, Sky, Transmitter }
+import ../tuner { Missed }
+
+test "a restart is reported even if the balloon has counted past its old number" {
+  before = Transmitter { id: 1, frequency: 401_200_000, on_at: 100ms, off_at: 5s }
+  after = Transmitter { id: 1, frequency: 401_200_000, on_at: 10_400ms }
+  var (tuner, sky) = start([before, after], [Mishap { trouble: :fade(1), from: 10s, until: 30s }])
+  expect fly(edit tuner, edit sky, 30s).last()?.packet.sequence == 4
+  heard = fly(edit tuner, edit sky, 90s)
+  expect heard[0].packet.sequence == 20 and heard[0].missed == Missed { unwatched: 20 }
+  expect heard[0].restarted and heard[0].frequency is none
+  expect not heard[1..].any(each => each.restarted)
+}
 
 test "a balloon that's restarted on its own mirror isn't taken to have stayed" {
   before = Transmitter { id: 1, frequency: 401_200_000, on_at: 100ms, off_at: 5s }
