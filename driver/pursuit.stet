@@ -184,12 +184,15 @@ pub fn Pursuit.receive(edit self, frame: Frame, tuned: Tuning) -> Reception {
   }
 }
 
-// Every burst since the last packet is counted as missed, for exactly one reason.
+// Every burst since the last packet is counted as missed, for exactly one reason. If the balloon
+// may have been restarted, the packet says so, and counts every burst since number 0.
 pub spec fn accounts_for_the_gap(reception: Reception, before: Track?) -> Bool {
   missed = reception.missed
   total = missed.conflict + missed.unlocked + missed.damaged + missed.silent + missed.unwatched
   sequence = Int(reception.packet.sequence)
-  if before is some(known) and known.sequence < sequence {
+  if before is some(known)
+      and known.sequence < sequence
+      and not known.had_time_to_restart(reception.sent_at, sequence) {
     not reception.restarted and known.sequence + total + 1 == sequence
   } else {
     reception.restarted == (before is not none) and total == sequence

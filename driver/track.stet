@@ -60,7 +60,7 @@ pub spec fn avoids_the_mirror(before: Track?, tuned: Tuning, after: Track) -> Bo
     every earlier: Int {
       is_covered = if before is some(known) {
         after.sequence <= known.sequence
-          or had_time_to_restart(known, after)
+          or known.had_time_to_restart(after.heard_at, after.sequence)
           or (after.sequence > Int(known.sequence) + 1 and after.heard_at - known.heard_at > 10m)
           or (known.is_true_to(earlier) and (real - earlier).abs() <= 400_000)
       }
@@ -70,12 +70,10 @@ pub spec fn avoids_the_mirror(before: Track?, tuned: Tuning, after: Track) -> Bo
   }
 }
 
-// Whether the balloon could have begun again from 0 since the earlier packet, and counted up to the
-// later one at the same period.
-spec fn had_time_to_restart(before: Track, after: Track) -> Bool {
-  before.sequence > 0
-    and before.period is some(period)
-    and (after.heard_at - before.heard_at).micros() >= period.micros() * after.sequence
+// Whether the balloon could have begun again from 0 since its latest packet, and counted up to that
+// number by that time, at the same period.
+internal spec fn Track.had_time_to_restart(self, time: Duration, sequence: Int) -> Bool {
+  @period is some(period) and (time - @heard_at).micros() >= period.micros() * sequence
 }
 
 internal fn Track.new(frame: Frame, tuned: Tuning) -> Track {

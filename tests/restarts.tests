@@ -1,6 +1,6 @@
 // A restart doesn't show in the sequence numbers if the balloon has counted past its old number by
 // the time it's found again.
-import ../flight { fly, following, listen, start }
+import ../flight { fly, following, listen, missed_by, start }
 import ../sky { Mishap, Scenario, Sky, Transmitter }
 import ../tuner { Missed }
 
@@ -56,4 +56,20 @@ test "after any restart, a balloon is only ever given its real frequency" (
   while listen(edit tuner, edit sky, 1s)?.frequency is none { expect sky.time < 5m }
   expect fly(edit tuner, edit sky, sky.time + period * 3).count(each => each.frequency is not none)
     >= 2
+}
+
+test "a restart that keeps the period is reported once, and every burst since is accounted for" (
+  restart: Restart,
+) {
+  set_time_limit(120s)
+  period = 1ms * restart.period
+  off_at = period * restart.bursts
+  before = Transmitter { id: 1, frequency: 402_200_000, period, on_at: 100ms, off_at }
+  after = Transmitter { ..before, on_at: off_at + 1ms * restart.off_for, off_at: none }
+  var tuner = following([before]), sky = Sky(Scenario { transmitters: [before, after] })
+  expect not fly(edit tuner, edit sky, off_at).any(each => each.restarted)
+  sky.pass(1ms * (restart.off_for + restart.unwatched_for))
+  heard = fly(edit tuner, edit sky, sky.time + period * 20)
+  expect heard[0].restarted and not heard[1..].any(each => each.restarted)
+  expect heard.size + missed_by(heard, 1).total() == heard[heard.size - 1].packet.sequence + 1
 }
