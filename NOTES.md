@@ -9,10 +9,6 @@
 - **Does the lower identity keep winning among balloons that have never been heard?** They're tied
   for ever, so one that was never launched would hide all those above it. So the lowest goes first,
   and then they take turns.
-- **Is a packet that's very late a restart?** A balloon may restart, and count past its old number
-  before it's found. But one that pauses or slows down looks the same, so only its frequency is
-  doubted. The packet doesn't say `restarted`, and its account is short, which breaks rule 4. If
-  the balloon had no frequency yet, one packet may also give its mirror.
 - **Do packets matter more than a frequency?** A balloon that's jammed from the other side, with
   both filters, never gets a frequency. The driver keeps trying, and so hears one packet in five.
   Trying less often would hear nearly all of them, but unmask a mirror later.
@@ -34,6 +30,7 @@
 3. When bursts conflict, the balloon unheard for longest gets the receiver, with ties going to the
    lower identity.
 4. Every burst up to a balloon's latest packet is either returned or reported as missed, just once.
+   The count starts afresh at a restart, within the limits that README.md gives.
 5. A mirror is never reported as a balloon's frequency, within the limit that README.md gives.
 6. The receiver is never tuned onto one of its own whistles.
 7. A balloon that falls silent doesn't keep the receiver from the others.
@@ -70,8 +67,9 @@
 - Bursts that go by while a balloon is missing count as unwatched, even if the oscillator was
   unlocked.
 - A balloon numbers its bursts from 0, so its first packet reports all earlier ones as unwatched.
-- A sequence number that doesn't advance means a restart. The track and the account then start
-  afresh, and the packet says `restarted`.
+- A packet is a restart if its sequence number doesn't advance, or if, at the period in its track,
+  the balloon had time since its last packet to count from 0 to that number. The track and the
+  account then start afresh, and the packet says `restarted`.
 - If a balloon sent fewer bursts than were predicted, all that were missed count as unwatched.
 - Packets from balloons that aren't followed are dropped.
 - The search for a balloon starts when it's followed, once any burst or dwell that's under way ends.

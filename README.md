@@ -62,6 +62,11 @@ about a quarter of a second, simulation included:
   and is heard again within ten minutes. That takes a move of over 500 kHz, in a fade of under five
   attempts or while nobody is listening for it. The mistake lasts until the frequency is next
   confirmed.
+- A packet says `restarted` if its number doesn't advance, or if the balloon had time since its last
+  packet to count from 0 to that number. So a balloon that pauses or slows down that much is called
+  restarted too, and its earlier packets are then counted as missed.
+- A balloon whose period isn't known can still hide a restart, and so can one that comes back with a
+  shorter period. Its account is then short.
 
 ## Pauses
 The driver only retunes inside `listen`, so work between calls can cost packets. Once every balloon
@@ -105,15 +110,15 @@ it. With bursts that begin 80 ms apart and 40 ms of work, the first balloon is h
   before it counts as missing.
 - The search for a missing balloon never claims the receiver over the next burst of one that hasn't
   been heard since the last claim. The share that it takes from the others is only tested.
-- A packet's account adds up to exactly the gap in its balloon's sequence numbers. That's too few
-  after a restart that the numbers don't show. Which reason each burst gets is only tested.
+- A packet says `restarted` exactly when "Limits" says, and its account then adds up to its own
+  number. Otherwise it adds up to exactly the gap in its balloon's sequence numbers. Which reason
+  each burst gets is only tested.
 - The frequency that `listen` and `track` give is never the mirror. It's within 43 kHz of where
   the latest packet was sent, and a mirror is over 500 kHz away. This assumes that the packets came
   through the chip's filter, and that the balloon never moves by over 400 kHz from one packet to the
-  next. It may move any distance at a restart that's reported, at one that keeps the period in its
-  track, or while its bursts are missed for over ten minutes. That a frequency is given at all is
-  only tested, and so is that it's right to 200 Hz. It can be a little further out if another burst
-  overlaps the packet on the same channel.
+  next. It may move any distance at a restart that's reported, or while its bursts are missed for
+  over ten minutes. That a frequency is given at all is only tested, and so is that it's right to
+  200 Hz. It can be a little further out if another burst overlaps the packet on the same channel.
 - The first packet from a balloon that was missing has no frequency, and its track then keeps no
   earlier sighting to confirm one by. So it may have moved any distance meanwhile.
 - The oscillator is never tuned to where it whistles.

@@ -167,7 +167,7 @@ pub fn Pursuit.receive(edit self, frame: Frame, tuned: Tuning) -> Reception {
   var unheard: Size = frame.packet.sequence, restarted = false
   var next = Track(frame, tuned)
   if @track is some(known) {
-    restarted = not known.is_continued_by(frame.packet)
+    restarted = not known.is_continued_by(frame)
     if not restarted { unheard -= Int(known.sequence) + 1 }
     next = known.after(frame, tuned, @longest_period())
     if @is_missing() { next = next.unconfirmed() }

@@ -97,3 +97,17 @@ test "a dwell spans the longer of the period that was given and the one that was
   for _ in 0..5 { pursuit.listened_in_vain(:silent) }
   expect pursuit.start_dwell(100s, none).request.closes == closes
 }
+
+// Whether a packet is a restart, if the last was number 11, at 11 s.
+fn is_a_restart(sequence: u32, starts_at: Duration) -> Bool {
+  var pursuit = tracked()
+  pursuit.hear(sequence, starts_at).restarted
+}
+
+test is_a_restart {
+  11, 12s           => true
+  20, 20s           => false
+  20, 30_999_999us  => false
+  20, 31s           => true
+  4_000_000_000, 1h => false
+}

@@ -89,8 +89,13 @@ internal fn Track.new(frame: Frame, tuned: Tuning) -> Track {
   }
 }
 
-// A count that doesn't advance means that the balloon has been restarted.
-internal fn Track.is_continued_by(self, next: Packet) -> Bool { next.sequence > @sequence }
+// The balloon has been restarted if its count doesn't advance, or if it had time to count up
+// from 0.
+internal fn Track.is_continued_by(self, next: Frame) -> Bool {
+  if next.packet.sequence <= @sequence { return false }
+  period = @period else return true
+  (next.starts_at - @heard_at) / period < next.packet.sequence
+}
 
 // Returns the track after another packet. A period above `longest` has to be measured twice. It may
 // come from a restart that went unnoticed, and waiting that long would lose the balloon.
@@ -99,7 +104,7 @@ internal fn Track.after(self, frame: Frame, tuned: Tuning, longest: Duration) ->
   claim avoids_the_mirror(self, tuned, result)
 
   fresh = Track(frame, tuned)
-  if not @is_continued_by(frame.packet) or frame.starts_at <= @heard_at { return fresh }
+  if not @is_continued_by(frame) or frame.starts_at <= @heard_at { return fresh }
   elapsed = frame.starts_at - @heard_at
   bursts = frame.packet.sequence - @sequence
   is_stale = (bursts > 1 and elapsed > longest_silence) or not @is_on_time(elapsed, bursts)
@@ -114,8 +119,8 @@ internal fn Track.after(self, frame: Frame, tuned: Tuning, longest: Duration) ->
 // The same track, with its frequency to be confirmed by the latest packet and one more.
 internal fn Track.unconfirmed(self) -> Track { Track { ..self, carrier: none } }
 
-// A packet that's far from its time may follow a restart that its number doesn't show. A restart
-// costs at least a period, and cooling changes the time by much less than a 64th.
+// A packet that's far from its time may follow a restart that went unnoticed. A restart costs at
+// least a period, and cooling changes the time by much less than a 64th.
 fn Track.is_on_time(self, elapsed: Duration, bursts: u32) -> Bool {
   period = @period else @spacing else return true
   (elapsed - period * bursts).abs() <= min(period / 2, elapsed / 64)

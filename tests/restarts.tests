@@ -24,7 +24,7 @@ test "a balloon that's restarted on its own mirror isn't taken to have stayed" {
 
   // `fly` checks each frequency that it's given.
   heard = fly(edit tuner, edit sky, 1m)
-  expect not heard[0].restarted and heard[0].frequency is none
+  expect heard[0].restarted and heard[0].frequency is none
   expect fly(edit tuner, edit sky, 70s).count(each => each.frequency is not none) == 10
 }
 
