@@ -1,5 +1,5 @@
 // What a program can rely on if it works between calls of `listen`, as README.md words it.
-import ../flight { listen, sequences }
+import ../flight { fly, fly_and_work, listen, sequences, start }
 import ../sky { Sky, Transmitter }
 import ../tuner { Missed, Tuner }
 import ./referee { Burst, Flight, Rhythms, balloons, take_off }
@@ -75,9 +75,9 @@ fn packets_heard(phases: List<Int>, timeout: Duration, work: Duration) -> List<I
   })
 
   var (flight, tuner, sky) = take_off(transmitters)
-  start = sky.time
-  take_turns(edit flight, edit tuner, edit sky, [Turn { timeout, work }], start + 301s)
-  heard = flight.heard.filter(each => start <= each.sent_at < start + 300s)
+  from = sky.time
+  take_turns(edit flight, edit tuner, edit sky, [Turn { timeout, work }], from + 301s)
+  heard = flight.heard.filter(each => from <= each.sent_at < from + 300s)
   transmitters.map(each => sequences(heard, each.id).size)
 }
 
@@ -90,4 +90,21 @@ test packets_heard {
   [100, 400, 700], 1s, 200ms   => [300, 300, 300]
   [100, 180], 1s, 5ms          => [300, 300]
   [100, 180], 1s, 40ms         => [280, 20]
+}
+
+// Two balloons that send each second, the first from 100 ms.
+fn pair(second_on_at: Duration) -> List<Transmitter> {
+  [
+    Transmitter { id: 1, frequency: 401_200_000, on_at: 100ms },
+    Transmitter { id: 2, frequency: 402_700_000, on_at: second_on_at },
+  ]
+}
+
+test "work after one balloon's packet doesn't starve the next" {
+  (on_at, timeout, work) = each((400ms, 5s, 250ms), (180ms, 5s, 40ms), (155ms, 1s, 5ms))
+  var (tuner, sky) = start(pair(on_at))
+  _ = fly(edit tuner, edit sky, 60s)
+  heard =
+    fly_and_work(edit tuner, edit sky, 360s, timeout, work).filter(each => each.sent_at < 360s)
+  expect (sequences(heard, 1).size, sequences(heard, 2).size) == (300, 300)
 }
