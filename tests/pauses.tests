@@ -1,7 +1,7 @@
 // What a program can rely on if it works between calls of `listen`, as README.md words it.
 import ../flight { fly, fly_and_work, listen, sequences, start }
 import ../sky { Sky, Transmitter }
-import ../tuner { Missed, Tuner }
+import ../tuner { Missed, Reception, Tuner }
 import ./referee { Burst, Flight, Rhythms, balloons, take_off }
 
 // The program calls `listen(timeout)`, and then works.
@@ -107,4 +107,55 @@ test "work after one balloon's packet doesn't starve the next" {
   heard =
     fly_and_work(edit tuner, edit sky, 360s, timeout, work).filter(each => each.sent_at < 360s)
   expect (sequences(heard, 1).size, sequences(heard, 2).size) == (300, 300)
+}
+
+fn next_packet(edit tuner: Tuner, edit sky: Sky) -> Reception {
+  listen(edit tuner, edit sky, 1m) else panic("the sky is clear")
+}
+
+type BriefMicros = Int where 0 <= it <= 45_000
+type BriefWork = List<BriefMicros> where 1 <= it.size <= 4
+
+test "up to 45 ms of work after each packet changes nothing that's heard" (
+  rhythms: Rhythms,
+  work: BriefWork,
+) {
+  set_time_limit(120s)
+  var (_, tuner, sky) = take_off(balloons(rhythms))
+  var busy_tuner = copy tuner, busy_sky = copy sky
+  for i in 0..100 {
+    next = next_packet(edit tuner, edit sky)
+    caught = next_packet(edit busy_tuner, edit busy_sky)
+    expect (caught.packet, caught.missed) == (next.packet, next.missed)
+    busy_sky.pass(45ms - 1us * work[i % work.size])
+  }
+}
+
+type LongMillis = Int where 0 <= it <= 20_000
+type LongWork = List<LongMillis> where 1 <= it.size <= 4
+
+// Long work widens the windows by different amounts, so that the next burst to be heard may be one
+// that's still giving way when the packet is returned.
+test "the burst after a packet is heard if the next call is at most 45 ms into it" (
+  rhythms: Rhythms,
+  work: LongWork,
+  early: BriefMicros,
+) {
+  set_time_limit(120s)
+  var (_, tuner, sky) = take_off(balloons(rhythms))
+  _ = next_packet(edit tuner, edit sky)
+  for i in 0..60 {
+    var busy_tuner = copy tuner, busy_sky = copy sky
+    next = next_packet(edit tuner, edit sky)
+    busy_sky.pass(max(next.sent_at + 45ms - 1us * early - busy_sky.time, 0s))
+    caught = next_packet(edit busy_tuner, edit busy_sky)
+    expect (caught.packet, caught.missed) == (next.packet, next.missed)
+
+    // Whatever longer work costs, it isn't held against a balloon.
+    if i % 3 == 0 {
+      sky.pass(1ms * work[i % work.size])
+      got = next_packet(edit tuner, edit sky)
+      expect got.missed.total() == got.missed.conflict + got.missed.unwatched
+    }
+  }
 }
