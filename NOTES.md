@@ -16,9 +16,6 @@
   gives its period. If it dies first, the others lose five of its `longest_period`s: 10 s by
   default, but five minutes if that's a minute. Holding it less would make every balloon slower to
   learn.
-- **Must the driver make up for a slow program?** It doesn't. With bursts 300 ms apart and 250 ms of
-  work after each packet, the second balloon is heard once in 300. Retuning before `listen` returns
-  should save a burst that begins in the last 50 ms of a pause, but no earlier one.
 - **Which chip, and which packets?** The spec names neither, so both are made up, after radiosondes
   in the 400 MHz band.
 - **What are "its own false signals"?** Taken to be both mirrors and the whistles that the
@@ -36,6 +33,8 @@
 7. A balloon that falls silent doesn't keep the receiver from the others.
 8. A balloon that has been missing is never given a frequency that rests on a packet from before it
    went missing.
+9. Up to 45 ms of work after each packet costs no packets, once every balloon is found and the sky
+   is clear.
 
 ## Other rules
 - Bursts conflict when their windows overlap. A window opens about 10 ms early, to retune, and closes
@@ -48,6 +47,8 @@
   Another balloon's packet that it overhears is returned too.
 - The driver decides between blocks of samples, which last 3.2 ms. A burst that begins within that
   long of a decision may go either way.
+- A burst that gives way during a pause counts as a conflict if the next one is still caught, and
+  otherwise as unwatched.
 - A balloon that has never been heard counts as unheard for longest.
 - Balloons whose bursts can't be predicted take turns at a dwell, which is one `longest_period` of
   listening. The next goes to the one that has gone longest without either a dwell or a packet.

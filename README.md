@@ -39,7 +39,7 @@ fn main() {
 | Call | What it does |
 |-|-|
 | `follow(balloon)` | Starts looking within `spread` of `near` (50 kHz by default), for bursts up to `longest_period` apart (2 s). |
-| `listen(timeout)` | Runs the receiver until a packet comes or the time is up. Call it again within 5 ms, or see "Pauses" below. |
+| `listen(timeout)` | Runs the receiver until a packet comes or the time is up. Up to 45 ms of work after a packet is free, as "Pauses" says. |
 | `track(id)` | Returns the balloon's period, frequency and drift, as far as they're known. |
 | `is_missing(id)` | Says whether the balloon is being searched for. |
 | `forget(id)` | Stops following it. Do this when one lands, since a search costs the others an eighth of their packets. |
@@ -50,7 +50,8 @@ has been heard from both sides, and that starts afresh whenever the balloon has 
 `silent` or `unwatched`.
 
 For real hardware, provide the four operations of `Radio` in radio.stet in place of `Sky`. Each
-block's time has to be out by less than 50 µs. The packet format is at the top of driver/packet.stet.
+block's time has to be out by less than 50 µs, and the chip has to queue at least 256 samples. The
+packet format is at the top of driver/packet.stet.
 
 The demo flies three balloons for two hours, through a fade, a loss of lock and a mirror. It takes
 about a quarter of a second, simulation included:
@@ -69,25 +70,26 @@ about a quarter of a second, simulation included:
   shorter period. Its account is then short.
 
 ## Pauses
-The driver only retunes inside `listen`, so work between calls can cost packets. Once every balloon
-has been found, and in a clear sky, this is what happens to a burst that loses no conflict:
+The driver only retunes inside `listen`. But it leaves the chip tuned for the next burst, and the
+chip queues 51 ms of samples. Once every balloon has been found and has a period, and in a clear
+sky, this is what work between calls costs:
 
-| Pause between calls | What it costs |
+| Pause | What it costs |
 |-|-|
-| Up to 5 ms | Nothing, whatever the timeout. |
-| Up to 50 ms | The burst may be lost if the pause covers any of the last 10 ms before it begins. |
-| Longer | The chip drops samples too, so a burst that's under way may be lost as well. |
+| After a packet, up to 45 ms | Nothing. |
+| After a packet, longer | The next burst is still heard, unless it begins over 45 ms before the next call. Any others that begin during the pause may be lost. |
+| After a timeout, up to 45 ms | A burst may be lost if the pause covers both its start and the end of the packet before it. |
+| After a timeout, longer | Any burst that's under way or begins during the pause may be lost, and so may one that conflicts with it. |
 
-Such a burst is counted as `unwatched`. Pauses of up to 50 ms never make a balloon go missing.
+A burst that's lost to a pause is counted as `unwatched`. Pauses after a packet never make a balloon
+go missing, and nor do those of up to 50 ms after a timeout. So if there's work to do, use a timeout
+that's longer than the periods. Pauses then only come just after a packet.
 
-The losses can fall on one balloon again and again. Of three that send each second, 300 ms apart, a
-program that works for 10 ms after each `listen(100ms)` gets 224 of the first one's 300 packets. So
-if there's work to do, use a timeout that's longer than the periods. Pauses then only come just after
-a packet, and are safe if they end 10 ms before the next burst.
+The losses can fall on one balloon again and again. Each also widens that balloon's window, until it
+conflicts with its neighbor and takes a turn from it.
 
-A loss also widens that balloon's window, until it conflicts with its neighbor and takes a turn from
-it. With bursts that begin 80 ms apart and 40 ms of work, the first balloon is heard 280 times in
-300, and the second only 20.
+While a balloon is being searched for or its period is being learned, the chip isn't tuned ahead.
+Any pause can then cost the bursts that begin during it.
 
 ## What's proved
 - A block of samples reaches the decoder only if the lock detector said `locked` after it was read.

@@ -46,6 +46,9 @@ pub const sample_time = 200us
 pub const block_size = 16
 pub const block_time: Duration = sample_time * block_size
 
+// The chip queues at least this much, which is a whole burst.
+pub const queue_time: Duration = sample_time * 256
+
 // Lost samples are noticed by their times, so `starts_at` has to be out by less than a quarter of a
 // sample. If the clock is rougher than that, count samples instead.
 pub data Block { starts_at: Duration, samples: [i16; block_size] }

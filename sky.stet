@@ -90,7 +90,6 @@ fn Sender.catch_up(edit self, time: Duration) {
 const band_spacing = 125_000
 const band_reach = 100_000
 const lowest_band_center = 399_060_000
-const queue_time: Duration = radio.sample_time * 256
 
 pub type Sky {
   scenario: Scenario,
@@ -139,7 +138,7 @@ pub Sky is Radio {
   }
 
   fn read(edit self) -> Block {
-    starts_at = max(@next_sample_at, (@time - queue_time).round_up(radio.sample_time))
+    starts_at = max(@next_sample_at, (@time - radio.queue_time).round_up(radio.sample_time))
     @next_sample_at = starts_at + radio.block_time
     @time = max(@time, @next_sample_at)
     Block { starts_at, samples: @samples(starts_at) }

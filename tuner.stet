@@ -8,7 +8,7 @@ import ./radio { Radio }
 import ./driver/account
 import ./driver/decoder { Frame }
 import ./driver/packet
-import ./driver/pursuit { Dwell, Pursuit, lead_time }
+import ./driver/pursuit { Burst, Dwell, Pursuit, lead_time }
 import ./driver/receiver { Receiver }
 import ./driver/schedule { Request }
 import ./driver/track
@@ -42,6 +42,9 @@ data Job {
   outcome: account.Reason = :silent,  // What the burst's account will say if no packet comes.
   reached: Duration = 0s,             // How far in time the listening has got.
 }
+
+// A burst that will be served from `due_at`, once those that give way before it have gone by.
+data Upcoming { tuning: Tuning, due_at: Duration, starts_at: Duration }
 
 pub type Tuner {
   pursuits: Map<Identity, Pursuit>,
@@ -111,8 +114,8 @@ pub fn Tuner.is_missing(self, id: Identity) -> Bool {
 pub fn Tuner.track(self, id: Identity) -> Track? { @pursuits.get(id)?.track }
 
 // Runs the receiver until a packet arrives from a balloon that's followed, or the time is up. The
-// next call carries on from there. Nothing is retuned in between, so a pause of over 5 ms can cost
-// a burst that begins during it, or just after.
+// next call carries on from there. Once every balloon is found, the chip is left tuned for the next
+// burst, so up to 45 ms of work after a packet costs nothing.
 pub fn Tuner.listen(edit self, timeout: Duration) -> Heard uses Radio {
   // A track changes only on a packet that bears its identity, and that packet is returned.
   claim match result {
@@ -135,15 +138,10 @@ pub fn Tuner.listen(edit self, timeout: Duration) -> Heard uses Radio {
       and track.avoids_the_mirror((old self).track(reception.packet.id), tuned, now)
   }
 
-  // The first packet from a balloon that was missing has no frequency.
-  claim if result is :packet(reception) {
-    last Pursuit.receive(sender, _, _) returned _
-      and sender.balloon.id == reception.packet.id
-      and if sender.is_missing() { reception.frequency is none }
-  }
+  claim if result is :packet(reception) { has_no_frequency_if_it_was_missing(reception) }
 
   claim never uses Radio.read except [Receiver.listen]
-  claim never uses Radio.tune except [Receiver.listen]
+  claim never uses Radio.tune except [Receiver.tune]
   claim before Radio.tune(oscillator, _, _) { not tuning.is_near_a_harmonic(oscillator) }
 
   deadline = Radio.now() + timeout
@@ -151,8 +149,18 @@ pub fn Tuner.listen(edit self, timeout: Duration) -> Heard uses Radio {
     invariant (old self).idles_needlessly() or not @idles_needlessly()
 
     (heard, time) = @step()
+    if heard is :packet(_) and @job is none { @tune_ahead(Radio.now()) }
     if heard is :packet(_) or time >= deadline { return heard }
   }
+}
+
+// Tunes for the next burst, so that the chip queues its start while the program is busy. If the
+// oscillator doesn't lock, the next step tries again and reports it.
+fn Tuner.tune_ahead(edit self, now: Duration) {
+  claim same_tracks(old @pursuits, @pursuits) and @job == old @job
+
+  @catch_up(now)
+  if @upcoming() is some(next) { _ = @receiver.tune(next.tuning) }
 }
 
 // Listens for one block, and returns how far in time that has got.
@@ -167,6 +175,14 @@ fn Tuner.step(edit self) -> (Heard, Duration) {
       and @track(reception.packet.id) is some(now)
       and track.avoids_the_mirror((old self).track(reception.packet.id), tuned, now)
   }
+
+  claim if result.0 is :packet(reception) {
+    last Receiver.listen returned some(accepted)
+      and accepted.decoded is :frame(frame)
+      and frame.packet == reception.packet
+  }
+
+  claim if result.0 is :packet(reception) { has_no_frequency_if_it_was_missing(reception) }
 
   // The receiver does what was planned, for as long as was planned.
   claim before Receiver.listen(_, wanted) {
@@ -228,6 +244,7 @@ fn Tuner.deliver(edit self, frame: Frame, tuned: Tuning) -> Reception? {
       and track.avoids_the_mirror((old self).track(frame.packet.id), tuned, now)
   }
 
+  claim if result is some(reception) { has_no_frequency_if_it_was_missing(reception) }
   claim @job == old @job
   claim if result is none { identical(self, old self) }
 
@@ -254,7 +271,8 @@ fn Tuner.end_job_if_due(edit self, time: Duration) {
     served.listened_in_vain(job.outcome)
   }
 
-  @end_job(time)
+  // A wait was already tuned for the next burst, which may have begun in this block.
+  @end_job(if job.serves is none and @dwell is none { job.until } else { time })
 }
 
 // The bursts that began during a job lost out to it. Any after its time only went by because the
@@ -272,12 +290,51 @@ fn Tuner.write_off(edit self, time: Duration, reason: account.Reason) {
   for _, edit each in @pursuits { each.write_off(time, reason) }
 }
 
+// Writes off the bursts that have begun, but not one that the chip is tuned for and still has in
+// its queue. Any before that one had to give way, whether or not the program was listening.
+fn Tuner.catch_up(edit self, now: Duration) {
+  claim same_tracks(old @pursuits, @pursuits)
+
+  // Usually none has, and looking ahead isn't free.
+  if not @pursuits.any((_, each) => each.next_burst() is some(burst) and burst.starts_at <= now) {
+    return
+  }
+
+  if @upcoming() is some(next)
+      and @receiver.is_on(next.tuning)
+      and now - next.starts_at <= radio.queue_time {
+    @write_off(min(now, next.due_at), :conflict)
+  } else {
+    @write_off(now, :unwatched)
+  }
+}
+
+// Returns none while there's a balloon to look for. It isn't always the burst that would be chosen
+// now, since an earlier one is freed if its rival goes by first.
+fn Tuner.upcoming(self) -> Upcoming? {
+  var pursuits = @pursuits.values(), passed: Duration? = none
+  loop {
+    bursts = pursuits.filter_map(each => each.next_burst())
+    if bursts.size < pursuits.size { return none }
+    at = try schedule.choose(bursts.map(burst => burst.request), none)
+    Burst { starts_at, request } = bursts[at]
+    first = try bursts.map(burst => burst.starts_at).min()
+    if request.opens < first {
+      tuning = pursuits[at].aim(starts_at) else panic("a burst has a track")
+      return Upcoming { tuning, due_at: max(request.opens, passed else request.opens), starts_at }
+    }
+
+    for edit each in pursuits { each.write_off(first, :conflict) }
+    passed = first
+  }
+}
+
 fn Tuner.plan(edit self, now: Duration) -> Job {
   claim same_tracks(old @pursuits, @pursuits)
   claim result == @next_job(now)
   claim @dwell is not none or every _, each in @pursuits { each.next_burst() is not none }
 
-  @write_off(now, :unwatched)
+  @catch_up(now)
   @end_dwell_if_due(now)
   @renew_dwell(now)
   @next_job(now)
@@ -425,6 +482,8 @@ fn Tuner.next_job(self, now: Duration) -> Job {
     } else {
       min(job.until, dwell.request.closes)
     }
+  } else if @upcoming() is some(next) {
+    job.tuning = next.tuning
   }
 
   // When a burst that gave way goes by, the same balloon's next one has to be considered.
@@ -476,6 +535,12 @@ spec fn is_next_in_turn(id: Identity, pursuits: Map<Identity, Pursuit>) -> Bool 
       (none, none) => id <= other
     }
   }
+}
+
+spec fn has_no_frequency_if_it_was_missing(reception: Reception) -> Bool {
+  last Pursuit.receive(sender, _, _) returned _
+    and sender.balloon.id == reception.packet.id
+    and if sender.is_missing() { reception.frequency is none }
 }
 
 spec fn same_tracks(before: Map<Identity, Pursuit>, after: Map<Identity, Pursuit>) -> Bool {

@@ -13,6 +13,21 @@ pub fn Receiver.new() -> Receiver {
   Receiver { bands: Bands(), decoder: Decoder(), locked_to: none }
 }
 
+pub fn Receiver.is_on(self, wanted: Tuning) -> Bool { @locked_to == wanted }
+
+// Returns whether the oscillator locked. The chip then queues samples until they're listened to.
+pub fn Receiver.tune(edit self, wanted: Tuning) -> Bool {
+  claim @locked_to == if result { some(wanted) } else { none }
+  claim result
+    == (old @locked_to == wanted or (Radio.tune called and last Radio.lock returned :locked))
+
+  if @is_on(wanted) { return true }
+  @decoder = Decoder()
+  is_locked = @bands.lock_onto(wanted)
+  @locked_to = if is_locked { wanted } else { none }
+  is_locked
+}
+
 // Listens for one block. Returns none if the oscillator didn't lock, or didn't stay locked.
 pub fn Receiver.listen(edit self, wanted: Tuning) -> Accepted? {
   claim before Decoder.push(_, block) {
@@ -35,18 +50,12 @@ pub fn Receiver.listen(edit self, wanted: Tuning) -> Accepted? {
     oscillator == wanted.oscillator and filter == wanted.filter
   }
 
-  if @locked_to != wanted {
-    @locked_to = none
-    @decoder = Decoder()
-    if not @bands.lock_onto(wanted) { return none }
-  }
-
+  if not @tune(wanted) { return none }
   block = read_if_locked() else {
     @locked_to = none
     return none
   }
 
-  @locked_to = wanted
   follows_gap = @decoder.has_gap_before(block)
   Accepted {
     decoded: @decoder.push(block),

@@ -84,12 +84,12 @@ fn packets_heard(phases: List<Int>, timeout: Duration, work: Duration) -> List<I
 test packets_heard {
   [100, 400, 700], 0s, 5ms     => [300, 300, 300]
   [100, 400, 700], 100ms, 5ms  => [300, 300, 300]
-  [100, 400, 700], 100ms, 10ms => [224, 300, 300]
+  [100, 400, 700], 100ms, 10ms => [300, 300, 300]
 
   // With a long timeout, the program only pauses just after a packet.
   [100, 400, 700], 1s, 200ms   => [300, 300, 300]
   [100, 180], 1s, 5ms          => [300, 300]
-  [100, 180], 1s, 40ms         => [280, 20]
+  [100, 180], 1s, 40ms         => [300, 300]
 }
 
 // Two balloons that send each second, the first from 100 ms.
@@ -156,6 +156,27 @@ test "the burst after a packet is heard if the next call is at most 45 ms into i
       sky.pass(1ms * work[i % work.size])
       got = next_packet(edit tuner, edit sky)
       expect got.missed.total() == got.missed.conflict + got.missed.unwatched
+    }
+  }
+}
+
+test "a brief pause after a timeout only costs a burst if it holds up the packet before" (
+  rhythms: Rhythms,
+  timeout_ms: u8,
+  work: BriefWork,
+) {
+  set_time_limit(120s)
+  var (_, tuner, sky) = take_off(balloons(rhythms))
+  for i in 0..60 {
+    if listen(edit tuner, edit sky, 1ms * Int(timeout_ms)) is not none { continue }
+    var busy_tuner = copy tuner, busy_sky = copy sky
+    busy_sky.pass(45ms - 1us * work[i % work.size])
+    called_at = busy_sky.time
+    expect next_packet(edit busy_tuner, edit busy_sky).packet
+      == next_packet(edit tuner, edit sky).packet
+    next = next_packet(edit tuner, edit sky)
+    if next.sent_at > called_at {
+      expect next_packet(edit busy_tuner, edit busy_sky).packet == next.packet
     }
   }
 }
