@@ -1,5 +1,5 @@
 // What the search for one balloon costs the others, and how soon it starts.
-import ../flight { fly, following, sequences }
+import ../flight { fly, following, sequences, start }
 import ../sky { Scenario, Sky, Transmitter }
 import ../tuner { Balloon }
 
@@ -58,4 +58,16 @@ test "a balloon is looked for as soon as it's followed" {
   _ = fly(edit tuner, edit sky, 125s)
   tuner.follow(Balloon { id: 2, near: added.frequency })
   expect sequences(fly(edit tuner, edit sky, 128s), 2) == [125, 126, 127]
+}
+
+test "a slow balloon that's heard once and dies silences another for one dwell" {
+  live = Transmitter { id: 1, frequency: 401_200_000, on_at: 100ms }
+  dying = Transmitter { id: 2, frequency: 402_700_000, on_at: 30_500ms, off_at: 31s }
+  var (tuner, _) = start([live]), sky = Sky(Scenario { transmitters: [live, dying] })
+  var heard = fly(edit tuner, edit sky, 30s)
+  tuner.follow(Balloon { id: 2, near: dying.frequency, longest_period: 1m })
+  heard.append(fly(edit tuner, edit sky, 600s))
+  expect sequences(heard, 2) == [0] and sequences(heard, 1).last() == 599
+  expect heard.all(each => each.missed.total() <= 63)
+  expect sequences(heard, 1).count(number => 100 <= number < 400) == 300
 }
