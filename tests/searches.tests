@@ -1,5 +1,5 @@
 // What the search for one balloon costs the others, and how soon it starts.
-import ../flight { fly, following, sequences, start }
+import ../flight { fly, following, missed_by, sequences, start }
 import ../sky { Scenario, Sky, Transmitter }
 import ../tuner { Balloon }
 
@@ -70,4 +70,24 @@ test "a slow balloon that's heard once and dies silences another for one dwell" 
   expect sequences(heard, 2) == [0] and sequences(heard, 1).last() == 599
   expect heard.all(each => each.missed.total() <= 63)
   expect sequences(heard, 1).count(number => 100 <= number < 400) == 300
+}
+
+type SlowMillis = Int where 1_000 <= it <= 20_000
+
+test "a balloon that's heard once and dies costs another under 10 s and one more dwell" (
+  longest: SlowMillis,
+  phase: u8,
+) {
+  set_time_limit(120s)
+  live = Transmitter { id: 1, frequency: 401_200_000, on_at: 100ms }
+  on_at = 5_200ms + 3ms * Int(phase)
+  dying = Transmitter { id: 2, frequency: 402_700_000, on_at, off_at: 6s }
+  var (tuner, _) = start([live]), sky = Sky(Scenario { transmitters: [live, dying] })
+  _ = fly(edit tuner, edit sky, 5s)
+  tuner.follow(Balloon { id: 2, near: dying.frequency, longest_period: 1ms * longest })
+  dwell = 1ms * longest * 65 / 64 + 60ms
+  heard = fly(edit tuner, edit sky, 8s + dwell * 5)
+  expect sequences(heard, 2) == [0] and tuner.is_missing(2)
+  expect sequences(heard, 1).has(sky.time.seconds() - 1)
+  expect 1s * missed_by(heard, 1).total() < 10s + dwell
 }
