@@ -12,10 +12,6 @@
 - **Do packets matter more than a frequency?** A balloon that's jammed from the other side, with
   both filters, never gets a frequency. The driver keeps trying, and so hears one packet in five.
   Trying less often would hear nearly all of them, but unmask a mirror later.
-- **May a balloon that has been heard just once hold the receiver?** It does, until a second packet
-  gives its period. If it dies first, the others lose five of its `longest_period`s: 10 s by
-  default, but five minutes if that's a minute. Holding it less would make every balloon slower to
-  learn.
 - **Which chip, and which packets?** The spec names neither, so both are made up, after radiosondes
   in the 400 MHz band.
 - **What are "its own false signals"?** Taken to be both mirrors and the whistles that the
@@ -56,8 +52,9 @@
   Up to five more are excused, if the chip dropped samples because the program was slow.
 - The search puts off its claim on the receiver if that would take a burst from a balloon that
   hasn't been heard since the last claim.
-- Until its second packet, a balloon's bursts can't be predicted, so it claims the receiver for a
-  whole `longest_period` at a time, up to five times.
+- Until it has a period, a balloon's bursts can't be predicted, so each of its five attempts is a
+  dwell. One claims the receiver only if its claims since its last packet add up to less than 10 s,
+  and the rest use spare time. A claim that has begun runs its whole length.
 - The search for a lost balloon centers on its last frequency, widens by 50 Hz a second, and never
   gives up.
 - A frequency has to be confirmed again if its balloon has been missing, if it jumps by over

@@ -110,6 +110,8 @@ Any pause can then cost the bursts that begin during it.
   first. Where the search then tunes is only tested.
 - After each of its packets, at most ten of a balloon's predicted bursts are listened for in vain
   before it counts as missing.
+- A balloon that has no period yet, and isn't missing, begins a claim on the receiver just when its
+  claims since its last packet add up to less than 10 s.
 - The search for a missing balloon never claims the receiver over the next burst of one that hasn't
   been heard since the last claim. The share that it takes from the others is only tested.
 - A packet says `restarted` exactly when "Limits" says, and its account then adds up to its own

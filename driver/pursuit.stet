@@ -36,6 +36,10 @@ const patience = 5
 // only excused this many times, or a slow program would wait for a dead balloon for ever.
 const excuses = 5
 
+// A balloon whose period isn't known may begin a claim on the receiver until its claims since its
+// latest packet add up to this.
+const claim_allowance = 10s
+
 // The time to finish the block that's being read, and then to calibrate a band.
 pub const lead_time: Duration = radio.block_time + radio.settling_time * 9
 
@@ -52,6 +56,9 @@ pub type Pursuit {
   failures: Size = 0,
   excused: Size = 0,
 
+  // How long its dwells have insisted since its latest packet, not counting the search's.
+  claimed: Duration = 0s,
+
   search: Search = Search(),
 
   // When it last had a dwell or was heard, so that balloons can take turns at dwelling.
@@ -60,6 +67,7 @@ pub type Pursuit {
   // After each packet, a balloon has at most ten attempts, and only another packet gives it more.
   claim @failures <= 5 and @excused <= 5
   claim every pub method except [receive] { @attempts_left() <= (old self).attempts_left() }
+  claim every pub method except [receive, start_dwell] { @claimed == old @claimed }
 
 pub data Burst { starts_at: Duration, request: Request }
 
@@ -118,11 +126,21 @@ pub fn Pursuit.start_dwell(edit self, now: Duration, promised_at: Duration?) -> 
     result.request.closes <= time
   }
 
+  // One that isn't missing insists just while its claims add up to less than 10 s.
+  claim if not @is_missing() {
+    result.insists == (old @claimed < 10s)
+      and @claimed
+        == old @claimed
+          + if result.insists { result.request.closes - result.request.opens } else { 0s }
+  }
+
   closes = now + lead_time + @longest_period() + burst_time
 
-  // One that has just been heard is known to be there, so it needn't wait for spare time.
+  // One that has just been heard is likely to be there, so at first it needn't wait for spare time.
   look = if not @is_missing() and @aim(now) is some(tuned) {
-    Look { tuning: tuned, insists: true }
+    insists = @claimed < claim_allowance
+    if insists { @claimed += closes - now }
+    Look { tuning: tuned, insists }
   } else {
     may_insist = closes <= (promised_at else closes)
     @search.next(@balloon.near, @balloon.spread, @track, now, may_insist)

@@ -111,3 +111,26 @@ test is_a_restart {
   20, 31s           => true
   4_000_000_000, 1h => false
 }
+
+// How many of its five dwells insist, for a balloon that was heard once.
+fn claims(longest_period: Period) -> Int {
+  var pursuit = Pursuit(Balloon { id: 1, near: 402_100_000, longest_period }), count = 0
+  _ = pursuit.hear(0, 0s)
+  while not pursuit.is_missing() {
+    count += Int(pursuit.start_dwell(1s, none).insists)
+    pursuit.listened_in_vain(:silent)
+  }
+
+  // Another packet gives it a new allowance, if that doesn't give its period.
+  _ = pursuit.hear(0, 10m)
+  expect pursuit.start_dwell(10m, none).insists
+  count
+}
+
+test claims {
+  2s          => 5
+  3s          => 4
+  9_790_818us => 2
+  9_790_819us => 1  // With its margins, this dwell takes just 10 s.
+  1m          => 1
+}
