@@ -9,9 +9,6 @@
 - **Does the lower identity keep winning among balloons that have never been heard?** They're tied
   for ever, so one that was never launched would hide all those above it. So the lowest goes first,
   and then they take turns.
-- **Do packets matter more than a frequency?** A balloon that's jammed from the other side, with
-  both filters, never gets a frequency. The driver keeps trying, and so hears one packet in five.
-  Trying less often would hear nearly all of them, but unmask a mirror later.
 - **Which chip, and which packets?** The spec names neither, so both are made up, after radiosondes
   in the 400 MHz band.
 - **What are "its own false signals"?** Taken to be both mirrors and the whistles that the
@@ -48,8 +45,13 @@
 - A balloon that has never been heard counts as unheard for longest.
 - Balloons whose bursts can't be predicted take turns at a dwell, which is one `longest_period` of
   listening. The next goes to the one that has gone longest without either a dwell or a packet.
-- A balloon is missing once five attempts in a row have failed. Each attempt tunes in another way.
-  Up to five more are excused, if the chip dropped samples because the program was slow.
+- A balloon is missing once five attempts in a row have failed. Each attempt tunes in another way,
+  unless the balloon is resting between tries. Up to five more are excused, if the chip dropped
+  samples because the program was slow.
+- Confirming a frequency takes a round of up to four tries, each in another way. Once a whole round
+  has failed, the balloon rests for nine packets on the tuning that works before each further try,
+  and the ways go on in turn. That lasts until the frequency is confirmed or the balloon restarts,
+  even if it goes missing. But if it went missing in its first round, it gets a new one.
 - The search puts off its claim on the receiver if that would take a burst from a balloon that
   hasn't been heard since the last claim.
 - Until it has a period, a balloon's bursts can't be predicted, so each of its five attempts is a

@@ -68,6 +68,9 @@ about a quarter of a second, simulation included:
   restarted too, and its earlier packets are then counted as missed.
 - A balloon whose period isn't known can still hide a restart, and so can one that comes back with a
   shorter period. Its account is then short.
+- A balloon that's jammed from its other side has no frequency. After one round of tries, it loses
+  at most one burst in ten to further ones, so the frequency can take forty bursts to come once the
+  jam ends. Until then its drift isn't followed, and it has to be found again every few kilohertz.
 
 ## Pauses
 The driver only retunes inside `listen`. But it leaves the chip tuned for the next burst, and the

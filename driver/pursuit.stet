@@ -6,6 +6,7 @@ import ./packet { Identity, Packet, burst_time }
 import ./schedule { Request }
 import ./search { Look, Search }
 import ./track { Period, Track }
+import ./tries { Tries }
 import ./tuning { Tuning }
 
 // Where to look for a balloon. A narrower spread and a shorter period both find it sooner.
@@ -61,6 +62,9 @@ pub type Pursuit {
 
   search: Search = Search(),
 
+  // These only count while it has no frequency, and then they go on from one packet to the next.
+  tries: Tries = Tries(),
+
   // When it last had a dwell or was heard, so that balloons can take turns at dwelling.
   pub readonly last_turn: Duration? = none,
 }
@@ -115,7 +119,10 @@ pub fn Pursuit.next_burst(self) -> Burst? {
 }
 
 // Returns the tuning for the next attempt, if the balloon has ever been heard.
-pub fn Pursuit.aim(self, time: Duration) -> Tuning? { (try @track).aim(time, @failures) }
+pub fn Pursuit.aim(self, time: Duration) -> Tuning? {
+  known = try @track
+  known.aim(time, if known.carrier is none { @tries.attempt() } else { @failures })
+}
 
 // The search for a missing balloon doesn't insist on a dwell that would last beyond `promised_at`.
 pub fn Pursuit.start_dwell(edit self, now: Duration, promised_at: Duration?) -> Dwell {
@@ -157,7 +164,11 @@ pub fn Pursuit.listened_in_vain(edit self, reason: Reason) {
 
   if @is_missing() { return }
   if @next_burst() is not none { @ledger.record(reason, 1) }
-  if reason is :unwatched and @excused < excuses { @excused += 1 } else { @failures += 1 }
+  is_excused = reason is :unwatched and @excused < excuses
+  if is_excused { @excused += 1 } else { @failures += 1 }
+
+  // An excused try is made again, unless that would risk more of a jammed balloon's bursts.
+  if not is_excused or @tries.is_jammed { @tries.record_failure() }
 }
 
 // Records the predicted bursts that have begun by that time without the receiver.
@@ -183,16 +194,20 @@ pub fn Pursuit.receive(edit self, frame: Frame, tuned: Tuning) -> Reception {
   claim if (old self).is_missing() { @track is some(now) and now.rests_only_on(frame, tuned) }
 
   var unheard: Size = frame.packet.sequence, restarted = false
-  var next = Track(frame, tuned)
+  var next = Track(frame, tuned), tries = Tries()
   if @track is some(known) {
     restarted = not known.is_continued_by(frame)
     if not restarted { unheard -= Int(known.sequence) + 1 }
     next = known.after(frame, tuned, @longest_period())
     if @is_missing() { next = next.unconfirmed() }
+    if not restarted and known.carrier is none and next.carrier is none {
+      tries = @tries
+      tries.record_packet(is_new_lead: @is_missing() or not known.was_heard_on(tuned))
+    }
   }
 
   missed = if restarted { Missed { unwatched: unheard } } else { @ledger.close(unheard) }
-  self = Pursuit { balloon: @balloon, track: next, last_turn: frame.starts_at }
+  self = Pursuit { balloon: @balloon, track: next, tries, last_turn: frame.starts_at }
   Reception {
     packet: frame.packet,
     sent_at: frame.starts_at,

@@ -154,6 +154,8 @@ fn Track.carrier_after(self, elapsed: Duration, sighting: Sighting) -> Carrier? 
   Carrier { frequency, drift_per_minute: moved / (drift_memory + elapsed).ms() }
 }
 
+internal fn Track.was_heard_on(self, tuned: Tuning) -> Bool { @sighting.tuning == tuned }
+
 // Where the balloon was last heard, or the channel that it seemed to be on.
 internal fn Track.last_frequency(self) -> Frequency {
   @carrier?.frequency else nearest_frequency(

@@ -54,17 +54,22 @@ test "after a balloon has been missing, it's the second packet that has a freque
   }
 
   var (tuner, sky) = start([Transmitter { id: 1, frequency: 401_200_000, on_at: 100ms }], fades)
-  var was_missing = true, had_frequency = false
-  while sky.time < time + 10s {
+  var was_missing = true, had_frequency = false, has_lost_a_round = false
+  while sky.time < time + 30s {
     was_missing = was_missing or tuner.is_missing(1)
     got = listen(edit tuner, edit sky, 10ms) else continue
     if was_missing {
       expect got.frequency is none
-    } else if had_frequency or got.missed.total() == 0 {
+    } else if had_frequency or (got.missed.total() == 0 and not has_lost_a_round) {
       expect got.frequency is not none
     }
 
+    // A fade that spoils just one round of tries can't be told from a jam.
+    if not was_missing and got.missed.total() == 4 { has_lost_a_round = true }
     was_missing = false
     had_frequency = got.frequency is not none
+    if had_frequency { has_lost_a_round = false }
   }
+
+  expect had_frequency
 }

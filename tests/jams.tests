@@ -60,3 +60,18 @@ test "whichever way comes clear first, it's tried within forty bursts" {
   expect fly(edit tuner, edit sky, cleared_at).all(each => each.frequency is none)
   expect fly(edit tuner, edit sky, cleared_at + 40s).last()?.frequency is not none
 }
+
+test "a jammed balloon that goes missing doesn't pay for another round" {
+  fade = Mishap { trouble: :fade(1), from: 30s, until: 50s }
+  var (tuner, sky) = start([balloon], [jam(400_600_000, 1h), jam(400_300_000, 1h), fade])
+  _ = fly(edit tuner, edit sky, 50s)
+  expect tuner.is_missing(1)
+  heard = fly(edit tuner, edit sky, 120s)
+  expect heard.size >= 50 and heard[1..].all(each => each.missed.total() <= 1)
+}
+
+test "a round that failed in a long fade isn't taken for a jam" {
+  var (tuner, sky) = start([balloon], [Mishap { trouble: :fade(1), from: 1s, until: 30s }])
+  heard = fly(edit tuner, edit sky, 40s)
+  expect heard[..3].map(each => each.frequency is none) == [true, true, false]
+}
