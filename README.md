@@ -112,7 +112,7 @@ Any pause can then cost the bursts that begin during it.
   given the search in turn, and among those that have never had a turn, the lowest identity goes
   first. Where the search then tunes is only tested.
 - After each of its packets, at most ten of a balloon's predicted bursts are listened for in vain
-  before it counts as missing.
+  before it counts as missing. Each of those windows is at most one period and 57 ms long.
 - A balloon that has no period yet, and isn't missing, begins a claim on the receiver just when its
   claims since its last packet add up to less than 10 s.
 - The search for a missing balloon never claims the receiver over the next burst of one that hasn't

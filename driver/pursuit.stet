@@ -102,6 +102,12 @@ pub fn Pursuit.next_burst(self) -> Burst? {
 
   claim if @failures >= 5 { result is none }
 
+  // However long it has been unheard, an attempt holds the receiver for little more than a period.
+  claim if result is some(burst) {
+    @track?.period is some(period)
+      and burst.request.closes - burst.request.opens <= period + burst_time + 5ms
+  }
+
   if @is_missing() { return none }
   known = try @track
   period = try known.period

@@ -180,3 +180,13 @@ test "a brief pause after a timeout only costs a burst if it holds up the packet
     }
   }
 }
+
+// The dead balloon has been unheard for longer, so it has its five attempts first.
+test "after a pause of hours, a dead balloon only keeps another waiting for five periods" {
+  var transmitters = pair(400ms)
+  transmitters[0].off_at = 60s
+  var (tuner, sky) = start(transmitters)
+  _ = fly(edit tuner, edit sky, 60s)
+  sky.pass(2h)
+  expect listen(edit tuner, edit sky, 7s)?.packet.id == 2
+}
