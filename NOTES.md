@@ -1,18 +1,7 @@
 # Notes
 
 ## Open questions about the spec
-- **May a missing balloon take the receiver?** It has been unheard for longest, but its bursts can't
-  be predicted, and it may be dead. If it always won, one dead balloon would silence the rest. If it
-  never won, one that sends in step with another would never be found. So the search uses spare
-  time, and claims the receiver for one dwell in eight. The others lose about an eighth of their
-  packets until it's found or forgotten.
-- **Does the lower identity keep winning among balloons that have never been heard?** They're tied
-  for ever, so one that was never launched would hide all those above it. So the lowest goes first,
-  and then they take turns.
-- **Which chip, and which packets?** The spec names neither, so both are made up, after radiosondes
-  in the 400 MHz band.
-- **What are "its own false signals"?** Taken to be both mirrors and the whistles that the
-  oscillator makes near a multiple of its reference clock.
+None.
 
 ## Rules that must always hold
 1. No sample is accepted while the oscillator is unlocked.
@@ -30,6 +19,9 @@
    is clear.
 
 ## Other rules
+- The chip and the packets are made up, after radiosondes in the 400 MHz band.
+- The receiver's "own false signals" are its mirrors, and the whistles that the oscillator makes
+  near a multiple of its reference clock.
 - Bursts conflict when their windows overlap. A window opens about 10 ms early, to retune, and closes
   about 5 ms late. It widens by 1 ms at each end for every burst since the last packet, up
   to half a period.
@@ -42,7 +34,8 @@
   long of a decision may go either way.
 - A burst that gives way during a pause counts as a conflict if the next one is still caught, and
   otherwise as unwatched.
-- A balloon that has never been heard counts as unheard for longest.
+- A balloon that has never been heard counts as unheard for longest. Among such balloons the lowest
+  identity goes first, and then they take turns, so one that was never launched can't hide the rest.
 - Balloons whose bursts can't be predicted take turns at a dwell, which is one `longest_period` of
   listening. The next goes to the one that has gone longest without either a dwell or a packet.
 - A balloon is missing once five attempts in a row have failed. Each attempt tunes in another way,
@@ -52,6 +45,8 @@
   has failed, the balloon rests for nine packets on the tuning that works before each further try,
   and the ways go on in turn. That lasts until the frequency is confirmed or the balloon restarts,
   even if it goes missing. But if it went missing in its first round, it gets a new one.
+- The search for a missing balloon uses spare time, and claims the receiver for one dwell in eight.
+  The others lose about an eighth of their packets until it's found or forgotten.
 - The search puts off its claim on the receiver if that would take a burst from a balloon that
   hasn't been heard since the last claim.
 - Until it has a period, a balloon's bursts can't be predicted, so each of its five attempts is a

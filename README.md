@@ -134,10 +134,13 @@ Any pause can then cost the bursts that begin during it.
 
 ## What's only tested
 - In generated flights, a referee checks that each burst is heard or missed as the conflict rule
-  says, and that pauses cost no more than "Pauses" allows. Those balloons don't drift or fade.
+  says. Others check pauses of up to 45 ms, and longer ones after a packet, against the same flight
+  without them. Those balloons don't drift or fade. Longer pauses after a timeout only have
+  examples.
 - The decoder is compared with a plain one.
-- The search, the estimates of period and drift, and recovery from fades, jamming, restarts and dead
-  balloons are tested on simulated flights, both written and generated.
+- The search, the estimates of period and drift, the pace of tries at a frequency, and recovery from
+  fades, jamming, restarts and dead balloons are tested on simulated flights, both written and
+  generated.
 
 Nothing has run on real hardware, and the simulation has no weak signals or timing jitter. Bursts
 have to keep time to about a millisecond, or some are missed. Indexes and arithmetic that aren't
