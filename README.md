@@ -59,18 +59,18 @@ about a quarter of a second, simulation included:
     stet build demo/main.stet -o tmp/demo && tmp/demo
 
 ## Limits
-- A balloon can still be reported on its mirror if it moves there without going missing, keeps time,
-  and is heard again within ten minutes. That takes a move of over 500 kHz, in a fade of under five
-  attempts or while nobody is listening for it. The mistake lasts until the frequency is next
-  confirmed.
-- A packet says `restarted` if its number doesn't advance, or if the balloon had time since its last
-  packet to count from 0 to that number. So a balloon that pauses or slows down that much is called
-  restarted too, and its earlier packets are then counted as missed.
+- A balloon can still be reported on its mirror if it moves there without going missing, keeps time
+  (or has no period yet), and is heard again within ten minutes. That takes a move of over 500 kHz,
+  in a fade of under five attempts or while nobody is listening for it. The mistake lasts until the
+  frequency is next confirmed.
+- A packet says `restarted` if its number doesn't advance, or if, at the period in its track, the
+  balloon had time since its last packet to count from 0 to that number. So a balloon that pauses or
+  slows down that much is called restarted too, and its earlier packets are then counted as missed.
 - A balloon whose period isn't known can still hide a restart, and so can one that comes back with a
   shorter period. Its account is then short.
 - A balloon that's jammed from its other side has no frequency. After one round of tries, it loses
   at most one burst in ten to further ones, so the frequency can take forty bursts to come once the
-  jam ends. Until then its drift isn't followed, and it has to be found again every few kilohertz.
+  jam ends. Until then its drift isn't followed, so it goes missing if it drifts out of the filter.
 
 ## Pauses
 The driver only retunes inside `listen`. But it leaves the chip tuned for the next burst, and the
@@ -84,9 +84,10 @@ sky, this is what work between calls costs:
 | After a timeout, up to 45 ms | A burst may be lost if the pause covers both its start and the end of the packet before it. |
 | After a timeout, longer | Any burst that's under way or begins during the pause may be lost, and so may one that conflicts with it. |
 
-A burst that's lost to a pause is counted as `unwatched`. Pauses after a packet never make a balloon
-go missing, and nor do those of up to 50 ms after a timeout. So if there's work to do, use a timeout
-that's longer than the periods. Pauses then only come just after a packet.
+A burst that's lost to a pause is counted as `unwatched`. Pauses of up to 50 ms never make a balloon
+go missing. Longer ones can if they keep beginning inside its window, which takes a timeout there,
+or a packet that's overheard on its tuning. So if there's work to do, use a timeout that's longer
+than the periods. Pauses then only come just after a packet.
 
 The losses can fall on one balloon again and again. Each also widens that balloon's window, until it
 conflicts with its neighbor and takes a turn from it.

@@ -195,6 +195,7 @@ pub fn Pursuit.receive(edit self, frame: Frame, tuned: Tuning) -> Reception {
     and now.carrier?.frequency == result.frequency
     and track.avoids_the_mirror(old @track, tuned, now)
   claim accounts_for_the_gap(result, old @track)
+  claim @claimed == 0s
 
   // A balloon that was missing may be anywhere, so no earlier packet has a say in its frequency.
   claim if (old self).is_missing() { @track is some(now) and now.rests_only_on(frame, tuned) }

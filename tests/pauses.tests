@@ -190,3 +190,16 @@ test "after a pause of hours, a dead balloon only keeps another waiting for five
   sky.pass(2h)
   expect listen(edit tuner, edit sky, 7s)?.packet.id == 2
 }
+
+test "45 ms of work costs nothing between balloons that overhear each other" {
+  var transmitters = pair(1ms * each(152, 155, 160, 170, 195))
+  transmitters[1].frequency = transmitters[0].frequency + each(0, 2_000, 600_000, -600_000)
+  var (tuner, sky) = start(transmitters)
+  _ = fly(edit tuner, edit sky, 60s)
+  var busy_tuner = copy tuner, busy_sky = copy sky
+  for _ in 0..20 {
+    next = next_packet(edit tuner, edit sky)
+    expect next_packet(edit busy_tuner, edit busy_sky).packet == next.packet
+    busy_sky.pass(45ms)
+  }
+}
