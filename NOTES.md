@@ -1,13 +1,15 @@
 # Notes
 
 ## Open questions about the spec
-None.
+- Is the watch's "one in eight" for each watched balloon, or for all of them together? It's taken to
+  be for each. So two that are in step with the same balloon cost it up to a quarter of its packets,
+  though never two in a row.
 
 ## Rules that must always hold
 1. No sample is accepted while the oscillator is unlocked.
 2. A balloon's track changes only on a valid packet bearing its identity.
 3. When bursts conflict, the balloon unheard for longest gets the receiver, with ties going to the
-   lower identity.
+   lower identity. Watching a missing balloon is part of the search, and has its own rules below.
 4. Every burst up to a balloon's latest packet is either returned or reported as missed, just once.
    The count starts afresh at a restart, within the limits that README.md gives.
 5. A mirror is never reported as a balloon's frequency, within the limit that README.md gives.
@@ -15,8 +17,12 @@ None.
 7. A balloon that falls silent doesn't keep the receiver from the others.
 8. A balloon that has been missing is never given a frequency that rests on a packet from before it
    went missing.
-9. Up to 45 ms of work after each packet costs no packets, once every balloon is found and the sky
-   is clear.
+9. Up to 45 ms of work after each packet costs no packets, once every balloon is found or has ended,
+   and the sky is clear.
+10. A flight never ends before its balloon has been missing for its whole give-up time of locked
+    listening.
+11. Each loss and each ending is announced exactly once, unless the balloon is forgotten first.
+12. A report's totals are exactly the sums of the packets returned since the balloon was followed.
 
 ## Other rules
 - The chip and the packets are made up, after radiosondes in the 400 MHz band.
@@ -46,21 +52,50 @@ None.
   and the ways go on in turn. That lasts until the frequency is confirmed or the balloon restarts,
   even if it goes missing. But if it went missing in its first round, it gets a new one.
 - The search for a missing balloon uses spare time, and claims the receiver for one dwell in eight.
-  The others lose about an eighth of their packets until it's found or forgotten.
+  Unless it's rationed, the others lose about an eighth of their packets to it.
+- The search is rationed for a balloon that's watched, or was last heard over ten minutes ago. Such
+  balloons take turns to claim a dwell. A claim waits until each balloon that would lose bursts to
+  it has had fifty packets for each, since it last lost any that way and while some balloon was
+  missing. So together they cost each other balloon at most one packet in fifty.
+- A rationed search has no dwell while another balloon's period is being learned. Its dwell ends
+  when another missing balloon is heard, or one turns out to need its period learned.
+- Rationed claims are too rare to keep up with the widening search. Once they've covered the
+  balloon's `spread`, half of them go over it again. Their guess at where the balloon should be
+  allows for at most ten minutes of drift.
+- A missing balloon whose track has a period and a frequency is watched for ten minutes after its
+  latest packet. A predicted burst is listened for unless the one before was, in each of the four
+  ways in turn. The bursts in between are left to the search, in case the balloon has moved.
+- A watch gives way to a balloon that isn't missing, and to the claim of a search that isn't
+  rationed. It comes before any other dwell. Of watched balloons whose bursts overlap, the one that
+  has gone longest without a turn gets the receiver, with ties going to the lower identity.
+- Once seven of a watched balloon's bursts have given way to those of balloons that aren't missing,
+  it claims the next that overlaps one. It puts that off if the other has been unheard for longer.
+- Only the predicted burst itself counts as overlapping. The watch listens for longer on each side
+  if the receiver is free: 4 ms, and 0.3 ms more for every burst since the last packet, up to a
+  quarter of the time between bursts.
 - The search puts off its claim on the receiver if that would take a burst from a balloon that
   hasn't been heard since the last claim.
 - Until it has a period, a balloon's bursts can't be predicted, so each of its five attempts is a
   dwell. One claims the receiver only if its claims since its last packet add up to less than 10 s,
   and the rest use spare time. A claim that has begun runs its whole length.
-- The search for a lost balloon centers on its last frequency, widens by 50 Hz a second, and never
-  gives up.
+- The search for a lost balloon centers on its last frequency, widens by 50 Hz a second, and goes
+  on until its flight ends or it's forgotten.
+- A flight ends once its balloon has been missing for its give-up time, if it has one. The count
+  starts when it goes missing, or is followed, and a packet clears it. Only samples taken from then
+  on with the oscillator locked count, so retuning doesn't, and nor do samples that the chip drops.
+- An ended balloon is treated as if it had been forgotten, but its track and report stay, and it
+  can't be followed again until it's forgotten.
+- A notice is returned before any more samples are read, oldest first, with ties going to the lower
+  identity. If it falls due in the block that completes a packet, that packet comes first.
 - A frequency has to be confirmed again if its balloon has been missing, if it jumps by over
   100 kHz, if bursts have been missed for over ten minutes, or if a packet is off its time by over
   half a period or a 64th of the wait. That takes two new packets, and until then it's none. The
   track keeps the old frequency until the first of them comes.
 - A period above `longest_period` is believed once it has been measured twice running.
-- Bursts that go by while a balloon is missing count as unwatched, even if the oscillator was
-  unlocked.
+- A watched balloon's burst counts as unlocked if the oscillator was for any of it, and otherwise as
+  a conflict if another balloon's burst had the receiver, even a watched one's. It's silent or
+  damaged if all of it was listened for where the balloon should be, even by a dwell. Otherwise it's
+  unwatched, as are all the bursts of a missing balloon that isn't watched.
 - A balloon numbers its bursts from 0, so its first packet reports all earlier ones as unwatched.
 - A packet is a restart if its sequence number doesn't advance, or if, at the period in its track,
   the balloon had time since its last packet to count from 0 to that number. The track and the
@@ -69,5 +104,6 @@ None.
 - Packets from balloons that aren't followed are dropped.
 - The search for a balloon starts when it's followed, once any burst or dwell that's under way ends.
 - `forget` frees the receiver at once. Another balloon's burst or dwell goes on.
+- A report's times are those at which packets began. The longest gap may span a restart.
 - A balloon just outside the band is still heard, but its packets have no frequency. On the very
   edge, only some have.
