@@ -10,6 +10,7 @@ import ./driver/decoder { Frame }
 import ./driver/packet
 import ./driver/pursuit { Burst, Dwell, Pursuit, lead_time }
 import ./driver/receiver { Receiver }
+import ./driver/report
 import ./driver/schedule { Request }
 import ./driver/track
 import ./driver/tuning { Tuning }
@@ -19,6 +20,9 @@ pub type Packet = packet.Packet
 pub type Balloon = pursuit.Balloon
 pub type Reception = pursuit.Reception
 pub type Missed = account.Missed
+pub type Report = report.Report
+pub type State = report.State
+pub type Totals = report.Totals
 pub type Track = track.Track
 pub type Carrier = track.Carrier
 pub type Period = track.Period
@@ -112,6 +116,9 @@ pub fn Tuner.is_missing(self, id: Identity) -> Bool {
 
 // Returns none until the balloon has been heard. A track stays as it was while its balloon is lost.
 pub fn Tuner.track(self, id: Identity) -> Track? { @pursuits.get(id)?.track }
+
+// Returns none if the balloon isn't followed.
+pub fn Tuner.report(self, id: Identity) -> Report? { @pursuits.get(id)?.report() }
 
 // Runs the receiver until a packet arrives from a balloon that's followed, or the time is up. The
 // next call carries on from there. Once every balloon is found, the chip is left tuned for the next

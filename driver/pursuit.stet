@@ -3,6 +3,7 @@ import ../radio { Frequency }
 import ./account { Ledger, Missed, Reason }
 import ./decoder { Frame }
 import ./packet { Identity, Packet, burst_time }
+import ./report { Report, State, Totals }
 import ./schedule { Request }
 import ./search { Look, Search }
 import ./track { Period, Track }
@@ -51,6 +52,7 @@ const margin_per_period = 1ms
 pub type Pursuit {
   pub readonly balloon: Balloon,
   pub readonly track: Track? = none,
+  pub readonly totals: Totals = Totals {},
   ledger: Ledger = Ledger(),
 
   // How often the receiver has listened for it in vain since its latest packet.
@@ -81,6 +83,12 @@ pub data Dwell { tuning: Tuning, insists: Bool, request: Request }
 pub fn Pursuit.new(balloon: Balloon) -> Pursuit { Pursuit { balloon } }
 
 pub fn Pursuit.is_missing(self) -> Bool { @track is none or @failures >= patience }
+
+pub fn Pursuit.state(self) -> State {
+  if @track is none { :never_heard } else if @is_missing() { :missing } else { :tracked }
+}
+
+pub fn Pursuit.report(self) -> Report { Report { state: @state(), totals: @totals } }
 
 pub spec fn Pursuit.attempts_left(self) -> Int {
   claim 0 <= result <= 10 and (result == 0) == @is_missing()
@@ -214,7 +222,8 @@ pub fn Pursuit.receive(edit self, frame: Frame, tuned: Tuning) -> Reception {
   }
 
   missed = if restarted { Missed { unwatched: unheard } } else { @ledger.close(unheard) }
-  self = Pursuit { balloon: @balloon, track: next, tries, last_turn: frame.starts_at }
+  totals = @totals.with_packet(frame.starts_at, missed, restarted)
+  self = Pursuit { balloon: @balloon, track: next, totals, tries, last_turn: frame.starts_at }
   Reception {
     packet: frame.packet,
     sent_at: frame.starts_at,
