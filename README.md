@@ -28,6 +28,7 @@ fn main() {
       match receiver.listen(5s) {
         :packet(got) =>
           Console.print("{got.packet.id} #{got.packet.sequence}, {got.missed.total()} missed")
+        :lost(id) => Console.print("balloon {id} is lost")
         :nothing => Console.print("no balloon was heard")
         :unlocked => Console.print("the oscillator won't lock")
       }

@@ -1,7 +1,7 @@
 // Helpers for tests that fly simulated balloons.
 import ./radio { Radio }
 import ./sky { Mishap, Scenario, Sky, Transmitter, Truth }
-import ./tuner { Balloon, Identity, Missed, Reception, Tuner }
+import ./tuner { Balloon, Heard, Identity, Missed, Reception, Tuner }
 
 pub fn following(transmitters: [Transmitter]) -> Tuner {
   var tuner = Tuner()
@@ -60,13 +60,40 @@ pub fn fly_and_work(
 
 // Returns the packet from one call, having checked it against the simulation's truth.
 pub fn listen(edit tuner: Tuner, edit sky: Sky, timeout: Duration) -> Reception? {
+  if hear(edit tuner, edit sky, timeout) is :packet(reception) { reception } else { none }
+}
+
+fn hear(edit tuner: Tuner, edit sky: Sky, timeout: Duration) -> Heard {
   heard = with Radio = edit sky { tuner.listen(timeout) }
-  :packet(reception) = heard else return none
+  :packet(reception) = heard else return heard
   truth = Truth.from_payload(reception.packet.payload)
   expect (reception.sent_at - truth.sent_at).abs() < 200us
   expect reception.frequency is none or error_of(reception) < 200
-  reception
+  heard
 }
+
+// `at` is when it was returned.
+pub data Notice { says: Heard, at: Duration }
+pub data Log { packets: List<Reception> = [], notices: List<Notice> = [] }
+
+// Returns the packets and notices that come by that time, to a program that listens with a timeout
+// of 5 s. It works for a while after each of them.
+pub fn record(edit tuner: Tuner, edit sky: Sky, until: Duration, work: Duration = 0s) -> Log {
+  var log = Log {}
+  while sky.time < until {
+    match hear(edit tuner, edit sky, min(5s, until - sky.time)) {
+      :nothing | :unlocked => continue
+      :packet(reception) => log.packets.push(reception)
+      says => log.notices.push(Notice { says, at: sky.time })
+    }
+
+    sky.pass(work)
+  }
+
+  log
+}
+
+pub fn Log.said(self) -> List<Heard> { @notices.map(each => each.says) }
 
 fn error_of(reception: Reception) -> Int {
   found = reception.frequency else panic("the caller has checked")

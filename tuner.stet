@@ -28,8 +28,8 @@ pub type Carrier = track.Carrier
 pub type Period = track.Period
 
 // Both `nothing` and `unlocked` mean that the time ran out, the latter with the oscillator
-// unlocked.
-pub type Heard = packet(Reception) | nothing | unlocked
+// unlocked. `lost` is a notice that a balloon which had been heard has gone missing.
+pub type Heard = packet(Reception) | lost(Identity) | nothing | unlocked
 
 pub data AlreadyFollowed { id: Identity }
 
@@ -56,6 +56,9 @@ pub type Tuner {
   dwell: Dwell?,
   job: Job?,
   insisted_at: Duration? = none,  // When a dwell last began to insist on the receiver.
+
+  // While this is false, the balloons don't have to be looked over after every block.
+  may_be_missing: Bool = false,
 }
   claim every id, each in @pursuits { each.balloon.id == id }
 
@@ -83,6 +86,7 @@ pub fn Tuner.follow(edit self, balloon: Balloon) fails AlreadyFollowed {
 
   // A job that only waits for a burst leaves time to search.
   if @job is some(job) and job.serves is none and @dwell is none { @end_job(job.reached) }
+  @may_be_missing = true
   @pursuits[balloon.id] = Pursuit(balloon)
 }
 
@@ -120,14 +124,14 @@ pub fn Tuner.track(self, id: Identity) -> Track? { @pursuits.get(id)?.track }
 // Returns none if the balloon isn't followed.
 pub fn Tuner.report(self, id: Identity) -> Report? { @pursuits.get(id)?.report() }
 
-// Runs the receiver until a packet arrives from a balloon that's followed, or the time is up. The
-// next call carries on from there. Once every balloon is found, the chip is left tuned for the next
-// burst, so up to 45 ms of work after a packet costs nothing.
+// Runs the receiver until a packet arrives from a balloon that's followed, a notice is due, or the
+// time is up. The next call carries on from there. Once every balloon is found, the chip is left
+// tuned for the next burst, so up to 45 ms of work after a packet costs nothing.
 pub fn Tuner.listen(edit self, timeout: Duration) -> Heard uses Radio {
   // A track changes only on a packet that bears its identity, and that packet is returned.
   claim match result {
     :packet(reception) => records(reception, old @pursuits, @pursuits)
-    :nothing | :unlocked => same_tracks(old @pursuits, @pursuits)
+    :lost(_) | :nothing | :unlocked => same_tracks(old @pursuits, @pursuits)
   }
 
   // The packet is one that the receiver has just accepted.
@@ -155,11 +159,34 @@ pub fn Tuner.listen(edit self, timeout: Duration) -> Heard uses Radio {
   loop {
     invariant (old self).idles_needlessly() or not @idles_needlessly()
 
+    // A dwell's end may lose its balloon, which has to be announced before any more is heard.
+    if @job is none { @end_dwell_if_due(Radio.now()) }
+    if @next_notice() is some(id) { return @announce(id) }
+
     (heard, time) = @step()
-    if heard is :packet(_) and @job is none { @tune_ahead(Radio.now()) }
-    if heard is :packet(_) or time >= deadline { return heard }
+    if heard is :packet(_) {
+      if @job is none and @can_predict_all() { @tune_ahead(Radio.now()) }
+      return heard
+    }
+
+    if time >= deadline and @next_notice() is none { return heard }
   }
 }
+
+// Returns the balloon whose notice is to be returned next.
+fn Tuner.next_notice(self) -> Identity? {
+  if not @may_be_missing { return none }
+  @pursuits.filter_map((id, each) => if each.has_notice() { id } else { none }).min()
+}
+
+fn Tuner.announce(edit self, id: Identity) -> Heard {
+  edit subject = @pursuits.get(id) else panic("it has a notice")
+  subject.announce_loss()
+  if @job is none { @tune_ahead(Radio.now()) }
+  :lost(id)
+}
+
+fn Tuner.can_predict_all(self) -> Bool { @pursuits.all((_, each) => each.next_burst() is not none) }
 
 // Tunes for the next burst, so that the chip queues its start while the program is busy. If the
 // oscillator doesn't lock, the next step tries again and reports it.
@@ -175,6 +202,7 @@ fn Tuner.step(edit self) -> (Heard, Duration) {
   claim match result.0 {
     :packet(reception) => records(reception, old @pursuits, @pursuits)
     :nothing | :unlocked => same_tracks(old @pursuits, @pursuits)
+    :lost(_) => false
   }
 
   claim if result.0 is :packet(reception) {
@@ -207,6 +235,10 @@ fn Tuner.step(edit self) -> (Heard, Duration) {
   }
 
   claim (old self).idles_needlessly() or not @idles_needlessly()
+
+  if @may_be_missing {
+    @may_be_missing = @pursuits.any((_, each) => each.is_missing())
+  }
 
   if @job is none { @job = @plan(Radio.now()) }
   edit job = @job else panic("it has just been planned")
@@ -276,6 +308,7 @@ fn Tuner.end_job_if_due(edit self, time: Duration) {
   if time < job.until { return }
   if job.serves is some(request) and edit @pursuits.get(request.id) is some(served) {
     served.listened_in_vain(job.outcome)
+    @may_be_missing = true
   }
 
   // A wait was already tuned for the next burst, which may have begun in this block.
@@ -316,13 +349,13 @@ fn Tuner.catch_up(edit self, now: Duration) {
   }
 }
 
-// Returns none while there's a balloon to look for. It isn't always the burst that would be chosen
-// now, since an earlier one is freed if its rival goes by first.
+// This leaves out any search. It isn't always the burst that would be chosen now, since an earlier
+// one is freed if its rival goes by first.
 fn Tuner.upcoming(self) -> Upcoming? {
   var pursuits = @pursuits.values(), passed: Duration? = none
+  pursuits.retain(each => each.next_burst() is not none)
   loop {
     bursts = pursuits.filter_map(each => each.next_burst())
-    if bursts.size < pursuits.size { return none }
     at = try schedule.choose(bursts.map(burst => burst.request), none)
     Burst { starts_at, request } = bursts[at]
     first = try bursts.map(burst => burst.starts_at).min()
@@ -342,7 +375,6 @@ fn Tuner.plan(edit self, now: Duration) -> Job {
   claim @dwell is not none or every _, each in @pursuits { each.next_burst() is not none }
 
   @catch_up(now)
-  @end_dwell_if_due(now)
   @renew_dwell(now)
   @next_job(now)
 }
@@ -355,6 +387,7 @@ fn Tuner.end_dwell_if_due(edit self, now: Duration) {
   dwell = @dwell else return
   if now < dwell.request.closes { return }
   if edit @pursuits.get(dwell.request.id) is some(sought) { sought.listened_in_vain(:silent) }
+  @may_be_missing = true
   @dwell = none
 }
 

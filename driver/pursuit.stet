@@ -59,6 +59,9 @@ pub type Pursuit {
   failures: Size = 0,
   excused: Size = 0,
 
+  // Whether the program has been told that it's lost, since its latest packet.
+  pub readonly is_announced: Bool = false,
+
   // How long its dwells have insisted since its latest packet, not counting the search's.
   claimed: Duration = 0s,
 
@@ -89,6 +92,11 @@ pub fn Pursuit.state(self) -> State {
 }
 
 pub fn Pursuit.report(self) -> Report { Report { state: @state(), totals: @totals } }
+
+// Whether there's a notice that the program hasn't been given.
+pub fn Pursuit.has_notice(self) -> Bool { @state() is :missing and not @is_announced }
+
+pub fn Pursuit.announce_loss(edit self) { @is_announced = true }
 
 pub spec fn Pursuit.attempts_left(self) -> Int {
   claim 0 <= result <= 10 and (result == 0) == @is_missing()

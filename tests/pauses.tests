@@ -1,5 +1,5 @@
 // What a program can rely on if it works between calls of `listen`, as README.md words it.
-import ../flight { fly, fly_and_work, listen, sequences, start }
+import ../flight { fly, fly_and_work, listen, record, sequences, start }
 import ../sky { Sky, Transmitter }
 import ../tuner { Missed, Reception, Tuner }
 import ./referee { Burst, Flight, Rhythms, balloons, take_off }
@@ -188,7 +188,8 @@ test "after a pause of hours, a dead balloon only keeps another waiting for five
   var (tuner, sky) = start(transmitters)
   _ = fly(edit tuner, edit sky, 60s)
   sky.pass(2h)
-  expect listen(edit tuner, edit sky, 7s)?.packet.id == 2
+  log = record(edit tuner, edit sky, sky.time + 7s)
+  expect log.said() == [:lost(1)] and log.packets.first()?.packet.id == 2
 }
 
 test "45 ms of work costs nothing between balloons that overhear each other" {
