@@ -29,6 +29,7 @@ fn main() {
         :packet(got) =>
           Console.print("{got.packet.id} #{got.packet.sequence}, {got.missed.total()} missed")
         :lost(id) => Console.print("balloon {id} is lost")
+        :ended(id) => Console.print("balloon {id} has ended")
         :nothing => Console.print("no balloon was heard")
         :unlocked => Console.print("the oscillator won't lock")
       }

@@ -1,7 +1,7 @@
 // Helpers for tests that fly simulated balloons.
 import ./radio { Radio }
 import ./sky { Mishap, Scenario, Sky, Transmitter, Truth }
-import ./tuner { Balloon, Heard, Identity, Missed, Reception, Tuner }
+import ./tuner { Balloon, GiveUpTime, Heard, Identity, Missed, Reception, Tuner }
 
 pub fn following(transmitters: [Transmitter]) -> Tuner {
   var tuner = Tuner()
@@ -29,6 +29,20 @@ pub fn start(transmitters: List<Transmitter>, mishaps: List<Mishap> = []) -> (Tu
   }
 
   (tuner, Sky(Scenario { transmitters, mishaps }))
+}
+
+// The same, but the balloon `id` has a give-up time.
+pub fn start_giving_up(
+  id: Identity,
+  give_up_after: GiveUpTime,
+  transmitters: List<Transmitter>,
+  mishaps: List<Mishap> = [],
+) -> (Tuner, Sky) {
+  var (tuner, sky) = start(transmitters, mishaps)
+  near = transmitters.first_where(each => each.id == id)?.frequency else panic("it's listed")
+  expect tuner.forget(id)
+  tuner.follow(Balloon { id, near, give_up_after }) catch e { panic("{e}") }
+  (tuner, sky)
 }
 
 // Returns the packets that arrive by that time.

@@ -9,7 +9,7 @@ import ./driver/account
 import ./driver/decoder { Frame }
 import ./driver/packet
 import ./driver/pursuit { Burst, Dwell, Pursuit, lead_time }
-import ./driver/receiver { Receiver }
+import ./driver/receiver { Accepted, Receiver }
 import ./driver/report
 import ./driver/schedule { Request }
 import ./driver/track
@@ -18,6 +18,7 @@ import ./driver/tuning { Tuning }
 pub type Identity = packet.Identity
 pub type Packet = packet.Packet
 pub type Balloon = pursuit.Balloon
+pub type GiveUpTime = pursuit.GiveUpTime
 pub type Reception = pursuit.Reception
 pub type Missed = account.Missed
 pub type Report = report.Report
@@ -28,8 +29,9 @@ pub type Carrier = track.Carrier
 pub type Period = track.Period
 
 // Both `nothing` and `unlocked` mean that the time ran out, the latter with the oscillator
-// unlocked. `lost` is a notice that a balloon which had been heard has gone missing.
-pub type Heard = packet(Reception) | lost(Identity) | nothing | unlocked
+// unlocked. `lost` is a notice that a balloon which had been heard has gone missing, and `ended`
+// that its give-up time has run out.
+pub type Heard = packet(Reception) | lost(Identity) | ended(Identity) | nothing | unlocked
 
 pub data AlreadyFollowed { id: Identity }
 
@@ -52,6 +54,10 @@ data Upcoming { tuning: Tuning, due_at: Duration, starts_at: Duration }
 
 pub type Tuner {
   pursuits: Map<Identity, Pursuit>,
+
+  // A balloon moves here when its ending is announced, and then has no more to do with the
+  // receiver.
+  ended: Map<Identity, Pursuit> = Map(),
   receiver: Receiver,
   dwell: Dwell?,
   job: Job?,
@@ -82,7 +88,7 @@ pub fn Tuner.follow(edit self, balloon: Balloon) fails AlreadyFollowed {
   claim @dwell == old @dwell
   claim if @dwell is not none or (old @job)?.serves is not none { @job == old @job }
 
-  if @pursuits.has(balloon.id) { fail AlreadyFollowed { id: balloon.id } }
+  if @followed(balloon.id) is not none { fail AlreadyFollowed { id: balloon.id } }
 
   // A job that only waits for a burst leaves time to search.
   if @job is some(job) and job.serves is none and @dwell is none { @end_job(job.reached) }
@@ -94,20 +100,28 @@ pub fn Tuner.follow(edit self, balloon: Balloon) fails AlreadyFollowed {
 // others anything. Returns whether it was being followed.
 pub fn Tuner.forget(edit self, id: Identity) -> Bool {
   claim every other: Identity { other == id or @track(other) == (old self).track(other) }
-  claim result == (old @pursuits).has(id) and not @pursuits.has(id) and @track(id) is none
+  claim result == ((old self).followed(id) is not none)
+  claim @followed(id) is none and @track(id) is none and @report(id) is none
 
   // Another balloon's dwell or burst goes on, and nothing else that was planned does.
   claim @dwell == if (old @dwell)?.request.id == id { none } else { old @dwell }
-  claim @job == if not result or (old self).serves_other_than(id) { old @job } else { none }
+  claim @job
+    == if not (old @pursuits).has(id) or (old self).serves_other_than(id) { old @job } else { none }
 
-  if not @pursuits.has(id) { return false }
+  @ended.swap_remove(id) is not none or @release(id) is not none
+}
+
+// Takes a balloon out of the schedule.
+fn Tuner.release(edit self, id: Identity) -> Pursuit? {
+  if not @pursuits.has(id) { return none }
   if @dwell?.request.id == id { @dwell = none }
 
   // A job that serves nobody may be carrying out this balloon's dwell, or waiting for its burst.
   if @job is some(job) and not @serves_other_than(id) { @end_job(job.reached) }
-  _ = @pursuits.swap_remove(id)
-  true
+  @pursuits.swap_remove(id)
 }
+
+fn Tuner.followed(self, id: Identity) -> read Pursuit? { @pursuits.get(id) else @ended.get(id) }
 
 fn Tuner.serves_other_than(self, id: Identity) -> Bool {
   @job?.serves is some(served) and served.id != id
@@ -115,14 +129,15 @@ fn Tuner.serves_other_than(self, id: Identity) -> Bool {
 
 // Whether the balloon is being searched for, because it has been lost or was never heard.
 pub fn Tuner.is_missing(self, id: Identity) -> Bool {
-  @pursuits.get(id) is some(followed) and followed.is_missing()
+  @pursuits.get(id) is some(followed) and followed.state() is :never_heard | :missing
 }
 
-// Returns none until the balloon has been heard. A track stays as it was while its balloon is lost.
-pub fn Tuner.track(self, id: Identity) -> Track? { @pursuits.get(id)?.track }
+// Returns none until the balloon has been heard. A track stays as it was while its balloon is lost,
+// and after its flight has ended.
+pub fn Tuner.track(self, id: Identity) -> Track? { @followed(id)?.track }
 
 // Returns none if the balloon isn't followed.
-pub fn Tuner.report(self, id: Identity) -> Report? { @pursuits.get(id)?.report() }
+pub fn Tuner.report(self, id: Identity) -> Report? { @followed(id)?.report() }
 
 // Runs the receiver until a packet arrives from a balloon that's followed, a notice is due, or the
 // time is up. The next call carries on from there. Once every balloon is found, the chip is left
@@ -131,7 +146,7 @@ pub fn Tuner.listen(edit self, timeout: Duration) -> Heard uses Radio {
   // A track changes only on a packet that bears its identity, and that packet is returned.
   claim match result {
     :packet(reception) => records(reception, old @pursuits, @pursuits)
-    :lost(_) | :nothing | :unlocked => same_tracks(old @pursuits, @pursuits)
+    :lost(_) | :ended(_) | :nothing | :unlocked => same_tracks(old @pursuits, @pursuits)
   }
 
   // The packet is one that the receiver has just accepted.
@@ -176,14 +191,23 @@ pub fn Tuner.listen(edit self, timeout: Duration) -> Heard uses Radio {
 // Returns the balloon whose notice is to be returned next.
 fn Tuner.next_notice(self) -> Identity? {
   if not @may_be_missing { return none }
-  @pursuits.filter_map((id, each) => if each.has_notice() { id } else { none }).min()
+  (_, id) = try @pursuits.filter_map((id, each) => (-(try each.notice_age()), id)).min()
+  id
 }
 
 fn Tuner.announce(edit self, id: Identity) -> Heard {
   edit subject = @pursuits.get(id) else panic("it has a notice")
-  subject.announce_loss()
-  if @job is none { @tune_ahead(Radio.now()) }
-  :lost(id)
+  if subject.state() is not :ended {
+    subject.announce_loss()
+    if @job is none { @tune_ahead(Radio.now()) }
+    return :lost(id)
+  }
+
+  @ended[id] = @release(id) else panic("it has a notice")
+
+  // If another balloon is still being looked for, its packet may be on the way in.
+  if @job is none and @can_predict_all() { @tune_ahead(Radio.now()) }
+  :ended(id)
 }
 
 fn Tuner.can_predict_all(self) -> Bool { @pursuits.all((_, each) => each.next_burst() is not none) }
@@ -202,7 +226,7 @@ fn Tuner.step(edit self) -> (Heard, Duration) {
   claim match result.0 {
     :packet(reception) => records(reception, old @pursuits, @pursuits)
     :nothing | :unlocked => same_tracks(old @pursuits, @pursuits)
-    :lost(_) => false
+    :lost(_) | :ended(_) => false
   }
 
   claim if result.0 is :packet(reception) {
@@ -236,13 +260,10 @@ fn Tuner.step(edit self) -> (Heard, Duration) {
 
   claim (old self).idles_needlessly() or not @idles_needlessly()
 
-  if @may_be_missing {
-    @may_be_missing = @pursuits.any((_, each) => each.is_missing())
-  }
-
   if @job is none { @job = @plan(Radio.now()) }
+  taken = @take_block(@job else panic("it has just been planned"))
   edit job = @job else panic("it has just been planned")
-  accepted = @receiver.listen(job.tuning) else {
+  accepted = taken else {
     job.outcome = :unlocked
     now = Radio.now()
     @end_job_if_due(now)
@@ -268,6 +289,20 @@ fn Tuner.step(edit self) -> (Heard, Duration) {
 
   @end_job_if_due(accepted.ends_at)
   (:nothing, accepted.ends_at)
+}
+
+// Listens for one block, which counts toward giving up on each balloon that's missing.
+fn Tuner.take_block(edit self, job: Job) -> Accepted? {
+  if @may_be_missing {
+    @may_be_missing = @pursuits.any((_, each) => each.is_missing())
+  }
+
+  if not @may_be_missing { return @receiver.listen(job.tuning) }
+
+  asked_at = Radio.now()
+  accepted = try @receiver.listen(job.tuning)
+  for _, edit each in @pursuits { each.count_listening(asked_at, accepted.ends_at) }
+  accepted
 }
 
 // Returns none for a stranger's packet.

@@ -10,12 +10,17 @@ import ./track { Period, Track }
 import ./tries { Tries }
 import ./tuning { Tuning }
 
+pub type GiveUpTime = Duration where it > 0s
+
 // Where to look for a balloon. A narrower spread and a shorter period both find it sooner.
 pub data Balloon {
   id: Identity,
   near: Frequency,
   spread: Size = 50_000,
   longest_period: Period = 2s,
+
+  // Its flight ends once it has been missing for this much listening with the oscillator locked.
+  give_up_after: GiveUpTime? = none,
 }
 
 pub data Reception {
@@ -62,6 +67,11 @@ pub type Pursuit {
   // Whether the program has been told that it's lost, since its latest packet.
   pub readonly is_announced: Bool = false,
 
+  // How long the receiver has listened since it went missing. The chip may still have had older
+  // samples queued, so only those from `counts_from` on are counted.
+  pub readonly listened: Duration = 0s,
+  counts_from: Duration? = none,
+
   // How long its dwells have insisted since its latest packet, not counting the search's.
   claimed: Duration = 0s,
 
@@ -88,13 +98,32 @@ pub fn Pursuit.new(balloon: Balloon) -> Pursuit { Pursuit { balloon } }
 pub fn Pursuit.is_missing(self) -> Bool { @track is none or @failures >= patience }
 
 pub fn Pursuit.state(self) -> State {
+  if @overdue() is not none { return :ended }
   if @track is none { :never_heard } else if @is_missing() { :missing } else { :tracked }
 }
 
-pub fn Pursuit.report(self) -> Report { Report { state: @state(), totals: @totals } }
+pub fn Pursuit.report(self) -> Report {
+  Report { state: @state(), totals: @totals, listened: @listened }
+}
 
-// Whether there's a notice that the program hasn't been given.
-pub fn Pursuit.has_notice(self) -> Bool { @state() is :missing and not @is_announced }
+// How much listening ago its flight ended, if it has.
+fn Pursuit.overdue(self) -> Duration? {
+  limit = try @balloon.give_up_after
+  if @listened >= limit { @listened - limit } else { none }
+}
+
+// Counts a block that was asked for at `asked_at`, and taken with the oscillator locked.
+pub fn Pursuit.count_listening(edit self, asked_at: Duration, ends_at: Duration) {
+  if not @is_missing() { return }
+  from = @counts_from else asked_at
+  @counts_from = from
+  if ends_at > from { @listened += min(ends_at - from, radio.block_time) }
+}
+
+// If it has a notice for the program, returns how much listening ago that fell due.
+pub fn Pursuit.notice_age(self) -> Duration? {
+  if @state() is :missing and not @is_announced { @listened } else { @overdue() }
+}
 
 pub fn Pursuit.announce_loss(edit self) { @is_announced = true }
 

@@ -1,9 +1,15 @@
 // What a program is told about one balloon's whole flight.
 import ./account { Missed }
 
-pub type State = never_heard | tracked | missing
+pub type State = never_heard | tracked | missing | ended
 
-pub data Report { state: State, totals: Totals }
+pub data Report {
+  state: State,
+  totals: Totals = Totals {},
+
+  // How much listening has counted toward giving up, whether or not there's a give-up time.
+  listened: Duration = 0s,
+}
 
 // These cover the packets that have been returned since the balloon was followed.
 pub data Totals {
