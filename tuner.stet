@@ -8,12 +8,13 @@ import ./radio { Radio }
 import ./driver/account
 import ./driver/decoder { Frame }
 import ./driver/packet
-import ./driver/pursuit { Burst, Dwell, Pursuit, lead_time }
+import ./driver/pursuit { Burst, Dwell, Pursuit }
 import ./driver/receiver { Accepted, Receiver }
 import ./driver/report
-import ./driver/schedule { Request }
+import ./driver/schedule { Request, lead_time }
 import ./driver/track
 import ./driver/tuning { Tuning }
+import ./driver/watch { Glance, Spell }
 
 pub type Identity = packet.Identity
 pub type Packet = packet.Packet
@@ -45,6 +46,7 @@ data Job {
   tuning: Tuning,
   until: Duration,
   serves: Request?,
+  watches: Identity? = none,          // The watched balloon whose burst it's listening for.
   outcome: account.Reason = :silent,  // What the burst's account will say if no packet comes.
   reached: Duration = 0s,             // How far in time the listening has got.
 }
@@ -291,7 +293,7 @@ fn Tuner.step(edit self) -> (Heard, Duration) {
   (:nothing, accepted.ends_at)
 }
 
-// Listens for one block, which counts toward giving up on each balloon that's missing.
+// Listens for one block, and tells each missing balloon what became of it.
 fn Tuner.take_block(edit self, job: Job) -> Accepted? {
   if @may_be_missing {
     @may_be_missing = @pursuits.any((_, each) => each.is_missing())
@@ -300,8 +302,18 @@ fn Tuner.take_block(edit self, job: Job) -> Accepted? {
   if not @may_be_missing { return @receiver.listen(job.tuning) }
 
   asked_at = Radio.now()
-  accepted = try @receiver.listen(job.tuning)
-  for _, edit each in @pursuits { each.count_listening(asked_at, accepted.ends_at) }
+  accepted = @receiver.listen(job.tuning)
+  until = accepted?.ends_at else Radio.now()
+  spell = Spell {
+    from: until - radio.block_time,
+    until,
+    tuning: if accepted is none { none } else { job.tuning },
+    is_damaged: accepted?.decoded == :damaged,
+    serves: job.serves is not none,
+    watches: job.watches,
+  }
+
+  for _, edit each in @pursuits { each.observe(spell, asked_at) }
   accepted
 }
 
@@ -561,9 +573,30 @@ fn Tuner.next_job(self, now: Duration) -> Job {
     job.tuning = next.tuning
   }
 
+  if @may_be_missing { job = @with_watching(job, bursts, now) }
+
   // When a burst that gave way goes by, the same balloon's next one has to be considered.
   for burst in bursts { job.until = min(job.until, burst.starts_at) }
   job
+}
+
+// Lends a job's spare time to a watched balloon, if one of their bursts is due.
+fn Tuner.with_watching(self, take job: Job, bursts: [Burst], now: Duration) -> Job {
+  claim result.serves == job.serves and result.until <= job.until
+
+  if @dwell is some(dwell) and dwell.outranks_watching() { return job }
+  glances = @pursuits.filter_map((_, each) => each.next_glance())
+  var until = job.until
+  for glance in glances { until = min(until, glance.next_change(now)) }
+
+  wanted = glances.filter(
+    glance => glance.is_due and not bursts.any(burst => glance.is_blocked_by(burst.request))
+  )
+
+  chosen = watch.choose(wanted, now) else return Job { ..job, until }
+  Request { id, opens, closes, .. } = chosen.request
+  tuning = @pursuits.get(id)?.aim_glance(chosen) else panic("a watched balloon has a track")
+  Job { ..job, tuning, until, watches: if opens <= now < closes { id } else { none } }
 }
 
 spec fn Tuner.idles_needlessly(self) -> Bool {

@@ -193,7 +193,9 @@ test "a balloon that drifts during a long fade is found again" {
   expect fly(edit tuner, edit sky, 140s) == []
   expect tuner.is_missing(1) and tuner.track(1) == track
   heard = fly(edit tuner, edit sky, 145s)
-  expect heard[0].missed.silent == 5 and not tuner.is_missing(1)
+  missed = heard[0].missed
+  expect missed.silent >= 5 + 95 / 2 and missed.silent + missed.unwatched == missed.total()
+  expect not tuner.is_missing(1)
   expect heard[0].frequency is none and heard[1].frequency is not none
 }
 

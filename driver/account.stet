@@ -7,7 +7,7 @@ pub data Missed {
   unlocked: Size = 0,   // The oscillator lost its lock.
   damaged: Size = 0,    // A packet came, and failed its checksum.
   silent: Size = 0,     // The receiver listened, and heard nothing.
-  unwatched: Size = 0,  // The balloon was still being looked for, or the program wasn't listening.
+  unwatched: Size = 0,  // The search was elsewhere, or the program wasn't listening.
 }
 
 pub fn Missed.total(self) -> Int { @conflict + @unlocked + @damaged + @silent + @unwatched }

@@ -4,11 +4,12 @@ import ./account { Ledger, Missed, Reason }
 import ./decoder { Frame }
 import ./packet { Identity, Packet, burst_time }
 import ./report { Report, State, Totals }
-import ./schedule { Request }
+import ./schedule { Request, lead_time }
 import ./search { Look, Search }
 import ./track { Period, Track }
 import ./tries { Tries }
 import ./tuning { Tuning }
+import ./watch { Glance, Spell, Watch }
 
 pub type GiveUpTime = Duration where it > 0s
 
@@ -47,9 +48,6 @@ const excuses = 5
 // latest packet add up to this.
 const claim_allowance = 10s
 
-// The time to finish the block that's being read, and then to calibrate a band.
-pub const lead_time: Duration = radio.block_time + radio.settling_time * 9
-
 // A burst may be this far from its predicted time, and further for each period of the prediction.
 const margin = 4ms
 const margin_per_period = 1ms
@@ -76,6 +74,7 @@ pub type Pursuit {
   claimed: Duration = 0s,
 
   search: Search = Search(),
+  watch: Watch = Watch(),
 
   // These only count while it has no frequency, and then they go on from one packet to the next.
   tries: Tries = Tries(),
@@ -91,7 +90,16 @@ pub type Pursuit {
 pub data Burst { starts_at: Duration, request: Request }
 
 // A balloon whose bursts can't be predicted is listened for throughout its longest period.
-pub data Dwell { tuning: Tuning, insists: Bool, request: Request }
+pub data Dwell { purpose: Purpose, tuning: Tuning, insists: Bool, request: Request }
+
+// A dwell learns the period of a balloon that isn't missing, or searches for one that is. The
+// search is rationed if the balloon is watched, or was last heard over ten minutes ago.
+pub type Purpose = learning | search | rationed
+
+// Whether the watched balloons have to give way to it.
+pub fn Dwell.outranks_watching(self) -> Bool {
+  @purpose is :learning or (@purpose is :search and @insists)
+}
 
 pub fn Pursuit.new(balloon: Balloon) -> Pursuit { Pursuit { balloon } }
 
@@ -112,12 +120,16 @@ fn Pursuit.overdue(self) -> Duration? {
   if @listened >= limit { @listened - limit } else { none }
 }
 
-// Counts a block that was asked for at `asked_at`, and taken with the oscillator locked.
-pub fn Pursuit.count_listening(edit self, asked_at: Duration, ends_at: Duration) {
+// Tells a missing balloon what became of a block, which was asked for at `asked_at`.
+pub fn Pursuit.observe(edit self, spell: Spell, asked_at: Duration) {
   if not @is_missing() { return }
+  if @track is some(lost) { @watch.observe(spell, @balloon.id, lost, edit @ledger) }
+
   from = @counts_from else asked_at
   @counts_from = from
-  if ends_at > from { @listened += min(ends_at - from, radio.block_time) }
+  if spell.tuning is not none and spell.until > from {
+    @listened += min(spell.until - from, radio.block_time)
+  }
 }
 
 // If it has a notice for the program, returns how much listening ago that fell due.
@@ -175,6 +187,23 @@ pub fn Pursuit.aim(self, time: Duration) -> Tuning? {
   known.aim(time, if known.carrier is none { @tries.attempt() } else { @failures })
 }
 
+// Returns none unless the balloon is watched.
+pub fn Pursuit.next_glance(self) -> Glance? {
+  if not @is_missing() { return none }
+  @watch.next(@balloon.id, try @track, @ledger)
+}
+
+pub fn Pursuit.aim_glance(self, glance: Glance) -> Tuning? {
+  @watch.aim(try @track, glance.starts_at)
+}
+
+pub fn Pursuit.dwell_purpose(self, now: Duration) -> Purpose {
+  if not @is_missing() { return :learning }
+  known = @track else return :search
+  can_be_watched = known.period is not none and known.carrier is not none
+  if can_be_watched or now - known.heard_at > watch.watch_time { :rationed } else { :search }
+}
+
 // The search for a missing balloon doesn't insist on a dwell that would last beyond `promised_at`.
 pub fn Pursuit.start_dwell(edit self, now: Duration, promised_at: Duration?) -> Dwell {
   claim identical(@track, old @track) and @balloon == old @balloon
@@ -206,7 +235,7 @@ pub fn Pursuit.start_dwell(edit self, now: Duration, promised_at: Duration?) -> 
 
   @last_turn = now
   request = Request { id: @balloon.id, heard_at: @track?.heard_at, opens: now, closes }
-  Dwell { tuning: look.tuning, insists: look.insists, request }
+  Dwell { purpose: @dwell_purpose(now), tuning: look.tuning, insists: look.insists, request }
 }
 
 // Records that the receiver was given to this balloon, and no packet came.

@@ -1,5 +1,9 @@
 // Decides which balloon gets the receiver.
+import ../radio
 import ./packet { Identity }
+
+// The time to finish the block that's being read, and then to calibrate a band.
+pub const lead_time: Duration = radio.block_time + radio.settling_time * 9
 
 // A balloon needs the receiver from `opens` until `closes`. One that has never been heard has been
 // unheard for longer than any other.
@@ -25,7 +29,7 @@ pub fn choose(bursts: [Request], hold: Request?) -> Int? {
   chosen
 }
 
-fn Request.beats(self, other: Request) -> Bool {
+pub fn Request.beats(self, other: Request) -> Bool {
   claim result == must_give_way(other, self)
 
   @opens < other.closes and other.opens < @closes and @outranks(other)

@@ -166,8 +166,16 @@ internal fn Track.last_frequency(self) -> Frequency {
 // Returns the tuning on which to expect a burst at that time. Each failed attempt gives another.
 internal fn Track.aim(self, time: Duration, attempt: Size) -> Tuning {
   carrier = @carrier else return @sighting.retune(attempt)
-  drifted = carrier.drift_per_minute * (time - @heard_at).ms() / 60_000
   tuned = @sighting.tuning
   side: Side = if tuned.oscillator > carrier.frequency { :above } else { :below }
-  Tuning.for_attempt(nearest_frequency(carrier.frequency + drifted), side, tuned.filter, attempt)
+  Tuning.for_attempt(carrier.after(time - @heard_at), side, tuned.filter, attempt)
+}
+
+// Whether that tuning hears the frequency where the balloon should be by then.
+internal fn Track.would_be_heard_on(self, tuned: Tuning, time: Duration) -> Bool {
+  @carrier is some(carrier) and tuned.hears(carrier.after(time - @heard_at))
+}
+
+fn Carrier.after(self, elapsed: Duration) -> Frequency {
+  nearest_frequency(@frequency + @drift_per_minute * elapsed.ms() / 60_000)
 }

@@ -1,5 +1,6 @@
 // Where to put the oscillator in order to hear a channel.
 import ../radio { Filter, Frequency, OscillatorFrequency }
+import ./packet
 
 // Which side of the channel the oscillator is on.
 pub type Side = above | below
@@ -57,6 +58,11 @@ fn whistles(oscillator: OscillatorFrequency) -> Bool {
 pub spec fn is_near_a_harmonic(oscillator: Int) -> Bool {
   past = oscillator % radio.reference_clock
   min(past, radio.reference_clock - past) <= radio.whistle_reach
+}
+
+// Whether both tones of a carrier on this frequency get through, on either side of the oscillator.
+pub fn Tuning.hears(self, carrier: Frequency) -> Bool {
+  ((carrier - @oscillator).abs() - @filter.center).abs() + packet.deviation <= radio.filter_reach
 }
 
 // Whether the chip lets a transmitter on this frequency through, on either side of the oscillator.
