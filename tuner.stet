@@ -63,7 +63,8 @@ pub type Tuner {
   receiver: Receiver,
   dwell: Dwell?,
   job: Job?,
-  insisted_at: Duration? = none,  // When a dwell last began to insist on the receiver.
+  claimed_burst: Request? = none,  // A watched balloon's burst that insists on the receiver.
+  insisted_at: Duration? = none,   // When a dwell or a watch last began to insist.
 
   // While this is false, the balloons don't have to be looked over after every block.
   may_be_missing: Bool = false,
@@ -73,6 +74,7 @@ pub type Tuner {
   // The receiver is only ever held for a balloon that's followed.
   claim if @dwell is some(dwell) { @pursuits.has(dwell.request.id) }
   claim if @job?.serves is some(served) { @pursuits.has(served.id) }
+  claim if @claimed_burst is some(watched) { @pursuits.has(watched.id) }
 
   // The receiver never idles while there's a balloon to look for.
   claim every pub method {
@@ -116,11 +118,16 @@ pub fn Tuner.forget(edit self, id: Identity) -> Bool {
 // Takes a balloon out of the schedule.
 fn Tuner.release(edit self, id: Identity) -> Pursuit? {
   if not @pursuits.has(id) { return none }
-  if @dwell?.request.id == id { @dwell = none }
+  @stop_looking_for(id)
 
   // A job that serves nobody may be carrying out this balloon's dwell, or waiting for its burst.
   if @job is some(job) and not @serves_other_than(id) { @end_job(job.reached) }
   @pursuits.swap_remove(id)
+}
+
+fn Tuner.stop_looking_for(edit self, id: Identity) {
+  if @dwell?.request.id == id { @dwell = none }
+  if @claimed_burst?.id == id { @claimed_burst = none }
 }
 
 fn Tuner.followed(self, id: Identity) -> read Pursuit? { @pursuits.get(id) else @ended.get(id) }
@@ -335,8 +342,9 @@ fn Tuner.deliver(edit self, frame: Frame, tuned: Tuning) -> Reception? {
   claim if result is none { identical(self, old self) }
 
   id = frame.packet.id
+  @stop_looking_for(id)
   edit sender = try @pursuits.get(id)
-  if @dwell?.request.id == id { @dwell = none }
+  if @may_be_missing { sender.earn_credit() }
   sender.receive(frame, tuned)
 }
 
@@ -423,6 +431,7 @@ fn Tuner.plan(edit self, now: Duration) -> Job {
 
   @catch_up(now)
   @renew_dwell(now)
+  @renew_claimed_burst(now)
   @next_job(now)
 }
 
@@ -451,7 +460,8 @@ fn Tuner.renew_dwell(edit self, now: Duration) {
   }
 
   // A search never insists over a balloon that hasn't been heard since a dwell last insisted.
-  claim if old @dwell is none and @hold() is some(search) {
+  claim if old @dwell is none and @dwell is some(dwell) and dwell.insists {
+    search = dwell.request
     @insisted_at == now and every _, each in old @pursuits {
       if (old self).is_missing(search.id)
           and each.next_burst() is some(burst)
@@ -466,20 +476,79 @@ fn Tuner.renew_dwell(edit self, now: Duration) {
 
   if @dwell is not none { return }
   id = @next_to_dwell() else return
-  promised_at = @promised_at()
+  promised_at = [@promised_at(), @rationed_until(id, now)].filter_map(time => time).min()
   edit next = @pursuits.get(id) else panic("it has just been listed")
   dwell = next.start_dwell(now, promised_at)
   if dwell.insists { @insisted_at = now }
   @dwell = dwell
+  if dwell.insists and dwell.purpose is :rationed {
+    for _, edit each in @pursuits { each.spend_credit(dwell.request.closes) }
+  }
 }
 
-// When the receiver is next needed by a balloon that hasn't been heard since a dwell insisted. If
-// the search could take that burst too, it would silence a balloon that sends in step with it.
+// How long a rationed search may claim the receiver for. Such searches take turns, or one that
+// kept in step with the others' credit could have all of it.
+fn Tuner.rationed_until(self, id: Identity, now: Duration) -> Duration? {
+  sought = try @pursuits.get(id)
+  if sought.dwell_purpose(now) is not :rationed { return none }
+  is_behind = @pursuits.any((_, each) => {
+    each.dwell_purpose(now) is :rationed
+      and each.dwells_since_a_claim() > sought.dwells_since_a_claim()
+  })
+
+  if is_behind {
+    now
+  } else {
+    @pursuits.filter_map((_, each) => each.credit_runs_out_at()).min()
+  }
+}
+
+// Lets a watched balloon claim its next burst, if it has given way often enough.
+fn Tuner.renew_claimed_burst(edit self, now: Duration) {
+  claim same_tracks(old @pursuits, @pursuits)
+
+  if @claimed_burst is some(watched) and now >= watched.closes { @claimed_burst = none }
+  if not @may_be_missing or @hold() is not none or @dwell?.purpose == :learning { return }
+
+  claims = @pursuits.filter_map((_, each) => {
+    glance = try each.next_glance()
+    request = Request { ..glance.request, heard_at: each.track?.heard_at }
+    if not @should_claim(glance, request, now) { return none }
+    (glance.request.heard_at, request)
+  })
+
+  (_, request) =
+    claims.min_by(((turn, each)) => (turn is not none, turn else 0s, each.id)) else return
+  edit claimant = @pursuits.get(request.id) else panic("it has just been listed")
+  claimant.claim_glance()
+  @claimed_burst = request
+  @insisted_at = now
+}
+
+// A claim is only made once the receiver is wanted, and if it would win over every burst in its
+// way.
+fn Tuner.should_claim(self, glance: Glance, request: Request, now: Duration) -> Bool {
+  if not glance.may_claim or now > glance.starts_at { return false }
+  rivals = @pursuits
+    .filter_map((_, each) => each.next_burst()?.request)
+    .filter(rival => rival.overlaps(request))
+  rivals.any(rival => min(rival.opens, glance.opens) <= now)
+    and rivals.all(rival => request.beats(rival))
+    and rivals.all(rival => @was_heard_since_a_claim(rival.heard_at))
+}
+
+// If the search could take another burst before then, it would silence a balloon that sends in step
+// with it.
+fn Tuner.was_heard_since_a_claim(self, heard_at: Duration?) -> Bool {
+  insisted_at = @insisted_at else return true
+  heard_at is some(time) and time >= insisted_at
+}
+
+// When the receiver is next needed by a balloon that hasn't been heard since it was last claimed.
 fn Tuner.promised_at(self) -> Duration? {
-  insisted_at = try @insisted_at
   @pursuits
     .filter_map((_, each) => {
-      if (try each.track).heard_at >= insisted_at { return none }
+      if @was_heard_since_a_claim(each.track?.heard_at) { return none }
       each.next_burst()?.request.opens
     })
     .min()
@@ -502,7 +571,7 @@ fn Tuner.next_to_dwell(self) -> Identity? {
 }
 
 fn Tuner.hold(self) -> Request? {
-  if @dwell is some(dwell) and dwell.insists { dwell.request } else { none }
+  if @dwell is some(dwell) and dwell.insists { dwell.request } else { @claimed_burst }
 }
 
 fn Tuner.next_job(self, now: Duration) -> Job {
@@ -589,11 +658,13 @@ fn Tuner.with_watching(self, take job: Job, bursts: [Burst], now: Duration) -> J
   var until = job.until
   for glance in glances { until = min(until, glance.next_change(now)) }
 
-  wanted = glances.filter(
-    glance => glance.is_due and not bursts.any(burst => glance.is_blocked_by(burst.request))
-  )
+  claimant = @claimed_burst?.id
+  wanted = glances.filter(glance => {
+    is_blocked = bursts.any(burst => glance.is_blocked_by(burst.request))
+    glance.is_due and (glance.request.id == claimant or not is_blocked)
+  })
 
-  chosen = watch.choose(wanted, now) else return Job { ..job, until }
+  chosen = watch.choose(wanted, claimant, now) else return Job { ..job, until }
   Request { id, opens, closes, .. } = chosen.request
   tuning = @pursuits.get(id)?.aim_glance(chosen) else panic("a watched balloon has a track")
   Job { ..job, tuning, until, watches: if opens <= now < closes { id } else { none } }

@@ -48,6 +48,9 @@ const excuses = 5
 // latest packet add up to this.
 const claim_allowance = 10s
 
+// A rationed search may take one burst from a balloon for this many of its packets.
+const packets_per_burst = 50
+
 // A burst may be this far from its predicted time, and further for each period of the prediction.
 const margin = 4ms
 const margin_per_period = 1ms
@@ -78,6 +81,9 @@ pub type Pursuit {
 
   // These only count while it has no frequency, and then they go on from one packet to the next.
   tries: Tries = Tries(),
+
+  // Its packets since a rationed search last took its bursts, while some balloon was missing.
+  pub readonly credit: Size = 0,
 
   // When it last had a dwell or was heard, so that balloons can take turns at dwelling.
   pub readonly last_turn: Duration? = none,
@@ -197,11 +203,29 @@ pub fn Pursuit.aim_glance(self, glance: Glance) -> Tuning? {
   @watch.aim(try @track, glance.starts_at)
 }
 
+pub fn Pursuit.claim_glance(edit self) { @watch.claim_next() }
+
 pub fn Pursuit.dwell_purpose(self, now: Duration) -> Purpose {
   if not @is_missing() { return :learning }
   known = @track else return :search
   can_be_watched = known.period is not none and known.carrier is not none
   if can_be_watched or now - known.heard_at > watch.watch_time { :rationed } else { :search }
+}
+
+pub fn Pursuit.dwells_since_a_claim(self) -> Size { @search.yielded }
+
+pub fn Pursuit.earn_credit(edit self) { @credit += 1 }
+
+// When the window opens for the first of its bursts that a rationed search may not take.
+pub fn Pursuit.credit_runs_out_at(self) -> Duration? {
+  opens = try @next_burst()?.request.opens
+  period = try @track?.period
+  opens + (period - margin_per_period) * (@credit / packets_per_burst)
+}
+
+// Records that a rationed search has claimed the receiver until that time.
+pub fn Pursuit.spend_credit(edit self, until: Duration) {
+  if @next_burst() is some(burst) and burst.request.opens < until { @credit = 0 }
 }
 
 // The search for a missing balloon doesn't insist on a dwell that would last beyond `promised_at`.
@@ -289,7 +313,15 @@ pub fn Pursuit.receive(edit self, frame: Frame, tuned: Tuning) -> Reception {
 
   missed = if restarted { Missed { unwatched: unheard } } else { @ledger.close(unheard) }
   totals = @totals.with_packet(frame.starts_at, missed, restarted)
-  self = Pursuit { balloon: @balloon, track: next, totals, tries, last_turn: frame.starts_at }
+  self = Pursuit {
+    balloon: @balloon,
+    track: next,
+    totals,
+    tries,
+    credit: @credit,
+    last_turn: frame.starts_at,
+  }
+
   Reception {
     packet: frame.packet,
     sent_at: frame.starts_at,

@@ -32,7 +32,11 @@ pub fn choose(bursts: [Request], hold: Request?) -> Int? {
 pub fn Request.beats(self, other: Request) -> Bool {
   claim result == must_give_way(other, self)
 
-  @opens < other.closes and other.opens < @closes and @outranks(other)
+  @overlaps(other) and @outranks(other)
+}
+
+pub fn Request.overlaps(self, other: Request) -> Bool {
+  @opens < other.closes and other.opens < @closes
 }
 
 fn Request.outranks(self, other: Request) -> Bool {

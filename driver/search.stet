@@ -21,7 +21,7 @@ pub data Look { tuning: Tuning, insists: Bool }
 
 // The two kinds of dwell sweep separately, so that each kind visits every channel.
 pub type Search {
-  yielded: Size = 0,  // How many dwells there have been since one insisted.
+  pub readonly yielded: Size = 0,  // How many dwells there have been since one insisted.
   yielding: Sweep = Sweep {},
   insisting: Sweep = Sweep {},
 }

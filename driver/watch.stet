@@ -14,6 +14,9 @@ pub const watch_time = 10m
 const margin = 4ms
 const margin_per_period = 300us
 
+// Of its bursts that overlap those of tracked balloons, a watch claims one in this many.
+const overlaps_per_claim = 8
+
 // What the receiver did during one block.
 pub data Spell {
   from: Duration,
@@ -34,10 +37,12 @@ pub data Glance {
   opens: Duration,
   closes: Duration,
   is_due: Bool,
+  may_claim: Bool,
 }
 
 pub type Watch {
-  looks: Size = 0,  // How many bursts it has listened for.
+  looks: Size = 0,    // How many bursts it has listened for.
+  yielded: Size = 0,  // How many have given way to a tracked balloon's since it claimed one.
   last_turn: Duration? = none,
 
   // The burst after each look is left to the search, in case the balloon keeps time but has moved.
@@ -47,6 +52,7 @@ pub type Watch {
   seen_to: Duration = 0s,
   fate: Reason = :silent,
   had_turn: Bool = false,
+  gave_way: Bool = false,
 }
 
 pub fn Watch.new() -> Watch { Watch {} }
@@ -71,7 +77,13 @@ pub fn Watch.next(self, id: Identity, lost: Track, ledger: Ledger) -> Glance? {
     opens: request.opens - slack,
     closes: request.closes + slack,
     is_due: not @is_resting and @is_unbroken(),
+    may_claim: @yielded + 1 >= overlaps_per_claim and @is_unbroken(),
   }
+}
+
+pub fn Watch.claim_next(edit self) {
+  @yielded = 0
+  @is_resting = false
 }
 
 pub fn Watch.aim(self, lost: Track, starts_at: Duration) -> Tuning { lost.aim(starts_at, @looks) }
@@ -88,6 +100,7 @@ pub fn Watch.observe(edit self, spell: Spell, id: Identity, lost: Track, edit le
     if glance.is_during(spell.from, spell.until) {
       @suffer(spell.fate_of(id, lost))
       if spell.watches == id { @had_turn = true }
+      if spell.serves { @gave_way = true }
     }
 
     // The burst may be early or late, so damage counts anywhere in its window.
@@ -132,6 +145,7 @@ fn Watch.move_on(edit self, passed: Glance) {
   has_looked = @had_turn and @is_unbroken()
   self = Watch {
     looks: @looks + Int(has_looked),
+    yielded: @yielded + Int(@gave_way),
     last_turn: if @had_turn { passed.starts_at } else { @last_turn },
     is_resting: has_looked,
     seen_to: @seen_to,
@@ -145,11 +159,16 @@ pub fn Glance.is_blocked_by(self, burst: Request) -> Bool {
 }
 
 // Returns the burst to listen for now. It's the nearest one that doesn't have to wait for its turn.
-pub fn choose(wanted: [Glance], now: Duration) -> Glance? {
+// One that has claimed the receiver never does.
+pub fn choose(wanted: [Glance], claimant: Identity?, now: Duration) -> Glance? {
   rivals = wanted.map(each => each.request).filter(each => now < each.closes)
   wanted
     .filter(each => each.opens <= now < each.closes)
-    .filter(each => not rivals.any(rival => rival.beats(each.request)))
+    .filter(
+      each => each.request.id == claimant or not rivals.any(rival => {
+        rival.beats(each.request) or (rival.id == claimant and rival.overlaps(each.request))
+      })
+    )
     .min_by(each => max(each.request.opens - now, now - each.request.closes))
 }
 

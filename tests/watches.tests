@@ -123,3 +123,12 @@ test "a watch doesn't hide a balloon that's launched in step with it" {
   tuner.follow(Balloon { id: 1, near: launched.frequency })
   expect sequences(fly(edit tuner, edit sky, sky.time + 10s), 1).size >= 5
 }
+
+test "a watch takes one in eight of the bursts that overlap another balloon's" {
+  in_step = Transmitter { ..second, on_at: 1ms * each(120, 100, 80, 55, 145) }
+  var (tuner, sky) = start([first, in_step], [fade(2, 100s, 400s)])
+  heard = fly(edit tuner, edit sky, 412s)
+  missed = first_after(heard, 2, 100s).missed
+  expect missed.silent >= 30 and missed.conflict >= 200
+  expect 245 <= sequences(heard, 1).count(number => 110 <= number < 400) <= 255
+}

@@ -1,0 +1,75 @@
+// The search is rationed for a balloon that's watched, or was last heard over ten minutes ago.
+import ../flight { fly, following, record, sequences, start }
+import ../sky { Scenario, Sky, Transmitter }
+import ../tuner { Balloon, Heard }
+
+const first = Transmitter { id: 1, frequency: 401_200_000, on_at: 100ms }
+const second = Transmitter { id: 2, frequency: 402_700_000, on_at: 400ms, off_at: 100s }
+const third = Transmitter { id: 3, frequency: 404_550_000, on_at: 700ms, off_at: 100s }
+
+test "dead balloons together cost another one packet in fifty" {
+  set_time_limit(120s)
+  dead = [second, third].first_items(each(1, 2))
+  var (tuner, sky) = start([first] + dead)
+  log = record(edit tuner, edit sky, 3_710s)
+  expect log.said() == dead.map(each => Heard.lost(each.id))
+    and dead.all(each => tuner.is_missing(each.id))
+  expect sequences(log.packets, 1).count(number => number >= 110) >= 3_525
+}
+
+test "a balloon that restarts while it's watched is found, on another channel or in step" {
+  (on_at, frequency, heard_by) =
+    each((130_400ms, 402_730_000, 190s), (130_110ms, 402_700_000, 310s))
+  var (tuner, sky) = start([first, second, Transmitter { id: 2, frequency, on_at }])
+  _ = fly(edit tuner, edit sky, on_at)
+  found = fly(edit tuner, edit sky, heard_by).first_where(each => each.packet.id == 2)
+  expect found?.restarted == true
+  totals = tuner.report(2)?.totals else panic("it's followed")
+  expect totals.restarts == 1 and totals.first_at is some(time) and time < 100s
+}
+
+type PeriodMillis = Int where 200 <= it <= 1_500
+type LongestMillis = Int where 300 <= it <= 3_000
+type Dead = Int where 1 <= it <= 3
+
+// The dead balloons send between the live one's bursts, so their watches take nothing.
+test "whatever the periods, a rationed search never has more than one packet in fifty" (
+  millis: PeriodMillis,
+  longest: LongestMillis,
+  dead: Dead,
+) {
+  set_time_limit(120s)
+  period = 1ms * millis
+  live = Transmitter { ..first, period, on_at: 0s }
+  others = List.filled_by(dead, i => Transmitter {
+    id: u16(2 + i),
+    frequency: 402_700_000 + 1_300_000 * i,
+    period,
+    on_at: period / 2,
+    off_at: 60s,
+  })
+
+  var tuner = following([live]), sky = Sky(Scenario { transmitters: [live] + others })
+  for each in others {
+    tuner.follow(Balloon {
+      id: each.id,
+      near: each.frequency,
+      longest_period: max(period, 1ms * longest),
+    })
+  }
+
+  while others.any(each => tuner.track(each.id)?.carrier is none) {
+    expect sky.time < 60s
+    _ = fly(edit tuner, edit sky, sky.time + 1s)
+  }
+
+  _ = fly(edit tuner, edit sky, 60s + period)
+  var packets = tuner.report(1)?.totals.packets else panic("it's followed"), lost = 0
+  for got in fly(edit tuner, edit sky, 60s + period * 400) {
+    lost += got.missed.total()
+    expect lost * 50 <= packets
+    packets += 1
+  }
+
+  expect lost > 0 or period * 300 < 50ms * longest
+}
