@@ -245,6 +245,7 @@ pub fn Pursuit.start_dwell(edit self, now: Duration, promised_at: Duration?) -> 
           + if result.insists { result.request.closes - result.request.opens } else { 0s }
   }
 
+  purpose = @dwell_purpose(now)
   closes = now + lead_time + @longest_period() + burst_time
 
   // One that has just been heard is likely to be there, so at first it needn't wait for spare time.
@@ -254,12 +255,12 @@ pub fn Pursuit.start_dwell(edit self, now: Duration, promised_at: Duration?) -> 
     Look { tuning: tuned, insists }
   } else {
     may_insist = closes <= (promised_at else closes)
-    @search.next(@balloon.near, @balloon.spread, @track, now, may_insist)
+    @search.next(@balloon.near, @balloon.spread, @track, now, may_insist, purpose is :rationed)
   }
 
   @last_turn = now
   request = Request { id: @balloon.id, heard_at: @track?.heard_at, opens: now, closes }
-  Dwell { purpose: @dwell_purpose(now), tuning: look.tuning, insists: look.insists, request }
+  Dwell { purpose, tuning: look.tuning, insists: look.insists, request }
 }
 
 // Records that the receiver was given to this balloon, and no packet came.

@@ -17,6 +17,13 @@ const dwells_per_insistence = 8
 // many goes back to where it should be, and tunes in another way each time.
 const looks_per_guess = 3
 
+// Rationed claims are too rare to keep up with the widening, so they would never come back to the
+// likeliest channels. Once they're beyond the spread, only one in this many goes on outward.
+const looks_per_step_outward = 6
+
+// A rationed claim is too dear to spend on a drift that was measured longer ago than this.
+const longest_drift = 10m
+
 pub data Look { tuning: Tuning, insists: Bool }
 
 // The two kinds of dwell sweep separately, so that each kind visits every channel.
@@ -24,6 +31,7 @@ pub type Search {
   pub readonly yielded: Size = 0,  // How many dwells there have been since one insisted.
   yielding: Sweep = Sweep {},
   insisting: Sweep = Sweep {},
+  nearby: Sweep = Sweep {},
 }
 
 type Sweep { looks: Size = 0, step: Size = 0, passes: Size = 0 }
@@ -37,6 +45,7 @@ pub fn Search.next(
   lost: Track?,
   now: Duration,
   may_insist: Bool,
+  is_rationed: Bool = false,
 ) -> Look {
   claim result.insists == (may_insist and old @yielded >= 7)
   claim @yielded == if result.insists { 0 } else { old @yielded + 1 }
@@ -46,25 +55,39 @@ pub fn Search.next(
   edit sweep = if insists { @insisting } else { @yielding }
   look = sweep.looks
   sweep.looks += 1
+  is_rare = insists and is_rationed
   if look % looks_per_guess == 0 {
     attempt = look / looks_per_guess
-    guess = lost?.aim(now, attempt) else Tuning.for_attempt(near, :above, :low, attempt)
+    guess = match lost {
+      some(known) =>
+        known.aim(if is_rare { min(now, known.heard_at + longest_drift) } else { now }, attempt)
+      none => Tuning.for_attempt(near, :above, :low, attempt)
+    }
+
     return Look { tuning: guess, insists }
   }
 
   known = lost else return Look { tuning: sweep.next_channel(near, spread), insists }
+  if is_rare and sweep.nearest_heard() >= spread and (look + 1) % looks_per_step_outward != 0 {
+    return Look { tuning: @nearby.next_channel(known.last_frequency(), spread), insists }
+  }
+
   reach = spread + widening * (now - known.heard_at).seconds()
   Look { tuning: sweep.next_channel(known.last_frequency(), reach), insists }
 }
+
+// How far the next channel is from the center, and where the stretch that it covers begins.
+fn Sweep.distance(self) -> Int { (@step + 1) / 2 * channel_step }
+fn Sweep.nearest_heard(self) -> Int { @distance() - channel_step / 2 }
 
 // Works outward from the center, on both sides in turn. Each pass tunes in another way.
 fn Sweep.next_channel(edit self, center: Frequency, reach: Int) -> Tuning {
   room_above = min(reach, highest_frequency - center)
   room_below = min(reach, center - lowest_frequency)
   loop {
-    distance = (@step + 1) / 2 * channel_step
+    distance = @distance()
     is_above = @step % 2 == 1
-    nearest_heard = distance - channel_step / 2
+    nearest_heard = @nearest_heard()
     if @step == 0 or nearest_heard < if is_above { room_above } else { room_below } {
       @step += 1
       channel =

@@ -73,3 +73,33 @@ test "whatever the periods, a rationed search never has more than one packet in 
 
   expect lost > 0 or period * 300 < 50ms * longest
 }
+
+// Balloon 2 comes back in step with balloon 1, while balloon 3 stays dead if it flew at all.
+fn minutes_to_find(back_at: Duration, moved: Int, with_third: Bool) -> Int {
+  again = Transmitter { id: 2, frequency: second.frequency + moved, on_at: back_at + 110ms }
+  var (tuner, sky) = start([first, second, again] + [third].first_items(Int(with_third)))
+  _ = fly(edit tuner, edit sky, back_at)
+  var minutes = 0
+  while tuner.is_missing(2) and minutes < 300 {
+    minutes += 1
+    _ = fly(edit tuner, edit sky, back_at + 1m * minutes)
+  }
+
+  minutes
+}
+
+test "a balloon that comes back in step is found within minutes, however long it was gone" {
+  set_time_limit(120s)
+  with_third = each(false, true)
+  expect minutes_to_find(each(5m, 40m, 3h), 0, with_third) <= if with_third { 11 } else { 6 }
+}
+
+test "one that also moves is found, even if the search has already passed its channel" {
+  set_time_limit(120s)
+  expect minutes_to_find(each(20m, 1h), each(-48_000, 30_000), false) <= 35
+}
+
+test "one that moves beyond its spread is found too" {
+  set_time_limit(120s)
+  expect minutes_to_find(20m, 70_000, false) <= 60
+}
