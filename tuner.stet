@@ -345,7 +345,12 @@ fn Tuner.deliver(edit self, frame: Frame, tuned: Tuning) -> Reception? {
   @stop_looking_for(id)
   edit sender = try @pursuits.get(id)
   if @may_be_missing { sender.earn_credit() }
-  sender.receive(frame, tuned)
+  was_missing = sender.is_missing()
+  reception = sender.receive(frame, tuned)
+
+  // A rationed dwell only reckoned with the bursts that could be predicted when it began.
+  if @dwell?.purpose == :rationed and (was_missing or sender.next_burst() is none) { @dwell = none }
+  reception
 }
 
 fn Tuner.end_job_if_due(edit self, time: Duration) {
@@ -453,7 +458,7 @@ fn Tuner.renew_dwell(edit self, now: Duration) {
   claim if old @dwell is not none {
     @dwell == old @dwell
   } else if @dwell is some(next) {
-    is_next_in_turn(next.request.id, old @pursuits)
+    is_next_in_turn(next.request.id, old @pursuits, now)
       and @pursuits.get(next.request.id)?.last_turn == now
   } else {
     every _, each in @pursuits { each.next_burst() is not none }
@@ -475,7 +480,7 @@ fn Tuner.renew_dwell(edit self, now: Duration) {
   }
 
   if @dwell is not none { return }
-  id = @next_to_dwell() else return
+  id = @next_to_dwell(now) else return
   promised_at = [@promised_at(), @rationed_until(id, now)].filter_map(time => time).min()
   edit next = @pursuits.get(id) else panic("it has just been listed")
   dwell = next.start_dwell(now, promised_at)
@@ -554,15 +559,18 @@ fn Tuner.promised_at(self) -> Duration? {
     .min()
 }
 
-fn Tuner.next_to_dwell(self) -> Identity? {
+fn Tuner.next_to_dwell(self, now: Duration) -> Identity? {
   claim if result is some(id) {
-    is_next_in_turn(id, @pursuits)
+    is_next_in_turn(id, @pursuits, now)
   } else {
     every _, each in @pursuits { each.next_burst() is not none }
   }
 
+  // A balloon loses packets for as long as its period isn't known.
+  is_learning = @pursuits.any((_, each) => each.next_burst() is none and not each.is_missing())
   waiting = @pursuits.filter_map((id, each) => {
     if each.next_burst() is not none { return none }
+    if is_learning and each.dwell_purpose(now) is :rationed { return none }
     (each.last_turn is not none, each.last_turn else 0s, id)
   })
 
@@ -705,15 +713,23 @@ spec fn is_seen_through(job: Job, stepped: (Heard, Duration), after: Job?) -> Bo
 
 // Of the balloons that need a dwell, this one has waited longest for a turn, with ties going to the
 // lower identity. Those that have never had a turn are all tied.
-spec fn is_next_in_turn(id: Identity, pursuits: Map<Identity, Pursuit>) -> Bool {
-  pursuits.get(id) is some(next) and next.next_burst() is none and every other, rival in pursuits {
-    rival.next_burst() is not none or match (next.last_turn, rival.last_turn) {
-      (some(mine), some(theirs)) => mine < theirs or (mine == theirs and id <= other)
-      (some(_), none) => false
-      (none, some(_)) => true
-      (none, none) => id <= other
+spec fn is_next_in_turn(id: Identity, pursuits: Map<Identity, Pursuit>, now: Duration) -> Bool {
+  pursuits.get(id) is some(next)
+    and wants_a_dwell(next, pursuits, now)
+    and every other, rival in pursuits {
+      not wants_a_dwell(rival, pursuits, now) or match (next.last_turn, rival.last_turn) {
+        (some(mine), some(theirs)) => mine < theirs or (mine == theirs and id <= other)
+        (some(_), none) => false
+        (none, some(_)) => true
+        (none, none) => id <= other
+      }
     }
-  }
+}
+
+// A rationed search has no turn while another balloon's period is being learned.
+spec fn wants_a_dwell(sought: Pursuit, pursuits: Map<Identity, Pursuit>, now: Duration) -> Bool {
+  is_learning = any _, each in pursuits { each.next_burst() is none and not each.is_missing() }
+  sought.next_burst() is none and not (is_learning and sought.dwell_purpose(now) is :rationed)
 }
 
 spec fn has_no_frequency_if_it_was_missing(reception: Reception) -> Bool {

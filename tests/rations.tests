@@ -1,6 +1,6 @@
 // The search is rationed for a balloon that's watched, or was last heard over ten minutes ago.
 import ../flight { fly, following, record, sequences, start }
-import ../sky { Scenario, Sky, Transmitter }
+import ../sky { Mishap, Scenario, Sky, Transmitter }
 import ../tuner { Balloon, Heard }
 
 const first = Transmitter { id: 1, frequency: 401_200_000, on_at: 100ms }
@@ -102,4 +102,24 @@ test "one that also moves is found, even if the search has already passed its ch
 test "one that moves beyond its spread is found too" {
   set_time_limit(120s)
   expect minutes_to_find(20m, 70_000, false) <= 60
+}
+
+test "dead balloons don't hold up the learning of a new one's period" {
+  launched = Transmitter { ..first, on_at: 120_100ms }
+  var (tuner, sky) = start([launched, second, third])
+  expect tuner.forget(1)
+  _ = fly(edit tuner, edit sky, 120s + 1s * each(0..5))
+  tuner.follow(Balloon { id: 1, near: first.frequency })
+  heard = fly(edit tuner, edit sky, 160s)
+  expect heard.size >= 30 and heard[1..].all(each => each.missed.total() == 0)
+}
+
+// With nobody else to pay for it, the dead balloon's eighth dwell claims a long time.
+test "a claim that's under way doesn't silence a balloon that's found" {
+  var (tuner, sky) =
+    start([first, second], [Mishap { trouble: :fade(1), from: 100s, until: 10s * each(25..32) }])
+  expect tuner.forget(2)
+  tuner.follow(Balloon { id: 2, near: second.frequency, longest_period: 20s })
+  heard = fly(edit tuner, edit sky, 400s).filter(each => each.sent_at > 110s)
+  expect heard.size >= 85 and heard[1..].all(each => each.missed.total() == 0)
 }
