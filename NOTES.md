@@ -81,8 +81,9 @@
 - The search for a lost balloon centers on its last frequency, widens by 50 Hz a second, and goes
   on until its flight ends or it's forgotten.
 - A flight ends once its balloon has been missing for its give-up time, if it has one. The count
-  starts when it goes missing, or is followed, and a packet clears it. Only samples taken from then
-  on with the oscillator locked count, so retuning doesn't, and nor do samples that the chip drops.
+  starts when it goes missing, or is followed, and a packet clears it. Only samples taken with the
+  oscillator locked count, so retuning doesn't. Nor do samples that the chip drops, or that it had
+  already queued when the driver first listened with the balloon missing.
 - An ended balloon is treated as if it had been forgotten, but its track and report stay, and it
   can't be followed again until it's forgotten.
 - A notice is returned before any more samples are read, oldest first, with ties going to the lower

@@ -1,5 +1,8 @@
 import ../flight { fly, record, sequences, start }
-import ../sky { Mishap, Transmitter }
+import ../radio { Radio }
+import ../sky { Mishap, Scenario, Sky, Transmitter, Trouble }
+import ../tuner { Balloon, State, Tuner }
+import ./spy { Spy }
 
 const first = Transmitter { id: 1, frequency: 401_200_000, on_at: 100ms }
 const second = Transmitter { id: 2, frequency: 402_700_000, on_at: 400ms }
@@ -25,4 +28,96 @@ test "a loss costs no packet, even if the program works for 45 ms after the noti
   _ = fly(edit tuner, edit sky, 20s)
   log = record(edit tuner, edit sky, 26s, work: each(0ms, 45ms))
   expect log.said() == [:lost(2)] and sequences(log.packets, 1) == [20, 21, 22, 23, 24, 25]
+}
+
+type Millis = Int where 0 <= it <= 8_000
+type Id = u16 where it < 3
+data Accident { trouble: Trouble, at: Millis, lasts: Millis }
+type Accidents = List<Accident> where it.size <= 6
+type Step = listen(u8) | work(u8) | follow_afresh(Id)
+type Steps = List<Step> where it.size <= 6
+
+// What a program knows of a balloon from the results of `listen`, and since when.
+data Belief { state: State, since: Duration }
+
+test "whatever happens, the notices tell each change just once, and each ending is on time" (
+  accidents: Accidents,
+  steps: Steps,
+  give_up: [Millis; 3],
+) {
+  set_time_limit(120s)
+  transmitters = List.filled_by(3, i => Transmitter {
+    id: u16(i),
+    frequency: 400_500_000 + 1_300_000 * i,
+    period: 200ms + 30ms * i,
+    off_at: 5s * (i + 1),
+  })
+
+  balloons = transmitters.map(each => Balloon {
+    id: each.id,
+    near: each.frequency,
+    longest_period: 300ms,
+    give_up_after: 1ms * give_up[each.id] + 1us,
+  })
+
+  mishaps = accidents.map(each => Mishap {
+    trouble: if each.trouble is :fade(id) { :fade(id % 3) } else { each.trouble },
+    from: 2ms * each.at,
+    until: 2ms * each.at + 500us * each.lasts,
+  })
+
+  var tuner = Tuner(), spy = Spy(Sky(Scenario { transmitters, mishaps }))
+  var beliefs = [Belief { state: :never_heard, since: 0s }; 3]
+  for each in balloons { tuner.follow(each) }
+  for round in 0..60 {
+    for step in steps + [Step.listen(250), :listen(250)] {
+      match step {
+        :listen(millis) =>
+          listen_and_check(edit tuner, edit spy, edit beliefs, balloons, 1ms * Int(millis))
+        :work(millis) => spy.sky.pass(1ms * Int(millis))
+        :follow_afresh(id) => if round % 16 == 8 {
+          expect tuner.forget(id)
+          tuner.follow(balloons[id])
+          beliefs[id] = Belief { state: :never_heard, since: spy.sky.time }
+        }
+      }
+    }
+  }
+}
+
+fn listen_and_check(
+  edit tuner: Tuner,
+  edit spy: Spy,
+  edit beliefs: [Belief; 3],
+  balloons: [Balloon],
+  timeout: Duration,
+) {
+  called_at = spy.sky.time
+  was_behind = balloons.any(each => tuner.report(each.id)?.state != beliefs[each.id].state)
+  heard = with Radio = edit spy { tuner.listen(timeout) }
+  now = spy.sky.time
+  if was_behind {
+    expect heard is :lost(_) | :ended(_) and now - called_at < 2ms
+  }
+
+  match heard {
+    :packet(got) => {
+      expect beliefs[got.packet.id].state != :ended
+      beliefs[got.packet.id] = Belief { state: :tracked, since: now }
+    }
+    :lost(id) => {
+      expect beliefs[id].state == :tracked and tuner.is_missing(id)
+      beliefs[id] = Belief { state: :missing, since: now }
+    }
+    :ended(id) => {
+      expect beliefs[id].state is :missing | :never_heard
+      limit = balloons[id].give_up_after else panic("each has one")
+
+      // The count begins with the next call, so it leaves out what the chip had queued by then.
+      expect limit <= spy.listened_since(beliefs[id].since) < limit + 3_200us + 51_200us
+      beliefs[id].state = :ended
+    }
+    :nothing | :unlocked =>
+      expect balloons.all(each => tuner.report(each.id)?.state == beliefs[each.id].state)
+  }
 }

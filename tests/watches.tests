@@ -1,7 +1,9 @@
 // A missing balloon is watched where its track says that it should be.
-import ../flight { fly, record, sequences, start, start_giving_up }
+import ../flight { fly, missed_by, record, sequences, start, start_giving_up }
+import ../radio { Radio }
 import ../sky { Mishap, Transmitter }
 import ../tuner { Balloon, Identity, Missed, Reception }
+import ./spy { Spy }
 
 const first = Transmitter { id: 1, frequency: 401_200_000, on_at: 100ms }
 const second = Transmitter { id: 2, frequency: 402_700_000, on_at: 400ms }
@@ -131,4 +133,54 @@ test "a watch takes one in eight of the bursts that overlap another balloon's" {
   missed = first_after(heard, 2, 100s).missed
   expect missed.silent >= 30 and missed.conflict >= 200
   expect 245 <= sequences(heard, 1).count(number => 110 <= number < 400) <= 255
+}
+
+type PeriodMillis = Int where 200 <= it <= 700
+
+test "beside any other balloon, the right bursts are watched and each gets its true reason" (
+  watched: PeriodMillis,
+  other: PeriodMillis,
+  phase: u8,
+) {
+  set_time_limit(120s)
+  faded = Transmitter { ..second, period: 1ms * watched }
+  live = Transmitter { ..first, period: 1ms * other, on_at: 3ms * Int(phase) }
+  var (tuner, sky) = start([live, faded], [fade(2, 20s, 60s)])
+  last = fly(edit tuner, edit sky, 20_100ms).last_where(each => each.packet.id == 2)
+    else panic("it has had time to be found")
+  var spy = Spy(sky), heard = List<Reception>(), lost_at = 1h
+  with Radio = edit spy {
+    while heard.last()?.packet.id != 2 {
+      expect Radio.now() < 60s + faded.period * 12
+      match tuner.listen(5s) {
+        :packet(got) => heard.push(got)
+        :lost(_) => lost_at = Radio.now()
+        else => {}
+      }
+    }
+  }
+
+  missed = heard[heard.size - 1].missed
+  bursts = List.filled_by(missed.total(), i => last.sent_at + faded.period * (i + 1))
+  watched_bursts = bursts.filter(time => time > lost_at)
+  listened = watched_bursts.filter(time => spy.listened_for(faded.frequency, time))
+  expect missed.silent + missed.damaged == 5 + listened.size and missed.unlocked == 0
+
+  // A burst is surely in conflict if it overlaps a packet, and may be if it's near the other's
+  // time.
+  overlapping = watched_bursts.count(time => heard.any(got => (got.sent_at - time).abs() < 51ms))
+  expect overlapping <= missed.conflict <= bursts.count(time => is_near(live, time))
+  for time in watched_bursts[1..] {
+    pair = [time - faded.period, time]
+    expect pair.any(each => listened.has(each) or is_near(live, each))
+  }
+
+  // The rationed search claims at most one dwell in so short a time.
+  taken = missed_by(heard.filter(got => got.sent_at > lost_at + live.period * 2), 1).total()
+  expect taken <= watched_bursts.count(time => is_near(live, time)) / 8 + 2_200ms / live.period + 1
+}
+
+// Whether a burst at that time is near enough to one of this balloon's to touch its window.
+fn is_near(other: Transmitter, time: Duration) -> Bool {
+  (time - other.on_at + 80ms).micros() % other.period.micros() < 160_000
 }
