@@ -70,6 +70,8 @@ pub type Tuner {
   may_be_missing: Bool = false,
 }
   claim every id, each in @pursuits { each.balloon.id == id }
+  claim every id, each in @ended { each.state() is :ended and not @pursuits.has(id) }
+  claim @may_be_missing or every _, each in @pursuits { not each.is_missing() }
 
   // The receiver is only ever held for a balloon that's followed.
   claim if @dwell is some(dwell) { @pursuits.has(dwell.request.id) }
@@ -88,6 +90,16 @@ pub fn Tuner.new() -> Tuner {
 pub fn Tuner.follow(edit self, balloon: Balloon) fails AlreadyFollowed {
   claim every id: Identity { @track(id) == (old self).track(id) }
 
+  // Its report starts from nothing, and no other changes.
+  claim fails == ((old self).report(balloon.id) is not none)
+  claim every id: Identity {
+    if succeeds and id == balloon.id {
+      @report(id) == Report { state: :never_heard } and @told(id) == :never_heard
+    } else {
+      @report(id) == (old self).report(id) and @told(id) == (old self).told(id)
+    }
+  }
+
   // Another balloon's dwell or burst goes on.
   claim @dwell == old @dwell
   claim if @dwell is not none or (old @job)?.serves is not none { @job == old @job }
@@ -104,6 +116,11 @@ pub fn Tuner.follow(edit self, balloon: Balloon) fails AlreadyFollowed {
 // others anything. Returns whether it was being followed.
 pub fn Tuner.forget(edit self, id: Identity) -> Bool {
   claim every other: Identity { other == id or @track(other) == (old self).track(other) }
+  claim every other: Identity {
+    other == id
+      or (@report(other) == (old self).report(other) and @told(other) == (old self).told(other))
+  }
+
   claim result == ((old self).followed(id) is not none)
   claim @followed(id) is none and @track(id) is none and @report(id) is none
 
@@ -117,6 +134,15 @@ pub fn Tuner.forget(edit self, id: Identity) -> Bool {
 
 // Takes a balloon out of the schedule.
 fn Tuner.release(edit self, id: Identity) -> Pursuit? {
+  claim result?.report() == (old @pursuits).get(id)?.report()
+    and result?.track == (old @pursuits).get(id)?.track
+  claim not @pursuits.has(id) and identical(@ended, old @ended)
+  claim every other: Identity {
+    other == id
+      or (@report(other) == (old self).report(other)
+        and same_track((old @pursuits).get(other), @pursuits.get(other)))
+  }
+
   if not @pursuits.has(id) { return none }
   @stop_looking_for(id)
 
@@ -146,17 +172,37 @@ pub fn Tuner.is_missing(self, id: Identity) -> Bool {
 pub fn Tuner.track(self, id: Identity) -> Track? { @followed(id)?.track }
 
 // Returns none if the balloon isn't followed.
-pub fn Tuner.report(self, id: Identity) -> Report? { @followed(id)?.report() }
+pub fn Tuner.report(self, id: Identity) -> Report? {
+  // A flight has ended just when its whole give-up time has been counted.
+  claim (result?.state == :ended)
+    == (result is some(found)
+      and @followed(id)?.balloon.give_up_after is some(limit)
+      and found.listened >= limit)
+
+  @followed(id)?.report()
+}
 
 // Runs the receiver until a packet arrives from a balloon that's followed, a notice is due, or the
 // time is up. The next call carries on from there. Once every balloon is found, the chip is left
 // tuned for the next burst, so up to 45 ms of work after a packet costs nothing.
 pub fn Tuner.listen(edit self, timeout: Duration) -> Heard uses Radio {
-  // A track changes only on a packet that bears its identity, and that packet is returned.
-  claim match result {
-    :packet(reception) => records(reception, old @pursuits, @pursuits)
-    :lost(_) | :ended(_) | :nothing | :unlocked => same_tracks(old @pursuits, @pursuits)
+  // A track and its totals change only on a packet that bears its identity, and that's returned.
+  claim every id: Identity {
+    if result is :packet(reception) and reception.packet.id == id {
+      records(reception, (old self).followed(id), @followed(id))
+    } else {
+      @track(id) == (old self).track(id) and @report(id)?.totals == (old self).report(id)?.totals
+    }
   }
+
+  // Each result is news, and it's true. The program is told nothing in any other way.
+  claim every id: Identity { is_news(result, id, (old self).told(id), @told(id)) }
+  claim if result is :lost(id) { @followed(id) is some(lost) and lost.is_missing() }
+  claim if result is :ended(id) { @report(id)?.state == :ended }
+
+  // Every notice has been returned before any more is heard, or the time runs out.
+  claim before Tuner.step(tuner) { tuner.has_told_all() }
+  claim if result is :nothing | :unlocked { @has_told_all() }
 
   // The packet is one that the receiver has just accepted.
   claim if result is :packet(reception) {
@@ -182,6 +228,7 @@ pub fn Tuner.listen(edit self, timeout: Duration) -> Heard uses Radio {
   deadline = Radio.now() + timeout
   loop {
     invariant (old self).idles_needlessly() or not @idles_needlessly()
+    invariant same_tracks(old @pursuits, @pursuits) and identical(@ended, old @ended)
 
     // A dwell's end may lose its balloon, which has to be announced before any more is heard.
     if @job is none { @end_dwell_if_due(Radio.now()) }
@@ -198,15 +245,40 @@ pub fn Tuner.listen(edit self, timeout: Duration) -> Heard uses Radio {
 }
 
 // Returns the balloon whose notice is to be returned next.
-fn Tuner.next_notice(self) -> Identity? {
+inline fn Tuner.next_notice(self) -> Identity? {
+  claim (result is none) == @has_told_all()
+
+  // It's the oldest, with ties going to the lower identity.
+  claim if result is some(id) {
+    @pursuits.get(id)?.notice_age() is some(age) and every other, each in @pursuits {
+      if each.notice_age() is some(theirs) { theirs < age or (theirs == age and id <= other) }
+    }
+  }
+
   if not @may_be_missing { return none }
   (_, id) = try @pursuits.filter_map((id, each) => (-(try each.notice_age()), id)).min()
   id
 }
 
 fn Tuner.announce(edit self, id: Identity) -> Heard {
+  proved require @pursuits.get(id)?.notice_age() is not none
+  claim result == :lost(id) or result == :ended(id)
+  claim every other: Identity {
+    @track(other) == (old self).track(other)
+      and @report(other)?.totals == (old self).report(other)?.totals
+  }
+
+  claim every other: Identity { is_news(result, other, (old self).told(other), @told(other)) }
+  claim if result is :lost(_) {
+    @followed(id) is some(lost) and lost.is_missing()
+  } else {
+    @report(id)?.state == :ended
+  }
+
+  claim (old self).idles_needlessly() or not @idles_needlessly()
+
   edit subject = @pursuits.get(id) else panic("it has a notice")
-  if subject.state() is not :ended {
+  if subject.has_unannounced_loss() {
     subject.announce_loss()
     if @job is none { @tune_ahead(Radio.now()) }
     return :lost(id)
@@ -233,7 +305,7 @@ fn Tuner.tune_ahead(edit self, now: Duration) {
 // Listens for one block, and returns how far in time that has got.
 fn Tuner.step(edit self) -> (Heard, Duration) {
   claim match result.0 {
-    :packet(reception) => records(reception, old @pursuits, @pursuits)
+    :packet(reception) => has_received(reception, old @pursuits, @pursuits)
     :nothing | :unlocked => same_tracks(old @pursuits, @pursuits)
     :lost(_) | :ended(_) => false
   }
@@ -251,6 +323,18 @@ fn Tuner.step(edit self) -> (Heard, Duration) {
   }
 
   claim if result.0 is :packet(reception) { has_no_frequency_if_it_was_missing(reception) }
+
+  // A balloon can't be lost and found again within a step, where `listen` wouldn't see it.
+  claim before Pursuit.receive(sender, _, _) {
+    sender.is_missing() == (old @pursuits).get(sender.balloon.id)?.is_missing()
+  }
+
+  // Only a block that was taken with the oscillator locked counts toward giving up.
+  claim counts_at_most(
+    if last Receiver.listen returned some(_) { radio.block_time } else { 0s },
+    old @pursuits,
+    @pursuits,
+  )
 
   // The receiver does what was planned, for as long as was planned.
   claim before Receiver.listen(_, wanted) {
@@ -270,46 +354,48 @@ fn Tuner.step(edit self) -> (Heard, Duration) {
   claim (old self).idles_needlessly() or not @idles_needlessly()
 
   if @job is none { @job = @plan(Radio.now()) }
-  taken = @take_block(@job else panic("it has just been planned"))
   edit job = @job else panic("it has just been planned")
-  accepted = taken else {
+  tuned = job.tuning
+  asked_at = if @may_be_missing { Radio.now() } else { none }
+  accepted = @receiver.listen(tuned) else {
     job.outcome = :unlocked
+    if asked_at is some(time) { @observe(none, time) }
     now = Radio.now()
     @end_job_if_due(now)
     return (:unlocked, now)
   }
 
   if accepted.follows_gap { job.outcome = :unwatched }
-  match accepted.decoded {
-    :nothing => {}
-    :damaged => job.outcome = :damaged
-    :frame(frame) => if @deliver(frame, job.tuning) is some(reception) {
-      // A packet from a neighbor on the same channel doesn't end the wait for the burst that's
-      // being served. If it did, a dead balloon might never be found to be missing.
-      if @serves_other_than(frame.packet.id) {
-        @end_job_if_due(accepted.ends_at)
-      } else {
-        @end_job(accepted.ends_at)
-      }
-
-      return (:packet(reception), accepted.ends_at)
+  if accepted.decoded is :damaged { job.outcome = :damaged }
+  if asked_at is some(time) { @observe(accepted, time) }
+  if accepted.decoded is :frame(frame) and @deliver(frame, tuned) is some(reception) {
+    // A packet from a neighbor on the same channel doesn't end the wait for the burst that's being
+    // served. If it did, a dead balloon might never be found to be missing.
+    if @serves_other_than(frame.packet.id) {
+      @end_job_if_due(accepted.ends_at)
+    } else {
+      @end_job(accepted.ends_at)
     }
+
+    return (:packet(reception), accepted.ends_at)
   }
 
   @end_job_if_due(accepted.ends_at)
   (:nothing, accepted.ends_at)
 }
 
-// Listens for one block, and tells each missing balloon what became of it.
-fn Tuner.take_block(edit self, job: Job) -> Accepted? {
-  if @may_be_missing {
-    @may_be_missing = @pursuits.any((_, each) => each.is_missing())
-  }
+// Tells each missing balloon what became of a block. It's none if the oscillator was unlocked.
+fn Tuner.observe(edit self, accepted: Accepted?, asked_at: Duration) {
+  claim same_tracks(old @pursuits, @pursuits)
+  claim counts_at_most(
+    if accepted is none { 0s } else { radio.block_time },
+    old @pursuits,
+    @pursuits,
+  )
+  claim same_missing(old @pursuits, @pursuits)
+  claim (old self).idles_needlessly() or not @idles_needlessly()
 
-  if not @may_be_missing { return @receiver.listen(job.tuning) }
-
-  asked_at = Radio.now()
-  accepted = @receiver.listen(job.tuning)
+  job = @job else panic("a block is only taken for a job")
   until = accepted?.ends_at else Radio.now()
   spell = Spell {
     from: until - radio.block_time,
@@ -321,13 +407,13 @@ fn Tuner.take_block(edit self, job: Job) -> Accepted? {
   }
 
   for _, edit each in @pursuits { each.observe(spell, asked_at) }
-  accepted
+  @may_be_missing = @pursuits.any((_, each) => each.is_missing())
 }
 
 // Returns none for a stranger's packet.
 fn Tuner.deliver(edit self, frame: Frame, tuned: Tuning) -> Reception? {
   claim if result is some(reception) {
-    reception.packet == frame.packet and records(reception, old @pursuits, @pursuits)
+    reception.packet == frame.packet and has_received(reception, old @pursuits, @pursuits)
   } else {
     same_tracks(old @pursuits, @pursuits) and not @pursuits.has(frame.packet.id)
   }
@@ -338,6 +424,7 @@ fn Tuner.deliver(edit self, frame: Frame, tuned: Tuning) -> Reception? {
   }
 
   claim if result is some(reception) { has_no_frequency_if_it_was_missing(reception) }
+  claim counts_at_most(0s, old @pursuits, @pursuits)
   claim @job == old @job
   claim if result is none { identical(self, old self) }
 
@@ -355,6 +442,7 @@ fn Tuner.deliver(edit self, frame: Frame, tuned: Tuning) -> Reception? {
 
 fn Tuner.end_job_if_due(edit self, time: Duration) {
   claim same_tracks(old @pursuits, @pursuits)
+  claim counts_at_most(0s, old @pursuits, @pursuits)
   claim @job
     == if old @job is some(job) and time < job.until { Job { ..job, reached: time } } else { none }
   claim if old @job is some(job) and time >= job.until and job.serves is some(served) {
@@ -379,6 +467,7 @@ fn Tuner.end_job_if_due(edit self, time: Duration) {
 // program didn't call.
 fn Tuner.end_job(edit self, time: Duration) {
   claim same_tracks(old @pursuits, @pursuits) and @job is none
+  claim counts_at_most(0s, old @pursuits, @pursuits)
 
   job = @job.take() else return
   @write_off(min(time, job.until + lead_time), :conflict)
@@ -431,6 +520,8 @@ fn Tuner.upcoming(self) -> Upcoming? {
 
 fn Tuner.plan(edit self, now: Duration) -> Job {
   claim same_tracks(old @pursuits, @pursuits)
+  claim counts_at_most(0s, old @pursuits, @pursuits)
+  claim same_missing(old @pursuits, @pursuits)
   claim result == @next_job(now)
   claim @dwell is not none or every _, each in @pursuits { each.next_burst() is not none }
 
@@ -479,6 +570,18 @@ fn Tuner.renew_dwell(edit self, now: Duration) {
     @insisted_at == old @insisted_at
   }
 
+  // A rationed search never claims the next burst of a balloon with under fifty packets of credit.
+  claim if old @dwell is none
+      and @dwell is some(dwell)
+      and dwell.insists
+      and dwell.purpose is :rationed {
+    every _, each in old @pursuits {
+      if each.next_burst() is some(burst) and max(now, burst.request.opens) < dwell.request.closes {
+        each.credit >= 50
+      }
+    }
+  }
+
   if @dwell is not none { return }
   id = @next_to_dwell(now) else return
   promised_at = [@promised_at(), @rationed_until(id, now)].filter_map(time => time).min()
@@ -486,14 +589,26 @@ fn Tuner.renew_dwell(edit self, now: Duration) {
   dwell = next.start_dwell(now, promised_at)
   if dwell.insists { @insisted_at = now }
   @dwell = dwell
-  if dwell.insists and dwell.purpose is :rationed {
-    for _, edit each in @pursuits { each.spend_credit(dwell.request.closes) }
-  }
+  if dwell.insists and dwell.purpose is :rationed { @spend_credit(dwell.request.closes) }
+}
+
+fn Tuner.spend_credit(edit self, until: Duration) {
+  claim same_tracks(old @pursuits, @pursuits)
+
+  for _, edit each in @pursuits { each.spend_credit(until) }
 }
 
 // How long a rationed search may claim the receiver for. Such searches take turns, or one that
 // kept in step with the others' credit could have all of it.
 fn Tuner.rationed_until(self, id: Identity, now: Duration) -> Duration? {
+  claim if @pursuits.get(id)?.dwell_purpose(now) == :rationed {
+    result == now or every _, each in @pursuits {
+      if each.next_burst() is some(burst) and each.credit < 50 {
+        result is some(time) and time <= burst.request.opens
+      }
+    }
+  }
+
   sought = try @pursuits.get(id)
   if sought.dwell_purpose(now) is not :rationed { return none }
   is_behind = @pursuits.any((_, each) => {
@@ -511,6 +626,18 @@ fn Tuner.rationed_until(self, id: Identity, now: Duration) -> Duration? {
 // Lets a watched balloon claim its next burst, if it has given way often enough.
 fn Tuner.renew_claimed_burst(edit self, now: Duration) {
   claim same_tracks(old @pursuits, @pursuits)
+
+  // A watch only claims over balloons that it outranks, and that were heard since the last claim.
+  claim if @claimed_burst is some(watched) and @claimed_burst != old @claimed_burst {
+    @insisted_at == now and every _, each in old @pursuits {
+      if each.next_burst() is some(burst) and burst.request.overlaps(watched) {
+        schedule.must_give_way(burst.request, watched)
+          and if old @insisted_at is some(last_time) {
+            each.track is some(known) and known.heard_at >= last_time
+          }
+      }
+    }
+  }
 
   if @claimed_burst is some(watched) and now >= watched.closes { @claimed_burst = none }
   if not @may_be_missing or @hold() is not none or @dwell?.purpose == :learning { return }
@@ -533,6 +660,15 @@ fn Tuner.renew_claimed_burst(edit self, now: Duration) {
 // A claim is only made once the receiver is wanted, and if it would win over every burst in its
 // way.
 fn Tuner.should_claim(self, glance: Glance, request: Request, now: Duration) -> Bool {
+  claim if result {
+    every _, each in @pursuits {
+      if each.next_burst() is some(burst) and burst.request.overlaps(request) {
+        schedule.must_give_way(burst.request, request)
+          and @was_heard_since_a_claim(burst.request.heard_at)
+      }
+    }
+  }
+
   if not glance.may_claim or now > glance.starts_at { return false }
   rivals = @pursuits
     .filter_map((_, each) => each.next_burst()?.request)
@@ -566,16 +702,20 @@ fn Tuner.next_to_dwell(self, now: Duration) -> Identity? {
     every _, each in @pursuits { each.next_burst() is not none }
   }
 
-  // A balloon loses packets for as long as its period isn't known.
-  is_learning = @pursuits.any((_, each) => each.next_burst() is none and not each.is_missing())
   waiting = @pursuits.filter_map((id, each) => {
     if each.next_burst() is not none { return none }
-    if is_learning and each.dwell_purpose(now) is :rationed { return none }
+
+    // A balloon loses packets for as long as its period isn't known.
+    if each.dwell_purpose(now) is :rationed and @is_learning() { return none }
     (each.last_turn is not none, each.last_turn else 0s, id)
   })
 
   (_, _, id) = try waiting.min()
   id
+}
+
+fn Tuner.is_learning(self) -> Bool {
+  @pursuits.any((_, each) => each.next_burst() is none and not each.is_missing())
 }
 
 fn Tuner.hold(self) -> Request? {
@@ -738,24 +878,76 @@ spec fn has_no_frequency_if_it_was_missing(reception: Reception) -> Bool {
     and if sender.is_missing() { reception.frequency is none }
 }
 
-spec fn same_tracks(before: Map<Identity, Pursuit>, after: Map<Identity, Pursuit>) -> Bool {
-  every id: Identity { after.get(id)?.track == before.get(id)?.track }
+// The state that the results of `listen` have given the program.
+spec fn Tuner.told(self, id: Identity) -> State? {
+  if @ended.has(id) { return :ended }
+  each = try @pursuits.get(id)
+  if each.track is none { :never_heard } else if each.is_announced { :missing } else { :tracked }
 }
 
-// The sender's track has moved on to this packet, the bursts in between are accounted for, and no
-// other track has changed.
-spec fn records(
+spec fn Tuner.has_told_all(self) -> Bool {
+  every id, each in @pursuits { @told(id) == each.state() }
+}
+
+// A loss is only announced after a packet, and an ending after a loss or if there was no packet.
+// Nothing comes after an ending.
+spec fn is_news(heard: Heard, id: Identity, before: State?, after: State?) -> Bool {
+  match heard {
+    :packet(got) if got.packet.id == id =>
+      before is some(:never_heard | :tracked | :missing) and after == :tracked
+    :lost(named) if named == id => before == :tracked and after == :missing
+    :ended(named) if named == id => before is some(:never_heard | :missing) and after == :ended
+    else => after == before
+  }
+}
+
+// No track has changed, and nor has anything else that only a packet or a notice may change.
+spec fn same_tracks(before: Map<Identity, Pursuit>, after: Map<Identity, Pursuit>) -> Bool {
+  every id: Identity { same_track(before.get(id), after.get(id)) }
+}
+
+spec fn same_track(before: Pursuit?, after: Pursuit?) -> Bool {
+  after?.track == before?.track
+    and after?.totals == before?.totals
+    and after?.is_announced == before?.is_announced
+}
+
+spec fn same_missing(before: Map<Identity, Pursuit>, after: Map<Identity, Pursuit>) -> Bool {
+  every id: Identity { after.get(id)?.is_missing() == before.get(id)?.is_missing() }
+}
+
+// No balloon's count toward giving up has gained more than that.
+spec fn counts_at_most(
+  time: Duration,
+  before: Map<Identity, Pursuit>,
+  after: Map<Identity, Pursuit>,
+) -> Bool {
+  every id, each in after {
+    before.get(id) is some(was) and each.listened <= was.listened + time
+  }
+}
+
+// The sender has recorded this packet, and no other track has changed.
+spec fn has_received(
   reception: Reception,
   before: Map<Identity, Pursuit>,
   after: Map<Identity, Pursuit>,
 ) -> Bool {
   sender = reception.packet.id
-  after.get(sender)?.track is some(now)
+  records(reception, before.get(sender), after.get(sender))
+    and every id: Identity { id == sender or same_track(before.get(id), after.get(id)) }
+}
+
+// The track has moved on to this packet, the bursts in between are accounted for, and the totals
+// have gained it.
+spec fn records(reception: Reception, before: Pursuit?, after: Pursuit?) -> Bool {
+  before is some(was)
+    and after is some(sender)
+    and sender.track is some(now)
     and now.sequence == reception.packet.sequence
     and now.heard_at == reception.sent_at
     and now.carrier?.frequency == reception.frequency
-    and pursuit.accounts_for_the_gap(reception, before.get(sender)?.track)
-    and every id: Identity {
-      id == sender or after.get(id)?.track == before.get(id)?.track
-    }
+    and pursuit.accounts_for_the_gap(reception, was.track)
+    and pursuit.adds_up(was.totals, reception, sender.totals)
+    and not sender.is_announced
 }

@@ -93,6 +93,11 @@ pub type Pursuit {
   claim every pub method except [receive] { @attempts_left() <= (old self).attempts_left() }
   claim every pub method except [receive, start_dwell] { @claimed == old @claimed }
 
+  // Only a missing balloon has a count toward giving up, and only `observe` adds to it.
+  claim @listened >= 0s
+  claim @is_missing() or (@listened == 0s and not @is_announced)
+  claim every pub method except [receive, observe] { @listened == old @listened }
+
 pub data Burst { starts_at: Duration, request: Request }
 
 // A balloon whose bursts can't be predicted is listened for throughout its longest period.
@@ -128,6 +133,10 @@ fn Pursuit.overdue(self) -> Duration? {
 
 // Tells a missing balloon what became of a block, which was asked for at `asked_at`.
 pub fn Pursuit.observe(edit self, spell: Spell, asked_at: Duration) {
+  claim old @listened
+    <= @listened
+    <= old @listened + if spell.tuning is none { 0s } else { radio.block_time }
+
   if not @is_missing() { return }
   if @track is some(lost) { @watch.observe(spell, @balloon.id, lost, edit @ledger) }
 
@@ -140,10 +149,18 @@ pub fn Pursuit.observe(edit self, spell: Spell, asked_at: Duration) {
 
 // If it has a notice for the program, returns how much listening ago that fell due.
 pub fn Pursuit.notice_age(self) -> Duration? {
-  if @state() is :missing and not @is_announced { @listened } else { @overdue() }
+  if @has_unannounced_loss() { @listened } else { @overdue() }
 }
 
-pub fn Pursuit.announce_loss(edit self) { @is_announced = true }
+pub fn Pursuit.has_unannounced_loss(self) -> Bool {
+  @track is not none and @is_missing() and not @is_announced
+}
+
+pub fn Pursuit.announce_loss(edit self) {
+  proved require @is_missing()
+
+  @is_announced = true
+}
 
 pub spec fn Pursuit.attempts_left(self) -> Int {
   claim 0 <= result <= 10 and (result == 0) == @is_missing()
@@ -233,6 +250,7 @@ pub fn Pursuit.start_dwell(edit self, now: Duration, promised_at: Duration?) -> 
   claim identical(@track, old @track) and @balloon == old @balloon
   claim result.request.id == @balloon.id and result.request.heard_at == @track?.heard_at
   claim @last_turn == now
+  claim result.purpose == (old self).dwell_purpose(now)
   claim if result.insists and @is_missing() and promised_at is some(time) {
     result.request.closes <= time
   }
@@ -294,7 +312,8 @@ pub fn Pursuit.receive(edit self, frame: Frame, tuned: Tuning) -> Reception {
     and now.carrier?.frequency == result.frequency
     and track.avoids_the_mirror(old @track, tuned, now)
   claim accounts_for_the_gap(result, old @track)
-  claim @claimed == 0s
+  claim @claimed == 0s and @listened == 0s and not @is_missing()
+  claim adds_up(old @totals, result, @totals)
 
   // A balloon that was missing may be anywhere, so no earlier packet has a say in its frequency.
   claim if (old self).is_missing() { @track is some(now) and now.rests_only_on(frame, tuned) }
@@ -345,4 +364,20 @@ pub spec fn accounts_for_the_gap(reception: Reception, before: Track?) -> Bool {
   } else {
     reception.restarted == (before is not none) and total == sequence
   }
+}
+
+// The totals have gained this packet, and nothing else.
+pub spec fn adds_up(before: Totals, got: Reception, after: Totals) -> Bool {
+  gap = got.sent_at - (before.latest_at else got.sent_at)
+  after.packets == before.packets + 1
+    and after.restarts == before.restarts + (if got.restarted { 1 } else { 0 })
+    and after.missed.conflict == before.missed.conflict + got.missed.conflict
+    and after.missed.unlocked == before.missed.unlocked + got.missed.unlocked
+    and after.missed.damaged == before.missed.damaged + got.missed.damaged
+    and after.missed.silent == before.missed.silent + got.missed.silent
+    and after.missed.unwatched == before.missed.unwatched + got.missed.unwatched
+    and after.first_at == (before.first_at else got.sent_at)
+    and after.latest_at == got.sent_at
+    and after.longest_gap
+      == if before.latest_at is none { none } else { some(max(gap, before.longest_gap else gap)) }
 }
