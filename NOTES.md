@@ -60,7 +60,8 @@
 - A rationed search has no dwell while another balloon's period is being learned. Its dwell ends
   when another missing balloon is heard, or one turns out to need its period learned.
 - Rationed claims are too rare to keep up with the widening search. Once they've covered the
-  balloon's `spread`, half of them go over it again. Their guess at where the balloon should be
+  balloon's `spread`, half of them go over it again. The sweep beyond it turns back at twice the
+  spread, and goes twice as far on each later pass. Their guess at where the balloon should be
   allows for at most ten minutes of drift.
 - A missing balloon whose track has a period and a frequency is watched for ten minutes after its
   latest packet. A predicted burst is listened for unless the one before was, in each of the four

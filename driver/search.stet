@@ -72,13 +72,26 @@ pub fn Search.next(
     return Look { tuning: @nearby.next_channel(known.last_frequency(), spread), insists }
   }
 
-  reach = spread + widening * (now - known.heard_at).seconds()
+  var reach = spread + widening * (now - known.heard_at).seconds()
+  if is_rare { reach = min(reach, sweep.doubled(spread)) }
   Look { tuning: sweep.next_channel(known.last_frequency(), reach), insists }
 }
 
 // How far the next channel is from the center, and where the stretch that it covers begins.
 fn Sweep.distance(self) -> Int { (@step + 1) / 2 * channel_step }
 fn Sweep.nearest_heard(self) -> Int { @distance() - channel_step / 2 }
+
+// How far a pass of rationed claims may go, so that it comes to an end. It's twice the spread at
+// first, and doubles with each pass until it covers the band.
+fn Sweep.doubled(self, spread: Size) -> Int {
+  var reach = 2 * max(spread, channel_step)
+  for _ in 0..@passes {
+    if reach >= highest_frequency - lowest_frequency { break }
+    reach *= 2
+  }
+
+  reach
+}
 
 // Works outward from the center, on both sides in turn. Each pass tunes in another way.
 fn Sweep.next_channel(edit self, center: Frequency, reach: Int) -> Tuning {

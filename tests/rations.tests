@@ -101,7 +101,8 @@ test "one that also moves is found, even if the search has already passed its ch
 
 test "one that moves beyond its spread is found too" {
   set_time_limit(120s)
-  expect minutes_to_find(20m, 70_000, false) <= 60
+  (back_at, minutes) = each((20m, 60), (1h, 120))
+  expect minutes_to_find(back_at, 70_000, false) <= minutes
 }
 
 test "dead balloons don't hold up the learning of a new one's period" {
