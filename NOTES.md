@@ -28,9 +28,9 @@
 - The chip and the packets are made up, after radiosondes in the 400 MHz band.
 - The receiver's "own false signals" are its mirrors, and the whistles that the oscillator makes
   near a multiple of its reference clock.
-- Bursts conflict when their windows overlap. A window opens about 10 ms early, to retune, and closes
-  about 5 ms late. It widens by 1 ms at each end for every burst since the last packet, up
-  to half a period.
+- Bursts conflict when their windows overlap. A window opens about 10 ms early, to retune, and
+  closes about 5 ms late. It widens by 1 ms at each end for every burst since the last packet, up to
+  half a period.
 - A burst gives way to a rival that hasn't begun yet, even if that rival then gives way to a third.
   It doesn't give way to one that has already been heard or missed. So a burst is missed just when
   such a rival is still to come, or it begins while the receiver is on another balloon's burst.

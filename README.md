@@ -1,12 +1,12 @@
 # tuner
 
 A driver that shares one radio receiver among several drifting weather balloons. It calibrates the
-oscillator's bands, dodges its whistles and mirrors, learns each balloon's timing and drift, and hops
-ahead of the bursts. Each packet comes with an account of the ones that were missed, and why.
+oscillator's bands, dodges its whistles and mirrors, learns each balloon's timing and drift, and
+hops ahead of the bursts. Each packet comes with an account of the ones that were missed, and why.
 
 ## Using it
 Add the package with `stet add PATH/TO/THIS/FOLDER lab/tuner`. This program follows two simulated
-balloons whose bursts conflict:
+balloons whose bursts conflict, until both flights have ended:
 
 ```stet
 import lab/tuner { Balloon, Tuner }
@@ -15,21 +15,27 @@ import lab/tuner/sky { Scenario, Sky, Transmitter }
 
 fn main() {
   var receiver = Tuner()
-  receiver.follow(Balloon { id: 1, near: 401_200_000 })
-  receiver.follow(Balloon { id: 2, near: 402_700_000 })
+  receiver.follow(Balloon { id: 1, near: 401_200_000, give_up_after: 2m })
+  receiver.follow(Balloon { id: 2, near: 402_700_000, give_up_after: 2m })
 
   transmitters: List<Transmitter> = [
-    Transmitter { id: 1, frequency: 401_203_000, on_at: 100ms, drift: -30_000 },
-    Transmitter { id: 2, frequency: 402_698_000, on_at: 130ms, drift: 20_000 },
+    Transmitter { id: 1, frequency: 401_203_000, on_at: 100ms, off_at: 1m, drift: -30_000 },
+    Transmitter { id: 2, frequency: 402_698_000, on_at: 130ms, off_at: 40s, drift: 20_000 },
   ]
 
+  var aloft = 2
   with Radio = Sky(Scenario { transmitters }) {
-    while Radio.now() < 1m {
+    while aloft > 0 {
       match receiver.listen(5s) {
         :packet(got) =>
           Console.print("{got.packet.id} #{got.packet.sequence}, {got.missed.total()} missed")
         :lost(id) => Console.print("balloon {id} is lost")
-        :ended(id) => Console.print("balloon {id} has ended")
+        :ended(id) => {
+          totals = receiver.report(id)?.totals else panic("it hasn't been forgotten")
+          Console.print("{id} ended: {totals.packets} heard, {totals.missed.total()} missed")
+          _ = receiver.forget(id)
+          aloft -= 1
+        }
         :nothing => Console.print("no balloon was heard")
         :unlocked => Console.print("the oscillator won't lock")
       }
@@ -40,11 +46,12 @@ fn main() {
 
 | Call | What it does |
 |-|-|
-| `follow(balloon)` | Starts looking within `spread` of `near` (50 kHz by default), for bursts up to `longest_period` apart (2 s). |
-| `listen(timeout)` | Runs the receiver until a packet comes or the time is up. Up to 45 ms of work after a packet is free, as "Pauses" says. |
+| `follow(balloon)` | Starts looking within `spread` of `near` (50 kHz by default), for bursts up to `longest_period` apart (2 s). With `give_up_after`, the flight ends once the balloon has been missing for that much listening with the oscillator locked. |
+| `listen(timeout)` | Runs the receiver until a packet comes, a notice is due or the time is up. The notices are `lost`, each time a balloon that has been heard goes missing, and `ended`. Up to 45 ms of work after a packet is free, as "Pauses" says. |
 | `track(id)` | Returns the balloon's period, frequency and drift, as far as they're known. |
-| `is_missing(id)` | Says whether the balloon is being searched for. |
-| `forget(id)` | Stops following it. Do this when one lands, since a search costs the others an eighth of their packets. |
+| `report(id)` | Returns its `state` (`never_heard`, `tracked`, `missing` or `ended`), how much it has been `listened` for toward giving up, and its `totals`: `packets`, `restarts`, `missed`, `first_at`, `latest_at` and `longest_gap`. |
+| `is_missing(id)` | Says whether the balloon is being searched for. One that has ended isn't. |
+| `forget(id)` | Stops following it, and drops its track, its report and any notice that's still to come. An ended balloon costs nothing, but can't be followed again until it's forgotten. |
 
 Frequencies are in hertz, from 399.9 to 406.1 MHz. A packet's `frequency` is none until its balloon
 has been heard from both sides, and that starts afresh whenever the balloon has been missing. Its
@@ -55,12 +62,47 @@ For real hardware, provide the four operations of `Radio` in radio.stet in place
 block's time has to be out by less than 50 µs, and the chip has to queue at least 256 samples. The
 packet format is at the top of driver/packet.stet.
 
-The demo flies three balloons for two hours, through a fade, a loss of lock and a mirror. It takes
-about a quarter of a second, simulation included:
+The demo flies three balloons for two hours, through a fade, a loss of lock and a mirror, until each
+flight has ended. It takes about a quarter of a second, simulation included:
 
     stet build demo/main.stet -o tmp/demo && tmp/demo
 
+## Missing balloons
+For ten minutes after its latest packet, a missing balloon that has a period and a frequency is
+*watched*. Every second burst is listened for where it should be, and its missed bursts get their
+true reasons. Of its bursts that overlap those of balloons that aren't missing, it takes one in
+eight. Watched balloons that overlap each other take turns.
+
+The search goes on too, in case it has moved or restarted. For all the balloons that are watched or
+were last heard over ten minutes ago, it takes at most one in fifty of each other balloon's packets.
+The search for any other missing balloon, such as one that was never heard, takes about an eighth.
+
+These were measured in simulation, with the defaults and balloons that send every second:
+
+| Dead balloons | What a live one loses |
+|-|-|
+| One or two, out of step with it | 68 of 3,600 packets (1.9%) |
+| One in step with it, while it's watched | 40 of 290 (14%) |
+| Two in step with it, while they're watched | 67 of 290 (23%) |
+
+This is how long it took to hear a balloon that restarted beside one live balloon. Each cell has the
+median and the longest of twenty restarts.
+
+| It comes back | While it's watched | Later in the first hour |
+|-|-|-|
+| On its old frequency | 2 s, 5 s | 4 s, 84 s |
+| 30 kHz away | 14 s, 32 s | 27 s, 103 s |
+| In step with the live one, on its old frequency | 78 s, 5 min | 2.4 min, 5 min |
+| The same, while a third is dead too | 2.2 min, 7 min | 5 min, 10 min |
+| In step, and 30 kHz away | 7 min, 10 min | 9 min, 22 min |
+| In step, and 70 kHz away, which is beyond its `spread` | 48 min, 52 min | 26 min, 113 min |
+
+The times in step grow with `longest_period`, since each look then costs the others more packets.
+
 ## Limits
+- A watch can't keep up with bursts that are less than about 6 ms apart, which leaves them to the
+  search. Watched balloons that take turns can hide one that's in step with them until they're no
+  longer watched.
 - A balloon can still be reported on its mirror if it moves there without going missing, keeps time
   (or has no period yet), and is heard again within ten minutes. That takes a move of over 500 kHz,
   in a fade of under five attempts or while nobody is listening for it. The mistake lasts until the
@@ -76,8 +118,8 @@ about a quarter of a second, simulation included:
 
 ## Pauses
 The driver only retunes inside `listen`. But it leaves the chip tuned for the next burst, and the
-chip queues 51 ms of samples. Once every balloon has been found and has a period, and in a clear
-sky, this is what work between calls costs:
+chip queues 51 ms of samples. Once every balloon has ended, or has been found and has a period, and
+in a clear sky, this is what work between calls costs:
 
 | Pause | What it costs |
 |-|-|
@@ -97,29 +139,45 @@ conflicts with its neighbor and takes a turn from it.
 While a balloon is being searched for or its period is being learned, the chip isn't tuned ahead.
 Any pause can then cost the bursts that begin during it.
 
+A notice doesn't interrupt a burst. The chip is tuned ahead for `lost`, and for `ended` if it leaves
+no balloon to look for, so 45 ms of work is free then too. But results that are due together come
+with no listening in between, so the work after them adds up to one pause.
+
 ## What's proved
 - A block of samples reaches the decoder only if the lock detector said `locked` after it was read.
   After a loss of lock, nothing is read until a retune has locked. This trusts the chip's detector
   to latch, and a retune to empty its queue.
 - A balloon's track changes only when `listen` returns a packet with its identity, and every packet
   that's returned has passed its checksum.
-- `forget` drops that balloon's track and no other. The receiver is no longer held for it, and
-  another balloon's burst isn't cut short.
-- The scheduler never picks a burst that overlaps the next burst of a balloon that's been unheard for
-  longer, or equally long with a lower identity. It only waits or searches while every burst that's
-  due has to give way by that rule, to another burst or to a search that has claimed the receiver.
-  It plans to decide again by the time one doesn't. The receiver then stays on the chosen burst's
-  tuning until its packet comes or its window closes. Predicting the bursts is only tested, and so is
-  who gets heard over a whole flight.
-- The receiver never idles while there's a balloon whose bursts can't be predicted. Such balloons are
-  given the search in turn, and among those that have never had a turn, the lowest identity goes
-  first. Where the search then tunes is only tested.
+- A report's totals start from nothing when its balloon is followed. They change only when `listen`
+  returns its packet, and then gain exactly that packet.
+- A flight has ended just when its count has reached its give-up time. The count is zero while the
+  balloon is tracked, and each block of samples adds at most its own length, and nothing if the
+  oscillator was unlocked. That every locked block does count is only tested.
+- `lost` is only returned for a missing balloon, and at most once between its packets. `ended` is
+  only returned once, for a flight that has ended, and after `lost` if the balloon was ever heard.
+  No packet of its comes after that. No samples are read, and no timeout is returned, while a loss
+  or an ending is still to be announced. The oldest is picked, with ties going to the lower
+  identity. That a notice costs no packet is only tested.
+- `forget` drops that balloon's track and report, and no other. The receiver is no longer held for
+  it, and another balloon's burst isn't cut short.
+- The scheduler never picks a burst that overlaps the next burst of a balloon that's been unheard
+  for longer, or equally long with a lower identity. It only waits or searches while every burst
+  that's due has to give way by that rule, to another burst or to a search that has claimed the
+  receiver. It plans to decide again by the time one doesn't. The receiver then stays on the chosen
+  burst's tuning until its packet comes or its window closes. Predicting the bursts is only tested,
+  and so is who gets heard over a whole flight.
+- The receiver never idles while there's a balloon whose bursts can't be predicted. Such balloons
+  are given the search in turn, and among those that have never had a turn, the lowest identity goes
+  first. One that's watched or was last heard over ten minutes ago has no turn while another's
+  period is being learned. Where the search then tunes is only tested.
 - After each of its packets, at most ten of a balloon's predicted bursts are listened for in vain
   before it counts as missing. Each of those windows is at most one period and 57 ms long.
 - A balloon that has no period yet, and isn't missing, begins a claim on the receiver just when its
   claims since its last packet add up to less than 10 s.
-- The search for a missing balloon never claims the receiver over the next burst of one that hasn't
-  been heard since the last claim. The share that it takes from the others is only tested.
+- Neither the search for a missing balloon nor a watch claims the receiver over the next burst of
+  one that hasn't been heard since the last claim. The shares that they take from the others are
+  only tested.
 - A packet says `restarted` exactly when "Limits" says, and its account then adds up to its own
   number. Otherwise it adds up to exactly the gap in its balloon's sequence numbers. Which reason
   each burst gets is only tested.
@@ -132,14 +190,16 @@ Any pause can then cost the bursts that begin during it.
 - The first packet from a balloon that was missing has no frequency, and its track then keeps no
   earlier sighting to confirm one by. So it may have moved any distance meanwhile.
 - The oscillator is never tuned to where it whistles.
-- A calibration takes at most seven tries. That it finds the band is tested, for every pair of an old
-  and a new band.
+- A calibration takes at most seven tries. That it finds the band is tested, for every pair of an
+  old and a new band.
 
 ## What's only tested
 - In generated flights, a referee checks that each burst is heard or missed as the conflict rule
   says. Others check pauses of up to 45 ms, and longer ones after a packet, against the same flight
   without them. Those balloons don't drift or fade. Longer pauses after a timeout only have
   examples.
+- Which bursts a watch listens for, the reasons that they get, and the time that counts toward
+  giving up are checked against the simulated chip's own record, in generated flights.
 - The decoder is compared with a plain one.
 - The search, the estimates of period and drift, the pace of tries at a frequency, and recovery from
   fades, jamming, restarts and dead balloons are tested on simulated flights, both written and

@@ -263,6 +263,7 @@ inline fn Tuner.next_notice(self) -> Identity? {
 fn Tuner.announce(edit self, id: Identity) -> Heard {
   proved require @pursuits.get(id)?.notice_age() is not none
   claim result == :lost(id) or result == :ended(id)
+  claim counts_at_most(0s, old @pursuits, @pursuits)
   claim every other: Identity {
     @track(other) == (old self).track(other)
       and @report(other)?.totals == (old self).report(other)?.totals
@@ -297,6 +298,7 @@ fn Tuner.can_predict_all(self) -> Bool { @pursuits.all((_, each) => each.next_bu
 // oscillator doesn't lock, the next step tries again and reports it.
 fn Tuner.tune_ahead(edit self, now: Duration) {
   claim same_tracks(old @pursuits, @pursuits) and @job == old @job
+  claim counts_at_most(0s, old @pursuits, @pursuits)
 
   @catch_up(now)
   if @upcoming() is some(next) { _ = @receiver.tune(next.tuning) }
@@ -533,6 +535,7 @@ fn Tuner.plan(edit self, now: Duration) -> Job {
 
 fn Tuner.end_dwell_if_due(edit self, now: Duration) {
   claim same_tracks(old @pursuits, @pursuits)
+  claim counts_at_most(0s, old @pursuits, @pursuits)
   claim @dwell
     == if old @dwell is some(dwell) and now < dwell.request.closes { dwell } else { none }
 

@@ -1,10 +1,10 @@
-// Flies three balloons, and then twelve, for longer than a real flight lasts.
+// Flies three balloons, and then twelve, for longer than a real flight lasts. Then forty land.
 import tuner { Balloon, Tuner }
 import tuner/radio { Radio }
 import tuner/sky { Scenario, Sky, Transmitter, Truth }
 
 fn main() -> u8 {
-  if fly(3, 3h, least_percent: 80) and fly(12, 1h, least_percent: 35) { 0 } else { 1 }
+  if fly(3, 3h, least_percent: 80) and fly(12, 1h, least_percent: 35) and land(40) { 0 } else { 1 }
 }
 
 // Returns whether every packet was right, and each balloon got at least that share of its own.
@@ -37,4 +37,43 @@ fn fly(count: Int, flight_time: Duration, least_percent: Int) -> Bool {
   percents = List.filled_by(count, i => 100 * heard[i] / (flight_time / transmitters[i].period))
   Console.print("{count} balloons: {wrong} wrong, and these percentages heard: {percents}")
   wrong == 0 and percents.all(percent => percent >= least_percent)
+}
+
+// The balloons fall silent ten seconds apart, so that all are watched at once. Returns whether each
+// was announced lost and then ended, with a report that accounts for every burst up to its last.
+fn land(count: Int) -> Bool {
+  transmitters = List.filled_by(count, i => Transmitter {
+    id: u16(i),
+    frequency: 400_400_000 + 137_000 * i,
+    period: 1s + 7ms * i,
+    on_at: 10ms * i,
+    off_at: 30m + 10s * i,
+  })
+
+  var receiver = Tuner(), losses = List.filled(count, 0), sent = List.filled(count, 0), right = 0
+  for each in transmitters {
+    receiver.follow(Balloon { id: each.id, near: each.frequency, give_up_after: 30m }) catch e {
+      panic("{e}")
+    }
+  }
+
+  with Radio = Sky(Scenario { transmitters }) {
+    while Radio.now() < 75m {
+      match receiver.listen(5s) {
+        :packet(got) => {
+          sent[got.packet.id] = Int(got.packet.sequence) + 1
+          losses[got.packet.id] = 0
+        }
+        :lost(id) => losses[id] += 1
+        :ended(id) => {
+          totals = receiver.report(id)?.totals else panic("it's followed")
+          if losses[id] == 1 and totals.packets + totals.missed.total() == sent[id] { right += 1 }
+        }
+        :nothing | :unlocked => {}
+      }
+    }
+  }
+
+  Console.print("{count} landings: {right} right")
+  right == count
 }
