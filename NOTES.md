@@ -59,6 +59,8 @@
   missing. So together they cost each other balloon at most one packet in fifty.
 - A rationed search has no dwell while another balloon's period is being learned. Its dwell ends
   when another missing balloon is heard, or one turns out to need its period learned.
+- Unless it has claimed the receiver, a rationed search also gives way to a burst that was written
+  off less than 3.2 ms ago, since that can still be caught.
 - Rationed claims are too rare to keep up with the widening search. Once they've covered the
   balloon's `spread`, half of them go over it again. The sweep beyond it turns back at twice the
   spread, and goes twice as far on each later pass. Their guess at where the balloon should be

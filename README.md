@@ -85,6 +85,9 @@ These were measured in simulation, with the defaults and balloons that send ever
 | One in step with it, while it's watched | 40 of 290 (14%) |
 | Two in step with it, while they're watched | 67 of 290 (23%) |
 
+In 200 random skies, each with up to four live balloons and three long dead, the live ones heard
+0.9% fewer packets in an hour than with the dead forgotten. The worst lost 49 of 2,354.
+
 This is how long it took to hear a balloon that restarted beside one live balloon. Each cell has the
 median and the longest of twenty restarts.
 

@@ -46,9 +46,10 @@ data Job {
   tuning: Tuning,
   until: Duration,
   serves: Request?,
-  watches: Identity? = none,          // The watched balloon whose burst it's listening for.
+  watches: Identity? = none,  // The watched balloon whose burst it's listening for.
+  is_late: Bool = false,  // Whether it's trying for a burst that has just been written off.
   outcome: account.Reason = :silent,  // What the burst's account will say if no packet comes.
-  reached: Duration = 0s,             // How far in time the listening has got.
+  reached: Duration = 0s,  // How far in time the listening has got.
 }
 
 // A burst that will be served from `due_at`, once those that give way before it have gone by.
@@ -404,7 +405,7 @@ fn Tuner.observe(edit self, accepted: Accepted?, asked_at: Duration) {
     until,
     tuning: if accepted is none { none } else { job.tuning },
     is_damaged: accepted?.decoded == :damaged,
-    serves: job.serves is not none,
+    serves: job.serves is not none or job.is_late,
     watches: job.watches,
   }
 
@@ -619,7 +620,7 @@ fn Tuner.rationed_until(self, id: Identity, now: Duration) -> Duration? {
       and each.dwells_since_a_claim() > sought.dwells_since_a_claim()
   })
 
-  if is_behind {
+  if is_behind or @late_burst(now) is not none {
     now
   } else {
     @pursuits.filter_map((_, each) => each.credit_runs_out_at()).min()
@@ -793,11 +794,30 @@ fn Tuner.next_job(self, now: Duration) -> Job {
     job.tuning = next.tuning
   }
 
-  if @may_be_missing { job = @with_watching(job, bursts, now) }
+  if @dwell?.purpose == :rationed and @hold() is none and @late_burst(now) is some((late, closes)) {
+    job = Job { ..job, tuning: late, until: min(job.until, closes), is_late: true }
+  } else if @may_be_missing {
+    job = @with_watching(job, bursts, now)
+  }
 
   // When a burst that gave way goes by, the same balloon's next one has to be considered.
   for burst in bursts { job.until = min(job.until, burst.starts_at) }
   job
+}
+
+// A burst that begins just as another's packet ends is written off, but with no search the receiver
+// would often be waiting on its tuning in time to catch it. A rationed search may not cost it that.
+// Returns the tuning for such a burst, and when it will be over.
+fn Tuner.late_burst(self, now: Duration) -> (Tuning, Duration)? {
+  for _, each in @pursuits {
+    began_at = each.last_missed_at() else continue
+    closes = began_at + packet.burst_time + radio.block_time
+    if now >= closes { continue }
+    tuning = each.aim(began_at) else panic("a burst has a track")
+    if now < began_at + packet.preamble_time or @receiver.is_on(tuning) { return (tuning, closes) }
+  }
+
+  none
 }
 
 // Lends a job's spare time to a watched balloon, if one of their bursts is due.

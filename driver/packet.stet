@@ -19,6 +19,9 @@ pub const sync_word: u32 = 0x9acf_fc1d
 pub const burst_bits = burst_size * 8
 pub const burst_time: Duration = radio.sample_time * burst_bits
 
+// A burst can still be decoded if the receiver only turns to it within this long.
+pub const preamble_time: Duration = radio.sample_time * 16
+
 // How far each tone is from the carrier.
 pub const deviation = 2_400
 

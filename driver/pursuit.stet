@@ -204,6 +204,12 @@ pub fn Pursuit.next_burst(self) -> Burst? {
   Burst { starts_at, request }
 }
 
+// When the last burst that was missed began, if there has been one since the latest packet.
+pub fn Pursuit.last_missed_at(self) -> Duration? {
+  if @ledger.size() == 0 { return none }
+  (try @next_burst()).starts_at - (try @track?.period)
+}
+
 // Returns the tuning for the next attempt, if the balloon has ever been heard.
 pub fn Pursuit.aim(self, time: Duration) -> Tuning? {
   known = try @track

@@ -124,3 +124,12 @@ test "a claim that's under way doesn't silence a balloon that's found" {
   heard = fly(edit tuner, edit sky, 400s).filter(each => each.sent_at > 110s)
   expect heard.size >= 85 and heard[1..].all(each => each.missed.total() == 0)
 }
+
+// The later one begins in the block that ends the earlier one's packet, so it's only just caught.
+test "a rationed search doesn't keep a balloon from being caught just after another" {
+  behind = Transmitter { ..third, on_at: 100ms + 1ms * each(52, 53, 54), off_at: none }
+  var (tuner, sky) = start([first, second, behind])
+  _ = fly(edit tuner, edit sky, 110s)
+  heard = fly(edit tuner, edit sky, 1_610s)
+  expect sequences(heard, 1).size >= 1_470 and sequences(heard, 3).size >= 1_470
+}

@@ -166,9 +166,11 @@ test "beside any other balloon, the right bursts are watched and each gets its t
   listened = watched_bursts.filter(time => spy.listened_for(faded.frequency, time))
   expect missed.silent + missed.damaged == 5 + listened.size and missed.unlocked == 0
 
-  // A burst is surely in conflict if it overlaps a packet, and may be if it's near the other's
-  // time.
-  overlapping = watched_bursts.count(time => heard.any(got => (got.sent_at - time).abs() < 51ms))
+  // One that wasn't listened for is surely in conflict if it overlaps a packet, and may be if it's
+  // near the other's time.
+  overlapping = watched_bursts.count(
+    time => not listened.has(time) and heard.any(got => (got.sent_at - time).abs() < 51ms)
+  )
   expect overlapping <= missed.conflict <= bursts.count(time => is_near(live, time))
   for time in watched_bursts[1..] {
     pair = [time - faded.period, time]
