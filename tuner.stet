@@ -802,6 +802,13 @@ fn Tuner.next_job(self, now: Duration) -> Job {
 
   // When a burst that gave way goes by, the same balloon's next one has to be considered.
   for burst in bursts { job.until = min(job.until, burst.starts_at) }
+
+  // Without this step, the claim about deciding in time takes the prover's longest search.
+  prove every burst in bursts {
+    job.until <= burst.starts_at
+      and (job.until <= burst.request.opens or @is_outranked(burst.request))
+  }
+
   job
 }
 
