@@ -1,15 +1,19 @@
 # Notes
 
 ## Open questions about the spec
-- Is the watch's "one in eight" for each watched balloon, or for all of them together? It's taken to
-  be for each. So two that are in step with the same balloon cost it up to a quarter of its packets,
-  though never two in a row.
+- If a second balloon is pointed before the first one's look has begun, is that look dropped? It's
+  taken to be still owed, since each pointing gets a look. The latest goes first, and the others
+  follow it. A look that has begun is cut short for good.
+- Should looks be limited? They aren't, so a program that points again before each look is over
+  keeps the receiver from the other balloons. That's taken to be its own choice, and not the silent
+  balloon's doing (rule 7).
 
 ## Rules that must always hold
 1. No sample is accepted while the oscillator is unlocked.
 2. A balloon's track changes only on a valid packet bearing its identity.
 3. When bursts conflict, the balloon unheard for longest gets the receiver, with ties going to the
    lower identity. Watching a missing balloon is part of the search, and has its own rules below.
+   So is the look that follows a pointing.
 4. Every burst up to a balloon's latest packet is either returned or reported as missed, just once.
    The count starts afresh at a restart, within the limits that README.md gives.
 5. A mirror is never reported as a balloon's frequency, within the limit that README.md gives.
@@ -23,6 +27,8 @@
     listening.
 11. Each loss and each ending is announced exactly once, unless the balloon is forgotten first.
 12. A report's totals are exactly the sums of the packets returned since the balloon was followed.
+13. Pointing leaves every report as it was, including the count toward giving up.
+14. A refused pointing changes nothing.
 
 ## Other rules
 - The chip and the packets are made up, after radiosondes in the 400 MHz band.
@@ -73,6 +79,8 @@
   has gone longest without a turn gets the receiver, with ties going to the lower identity.
 - Once seven of a watched balloon's bursts have given way to those of balloons that aren't missing,
   it claims the next that overlaps one. It puts that off if the other has been unheard for longer.
+- That one in eight is for each watched balloon. So two that are in step with the same balloon cost
+  it up to a quarter of its packets, though never two in a row.
 - Only the predicted burst itself counts as overlapping. The watch listens for longer on each side
   if the receiver is free: 4 ms, and 0.3 ms more for every burst since the last packet, up to a
   quarter of the time between bursts.
@@ -80,9 +88,23 @@
   hasn't been heard since the last claim.
 - Until it has a period, a balloon's bursts can't be predicted, so each of its five attempts is a
   dwell. One claims the receiver only if its claims since its last packet add up to less than 10 s,
-  and the rest use spare time. A claim that has begun runs its whole length.
+  and the rest use spare time. A claim that has begun runs its whole length, unless a pointing cuts
+  it short. Then only the time that it had counts, and the attempt hasn't failed.
 - The search for a lost balloon centers on its last frequency, widens by 50 Hz a second, and goes
   on until its flight ends or it's forgotten.
+- A pointing starts a balloon's search afresh at the given frequency, until its next packet or
+  pointing. If it has been heard, the widening and its last known drift count from the look. Its
+  track and its watch stay where they were, and so does whether its search is rationed.
+- Each pointing gets a look, which is one dwell on that frequency and ends if the balloon is heard.
+  It cuts short any other dwell, and takes the receiver from every burst and watch, even the
+  balloon's own watch or the burst of one that has been unheard for longer.
+- A look begins in the next `listen`, once any burst that's under way ends. That's a predicted
+  burst, tracked or watched, that the receiver is already waiting for. A packet that a dwell happens
+  to be hearing is lost with the dwell.
+- A look is extra to the one dwell in eight and the one packet in fifty. But it's a claim, so the
+  next claim of a search or a watch is put off until the balloons in its way have been heard.
+- Pointing is refused for a balloon that's tracked, has ended or isn't followed. That goes by its
+  report, even if a notice is still to come.
 - A flight ends once its balloon has been missing for its give-up time, if it has one. The count
   starts when it goes missing, or is followed, and a packet clears it. Only samples taken with the
   oscillator locked count, so retuning doesn't. Nor do samples that the chip drops, or that it had
