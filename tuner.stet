@@ -4,7 +4,7 @@
 
 pub module
 
-import ./radio { Radio }
+import ./radio { Frequency, Radio }
 import ./driver/account
 import ./driver/decoder { Frame }
 import ./driver/packet
@@ -40,6 +40,21 @@ AlreadyFollowed is Shown {
   fn text(self) -> Text { "balloon {@id} is already being followed" }
 }
 
+// Why a balloon can't be pointed.
+pub type PointingRefused = tracked(Identity) | ended(Identity) | not_followed(Identity)
+
+PointingRefused is Shown {
+  fn text(self) -> Text {
+    match self {
+      :tracked(id) => "balloon {id} can't be pointed, since it's being tracked"
+      :ended(id) => "balloon {id} can't be pointed, since its flight has ended"
+      :not_followed(id) => "balloon {id} can't be pointed, since it isn't being followed"
+    }
+  }
+}
+
+data Pointing { id: Identity, frequency: Frequency }
+
 // What the receiver does until the next decision. It's either serving a predicted burst, or using
 // the time before one.
 data Job {
@@ -66,6 +81,9 @@ pub type Tuner {
   job: Job?,
   claimed_burst: Request? = none,  // A watched balloon's burst that insists on the receiver.
   insisted_at: Duration? = none,   // When a dwell or a watch last began to insist.
+
+  // The pointings whose looks haven't begun. The latest is last, and has its look first.
+  pointings: List<Pointing> = [],
 
   // While this is false, the balloons don't have to be looked over after every block.
   may_be_missing: Bool = false,
@@ -113,6 +131,23 @@ pub fn Tuner.follow(edit self, balloon: Balloon) fails AlreadyFollowed {
   @pursuits[balloon.id] = Pursuit(balloon)
 }
 
+// Tells the search where a missing or never-heard balloon is. `listen` then looks there at once,
+// for one longest period, whatever that costs the other balloons.
+pub fn Tuner.point(edit self, id: Identity, frequency: Frequency) fails PointingRefused {
+  match @report(id)?.state {
+    none => fail PointingRefused.not_followed(id)
+    some(:tracked) => fail PointingRefused.tracked(id)
+    some(:ended) => fail PointingRefused.ended(id)
+    some(:never_heard | :missing) => {}
+  }
+
+  @pointings.retain(each => each.id != id)
+  @pointings.push(Pointing { id, frequency })
+  if @job?.serves is not none { return }
+  if @job is some(job) { @end_job(job.reached) }
+  if @dwell?.purpose == :pointed { @dwell = none }
+}
+
 // Stops listening for a balloon, so that the search for one that has landed no longer costs the
 // others anything. Returns whether it was being followed.
 pub fn Tuner.forget(edit self, id: Identity) -> Bool {
@@ -155,6 +190,7 @@ fn Tuner.release(edit self, id: Identity) -> Pursuit? {
 fn Tuner.stop_looking_for(edit self, id: Identity) {
   if @dwell?.request.id == id { @dwell = none }
   if @claimed_burst?.id == id { @claimed_burst = none }
+  @pointings.retain(each => each.id != id)
 }
 
 fn Tuner.followed(self, id: Identity) -> read Pursuit? { @pursuits.get(id) else @ended.get(id) }
@@ -529,9 +565,21 @@ fn Tuner.plan(edit self, now: Duration) -> Job {
   claim @dwell is not none or every _, each in @pursuits { each.next_burst() is not none }
 
   @catch_up(now)
+  if @is_look_due() { @begin_look(now) }
   @renew_dwell(now)
   @renew_claimed_burst(now)
   @next_job(now)
+}
+
+// A look that's under way is only cut short by a later pointing, and `point` sees to that.
+fn Tuner.is_look_due(self) -> Bool { not @pointings.is_empty() and @dwell?.purpose != :pointed }
+
+// Gives the latest pointing its look, in place of any other dwell.
+fn Tuner.begin_look(edit self, now: Duration) {
+  Pointing { id, frequency } = @pointings.pop() else panic("a look is due")
+  edit sought = @pursuits.get(id) else panic("a pointing is dropped with its balloon")
+  @dwell = sought.start_look(frequency, now)
+  @insisted_at = now
 }
 
 fn Tuner.end_dwell_if_due(edit self, now: Duration) {

@@ -104,12 +104,13 @@ pub data Burst { starts_at: Duration, request: Request }
 pub data Dwell { purpose: Purpose, tuning: Tuning, insists: Bool, request: Request }
 
 // A dwell learns the period of a balloon that isn't missing, or searches for one that is. The
-// search is rationed if the balloon is watched, or was last heard over ten minutes ago.
-pub type Purpose = learning | search | rationed
+// search is rationed if the balloon is watched, or was last heard over ten minutes ago. The look
+// that follows a pointing is extra to the search.
+pub type Purpose = learning | search | rationed | pointed
 
 // Whether the watched balloons have to give way to it.
 pub fn Dwell.outranks_watching(self) -> Bool {
-  @purpose is :learning or (@purpose is :search and @insists)
+  @purpose is :learning | :pointed or (@purpose is :search and @insists)
 }
 
 pub fn Pursuit.new(balloon: Balloon) -> Pursuit { Pursuit { balloon } }
@@ -173,6 +174,8 @@ fn Pursuit.longest_period(self) -> Duration {
   longest = max(@balloon.longest_period, @track?.period else @balloon.longest_period)
   longest + longest / 64
 }
+
+fn Pursuit.dwell_time(self) -> Duration { lead_time + @longest_period() + burst_time }
 
 // Returns none if the balloon is missing, or its period isn't known yet.
 pub fn Pursuit.next_burst(self) -> Burst? {
@@ -270,7 +273,7 @@ pub fn Pursuit.start_dwell(edit self, now: Duration, promised_at: Duration?) -> 
   }
 
   purpose = @dwell_purpose(now)
-  closes = now + lead_time + @longest_period() + burst_time
+  closes = now + @dwell_time()
 
   // One that has just been heard is likely to be there, so at first it needn't wait for spare time.
   look = if not @is_missing() and @aim(now) is some(tuned) {
@@ -285,6 +288,13 @@ pub fn Pursuit.start_dwell(edit self, now: Duration, promised_at: Duration?) -> 
   @last_turn = now
   request = Request { id: @balloon.id, heard_at: @track?.heard_at, opens: now, closes }
   Dwell { purpose, tuning: look.tuning, insists: look.insists, request }
+}
+
+// Returns the look that follows a pointing. It ranks as never heard, so every burst gives way.
+pub fn Pursuit.start_look(edit self, frequency: Frequency, now: Duration) -> Dwell {
+  @last_turn = now
+  request = Request { id: @balloon.id, heard_at: none, opens: now, closes: now + @dwell_time() }
+  Dwell { purpose: :pointed, tuning: Tuning(frequency, :above, :low), insists: true, request }
 }
 
 // Records that the receiver was given to this balloon, and no packet came.

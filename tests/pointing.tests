@@ -1,0 +1,179 @@
+// A program can point the search for a missing or never-heard balloon at a frequency.
+import ../flight { fly, record, senders, sequences, start, start_giving_up }
+import ../sky { Mishap, Scenario, Sky, Transmitter }
+import ../tuner { Balloon, Identity, PointingRefused, Reception, Tuner }
+
+const first = Transmitter { id: 1, frequency: 401_200_000, on_at: 100ms }
+const second = Transmitter { id: 2, frequency: 402_700_000, on_at: 400ms }
+const third = Transmitter { id: 3, frequency: 404_550_000, on_at: 700ms }
+
+const dead = Transmitter { ..second, off_at: 100s }
+const moved = Transmitter { id: 2, frequency: 403_000_000, on_at: 130_400ms }
+const nowhere = 405_000_000
+
+// Returns the balloon's first packet, which has to come by that time.
+fn found_by(edit tuner: Tuner, edit sky: Sky, id: Identity, until: Duration) -> Reception {
+  record(edit tuner, edit sky, until).packets.first_where(each => each.packet.id == id)
+    else panic("balloon {id} wasn't heard by {until}")
+}
+
+fn expect_to_give(edit tuner: Tuner, edit sky: Sky, sender: Transmitter, by: Duration) {
+  last = record(edit tuner, edit sky, by).packets.last_where(each => each.packet.id == sender.id)
+  expect last?.frequency is some(hertz) and (hertz - sender.frequency).abs() <= 200
+}
+
+test "a balloon that restarted far away is heard where it's pointed, and keeps its report" {
+  var (tuner, sky) = start([first, dead, moved])
+  _ = record(edit tuner, edit sky, 150s)
+  tuner.point(2, 403_000_000)
+  expect found_by(edit tuner, edit sky, 2, 153s).restarted
+  expect_to_give(edit tuner, edit sky, moved, 160s)
+  totals = tuner.report(2)?.totals else panic("it's followed")
+  expect totals.restarts == 1 and totals.first_at is some(time) and time < 100s
+}
+
+test "so is one that restarted in step with another" {
+  var (tuner, sky) = start([first, dead, Transmitter { ..moved, on_at: 130_110ms }])
+  _ = record(edit tuner, edit sky, 150s)
+  tuner.point(2, 403_000_000)
+  expect found_by(edit tuner, edit sky, 2, 155s).restarted
+}
+
+test "a balloon that was followed in the wrong place is heard where it's pointed" {
+  var (tuner, _) = start([first, second])
+  var sky = Sky(Scenario { transmitters: [first, second, third] })
+  tuner.follow(Balloon { id: 3, near: 404_400_000 })
+  _ = record(edit tuner, edit sky, 60s)
+  expect tuner.report(3)?.state == :never_heard
+  tuner.point(3, 404_550_000)
+  found = found_by(edit tuner, edit sky, 3, 65s)
+  expect not found.restarted and found.missed.total() == found.packet.sequence
+}
+
+test "pointing doesn't put off giving up, and is refused once the flight has ended" {
+  var (tuner, sky) = start_giving_up(2, 60s, [first, dead])
+  expect record(edit tuner, edit sky, 150s).said() == [:lost(2)]
+  (report, track) = (tuner.report(2), tuner.track(2))
+  tuner.point(2, 403_000_000)
+  expect tuner.report(2) == report
+  log = record(edit tuner, edit sky, 170s)
+  expect log.said() == [:ended(2)] and 164s < log.notices[0].at < 166s and tuner.track(2) == track
+  expect tuner.point(2, 403_000_000) fails PointingRefused.ended(2)
+}
+
+test "pointing is refused for a balloon that's tracked or isn't followed, and costs nothing" {
+  var (tuner, sky) = start([first, second])
+  _ = record(edit tuner, edit sky, 50s)
+  expect tuner.point(1, 403_000_000) fails PointingRefused.tracked(1)
+  expect tuner.point(9, 403_000_000) fails PointingRefused.not_followed(9)
+  expect tuner.report(9) is none
+  heard = record(edit tuner, edit sky, 100s).packets
+  expect sequences(heard, 1).size == 50 and sequences(heard, 2).size == 50
+}
+
+test "a flight whose ending is still to be announced can't be pointed" {
+  var tuner = Tuner(), sky = Sky(Scenario {})
+  for id in [first.id, second.id] {
+    tuner.follow(Balloon { id, near: nowhere, give_up_after: 1s })
+  }
+
+  while tuner.is_missing(1) { _ = fly(edit tuner, edit sky, sky.time + 1us) }
+  expect tuner.point(2, nowhere) fails PointingRefused.ended(2)
+  expect record(edit tuner, edit sky, 2s).said() == [:ended(2)]
+}
+
+test "a refusal says why" {
+  expect "{PointingRefused.tracked(1)}" == "balloon 1 can't be pointed, since it's being tracked"
+  expect "{PointingRefused.ended(2)}" == "balloon 2 can't be pointed, since its flight has ended"
+  expect "{PointingRefused.not_followed(9)}"
+    == "balloon 9 can't be pointed, since it isn't being followed"
+}
+
+test "each pointing has a look of one longest period, and the bursts in it are conflicts" {
+  var (tuner, sky) = start([first, dead])
+  _ = fly(edit tuner, edit sky, 105_500ms)
+  for at in [105, 110, 115] {
+    tuner.point(2, nowhere)
+    heard = fly(edit tuner, edit sky, 1s * at + 5_500ms)
+    expect sequences(heard, 1) == [at + 3, at + 4, at + 5] and heard[0].missed.conflict == 2
+  }
+}
+
+test "a look takes the receiver even from a balloon that has been unheard for longer" {
+  slow = Transmitter { ..third, period: 30s, on_at: 410ms }
+  var (tuner, _) = start([dead])
+  var sky = Sky(Scenario { transmitters: [slow, dead, Transmitter { ..moved, on_at: 110_400ms }] })
+  tuner.follow(Balloon { id: 3, near: slow.frequency, longest_period: 30s })
+  _ = fly(edit tuner, edit sky, 120s)
+  expect tuner.track(3)?.period == 30s and tuner.track(3)?.heard_at == 90_410ms
+  expect tuner.report(2)?.state == :missing and tuner.track(2)?.heard_at == 99_400ms
+  tuner.point(2, moved.frequency)
+  expect senders(fly(edit tuner, edit sky, 121s)) == [2]
+}
+
+// Both of the old times are in step with the new one.
+test "a look takes the receiver from every watch" {
+  also_dead = Transmitter { ..third, on_at: 400ms, off_at: 100s }
+  var (tuner, sky) = start([dead, also_dead, moved])
+  _ = fly(edit tuner, edit sky, 1s * each(150..154))
+  tuner.point(2, moved.frequency)
+  expect senders(fly(edit tuner, edit sky, sky.time + 1s)) == [2]
+}
+
+test "a look ends when its balloon is heard, is forgotten or has ended" {
+  var tuner = Tuner(), sky = Sky(Scenario { transmitters: [first, second] })
+  tuner.follow(Balloon { id: 1, near: first.frequency })
+  _ = fly(edit tuner, edit sky, 10_200ms)
+  (id, give_up_after) = each((u16(2), 1h), (u16(3), 1h), (u16(4), 1s))
+  tuner.follow(Balloon { id, near: nowhere, longest_period: 1m, give_up_after })
+  tuner.point(id, if id == 2 { second.frequency } else { nowhere })
+  _ = fly(edit tuner, edit sky, 11_500ms)
+  if id == 3 { expect tuner.forget(3) }
+  expect sequences(fly(edit tuner, edit sky, 15s), 1) == [12, 13, 14]
+}
+
+test "a pointing is forgotten with its balloon" {
+  var (tuner, sky) = start([first, dead])
+  _ = fly(edit tuner, edit sky, 110s)
+  tuner.point(2, nowhere)
+  expect tuner.forget(2)
+  tuner.follow(Balloon { id: 2, near: second.frequency })
+  expect sequences(fly(edit tuner, edit sky, 113s), 1) == [110, 111, 112]
+}
+
+// Follows balloons 2 and 3 in the wrong place. Both send in step with balloon 1.
+fn hidden_pair() -> (Tuner, Sky) {
+  hidden = [second, third].map(each => Transmitter { ..each, on_at: first.on_at })
+  var (tuner, _) = start([first])
+  var sky = Sky(Scenario { transmitters: [first] + hidden })
+  _ = fly(edit tuner, edit sky, 10_500ms)
+  for each in hidden {
+    tuner.follow(Balloon { id: each.id, near: nowhere }) catch e { panic("{e}") }
+  }
+
+  (tuner, sky)
+}
+
+test "a look cuts short any other, and that one isn't taken up again" {
+  var (tuner, sky) = hidden_pair()
+  if each(false, true) { tuner.point(each(u16(2), u16(3)), third.frequency) }
+  expect fly(edit tuner, edit sky, 11s) == []
+  tuner.point(2, nowhere)
+  expect senders(fly(edit tuner, edit sky, 15s)) == [1, 1]
+}
+
+test "balloons that are pointed together each have a look, and the latest goes first" {
+  var (tuner, sky) = hidden_pair()
+  tuner.point(2, nowhere)
+  tuner.point(2, second.frequency)
+  tuner.point(3, third.frequency)
+  expect senders(fly(edit tuner, edit sky, 14s)) == [3, 2, 1]
+}
+
+test "a balloon that's pointed at its mirror is given its real frequency" {
+  var (tuner, sky) = start([first, dead, moved])
+  _ = fly(edit tuner, edit sky, 150s)
+  tuner.point(2, moved.frequency - 600_000)
+  expect found_by(edit tuner, edit sky, 2, 151s).frequency is none
+  expect_to_give(edit tuner, edit sky, moved, 160s)
+}
