@@ -79,6 +79,9 @@ pub type Pursuit {
   search: Search = Search(),
   watch: Watch = Watch(),
 
+  // What the search goes by, if the balloon has been pointed since its latest packet.
+  tip: Tip? = none,
+
   // These only count while it has no frequency, and then they go on from one packet to the next.
   tries: Tries = Tries(),
 
@@ -97,6 +100,9 @@ pub type Pursuit {
   claim @listened >= 0s
   claim @is_missing() or (@listened == 0s and not @is_announced)
   claim every pub method except [receive, observe] { @listened == old @listened }
+
+// These stand in for the frequency where the balloon was expected, and for its track.
+data Tip { near: Frequency, lost: Track? }
 
 pub data Burst { starts_at: Duration, request: Request }
 
@@ -282,7 +288,8 @@ pub fn Pursuit.start_dwell(edit self, now: Duration, promised_at: Duration?) -> 
     Look { tuning: tuned, insists }
   } else {
     may_insist = closes <= (promised_at else closes)
-    @search.next(@balloon.near, @balloon.spread, @track, now, may_insist, purpose is :rationed)
+    tip = @tip else Tip { near: @balloon.near, lost: @track }
+    @search.next(tip.near, @balloon.spread, tip.lost, now, may_insist, purpose is :rationed)
   }
 
   @last_turn = now
@@ -290,11 +297,16 @@ pub fn Pursuit.start_dwell(edit self, now: Duration, promised_at: Duration?) -> 
   Dwell { purpose, tuning: look.tuning, insists: look.insists, request }
 }
 
-// Returns the look that follows a pointing. It ranks as never heard, so every burst gives way.
+// Moves the search to that frequency, and returns the look that comes first. The look ranks as
+// never heard, so every burst gives way to it.
 pub fn Pursuit.start_look(edit self, frequency: Frequency, now: Duration) -> Dwell {
+  lost = @track.map(known => known.as_if_heard_on(frequency, now))
+  @tip = Tip { near: frequency, lost }
+  @search.start_afresh()
   @last_turn = now
+  tuning = lost?.aim(now, 0) else Tuning(frequency, :above, :low)
   request = Request { id: @balloon.id, heard_at: none, opens: now, closes: now + @dwell_time() }
-  Dwell { purpose: :pointed, tuning: Tuning(frequency, :above, :low), insists: true, request }
+  Dwell { purpose: :pointed, tuning, insists: true, request }
 }
 
 // Records that the receiver was given to this balloon, and no packet came.

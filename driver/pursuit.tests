@@ -134,3 +134,45 @@ test claims {
   9_790_819us => 1  // With its margins, this dwell takes just 10 s.
   1m          => 1
 }
+
+type Dwells = Int where 0 <= it <= 200
+
+// Returns where its next dwells are tuned, with no claims.
+fn Pursuit.searches(edit self, from: Duration, count: Size) -> List<Tuning> {
+  List.filled_by(count, i => @start_dwell(from + 2s * i, 0s).tuning)
+}
+
+test "a balloon that was never heard is searched for as if it had been followed at the tip" (
+  balloon: Balloon,
+  tip: Frequency,
+  earlier: Dwells,
+) {
+  var pointed = Pursuit(balloon), fresh = Pursuit(Balloon { ..balloon, near: tip })
+  _ = pointed.searches(0s, earlier)
+  expect pointed.start_look(tip, 1h).tuning.hears(tip)
+  expect pointed.searches(1h, 200) == fresh.searches(1h, 200)
+}
+
+// A balloon whose last packet came on that frequency and at that time, after a drift of 1 kHz.
+fn lost_on(frequency: Frequency, time: Duration) -> Pursuit {
+  var pursuit = Pursuit(Balloon { id: 1, near: 402_100_000 })
+  for n in 0..3 {
+    packet = Packet { id: 1, sequence: u32(n), payload: [0; 16] }
+    channel = if n < 2 { frequency - 1_000 } else { frequency }
+    tuned = Tuning(channel, if n == 1 { :above } else { :below }, :high)
+    _ = pursuit.receive(Frame { packet, starts_at: time + 1s * (n - 2), offset: 0 }, tuned)
+  }
+
+  for _ in 0..5 { pursuit.listened_in_vain(:silent) }
+  pursuit
+}
+
+test "a lost balloon is searched for as if it had just been lost at the tip" (earlier: Dwells) {
+  var pointed = lost_on(402_100_000, 10s), fresh = lost_on(404_200_000, 1h)
+  _ = pointed.searches(20s, earlier)
+  glance = pointed.next_glance() else panic("it has a period and a frequency")
+  watched = pointed.aim_glance(glance)
+  expect pointed.start_look(404_200_000, 1h).tuning == Tuning(404_200_000, :below, :high)
+  expect pointed.searches(1h, 200) == fresh.searches(1h, 200)
+  expect pointed.next_glance() == glance and pointed.aim_glance(glance) == watched
+}

@@ -38,6 +38,9 @@ type Sweep { looks: Size = 0, step: Size = 0, passes: Size = 0 }
 
 pub fn Search.new() -> Search { Search {} }
 
+// Begins every sweep again from its center. The count toward the next claim goes on.
+pub fn Search.start_afresh(edit self) { self = Search { yielded: @yielded } }
+
 pub fn Search.next(
   edit self,
   near: Frequency,

@@ -119,6 +119,19 @@ internal fn Track.after(self, frame: Frame, tuned: Tuning, longest: Duration) ->
 // The same track, with its frequency to be confirmed by the latest packet and one more.
 internal fn Track.unconfirmed(self) -> Track { Track { ..self, carrier: none } }
 
+// The track that the balloon would have if it had just been heard on that frequency, in the way
+// that last worked. No packet is behind it, so it's only for aiming a search.
+internal fn Track.as_if_heard_on(self, frequency: Frequency, now: Duration) -> Track {
+  tuned = @sighting.tuning
+  side: Side = if tuned.oscillator > @last_frequency() { :above } else { :below }
+  Track {
+    ..self,
+    heard_at: now,
+    carrier: Carrier { frequency, drift_per_minute: @carrier?.drift_per_minute else 0 },
+    sighting: Sighting { tuning: Tuning(frequency, side, tuned.filter), offset: 0 },
+  }
+}
+
 // A packet that's far from its time may follow a restart that went unnoticed. A restart costs at
 // least a period, and cooling changes the time by much less than a 64th.
 fn Track.is_on_time(self, elapsed: Duration, bursts: u32) -> Bool {

@@ -170,10 +170,57 @@ test "balloons that are pointed together each have a look, and the latest goes f
   expect senders(fly(edit tuner, edit sky, 14s)) == [3, 2, 1]
 }
 
+// The look tunes from above with the low filter, unless another way has worked for this balloon.
 test "a balloon that's pointed at its mirror is given its real frequency" {
-  var (tuner, sky) = start([first, dead, moved])
+  (off_at, mirror) = each((0s, -600_000), (100s, 900_000))
+  var (tuner, sky) = start([first, Transmitter { ..dead, off_at }, moved])
   _ = fly(edit tuner, edit sky, 150s)
-  tuner.point(2, moved.frequency - 600_000)
+  tuner.point(2, moved.frequency + mirror)
   expect found_by(edit tuner, edit sky, 2, 151s).frequency is none
   expect_to_give(edit tuner, edit sky, moved, 160s)
+}
+
+test "the search goes on around a tip that's a little out" {
+  var (tuner, sky) = start([first, dead, moved])
+  _ = record(edit tuner, edit sky, 150s)
+  tuner.point(2, 403_030_000)
+  expect found_by(edit tuner, edit sky, 2, 240s).restarted
+  expect_to_give(edit tuner, edit sky, moved, 250s)
+}
+
+test "a wrong tip doesn't stop the watch, and only lasts until the next packet" {
+  again = Transmitter { id: 2, frequency: 402_730_000, on_at: 830_400ms }
+  fade = Mishap { trouble: :fade(2), from: 100s, until: 690s }
+  var (tuner, sky) = start([first, Transmitter { ..second, off_at: 800s }, again], [fade])
+  expect record(edit tuner, edit sky, 150s).said() == [:lost(2)]
+  tuner.point(2, nowhere)
+  early = record(edit tuner, edit sky, 200s)
+  expect sequences(early.packets, 1).size >= 44
+  later = record(edit tuner, edit sky, 694s)
+  expect early.notices == [] and later.notices == [] and senders(later.packets).has(2)
+  _ = record(edit tuner, edit sky, 830s)
+  expect found_by(edit tuner, edit sky, 2, 890s).restarted
+}
+
+test "a second tip replaces the first, for a balloon that was lost or was never heard" {
+  var (tuner, sky) = start([first, Transmitter { ..dead, off_at: each(0s, 100s) }, moved])
+  _ = fly(edit tuner, edit sky, 150s)
+  tuner.point(2, nowhere)
+  expect not senders(fly(edit tuner, edit sky, 200s)).has(2)
+  tuner.point(2, moved.frequency + each(-48_000, 48_000))
+  expect senders(fly(edit tuner, edit sky, 235s)).has(2)
+}
+
+test "a look and the search after it are extra to the one packet in fifty" {
+  set_time_limit(120s)
+  var (tuner, sky) = start([first, dead])
+  _ = fly(edit tuner, edit sky, 110_500ms)
+  var heard = 0
+  for _ in 0..100 {
+    tuner.point(2, nowhere)
+    heard += fly(edit tuner, edit sky, sky.time + 10s).size
+  }
+
+  // The looks take 200 of the thousand, and the search has its share of the rest.
+  expect 800 - 800 / 50 <= heard <= 800 - 800 / 100
 }
