@@ -62,10 +62,13 @@ data Job {
   until: Duration,
   serves: Request?,
   watches: Identity? = none,  // The watched balloon whose burst it's listening for.
+  reads_watched: Bool = false,  // Whether such a burst is still arriving, or is in the queue.
   is_late: Bool = false,  // Whether it's trying for a burst that has just been written off.
   outcome: account.Reason = :silent,  // What the burst's account will say if no packet comes.
   reached: Duration = 0s,  // How far in time the listening has got.
 }
+
+fn Job.is_for_a_burst(self) -> Bool { @serves is not none or @reads_watched or @is_late }
 
 // A burst that will be served from `due_at`, once those that give way before it have gone by.
 data Upcoming { tuning: Tuning, due_at: Duration, starts_at: Duration }
@@ -84,6 +87,9 @@ pub type Tuner {
 
   // The pointings whose looks haven't begun. The latest is last, and has its look first.
   pointings: List<Pointing> = [],
+
+  // Once a burst has been served since the pointing, a look doesn't wait for another.
+  look_may_wait: Bool = false,
 
   // While this is false, the balloons don't have to be looked over after every block.
   may_be_missing: Bool = false,
@@ -143,8 +149,12 @@ pub fn Tuner.point(edit self, id: Identity, frequency: Frequency) fails Pointing
 
   @pointings.retain(each => each.id != id)
   @pointings.push(Pointing { id, frequency })
-  if @job?.serves is not none { return }
-  if @job is some(job) { @end_job(job.reached) }
+  @look_may_wait = true
+  if @job is some(job) {
+    if job.is_for_a_burst() { return }
+    @end_job(job.reached)
+  }
+
   if @dwell?.purpose == :pointed { @dwell = none }
 }
 
@@ -509,6 +519,7 @@ fn Tuner.end_job(edit self, time: Duration) {
   claim counts_at_most(0s, old @pursuits, @pursuits)
 
   job = @job.take() else return
+  if job.serves is not none { @look_may_wait = false }
   @write_off(min(time, job.until + lead_time), :conflict)
 }
 
@@ -565,7 +576,13 @@ fn Tuner.plan(edit self, now: Duration) -> Job {
   claim @dwell is not none or every _, each in @pursuits { each.next_burst() is not none }
 
   @catch_up(now)
-  if @is_look_due() { @begin_look(now) }
+  if @is_look_due() {
+    // It waits for a burst that the chip is already tuned for, which may be in its queue.
+    job = @next_job(now)
+    if @look_may_wait and job.is_for_a_burst() and @receiver.is_on(job.tuning) { return job }
+    @begin_look(now)
+  }
+
   @renew_dwell(now)
   @renew_claimed_burst(now)
   @next_job(now)
@@ -893,7 +910,8 @@ fn Tuner.with_watching(self, take job: Job, bursts: [Burst], now: Duration) -> J
   chosen = watch.choose(wanted, claimant, now) else return Job { ..job, until }
   Request { id, opens, closes, .. } = chosen.request
   tuning = @pursuits.get(id)?.aim_glance(chosen) else panic("a watched balloon has a track")
-  Job { ..job, tuning, until, watches: if opens <= now < closes { id } else { none } }
+  watches = if opens <= now < closes { id } else { none }
+  Job { ..job, tuning, until, watches, reads_watched: opens <= now and not chosen.is_read }
 }
 
 spec fn Tuner.idles_needlessly(self) -> Bool {

@@ -38,6 +38,7 @@ pub data Glance {
   closes: Duration,
   is_due: Bool,
   may_claim: Bool,
+  is_read: Bool,  // Whether the listening has got past the burst. It lags the clock after a pause.
 }
 
 pub type Watch {
@@ -78,6 +79,7 @@ pub fn Watch.next(self, id: Identity, lost: Track, ledger: Ledger) -> Glance? {
     closes: request.closes + slack,
     is_due: not @is_resting and @is_unbroken(),
     may_claim: @yielded + 1 >= overlaps_per_claim and @is_unbroken(),
+    is_read: @seen_to >= request.closes,
   }
 }
 

@@ -1,0 +1,80 @@
+// When the look that follows a pointing begins, and what it does to whatever had the receiver.
+import ../flight { fly, fly_and_work, listen, senders, sequences, start }
+import ../radio { Radio }
+import ../sky { Mishap, Scenario, Sky, Transmitter }
+import ../tuner { Balloon, Tuner }
+
+const first = Transmitter { id: 1, frequency: 401_200_000, on_at: 100ms }
+const second = Transmitter { id: 2, frequency: 402_700_000, on_at: 400ms }
+const dead = Transmitter { ..second, off_at: 20s }
+const nowhere = 405_000_000
+
+test "a look waits for a burst that's under way, and begins as soon as that ends" {
+  var (tuner, sky) =
+    start([first, dead, Transmitter { id: 2, frequency: nowhere, on_at: 30_160ms }])
+  _ = fly(edit tuner, edit sky, 30_100ms + 4ms * each(0..12))
+  tuner.point(2, nowhere)
+  expect senders(fly(edit tuner, edit sky, 30_220ms)) == [1, 2]
+}
+
+test "a look doesn't wait for a burst that's still to come" {
+  var (tuner, sky) =
+    start([first, dead, Transmitter { id: 2, frequency: nowhere, on_at: 30_090ms }])
+  _ = fly(edit tuner, edit sky, 30_084ms)
+  tuner.point(2, nowhere)
+  expect senders(fly(edit tuner, edit sky, 30_220ms)) == [2]
+}
+
+test "a look waits for a burst that began while the program was working on a notice" {
+  var (tuner, sky) = start([first, Transmitter { ..dead, on_at: 20ms }])
+  _ = fly(edit tuner, edit sky, 24s)
+  expect (with Radio = edit sky { tuner.listen(5s) }) == :lost(2)
+  sky.pass(45ms)
+  tuner.point(2, nowhere)
+  expect sequences(fly(edit tuner, edit sky, 28s), 1) == [24, 27]
+}
+
+// The third one's watch has the receiver decide again in the middle of the second one's burst.
+test "a look waits for a watched burst, even its own balloon's" {
+  behind = Transmitter { id: 3, frequency: 404_550_000, on_at: 470ms, off_at: 20s }
+  fade = Mishap { trouble: :fade(2), from: 20s, until: 100s }
+  var (tuner, sky) = start([second, behind], [fade])
+  _ = fly(edit tuner, edit sky, 101_400ms + 3_200us * each(0..15))
+  pause = each(0ms, 45ms)
+  sky.pass(pause)
+  var (pointed, same_sky) = (copy tuner, copy sky)
+  pointed.point(each(second.id, behind.id), nowhere)
+
+  // During a search, a pause can cost the burst even with no pointing.
+  heard = fly(edit pointed, edit same_sky, 101_600ms)
+  expect heard == fly(edit tuner, edit sky, 101_600ms)
+  expect sequences(heard, 2) == [101] or pause > 0s
+}
+
+// The later one begins in the block that ends the earlier one's packet, so it's written off first.
+test "a look waits for a burst that was only just caught" {
+  behind = Transmitter { id: 3, frequency: 404_550_000, on_at: 152ms }
+  var (tuner, sky) = start([first, dead, behind])
+  _ = fly(edit tuner, edit sky, 30s)
+  for at in 30..40 {
+    _ = fly(edit tuner, edit sky, 1s * at + 170ms)
+    var (pointed, same_sky) = (copy tuner, copy sky)
+    pointed.point(2, nowhere)
+    until = 1s * at + 300ms
+    expect fly(edit pointed, edit same_sky, until) == fly(edit tuner, edit sky, until)
+  }
+}
+
+// With its other side jammed, the first one is heard on the same tuning again and again.
+test "a look waits for just one burst, even if the next one's window is open by then" {
+  busy = Transmitter { ..first, period: 60ms }
+  jam = Mishap { trouble: :jam(first.frequency - 600_000), from: 0s, until: 1h }
+  jams = [jam, Mishap { ..jam, trouble: :jam(first.frequency - 900_000) }]
+  var tuner = Tuner(), sky = Sky(Scenario { transmitters: [busy], mishaps: jams })
+  tuner.follow(Balloon { id: 1, near: busy.frequency, longest_period: busy.period })
+  _ = fly(edit tuner, edit sky, 10s + 70ms * each(0..10))
+  expect tuner.track(1)?.period is not none and tuner.track(1)?.carrier is none
+  tuner.follow(Balloon { id: 2, near: second.frequency })
+  tuner.point(2, nowhere)
+  expect fly(edit tuner, edit sky, sky.time + 2s).size <= 1
+}
