@@ -593,6 +593,10 @@ fn Tuner.is_look_due(self) -> Bool { not @pointings.is_empty() and @dwell?.purpo
 
 // Gives the latest pointing its look, in place of any other dwell.
 fn Tuner.begin_look(edit self, now: Duration) {
+  if @dwell is some(dwell) and edit @pursuits.get(dwell.request.id) is some(owner) {
+    owner.cut_short(dwell, now)
+  }
+
   Pointing { id, frequency } = @pointings.pop() else panic("a look is due")
   edit sought = @pursuits.get(id) else panic("a pointing is dropped with its balloon")
   @dwell = sought.start_look(frequency, now)

@@ -94,7 +94,7 @@ pub type Pursuit {
   // After each packet, a balloon has at most ten attempts, and only another packet gives it more.
   claim @failures <= 5 and @excused <= 5
   claim every pub method except [receive] { @attempts_left() <= (old self).attempts_left() }
-  claim every pub method except [receive, start_dwell] { @claimed == old @claimed }
+  claim every pub method except [receive, start_dwell, cut_short] { @claimed == old @claimed }
 
   // Only a missing balloon has a count toward giving up, and only `observe` adds to it.
   claim @listened >= 0s
@@ -295,6 +295,15 @@ pub fn Pursuit.start_dwell(edit self, now: Duration, promised_at: Duration?) -> 
   @last_turn = now
   request = Request { id: @balloon.id, heard_at: @track?.heard_at, opens: now, closes }
   Dwell { purpose, tuning: look.tuning, insists: look.insists, request }
+}
+
+// Records that its dwell has been cut short. A claim only counts for the time that it had.
+pub fn Pursuit.cut_short(edit self, dwell: Dwell, now: Duration) {
+  claim old @claimed - max(dwell.request.closes - now, 0s) <= @claimed <= old @claimed
+
+  if dwell.purpose is :learning and dwell.insists and now < dwell.request.closes {
+    @claimed -= dwell.request.closes - now
+  }
 }
 
 // Moves the search to that frequency, and returns the look that comes first. The look ranks as

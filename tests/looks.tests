@@ -78,3 +78,21 @@ test "a look waits for just one burst, even if the next one's window is open by 
   tuner.point(2, nowhere)
   expect fly(edit tuner, edit sky, sky.time + 2s).size <= 1
 }
+
+// The new one is in step with the first, and one claim of 20 s uses up its allowance.
+test "looks that cut short the learning of a period don't lose that balloon" {
+  hidden = Transmitter { id: 3, frequency: 404_550_000, on_at: 30_100ms }
+  var (tuner, _) = start([first, dead])
+  var sky = Sky(Scenario { transmitters: [first, dead, hidden] })
+  _ = fly(edit tuner, edit sky, 30s)
+  tuner.follow(Balloon { id: 3, near: hidden.frequency, longest_period: 20s })
+  tuner.point(3, hidden.frequency)
+  expect senders(fly(edit tuner, edit sky, 30_500ms)) == [3]
+  for _ in 0..each(1, 8) {
+    tuner.point(2, nowhere)
+    _ = fly(edit tuner, edit sky, sky.time + 2_200ms)
+  }
+
+  _ = fly(edit tuner, edit sky, sky.time + 5s)
+  expect tuner.report(3)?.state == :tracked and tuner.track(3)?.period == 1s
+}
