@@ -1,8 +1,9 @@
 // When the look that follows a pointing begins, and what it does to whatever had the receiver.
-import ../flight { fly, fly_and_work, listen, senders, sequences, start }
-import ../radio { Radio }
+import ../flight { fly, following, senders, sequences, start }
+import ../radio { Frequency, Radio }
 import ../sky { Mishap, Scenario, Sky, Transmitter }
 import ../tuner { Balloon, Tuner }
+import ./spy { Spy }
 
 const first = Transmitter { id: 1, frequency: 401_200_000, on_at: 100ms }
 const second = Transmitter { id: 2, frequency: 402_700_000, on_at: 400ms }
@@ -95,4 +96,50 @@ test "looks that cut short the learning of a period don't lose that balloon" {
 
   _ = fly(edit tuner, edit sky, sky.time + 5s)
   expect tuner.report(3)?.state == :tracked and tuner.track(3)?.period == 1s
+}
+
+type PeriodMillis = Int where 200 <= it <= 700
+type Millis = Int where 0 <= it <= 3_000
+data Neighbor { period: PeriodMillis, phase: u8, dies: Bool }
+type Neighbors = List<Neighbor> where it.size <= 3
+
+test "in any company, a look is heard from the end of one burst for a whole longest period" (
+  neighbors: Neighbors,
+  tip: Frequency,
+  at: Millis,
+  was_heard: Bool,
+) {
+  set_time_limit(120s)
+  others = List.filled_by(neighbors.size, i => Transmitter {
+    id: u16(3 + i),
+    frequency: 400_500_000 + 1_300_000 * i,
+    period: 1ms * neighbors[i].period,
+    on_at: 3ms * Int(neighbors[i].phase),
+    off_at: if neighbors[i].dies { 12s } else { none },
+  })
+
+  sought = Transmitter { ..second, period: 500ms, off_at: if was_heard { 6s } else { 0s } }
+  var tuner = following([sought] + others)
+  var sky = Sky(Scenario { transmitters: [sought] + others })
+  while sky.time < 15s or not tuner.is_missing(2) {
+    expect sky.time < 1m
+    _ = fly(edit tuner, edit sky, sky.time + 1s)
+  }
+
+  _ = fly(edit tuner, edit sky, sky.time + 1ms * at)
+  pointed_at = sky.time
+  tuner.point(2, tip)
+  var spy = Spy(sky)
+  with Radio = edit spy {
+    while Radio.now() < pointed_at + 1s { _ = tuner.listen(10ms) }
+  }
+
+  // A burst's window is about 70 ms long, and a little longer after some have been missed.
+  delay = List
+      .filled_by(90, i => 1ms * i)
+      .first_where(each => spy.listened_for(tip, pointed_at + each))
+    else panic("the look didn't begin in time")
+  for tenth in 0..=10 {
+    expect spy.listened_for(tip, pointed_at + delay + 50ms * tenth)
+  }
 }

@@ -1,5 +1,5 @@
 import ../flight { fly, record, sequences, start }
-import ../radio { Radio }
+import ../radio { Frequency, Radio }
 import ../sky { Mishap, Scenario, Sky, Transmitter, Trouble }
 import ../tuner { Balloon, State, Tuner }
 import ./spy { Spy }
@@ -34,7 +34,7 @@ type Millis = Int where 0 <= it <= 8_000
 type Id = u16 where it < 3
 data Accident { trouble: Trouble, at: Millis, lasts: Millis }
 type Accidents = List<Accident> where it.size <= 6
-type Step = listen(u8) | work(u8) | follow_afresh(Id)
+type Step = listen(u8) | work(u8) | follow_afresh(Id) | point(Id, Id)
 type Steps = List<Step> where it.size <= 6
 
 // What a program knows of a balloon from the results of `listen`, and since when.
@@ -75,6 +75,9 @@ test "whatever happens, the notices tell each change just once, and each ending 
         :listen(millis) =>
           listen_and_check(edit tuner, edit spy, edit beliefs, balloons, 1ms * Int(millis))
         :work(millis) => spy.sky.pass(1ms * Int(millis))
+        :point(id, at) => if round % 4 == 2 {
+          point_and_check(edit tuner, balloons, id, balloons[at].near)
+        }
         :follow_afresh(id) => if round % 16 == 8 {
           expect tuner.forget(id)
           tuner.follow(balloons[id])
@@ -83,6 +86,17 @@ test "whatever happens, the notices tell each change just once, and each ending 
       }
     }
   }
+}
+
+fn point_and_check(edit tuner: Tuner, balloons: [Balloon], id: Id, frequency: Frequency) {
+  reports = balloons.map(each => tuner.report(each.id))
+  match reports[id]?.state {
+    some(:tracked) => expect tuner.point(id, frequency) fails :tracked(_)
+    some(:ended) => expect tuner.point(id, frequency) fails :ended(_)
+    else => tuner.point(id, frequency) catch e { panic("{e}") }
+  }
+
+  expect balloons.map(each => tuner.report(each.id)) == reports
 }
 
 fn listen_and_check(
