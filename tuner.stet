@@ -102,6 +102,12 @@ pub type Tuner {
   claim if @dwell is some(dwell) { @pursuits.has(dwell.request.id) }
   claim if @job?.serves is some(served) { @pursuits.has(served.id) }
   claim if @claimed_burst is some(watched) { @pursuits.has(watched.id) }
+  claim every each in @pointings { @pursuits.has(each.id) }
+
+  // A look outranks every balloon that has been heard.
+  claim if @dwell is some(look) and look.purpose is :pointed {
+    look.insists and look.request.heard_at is none
+  }
 
   // The receiver never idles while there's a balloon to look for.
   claim every pub method {
@@ -140,6 +146,30 @@ pub fn Tuner.follow(edit self, balloon: Balloon) fails AlreadyFollowed {
 // Tells the search where a missing or never-heard balloon is. `listen` then looks there at once,
 // for one longest period, whatever that costs the other balloons.
 pub fn Tuner.point(edit self, id: Identity, frequency: Frequency) fails PointingRefused {
+  claim match (old self).report(id)?.state {
+    none => fails PointingRefused.not_followed(id)
+    some(:tracked) => fails PointingRefused.tracked(id)
+    some(:ended) => fails PointingRefused.ended(id)
+    some(:never_heard | :missing) => succeeds
+  }
+
+  claim if fails { identical(self, old self) }
+  claim every other: Identity {
+    @report(other) == (old self).report(other)
+      and @track(other) == (old self).track(other)
+      and @told(other) == (old self).told(other)
+  }
+
+  // Its look is the next to begin, and only a burst keeps the receiver until then.
+  claim if succeeds {
+    @pointings.last() == Pointing { id, frequency }
+      and if old @job is some(job) and job.is_for_a_burst() {
+        @job == job
+      } else {
+        @job is none and @is_look_due()
+      }
+  }
+
   match @report(id)?.state {
     none => fail PointingRefused.not_followed(id)
     some(:tracked) => fail PointingRefused.tracked(id)
@@ -573,7 +603,15 @@ fn Tuner.plan(edit self, now: Duration) -> Job {
   claim counts_at_most(0s, old @pursuits, @pursuits)
   claim same_missing(old @pursuits, @pursuits)
   claim result == @next_job(now)
-  claim @dwell is not none or every _, each in @pursuits { each.next_burst() is not none }
+  claim @dwell is not none
+    or (@is_look_due() and result.is_for_a_burst())
+    or every _, each in @pursuits { each.next_burst() is not none }
+
+  // A look that's due begins now, unless the chip is already tuned for a burst.
+  claim if (old self).is_look_due() and (old @pointings).last() is some(pointing) {
+    @has_begun_look(pointing, now)
+      or (result.is_for_a_burst() and @receiver.is_on(result.tuning) and @is_look_due())
+  }
 
   @catch_up(now)
   if @is_look_due() {
@@ -593,6 +631,11 @@ fn Tuner.is_look_due(self) -> Bool { not @pointings.is_empty() and @dwell?.purpo
 
 // Gives the latest pointing its look, in place of any other dwell.
 fn Tuner.begin_look(edit self, now: Duration) {
+  claim same_tracks(old @pursuits, @pursuits)
+  claim counts_at_most(0s, old @pursuits, @pursuits)
+  claim same_missing(old @pursuits, @pursuits)
+  claim (old @pointings).last() is some(pointing) and @has_begun_look(pointing, now)
+
   if @dwell is some(dwell) and edit @pursuits.get(dwell.request.id) is some(owner) {
     owner.cut_short(dwell, now)
   }
@@ -619,6 +662,7 @@ fn Tuner.end_dwell_if_due(edit self, now: Duration) {
 // The balloons whose bursts can't be predicted take turns at a dwell.
 fn Tuner.renew_dwell(edit self, now: Duration) {
   claim same_tracks(old @pursuits, @pursuits)
+  claim counts_at_most(0s, old @pursuits, @pursuits)
   claim if old @dwell is not none {
     @dwell == old @dwell
   } else if @dwell is some(next) {
@@ -699,6 +743,7 @@ fn Tuner.rationed_until(self, id: Identity, now: Duration) -> Duration? {
 // Lets a watched balloon claim its next burst, if it has given way often enough.
 fn Tuner.renew_claimed_burst(edit self, now: Duration) {
   claim same_tracks(old @pursuits, @pursuits)
+  claim counts_at_most(0s, old @pursuits, @pursuits)
 
   // A watch only claims over balloons that it outranks, and that were heard since the last claim.
   claim if @claimed_burst is some(watched) and @claimed_burst != old @claimed_burst {
@@ -832,6 +877,15 @@ fn Tuner.next_job(self, now: Duration) -> Job {
     }
   }
 
+  // Nothing takes the receiver from a look.
+  claim if @dwell is some(look) and look.purpose is :pointed {
+    if result.serves is some(served) {
+      not served.overlaps(look.request)
+    } else {
+      result.tuning == look.tuning
+    }
+  }
+
   bursts = @pursuits.filter_map((_, each) => each.next_burst())
   chosen = schedule.choose(bursts.map(burst => burst.request), @hold()).map(at => bursts[at])
 
@@ -899,6 +953,7 @@ fn Tuner.late_burst(self, now: Duration) -> (Tuning, Duration)? {
 // Lends a job's spare time to a watched balloon, if one of their bursts is due.
 fn Tuner.with_watching(self, take job: Job, bursts: [Burst], now: Duration) -> Job {
   claim result.serves == job.serves and result.until <= job.until
+  claim if @dwell?.purpose == :pointed { result == job }
 
   if @dwell is some(dwell) and dwell.outranks_watching() { return job }
   glances = @pursuits.filter_map((_, each) => each.next_glance())
@@ -920,9 +975,15 @@ fn Tuner.with_watching(self, take job: Job, bursts: [Burst], now: Duration) -> J
 
 spec fn Tuner.idles_needlessly(self) -> Bool {
   @job is some(job)
-    and job.serves is none
+    and not job.is_for_a_burst()
     and @dwell is none
     and any _, each in @pursuits { each.next_burst() is none }
+}
+
+spec fn Tuner.has_begun_look(self, pointing: Pointing, now: Duration) -> Bool {
+  @dwell is some(look)
+    and @pursuits.get(pointing.id) is some(sought)
+    and pursuit.is_a_look(look, sought.balloon, pointing.frequency, now)
 }
 
 // Whether a burst has to give way, to a search or to another balloon's next burst.

@@ -299,7 +299,13 @@ pub fn Pursuit.start_dwell(edit self, now: Duration, promised_at: Duration?) -> 
 
 // Records that its dwell has been cut short. A claim only counts for the time that it had.
 pub fn Pursuit.cut_short(edit self, dwell: Dwell, now: Duration) {
-  claim old @claimed - max(dwell.request.closes - now, 0s) <= @claimed <= old @claimed
+  spec unused = if dwell.purpose is :learning and dwell.insists {
+    dwell.request.closes - now
+  } else {
+    0s
+  }
+
+  claim @claimed == old @claimed - max(unused, 0s)
 
   if dwell.purpose is :learning and dwell.insists and now < dwell.request.closes {
     @claimed -= dwell.request.closes - now
@@ -309,6 +315,12 @@ pub fn Pursuit.cut_short(edit self, dwell: Dwell, now: Duration) {
 // Moves the search to that frequency, and returns the look that comes first. The look ranks as
 // never heard, so every burst gives way to it.
 pub fn Pursuit.start_look(edit self, frequency: Frequency, now: Duration) -> Dwell {
+  claim is_a_look(result, @balloon, frequency, now)
+
+  // The watch goes on where it was.
+  claim identical(@track, old @track) and identical(@watch, old @watch)
+  claim identical(@ledger, old @ledger)
+
   lost = @track.map(known => known.as_if_heard_on(frequency, now))
   @tip = Tip { near: frequency, lost }
   @search.start_afresh()
@@ -386,6 +398,15 @@ pub fn Pursuit.receive(edit self, frame: Frame, tuned: Tuning) -> Reception {
     missed,
     restarted,
   }
+}
+
+// It begins now, and has time to hear a whole burst that begins a longest period later.
+pub spec fn is_a_look(look: Dwell, sought: Balloon, frequency: Frequency, now: Duration) -> Bool {
+  look.purpose is :pointed
+    and look.request.id == sought.id
+    and look.tuning.hears(frequency)
+    and look.request.opens == now
+    and look.request.closes >= now + (sought.longest_period + burst_time)
 }
 
 // Every burst since the last packet is counted as missed, for exactly one reason. If the balloon
