@@ -90,8 +90,8 @@
   dwell. One claims the receiver only if its claims since its last packet add up to less than 10 s,
   and the rest use spare time. A claim that has begun runs its whole length, unless a pointing cuts
   it short. Then only the time that it had counts, and the attempt hasn't failed.
-- The search for a lost balloon centers on its last frequency, widens by 50 Hz a second, and goes
-  on until its flight ends or it's forgotten.
+- The search for a lost balloon centers on its last frequency unless it has been pointed, widens by
+  50 Hz a second, and goes on until its flight ends or it's forgotten.
 - A pointing starts a balloon's search afresh at the given frequency, until its next packet or
   pointing. If it has been heard, the widening and its last known drift count from the look. Its
   track and its watch stay where they were, and so does whether its search is rationed.
@@ -99,8 +99,8 @@
   It cuts short any other dwell, and takes the receiver from every burst and watch, even the
   balloon's own watch or the burst of one that has been unheard for longer.
 - A look begins in the next `listen`, once any burst that's under way ends. That's a predicted
-  burst, tracked or watched, that the receiver is already waiting for. A packet that a dwell happens
-  to be hearing is lost with the dwell.
+  burst, tracked or watched, that the receiver is already waiting for or has in its queue. A packet
+  that a dwell happens to be hearing is lost with the dwell.
 - A look is extra to the one dwell in eight and the one packet in fifty. But it's a claim, so the
   next claim of a search or a watch is put off until the balloons in its way have been heard.
 - Pointing is refused for a balloon that's tracked, has ended or isn't followed. That goes by its

@@ -51,6 +51,7 @@ fn main() {
 | `track(id)` | Returns the balloon's period, frequency and drift, as far as they're known. |
 | `report(id)` | Returns its `state` (`never_heard`, `tracked`, `missing` or `ended`), how much it has been `listened` for toward giving up, and its `totals`: `packets`, `restarts`, `missed`, `first_at`, `latest_at` and `longest_gap`. |
 | `is_missing(id)` | Says whether the balloon is being searched for. One that has ended isn't. |
+| `point(id, frequency)` | Moves the search for a missing or never-heard balloon to that frequency, and has `listen` look there at once, as "Pointing" says. It fails with `PointingRefused`, and changes nothing, if the balloon is `tracked`, has `ended` or is `not_followed`. |
 | `forget(id)` | Stops following it, and drops its track, its report and any notice that's still to come. An ended balloon costs nothing, but can't be followed again until it's forgotten. |
 
 Frequencies are in hertz, from 399.9 to 406.1 MHz. A packet's `frequency` is none until its balloon
@@ -71,7 +72,7 @@ flight has ended. It takes about a quarter of a second, simulation included:
 For ten minutes after its latest packet, a missing balloon that has a period and a frequency is
 *watched*. Every second burst is listened for where it should be, and its missed bursts get their
 true reasons. Of its bursts that overlap those of balloons that aren't missing, it takes one in
-eight. Watched balloons that overlap each other take turns.
+eight. That share is for each watched balloon. Those that overlap each other take turns.
 
 The search goes on too, in case it has moved or restarted. For all the balloons that are watched or
 were last heard over ten minutes ago, it takes at most one in fifty of each other balloon's packets.
@@ -101,6 +102,28 @@ median and the longest of twenty restarts.
 | In step, and 70 kHz away, which is beyond its `spread` | 48 min, 52 min | 26 min, 113 min |
 
 The times in step grow with `longest_period`, since each look then costs the others more packets.
+
+## Pointing
+If a scanner shows where a missing balloon has gone, call `receiver.point(2, 403_000_000)`. The next
+`listen` looks there, as soon as any predicted burst that it's already waiting for has ended. The
+look lasts one longest period, or until the balloon is heard. It cuts short any other look, and
+takes the receiver from every burst and watch.
+
+The search then starts afresh there, with the balloon's `spread`, until its next packet or pointing.
+Its report and its track don't change. Any watch goes on where it was, so a wrong tip doesn't lose a
+balloon that only faded. Once the watch is over, only the search is left, and that's at the tip.
+
+Each look is extra to the shares above, and costs every other balloon about two seconds of packets
+with the defaults. So point once for each tip: a program that points again before each look is over
+keeps the receiver from the others. Balloons that are pointed between two calls of `listen` each get
+a look, and the latest goes first. A look's time runs on during a pause.
+
+In simulation, a balloon that had restarted 300 kHz away was heard this long after it was pointed:
+
+| The tip is | Out of step with a live balloon | In step with it |
+|-|-|-|
+| Right | 0.5 s | 1.2 s |
+| 30 kHz out | 17 s | 13 min |
 
 ## Limits
 - A watch can't keep up with bursts that are less than about 6 ms apart, which leaves them to the
@@ -164,6 +187,13 @@ with no listening in between, so the work after them adds up to one pause.
   identity. That a notice costs no packet is only tested.
 - `forget` drops that balloon's track and report, and no other. The receiver is no longer held for
   it, and another balloon's burst isn't cut short.
+- `point` is refused just when the balloon is tracked, has ended or isn't followed. The refusal says
+  which, and changes nothing. Pointing changes no report or track, and drops no notice.
+- After a pointing, the scheduler decides again at once, unless it's listening for a burst. It then
+  begins the latest pointing's look, unless the chip is already tuned for a burst. The look is tuned
+  to hear that frequency, is planned for at least a longest period, and leaves the watch as it was.
+  The scheduler gives none of its time to a burst or a watch. How long it waits to begin, what ends
+  it early and where the search goes afterward are only tested.
 - The scheduler never picks a burst that overlaps the next burst of a balloon that's been unheard
   for longer, or equally long with a lower identity. It only waits or searches while every burst
   that's due has to give way by that rule, to another burst or to a search that has claimed the
@@ -171,16 +201,18 @@ with no listening in between, so the work after them adds up to one pause.
   burst's tuning until its packet comes or its window closes. Predicting the bursts is only tested,
   and so is who gets heard over a whole flight.
 - The receiver never idles while there's a balloon whose bursts can't be predicted. Such balloons
-  are given the search in turn, and among those that have never had a turn, the lowest identity goes
-  first. One that's watched or was last heard over ten minutes ago has no turn while another's
-  period is being learned. Where the search then tunes is only tested.
+  are given the search in turn, apart from the looks that follow pointings, and among those that
+  have never had a turn, the lowest identity goes first. One that's watched or was last heard over
+  ten minutes ago has no turn while another's period is being learned. Where the search then tunes
+  is only tested.
 - After each of its packets, at most ten of a balloon's predicted bursts are listened for in vain
   before it counts as missing. Each of those windows is at most one period and 57 ms long.
 - A balloon that has no period yet, and isn't missing, begins a claim on the receiver just when its
-  claims since its last packet add up to less than 10 s.
+  claims since its last packet add up to less than 10 s. One that a look cuts short only counts for
+  the time that it had.
 - Neither the search for a missing balloon nor a watch claims the receiver over the next burst of
-  one that hasn't been heard since the last claim. The shares that they take from the others are
-  only tested.
+  one that hasn't been heard since the last claim. The look that follows a pointing may. The shares
+  that they take from the others are only tested.
 - A packet says `restarted` exactly when "Limits" says, and its account then adds up to its own
   number. Otherwise it adds up to exactly the gap in its balloon's sequence numbers. Which reason
   each burst gets is only tested.
@@ -201,8 +233,9 @@ with no listening in between, so the work after them adds up to one pause.
   says. Others check pauses of up to 45 ms, and longer ones after a packet, against the same flight
   without them. Those balloons don't drift or fade. Longer pauses after a timeout only have
   examples.
-- Which bursts a watch listens for, the reasons that they get, and the time that counts toward
-  giving up are checked against the simulated chip's own record, in generated flights.
+- Which bursts a watch listens for, the reasons that they get, the time that counts toward giving
+  up, and when a look begins and how long it lasts are checked against the simulated chip's own
+  record, in generated flights.
 - The decoder is compared with a plain one.
 - The search, the estimates of period and drift, the pace of tries at a frequency, and recovery from
   fades, jamming, restarts and dead balloons are tested on simulated flights, both written and
