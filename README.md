@@ -170,63 +170,79 @@ no balloon to look for, so 45 ms of work is free then too. But results that are 
 with no listening in between, so the work after them adds up to one pause.
 
 ## What's proved
-- A block of samples reaches the decoder only if the lock detector said `locked` after it was read.
-  After a loss of lock, nothing is read until a retune has locked. This trusts the chip's detector
-  to latch, and a retune to empty its queue.
-- A balloon's track changes only when `listen` returns a packet with its identity, and every packet
-  that's returned has passed its checksum.
-- A report's totals start from nothing when its balloon is followed. They change only when `listen`
-  returns its packet, and then gain exactly that packet.
-- A flight has ended just when its count has reached its give-up time. The count is zero while the
-  balloon is tracked, and each block of samples adds at most its own length, and nothing if the
-  oscillator was unlocked. That every locked block does count is only tested.
-- `lost` is only returned for a missing balloon, and at most once between its packets. `ended` is
-  only returned once, for a flight that has ended, and after `lost` if the balloon was ever heard.
-  No packet of its comes after that. No samples are read, and no timeout is returned, while a loss
-  or an ending is still to be announced. The oldest is picked, with ties going to the lower
-  identity. That a notice costs no packet is only tested.
-- `forget` drops that balloon's track and report, and no other. The receiver is no longer held for
-  it, and another balloon's burst isn't cut short.
-- `point` is refused just when the balloon is tracked, has ended or isn't followed. The refusal says
-  which, and changes nothing. Pointing changes no report or track, and drops no notice.
-- After a pointing, the scheduler decides again at once, unless it's listening for a burst. It then
-  begins the latest pointing's look, unless the chip is already tuned for a burst. The look is tuned
-  to hear that frequency, is planned for at least a longest period, and leaves the watch as it was.
-  The scheduler gives none of its time to a burst or a watch. How long it waits to begin, what ends
-  it early and where the search goes afterward are only tested.
-- The scheduler never picks a burst that overlaps the next burst of a balloon that's been unheard
-  for longer, or equally long with a lower identity. It only waits or searches while every burst
-  that's due has to give way by that rule, to another burst or to a search that has claimed the
-  receiver. It plans to decide again by the time one doesn't. The receiver then stays on the chosen
-  burst's tuning until its packet comes or its window closes. Predicting the bursts is only tested,
-  and so is who gets heard over a whole flight.
-- The receiver never idles while there's a balloon whose bursts can't be predicted. Such balloons
-  are given the search in turn, apart from the looks that follow pointings, and among those that
-  have never had a turn, the lowest identity goes first. One that's watched or was last heard over
-  ten minutes ago has no turn while another's period is being learned. Where the search then tunes
-  is only tested.
-- After each of its packets, at most ten of a balloon's predicted bursts are listened for in vain
-  before it counts as missing. Each of those windows is at most one period and 57 ms long.
-- A balloon that has no period yet, and isn't missing, begins a claim on the receiver just when its
-  claims since its last packet add up to less than 10 s. One that a look cuts short only counts for
-  the time that it had.
-- Neither the search for a missing balloon nor a watch claims the receiver over the next burst of
-  one that hasn't been heard since the last claim. The look that follows a pointing may. The shares
-  that they take from the others are only tested.
-- A packet says `restarted` exactly when "Limits" says, and its account then adds up to its own
-  number. Otherwise it adds up to exactly the gap in its balloon's sequence numbers. Which reason
-  each burst gets is only tested.
-- The frequency that `listen` and `track` give is never the mirror. It's within 43 kHz of where
-  the latest packet was sent, and a mirror is over 500 kHz away. This assumes that the packets came
-  through the chip's filter, and that the balloon never moves by over 400 kHz from one packet to the
-  next. It may move any distance at a restart that's reported, or while its bursts are missed for
-  over ten minutes. That a frequency is given at all is only tested, and so is that it's right to
-  200 Hz. It can be a little further out if another burst overlaps the packet on the same channel.
-- The first packet from a balloon that was missing has no frequency, and its track then keeps no
-  earlier sighting to confirm one by. So it may have moved any distance meanwhile.
+These rules hold for every call that doesn't panic. None says that a packet will be heard, or that a
+balloon which is still sending won't go missing. Both are only tested.
+
+### The chip
+- Samples are only decoded if the lock detector said `locked` after they were read. After a loss of
+  lock, nothing is read until a retune has locked. This trusts the chip's detector to latch, and a
+  retune to empty its queue.
 - The oscillator is never tuned to where it whistles.
 - A calibration takes at most seven tries. That it finds the band is tested, for every pair of an
   old and a new band.
+
+### Packets and frequencies
+- A balloon's track changes only when `listen` returns a packet with its identity, and every packet
+  that's returned has passed its checksum.
+- A packet says `restarted` exactly when "Limits" says, and its missed bursts then add up to its own
+  number. Otherwise they add up to exactly the gap in its balloon's numbers. Which reason each burst
+  gets is only tested.
+- If a balloon never moves by over 400 kHz from one packet to the next, `listen` and `track` never
+  give its mirror. They're within 43 kHz of where its latest packet was sent, and a mirror is over
+  500 kHz away. It may move any distance at a restart that's reported, or while its bursts are
+  missed for over ten minutes. This trusts the chip's filter.
+- The first packet from a balloon that was missing has no frequency, and no earlier packet is used
+  to confirm one. So it may have moved any distance meanwhile.
+
+That a frequency is given at all is only tested, and so is that it's right to 200 Hz. It can be a
+little further out if another burst overlaps the packet on the same channel.
+
+### Reports, notices and calls
+- A report's totals start from nothing when its balloon is followed. They change only when `listen`
+  returns its packet, and then gain exactly that packet.
+- A flight has ended just when its report's `listened` has reached its give-up time. That's zero
+  while the balloon is tracked, and grows by no more than the samples that are read with the
+  oscillator locked. That all of those do count is only tested.
+- `lost` is only returned for a missing balloon, and at most once between its packets.
+- `ended` is only returned once, for a flight that has ended, and after `lost` if the balloon was
+  ever heard. No packet from it comes after that.
+- A notice that's due is returned before any more samples are read, and before any timeout. The
+  oldest goes first, with ties going to the lower identity. That it costs no packet is only tested.
+- `forget` drops that balloon's track and report, and no other. It frees the receiver from that
+  balloon, and doesn't cut short a tracked one's burst.
+- `point` is refused just when the balloon is tracked, has ended or isn't followed. The refusal says
+  which, and changes nothing. Pointing changes no report or track, and drops no notice.
+
+### Who gets the receiver
+These rules are about each decision, given the bursts that the driver predicts. The predictions are
+only tested, and so are who gets heard over a whole flight and the shares in "Missing balloons".
+A search or a watch *claims* the receiver when it may take it from tracked balloons' bursts.
+
+- When tracked balloons' bursts overlap, the receiver never goes to the one that was heard more
+  recently, or in a tie, to the higher identity. A missing balloon has no such right, however long
+  it has been unheard.
+- A tracked balloon's predicted burst is only passed over for that rule, a claim or a pointing's
+  look. Otherwise the driver plans to turn to it in time, and stays until its packet comes or its
+  time is up.
+- After each of its packets, at most ten of a balloon's predicted bursts are listened for in vain
+  before it counts as missing. Each takes at most one period and 57 ms.
+- Balloons that are missing or have no period yet take turns at the search, and there's always a
+  turn under way unless the receiver is on a burst. Of those that have never had one, the lowest
+  identity goes first. Where a turn tunes and how long it lasts are only tested.
+- Some of them get no turn while another's period is being learned. It's only tested that they're
+  the ones that are watched, or were last heard over ten minutes ago.
+- A balloon that has no period yet, and isn't missing, claims the receiver on its turn just when its
+  claims since its last packet add up to less than 10 s. It's only tested that a claim which a look
+  cuts short gets its unused time back.
+- The search for a missing balloon, or a watch, never claims the next burst of a tracked balloon
+  that hasn't been heard since the last claim. A pointing's look may.
+- After a pointing, the latest pointing's look comes next, unless the receiver is already on a
+  burst. It's tuned to hear that frequency, and is planned for at least a longest period. It gives
+  none of its time to a burst or a watch, and leaves the balloon's own watch as it was. How long it
+  waits to begin, what ends it early and where the search goes afterward are only tested.
+
+A right tip still may not be heard. A look tunes in just one way, so another signal on its mirror
+can drown the balloon, and pointing again doesn't get past that.
 
 ## What's only tested
 - In generated flights, a referee checks that each burst is heard or missed as the conflict rule
