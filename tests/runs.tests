@@ -1,6 +1,7 @@
 // Restarts that each come within a minute of the one before are a run, as on a failing battery.
-import ../flight { fly, record, sequences, start, start_giving_up }
-import ../sky { Mishap, Transmitter }
+import ../flight { fly, following, record, sequences, start, start_giving_up }
+import ../sky { Mishap, Scenario, Sky, Transmitter }
+import ../tuner { Balloon, Reception, Tuner }
 
 const first = Transmitter { id: 1, frequency: 401_200_000, on_at: 100ms }
 const second = Transmitter { id: 2, frequency: 402_700_000, on_at: 400ms }
@@ -44,4 +45,72 @@ test "a balloon that keeps restarting leaves another its packets, and is still h
   expect apart > 1s or sequences(heard, 1).size >= 450
   later = fly(edit tuner, edit sky, 1_060s)
   expect later.any(each => each.packet.id == 1 and each.frequency is not none)
+}
+
+// Whether that time is 10 s or more into a run, going by the packets that had come by then.
+fn is_well_into_a_run(heard: [Reception], time: Duration) -> Bool {
+  var earliest = time, restarts = 0
+  for each in reverse heard {
+    if not each.restarted or each.sent_at + 60ms > time { continue }
+    if earliest - each.sent_at > 1m { break }
+    earliest = each.sent_at
+    restarts += 1
+  }
+
+  restarts >= 2 and time - earliest >= 10s
+}
+
+type ApartMillis = Int where 1_000 <= it <= 20_000
+type LongestMillis = Int where 1_000 <= it <= 30_000
+data Failure { apart: ApartMillis, longest: LongestMillis }
+
+const healthy = Transmitter { ..second, period: 250ms }
+
+// Balloon 1 keeps restarting from 10 s until 80 s.
+fn beside(failure: Failure, mishaps: List<Mishap> = []) -> (Tuner, Sky) {
+  apart = 1ms * failure.apart
+  transmitters = restarting(first, 10s, apart, 70s / apart + 2) + [healthy]
+  var tuner = following([healthy]), sky = Sky(Scenario { transmitters, mishaps })
+  tuner.follow(Balloon {
+    id: 1,
+    near: first.frequency,
+    longest_period: 1ms * failure.longest,
+  }) catch e {
+    panic("{e}")
+  }
+
+  (tuner, sky)
+}
+
+test "however a balloon keeps restarting, it takes at most an eighth from 10 s into the run" (
+  failure: Failure,
+) {
+  set_time_limit(120s)
+  var (tuner, sky) = beside(failure)
+  heard = fly(edit tuner, edit sky, 80s)
+  restarts = heard.filter(each => each.restarted)
+  numbers = Set.of(sequences(heard, 2))
+  var sent = 0, lost = 0
+  for number in 0..318 {
+    if not is_well_into_a_run(restarts, healthy.on_at + healthy.period * number - 20ms) { continue }
+    sent += 1
+    lost += Int(not numbers.has(number))
+  }
+
+  expect lost <= sent / 8
+}
+
+type FadeMillis = Int where 30_000 <= it <= 65_000
+
+test "however a balloon keeps restarting, it doesn't hold up another's watch" (
+  failure: Failure,
+  fades_at: FadeMillis,
+) {
+  set_time_limit(120s)
+  from = 1ms * fades_at
+  until = from + 5s
+  var (tuner, sky) = beside(failure, [Mishap { ..fade, from, until }])
+  heard = fly(edit tuner, edit sky, until + 1s)
+  expect heard.any(each => each.packet.id == 2 and each.sent_at > from)
+    or not is_well_into_a_run(heard, until)
 }
