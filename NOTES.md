@@ -7,6 +7,9 @@
 - Should looks be limited? They aren't, so a program that points again before each look is over
   keeps the receiver from the other balloons. That's taken to be its own choice, and not the silent
   balloon's doing (rule 7).
+- Is one restart a run? It's taken to need two, and then counts from the first. So a balloon that
+  restarts just once is learned like any other. A run goes by the packets that say `restarted`, so
+  it's over after a minute with none, even if the balloon was restarting unheard.
 
 ## Rules that must always hold
 1. No sample is accepted while the oscillator is unlocked.
@@ -18,7 +21,7 @@
    The count starts afresh at a restart, within the limits that README.md gives.
 5. A mirror is never reported as a balloon's frequency, within the limit that README.md gives.
 6. The receiver is never tuned onto one of its own whistles.
-7. A balloon that falls silent doesn't keep the receiver from the others.
+7. A balloon that's silent or keeps restarting doesn't keep the receiver from the others.
 8. A balloon that has been missing is never given a frequency that rests on a packet from before it
    went missing.
 9. Up to 45 ms of work after each packet costs no packets, once every balloon is found or has ended,
@@ -90,6 +93,10 @@
   dwell. One claims the receiver only if its claims since its last packet add up to less than 10 s,
   and the rest use spare time. A claim that has begun runs its whole length, unless a pointing cuts
   it short. Then only the time that it had counts, and the attempt hasn't failed.
+- From 10 s into a run of restarts until it's over, a balloon with no period isn't being learned. It
+  takes its turns at a dwell, but those give way to every watch, and only claim the receiver as the
+  search does, once it's missing. A dwell that began earlier in the run ends at those 10 s, and the
+  attempt hasn't failed.
 - The search for a lost balloon centers on its last frequency unless it has been pointed, widens by
   50 Hz a second, and goes on until its flight ends or it's forgotten.
 - A pointing starts a balloon's search afresh at the given frequency, until its next packet or

@@ -511,11 +511,17 @@ fn Tuner.deliver(edit self, frame: Frame, tuned: Tuning) -> Reception? {
   @stop_looking_for(id)
   edit sender = try @pursuits.get(id)
   if @may_be_missing { sender.earn_credit() }
-  was_missing = sender.is_missing()
+  was_predicted = sender.next_burst() is not none
   reception = sender.receive(frame, tuned)
 
   // A rationed dwell only reckoned with the bursts that could be predicted when it began.
-  if @dwell?.purpose == :rationed and (was_missing or sender.next_burst() is none) { @dwell = none }
+  is_change = if sender.next_burst() is none {
+    sender.needs_learning(frame.starts_at)
+  } else {
+    not was_predicted
+  }
+
+  if @dwell?.purpose == :rationed and is_change { @dwell = none }
   reception
 }
 
@@ -654,7 +660,7 @@ fn Tuner.end_dwell_if_due(edit self, now: Duration) {
 
   dwell = @dwell else return
   if now < dwell.request.closes { return }
-  if edit @pursuits.get(dwell.request.id) is some(sought) { sought.listened_in_vain(:silent) }
+  if edit @pursuits.get(dwell.request.id) is some(sought) { sought.dwelt_in_vain(dwell) }
   @may_be_missing = true
   @dwell = none
 }
@@ -824,7 +830,7 @@ fn Tuner.next_to_dwell(self, now: Duration) -> Identity? {
     if each.next_burst() is not none { return none }
 
     // A balloon loses packets for as long as its period isn't known.
-    if each.dwell_purpose(now) is :rationed and @is_learning() { return none }
+    if each.dwell_purpose(now) is :rationed and @is_learning(now) { return none }
     (each.last_turn is not none, each.last_turn else 0s, id)
   })
 
@@ -832,8 +838,8 @@ fn Tuner.next_to_dwell(self, now: Duration) -> Identity? {
   id
 }
 
-fn Tuner.is_learning(self) -> Bool {
-  @pursuits.any((_, each) => each.next_burst() is none and not each.is_missing())
+fn Tuner.is_learning(self, now: Duration) -> Bool {
+  @pursuits.any((_, each) => each.needs_learning(now))
 }
 
 fn Tuner.hold(self) -> Request? {
@@ -1027,9 +1033,13 @@ spec fn is_next_in_turn(id: Identity, pursuits: Map<Identity, Pursuit>, now: Dur
     }
 }
 
-// A rationed search has no turn while another balloon's period is being learned.
+// A rationed search has no turn while another balloon's period is being learned, unless that one
+// keeps restarting.
 spec fn wants_a_dwell(sought: Pursuit, pursuits: Map<Identity, Pursuit>, now: Duration) -> Bool {
-  is_learning = any _, each in pursuits { each.next_burst() is none and not each.is_missing() }
+  is_learning = any _, each in pursuits {
+    each.next_burst() is none and not each.is_missing() and not each.keeps_restarting(now)
+  }
+
   sought.next_burst() is none and not (is_learning and sought.dwell_purpose(now) is :rationed)
 }
 

@@ -4,6 +4,7 @@ import ./account { Ledger, Missed, Reason }
 import ./decoder { Frame }
 import ./packet { Identity, Packet, burst_time }
 import ./report { Report, State, Totals }
+import ./restarts { Restarts }
 import ./schedule { Request, lead_time }
 import ./search { Look, Search }
 import ./track { Period, Track }
@@ -85,6 +86,9 @@ pub type Pursuit {
   // These only count while it has no frequency, and then they go on from one packet to the next.
   tries: Tries = Tries(),
 
+  // These go on from one packet to the next.
+  restarts: Restarts = Restarts(),
+
   // Its packets since a rationed search last took its bursts, while some balloon was missing.
   pub readonly credit: Size = 0,
 
@@ -110,9 +114,10 @@ pub data Burst { starts_at: Duration, request: Request }
 pub data Dwell { purpose: Purpose, tuning: Tuning, insists: Bool, request: Request }
 
 // A dwell learns the period of a balloon that isn't missing, or searches for one that is. The
-// search is rationed if the balloon is watched, or was last heard over ten minutes ago. The look
-// that follows a pointing is extra to the search.
-pub type Purpose = learning | search | rationed | pointed
+// search is rationed if the balloon is watched, or was last heard over ten minutes ago. One that
+// keeps restarting is listened for in spare time, but for the search's claims while it's missing.
+// The look that follows a pointing is extra to the search.
+pub type Purpose = learning | search | rationed | restarting | pointed
 
 // Whether the watched balloons have to give way to it.
 pub fn Dwell.outranks_watching(self) -> Bool {
@@ -237,7 +242,18 @@ pub fn Pursuit.aim_glance(self, glance: Glance) -> Tuning? {
 
 pub fn Pursuit.claim_glance(edit self) { @watch.claim_next() }
 
+// Whether it has no period, and is 10 s or more into a run of restarts. Each packet would otherwise
+// give it a new right to have its period learned.
+pub fn Pursuit.keeps_restarting(self, now: Duration) -> Bool {
+  @track?.period is none and @restarts.grace_ends_at(now) is some(time) and time <= now
+}
+
+pub fn Pursuit.needs_learning(self, now: Duration) -> Bool {
+  not @is_missing() and @track?.period is none and not @keeps_restarting(now)
+}
+
 pub fn Pursuit.dwell_purpose(self, now: Duration) -> Purpose {
+  if @keeps_restarting(now) { return :restarting }
   if not @is_missing() { return :learning }
   known = @track else return :search
   can_be_watched = known.period is not none and known.carrier is not none
@@ -270,20 +286,24 @@ pub fn Pursuit.start_dwell(edit self, now: Duration, promised_at: Duration?) -> 
     result.request.closes <= time
   }
 
-  // One that isn't missing insists just while its claims add up to less than 10 s.
+  // One that isn't missing insists just while its claims add up to less than 10 s, unless it keeps
+  // restarting.
   claim if not @is_missing() {
-    result.insists == (old @claimed < 10s)
+    result.insists == (old @claimed < 10s and not @keeps_restarting(now))
       and @claimed
         == old @claimed
           + if result.insists { result.request.closes - result.request.opens } else { 0s }
   }
 
   purpose = @dwell_purpose(now)
-  closes = now + @dwell_time()
+  var closes = now + @dwell_time()
+  if purpose is :learning and @restarts.grace_ends_at(now) is some(time) {
+    closes = min(closes, time)
+  }
 
   // One that has just been heard is likely to be there, so at first it needn't wait for spare time.
   look = if not @is_missing() and @aim(now) is some(tuned) {
-    insists = @claimed < claim_allowance
+    insists = purpose is :learning and @claimed < claim_allowance
     if insists { @claimed += closes - now }
     Look { tuning: tuned, insists }
   } else {
@@ -295,6 +315,13 @@ pub fn Pursuit.start_dwell(edit self, now: Duration, promised_at: Duration?) -> 
   @last_turn = now
   request = Request { id: @balloon.id, heard_at: @track?.heard_at, opens: now, closes }
   Dwell { purpose, tuning: look.tuning, insists: look.insists, request }
+}
+
+// Records that its dwell has run its time with no packet. One that only had what was left of a
+// run's first 10 s doesn't count as an attempt.
+pub fn Pursuit.dwelt_in_vain(edit self, dwell: Dwell) {
+  if dwell.purpose is :learning and @keeps_restarting(dwell.request.closes) { return }
+  @listened_in_vain(:silent)
 }
 
 // Records that its dwell has been cut short. A claim only counts for the time that it had.
@@ -380,6 +407,7 @@ pub fn Pursuit.receive(edit self, frame: Frame, tuned: Tuning) -> Reception {
     }
   }
 
+  if restarted { @restarts.record(frame.starts_at) }
   missed = if restarted { Missed { unwatched: unheard } } else { @ledger.close(unheard) }
   totals = @totals.with_packet(frame.starts_at, missed, restarted)
   self = Pursuit {
@@ -387,6 +415,7 @@ pub fn Pursuit.receive(edit self, frame: Frame, tuned: Tuning) -> Reception {
     track: next,
     totals,
     tries,
+    restarts: @restarts,
     credit: @credit,
     last_turn: frame.starts_at,
   }

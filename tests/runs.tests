@@ -114,3 +114,22 @@ test "however a balloon keeps restarting, it doesn't hold up another's watch" (
   expect heard.any(each => each.packet.id == 2 and each.sent_at > from)
     or not is_well_into_a_run(heard, until)
 }
+
+test "a claim that began early in a run ends 10 s into it, and doesn't count as an attempt" {
+  lives = restarting(first, 20s, 7s, 3).filter(each => each.off_at is not none)
+  var (tuner, _) = start([second]), sky = Sky(Scenario { transmitters: lives + [second] })
+  tuner.follow(Balloon { id: 1, near: first.frequency, longest_period: 1m })
+  _ = fly(edit tuner, edit sky, 28s)
+  expect tuner.report(1)?.totals.restarts == 2
+  expect sequences(fly(edit tuner, edit sky, 80s), 2) == List.filled_by(50, i => 30 + i)
+  expect record(edit tuner, edit sky, 330s).said() == []
+  expect record(edit tuner, edit sky, 340s).said() == [:lost(1)]
+}
+
+test "a balloon that has moved is still searched for while another keeps restarting" {
+  moved = Transmitter { id: 2, frequency: second.frequency + 30_000, on_at: 60_400ms }
+  failing = restarting(first, 10s, each(1s, 3s, 10s), 150)
+  var (tuner, sky) = start(failing + [Transmitter { ..second, off_at: 50s }, moved])
+  _ = fly(edit tuner, edit sky, 150s)
+  expect tuner.report(2)?.totals.restarts == 1
+}
