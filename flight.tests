@@ -1,5 +1,5 @@
 // Helpers for tests that fly simulated balloons.
-import ./radio { Radio }
+import ./radio { Frequency, Radio }
 import ./sky { Mishap, Scenario, Sky, Transmitter, Truth }
 import ./tuner { Balloon, GiveUpTime, Heard, Identity, Missed, Reception, Tuner }
 
@@ -102,6 +102,26 @@ pub fn record(edit tuner: Tuner, edit sky: Sky, until: Duration, work: Duration 
     }
 
     sky.pass(work)
+  }
+
+  log
+}
+
+// The same, for a program that passes on a scanner's tips at that pace, and ignores refusals.
+pub fn record_and_point(
+  edit tuner: Tuner,
+  edit sky: Sky,
+  until: Duration,
+  apart: Duration,
+  tips: [(Identity, Frequency)],
+) -> Log {
+  var log = Log {}, next_at = sky.time.round_down(10ms)
+  while sky.time < until {
+    for (id, frequency) in tips { tuner.point(id, frequency) catch _ {} }
+    next_at += apart
+    Log { packets, notices } = record(edit tuner, edit sky, min(next_at, until))
+    log.packets.extend(packets)
+    log.notices.extend(notices)
   }
 
   log
