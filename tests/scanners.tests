@@ -1,7 +1,10 @@
 // A program that passes on a scanner's sweeps points a balloon again and again.
-import ../flight { fly, record, record_and_point, senders, sequences, start, start_giving_up }
+import ../flight {
+  fly, following, record, record_and_point, senders, sequences, start, start_giving_up,
+}
 import ../sky { Mishap, Scenario, Sky, Transmitter }
-import ../tuner { Balloon }
+import ../radio { Frequency }
+import ../tuner { Balloon, Identity, Tuner }
 
 const first = Transmitter { id: 1, frequency: 401_200_000, on_at: 100ms }
 const second = Transmitter { id: 2, frequency: 402_700_000, on_at: 400ms }
@@ -59,4 +62,74 @@ test "a wrong tip can be corrected, even while its look is under way" {
   _ = fly(edit tuner, edit sky, corrected_at)
   tuner.point(2, 403_000_000)
   expect senders(record(edit tuner, edit sky, by).packets).has(2)
+}
+
+type PaceMillis = Int where 10 <= it <= 4_000
+type LongestMillis = Int where 200 <= it <= 600
+type Longests = List<LongestMillis> where 1 <= it.size <= 3
+type PeriodMillis = Int where 200 <= it <= 4_000
+
+// Follows balloons that never send, and returns a tip for each.
+fn follow_silent(edit tuner: Tuner, longests: [Duration]) -> List<(Identity, Frequency)> {
+  List.filled_by(longests.size, i => {
+    id = u16(10 + i)
+    tuner.follow(Balloon { id, near: nowhere, longest_period: longests[i] }) catch e {
+      panic("{e}")
+    }
+
+    (id, nowhere)
+  })
+}
+
+test "however silent balloons are pointed, each takes one look in ten of its longest periods" (
+  longests: Longests,
+  pace: PaceMillis,
+  millis: PeriodMillis,
+) {
+  set_time_limit(120s)
+  live = Transmitter { ..first, period: 1ms * millis }
+  var tuner = following([live]), sky = Sky(Scenario { transmitters: [live] })
+  _ = fly(edit tuner, edit sky, live.period * 3)
+  tips = follow_silent(edit tuner, longests.map(each => 1ms * each))
+  heard = record_and_point(edit tuner, edit sky, sky.time + 60s, 1ms * pace, tips).packets
+
+  // A dwell costs the bursts that come within 150 ms more than a longest period.
+  costs = longests.map(each => (each + 150).ceil_div(millis))
+  worst = costs.max() else panic("there's at least one")
+  looks = List.filled_by(longests.size, i => costs[i] * (6_000 / longests[i] + 1)).sum()
+  claims = worst * (60_000 / (8 * (longests.min() else panic("there's at least one"))) + 1)
+  expect heard.size >= max(60_000 / millis - looks - claims, 60_000 / millis / (2 * worst + 1))
+
+  // A look can follow a claim of the search, but not another look.
+  expect heard.all(each => each.missed.total() <= 2 * worst)
+}
+
+type Silent = Int where 1 <= it <= 12
+type Tenths = Int where 2 <= it <= 40
+
+// Ten silent balloons have looks enough to fill all the time, and a period of 2 s or 4 s keeps in
+// step with the looks of one.
+test "however silent balloons are pointed, another is found after its launch or a fade" (
+  silent: Silent,
+  pace: PaceMillis,
+  tenths: Tenths,
+  phase: u8,
+  was_heard: Bool,
+) {
+  set_time_limit(120s)
+  period = each(2s, 100ms * tenths)
+  sought = Transmitter { ..first, period, on_at: period * Int(phase) / 256 }
+  fade = Mishap {
+    trouble: :fade(1),
+    from: if was_heard { period * 3 } else { 0s },
+    until: period * 12,
+  }
+
+  var tuner = following([sought]), sky = Sky(Scenario { transmitters: [sought], mishaps: [fade] })
+  _ = fly(edit tuner, edit sky, period * 10)
+  tips = follow_silent(edit tuner, List.filled(silent, 200ms))
+  while tuner.is_missing(1) {
+    expect sky.time < fade.until + (period + 2s) * 20
+    _ = record_and_point(edit tuner, edit sky, sky.time + 1ms * pace, 1ms * pace, tips)
+  }
 }
