@@ -1,12 +1,9 @@
 # Notes
 
 ## Open questions about the spec
-- If a second balloon is pointed before the first one's look has begun, is that look dropped? It's
-  taken to be still owed, since each pointing gets a look. The latest goes first, and the others
-  follow it. A look that has begun is cut short for good.
-- Should looks be limited? They aren't, so a program that points again before each look is over
-  keeps the receiver from the other balloons. That's taken to be its own choice, and not the silent
-  balloon's doing (rule 7).
+- May a look wait for longer than the three limits on looks require? It does where it would
+  otherwise break rule 7 or keep a search from its spread. See "A further look" below. With the
+  default periods and a few balloons, that's rare and lasts at most 2 s.
 - Is one restart a run? It's taken to need two, and then counts from the first. So a balloon that
   restarts just once is learned like any other. A run goes by the packets that say `restarted`, so
   it's over after a minute with none, even if the balloon was restarting unheard.
@@ -21,7 +18,8 @@
    The count starts afresh at a restart, within the limits that README.md gives.
 5. A mirror is never reported as a balloon's frequency, within the limit that README.md gives.
 6. The receiver is never tuned onto one of its own whistles.
-7. A balloon that's silent or keeps restarting doesn't keep the receiver from the others.
+7. A balloon that's silent or keeps restarting doesn't keep the receiver from the others, however
+   often it's pointed.
 8. A balloon that has been missing is never given a frequency that rests on a packet from before it
    went missing.
 9. Up to 45 ms of work after each packet costs no packets, once every balloon is found or has ended,
@@ -91,7 +89,7 @@
   hasn't been heard since the last claim.
 - Until it has a period, a balloon's bursts can't be predicted, so each of its five attempts is a
   dwell. One claims the receiver only if its claims since its last packet add up to less than 10 s,
-  and the rest use spare time. A claim that has begun runs its whole length, unless a pointing cuts
+  and the rest use spare time. A claim that has begun runs its whole length, unless a look cuts
   it short. Then only the time that it had counts, and the attempt hasn't failed.
 - From 10 s into a run of restarts until it's over, a balloon with no period isn't being learned. It
   takes its turns at a dwell, but those give way to every watch, and only claim the receiver as the
@@ -100,14 +98,25 @@
 - The search for a lost balloon centers on its last frequency unless it has been pointed, widens by
   50 Hz a second, and goes on until its flight ends or it's forgotten.
 - A pointing starts a balloon's search afresh at the given frequency, until its next packet or
-  pointing. If it has been heard, the widening and its last known drift count from the look. Its
-  track and its watch stay where they were, and so does whether its search is rationed.
-- Each pointing gets a look, which is one dwell on that frequency and ends if the balloon is heard.
-  It cuts short any other dwell, and takes the receiver from every burst and watch, even the
-  balloon's own watch or the burst of one that has been unheard for longer.
-- A look begins in the next `listen`, once any burst that's under way ends. That's a predicted
-  burst, tracked or watched, that the receiver is already waiting for or has in its queue. A packet
-  that a dwell happens to be hearing is lost with the dwell.
+  pointing. If it has been heard, the widening and its last known drift count from its next look or
+  dwell. Its track and its watch stay where they were, and so does whether its search is rationed.
+- A pointed balloon is owed one look, which is one dwell at its latest tip and ends if the balloon is
+  heard. It cuts short any dwell but a look, and takes the receiver from every burst and watch, even
+  the balloon's own watch or the burst of one that has been unheard for longer.
+- While a balloon stays unheard, its looks begin at least ten of its longest periods apart. That's
+  its measured period, if that's above `longest_period`.
+- No look begins until each balloon that lost a burst to the last one has been heard or gone
+  missing. One that has no period, and isn't missing, is taken to have lost a burst.
+- A further look, for a balloon that has stayed unheard or is in a run of restarts, also waits until
+  some dwell has run its whole length since its last. Nor does it cut short a claim of the search
+  that has been cut short before.
+- Of the looks that may begin, the one owed longest goes first. Another pointing doesn't change its
+  place. The balloon's packet cancels it.
+- A look begins as soon as it may, once any burst that's under way ends. That's a predicted burst,
+  tracked or watched, that the receiver is already waiting for or has in its queue. A packet that a
+  dwell happens to be hearing is lost with the dwell.
+- A look isn't a turn at the search. A search whose dwell it cuts short keeps its turn, and makes
+  that dwell again. If it was a claim, it's made again as the search's next claim.
 - A look is extra to the one dwell in eight and the one packet in fifty. But it's a claim, so the
   next claim of a search or a watch is put off until the balloons in its way have been heard.
 - Pointing is refused for a balloon that's tracked, has ended or isn't followed. That goes by its

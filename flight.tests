@@ -117,7 +117,10 @@ pub fn record_and_point(
 ) -> Log {
   var log = Log {}, next_at = sky.time.round_down(10ms)
   while sky.time < until {
-    for (id, frequency) in tips { tuner.point(id, frequency) catch _ {} }
+    for (id, frequency) in tips {
+      tuner.point(id, frequency) catch _ {}
+    }
+
     next_at += apart
     Log { packets, notices } = record(edit tuner, edit sky, min(next_at, until))
     log.packets.extend(packets)

@@ -53,8 +53,6 @@ PointingRefused is Shown {
   }
 }
 
-data Pointing { id: Identity, frequency: Frequency }
-
 // What the receiver does until the next decision. It's either serving a predicted burst, or using
 // the time before one.
 data Job {
@@ -85,11 +83,14 @@ pub type Tuner {
   claimed_burst: Request? = none,  // A watched balloon's burst that insists on the receiver.
   insisted_at: Duration? = none,   // When a dwell or a watch last began to insist.
 
-  // The pointings whose looks haven't begun. The latest is last, and has its look first.
-  pointings: List<Pointing> = [],
+  // The balloons that are owed a look, beginning with the one that has been owed it longest.
+  owed_looks: List<Identity> = [],
 
-  // Once a burst has been served since the pointing, a look doesn't wait for another.
+  // Once a burst has been served since a look fell due, it doesn't wait for another.
   look_may_wait: Bool = false,
+
+  // When the latest dwell began that ran its whole length, not counting looks.
+  dwelt_at: Duration? = none,
 
   // While this is false, the balloons don't have to be looked over after every block.
   may_be_missing: Bool = false,
@@ -102,7 +103,7 @@ pub type Tuner {
   claim if @dwell is some(dwell) { @pursuits.has(dwell.request.id) }
   claim if @job?.serves is some(served) { @pursuits.has(served.id) }
   claim if @claimed_burst is some(watched) { @pursuits.has(watched.id) }
-  claim every each in @pointings { @pursuits.has(each.id) }
+  claim every id in @owed_looks { @pursuits.has(id) }
 
   // A look outranks every balloon that has been heard.
   claim if @dwell is some(look) and look.purpose is :pointed {
@@ -143,8 +144,8 @@ pub fn Tuner.follow(edit self, balloon: Balloon) fails AlreadyFollowed {
   @pursuits[balloon.id] = Pursuit(balloon)
 }
 
-// Tells the search where a missing or never-heard balloon is. `listen` then looks there at once,
-// for one longest period, whatever that costs the other balloons.
+// Tells the search where a missing or never-heard balloon is. `listen` then looks there for one
+// longest period, at once unless the look has to wait because there has just been another.
 pub fn Tuner.point(edit self, id: Identity, frequency: Frequency) fails PointingRefused {
   claim match (old self).report(id)?.state {
     none => fails PointingRefused.not_followed(id)
@@ -160,14 +161,17 @@ pub fn Tuner.point(edit self, id: Identity, frequency: Frequency) fails Pointing
       and @told(other) == (old self).told(other)
   }
 
-  // Its look is the next to begin, and only a burst keeps the receiver until then.
+  // It's owed one look, at this tip, and keeps any place that it had in the line.
   claim if succeeds {
-    @pointings.last() == Pointing { id, frequency }
-      and if old @job is some(job) and job.is_for_a_burst() {
-        @job == job
-      } else {
-        @job is none and @is_look_due()
-      }
+    @pursuits.get(id)?.pointed_at() == frequency
+      and @owed_looks
+        == if (old @owed_looks).has(id) { old @owed_looks } else { old @owed_looks + [id] }
+  }
+
+  // No dwell is cut short yet, and only a burst puts off the decision on a new look.
+  claim @dwell == old @dwell
+  claim if succeeds and not (old @owed_looks).has(id) {
+    @job == if old @job is some(job) and job.is_for_a_burst() { job } else { none }
   }
 
   match @report(id)?.state {
@@ -177,15 +181,12 @@ pub fn Tuner.point(edit self, id: Identity, frequency: Frequency) fails Pointing
     some(:never_heard | :missing) => {}
   }
 
-  @pointings.retain(each => each.id != id)
-  @pointings.push(Pointing { id, frequency })
+  edit sought = @pursuits.get(id) else panic("it's followed, and hasn't ended")
+  sought.point(frequency)
+  if @owed_looks.has(id) { return }
+  @owed_looks.push(id)
   @look_may_wait = true
-  if @job is some(job) {
-    if job.is_for_a_burst() { return }
-    @end_job(job.reached)
-  }
-
-  if @dwell?.purpose == :pointed { @dwell = none }
+  if @job is some(job) and not job.is_for_a_burst() { @end_job(job.reached) }
 }
 
 // Stops listening for a balloon, so that the search for one that has landed no longer costs the
@@ -230,7 +231,7 @@ fn Tuner.release(edit self, id: Identity) -> Pursuit? {
 fn Tuner.stop_looking_for(edit self, id: Identity) {
   if @dwell?.request.id == id { @dwell = none }
   if @claimed_burst?.id == id { @claimed_burst = none }
-  @pointings.retain(each => each.id != id)
+  @owed_looks.retain(each => each != id)
 }
 
 fn Tuner.followed(self, id: Identity) -> read Pursuit? { @pursuits.get(id) else @ended.get(id) }
@@ -555,14 +556,17 @@ fn Tuner.end_job(edit self, time: Duration) {
   claim counts_at_most(0s, old @pursuits, @pursuits)
 
   job = @job.take() else return
-  if job.serves is not none { @look_may_wait = false }
+  if job.serves is not none { @look_may_wait = @due_look(time) is none }
   @write_off(min(time, job.until + lead_time), :conflict)
 }
 
 fn Tuner.write_off(edit self, time: Duration, reason: account.Reason) {
   claim same_tracks(old @pursuits, @pursuits)
 
-  for _, edit each in @pursuits { each.write_off(time, reason) }
+  for _, edit each in @pursuits {
+    if @dwell?.purpose == :pointed { each.give_way_to_a_look(time) }
+    each.write_off(time, reason)
+  }
 }
 
 // Writes off the bursts that have begun, but not one that the chip is tuned for and still has in
@@ -610,21 +614,21 @@ fn Tuner.plan(edit self, now: Duration) -> Job {
   claim same_missing(old @pursuits, @pursuits)
   claim result == @next_job(now)
   claim @dwell is not none
-    or (@is_look_due() and result.is_for_a_burst())
+    or (@due_look(now) is not none and result.is_for_a_burst())
     or every _, each in @pursuits { each.next_burst() is not none }
 
   // A look that's due begins now, unless the chip is already tuned for a burst.
-  claim if (old self).is_look_due() and (old @pointings).last() is some(pointing) {
-    @has_begun_look(pointing, now)
-      or (result.is_for_a_burst() and @receiver.is_on(result.tuning) and @is_look_due())
+  claim if (old self).due_look(now) is some(id) {
+    @has_begun_look(id, now)
+      or (result.is_for_a_burst() and @receiver.is_on(result.tuning) and @due_look(now) == id)
   }
 
   @catch_up(now)
-  if @is_look_due() {
+  if @due_look(now) is some(id) {
     // It waits for a burst that the chip is already tuned for, which may be in its queue.
     job = @next_job(now)
     if @look_may_wait and job.is_for_a_burst() and @receiver.is_on(job.tuning) { return job }
-    @begin_look(now)
+    @begin_look(id, now)
   }
 
   @renew_dwell(now)
@@ -632,24 +636,40 @@ fn Tuner.plan(edit self, now: Duration) -> Job {
   @next_job(now)
 }
 
-// A look that's under way is only cut short by a later pointing, and `point` sees to that.
-fn Tuner.is_look_due(self) -> Bool { not @pointings.is_empty() and @dwell?.purpose != :pointed }
+// Of the looks that may begin, returns the balloon whose look has been owed longest.
+fn Tuner.due_look(self, now: Duration) -> Identity? {
+  if @owed_looks.is_empty() or @dwell?.purpose == :pointed { return none }
+  if @pursuits.any((_, each) => each.holds_up_looks()) { return none }
+  @owed_looks.first_where(id => @pursuits.get(id) is some(sought) and @may_look_for(sought, now))
+}
 
-// Gives the latest pointing its look, in place of any other dwell.
-fn Tuner.begin_look(edit self, now: Duration) {
+fn Tuner.may_look_for(self, sought: Pursuit, now: Duration) -> Bool {
+  if sought.next_look_at() is some(time) and now < time { return false }
+  earlier = sought.fruitless_look_at(now) else return true
+
+  // Looks could otherwise fill all the time, or keep cutting short the same dwell or claim.
+  @dwelt_at is some(time)
+    and time > earlier
+    and not (@dwell is some(dwell) and dwell.insists and dwell.is_retry)
+}
+
+// Gives the balloon its look, in place of any other dwell.
+fn Tuner.begin_look(edit self, id: Identity, now: Duration) {
   claim same_tracks(old @pursuits, @pursuits)
   claim counts_at_most(0s, old @pursuits, @pursuits)
   claim same_missing(old @pursuits, @pursuits)
-  claim (old @pointings).last() is some(pointing) and @has_begun_look(pointing, now)
+  claim @has_begun_look(id, now)
 
   if @dwell is some(dwell) and edit @pursuits.get(dwell.request.id) is some(owner) {
     owner.cut_short(dwell, now)
   }
 
-  Pointing { id, frequency } = @pointings.pop() else panic("a look is due")
-  edit sought = @pursuits.get(id) else panic("a pointing is dropped with its balloon")
-  @dwell = sought.start_look(frequency, now)
+  for _, edit each in @pursuits { each.give_way_to_a_look(now) }
+  edit sought = @pursuits.get(id) else panic("a look is dropped with its balloon")
+  @dwell = sought.start_look(now)
+  @owed_looks.retain(each => each != id)
   @insisted_at = now
+  @look_may_wait = true
 }
 
 fn Tuner.end_dwell_if_due(edit self, now: Duration) {
@@ -661,6 +681,7 @@ fn Tuner.end_dwell_if_due(edit self, now: Duration) {
   dwell = @dwell else return
   if now < dwell.request.closes { return }
   if edit @pursuits.get(dwell.request.id) is some(sought) { sought.dwelt_in_vain(dwell) }
+  if dwell.purpose is not :pointed { @dwelt_at = dwell.request.opens }
   @may_be_missing = true
   @dwell = none
 }
@@ -929,6 +950,12 @@ fn Tuner.next_job(self, now: Duration) -> Job {
     job = @with_watching(job, bursts, now)
   }
 
+  for id in @owed_looks {
+    if @pursuits.get(id)?.next_look_at() is some(time) and time > now {
+      job.until = min(job.until, time)
+    }
+  }
+
   // When a burst that gave way goes by, the same balloon's next one has to be considered.
   for burst in bursts { job.until = min(job.until, burst.starts_at) }
 
@@ -986,10 +1013,10 @@ spec fn Tuner.idles_needlessly(self) -> Bool {
     and any _, each in @pursuits { each.next_burst() is none }
 }
 
-spec fn Tuner.has_begun_look(self, pointing: Pointing, now: Duration) -> Bool {
+spec fn Tuner.has_begun_look(self, id: Identity, now: Duration) -> Bool {
   @dwell is some(look)
-    and @pursuits.get(pointing.id) is some(sought)
-    and pursuit.is_a_look(look, sought.balloon, pointing.frequency, now)
+    and @pursuits.get(id) is some(sought)
+    and pursuit.is_a_look(look, sought.balloon, sought.pointed_at(), now)
 }
 
 // Whether a burst has to give way, to a search or to another balloon's next burst.

@@ -52,6 +52,9 @@ const claim_allowance = 10s
 // A rationed search may take one burst from a balloon for this many of its packets.
 const packets_per_burst = 50
 
+// While a balloon stays unheard, its looks begin at least this many of its longest periods apart.
+const periods_per_look = 10
+
 // A burst may be this far from its predicted time, and further for each period of the prediction.
 const margin = 4ms
 const margin_per_period = 1ms
@@ -83,6 +86,10 @@ pub type Pursuit {
   // What the search goes by, if the balloon has been pointed since its latest packet.
   tip: Tip? = none,
 
+  // When its latest look began, and whether it has lost a burst to any since its latest packet.
+  pub readonly looked_at: Duration? = none,
+  lost_to_a_look: Bool = false,
+
   // These only count while it has no frequency, and then they go on from one packet to the next.
   tries: Tries = Tries(),
 
@@ -105,13 +112,19 @@ pub type Pursuit {
   claim @is_missing() or (@listened == 0s and not @is_announced)
   claim every pub method except [receive, observe] { @listened == old @listened }
 
-// These stand in for the frequency where the balloon was expected, and for its track.
-data Tip { near: Frequency, lost: Track? }
+// `point` has no clock, so a tip is dated by the first dwell that goes by it.
+data Tip { near: Frequency, at: Duration? = none }
 
 pub data Burst { starts_at: Duration, request: Request }
 
 // A balloon whose bursts can't be predicted is listened for throughout its longest period.
-pub data Dwell { purpose: Purpose, tuning: Tuning, insists: Bool, request: Request }
+pub data Dwell {
+  purpose: Purpose,
+  tuning: Tuning,
+  insists: Bool,
+  request: Request,
+  is_retry: Bool = false,  // Whether it's being made again, because a look cut it short.
+}
 
 // A dwell learns the period of a balloon that isn't missing, or searches for one that is. The
 // search is rationed if the balloon is watched, or was last heard over ten minutes ago. One that
@@ -180,13 +193,14 @@ pub spec fn Pursuit.attempts_left(self) -> Int {
   if @is_missing() { 0 } else { 10 - @failures - @excused }
 }
 
-// This allows a little extra, since a crystal changes as it cools.
 fn Pursuit.longest_period(self) -> Duration {
-  longest = max(@balloon.longest_period, @track?.period else @balloon.longest_period)
-  longest + longest / 64
+  max(@balloon.longest_period, @track?.period else @balloon.longest_period)
 }
 
-fn Pursuit.dwell_time(self) -> Duration { lead_time + @longest_period() + burst_time }
+// This allows a little extra, since a crystal changes as it cools.
+fn Pursuit.longest_wait(self) -> Duration { @longest_period() + @longest_period() / 64 }
+
+fn Pursuit.dwell_time(self) -> Duration { lead_time + @longest_wait() + burst_time }
 
 // Returns none if the balloon is missing, or its period isn't known yet.
 pub fn Pursuit.next_burst(self) -> Burst? {
@@ -308,13 +322,21 @@ pub fn Pursuit.start_dwell(edit self, now: Duration, promised_at: Duration?) -> 
     Look { tuning: tuned, insists }
   } else {
     may_insist = closes <= (promised_at else closes)
-    tip = @tip else Tip { near: @balloon.near, lost: @track }
-    @search.next(tip.near, @balloon.spread, tip.lost, now, may_insist, purpose is :rationed)
+    (near, lost) = @lead(now)
+    @search.next(near, @balloon.spread, lost, now, may_insist, purpose is :rationed)
   }
 
   @last_turn = now
   request = Request { id: @balloon.id, heard_at: @track?.heard_at, opens: now, closes }
-  Dwell { purpose, tuning: look.tuning, insists: look.insists, request }
+  Dwell { purpose, tuning: look.tuning, insists: look.insists, request, is_retry: look.is_retry }
+}
+
+// Returns the frequency and the track that the search goes by. A tip stands in for both.
+fn Pursuit.lead(edit self, now: Duration) -> (Frequency, Track?) {
+  edit tip = @tip else return (@balloon.near, @track)
+  at = tip.at else now
+  tip.at = at
+  (tip.near, @track.map(known => known.as_if_heard_on(tip.near, at)))
 }
 
 // Records that its dwell has run its time with no packet. One that only had what was left of a
@@ -324,7 +346,8 @@ pub fn Pursuit.dwelt_in_vain(edit self, dwell: Dwell) {
   @listened_in_vain(:silent)
 }
 
-// Records that its dwell has been cut short. A claim only counts for the time that it had.
+// Records that a look has cut its dwell short. A claim to learn its period only counts for the time
+// that it had. A search keeps its turn, and makes the dwell again.
 pub fn Pursuit.cut_short(edit self, dwell: Dwell, now: Duration) {
   spec unused = if dwell.purpose is :learning and dwell.insists {
     dwell.request.closes - now
@@ -337,22 +360,61 @@ pub fn Pursuit.cut_short(edit self, dwell: Dwell, now: Duration) {
   if dwell.purpose is :learning and dwell.insists and now < dwell.request.closes {
     @claimed -= dwell.request.closes - now
   }
+
+  if @is_missing() {
+    @search.cut_short(dwell.tuning, dwell.insists)
+    @last_turn = none
+  }
 }
 
-// Moves the search to that frequency, and returns the look that comes first. The look ranks as
-// never heard, so every burst gives way to it.
-pub fn Pursuit.start_look(edit self, frequency: Frequency, now: Duration) -> Dwell {
-  claim is_a_look(result, @balloon, frequency, now)
+// Moves the search to that frequency.
+pub fn Pursuit.point(edit self, frequency: Frequency) {
+  claim @pointed_at() == frequency
 
   // The watch goes on where it was.
   claim identical(@track, old @track) and identical(@watch, old @watch)
   claim identical(@ledger, old @ledger)
 
-  lost = @track.map(known => known.as_if_heard_on(frequency, now))
-  @tip = Tip { near: frequency, lost }
+  @tip = Tip { near: frequency }
   @search.start_afresh()
-  @last_turn = now
-  tuning = lost?.aim(now, 0) else Tuning(frequency, :above, :low)
+}
+
+// Where it's expected, which is its latest tip if it has one.
+pub spec fn Pursuit.pointed_at(self) -> Frequency { @tip?.near else @balloon.near }
+
+// The earliest that its next look may begin, if it has stayed unheard since the last.
+pub fn Pursuit.next_look_at(self) -> Duration? {
+  looked_at = try @looked_at
+  if @track is some(known) and known.heard_at + burst_time > looked_at { return none }
+  looked_at + @longest_period() * periods_per_look
+}
+
+// Its latest look, unless it has been heard since and isn't in a run of restarts.
+pub fn Pursuit.fruitless_look_at(self, now: Duration) -> Duration? {
+  if @next_look_at() is none and @restarts.grace_ends_at(now) is none { none } else { @looked_at }
+}
+
+// Records that a look has had the receiver until that time. If the balloon's bursts can't be
+// predicted, it's taken to have lost one.
+pub fn Pursuit.give_way_to_a_look(edit self, until: Duration) {
+  if @next_burst() is some(burst) and burst.starts_at > until { return }
+  @lost_to_a_look = true
+}
+
+pub fn Pursuit.holds_up_looks(self) -> Bool { @lost_to_a_look and not @is_missing() }
+
+// Returns a look at its latest tip. The look ranks as never heard, so every burst gives way to it.
+// It isn't a turn at the search, which might otherwise never get one.
+pub fn Pursuit.start_look(edit self, now: Duration) -> Dwell {
+  claim is_a_look(result, @balloon, (old self).pointed_at(), now) and @looked_at == now
+
+  // The watch goes on where it was.
+  claim identical(@track, old @track) and identical(@watch, old @watch)
+  claim identical(@ledger, old @ledger)
+
+  @looked_at = now
+  (near, _) = @lead(now)
+  tuning = @track?.as_if_heard_on(near, now).aim(now, 0) else Tuning(near, :above, :low)
   request = Request { id: @balloon.id, heard_at: none, opens: now, closes: now + @dwell_time() }
   Dwell { purpose: :pointed, tuning, insists: true, request }
 }
@@ -399,7 +461,7 @@ pub fn Pursuit.receive(edit self, frame: Frame, tuned: Tuning) -> Reception {
   if @track is some(known) {
     restarted = not known.is_continued_by(frame)
     if not restarted { unheard -= Int(known.sequence) + 1 }
-    next = known.after(frame, tuned, @longest_period())
+    next = known.after(frame, tuned, @longest_wait())
     if @is_missing() { next = next.unconfirmed() }
     if not restarted and known.carrier is none and next.carrier is none {
       tries = @tries
@@ -416,6 +478,7 @@ pub fn Pursuit.receive(edit self, frame: Frame, tuned: Tuning) -> Reception {
     totals,
     tries,
     restarts: @restarts,
+    looked_at: @looked_at,
     credit: @credit,
     last_turn: frame.starts_at,
   }

@@ -149,7 +149,8 @@ test "a balloon that was never heard is searched for as if it had been followed 
 ) {
   var pointed = Pursuit(balloon), fresh = Pursuit(Balloon { ..balloon, near: tip })
   _ = pointed.searches(0s, earlier)
-  expect pointed.start_look(tip, 1h).tuning.hears(tip)
+  pointed.point(tip)
+  expect pointed.start_look(1h).tuning.hears(tip)
   expect pointed.searches(1h, 200) == fresh.searches(1h, 200)
 }
 
@@ -172,7 +173,8 @@ test "a lost balloon is searched for as if it had just been lost at the tip" (ea
   _ = pointed.searches(20s, earlier)
   glance = pointed.next_glance() else panic("it has a period and a frequency")
   watched = pointed.aim_glance(glance)
-  expect pointed.start_look(404_200_000, 1h).tuning == Tuning(404_200_000, :below, :high)
+  pointed.point(404_200_000)
+  expect pointed.start_look(1h).tuning == Tuning(404_200_000, :below, :high)
   expect pointed.searches(1h, 200) == fresh.searches(1h, 200)
   expect pointed.next_glance() == glance and pointed.aim_glance(glance) == watched
 }

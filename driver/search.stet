@@ -24,7 +24,7 @@ const looks_per_step_outward = 6
 // A rationed claim is too dear to spend on a drift that was measured longer ago than this.
 const longest_drift = 10m
 
-pub data Look { tuning: Tuning, insists: Bool }
+pub data Look { tuning: Tuning, insists: Bool, is_retry: Bool = false }
 
 // The two kinds of dwell sweep separately, so that each kind visits every channel.
 pub type Search {
@@ -34,12 +34,26 @@ pub type Search {
   nearby: Sweep = Sweep {},
 }
 
-type Sweep { looks: Size = 0, step: Size = 0, passes: Size = 0 }
+type Sweep {
+  looks: Size = 0,
+  step: Size = 0,
+  passes: Size = 0,
+  unfinished: Tuning? = none,  // Its latest look, if that was cut short.
+}
 
 pub fn Search.new() -> Search { Search {} }
 
 // Begins every sweep again from its center. The count toward the next claim goes on.
 pub fn Search.start_afresh(edit self) { self = Search { yielded: @yielded } }
+
+// Has the latest look made again, so that its channel isn't skipped.
+pub fn Search.cut_short(edit self, tuned: Tuning, insisted: Bool) {
+  if not insisted { @yielded -= 1 }
+  edit sweep = if insisted { @insisting } else { @yielding }
+
+  // A sweep that has just been started afresh has no use for it.
+  if sweep.looks > 0 { sweep.unfinished = tuned }
+}
 
 pub fn Search.next(
   edit self,
@@ -56,6 +70,10 @@ pub fn Search.next(
   insists = may_insist and @yielded + 1 >= dwells_per_insistence
   @yielded = if insists { 0 } else { @yielded + 1 }
   edit sweep = if insists { @insisting } else { @yielding }
+  if sweep.unfinished.take() is some(again) {
+    return Look { tuning: again, insists, is_retry: true }
+  }
+
   look = sweep.looks
   sweep.looks += 1
   is_rare = insists and is_rationed

@@ -98,6 +98,51 @@ test "looks that cut short the learning of a period don't lose that balloon" {
   expect tuner.report(3)?.state == :tracked and tuner.track(3)?.period == 1s
 }
 
+// The slow one loses its burst at 60.1 s to the first look, and fades before the next if at all.
+test "a look waits until a balloon that lost a burst to the last is heard or goes missing" {
+  (fades_at, found_at) = each((1h, 70_400ms), (65s, 110_400ms))
+  slow = Transmitter { ..first, period: 10s }
+  hidden = Transmitter { id: 3, frequency: 404_550_000, on_at: 400ms }
+  fade = Mishap { trouble: :fade(1), from: fades_at, until: 2h }
+  var tuner = following([slow])
+  var sky = Sky(Scenario { transmitters: [slow, hidden], mishaps: [fade] })
+  _ = fly(edit tuner, edit sky, 59s)
+  tuner.follow(Balloon { id: 2, near: second.frequency, longest_period: 2s })
+  tuner.point(2, nowhere)
+  _ = fly(edit tuner, edit sky, 60_500ms)
+
+  // This one's dwell holds up the search, so only a look can find balloon 3.
+  expect tuner.forget(2)
+  tuner.follow(Balloon { id: 2, near: nowhere, longest_period: 2m })
+  tuner.follow(Balloon { id: 3, near: nowhere })
+  tuner.point(3, hidden.frequency)
+  heard = fly(edit tuner, edit sky, 120s)
+  expect heard.first_where(each => each.packet.id == 3)?.sent_at == found_at
+}
+
+// A look leaves the live one a gap of two bursts, and no claim of the search falls in this time.
+test "an unheard balloon's next look begins as soon as ten of its longest periods are up" {
+  var (tuner, sky) = start([first, dead])
+  _ = fly(edit tuner, edit sky, 25_500ms)
+  tuner.point(2, nowhere)
+  _ = fly(edit tuner, edit sky, 1s * each(26, 30, 45))
+  tuner.point(2, nowhere)
+  heard =
+    fly(edit tuner, edit sky, 70s).filter(each => each.sent_at > 29s and each.missed.total() > 0)
+  expect heard.map(each => (each.sent_at, each.missed.total())) == [(48_100ms, 2)]
+}
+
+test "a look doesn't wait for the ten periods if its balloon has been heard since the last" {
+  brief = Transmitter { id: 2, frequency: nowhere, on_at: 30_400ms, off_at: 33s }
+  hidden = Transmitter { id: 2, frequency: 404_000_000, on_at: 39_100ms }
+  var (tuner, sky) = start([first, dead, brief, hidden])
+  _ = fly(edit tuner, edit sky, 30s)
+  tuner.point(2, nowhere)
+  _ = fly(edit tuner, edit sky, 39s)
+  tuner.point(2, hidden.frequency)
+  expect senders(fly(edit tuner, edit sky, 40s)) == [2]
+}
+
 type PeriodMillis = Int where 200 <= it <= 700
 type Millis = Int where 0 <= it <= 3_000
 data Neighbor { period: PeriodMillis, phase: u8, dies: Bool }

@@ -91,8 +91,8 @@ test "a refusal says why" {
 
 test "each pointing has a look of one longest period, and the bursts in it are conflicts" {
   var (tuner, sky) = start([first, dead])
-  _ = fly(edit tuner, edit sky, 105_500ms)
-  for at in [105, 110, 115] {
+  for at in [105, 126, 147] {
+    _ = fly(edit tuner, edit sky, 1s * at + 500ms)
     tuner.point(2, nowhere)
     heard = fly(edit tuner, edit sky, 1s * at + 5_500ms)
     expect sequences(heard, 1) == [at + 3, at + 4, at + 5] and heard[0].missed.conflict == 2
@@ -154,20 +154,28 @@ fn hidden_pair() -> (Tuner, Sky) {
   (tuner, sky)
 }
 
-test "a look cuts short any other, and that one isn't taken up again" {
+test "a look cuts short a search's dwell" {
   var (tuner, sky) = hidden_pair()
-  if each(false, true) { tuner.point(each(u16(2), u16(3)), third.frequency) }
   expect fly(edit tuner, edit sky, 11s) == []
   tuner.point(2, nowhere)
   expect senders(fly(edit tuner, edit sky, 15s)) == [1, 1]
 }
 
-test "balloons that are pointed together each have a look, and the latest goes first" {
+test "a pointing doesn't cut a look short, even its own balloon's" {
+  var (tuner, sky) = hidden_pair()
+  tuner.point(3, third.frequency)
+  expect fly(edit tuner, edit sky, 11s) == []
+  tuner.point(each(u16(2), u16(3)), nowhere)
+  expect senders(fly(edit tuner, edit sky, 12s)) == [3]
+}
+
+// The second look waits until balloon 1, which lost a burst to the first, has been heard.
+test "balloons that are pointed together each have one look, and the first keeps its place" {
   var (tuner, sky) = hidden_pair()
   tuner.point(2, nowhere)
-  tuner.point(2, second.frequency)
   tuner.point(3, third.frequency)
-  expect senders(fly(edit tuner, edit sky, 14s)) == [3, 2, 1]
+  tuner.point(2, second.frequency)
+  expect senders(fly(edit tuner, edit sky, 14s)) == [2, 1, 3]
 }
 
 // The look tunes from above with the low filter, unless another way has worked for this balloon.
@@ -216,11 +224,11 @@ test "a look and the search after it are extra to the one packet in fifty" {
   var (tuner, sky) = start([first, dead])
   _ = fly(edit tuner, edit sky, 110_500ms)
   var heard = 0
-  for _ in 0..100 {
+  for _ in 0..50 {
     tuner.point(2, nowhere)
-    heard += fly(edit tuner, edit sky, sky.time + 10s).size
+    heard += fly(edit tuner, edit sky, sky.time + 20s).size
   }
 
-  // The looks take 200 of the thousand, and the search has its share of the rest.
-  expect 800 - 800 / 50 <= heard <= 800 - 800 / 100
+  // The looks take 100 of the thousand, and the search has its share of the rest.
+  expect 900 - 900 / 50 <= heard <= 900 - 900 / 100
 }

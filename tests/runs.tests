@@ -1,5 +1,5 @@
 // Restarts that each come within a minute of the one before are a run, as on a failing battery.
-import ../flight { fly, following, record, sequences, start, start_giving_up }
+import ../flight { fly, following, record, record_and_point, sequences, start, start_giving_up }
 import ../sky { Mishap, Scenario, Sky, Transmitter }
 import ../tuner { Balloon, Reception, Tuner }
 
@@ -132,4 +132,20 @@ test "a balloon that has moved is still searched for while another keeps restart
   var (tuner, sky) = start(failing + [Transmitter { ..second, off_at: 50s }, moved])
   _ = fly(edit tuner, edit sky, 150s)
   expect tuner.report(2)?.totals.restarts == 1
+}
+
+// It sends three quick bursts every 2 s, so it's missing again long before a look would be over.
+test "looks for a balloon that keeps restarting don't hold up another's watch" {
+  lives = List.filled_by(40, i => Transmitter {
+    ..first,
+    period: 100ms,
+    on_at: 2s * i + 500ms,
+    off_at: 2s * i + 750ms,
+  })
+
+  watched = Transmitter { ..second, period: 2s, on_at: 1_800ms }
+  var (tuner, sky) = start(lives + [watched], [Mishap { ..fade, from: 20s, until: 50s }])
+  _ = fly(edit tuner, edit sky, 40s)
+  log = record_and_point(edit tuner, edit sky, 60s, 10ms, [(1, first.frequency)])
+  expect sequences(log.packets, 2) != []
 }

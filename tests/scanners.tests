@@ -128,8 +128,10 @@ test "however silent balloons are pointed, another is found after its launch or 
   var tuner = following([sought]), sky = Sky(Scenario { transmitters: [sought], mishaps: [fade] })
   _ = fly(edit tuner, edit sky, period * 10)
   tips = follow_silent(edit tuner, List.filled(silent, 200ms))
+
+  // It may need four turns at the search, and each turn may have to wait for a round of looks.
   while tuner.is_missing(1) {
-    expect sky.time < fade.until + (period + 2s) * 20
+    expect sky.time < fade.until + (3_500ms * (silent + 1) + period) * 4
     _ = record_and_point(edit tuner, edit sky, sky.time + 1ms * pace, 1ms * pace, tips)
   }
 }
