@@ -30,6 +30,7 @@
 12. A report's totals are exactly the sums of the packets returned since the balloon was followed.
 13. Pointing leaves every report as it was, including the count toward giving up.
 14. A refused pointing changes nothing.
+15. Repeating a tip never stops the search from covering that balloon's spread.
 
 ## Other rules
 - The chip and the packets are made up, after radiosondes in the 400 MHz band.
