@@ -101,6 +101,10 @@
 - A pointing starts a balloon's search afresh at the given frequency, until its next packet or
   pointing. If it has been heard, the widening and its last known drift count from its next look or
   dwell. Its track and its watch stay where they were, and so does whether its search is rationed.
+- A tip within the balloon's `spread` of the one before, with no packet from it between, is a repeat.
+  The search doesn't start afresh: it goes on widening, and a sweep that's under way keeps to its
+  channels until it has covered the spread of the new tip. Each look tunes in the next of the four
+  ways.
 - A pointed balloon is owed one look, which is one dwell at its latest tip and ends if the balloon is
   heard. It cuts short any dwell but a look, and takes the receiver from every burst and watch, even
   the balloon's own watch or the burst of one that has been unheard for longer.

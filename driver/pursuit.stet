@@ -112,8 +112,9 @@ pub type Pursuit {
   claim @is_missing() or (@listened == 0s and not @is_announced)
   claim every pub method except [receive, observe] { @listened == old @listened }
 
-// `point` has no clock, so a tip is dated by the first dwell that goes by it.
-data Tip { near: Frequency, at: Duration? = none }
+// The latest tip. `point` has no clock, so a tip is dated by the first dwell that goes by it. A
+// repeat takes over `first_at` and `looks` from the tip before.
+data Tip { near: Frequency, at: Duration? = none, first_at: Duration? = none, looks: Size = 0 }
 
 pub data Burst { starts_at: Duration, request: Request }
 
@@ -322,8 +323,8 @@ pub fn Pursuit.start_dwell(edit self, now: Duration, promised_at: Duration?) -> 
     Look { tuning: tuned, insists }
   } else {
     may_insist = closes <= (promised_at else closes)
-    (near, lost) = @lead(now)
-    @search.next(near, @balloon.spread, lost, now, may_insist, purpose is :rationed)
+    (near, lost, head_start) = @lead(now)
+    @search.next(near, @balloon.spread, lost, now, may_insist, purpose is :rationed, head_start)
   }
 
   @last_turn = now
@@ -331,12 +332,13 @@ pub fn Pursuit.start_dwell(edit self, now: Duration, promised_at: Duration?) -> 
   Dwell { purpose, tuning: look.tuning, insists: look.insists, request, is_retry: look.is_retry }
 }
 
-// Returns the frequency and the track that the search goes by. A tip stands in for both.
-fn Pursuit.lead(edit self, now: Duration) -> (Frequency, Track?) {
-  edit tip = @tip else return (@balloon.near, @track)
-  at = tip.at else now
-  tip.at = at
-  (tip.near, @track.map(known => known.as_if_heard_on(tip.near, at)))
+// Returns the frequency and the track that the search goes by, since a tip stands in for both. The
+// time is how long the search had been going when the tip was last repeated.
+fn Pursuit.lead(edit self, now: Duration) -> (Frequency, Track?, Duration) {
+  edit tip = @tip else return (@balloon.near, @track, 0s)
+  (at, first_at) = (tip.at else now, tip.first_at else now)
+  tip = Tip { ..tip, at, first_at }
+  (tip.near, @track.map(known => known.as_if_heard_on(tip.near, at)), at - first_at)
 }
 
 // Records that its dwell has run its time with no packet. One that only had what was left of a
@@ -367,7 +369,7 @@ pub fn Pursuit.cut_short(edit self, dwell: Dwell, now: Duration) {
   }
 }
 
-// Moves the search to that frequency.
+// Moves the search to that frequency. It starts afresh there, unless this repeats the last tip.
 pub fn Pursuit.point(edit self, frequency: Frequency) {
   claim @pointed_at() == frequency
 
@@ -375,8 +377,19 @@ pub fn Pursuit.point(edit self, frequency: Frequency) {
   claim identical(@track, old @track) and identical(@watch, old @watch)
   claim identical(@ledger, old @ledger)
 
-  @tip = Tip { near: frequency }
-  @search.start_afresh()
+  // A repeat loses none of the search's progress.
+  claim if old @tip is some(last) and (frequency - last.near).abs() <= @balloon.spread {
+    identical(@search, old @search)
+      and @tip?.looks == last.looks
+      and @tip?.first_at == last.first_at
+  }
+
+  if @tip is some(last) and (frequency - last.near).abs() <= @balloon.spread {
+    @tip = Tip { ..last, near: frequency, at: none }
+  } else {
+    @tip = Tip { near: frequency }
+    @search.start_afresh()
+  }
 }
 
 // Where it's expected, which is its latest tip if it has one.
@@ -413,8 +426,11 @@ pub fn Pursuit.start_look(edit self, now: Duration) -> Dwell {
   claim identical(@ledger, old @ledger)
 
   @looked_at = now
-  (near, _) = @lead(now)
-  tuning = @track?.as_if_heard_on(near, now).aim(now, 0) else Tuning(near, :above, :low)
+  (near, _, _) = @lead(now)
+  edit tip = @tip else panic("a look follows a pointing")
+  tuning = @track?.as_if_heard_on(near, now).aim(now, tip.looks)
+    else Tuning.for_attempt(near, :above, :low, tip.looks)
+  tip.looks += 1
   request = Request { id: @balloon.id, heard_at: none, opens: now, closes: now + @dwell_time() }
   Dwell { purpose: :pointed, tuning, insists: true, request }
 }

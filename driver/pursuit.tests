@@ -178,3 +178,40 @@ test "a lost balloon is searched for as if it had just been lost at the tip" (ea
   expect pointed.searches(1h, 200) == fresh.searches(1h, 200)
   expect pointed.next_glance() == glance and pointed.aim_glance(glance) == watched
 }
+
+test "a repeated tip changes nothing in the search, and each look tunes in the next way" (
+  was_heard: Bool,
+) {
+  var once = if was_heard {
+    lost_on(402_100_000, 10s)
+  } else {
+    Pursuit(Balloon { id: 1, near: 402_100_000 })
+  }
+
+  once.point(404_200_000)
+  var repeated = copy once, ways = List<Tuning>()
+  for round in 0..40 {
+    repeated.point(404_200_000)
+    from = 1h + 20s * round
+    ways.push(repeated.start_look(from).tuning)
+
+    // Every third dwell is a guess, which allows for the drift since the latest tip.
+    expect repeated.searches(from, 9).chunks(3).map(each => copy each[1..])
+      == once.searches(from, 9).chunks(3).map(each => copy each[1..])
+  }
+
+  expect Set.of(ways[..4].map(each => each.oscillator)).size == 4 and ways[4..] == ways[..36]
+}
+
+test "a tip is a repeat if it's within the spread of the one before, with no packet between" {
+  (moved, is_heard, is_a_repeat) =
+    each((50_000, false, true), (-50_000, false, true), (50_001, false, false), (0, true, false))
+
+  var pursuit = Pursuit(Balloon { id: 1, near: 402_100_000 })
+  pursuit.point(404_200_000)
+  expect pursuit.start_look(1s).tuning.side == :above
+  if is_heard { _ = pursuit.hear(0, 2s) }
+  pursuit.point(404_200_000 + moved)
+  look = pursuit.start_look(1m).tuning
+  expect look.hears(404_200_000 + moved) and (look.side == :below) == is_a_repeat
+}

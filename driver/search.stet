@@ -38,6 +38,9 @@ type Sweep {
   looks: Size = 0,
   step: Size = 0,
   passes: Size = 0,
+
+  // Where the center was when this pass began. If the channels moved with it, some might be missed.
+  origin: Frequency? = none,
   unfinished: Tuning? = none,  // Its latest look, if that was cut short.
 }
 
@@ -63,6 +66,7 @@ pub fn Search.next(
   now: Duration,
   may_insist: Bool,
   is_rationed: Bool = false,
+  head_start: Duration = 0s,  // How long it had been widening before `lost` was heard.
 ) -> Look {
   claim result.insists == (may_insist and old @yielded >= 7)
   claim @yielded == if result.insists { 0 } else { old @yielded + 1 }
@@ -93,12 +97,12 @@ pub fn Search.next(
     return Look { tuning: @nearby.next_channel(known.last_frequency(), spread), insists }
   }
 
-  var reach = spread + widening * (now - known.heard_at).seconds()
+  var reach = spread + widening * (head_start + (now - known.heard_at)).seconds()
   if is_rare { reach = min(reach, sweep.doubled(spread)) }
   Look { tuning: sweep.next_channel(known.last_frequency(), reach), insists }
 }
 
-// How far the next channel is from the center, and where the stretch that it covers begins.
+// How far the next channel is from the origin, and where the stretch that it covers begins.
 fn Sweep.distance(self) -> Int { (@step + 1) / 2 * channel_step }
 fn Sweep.nearest_heard(self) -> Int { @distance() - channel_step / 2 }
 
@@ -114,18 +118,21 @@ fn Sweep.doubled(self, spread: Size) -> Int {
   reach
 }
 
-// Works outward from the center, on both sides in turn. Each pass tunes in another way.
+// Works outward on both sides in turn, until it has covered all that's within reach of the center.
+// Each pass tunes in another way.
 fn Sweep.next_channel(edit self, center: Frequency, reach: Int) -> Tuning {
-  room_above = min(reach, highest_frequency - center)
-  room_below = min(reach, center - lowest_frequency)
   loop {
+    origin = @origin else center
+    @origin = origin
+    room_above = center - origin + min(reach, highest_frequency - center)
+    room_below = origin - center + min(reach, center - lowest_frequency)
     distance = @distance()
     is_above = @step % 2 == 1
     nearest_heard = @nearest_heard()
     if @step == 0 or nearest_heard < if is_above { room_above } else { room_below } {
       @step += 1
       channel =
-        tuning.nearest_frequency(if is_above { center + distance } else { center - distance })
+        tuning.nearest_frequency(if is_above { origin + distance } else { origin - distance })
       return Tuning.for_attempt(channel, :above, :low, @passes)
     }
 
@@ -134,6 +141,7 @@ fn Sweep.next_channel(edit self, center: Frequency, reach: Int) -> Tuning {
     } else {
       @step = 0
       @passes += 1
+      @origin = none
     }
   }
 }

@@ -49,3 +49,13 @@ test "the search for a lost balloon starts where it was, and widens with time" {
   expect looks[0] == 403_100_000
   expect looks.min() == 403_100_000 - furthest
 }
+
+test "a pass skips no channel if its center moves, and the next one begins at the new center" {
+  var sweep = Sweep {}
+  looks = List.filled_by(
+    8,
+    i => sweep.next_channel(if i == 0 { 402_100_000 } else { 402_125_000 }, 25_000),
+  )
+  expect looks.map(look => channel_of(look) - 402_100_000)
+    == [0, 12_000, 24_000, 36_000, 48_000, 25_000, 37_000, 13_000]
+}
