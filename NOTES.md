@@ -23,7 +23,7 @@
 8. A balloon that has been missing is never given a frequency that rests on a packet from before it
    went missing.
 9. Up to 45 ms of work after each packet costs no packets, once every balloon is found or has ended,
-   and the sky is clear.
+   and the sky is clear. During a search it costs a tracked balloon nothing beyond the search's share.
 10. A flight never ends before its balloon has been missing for its whole give-up time of locked
     listening.
 11. Each loss and each ending is announced exactly once, unless the balloon is forgotten first.
@@ -67,8 +67,9 @@
   missing. So together they cost each other balloon at most one packet in fifty.
 - A rationed search has no dwell while another balloon's period is being learned. Its dwell ends
   when another missing balloon is heard, or one turns out to need its period learned.
-- Unless it has claimed the receiver, a rationed search also gives way to a burst that was written
-  off less than 3.2 ms ago, since that can still be caught.
+- Unless it has claimed the receiver, any dwell also gives way to a burst that began less than 3.2 ms
+  ago, since that can still be caught. After a packet, the chip is left tuned for a tracked balloon's
+  burst that's to begin within 51 ms.
 - Rationed claims are too rare to keep up with the widening search. Once they've covered the
   balloon's `spread`, half of them go over it again. The sweep beyond it turns back at twice the
   spread, and goes twice as far on each later pass. Their guess at where the balloon should be

@@ -53,6 +53,10 @@ PointingRefused is Shown {
   }
 }
 
+// A burst that began this long ago can still be caught, allowing for a retune and the sample before
+// its first bit.
+const turning_time: Duration = packet.preamble_time - radio.settling_time - radio.sample_time
+
 // What the receiver does until the next decision. It's either serving a predicted burst, or using
 // the time before one.
 data Job {
@@ -261,8 +265,8 @@ pub fn Tuner.report(self, id: Identity) -> Report? {
 }
 
 // Runs the receiver until a packet arrives from a balloon that's followed, a notice is due, or the
-// time is up. The next call carries on from there. Once every balloon is found, the chip is left
-// tuned for the next burst, so up to 45 ms of work after a packet costs nothing.
+// time is up. The next call carries on from there. The chip is left tuned for a burst that's about
+// to begin, so up to 45 ms of work after a packet costs the tracked balloons nothing.
 pub fn Tuner.listen(edit self, timeout: Duration) -> Heard uses Radio {
   // A track and its totals change only on a packet that bears its identity, and that's returned.
   claim every id: Identity {
@@ -314,7 +318,7 @@ pub fn Tuner.listen(edit self, timeout: Duration) -> Heard uses Radio {
 
     (heard, time) = @step()
     if heard is :packet(_) {
-      if @job is none and @can_predict_all() { @tune_ahead(Radio.now()) }
+      if @job is none { @tune_after_a_packet(Radio.now()) }
       return heard
     }
 
@@ -380,6 +384,20 @@ fn Tuner.tune_ahead(edit self, now: Duration) {
 
   @catch_up(now)
   if @upcoming() is some(next) { _ = @receiver.tune(next.tuning) }
+}
+
+// A search only gives up the chip for a burst that the program's work could otherwise cost.
+fn Tuner.tune_after_a_packet(edit self, now: Duration) {
+  claim same_tracks(old @pursuits, @pursuits) and @job == old @job
+  claim counts_at_most(0s, old @pursuits, @pursuits)
+
+  if @can_predict_all() { return @tune_ahead(now) }
+  if @dwell?.insists == true { return }
+  @catch_up(now - turning_time)
+  next = @upcoming() else return
+  if next.starts_at - now <= radio.queue_time or @late_burst(now) is not none {
+    _ = @receiver.tune(next.tuning)
+  }
 }
 
 // Listens for one block, and returns how far in time that has got.
@@ -453,8 +471,11 @@ fn Tuner.step(edit self) -> (Heard, Duration) {
     // served. If it did, a dead balloon might never be found to be missing.
     if @serves_other_than(frame.packet.id) {
       @end_job_if_due(accepted.ends_at)
-    } else {
+    } else if @can_predict_all() {
       @end_job(accepted.ends_at)
+    } else {
+      // A search shifts the blocks, which mustn't cost the burst that begins as this packet ends.
+      @end_job(accepted.ends_at - turning_time)
     }
 
     return (:packet(reception), accepted.ends_at)
@@ -944,7 +965,7 @@ fn Tuner.next_job(self, now: Duration) -> Job {
     job.tuning = next.tuning
   }
 
-  if @dwell?.purpose == :rationed and @hold() is none and @late_burst(now) is some((late, closes)) {
+  if @dwell is not none and @hold() is none and @late_burst(now) is some((late, closes)) {
     job = Job { ..job, tuning: late, until: min(job.until, closes), is_late: true }
   } else if @may_be_missing {
     job = @with_watching(job, bursts, now)
@@ -969,14 +990,16 @@ fn Tuner.next_job(self, now: Duration) -> Job {
 }
 
 // A burst that begins just as another's packet ends is written off, but with no search the receiver
-// would often be waiting on its tuning in time to catch it. A rationed search may not cost it that.
-// Returns the tuning for such a burst, and when it will be over.
+// would often be waiting on its tuning in time to catch it. A dwell in spare time may not cost it
+// that. Returns the tuning for such a burst, and when it will be over.
 fn Tuner.late_burst(self, now: Duration) -> (Tuning, Duration)? {
   for _, each in @pursuits {
-    began_at = each.last_missed_at() else continue
+    (some(began_at), some(next)) = (each.last_missed_at(), each.next_burst()) else continue
     closes = began_at + packet.burst_time + radio.block_time
     if now >= closes { continue }
-    tuning = each.aim(began_at) else panic("a burst has a track")
+
+    // It's the tuning for the next burst, which is the one that the chip may have been left on.
+    tuning = each.aim(next.starts_at) else panic("a burst has a track")
     if now < began_at + packet.preamble_time or @receiver.is_on(tuning) { return (tuning, closes) }
   }
 
