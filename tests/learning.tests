@@ -1,7 +1,7 @@
 // A balloon that's found in step with another has to claim the receiver until its period is known.
 import ../flight { fly, following, record, sequences }
 import ../sky { Scenario, Sky, Transmitter }
-import ../tuner { Balloon }
+import ../tuner { Balloon, Tuner }
 
 const first = Transmitter { id: 1, frequency: 401_200_000, on_at: 100ms }
 const second = Transmitter { id: 2, frequency: 402_700_000, on_at: 400ms }
@@ -30,4 +30,40 @@ test "so they do if one is found by pointing, and its flight doesn't end" {
   log = record(edit tuner, edit sky, 600s)
   expect log.notices == []
   expect sequences(log.packets, 1).size >= 29 and sequences(log.packets, 2).size >= 29
+}
+
+type PeriodMillis = Int where 1_000 <= it <= 6_000
+type Offset = Int where -50 <= it <= 50
+type Offsets = List<Offset> where 1 <= it.size <= 2
+type Percent = Int where 100 <= it <= 200
+
+// They are followed one after another, and pointed only so that the search takes less time.
+test "in a clear sky, balloons that send in step are never announced lost" (
+  millis: PeriodMillis,
+  longest: Percent,
+  offsets: Offsets,
+  delay: u8,
+) {
+  set_time_limit(120s)
+  period = 1ms * millis
+  transmitters = List.filled_by(offsets.size + 1, i => Transmitter {
+    id: u16(i),
+    frequency: 400_500_000 + 1_300_000 * i,
+    period,
+    on_at: 100ms + 1ms * (offsets.get(i - 1) else 0),
+  })
+
+  var tuner = Tuner(), sky = Sky(Scenario { transmitters })
+  for each in transmitters {
+    _ = fly(edit tuner, edit sky, sky.time + period * Int(delay) / 256)
+    tuner.follow(Balloon {
+      id: each.id,
+      near: each.frequency,
+      longest_period: period * longest / 100,
+    })
+
+    tuner.point(each.id, each.frequency)
+    expect record(edit tuner, edit sky, sky.time + period * 14).notices == []
+    expect tuner.track(each.id)?.period is not none
+  }
 }
