@@ -91,7 +91,8 @@
   hasn't been heard since the last claim.
 - Until it has a period, a balloon's bursts can't be predicted, so each of its five attempts is a
   dwell. One claims the receiver only if its claims since its last packet add up to less than 10 s,
-  and the rest use spare time. A claim that has begun runs its whole length, unless a look cuts
+  or have taken fewer than ten bursts from each other balloon that's still followed. The rest use
+  spare time. Only a tracked balloon's predicted bursts count as taken. A claim that has begun runs its whole length, unless a look cuts
   it short. Then only the time that it had counts, and the attempt hasn't failed.
 - From 10 s into a run of restarts until it's over, a balloon with no period isn't being learned. It
   takes its turns at a dwell, but those give way to every watch, and only claim the receiver as the

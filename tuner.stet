@@ -57,6 +57,12 @@ PointingRefused is Shown {
 // its first bit.
 const turning_time: Duration = packet.preamble_time - radio.settling_time - radio.sample_time
 
+// Past its first 10 s of claims, a balloon with no period stops once it has taken this many bursts
+// from any other.
+const burst_allowance = 10
+
+data Taking { claimant: Identity, victim: Identity }
+
 // What the receiver does until the next decision. It's either serving a predicted burst, or using
 // the time before one.
 data Job {
@@ -86,6 +92,9 @@ pub type Tuner {
   job: Job?,
   claimed_burst: Request? = none,  // A watched balloon's burst that insists on the receiver.
   insisted_at: Duration? = none,   // When a dwell or a watch last began to insist.
+
+  // How many bursts a balloon's claims to learn its period have taken since its latest packet.
+  taken: Map<Taking, Size> = Map(),
 
   // The balloons that are owed a look, beginning with the one that has been owed it longest.
   owed_looks: List<Identity> = [],
@@ -226,6 +235,7 @@ fn Tuner.release(edit self, id: Identity) -> Pursuit? {
 
   if not @pursuits.has(id) { return none }
   @stop_looking_for(id)
+  @taken.retain((each, _) => each.victim != id)
 
   // A job that serves nobody may be carrying out this balloon's dwell, or waiting for its burst.
   if @job is some(job) and not @serves_other_than(id) { @end_job(job.reached) }
@@ -236,6 +246,7 @@ fn Tuner.stop_looking_for(edit self, id: Identity) {
   if @dwell?.request.id == id { @dwell = none }
   if @claimed_burst?.id == id { @claimed_burst = none }
   @owed_looks.retain(each => each != id)
+  @taken.retain((each, _) => each.claimant != id)
 }
 
 fn Tuner.followed(self, id: Identity) -> read Pursuit? { @pursuits.get(id) else @ended.get(id) }
@@ -584,10 +595,29 @@ fn Tuner.end_job(edit self, time: Duration) {
 fn Tuner.write_off(edit self, time: Duration, reason: account.Reason) {
   claim same_tracks(old @pursuits, @pursuits)
 
+  if @dwell is some(dwell) and dwell.purpose is :learning and dwell.insists {
+    @count_taken(dwell.request, time)
+  }
+
   for _, edit each in @pursuits {
     if @dwell?.purpose == :pointed { each.give_way_to_a_look(time) }
     each.write_off(time, reason)
   }
+}
+
+// Counts the bursts that have given way to a claim by that time, just before they're written off.
+fn Tuner.count_taken(edit self, hold: Request, time: Duration) {
+  for victim, each in @pursuits {
+    if each.next_burst() is some(burst) and hold.beats(burst.request) {
+      @taken.get_or_insert(Taking { claimant: hold.id, victim }, 0) += each.bursts_begun(
+        min(time, hold.closes)
+      )
+    }
+  }
+}
+
+fn Tuner.has_taken_little(self, id: Identity) -> Bool {
+  @taken.all((each, count) => each.claimant != id or count < burst_allowance)
 }
 
 // Writes off the bursts that have begun, but not one that the chip is tuned for and still has in
@@ -750,8 +780,9 @@ fn Tuner.renew_dwell(edit self, now: Duration) {
   if @dwell is not none { return }
   id = @next_to_dwell(now) else return
   promised_at = [@promised_at(), @rationed_until(id, now)].filter_map(time => time).min()
+  has_taken_little = @has_taken_little(id)
   edit next = @pursuits.get(id) else panic("it has just been listed")
-  dwell = next.start_dwell(now, promised_at)
+  dwell = next.start_dwell(now, promised_at, has_taken_little)
   if dwell.insists { @insisted_at = now }
   @dwell = dwell
   if dwell.insists and dwell.purpose is :rationed { @spend_credit(dwell.request.closes) }

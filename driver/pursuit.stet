@@ -46,7 +46,7 @@ const patience = 5
 const excuses = 5
 
 // A balloon whose period isn't known may begin a claim on the receiver until its claims since its
-// latest packet add up to this.
+// latest packet add up to this, and after that while they have cost the others little.
 const claim_allowance = 10s
 
 // A rationed search may take one burst from a balloon for this many of its packets.
@@ -292,7 +292,12 @@ pub fn Pursuit.spend_credit(edit self, until: Duration) {
 }
 
 // The search for a missing balloon doesn't insist on a dwell that would last beyond `promised_at`.
-pub fn Pursuit.start_dwell(edit self, now: Duration, promised_at: Duration?) -> Dwell {
+pub fn Pursuit.start_dwell(
+  edit self,
+  now: Duration,
+  promised_at: Duration?,
+  has_taken_little: Bool = false,
+) -> Dwell {
   claim identical(@track, old @track) and @balloon == old @balloon
   claim result.request.id == @balloon.id and result.request.heard_at == @track?.heard_at
   claim @last_turn == now
@@ -301,10 +306,10 @@ pub fn Pursuit.start_dwell(edit self, now: Duration, promised_at: Duration?) -> 
     result.request.closes <= time
   }
 
-  // One that isn't missing insists just while its claims add up to less than 10 s, unless it keeps
-  // restarting.
+  // One that isn't missing insists just while its claims add up to less than 10 s or have taken
+  // little, unless it keeps restarting.
   claim if not @is_missing() {
-    result.insists == (old @claimed < 10s and not @keeps_restarting(now))
+    result.insists == ((old @claimed < 10s or has_taken_little) and not @keeps_restarting(now))
       and @claimed
         == old @claimed
           + if result.insists { result.request.closes - result.request.opens } else { 0s }
@@ -318,7 +323,7 @@ pub fn Pursuit.start_dwell(edit self, now: Duration, promised_at: Duration?) -> 
 
   // One that has just been heard is likely to be there, so at first it needn't wait for spare time.
   look = if not @is_missing() and @aim(now) is some(tuned) {
-    insists = purpose is :learning and @claimed < claim_allowance
+    insists = purpose is :learning and (@claimed < claim_allowance or has_taken_little)
     if insists { @claimed += closes - now }
     Look { tuning: tuned, insists }
   } else {
@@ -448,13 +453,17 @@ pub fn Pursuit.listened_in_vain(edit self, reason: Reason) {
   if not is_excused or @tries.is_jammed { @tries.record_failure() }
 }
 
+// How many of its predicted bursts have begun by that time, and aren't yet accounted for.
+pub fn Pursuit.bursts_begun(self, time: Duration) -> Size {
+  burst = @next_burst() else return 0
+  period = @track?.period else return 0
+  if burst.starts_at <= time { (time - burst.starts_at) / period + 1 } else { 0 }
+}
+
 // Records the predicted bursts that have begun by that time without the receiver.
 pub fn Pursuit.write_off(edit self, time: Duration, reason: Reason) {
-  burst = @next_burst() else return
-  period = @track?.period else return
-  if burst.starts_at <= time {
-    @ledger.record(reason, (time - burst.starts_at) / period + 1)
-  }
+  count = @bursts_begun(time)
+  if count > 0 { @ledger.record(reason, count) }
 }
 
 pub fn Pursuit.receive(edit self, frame: Frame, tuned: Tuning) -> Reception {

@@ -1,7 +1,7 @@
 // A balloon that's found in step with another has to claim the receiver until its period is known.
-import ../flight { fly, following, record, sequences }
+import ../flight { fly, following, missed_by, record, sequences }
 import ../sky { Scenario, Sky, Transmitter }
-import ../tuner { Balloon, Tuner }
+import ../tuner { Balloon, Period, Tuner }
 
 const first = Transmitter { id: 1, frequency: 401_200_000, on_at: 100ms }
 const second = Transmitter { id: 2, frequency: 402_700_000, on_at: 400ms }
@@ -66,4 +66,45 @@ test "in a clear sky, balloons that send in step are never announced lost" (
     expect record(edit tuner, edit sky, sky.time + period * 14).notices == []
     expect tuner.track(each.id)?.period is not none
   }
+}
+
+// Returns how many bursts balloon 1 loses to one that's heard once and dies. That one is heard
+// last, so the first burst that its claims cover doesn't give way.
+fn cost_of_dying(period: Duration, longest_period: Period) -> Int {
+  live = Transmitter { ..first, period }
+  dying = Transmitter { ..second, on_at: 60_400ms, off_at: 61s }
+  var tuner = following([live]), sky = Sky(Scenario { transmitters: [live, dying] })
+  _ = fly(edit tuner, edit sky, 60_300ms)
+  tuner.follow(Balloon { id: 2, near: dying.frequency, longest_period })
+  heard = fly(edit tuner, edit sky, 61s + longest_period * 6 + period)
+  expect sequences(heard, 2) == [0] and tuner.is_missing(2)
+  missed_by(heard, 1).total()
+}
+
+test cost_of_dying {
+  // The first 10 s of claims are made whatever they cost.
+  200ms, 5s    => 51
+
+  // One claim takes nine bursts, so there's another. If it takes ten, there isn't.
+  1s, 9_900ms  => 19
+  1s, 10_900ms => 10
+
+  // All five attempts are claims.
+  10s, 10s     => 4
+}
+
+// The quick one would have stopped the claims that a balloon in step with the slow one needs.
+test "what a claim took from a balloon that has been forgotten no longer counts" {
+  slow = Transmitter { ..first, period: 10s }
+  hidden = Transmitter { ..second, period: 10s, on_at: 130ms }
+  quick = Transmitter { id: 3, frequency: 404_550_000, period: 500ms, on_at: 300ms }
+  var tuner = following([slow, quick])
+  var sky = Sky(Scenario { transmitters: [slow, hidden, quick] })
+  _ = fly(edit tuner, edit sky, 59s)
+  tuner.follow(Balloon { id: 2, near: hidden.frequency, longest_period: 10s })
+  tuner.point(2, hidden.frequency)
+  expect sequences(fly(edit tuner, edit sky, 69s), 2) == [6]
+  is_forgotten = each(true, false)
+  if is_forgotten { expect tuner.forget(3) }
+  expect record(edit tuner, edit sky, 120s).notices.is_empty() == is_forgotten
 }
