@@ -114,9 +114,8 @@
   its measured period, if that's above `longest_period`.
 - No look begins until each balloon that lost a burst to the last one has been heard or gone
   missing. One that has no period, and isn't missing, is taken to have lost a burst.
-- A further look, for a balloon that has stayed unheard or is in a run of restarts, also waits until
-  some dwell has run its whole length since its last. Nor does it cut short a claim of the search
-  that has been cut short before.
+- A further look for a balloon that has stayed unheard also waits until some dwell has run its whole
+  length since its last. Nor does it cut short a claim of the search that has been cut short before.
 - Of the looks that may begin, the one owed longest goes first. Another pointing doesn't change its
   place. The balloon's packet cancels it.
 - A look begins as soon as it may, once any burst that's under way ends. That's a predicted burst,

@@ -695,8 +695,8 @@ fn Tuner.due_look(self, now: Duration) -> Identity? {
 }
 
 fn Tuner.may_look_for(self, sought: Pursuit, now: Duration) -> Bool {
+  earlier = sought.looked_at else return true
   if sought.next_look_at() is some(time) and now < time { return false }
-  earlier = sought.fruitless_look_at(now) else return true
 
   // Looks could otherwise fill all the time, or keep cutting short the same dwell or claim.
   @dwelt_at is some(time)

@@ -86,7 +86,7 @@ pub type Pursuit {
   // What the search goes by, if the balloon has been pointed since its latest packet.
   tip: Tip? = none,
 
-  // When its latest look began, and whether it has lost a burst to any since its latest packet.
+  // Since its latest packet, when its latest look began, and whether it has lost a burst to any.
   pub readonly looked_at: Duration? = none,
   lost_to_a_look: Bool = false,
 
@@ -402,14 +402,7 @@ pub spec fn Pursuit.pointed_at(self) -> Frequency { @tip?.near else @balloon.nea
 
 // The earliest that its next look may begin, if it has stayed unheard since the last.
 pub fn Pursuit.next_look_at(self) -> Duration? {
-  looked_at = try @looked_at
-  if @track is some(known) and known.heard_at + burst_time > looked_at { return none }
-  looked_at + @longest_period() * periods_per_look
-}
-
-// Its latest look, unless it has been heard since and isn't in a run of restarts.
-pub fn Pursuit.fruitless_look_at(self, now: Duration) -> Duration? {
-  if @next_look_at() is none and @restarts.grace_ends_at(now) is none { none } else { @looked_at }
+  (try @looked_at) + @longest_period() * periods_per_look
 }
 
 // Records that a look has had the receiver until that time. If the balloon's bursts can't be
@@ -503,7 +496,6 @@ pub fn Pursuit.receive(edit self, frame: Frame, tuned: Tuning) -> Reception {
     totals,
     tries,
     restarts: @restarts,
-    looked_at: @looked_at,
     credit: @credit,
     last_turn: frame.starts_at,
   }
