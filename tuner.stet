@@ -541,8 +541,9 @@ fn Tuner.deliver(edit self, frame: Frame, tuned: Tuning) -> Reception? {
   claim if result is none { identical(self, old self) }
 
   id = frame.packet.id
+  if not @pursuits.has(id) { return none }
   @stop_looking_for(id)
-  edit sender = try @pursuits.get(id)
+  edit sender = @pursuits.get(id) else panic("it's followed")
   if @may_be_missing { sender.earn_credit() }
   was_predicted = sender.next_burst() is not none
   reception = sender.receive(frame, tuned)
@@ -593,7 +594,7 @@ fn Tuner.end_job(edit self, time: Duration) {
 }
 
 fn Tuner.write_off(edit self, time: Duration, reason: account.Reason) {
-  claim same_tracks(old @pursuits, @pursuits)
+  claim same_tracks(old @pursuits, @pursuits) and same_missing(old @pursuits, @pursuits)
 
   if @dwell is some(dwell) and dwell.purpose is :learning and dwell.insists {
     @count_taken(dwell.request, time)
@@ -609,9 +610,8 @@ fn Tuner.write_off(edit self, time: Duration, reason: account.Reason) {
 fn Tuner.count_taken(edit self, hold: Request, time: Duration) {
   for victim, each in @pursuits {
     if each.next_burst() is some(burst) and hold.beats(burst.request) {
-      @taken.get_or_insert(Taking { claimant: hold.id, victim }, 0) += each.bursts_begun(
-        min(time, hold.closes)
-      )
+      count = each.bursts_begun(min(time, hold.closes))
+      @taken.get_or_insert(Taking { claimant: hold.id, victim }, 0) += count
     }
   }
 }
@@ -623,7 +623,7 @@ fn Tuner.has_taken_little(self, id: Identity) -> Bool {
 // Writes off the bursts that have begun, but not one that the chip is tuned for and still has in
 // its queue. Any before that one had to give way, whether or not the program was listening.
 fn Tuner.catch_up(edit self, now: Duration) {
-  claim same_tracks(old @pursuits, @pursuits)
+  claim same_tracks(old @pursuits, @pursuits) and same_missing(old @pursuits, @pursuits)
 
   // Usually none has, and looking ahead isn't free.
   if not @pursuits.any((_, each) => each.next_burst() is some(burst) and burst.starts_at <= now) {
@@ -665,17 +665,22 @@ fn Tuner.plan(edit self, now: Duration) -> Job {
   claim same_missing(old @pursuits, @pursuits)
   claim result == @next_job(now)
   claim @dwell is not none
-    or (@due_look(now) is not none and result.is_for_a_burst())
+    or ((old self).due_look(now) is not none and result.is_for_a_burst())
     or every _, each in @pursuits { each.next_burst() is not none }
 
   // A look that's due begins now, unless the chip is already tuned for a burst.
   claim if (old self).due_look(now) is some(id) {
     @has_begun_look(id, now)
-      or (result.is_for_a_burst() and @receiver.is_on(result.tuning) and @due_look(now) == id)
+      or (result.is_for_a_burst() and @receiver.is_on(result.tuning) and @owed_looks.has(id))
   }
 
+  // No other look begins, and none is cut short.
+  claim if (old self).due_look(now) is none and @dwell?.purpose == :pointed { @dwell == old @dwell }
+  claim if (old @dwell)?.purpose == :pointed { @dwell == old @dwell }
+
+  due = @due_look(now)
   @catch_up(now)
-  if @due_look(now) is some(id) {
+  if due is some(id) {
     // It waits for a burst that the chip is already tuned for, which may be in its queue.
     job = @next_job(now)
     if @look_may_wait and job.is_for_a_burst() and @receiver.is_on(job.tuning) { return job }
@@ -689,12 +694,34 @@ fn Tuner.plan(edit self, now: Duration) -> Job {
 
 // Of the looks that may begin, returns the balloon whose look has been owed longest.
 fn Tuner.due_look(self, now: Duration) -> Identity? {
+  claim if result is some(id) {
+    @owed_looks.has(id)
+      and @dwell?.purpose != :pointed
+      and (every _, each in @pursuits { not each.holds_up_looks() })
+      and @pursuits.get(id) is some(sought)
+      and sought.has_rested_from_looks(now)
+  }
+
+  // The first look since a balloon's packet only waits for a look that's under way, for the
+  // balloons that lost a burst to the last, or for a look that has been owed longer.
+  claim every at in 0..@owed_looks.size {
+    if @pursuits.get(@owed_looks[at]) is some(sought)
+        and sought.looked_at is none
+        and @dwell?.purpose != :pointed
+        and (every _, each in @pursuits { not each.holds_up_looks() }) {
+      result is some(id) and any ahead in 0..=at { @owed_looks[ahead] == id }
+    }
+  }
+
   if @owed_looks.is_empty() or @dwell?.purpose == :pointed { return none }
   if @pursuits.any((_, each) => each.holds_up_looks()) { return none }
   @owed_looks.first_where(id => @pursuits.get(id) is some(sought) and @may_look_for(sought, now))
 }
 
 fn Tuner.may_look_for(self, sought: Pursuit, now: Duration) -> Bool {
+  claim if result { sought.has_rested_from_looks(now) }
+  claim if sought.looked_at is none { result }
+
   earlier = sought.looked_at else return true
   if sought.next_look_at() is some(time) and now < time { return false }
 
@@ -739,12 +766,13 @@ fn Tuner.end_dwell_if_due(edit self, now: Duration) {
 
 // The balloons whose bursts can't be predicted take turns at a dwell.
 fn Tuner.renew_dwell(edit self, now: Duration) {
-  claim same_tracks(old @pursuits, @pursuits)
+  claim same_tracks(old @pursuits, @pursuits) and same_missing(old @pursuits, @pursuits)
   claim counts_at_most(0s, old @pursuits, @pursuits)
   claim if old @dwell is not none {
     @dwell == old @dwell
   } else if @dwell is some(next) {
     is_next_in_turn(next.request.id, old @pursuits, now)
+      and next.purpose is not :pointed
       and @pursuits.get(next.request.id)?.last_turn == now
   } else {
     every _, each in @pursuits { each.next_burst() is not none }
@@ -821,7 +849,7 @@ fn Tuner.rationed_until(self, id: Identity, now: Duration) -> Duration? {
 
 // Lets a watched balloon claim its next burst, if it has given way often enough.
 fn Tuner.renew_claimed_burst(edit self, now: Duration) {
-  claim same_tracks(old @pursuits, @pursuits)
+  claim same_tracks(old @pursuits, @pursuits) and same_missing(old @pursuits, @pursuits)
   claim counts_at_most(0s, old @pursuits, @pursuits)
 
   // A watch only claims over balloons that it outranks, and that were heard since the last claim.

@@ -107,6 +107,9 @@ pub type Pursuit {
   claim every pub method except [receive] { @attempts_left() <= (old self).attempts_left() }
   claim every pub method except [receive, start_dwell, cut_short] { @claimed == old @claimed }
 
+  // Its latest look is remembered until its next look or packet.
+  claim every pub method except [receive, start_look] { @looked_at == old @looked_at }
+
   // Only a missing balloon has a count toward giving up, and only `observe` adds to it.
   claim @listened >= 0s
   claim @is_missing() or (@listened == 0s and not @is_announced)
@@ -405,6 +408,11 @@ pub fn Pursuit.next_look_at(self) -> Duration? {
   (try @looked_at) + @longest_period() * periods_per_look
 }
 
+// It has had no look since its latest packet, or ten of its longest periods are up.
+pub spec fn Pursuit.has_rested_from_looks(self, now: Duration) -> Bool {
+  if @looked_at is some(time) { now >= time + @balloon.longest_period * 10 }
+}
+
 // Records that a look has had the receiver until that time. If the balloon's bursts can't be
 // predicted, it's taken to have lost one.
 pub fn Pursuit.give_way_to_a_look(edit self, until: Duration) {
@@ -469,6 +477,7 @@ pub fn Pursuit.receive(edit self, frame: Frame, tuned: Tuning) -> Reception {
     and track.avoids_the_mirror(old @track, tuned, now)
   claim accounts_for_the_gap(result, old @track)
   claim @claimed == 0s and @listened == 0s and not @is_missing()
+  claim @looked_at is none and not @holds_up_looks()
   claim adds_up(old @totals, result, @totals)
 
   // A balloon that was missing may be anywhere, so no earlier packet has a say in its frequency.
