@@ -325,6 +325,9 @@ pub fn Tuner.listen(edit self, timeout: Duration) -> Heard uses Radio {
 
     // A dwell's end may lose its balloon, which has to be announced before any more is heard.
     if @job is none { @end_dwell_if_due(Radio.now()) }
+
+    // Without this step, Tuner's claim about its job takes the prover's longest search.
+    prove if @job?.serves is some(served) { @pursuits.has(served.id) }
     if @next_notice() is some(id) { return @announce(id) }
 
     (heard, time) = @step()
