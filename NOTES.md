@@ -23,7 +23,8 @@
 8. A balloon that has been missing is never given a frequency that rests on a packet from before it
    went missing.
 9. Up to 45 ms of work after each packet costs no packets, once every balloon is found or has ended,
-   and the sky is clear. During a search it costs a tracked balloon nothing beyond the search's share.
+   and the sky is clear. During a search it costs a tracked balloon nothing beyond the search's
+   share.
 10. A flight never ends before its balloon has been missing for its whole give-up time of locked
     listening.
 11. Each loss and each ending is announced exactly once, unless the balloon is forgotten first.
@@ -66,10 +67,10 @@
   it has had fifty packets for each, since it last lost any that way and while some balloon was
   missing. So together they cost each other balloon at most one packet in fifty.
 - A rationed search has no dwell while another balloon's period is being learned. Its dwell ends
-  when another missing balloon is heard, or one turns out to need its period learned.
-- Unless it has claimed the receiver, any dwell also gives way to a burst that began less than 3.2 ms
-  ago, since that can still be caught. After a packet, the chip is left tuned for a tracked balloon's
-  burst that's to begin within 51 ms.
+  when a packet leaves another balloon needing its period learned, or makes its bursts predictable.
+- Unless it has claimed the receiver, any dwell also gives way to a burst that began less than 3.2
+  ms ago, since that can still be caught. After a packet, the chip is left tuned for a tracked
+  balloon's burst that's to begin within 51 ms.
 - Rationed claims are too rare to keep up with the widening search. Once they've covered the
   balloon's `spread`, half of them go over it again. The sweep beyond it turns back at twice the
   spread, and goes twice as far on each later pass. Their guess at where the balloon should be
@@ -92,24 +93,26 @@
 - Until it has a period, a balloon's bursts can't be predicted, so each of its five attempts is a
   dwell. One claims the receiver only if its claims since its last packet add up to less than 10 s,
   or have taken fewer than ten bursts from each other balloon that's still followed. The rest use
-  spare time. Only a tracked balloon's predicted bursts count as taken. A claim that has begun runs its whole length, unless a look cuts
-  it short. Then only the time that it had counts, and the attempt hasn't failed.
+  spare time. Only a tracked balloon's predicted bursts count as taken. A claim that has begun runs
+  its whole length, unless a look cuts it short. Then only the time that it had counts, and the
+  attempt hasn't failed.
 - From 10 s into a run of restarts until it's over, a balloon with no period isn't being learned. It
   takes its turns at a dwell, but those give way to every watch, and only claim the receiver as the
   search does, once it's missing. A dwell that began earlier in the run ends at those 10 s, and the
   attempt hasn't failed.
 - The search for a lost balloon centers on its last frequency unless it has been pointed, widens by
   50 Hz a second, and goes on until its flight ends or it's forgotten.
-- A pointing starts a balloon's search afresh at the given frequency, until its next packet or
-  pointing. If it has been heard, the widening and its last known drift count from its next look or
-  dwell. Its track and its watch stay where they were, and so does whether its search is rationed.
-- A tip within the balloon's `spread` of the one before, with no packet from it between, is a repeat.
-  The search doesn't start afresh: it goes on widening, and a sweep that's under way keeps to its
-  channels until it has covered the spread of the new tip. Each look tunes in the next of the four
-  ways.
-- A pointed balloon is owed one look, which is one dwell at its latest tip and ends if the balloon is
-  heard. It cuts short any dwell but a look, and takes the receiver from every burst and watch, even
-  the balloon's own watch or the burst of one that has been unheard for longer.
+- A pointing that isn't a repeat starts a balloon's search afresh at the given frequency, until its
+  next packet or pointing. If it has been heard, the widening and its last known drift count from
+  its next look or dwell. Its track and its watch stay where they were, and so does whether its
+  search is rationed.
+- A tip within the balloon's `spread` of the one before, with no packet from it between, is a
+  repeat. The search doesn't start afresh: it goes on widening, and a sweep that's under way keeps
+  to its channels until it has covered the spread of the new tip. Each look tunes in the next of the
+  four ways.
+- A pointed balloon is owed one look, which is one dwell at its latest tip and ends if the balloon
+  is heard. It cuts short any dwell but a look, and takes the receiver from every burst and watch,
+  even the balloon's own watch or the burst of one that has been unheard for longer.
 - While a balloon stays unheard, its looks begin at least ten of its longest periods apart. That's
   its measured period, if that's above `longest_period`.
 - No look begins until each balloon that lost a burst to the last one has been heard or gone

@@ -51,7 +51,7 @@ fn main() {
 | `track(id)` | Returns the balloon's period, frequency and drift, as far as they're known. |
 | `report(id)` | Returns its `state` (`never_heard`, `tracked`, `missing` or `ended`), how much it has been `listened` for toward giving up, and its `totals`: `packets`, `restarts`, `missed`, `first_at`, `latest_at` and `longest_gap`. |
 | `is_missing(id)` | Says whether the balloon is being searched for. One that has ended isn't. |
-| `point(id, frequency)` | Moves the search for a missing or never-heard balloon to that frequency, and has `listen` look there at once, as "Pointing" says. It fails with `PointingRefused`, and changes nothing, if the balloon is `tracked`, has `ended` or is `not_followed`. |
+| `point(id, frequency)` | Moves the search for a missing or never-heard balloon to that frequency, and has `listen` look there as soon as it may, as "Pointing" says. It fails with `PointingRefused`, and changes nothing, if the balloon is `tracked`, has `ended` or is `not_followed`. |
 | `forget(id)` | Stops following it, and drops its track, its report and any notice that's still to come. An ended balloon costs nothing, but can't be followed again until it's forgotten. |
 
 Frequencies are in hertz, from 399.9 to 406.1 MHz. A packet's `frequency` is none until its balloon
@@ -77,6 +77,8 @@ eight. That share is for each watched balloon. Those that overlap each other tak
 The search goes on too, in case it has moved or restarted. For all the balloons that are watched or
 were last heard over ten minutes ago, it takes at most one in fifty of each other balloon's packets.
 The search for any other missing balloon, such as one that was never heard, takes about an eighth.
+Both shares hold with up to 45 ms of work after each packet, and however close together the live
+balloons send, but for the overlap that "Limits" names.
 
 These were measured in simulation, with the defaults and balloons that send every second:
 
@@ -85,6 +87,7 @@ These were measured in simulation, with the defaults and balloons that send ever
 | One or two, out of step with it | 68 of 3,600 packets (1.9%) |
 | One in step with it, while it's watched | 40 of 290 (14%) |
 | Two in step with it, while they're watched | 67 of 290 (23%) |
+| One, if the live one sends 80 ms after another and each packet takes 40 ms of work | 20 of 1,000 (2%) |
 
 In 200 random skies, each with up to four live balloons and three long dead, the live ones heard
 0.9% fewer packets in an hour than with the dead forgotten. The worst lost 49 of 2,354.
@@ -103,20 +106,42 @@ median and the longest of twenty restarts.
 
 The times in step grow with `longest_period`, since each look then costs the others more packets.
 
+## New and restarting balloons
+A balloon that has just been found, or has restarted, has no period until its next packet. It gets
+five attempts of one longest period each, and may take the receiver from the others for them. It
+does so for 10 s, and then for as long as it has taken fewer than ten bursts from each of them.
+
+Restarts that each come within a minute of the one before are a *run*. From 10 s into a run until
+it's over, a balloon with no period is listened for in spare time, and holds up no watch or search.
+If it goes missing, its search has the usual eighth. Beside one that restarted every 1, 3 or 10 s, a
+healthy balloon was heard at least 891 times of 900.
+
 ## Pointing
 If a scanner shows where a missing balloon has gone, call `receiver.point(2, 403_000_000)`. The next
-`listen` looks there, as soon as any predicted burst that it's already waiting for has ended. The
-look lasts one longest period, or until the balloon is heard. It cuts short any other look, and
-takes the receiver from every burst and watch.
+`listen` usually looks there, as soon as any predicted burst that it's already waiting for has
+ended. The look lasts one longest period, or until the balloon is heard, and takes the receiver from
+every burst and watch.
 
-The search then starts afresh there, with the balloon's `spread`, until its next packet or pointing.
-Its report and its track don't change. Any watch goes on where it was, so a wrong tip doesn't lose a
+The search moves there too, with the balloon's `spread`, until its next packet or pointing. Its
+report and its track don't change. Any watch goes on where it was, so a wrong tip doesn't lose a
 balloon that only faded. Once the watch is over, only the search is left, and that's at the tip.
 
 Each look is extra to the shares above, and costs every other balloon about two seconds of packets
-with the defaults. So point once for each tip: a program that points again before each look is over
-keeps the receiver from the others. Balloons that are pointed between two calls of `listen` each get
-a look, and the latest goes first. A look's time runs on during a pause.
+with the defaults. Its time runs on during a pause. A program can point as often as it likes, since
+looks are limited, and watches and searches go on between them:
+- While a balloon stays unheard, its looks begin at least ten of its longest periods apart.
+- A look is never cut short by a pointing. The next, for any balloon, waits until each balloon that
+  lost a burst to it has been heard or gone missing.
+- A balloon is owed one look at most, at its latest tip. Of the looks that may begin, the one owed
+  longest goes first.
+- If a look cuts short a turn of the search, that turn is taken again. A balloon's further looks
+  wait until one turn has run its whole length, and don't cut short the same claim twice.
+
+With a dead balloon pointed every second, a live one was heard 259 times of 300.
+
+A tip within the balloon's `spread` of the one before, with no packet from it between, is a
+*repeat*. The search centers on it and carries on, and each look tunes in the next of the four ways,
+which gets past a signal on one of its mirrors. Any other tip starts the search afresh.
 
 In simulation, a balloon that had restarted 300 kHz away was heard this long after it was pointed:
 
@@ -126,6 +151,17 @@ In simulation, a balloon that had restarted 300 kHz away was heard this long aft
 | 30 kHz out | 17 s | 13 min |
 
 ## Limits
+- A new balloon that's in step with a slow one can still be announced lost in a clear sky, if its
+  claims take 10 s and ten bursts from some quicker balloon before its second packet comes. So can
+  the sixth or later of balloons that are all in step, since its five attempts may all give way. The
+  search then finds it again, unless its flight ends first.
+- A run only goes by the restarts that are heard. After a minute with none, the next gives the
+  balloon its claims again, and the watches and rationed searches wait for its five attempts. With
+  the defaults, one that restarted every 20 to 61 s cost a healthy balloon up to a quarter of its
+  packets.
+- If a burst begins in the last 3 ms of another, it's only caught by luck. A search changes that
+  luck, so such balloons can lose more than its share. The worst in simulation lost 17% beside a
+  dead balloon, and 26% beside one that was never heard.
 - A watch can't keep up with bursts that are less than about 6 ms apart, which leaves them to the
   search. Watched balloons that take turns can hide one that's in step with them until they're no
   longer watched.
@@ -162,8 +198,10 @@ than the periods. Pauses then only come just after a packet.
 The losses can fall on one balloon again and again. Each also widens that balloon's window, until it
 conflicts with its neighbor and takes a turn from it.
 
-While a balloon is being searched for or its period is being learned, the chip isn't tuned ahead.
-Any pause can then cost the bursts that begin during it.
+While a balloon is being searched for or its period is being learned, the chip is only tuned ahead
+for a tracked balloon's burst that's about to follow a packet. So up to 45 ms of work after a packet
+still costs the tracked balloons nothing, though the search and the watches don't hear during it.
+Any other pause can then cost the bursts that begin during it.
 
 A notice doesn't interrupt a burst. The chip is tuned ahead for `lost`, and for `ended` if it leaves
 no balloon to look for, so 45 ms of work is free then too. But results that are due together come
@@ -228,21 +266,29 @@ A search or a watch *claims* the receiver when it may take it from tracked ballo
   before it counts as missing. Each takes at most one period and 57 ms.
 - Balloons that are missing or have no period yet take turns at the search, and there's always a
   turn under way unless the receiver is on a burst. Of those that have never had one, the lowest
-  identity goes first. Where a turn tunes and how long it lasts are only tested.
-- Some of them get no turn while another's period is being learned. It's only tested that they're
-  the ones that are watched, or were last heard over ten minutes ago.
+  identity goes first. Where a turn tunes, how long it lasts and that it's taken again if a look
+  cuts it short are only tested.
+- Some of them get no turn while another's period is being learned, but a balloon that's 10 s into a
+  run of restarts doesn't count as that. It's only tested that they're the ones that are watched, or
+  were last heard over ten minutes ago.
 - A balloon that has no period yet, and isn't missing, claims the receiver on its turn just when its
-  claims since its last packet add up to less than 10 s. It's only tested that a claim which a look
-  cuts short gets its unused time back.
+  claims since its last packet add up to less than 10 s or have taken few bursts, and it isn't 10 s
+  into a run. Counting those bursts and telling when there's a run are only tested, and so is that a
+  claim which a look cuts short gets its unused time back.
 - The search for a missing balloon, or a watch, never claims the next burst of a tracked balloon
   that hasn't been heard since the last claim. A pointing's look may.
-- After a pointing, the latest pointing's look comes next, unless the receiver is already on a
-  burst. It's tuned to hear that frequency, and is planned for at least a longest period. It gives
-  none of its time to a burst or a watch, and leaves the balloon's own watch as it was. How long it
-  waits to begin, what ends it early and where the search goes afterward are only tested.
-
-A right tip still may not be heard. A look tunes in just one way, so another signal on its mirror
-can drown the balloon, and pointing again doesn't get past that.
+- A pointed balloon is owed one look, and keeps its place in line if it's pointed again. The look is
+  tuned to hear its latest tip, and is planned for at least a longest period. It gives none of its
+  time to a burst or a watch, and leaves the balloon's own watch as it was. No pointing or other
+  look cuts it short. What else ends it early is only tested.
+- While a balloon stays unheard, its looks begin at least ten times its `longest_period` apart. No
+  look begins while a balloon that's marked as having lost a burst to one isn't missing. That the
+  right balloons are marked is only tested.
+- Otherwise a balloon's first look since its packet comes next, unless the receiver is already on a
+  burst, or another look is under way or has been owed longer. When further looks begin is only
+  tested.
+- Repeating a tip leaves the search's progress as it was. That the search then covers the spread,
+  and that each look tunes in the next way, are only tested.
 
 ## What's only tested
 - In generated flights, a referee checks that each burst is heard or missed as the conflict rule
@@ -252,6 +298,9 @@ can drown the balloon, and pointing again doesn't get past that.
 - Which bursts a watch listens for, the reasons that they get, the time that counts toward giving
   up, and when a look begins and how long it lasts are checked against the simulated chip's own
   record, in generated flights.
+- What a balloon is left beside others that keep restarting, or are silent and pointed at any pace,
+  is checked in generated flights. So are the search's shares beside close balloons and work,
+  against the same flight with the silent balloon forgotten.
 - The decoder is compared with a plain one.
 - The search, the estimates of period and drift, the pace of tries at a frequency, and recovery from
   fades, jamming, restarts and dead balloons are tested on simulated flights, both written and
