@@ -68,8 +68,8 @@
   missing. So together they cost each other balloon at most one packet in fifty.
 - A rationed search has no dwell while another balloon's period is being learned. Its dwell ends
   when a packet leaves another balloon needing its period learned, or makes its bursts predictable.
-- Unless it has claimed the receiver, any dwell also gives way to a burst that began less than 3.2
-  ms ago, since that can still be caught. After a packet, the chip is left tuned for a tracked
+- Unless it has claimed the receiver, any dwell also gives way to a burst that began less than
+  3.2 ms ago, since that can still be caught. After a packet, the chip is left tuned for a tracked
   balloon's burst that's to begin within 51 ms.
 - Rationed claims are too rare to keep up with the widening search. Once they've covered the
   balloon's `spread`, half of them go over it again. The sweep beyond it turns back at twice the

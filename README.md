@@ -159,9 +159,9 @@ In simulation, a balloon that had restarted 300 kHz away was heard this long aft
   balloon its claims again, and the watches and rationed searches wait for its five attempts. With
   the defaults, one that restarted every 20 to 61 s cost a healthy balloon up to a quarter of its
   packets.
-- If a burst begins in the last 3 ms of another, it's only caught by luck. A search changes that
-  luck, so such balloons can lose more than its share. The worst in simulation lost 17% beside a
-  dead balloon, and 26% beside one that was never heard.
+- If a burst begins in the last 3 ms of another, or less than 0.2 ms after it, it's only caught by
+  luck. A search changes that luck, so such balloons can lose more than its share. The worst in
+  simulation lost 17% beside a dead balloon, and 26% beside one that was never heard.
 - A watch can't keep up with bursts that are less than about 6 ms apart, which leaves them to the
   search. Watched balloons that take turns can hide one that's in step with them until they're no
   longer watched.
