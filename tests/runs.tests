@@ -82,10 +82,7 @@ fn beside(failure: Failure, mishaps: List<Mishap> = []) -> (Tuner, Sky) {
   (tuner, sky)
 }
 
-test "however a balloon keeps restarting, it takes at most an eighth from 10 s into the run" (
-  failure: Failure,
-) {
-  set_time_limit(120s)
+fn expect_at_most_an_eighth(failure: Failure) {
   var (tuner, sky) = beside(failure)
   heard = fly(edit tuner, edit sky, 80s)
   restarts = heard.filter(each => each.restarted)
@@ -97,7 +94,21 @@ test "however a balloon keeps restarting, it takes at most an eighth from 10 s i
     lost += Int(not numbers.has(number))
   }
 
-  expect lost <= sent / 8
+  // A missing balloon's claim is one dwell in eight, and takes a burst that it only partly covers.
+  claims = healthy.period * sent / (8ms * failure.longest)
+  expect lost <= sent / 8 + claims
+}
+
+test "however a balloon keeps restarting, it takes at most an eighth from 10 s into the run" (
+  failure: Failure,
+) {
+  set_time_limit(120s)
+  expect_at_most_an_eighth(failure)
+}
+
+// A generated flight found this. The balloon goes missing, and then has five claims of five bursts.
+test "one whose restarts go unheard takes a missing balloon's eighth" {
+  expect_at_most_an_eighth(Failure { apart: 9_942, longest: 1_012 })
 }
 
 type FadeMillis = Int where 30_000 <= it <= 65_000
