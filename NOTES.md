@@ -1,13 +1,5 @@
 # Notes
 
-## Open questions about the spec
-- May a look wait for longer than the three limits on looks require? It does where it would
-  otherwise break rule 7 or keep a search from its spread. See "A further look" below. With the
-  default periods and a few balloons, that's rare and lasts at most 2 s.
-- Is one restart a run? It's taken to need two, and then counts from the first. So a balloon that
-  restarts just once is learned like any other. A run goes by the packets that say `restarted`, so
-  it's over after a minute with none, even if the balloon was restarting unheard.
-
 ## Rules that must always hold
 1. No sample is accepted while the oscillator is unlocked.
 2. A balloon's track changes only on a valid packet bearing its identity.
@@ -96,6 +88,9 @@
   spare time. Only a tracked balloon's predicted bursts count as taken. A claim that has begun runs
   its whole length, unless a look cuts it short. Then only the time that it had counts, and the
   attempt hasn't failed.
+- It takes two restarts to make a run, which then counts from the first. A run goes by the packets
+  that say `restarted`, so it's over after a minute with none, even if the balloon was restarting
+  unheard.
 - From 10 s into a run of restarts until it's over, a balloon with no period isn't being learned. It
   takes its turns at a dwell, but those give way to every watch, and only claim the receiver as the
   search does, once it's missing. A dwell that began earlier in the run ends at those 10 s, and the
@@ -117,8 +112,9 @@
   its measured period, if that's above `longest_period`.
 - No look begins until each balloon that lost a burst to the last one has been heard or gone
   missing. One that has no period, and isn't missing, is taken to have lost a burst.
-- A further look for a balloon that has stayed unheard also waits until some dwell has run its whole
-  length since its last. Nor does it cut short a claim of the search that has been cut short before.
+- A further look for a balloon that has stayed unheard may wait longer than those limits require. It
+  also waits until some dwell has run its whole length since its last, and doesn't cut short a claim
+  of the search that has been cut short before.
 - Of the looks that may begin, the one owed longest goes first. Another pointing doesn't change its
   place. The balloon's packet cancels it.
 - A look begins as soon as it may, once any burst that's under way ends. That's a predicted burst,
