@@ -143,6 +143,12 @@ pub fn sequences(receptions: [Reception], id: Identity) -> List<Int> {
   receptions.filter(each => each.packet.id == id).map(each => Int(each.packet.sequence))
 }
 
+// The numbers from `from` up to `until` that are missing from this balloon's packets.
+pub fn unheard(receptions: [Reception], id: Identity, from: Int, until: Int) -> List<Int> {
+  heard = sequences(receptions, id)
+  List.filled_by(until - from, i => from + i).filter(number => not heard.has(number))
+}
+
 pub fn missed_by(receptions: [Reception], id: Identity) -> Missed {
   var missed = Missed {}
   for each in receptions {

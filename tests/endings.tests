@@ -1,6 +1,6 @@
-import ../flight { fly, fly_and_work, record, sequences, start_giving_up }
+import ../flight { Log, fly, fly_and_work, record, sequences, start_giving_up }
 import ../sky { Mishap, Scenario, Sky, Transmitter }
-import ../tuner { AlreadyFollowed, Balloon, Totals, Tuner }
+import ../tuner { AlreadyFollowed, Balloon, GiveUpTime, Totals, Tuner }
 
 const first = Transmitter { id: 1, frequency: 401_200_000, on_at: 100ms }
 const second = Transmitter { id: 2, frequency: 402_700_000, on_at: 400ms, off_at: 100s }
@@ -118,4 +118,19 @@ test "an ending doesn't cut short a packet that the search for another balloon i
   tuner.follow(Balloon { id: 3, near: 404_000_000, give_up_after: 225ms })
   log = record(edit tuner, edit sky, 5_500ms)
   expect log.said() == [:ended(3)] and sequences(log.packets, 2) == [5]
+}
+
+// Balloon 1 never sends, and its first dwell takes just over a minute.
+fn behind_a_long_dwell(give_up_after: GiveUpTime?) -> Log {
+  var tuner = Tuner()
+  var sky = Sky(Scenario { transmitters: [Transmitter { ..second, off_at: none }] })
+  tuner.follow(Balloon { id: 1, near: first.frequency, longest_period: 1m })
+  tuner.follow(Balloon { id: 2, near: second.frequency, give_up_after })
+  record(edit tuner, edit sky, 70s)
+}
+
+test "a flight can end before its first turn at the search" {
+  log = behind_a_long_dwell(1m)
+  expect log.said() == [:ended(2)] and 60s <= log.notices[0].at <= 61s and log.packets == []
+  expect behind_a_long_dwell(none).packets.first()?.sent_at == 61_400ms
 }

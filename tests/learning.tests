@@ -1,5 +1,5 @@
 // A balloon that's found in step with another has to claim the receiver until its period is known.
-import ../flight { fly, following, missed_by, record, sequences }
+import ../flight { fly, following, missed_by, record, sequences, unheard }
 import ../sky { Scenario, Sky, Transmitter }
 import ../tuner { Balloon, Period, Tuner }
 
@@ -107,4 +107,19 @@ test "what a claim took from a balloon that has been forgotten no longer counts"
   is_forgotten = each(true, false)
   if is_forgotten { expect tuner.forget(3) }
   expect record(edit tuner, edit sky, 120s).notices.is_empty() == is_forgotten
+}
+
+test "the ten bursts are counted afresh from each packet" {
+  once = [60_400ms, 200_400ms].map(on_at => Transmitter { ..second, on_at, off_at: on_at + 1ms })
+  var tuner = Tuner(), sky = Sky(Scenario { transmitters: [first] + once })
+  tuner.follow(Balloon { id: 1, near: first.frequency })
+  var heard = fly(edit tuner, edit sky, 60_300ms)
+  tuner.follow(Balloon { id: 2, near: second.frequency, longest_period: 9_900ms })
+  heard.append(fly(edit tuner, edit sky, 200_300ms))
+  tuner.point(2, second.frequency)
+  heard.append(fly(edit tuner, edit sky, 250s))
+  expect heard.filter(each => each.packet.id == 2).map(each => each.sent_at)
+    == [60_400ms, 200_400ms]
+  expect unheard(heard, 1, 60, 110) == List.filled_by(19, i => 62 + i)
+  expect unheard(heard, 1, 200, 250) == List.filled_by(19, i => 202 + i)
 }

@@ -1,8 +1,8 @@
 // When the look that follows a pointing begins, and what it does to whatever had the receiver.
-import ../flight { fly, following, senders, sequences, start }
+import ../flight { fly, following, record_and_point, senders, sequences, start, unheard }
 import ../radio { Frequency, Radio }
 import ../sky { Mishap, Scenario, Sky, Transmitter }
-import ../tuner { Balloon, Tuner }
+import ../tuner { Balloon, Missed, Tuner }
 import ./spy { Spy }
 
 const first = Transmitter { id: 1, frequency: 401_200_000, on_at: 100ms }
@@ -187,4 +187,63 @@ test "in any company, a look is heard from the end of one burst for a whole long
   for tenth in 0..=10 {
     expect spy.listened_for(tip, pointed_at + delay + 50ms * tenth)
   }
+}
+
+// Balloon 1's next burst would otherwise be lost to the search's eighth dwell.
+test "a look is a claim, so the next claim waits" {
+  slow = Transmitter { ..first, period: 5s }
+  var tuner = following([slow]), sky = Sky(Scenario { transmitters: [slow] })
+  _ = fly(edit tuner, edit sky, 20s)
+  tuner.follow(Balloon { id: 2, near: second.frequency })
+  expect fly(edit tuner, edit sky, 34s).last()?.sent_at == 30_100ms
+  tuner.point(2, nowhere)
+  expect fly(edit tuner, edit sky, 41s).map(each => (each.sent_at, each.missed))
+    == [(40_100ms, Missed { conflict: 1 })]
+}
+
+test "a dwell that a look cuts short is made again on the same channel" {
+  (is_cut_short, heard_at) = each((false, 5_400ms), (true, 7_400ms))
+  astray = Transmitter { ..second, frequency: 402_712_000, period: 2s, on_at: 1_400ms }
+  var tuner = Tuner(), sky = Sky(Scenario { transmitters: [astray] })
+  tuner.follow(Balloon { id: 2, near: second.frequency })
+  expect fly(edit tuner, edit sky, 4_500ms) == []
+  if is_cut_short {
+    tuner.follow(Balloon { id: 3, near: 404_550_000 })
+    tuner.point(3, nowhere)
+  }
+
+  expect fly(edit tuner, edit sky, 10s).first()?.sent_at == heard_at
+}
+
+test "looks are spaced by the measured period, if that's above the longest period" {
+  var (tuner, sky) = start([first, Transmitter { ..second, period: 3s, off_at: 100s }])
+  var heard = fly(edit tuner, edit sky, 150_500ms)
+  heard.append(record_and_point(edit tuner, edit sky, 250s, 1s, [(2, nowhere)]).packets)
+  expect unheard(heard, 1, 150, 250) == [151, 152, 153, 181, 182, 183, 211, 212, 213, 241, 242, 243]
+}
+
+// The second look has to wait for balloon 1, so balloon 3 is found on its turn at the search.
+test "a balloon with no period is taken to have lost a burst to a look" {
+  slow = Transmitter { ..first, period: 10s }
+  astray = Transmitter { id: 3, frequency: 404_550_000, on_at: 700ms }
+  var tuner = following([slow]), sky = Sky(Scenario { transmitters: [slow, astray] })
+  _ = fly(edit tuner, edit sky, 1s)
+  tuner.follow(Balloon { id: 2, near: second.frequency })
+  tuner.follow(Balloon { id: 3, near: 404_000_000 })
+  tuner.point(2, nowhere)
+  tuner.point(3, astray.frequency)
+  expect fly(edit tuner, edit sky, 10s).first_where(each => each.packet.id == 3)?.sent_at == 5_700ms
+}
+
+// Only a claim can hear balloon 3. A look cuts short the first, and has to leave the second alone.
+test "looks don't cut short the same claim twice" {
+  set_time_limit(120s)
+  hidden = Transmitter { id: 3, frequency: 404_550_000, period: 30s, on_at: 50_100ms }
+  var tuner = Tuner(), sky = Sky(Scenario { transmitters: [first, hidden] })
+  tuner.follow(Balloon { id: 1, near: first.frequency })
+  _ = fly(edit tuner, edit sky, 10s)
+  tuner.follow(Balloon { id: 2, near: second.frequency })
+  tuner.follow(Balloon { id: 3, near: hidden.frequency, longest_period: 30s })
+  heard = record_and_point(edit tuner, edit sky, 780s, 1s, [(2, nowhere)]).packets
+  expect heard.first_where(each => each.packet.id == 3)?.sent_at == 770_100ms
 }

@@ -160,3 +160,12 @@ test "looks for a balloon that keeps restarting don't hold up another's watch" {
   log = record_and_point(edit tuner, edit sky, 60s, 10ms, [(1, first.frequency)])
   expect sequences(log.packets, 2) != []
 }
+
+test "in a run of restarts, even a claim of the search gives way to a watch" {
+  set_time_limit(120s)
+  lives = restarting(first, 100s, 1s, 31).filter(each => each.off_at is not none)
+  until = 1s * each(150..=185)
+  var (tuner, sky) = start(lives + [second], [Mishap { ..fade, from: 120s, until }])
+  expect fly(edit tuner, edit sky, until + 2s)
+    .any(each => each.packet.id == 2 and each.sent_at > until)
+}
