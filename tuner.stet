@@ -4,7 +4,7 @@
 
 pub module
 
-part parts/specs
+part parts/listening, parts/notices, parts/specs
 
 import ./radio { Frequency, Radio }
 import ./driver/account
@@ -342,54 +342,6 @@ pub fn Tuner.listen(edit self, timeout: Duration) -> Heard uses Radio {
   }
 }
 
-// Returns the balloon whose notice is to be returned next.
-inline fn Tuner.next_notice(self) -> Identity? {
-  claim (result is none) == @has_told_all()
-
-  // It's the oldest, with ties going to the lower identity.
-  claim if result is some(id) {
-    @pursuits.get(id)?.notice_age() is some(age) and every other, each in @pursuits {
-      if each.notice_age() is some(theirs) { theirs < age or (theirs == age and id <= other) }
-    }
-  }
-
-  if not @may_be_missing { return none }
-  (_, id) = try @pursuits.filter_map((id, each) => (-(try each.notice_age()), id)).min()
-  id
-}
-
-fn Tuner.announce(edit self, id: Identity) -> Heard {
-  proved require @pursuits.get(id)?.notice_age() is not none
-  claim result == :lost(id) or result == :ended(id)
-  claim counts_at_most(0s, old @pursuits, @pursuits)
-  claim every other: Identity {
-    @track(other) == (old self).track(other)
-      and @report(other)?.totals == (old self).report(other)?.totals
-  }
-
-  claim every other: Identity { is_news(result, other, (old self).told(other), @told(other)) }
-  claim if result is :lost(_) {
-    @followed(id) is some(lost) and lost.is_missing()
-  } else {
-    @report(id)?.state == :ended
-  }
-
-  claim (old self).idles_needlessly() or not @idles_needlessly()
-
-  edit subject = @pursuits.get(id) else panic("it has a notice")
-  if subject.has_unannounced_loss() {
-    subject.announce_loss()
-    if @job is none { @tune_ahead(Radio.now()) }
-    return :lost(id)
-  }
-
-  @ended[id] = @release(id) else panic("it has a notice")
-
-  // If another balloon is still being looked for, its packet may be on the way in.
-  if @job is none and @can_predict_all() { @tune_ahead(Radio.now()) }
-  :ended(id)
-}
-
 fn Tuner.can_predict_all(self) -> Bool { @pursuits.all((_, each) => each.next_burst() is not none) }
 
 // Tunes for the next burst, so that the chip queues its start while the program is busy. If the
@@ -413,234 +365,6 @@ fn Tuner.tune_after_a_packet(edit self, now: Duration) {
   next = @upcoming() else return
   if next.starts_at - now <= radio.queue_time or @late_burst(now) is not none {
     _ = @receiver.tune(next.tuning)
-  }
-}
-
-// Listens for one block, and returns how far in time that has got.
-fn Tuner.step(edit self) -> (Heard, Duration) {
-  claim match result.0 {
-    :packet(reception) => has_received(reception, old @pursuits, @pursuits)
-    :nothing | :unlocked => same_tracks(old @pursuits, @pursuits)
-    :lost(_) | :ended(_) => false
-  }
-
-  claim if result.0 is :packet(reception) {
-    last Receiver.listen(_, tuned) returned _
-      and @track(reception.packet.id) is some(now)
-      and track.avoids_the_mirror((old self).track(reception.packet.id), tuned, now)
-  }
-
-  claim if result.0 is :packet(reception) {
-    last Receiver.listen returned some(accepted)
-      and accepted.decoded is :frame(frame)
-      and frame.packet == reception.packet
-  }
-
-  claim if result.0 is :packet(reception) { has_no_frequency_if_it_was_missing(reception) }
-
-  // A balloon can't be lost and found again within a step, where `listen` wouldn't see it.
-  claim before Pursuit.receive(sender, _, _) {
-    sender.is_missing() == (old @pursuits).get(sender.balloon.id)?.is_missing()
-  }
-
-  // Only a block that was taken with the oscillator locked counts toward giving up.
-  claim counts_at_most(
-    if last Receiver.listen returned some(_) { radio.block_time } else { 0s },
-    old @pursuits,
-    @pursuits,
-  )
-
-  // The receiver does what was planned, for as long as was planned.
-  claim before Receiver.listen(_, wanted) {
-    if old @job is some(job) {
-      wanted == job.tuning
-    } else {
-      last Tuner.plan returned job and wanted == job.tuning
-    }
-  }
-
-  claim if old @job is some(job) {
-    is_seen_through(job, result, @job)
-  } else {
-    last Tuner.plan returned job and is_seen_through(job, result, @job)
-  }
-
-  claim (old self).idles_needlessly() or not @idles_needlessly()
-
-  if @job is none { @job = @plan(Radio.now()) }
-  edit job = @job else panic("it has just been planned")
-  tuned = job.tuning
-  asked_at = if @may_be_missing { Radio.now() } else { none }
-  accepted = @receiver.listen(tuned) else {
-    job.outcome = :unlocked
-    if asked_at is some(time) { @observe(none, time) }
-    now = Radio.now()
-    @end_job_if_due(now)
-    return (:unlocked, now)
-  }
-
-  if accepted.follows_gap { job.outcome = :unwatched }
-  if accepted.decoded is :damaged { job.outcome = :damaged }
-  if asked_at is some(time) { @observe(accepted, time) }
-  if accepted.decoded is :frame(frame) and @deliver(frame, tuned) is some(reception) {
-    // A packet from a neighbor on the same channel doesn't end the wait for the burst that's being
-    // served. If it did, a dead balloon might never be found to be missing.
-    if @serves_other_than(frame.packet.id) {
-      @end_job_if_due(accepted.ends_at)
-    } else if @can_predict_all() {
-      @end_job(accepted.ends_at)
-    } else {
-      // A search shifts the blocks, which mustn't cost the burst that begins as this packet ends.
-      @end_job(accepted.ends_at - turning_time)
-    }
-
-    return (:packet(reception), accepted.ends_at)
-  }
-
-  @end_job_if_due(accepted.ends_at)
-  (:nothing, accepted.ends_at)
-}
-
-// Tells each missing balloon what became of a block. It's none if the oscillator was unlocked.
-fn Tuner.observe(edit self, accepted: Accepted?, asked_at: Duration) {
-  claim same_tracks(old @pursuits, @pursuits)
-  claim counts_at_most(
-    if accepted is none { 0s } else { radio.block_time },
-    old @pursuits,
-    @pursuits,
-  )
-  claim same_missing(old @pursuits, @pursuits)
-  claim (old self).idles_needlessly() or not @idles_needlessly()
-
-  job = @job else panic("a block is only taken for a job")
-  until = accepted?.ends_at else Radio.now()
-  spell = Spell {
-    from: until - radio.block_time,
-    until,
-    tuning: if accepted is none { none } else { job.tuning },
-    is_damaged: accepted?.decoded == :damaged,
-    serves: job.serves is not none or job.is_late,
-    watches: job.watches,
-  }
-
-  for _, edit each in @pursuits { each.observe(spell, asked_at) }
-  @may_be_missing = @pursuits.any((_, each) => each.is_missing())
-}
-
-// Returns none for a stranger's packet.
-fn Tuner.deliver(edit self, frame: Frame, tuned: Tuning) -> Reception? {
-  claim if result is some(reception) {
-    reception.packet == frame.packet and has_received(reception, old @pursuits, @pursuits)
-  } else {
-    same_tracks(old @pursuits, @pursuits) and not @pursuits.has(frame.packet.id)
-  }
-
-  claim if result is not none {
-    @track(frame.packet.id) is some(now)
-      and track.avoids_the_mirror((old self).track(frame.packet.id), tuned, now)
-  }
-
-  claim if result is some(reception) { has_no_frequency_if_it_was_missing(reception) }
-  claim counts_at_most(0s, old @pursuits, @pursuits)
-  claim @job == old @job
-  claim if result is none { identical(self, old self) }
-
-  id = frame.packet.id
-  if not @pursuits.has(id) { return none }
-  @stop_looking_for(id)
-  edit sender = @pursuits.get(id) else panic("it's followed")
-  if @may_be_missing { sender.earn_credit() }
-  was_predicted = sender.next_burst() is not none
-  reception = sender.receive(frame, tuned)
-
-  // A rationed dwell only reckoned with the bursts that could be predicted when it began.
-  is_change = if sender.next_burst() is none {
-    sender.needs_learning(frame.starts_at)
-  } else {
-    not was_predicted
-  }
-
-  if @dwell?.purpose == :rationed and is_change { @dwell = none }
-  reception
-}
-
-fn Tuner.end_job_if_due(edit self, time: Duration) {
-  claim same_tracks(old @pursuits, @pursuits)
-  claim counts_at_most(0s, old @pursuits, @pursuits)
-  claim @job
-    == if old @job is some(job) and time < job.until { Job { ..job, reached: time } } else { none }
-  claim if old @job is some(job) and time >= job.until and job.serves is some(served) {
-    last Pursuit.listened_in_vain(owner, _) returned _ and owner.balloon.id == served.id
-  }
-
-  claim if @job is not none { identical(@pursuits, old @pursuits) and @dwell == old @dwell }
-
-  edit job = @job else return
-  job.reached = time
-  if time < job.until { return }
-  if job.serves is some(request) and edit @pursuits.get(request.id) is some(served) {
-    served.listened_in_vain(job.outcome)
-    @may_be_missing = true
-  }
-
-  // A wait was already tuned for the next burst, which may have begun in this block.
-  @end_job(if job.serves is none and @dwell is none { job.until } else { time })
-}
-
-// The bursts that began during a job lost out to it. Any after its time only went by because the
-// program didn't call.
-fn Tuner.end_job(edit self, time: Duration) {
-  claim same_tracks(old @pursuits, @pursuits) and @job is none
-  claim counts_at_most(0s, old @pursuits, @pursuits)
-
-  job = @job.take() else return
-  if job.serves is not none { @look_may_wait = @due_look(time) is none }
-  @write_off(min(time, job.until + lead_time), :conflict)
-}
-
-fn Tuner.write_off(edit self, time: Duration, reason: account.Reason) {
-  claim same_tracks(old @pursuits, @pursuits) and same_missing(old @pursuits, @pursuits)
-
-  if @dwell is some(dwell) and dwell.purpose is :learning and dwell.insists {
-    @count_taken(dwell.request, time)
-  }
-
-  for _, edit each in @pursuits {
-    if @dwell?.purpose == :pointed { each.give_way_to_a_look(time) }
-    each.write_off(time, reason)
-  }
-}
-
-// Counts the bursts that have given way to a claim by that time, just before they're written off.
-fn Tuner.count_taken(edit self, hold: Request, time: Duration) {
-  for victim, each in @pursuits {
-    if each.next_burst() is some(burst) and hold.beats(burst.request) {
-      count = each.bursts_begun(min(time, hold.closes))
-      @taken.get_or_insert(Taking { claimant: hold.id, victim }, 0) += count
-    }
-  }
-}
-
-fn Tuner.has_taken_little(self, id: Identity) -> Bool {
-  @taken.all((each, count) => each.claimant != id or count < burst_allowance)
-}
-
-// Writes off the bursts that have begun, but not one that the chip is tuned for and still has in
-// its queue. Any before that one had to give way, whether or not the program was listening.
-fn Tuner.catch_up(edit self, now: Duration) {
-  claim same_tracks(old @pursuits, @pursuits) and same_missing(old @pursuits, @pursuits)
-
-  // Usually none has, and looking ahead isn't free.
-  if not @pursuits.any((_, each) => each.next_burst() is some(burst) and burst.starts_at <= now) {
-    return
-  }
-
-  if @upcoming() is some(next)
-      and @receiver.is_on(next.tuning)
-      and now - next.starts_at <= radio.queue_time {
-    @write_off(min(now, next.due_at), :conflict)
-  } else {
-    @write_off(now, :unwatched)
   }
 }
 
