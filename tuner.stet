@@ -4,7 +4,7 @@
 
 pub module
 
-part parts/listening, parts/notices, parts/specs
+part parts/dwells, parts/listening, parts/notices, parts/rationing, parts/specs
 
 import ./radio { Frequency, Radio }
 import ./driver/account
@@ -477,203 +477,6 @@ fn Tuner.begin_look(edit self, id: Identity, now: Duration) {
   @owed_looks.retain(each => each != id)
   @insisted_at = now
   @look_may_wait = true
-}
-
-fn Tuner.end_dwell_if_due(edit self, now: Duration) {
-  claim same_tracks(old @pursuits, @pursuits)
-  claim counts_at_most(0s, old @pursuits, @pursuits)
-  claim @dwell
-    == if old @dwell is some(dwell) and now < dwell.request.closes { dwell } else { none }
-
-  dwell = @dwell else return
-  if now < dwell.request.closes { return }
-  if edit @pursuits.get(dwell.request.id) is some(sought) { sought.dwelt_in_vain(dwell) }
-  if dwell.purpose is not :pointed { @dwelt_at = dwell.request.opens }
-  @may_be_missing = true
-  @dwell = none
-}
-
-// The balloons whose bursts can't be predicted take turns at a dwell.
-fn Tuner.renew_dwell(edit self, now: Duration) {
-  claim same_tracks(old @pursuits, @pursuits) and same_missing(old @pursuits, @pursuits)
-  claim counts_at_most(0s, old @pursuits, @pursuits)
-  claim if old @dwell is not none {
-    @dwell == old @dwell
-  } else if @dwell is some(next) {
-    is_next_in_turn(next.request.id, old @pursuits, now)
-      and next.purpose is not :pointed
-      and @pursuits.get(next.request.id)?.last_turn == now
-  } else {
-    every _, each in @pursuits { each.next_burst() is not none }
-  }
-
-  // A search never insists over a balloon that hasn't been heard since a dwell last insisted.
-  claim if old @dwell is none and @dwell is some(dwell) and dwell.insists {
-    search = dwell.request
-    @insisted_at == now and every _, each in old @pursuits {
-      if (old self).is_missing(search.id)
-          and each.next_burst() is some(burst)
-          and schedule.must_give_way(burst.request, search)
-          and old @insisted_at is some(last_time) {
-        each.track is some(known) and known.heard_at >= last_time
-      }
-    }
-  } else {
-    @insisted_at == old @insisted_at
-  }
-
-  // A rationed search never claims the next burst of a balloon with under fifty packets of credit.
-  claim if old @dwell is none
-      and @dwell is some(dwell)
-      and dwell.insists
-      and dwell.purpose is :rationed {
-    every _, each in old @pursuits {
-      if each.next_burst() is some(burst) and max(now, burst.request.opens) < dwell.request.closes {
-        each.credit >= 50
-      }
-    }
-  }
-
-  if @dwell is not none { return }
-  id = @next_to_dwell(now) else return
-  promised_at = [@promised_at(), @rationed_until(id, now)].filter_map(time => time).min()
-  has_taken_little = @has_taken_little(id)
-  edit next = @pursuits.get(id) else panic("it has just been listed")
-  dwell = next.start_dwell(now, promised_at, has_taken_little)
-  if dwell.insists { @insisted_at = now }
-  @dwell = dwell
-  if dwell.insists and dwell.purpose is :rationed { @spend_credit(dwell.request.closes) }
-}
-
-fn Tuner.spend_credit(edit self, until: Duration) {
-  claim same_tracks(old @pursuits, @pursuits)
-
-  for _, edit each in @pursuits { each.spend_credit(until) }
-}
-
-// How long a rationed search may claim the receiver for. Such searches take turns, or one that
-// kept in step with the others' credit could have all of it.
-fn Tuner.rationed_until(self, id: Identity, now: Duration) -> Duration? {
-  claim if @pursuits.get(id)?.dwell_purpose(now) == :rationed {
-    result == now or every _, each in @pursuits {
-      if each.next_burst() is some(burst) and each.credit < 50 {
-        result is some(time) and time <= burst.request.opens
-      }
-    }
-  }
-
-  sought = try @pursuits.get(id)
-  if sought.dwell_purpose(now) is not :rationed { return none }
-  is_behind = @pursuits.any((_, each) => {
-    each.dwell_purpose(now) is :rationed
-      and each.dwells_since_a_claim() > sought.dwells_since_a_claim()
-  })
-
-  if is_behind or @late_burst(now) is not none {
-    now
-  } else {
-    @pursuits.filter_map((_, each) => each.credit_runs_out_at()).min()
-  }
-}
-
-// Lets a watched balloon claim its next burst, if it has given way often enough.
-fn Tuner.renew_claimed_burst(edit self, now: Duration) {
-  claim same_tracks(old @pursuits, @pursuits) and same_missing(old @pursuits, @pursuits)
-  claim counts_at_most(0s, old @pursuits, @pursuits)
-
-  // A watch only claims over balloons that it outranks, and that were heard since the last claim.
-  claim if @claimed_burst is some(watched) and @claimed_burst != old @claimed_burst {
-    @insisted_at == now and every _, each in old @pursuits {
-      if each.next_burst() is some(burst) and burst.request.overlaps(watched) {
-        schedule.must_give_way(burst.request, watched)
-          and if old @insisted_at is some(last_time) {
-            each.track is some(known) and known.heard_at >= last_time
-          }
-      }
-    }
-  }
-
-  if @claimed_burst is some(watched) and now >= watched.closes { @claimed_burst = none }
-  if not @may_be_missing or @hold() is not none or @dwell?.purpose == :learning { return }
-
-  claims = @pursuits.filter_map((_, each) => {
-    glance = try each.next_glance()
-    request = Request { ..glance.request, heard_at: each.track?.heard_at }
-    if not @should_claim(glance, request, now) { return none }
-    (glance.request.heard_at, request)
-  })
-
-  (_, request) =
-    claims.min_by(((turn, each)) => (turn is not none, turn else 0s, each.id)) else return
-  edit claimant = @pursuits.get(request.id) else panic("it has just been listed")
-  claimant.claim_glance()
-  @claimed_burst = request
-  @insisted_at = now
-}
-
-// A claim is only made once the receiver is wanted, and if it would win over every burst in its
-// way.
-fn Tuner.should_claim(self, glance: Glance, request: Request, now: Duration) -> Bool {
-  claim if result {
-    every _, each in @pursuits {
-      if each.next_burst() is some(burst) and burst.request.overlaps(request) {
-        schedule.must_give_way(burst.request, request)
-          and @was_heard_since_a_claim(burst.request.heard_at)
-      }
-    }
-  }
-
-  if not glance.may_claim or now > glance.starts_at { return false }
-  rivals = @pursuits
-    .filter_map((_, each) => each.next_burst()?.request)
-    .filter(rival => rival.overlaps(request))
-  rivals.any(rival => min(rival.opens, glance.opens) <= now)
-    and rivals.all(rival => request.beats(rival))
-    and rivals.all(rival => @was_heard_since_a_claim(rival.heard_at))
-}
-
-// If the search could take another burst before then, it would silence a balloon that sends in step
-// with it.
-fn Tuner.was_heard_since_a_claim(self, heard_at: Duration?) -> Bool {
-  insisted_at = @insisted_at else return true
-  heard_at is some(time) and time >= insisted_at
-}
-
-// When the receiver is next needed by a balloon that hasn't been heard since it was last claimed.
-fn Tuner.promised_at(self) -> Duration? {
-  @pursuits
-    .filter_map((_, each) => {
-      if @was_heard_since_a_claim(each.track?.heard_at) { return none }
-      each.next_burst()?.request.opens
-    })
-    .min()
-}
-
-fn Tuner.next_to_dwell(self, now: Duration) -> Identity? {
-  claim if result is some(id) {
-    is_next_in_turn(id, @pursuits, now)
-  } else {
-    every _, each in @pursuits { each.next_burst() is not none }
-  }
-
-  waiting = @pursuits.filter_map((id, each) => {
-    if each.next_burst() is not none { return none }
-
-    // A balloon loses packets for as long as its period isn't known.
-    if each.dwell_purpose(now) is :rationed and @is_learning(now) { return none }
-    (each.last_turn is not none, each.last_turn else 0s, id)
-  })
-
-  (_, _, id) = try waiting.min()
-  id
-}
-
-fn Tuner.is_learning(self, now: Duration) -> Bool {
-  @pursuits.any((_, each) => each.needs_learning(now))
-}
-
-fn Tuner.hold(self) -> Request? {
-  if @dwell is some(dwell) and dwell.insists { dwell.request } else { @claimed_burst }
 }
 
 fn Tuner.next_job(self, now: Duration) -> Job {

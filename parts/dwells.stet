@@ -1,0 +1,91 @@
+// Gives turns at the receiver to the balloons whose bursts can't be predicted.
+part of tuner
+
+fn Tuner.end_dwell_if_due(edit self, now: Duration) {
+  claim same_tracks(old @pursuits, @pursuits)
+  claim counts_at_most(0s, old @pursuits, @pursuits)
+  claim @dwell
+    == if old @dwell is some(dwell) and now < dwell.request.closes { dwell } else { none }
+
+  dwell = @dwell else return
+  if now < dwell.request.closes { return }
+  if edit @pursuits.get(dwell.request.id) is some(sought) { sought.dwelt_in_vain(dwell) }
+  if dwell.purpose is not :pointed { @dwelt_at = dwell.request.opens }
+  @may_be_missing = true
+  @dwell = none
+}
+
+// The balloons whose bursts can't be predicted take turns at a dwell.
+fn Tuner.renew_dwell(edit self, now: Duration) {
+  claim same_tracks(old @pursuits, @pursuits) and same_missing(old @pursuits, @pursuits)
+  claim counts_at_most(0s, old @pursuits, @pursuits)
+  claim if old @dwell is not none {
+    @dwell == old @dwell
+  } else if @dwell is some(next) {
+    is_next_in_turn(next.request.id, old @pursuits, now)
+      and next.purpose is not :pointed
+      and @pursuits.get(next.request.id)?.last_turn == now
+  } else {
+    every _, each in @pursuits { each.next_burst() is not none }
+  }
+
+  // A search never insists over a balloon that hasn't been heard since a dwell last insisted.
+  claim if old @dwell is none and @dwell is some(dwell) and dwell.insists {
+    search = dwell.request
+    @insisted_at == now and every _, each in old @pursuits {
+      if (old self).is_missing(search.id)
+          and each.next_burst() is some(burst)
+          and schedule.must_give_way(burst.request, search)
+          and old @insisted_at is some(last_time) {
+        each.track is some(known) and known.heard_at >= last_time
+      }
+    }
+  } else {
+    @insisted_at == old @insisted_at
+  }
+
+  // A rationed search never claims the next burst of a balloon with under fifty packets of credit.
+  claim if old @dwell is none
+      and @dwell is some(dwell)
+      and dwell.insists
+      and dwell.purpose is :rationed {
+    every _, each in old @pursuits {
+      if each.next_burst() is some(burst) and max(now, burst.request.opens) < dwell.request.closes {
+        each.credit >= 50
+      }
+    }
+  }
+
+  if @dwell is not none { return }
+  id = @next_to_dwell(now) else return
+  promised_at = [@promised_at(), @rationed_until(id, now)].filter_map(time => time).min()
+  has_taken_little = @has_taken_little(id)
+  edit next = @pursuits.get(id) else panic("it has just been listed")
+  dwell = next.start_dwell(now, promised_at, has_taken_little)
+  if dwell.insists { @insisted_at = now }
+  @dwell = dwell
+  if dwell.insists and dwell.purpose is :rationed { @spend_credit(dwell.request.closes) }
+}
+
+fn Tuner.next_to_dwell(self, now: Duration) -> Identity? {
+  claim if result is some(id) {
+    is_next_in_turn(id, @pursuits, now)
+  } else {
+    every _, each in @pursuits { each.next_burst() is not none }
+  }
+
+  waiting = @pursuits.filter_map((id, each) => {
+    if each.next_burst() is not none { return none }
+
+    // A balloon loses packets for as long as its period isn't known.
+    if each.dwell_purpose(now) is :rationed and @is_learning(now) { return none }
+    (each.last_turn is not none, each.last_turn else 0s, id)
+  })
+
+  (_, _, id) = try waiting.min()
+  id
+}
+
+fn Tuner.is_learning(self, now: Duration) -> Bool {
+  @pursuits.any((_, each) => each.needs_learning(now))
+}
