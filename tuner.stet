@@ -9,6 +9,7 @@ part parts/dwells, parts/listening, parts/notices, parts/planning, parts/rationi
 import ./radio { Frequency, Radio }
 import ./driver/account
 import ./driver/decoder { Frame }
+import ./driver/looks { Looks }
 import ./driver/packet
 import ./driver/pursuit { Burst, Dwell, Pursuit }
 import ./driver/receiver { Accepted, Receiver }
@@ -74,20 +75,12 @@ pub type Tuner {
   receiver: Receiver,
   dwell: Dwell?,
   job: Job?,
+  looks: Looks = Looks(),
   claimed_burst: Request? = none,  // A watched balloon's burst that insists on the receiver.
   insisted_at: Duration? = none,   // When a dwell or a watch last began to insist.
 
   // How many bursts a balloon's claims to learn its period have taken since its latest packet.
   taken: Map<Taking, Size> = Map(),
-
-  // The balloons that are owed a look, beginning with the one that has been owed it longest.
-  owed_looks: List<Identity> = [],
-
-  // Once a burst has been served since a look fell due, it doesn't wait for another.
-  look_may_wait: Bool = false,
-
-  // When the latest dwell began that ran its whole length, not counting looks.
-  dwelt_at: Duration? = none,
 
   // While this is false, the balloons don't have to be looked over after every block.
   may_be_missing: Bool = false,
@@ -100,11 +93,16 @@ pub type Tuner {
   claim if @dwell is some(dwell) { @pursuits.has(dwell.request.id) }
   claim if @job?.serves is some(served) { @pursuits.has(served.id) }
   claim if @claimed_burst is some(watched) { @pursuits.has(watched.id) }
-  claim every id in @owed_looks { @pursuits.has(id) }
+  claim every id in @looks.owed { @pursuits.has(id) }
 
   // A look outranks every balloon that has been heard.
   claim if @dwell is some(look) and look.purpose is :pointed {
     look.insists and look.request.heard_at is none
+  }
+
+  // A balloon's look is remembered until it's heard, or is no longer followed.
+  claim every pub method except [listen, forget] {
+    remembers_looks(old @looks, @looks, cleared: none)
   }
 
   // The receiver never idles while there's a balloon to look for.
@@ -161,13 +159,13 @@ pub fn Tuner.point(edit self, id: Identity, frequency: Frequency) fails Pointing
   // It's owed one look, at this tip, and keeps any place that it had in the line.
   claim if succeeds {
     @pursuits.get(id)?.pointed_at() == frequency
-      and @owed_looks
-        == if (old @owed_looks).has(id) { old @owed_looks } else { old @owed_looks + [id] }
+      and @looks.owed
+        == if (old @looks.owed).has(id) { old @looks.owed } else { old @looks.owed + [id] }
   }
 
   // No dwell is cut short yet, and only a burst puts off the decision on a new look.
   claim @dwell == old @dwell
-  claim if succeeds and not (old @owed_looks).has(id) {
+  claim if succeeds and not (old @looks.owed).has(id) {
     @job == if old @job is some(job) and job.is_for_a_burst() { job } else { none }
   }
 
@@ -180,10 +178,8 @@ pub fn Tuner.point(edit self, id: Identity, frequency: Frequency) fails Pointing
 
   edit sought = @pursuits.get(id) else panic("it's followed, and hasn't ended")
   sought.point(frequency)
-  if @owed_looks.has(id) { return }
-  @owed_looks.push(id)
-  @look_may_wait = true
-  if @job is some(job) and not job.is_for_a_burst() { @end_job(job.reached) }
+  is_new = @looks.owe(id)
+  if is_new and @job is some(job) and not job.is_for_a_burst() { @end_job(job.reached) }
 }
 
 // Stops listening for a balloon, so that the search for one that has landed no longer costs the
@@ -195,6 +191,7 @@ pub fn Tuner.forget(edit self, id: Identity) -> Bool {
       or (@report(other) == (old self).report(other) and @told(other) == (old self).told(other))
   }
 
+  claim remembers_looks(old @looks, @looks, cleared: id)
   claim result == ((old self).followed(id) is not none)
   claim @followed(id) is none and @track(id) is none and @report(id) is none
 
@@ -211,6 +208,7 @@ fn Tuner.release(edit self, id: Identity) -> Pursuit? {
   claim result?.report() == (old @pursuits).get(id)?.report()
     and result?.track == (old @pursuits).get(id)?.track
   claim not @pursuits.has(id) and identical(@ended, old @ended)
+  claim remembers_looks(old @looks, @looks, cleared: id)
   claim every other: Identity {
     other == id
       or (@report(other) == (old self).report(other)
@@ -229,7 +227,7 @@ fn Tuner.release(edit self, id: Identity) -> Pursuit? {
 fn Tuner.stop_looking_for(edit self, id: Identity) {
   if @dwell?.request.id == id { @dwell = none }
   if @claimed_burst?.id == id { @claimed_burst = none }
-  @owed_looks.retain(each => each != id)
+  @looks.clear(id)
   @taken.retain((each, _) => each.claimant != id)
 }
 
@@ -298,6 +296,8 @@ pub fn Tuner.listen(edit self, timeout: Duration) -> Heard uses Radio {
 
   claim if result is :packet(reception) { has_no_frequency_if_it_was_missing(reception) }
 
+  claim remembers_looks(old @looks, @looks, cleared: heard_or_ended(result))
+
   claim never uses Radio.read except [Receiver.listen]
   claim never uses Radio.tune except [Receiver.tune]
   claim before Radio.tune(oscillator, _, _) { not tuning.is_near_a_harmonic(oscillator) }
@@ -306,6 +306,7 @@ pub fn Tuner.listen(edit self, timeout: Duration) -> Heard uses Radio {
   loop {
     invariant (old self).idles_needlessly() or not @idles_needlessly()
     invariant same_tracks(old @pursuits, @pursuits) and identical(@ended, old @ended)
+    invariant remembers_looks(old @looks, @looks, cleared: none)
 
     // A dwell's end may lose its balloon, which has to be announced before any more is heard.
     if @job is none { @end_dwell_if_due(Radio.now()) }
@@ -346,64 +347,6 @@ fn Tuner.tune_after_a_packet(edit self, now: Duration) {
   if next.starts_at - now <= radio.queue_time or @late_burst(now) is not none {
     _ = @receiver.tune(next.tuning)
   }
-}
-
-// Of the looks that may begin, returns the balloon whose look has been owed longest.
-fn Tuner.due_look(self, now: Duration) -> Identity? {
-  claim if result is some(id) {
-    @owed_looks.has(id)
-      and @dwell?.purpose != :pointed
-      and (every _, each in @pursuits { not each.holds_up_looks() })
-      and @pursuits.get(id) is some(sought)
-      and sought.has_rested_from_looks(now)
-  }
-
-  // The first look since a balloon's packet only waits for a look that's under way, for the
-  // balloons that lost a burst to the last, or for a look that has been owed longer.
-  claim every at in 0..@owed_looks.size {
-    if @pursuits.get(@owed_looks[at]) is some(sought)
-        and sought.looked_at is none
-        and @dwell?.purpose != :pointed
-        and (every _, each in @pursuits { not each.holds_up_looks() }) {
-      result is some(id) and any ahead in 0..=at { @owed_looks[ahead] == id }
-    }
-  }
-
-  if @owed_looks.is_empty() or @dwell?.purpose == :pointed { return none }
-  if @pursuits.any((_, each) => each.holds_up_looks()) { return none }
-  @owed_looks.first_where(id => @pursuits.get(id) is some(sought) and @may_look_for(sought, now))
-}
-
-fn Tuner.may_look_for(self, sought: Pursuit, now: Duration) -> Bool {
-  claim if result { sought.has_rested_from_looks(now) }
-  claim if sought.looked_at is none { result }
-
-  earlier = sought.looked_at else return true
-  if sought.next_look_at() is some(time) and now < time { return false }
-
-  // Looks could otherwise fill all the time, or keep cutting short the same dwell or claim.
-  @dwelt_at is some(time)
-    and time > earlier
-    and not (@dwell is some(dwell) and dwell.insists and dwell.is_retry)
-}
-
-// Gives the balloon its look, in place of any other dwell.
-fn Tuner.begin_look(edit self, id: Identity, now: Duration) {
-  claim same_tracks(old @pursuits, @pursuits)
-  claim counts_at_most(0s, old @pursuits, @pursuits)
-  claim same_missing(old @pursuits, @pursuits)
-  claim @has_begun_look(id, now)
-
-  if @dwell is some(dwell) and edit @pursuits.get(dwell.request.id) is some(owner) {
-    owner.cut_short(dwell, now)
-  }
-
-  for _, edit each in @pursuits { each.give_way_to_a_look(now) }
-  edit sought = @pursuits.get(id) else panic("a look is dropped with its balloon")
-  @dwell = sought.start_look(now)
-  @owed_looks.retain(each => each != id)
-  @insisted_at = now
-  @look_may_wait = true
 }
 
 // A burst that begins just as another's packet ends is written off, but with no search the receiver

@@ -52,9 +52,6 @@ const claim_allowance = 10s
 // A rationed search may take one burst from a balloon for this many of its packets.
 const packets_per_burst = 50
 
-// While a balloon stays unheard, its looks begin at least this many of its longest periods apart.
-const periods_per_look = 10
-
 // A burst may be this far from its predicted time, and further for each period of the prediction.
 const margin = 4ms
 const margin_per_period = 1ms
@@ -86,10 +83,6 @@ pub type Pursuit {
   // What the search goes by, if the balloon has been pointed since its latest packet.
   tip: Tip? = none,
 
-  // Since its latest packet, when its latest look began, and whether it has lost a burst to any.
-  pub readonly looked_at: Duration? = none,
-  lost_to_a_look: Bool = false,
-
   // These only count while it has no frequency, and then they go on from one packet to the next.
   tries: Tries = Tries(),
 
@@ -106,9 +99,6 @@ pub type Pursuit {
   claim @failures <= 5 and @excused <= 5
   claim every pub method except [receive] { @attempts_left() <= (old self).attempts_left() }
   claim every pub method except [receive, start_dwell, cut_short] { @claimed == old @claimed }
-
-  // Its latest look is remembered until its next look or packet.
-  claim every pub method except [receive, start_look] { @looked_at == old @looked_at }
 
   // Only a missing balloon has a count toward giving up, and only `observe` adds to it.
   claim @listened >= 0s
@@ -197,7 +187,7 @@ pub spec fn Pursuit.attempts_left(self) -> Int {
   if @is_missing() { 0 } else { 10 - @failures - @excused }
 }
 
-fn Pursuit.longest_period(self) -> Duration {
+pub fn Pursuit.longest_period(self) -> Duration {
   max(@balloon.longest_period, @track?.period else @balloon.longest_period)
 }
 
@@ -403,35 +393,15 @@ pub fn Pursuit.point(edit self, frequency: Frequency) {
 // Where it's expected, which is its latest tip if it has one.
 pub spec fn Pursuit.pointed_at(self) -> Frequency { @tip?.near else @balloon.near }
 
-// The earliest that its next look may begin, if it has stayed unheard since the last.
-pub fn Pursuit.next_look_at(self) -> Duration? {
-  (try @looked_at) + @longest_period() * periods_per_look
-}
-
-// It has had no look since its latest packet, or ten of its longest periods are up.
-pub spec fn Pursuit.has_rested_from_looks(self, now: Duration) -> Bool {
-  if @looked_at is some(time) { now >= time + @balloon.longest_period * 10 }
-}
-
-// Records that a look has had the receiver until that time. If the balloon's bursts can't be
-// predicted, it's taken to have lost one.
-pub fn Pursuit.give_way_to_a_look(edit self, until: Duration) {
-  if @next_burst() is some(burst) and burst.starts_at > until { return }
-  @lost_to_a_look = true
-}
-
-pub fn Pursuit.holds_up_looks(self) -> Bool { @lost_to_a_look and not @is_missing() }
-
 // Returns a look at its latest tip. The look ranks as never heard, so every burst gives way to it.
 // It isn't a turn at the search, which might otherwise never get one.
 pub fn Pursuit.start_look(edit self, now: Duration) -> Dwell {
-  claim is_a_look(result, @balloon, (old self).pointed_at(), now) and @looked_at == now
+  claim is_a_look(result, @balloon, (old self).pointed_at(), now)
 
   // The watch goes on where it was.
   claim identical(@track, old @track) and identical(@watch, old @watch)
   claim identical(@ledger, old @ledger)
 
-  @looked_at = now
   (near, _, _) = @lead(now)
   edit tip = @tip else panic("a look follows a pointing")
   tuning = @track?.as_if_heard_on(near, now).aim(now, tip.looks)
@@ -477,7 +447,6 @@ pub fn Pursuit.receive(edit self, frame: Frame, tuned: Tuning) -> Reception {
     and track.avoids_the_mirror(old @track, tuned, now)
   claim accounts_for_the_gap(result, old @track)
   claim @claimed == 0s and @listened == 0s and not @is_missing()
-  claim @looked_at is none and not @holds_up_looks()
   claim adds_up(old @totals, result, @totals)
 
   // A balloon that was missing may be anywhere, so no earlier packet has a say in its frequency.

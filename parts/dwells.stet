@@ -10,7 +10,7 @@ fn Tuner.end_dwell_if_due(edit self, now: Duration) {
   dwell = @dwell else return
   if now < dwell.request.closes { return }
   if edit @pursuits.get(dwell.request.id) is some(sought) { sought.dwelt_in_vain(dwell) }
-  if dwell.purpose is not :pointed { @dwelt_at = dwell.request.opens }
+  @looks.record_dwell(dwell)
   @may_be_missing = true
   @dwell = none
 }
@@ -88,4 +88,22 @@ fn Tuner.next_to_dwell(self, now: Duration) -> Identity? {
 
 fn Tuner.is_learning(self, now: Duration) -> Bool {
   @pursuits.any((_, each) => each.needs_learning(now))
+}
+
+// Gives the balloon its look, in place of any other dwell.
+fn Tuner.begin_look(edit self, id: Identity, now: Duration) {
+  claim same_tracks(old @pursuits, @pursuits)
+  claim counts_at_most(0s, old @pursuits, @pursuits)
+  claim same_missing(old @pursuits, @pursuits)
+  claim @has_begun_look(id, now)
+  claim remembers_looks(old @looks, @looks, cleared: none)
+
+  if @dwell is some(dwell) and edit @pursuits.get(dwell.request.id) is some(owner) {
+    owner.cut_short(dwell, now)
+  }
+
+  edit sought = @pursuits.get(id) else panic("a look is dropped with its balloon")
+  @dwell = sought.start_look(now)
+  @looks.begin(id, @pursuits, now)
+  @insisted_at = now
 }

@@ -51,6 +51,7 @@ fn Tuner.step(edit self) -> (Heard, Duration) {
   }
 
   claim (old self).idles_needlessly() or not @idles_needlessly()
+  claim remembers_looks(old @looks, @looks, cleared: heard_or_ended(result.0))
 
   if @job is none { @job = @plan(Radio.now()) }
   edit job = @job else panic("it has just been planned")
@@ -130,6 +131,12 @@ fn Tuner.deliver(edit self, frame: Frame, tuned: Tuning) -> Reception? {
   claim @job == old @job
   claim if result is none { identical(self, old self) }
 
+  // The sender holds up no more looks, and its own start afresh.
+  claim remembers_looks(old @looks, @looks, cleared: frame.packet.id)
+  claim if result is not none {
+    not @looks.victims.has(frame.packet.id) and not @looks.began_at.has(frame.packet.id)
+  }
+
   id = frame.packet.id
   if not @pursuits.has(id) { return none }
   @stop_looking_for(id)
@@ -179,7 +186,7 @@ fn Tuner.end_job(edit self, time: Duration) {
   claim counts_at_most(0s, old @pursuits, @pursuits)
 
   job = @job.take() else return
-  if job.serves is not none { @look_may_wait = @due_look(time) is none }
+  if job.serves is not none { @looks.record_burst(@pursuits, @dwell, time) }
   @write_off(min(time, job.until + lead_time), :conflict)
 }
 
@@ -190,10 +197,8 @@ fn Tuner.write_off(edit self, time: Duration, reason: account.Reason) {
     @count_taken(dwell.request, time)
   }
 
-  for _, edit each in @pursuits {
-    if @dwell?.purpose == :pointed { each.give_way_to_a_look(time) }
-    each.write_off(time, reason)
-  }
+  if @dwell?.purpose == :pointed { @looks.record_victims(@pursuits, time) }
+  for _, edit each in @pursuits { each.write_off(time, reason) }
 }
 
 // Writes off the bursts that have begun, but not one that the chip is tuned for and still has in

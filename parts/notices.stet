@@ -34,6 +34,7 @@ fn Tuner.announce(edit self, id: Identity) -> Heard {
   }
 
   claim (old self).idles_needlessly() or not @idles_needlessly()
+  claim remembers_looks(old @looks, @looks, cleared: heard_or_ended(result))
 
   edit subject = @pursuits.get(id) else panic("it has a notice")
   if subject.has_unannounced_loss() {

@@ -17,30 +17,34 @@ data Job {
 fn Job.is_for_a_burst(self) -> Bool { @serves is not none or @reads_watched or @is_late }
 
 fn Tuner.plan(edit self, now: Duration) -> Job {
+  spec due_look = (old @looks).due(old @pursuits, old @dwell, now)
+
   claim same_tracks(old @pursuits, @pursuits)
   claim counts_at_most(0s, old @pursuits, @pursuits)
   claim same_missing(old @pursuits, @pursuits)
+  claim remembers_looks(old @looks, @looks, cleared: none)
   claim result == @next_job(now)
   claim @dwell is not none
-    or ((old self).due_look(now) is not none and result.is_for_a_burst())
+    or (due_look is not none and result.is_for_a_burst())
     or every _, each in @pursuits { each.next_burst() is not none }
 
   // A look that's due begins now, unless the chip is already tuned for a burst.
-  claim if (old self).due_look(now) is some(id) {
+  claim if due_look is some(id) {
     @has_begun_look(id, now)
-      or (result.is_for_a_burst() and @receiver.is_on(result.tuning) and @owed_looks.has(id))
+      or (result.is_for_a_burst() and @receiver.is_on(result.tuning) and @looks.owed.has(id))
   }
 
   // No other look begins, and none is cut short.
-  claim if (old self).due_look(now) is none and @dwell?.purpose == :pointed { @dwell == old @dwell }
+  claim if due_look is none and @dwell?.purpose == :pointed { @dwell == old @dwell }
   claim if (old @dwell)?.purpose == :pointed { @dwell == old @dwell }
 
-  due = @due_look(now)
+  due = @looks.due(@pursuits, @dwell, now)
   @catch_up(now)
   if due is some(id) {
     // It waits for a burst that the chip is already tuned for, which may be in its queue.
     job = @next_job(now)
-    if @look_may_wait and job.is_for_a_burst() and @receiver.is_on(job.tuning) { return job }
+    is_on_a_burst = job.is_for_a_burst() and @receiver.is_on(job.tuning)
+    if is_on_a_burst and not @looks.has_waited_for_a_burst { return job }
     @begin_look(id, now)
   }
 
@@ -132,11 +136,7 @@ fn Tuner.next_job(self, now: Duration) -> Job {
     job = @with_watching(job, bursts, now)
   }
 
-  for id in @owed_looks {
-    if @pursuits.get(id)?.next_look_at() is some(time) and time > now {
-      job.until = min(job.until, time)
-    }
-  }
+  if @looks.next_change(@pursuits, now) is some(time) { job.until = min(job.until, time) }
 
   // When a burst that gave way goes by, the same balloon's next one has to be considered.
   for burst in bursts { job.until = min(job.until, burst.starts_at) }

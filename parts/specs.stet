@@ -13,6 +13,7 @@ spec fn Tuner.has_begun_look(self, id: Identity, now: Duration) -> Bool {
   @dwell is some(look)
     and @pursuits.get(id) is some(sought)
     and pursuit.is_a_look(look, sought.balloon, sought.pointed_at(), now)
+    and @looks.began_at.get(id) == now
 }
 
 // Whether a burst has to give way, to a search or to another balloon's next burst.
@@ -144,4 +145,19 @@ spec fn records(reception: Reception, before: Pursuit?, after: Pursuit?) -> Bool
     and pursuit.accounts_for_the_gap(reception, was.track)
     and pursuit.adds_up(was.totals, reception, sender.totals)
     and not sender.is_announced
+}
+
+// Each balloon that had a look on record still has, but for the one that's named.
+spec fn remembers_looks(before: Looks, after: Looks, cleared: Identity?) -> Bool {
+  every id: Identity {
+    id == cleared or not before.began_at.has(id) or after.began_at.has(id)
+  }
+}
+
+spec fn heard_or_ended(heard: Heard) -> Identity? {
+  match heard {
+    :packet(got) => got.packet.id
+    :ended(id) => id
+    :lost(_) | :nothing | :unlocked => none
+  }
 }
