@@ -4,7 +4,13 @@
 
 pub module
 
-part parts/dwells, parts/listening, parts/notices, parts/planning, parts/rationing, parts/specs
+part parts/dwells
+part parts/handover
+part parts/listening
+part parts/notices
+part parts/planning
+part parts/rationing
+part parts/specs
 
 import ./radio { Frequency, Radio }
 import ./driver/account
@@ -55,10 +61,6 @@ PointingRefused is Shown {
     }
   }
 }
-
-// A burst that began this long ago can still be caught, allowing for a retune and the sample before
-// its first bit.
-const turning_time: Duration = packet.preamble_time - radio.settling_time - radio.sample_time
 
 // Past its first 10 s of claims, a balloon with no period stops once it has taken this many bursts
 // from any other.
@@ -317,51 +319,10 @@ pub fn Tuner.listen(edit self, timeout: Duration) -> Heard uses Radio {
 
     (heard, time) = @step()
     if heard is :packet(_) {
-      if @job is none { @tune_after_a_packet(Radio.now()) }
+      @tune_ahead(after: :packet)
       return heard
     }
 
     if time >= deadline and @next_notice() is none { return heard }
   }
-}
-
-// Tunes for the next burst, so that the chip queues its start while the program is busy. If the
-// oscillator doesn't lock, the next step tries again and reports it.
-fn Tuner.tune_ahead(edit self, now: Duration) {
-  claim same_tracks(old @pursuits, @pursuits) and @job == old @job
-  claim counts_at_most(0s, old @pursuits, @pursuits)
-
-  @catch_up(now)
-  if @upcoming() is some(next) { _ = @receiver.tune(next.tuning) }
-}
-
-// A search only gives up the chip for a burst that the program's work could otherwise cost.
-fn Tuner.tune_after_a_packet(edit self, now: Duration) {
-  claim same_tracks(old @pursuits, @pursuits) and @job == old @job
-  claim counts_at_most(0s, old @pursuits, @pursuits)
-
-  if @can_predict_all() { return @tune_ahead(now) }
-  if @dwell?.insists == true { return }
-  @catch_up(now - turning_time)
-  next = @upcoming() else return
-  if next.starts_at - now <= radio.queue_time or @late_burst(now) is not none {
-    _ = @receiver.tune(next.tuning)
-  }
-}
-
-// A burst that begins just as another's packet ends is written off, but with no search the receiver
-// would often be waiting on its tuning in time to catch it. A dwell in spare time may not cost it
-// that. Returns the tuning for such a burst, and when it will be over.
-fn Tuner.late_burst(self, now: Duration) -> (Tuning, Duration)? {
-  for _, each in @pursuits {
-    (some(began_at), some(next)) = (each.last_missed_at(), each.next_burst()) else continue
-    closes = began_at + packet.burst_time + radio.block_time
-    if now >= closes { continue }
-
-    // It's the tuning for the next burst, which is the one that the chip may have been left on.
-    tuning = each.aim(next.starts_at) else panic("a burst has a track")
-    if now < began_at + packet.preamble_time or @receiver.is_on(tuning) { return (tuning, closes) }
-  }
-
-  none
 }

@@ -73,11 +73,8 @@ fn Tuner.step(edit self) -> (Heard, Duration) {
     // served. If it did, a dead balloon might never be found to be missing.
     if @serves_other_than(frame.packet.id) {
       @end_job_if_due(accepted.ends_at)
-    } else if @can_predict_all() {
-      @end_job(accepted.ends_at)
     } else {
-      // A search shifts the blocks, which mustn't cost the burst that begins as this packet ends.
-      @end_job(accepted.ends_at - turning_time)
+      @end_job(@too_late_at(accepted.ends_at))
     }
 
     return (:packet(reception), accepted.ends_at)
@@ -142,17 +139,14 @@ fn Tuner.deliver(edit self, frame: Frame, tuned: Tuning) -> Reception? {
   @stop_looking_for(id)
   edit sender = @pursuits.get(id) else panic("it's followed")
   if @may_be_missing { sender.earn_credit() }
-  was_predicted = sender.next_burst() is not none
+  was_predictable = sender.next_burst() is not none
   reception = sender.receive(frame, tuned)
 
-  // A rationed dwell only reckoned with the bursts that could be predicted when it began.
-  is_change = if sender.next_burst() is none {
-    sender.needs_learning(frame.starts_at)
-  } else {
-    not was_predicted
-  }
-
-  if @dwell?.purpose == :rationed and is_change { @dwell = none }
+  // A rationed dwell only reckoned with the bursts that could be predicted when it began, and it
+  // has no turn while a period is being learned.
+  has_become_predictable = not was_predictable and sender.next_burst() is not none
+  needs_learning = sender.needs_learning(frame.starts_at)
+  if @dwell?.purpose == :rationed and (has_become_predictable or needs_learning) { @dwell = none }
   reception
 }
 
@@ -199,25 +193,6 @@ fn Tuner.write_off(edit self, time: Duration, reason: account.Reason) {
 
   if @dwell?.purpose == :pointed { @looks.record_victims(@pursuits, time) }
   for _, edit each in @pursuits { each.write_off(time, reason) }
-}
-
-// Writes off the bursts that have begun, but not one that the chip is tuned for and still has in
-// its queue. Any before that one had to give way, whether or not the program was listening.
-fn Tuner.catch_up(edit self, now: Duration) {
-  claim same_tracks(old @pursuits, @pursuits) and same_missing(old @pursuits, @pursuits)
-
-  // Usually none has, and looking ahead isn't free.
-  if not @pursuits.any((_, each) => each.next_burst() is some(burst) and burst.starts_at <= now) {
-    return
-  }
-
-  if @upcoming() is some(next)
-      and @receiver.is_on(next.tuning)
-      and now - next.starts_at <= radio.queue_time {
-    @write_off(min(now, next.due_at), :conflict)
-  } else {
-    @write_off(now, :unwatched)
-  }
 }
 
 // Counts the bursts that have given way to a claim by that time, just before they're written off.

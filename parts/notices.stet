@@ -39,13 +39,11 @@ fn Tuner.announce(edit self, id: Identity) -> Heard {
   edit subject = @pursuits.get(id) else panic("it has a notice")
   if subject.has_unannounced_loss() {
     subject.announce_loss()
-    if @job is none { @tune_ahead(Radio.now()) }
+    @tune_ahead(after: :loss)
     return :lost(id)
   }
 
   @ended[id] = @release(id) else panic("it has a notice")
-
-  // If another balloon is still being looked for, its packet may be on the way in.
-  if @job is none and @can_predict_all() { @tune_ahead(Radio.now()) }
+  @tune_ahead(after: :ending)
   :ended(id)
 }

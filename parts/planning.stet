@@ -130,8 +130,8 @@ fn Tuner.next_job(self, now: Duration) -> Job {
     job.tuning = next.tuning
   }
 
-  if @dwell is not none and @hold() is none and @late_burst(now) is some((late, closes)) {
-    job = Job { ..job, tuning: late, until: min(job.until, closes), is_late: true }
+  if @dwell is not none and @hold() is none and @late_burst(now) is some(late) {
+    job = Job { ..job, tuning: late.tuning, until: min(job.until, late.closes), is_late: true }
   } else if @may_be_missing {
     job = @with_watching(job, bursts, now)
   }
@@ -172,28 +172,3 @@ fn Tuner.with_watching(self, take job: Job, bursts: [Burst], now: Duration) -> J
   watches = if opens <= now < closes { id } else { none }
   Job { ..job, tuning, until, watches, reads_watched: opens <= now and not chosen.is_read }
 }
-
-// A burst that will be served from `due_at`, once those that give way before it have gone by.
-data Upcoming { tuning: Tuning, due_at: Duration, starts_at: Duration }
-
-// This leaves out any search. It isn't always the burst that would be chosen now, since an earlier
-// one is freed if its rival goes by first.
-fn Tuner.upcoming(self) -> Upcoming? {
-  var pursuits = @pursuits.values(), passed: Duration? = none
-  pursuits.retain(each => each.next_burst() is not none)
-  loop {
-    bursts = pursuits.filter_map(each => each.next_burst())
-    at = try schedule.choose(bursts.map(burst => burst.request), none)
-    Burst { starts_at, request } = bursts[at]
-    first = try bursts.map(burst => burst.starts_at).min()
-    if request.opens < first {
-      tuning = pursuits[at].aim(starts_at) else panic("a burst has a track")
-      return Upcoming { tuning, due_at: max(request.opens, passed else request.opens), starts_at }
-    }
-
-    for edit each in pursuits { each.write_off(first, :conflict) }
-    passed = first
-  }
-}
-
-fn Tuner.can_predict_all(self) -> Bool { @pursuits.all((_, each) => each.next_burst() is not none) }
