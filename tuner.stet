@@ -15,6 +15,7 @@ part parts/specs
 import ./radio { Frequency, Radio }
 import ./driver/account
 import ./driver/decoder { Frame }
+import ./driver/job { Job, Watching }
 import ./driver/looks { Looks }
 import ./driver/packet
 import ./driver/pursuit { Burst, Dwell, Pursuit }
@@ -93,7 +94,7 @@ pub type Tuner {
 
   // The receiver is only ever held for a balloon that's followed.
   claim if @dwell is some(dwell) { @pursuits.has(dwell.request.id) }
-  claim if @job?.serves is some(served) { @pursuits.has(served.id) }
+  claim if @job?.served() is some(served) { @pursuits.has(served.id) }
   claim if @claimed_burst is some(watched) { @pursuits.has(watched.id) }
   claim every id in @looks.owed { @pursuits.has(id) }
 
@@ -131,12 +132,12 @@ pub fn Tuner.follow(edit self, balloon: Balloon) fails AlreadyFollowed {
 
   // Another balloon's dwell or burst goes on.
   claim @dwell == old @dwell
-  claim if @dwell is not none or (old @job)?.serves is not none { @job == old @job }
+  claim if @dwell is not none or (old @job)?.served() is not none { @job == old @job }
 
   if @followed(balloon.id) is not none { fail AlreadyFollowed { id: balloon.id } }
 
   // A job that only waits for a burst leaves time to search.
-  if @job is some(job) and job.serves is none and @dwell is none { @end_job(job.reached) }
+  if @job is some(job) and job.served() is none and @dwell is none { @end_job(job.reached) }
   @may_be_missing = true
   @pursuits[balloon.id] = Pursuit(balloon)
 }
@@ -236,7 +237,7 @@ fn Tuner.stop_looking_for(edit self, id: Identity) {
 fn Tuner.followed(self, id: Identity) -> read Pursuit? { @pursuits.get(id) else @ended.get(id) }
 
 fn Tuner.serves_other_than(self, id: Identity) -> Bool {
-  @job?.serves is some(served) and served.id != id
+  @job?.served() is some(served) and served.id != id
 }
 
 // Whether the balloon is being searched for, because it has been lost or was never heard.
@@ -314,7 +315,7 @@ pub fn Tuner.listen(edit self, timeout: Duration) -> Heard uses Radio {
     if @job is none { @end_dwell_if_due(Radio.now()) }
 
     // Without this step, Tuner's claim about its job takes the prover's longest search.
-    prove if @job?.serves is some(served) { @pursuits.has(served.id) }
+    prove if @job?.served() is some(served) { @pursuits.has(served.id) }
     if @next_notice() is some(id) { return @announce(id) }
 
     (heard, time) = @step()

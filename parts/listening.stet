@@ -102,8 +102,8 @@ fn Tuner.observe(edit self, accepted: Accepted?, asked_at: Duration) {
     until,
     tuning: if accepted is none { none } else { job.tuning },
     is_damaged: accepted?.decoded == :damaged,
-    serves: job.serves is not none or job.is_late,
-    watches: job.watches,
+    serves: job.is_for_a_tracked_burst(),
+    watches: job.watched(),
   }
 
   for _, edit each in @pursuits { each.observe(spell, asked_at) }
@@ -155,7 +155,7 @@ fn Tuner.end_job_if_due(edit self, time: Duration) {
   claim counts_at_most(0s, old @pursuits, @pursuits)
   claim @job
     == if old @job is some(job) and time < job.until { Job { ..job, reached: time } } else { none }
-  claim if old @job is some(job) and time >= job.until and job.serves is some(served) {
+  claim if old @job is some(job) and time >= job.until and job.served() is some(served) {
     last Pursuit.listened_in_vain(owner, _) returned _ and owner.balloon.id == served.id
   }
 
@@ -164,13 +164,13 @@ fn Tuner.end_job_if_due(edit self, time: Duration) {
   edit job = @job else return
   job.reached = time
   if time < job.until { return }
-  if job.serves is some(request) and edit @pursuits.get(request.id) is some(served) {
+  if job.served() is some(request) and edit @pursuits.get(request.id) is some(served) {
     served.listened_in_vain(job.outcome)
     @may_be_missing = true
   }
 
   // A wait was already tuned for the next burst, which may have begun in this block.
-  @end_job(if job.serves is none and @dwell is none { job.until } else { time })
+  @end_job(if job.served() is none and @dwell is none { job.until } else { time })
 }
 
 // The bursts that began during a job lost out to it. Any after its time only went by because the
@@ -180,7 +180,7 @@ fn Tuner.end_job(edit self, time: Duration) {
   claim counts_at_most(0s, old @pursuits, @pursuits)
 
   job = @job.take() else return
-  if job.serves is not none { @looks.record_burst(@pursuits, @dwell, time) }
+  if job.served() is not none { @looks.record_burst(@pursuits, @dwell, time) }
   @write_off(min(time, job.until + lead_time), :conflict)
 }
 

@@ -1,21 +1,6 @@
 // Decides what the receiver does next.
 part of tuner
 
-// What the receiver does until the next decision. It's either serving a predicted burst, or using
-// the time before one.
-data Job {
-  tuning: Tuning,
-  until: Duration,
-  serves: Request?,
-  watches: Identity? = none,  // The watched balloon whose burst it's listening for.
-  reads_watched: Bool = false,  // Whether such a burst is still arriving, or is in the queue.
-  is_late: Bool = false,  // Whether it's trying for a burst that has just been written off.
-  outcome: account.Reason = :silent,  // What the burst's account will say if no packet comes.
-  reached: Duration = 0s,  // How far in time the listening has got.
-}
-
-fn Job.is_for_a_burst(self) -> Bool { @serves is not none or @reads_watched or @is_late }
-
 fn Tuner.plan(edit self, now: Duration) -> Job {
   spec due_look = (old @looks).due(old @pursuits, old @dwell, now)
 
@@ -55,14 +40,14 @@ fn Tuner.plan(edit self, now: Duration) -> Job {
 
 fn Tuner.next_job(self, now: Duration) -> Job {
   // A burst is never served while a balloon that has been unheard for longer has one due.
-  claim if result.serves is some(served) {
+  claim if result.served() is some(served) {
     every _, rival in @pursuits {
       if rival.next_burst() is some(burst) { not schedule.must_give_way(served, burst.request) }
     }
   }
 
   // What's served is a balloon's own burst, on that balloon's tuning and to its end.
-  claim if result.serves is some(served) {
+  claim if result.served() is some(served) {
     @pursuits.get(served.id) is some(owner)
       and owner.next_burst() is some(burst)
       and burst.request == served
@@ -71,7 +56,7 @@ fn Tuner.next_job(self, now: Duration) -> Job {
   }
 
   // The receiver is only put to other use while every burst that's due has to give way.
-  claim if result.serves is none {
+  claim if result.served() is none {
     every _, each in @pursuits {
       if each.next_burst() is some(burst) and burst.request.opens <= now {
         @is_outranked(burst.request)
@@ -81,7 +66,7 @@ fn Tuner.next_job(self, now: Duration) -> Job {
 
   // The next decision is planned in time: by the start of every burst, and by the opening of any
   // that doesn't have to give way.
-  claim if result.serves is none {
+  claim if result.served() is none {
     every _, each in @pursuits {
       if each.next_burst() is some(burst) {
         result.until <= burst.starts_at
@@ -92,7 +77,7 @@ fn Tuner.next_job(self, now: Duration) -> Job {
 
   // Nothing takes the receiver from a look.
   claim if @dwell is some(look) and look.purpose is :pointed {
-    if result.serves is some(served) {
+    if result.served() is some(served) {
       not served.overlaps(look.request)
     } else {
       result.tuning == look.tuning
@@ -108,56 +93,43 @@ fn Tuner.next_job(self, now: Duration) -> Job {
       or (chosen is some(first) and first.request.opens <= burst.request.opens)
   }
 
-  // With nobody to follow, it idles on any channel.
-  var job = Job { tuning: Tuning(radio.lowest_frequency, :above, :low), until: now, serves: none }
-  if chosen is some(burst) {
-    aimed = @pursuits.get(burst.request.id)?.aim(burst.starts_at) else panic("a burst has a track")
-    if burst.request.opens <= now {
-      return Job { tuning: aimed, until: burst.request.closes, serves: burst.request }
-    }
-
-    job = Job { tuning: aimed, until: burst.request.opens, serves: none }
+  if chosen is some(burst) and burst.request.opens <= now {
+    tuning = @pursuits.get(burst.request.id)?.aim(burst.starts_at) else panic("a burst has a track")
+    return Job { task: :serve(burst.request), tuning, until: burst.request.closes }
   }
 
-  if @dwell is some(dwell) {
-    job.tuning = dwell.tuning
-    job.until = if chosen is none {
-      dwell.request.closes
-    } else {
-      min(job.until, dwell.request.closes)
-    }
-  } else if @upcoming() is some(next) {
-    job.tuning = next.tuning
-  }
-
+  until = @next_decision_at(bursts, chosen, now)
   if @dwell is not none and @hold() is none and @late_burst(now) is some(late) {
-    job = Job { ..job, tuning: late.tuning, until: min(job.until, late.closes), is_late: true }
-  } else if @may_be_missing {
-    job = @with_watching(job, bursts, now)
+    return Job { task: :catch_late, tuning: late.tuning, until: min(until, late.closes) }
   }
 
-  if @looks.next_change(@pursuits, now) is some(time) { job.until = min(job.until, time) }
-
-  // When a burst that gave way goes by, the same balloon's next one has to be considered.
-  for burst in bursts { job.until = min(job.until, burst.starts_at) }
-
-  // Without this step, the claim about deciding in time takes the prover's longest search.
-  prove every burst in bursts {
-    job.until <= burst.starts_at
-      and (job.until <= burst.request.opens or @is_outranked(burst.request))
-  }
-
-  job
+  @job_between_bursts(bursts, until, now)
 }
 
-// Lends a job's spare time to a watched balloon, if one of their bursts is due.
-fn Tuner.with_watching(self, take job: Job, bursts: [Burst], now: Duration) -> Job {
-  claim result.serves == job.serves and result.until <= job.until
-  claim if @dwell?.purpose == :pointed { result == job }
+// When to plan again, if no burst is to be served yet. `chosen` is the next that will be.
+fn Tuner.next_decision_at(self, bursts: [Burst], chosen: Burst?, now: Duration) -> Duration {
+  claim every burst in bursts { result <= burst.starts_at }
+  claim if chosen is some(burst) { result <= burst.request.opens }
 
-  if @dwell is some(dwell) and dwell.outranks_watching() { return job }
+  var time = chosen?.request.opens else @dwell?.request.closes else now
+  if @dwell is some(dwell) { time = min(time, dwell.request.closes) }
+  if @looks.next_change(@pursuits, now) is some(change) { time = min(time, change) }
+
+  // When a burst that gave way goes by, the same balloon's next one has to be considered.
+  for burst in bursts { time = min(time, burst.starts_at) }
+  time
+}
+
+// The time between tracked balloons' bursts goes to a watched balloon, if one of theirs is due.
+fn Tuner.job_between_bursts(self, bursts: [Burst], deadline: Duration, now: Duration) -> Job {
+  claim result.served() is none and result.until <= deadline
+  claim if @dwell is some(look) and look.purpose is :pointed {
+    result == Job { task: :spare, tuning: look.tuning, until: deadline }
+  }
+
+  if not @may_be_missing or @dwell?.outranks_watching() == true { return @spare_job(deadline) }
   glances = @pursuits.filter_map((_, each) => each.next_glance())
-  var until = job.until
+  var until = deadline
   for glance in glances { until = min(until, glance.next_change(now)) }
 
   claimant = @claimed_burst?.id
@@ -166,9 +138,16 @@ fn Tuner.with_watching(self, take job: Job, bursts: [Burst], now: Duration) -> J
     glance.is_due and (glance.request.id == claimant or not is_blocked)
   })
 
-  chosen = watch.choose(wanted, claimant, now) else return Job { ..job, until }
+  chosen = watch.choose(wanted, claimant, now) else return @spare_job(until)
   Request { id, opens, closes, .. } = chosen.request
   tuning = @pursuits.get(id)?.aim_glance(chosen) else panic("a watched balloon has a track")
-  watches = if opens <= now < closes { id } else { none }
-  Job { ..job, tuning, until, watches, reads_watched: opens <= now and not chosen.is_read }
+  if now < opens { return Job { task: :spare, tuning, until } }
+  watching = Watching { id, is_over: now >= closes, is_read: chosen.is_read }
+  Job { task: :watch(watching), tuning, until }
+}
+
+// It dwells, or else is tuned for the next burst. With nobody to follow, it idles on any channel.
+fn Tuner.spare_job(self, until: Duration) -> Job {
+  tuning = @dwell?.tuning else @upcoming()?.tuning else Tuning(radio.lowest_frequency, :above, :low)
+  Job { task: :spare, tuning, until }
 }

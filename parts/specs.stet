@@ -28,17 +28,18 @@ spec fn Tuner.is_outranked(self, request: Request) -> Bool {
 // serves no burst ends on any packet. If a burst was served in vain, that counts as an attempt.
 spec fn is_seen_through(job: Job, stepped: (Heard, Duration), after: Job?) -> Bool {
   (heard, time) = stepped
-  is_answered = heard is :packet(got) and (job.serves is none or job.serves?.id == got.packet.id)
+  is_answered =
+    heard is :packet(got) and (job.served() is none or job.served()?.id == got.packet.id)
   if is_answered {
     after is none
   } else if time >= job.until {
     after is none
-      and if job.serves is some(served) {
+      and if job.served() is some(served) {
         last Pursuit.listened_in_vain(owner, _) returned _ and owner.balloon.id == served.id
       }
   } else {
     after is some(same)
-      and (same.tuning, same.until, same.serves) == (job.tuning, job.until, job.serves)
+      and (same.tuning, same.until, same.served()) == (job.tuning, job.until, job.served())
   }
 }
 
