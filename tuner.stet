@@ -24,7 +24,7 @@ import ./driver/report
 import ./driver/schedule { Request, lead_time }
 import ./driver/track
 import ./driver/tuning { Tuning }
-import ./driver/watch { Glance, Spell }
+import ./driver/watch { WatchedBurst, Spell }
 
 pub type Identity = packet.Identity
 pub type Packet = packet.Packet
@@ -85,7 +85,7 @@ pub type Tuner {
   // How many bursts a balloon's claims to learn its period have taken since its latest packet.
   taken: Map<Taking, Size> = Map(),
 
-  // While this is false, the balloons don't have to be looked over after every block.
+  // While this is false, the balloons don't have to be gone through after every block.
   may_be_missing: Bool = false,
 }
   claim every id, each in @pursuits { each.balloon.id == id }
@@ -99,7 +99,7 @@ pub type Tuner {
   claim every id in @looks.owed { @pursuits.has(id) }
 
   // A look outranks every balloon that has been heard.
-  claim if @dwell is some(look) and look.purpose is :pointed {
+  claim if @dwell is some(look) and look.purpose is :look {
     look.insists and look.request.heard_at is none
   }
 
@@ -108,7 +108,7 @@ pub type Tuner {
     remembers_looks(old @looks, @looks, cleared: none)
   }
 
-  // The receiver never idles while there's a balloon to look for.
+  // The receiver never idles while there's a balloon to search for.
   claim every pub method {
     if not (old self).idles_needlessly() { not @idles_needlessly() }
   }
@@ -219,7 +219,7 @@ fn Tuner.release(edit self, id: Identity) -> Pursuit? {
   }
 
   if not @pursuits.has(id) { return none }
-  @stop_looking_for(id)
+  @drop_plans_for(id)
   @taken.retain((each, _) => each.victim != id)
 
   // A job that serves nobody may be carrying out this balloon's dwell, or waiting for its burst.
@@ -227,7 +227,7 @@ fn Tuner.release(edit self, id: Identity) -> Pursuit? {
   @pursuits.swap_remove(id)
 }
 
-fn Tuner.stop_looking_for(edit self, id: Identity) {
+fn Tuner.drop_plans_for(edit self, id: Identity) {
   if @dwell?.request.id == id { @dwell = none }
   if @claimed_burst?.id == id { @claimed_burst = none }
   @looks.clear(id)

@@ -63,7 +63,7 @@ pub fn Looks.due(
   dwell: Dwell?,
   now: Duration,
 ) -> Identity? {
-  spec is_free = dwell?.purpose != :pointed
+  spec is_free = dwell?.purpose != :look
     and every id, each in pursuits { not @victims.has(id) or each.is_missing() }
 
   claim if result is some(id) {
@@ -81,7 +81,7 @@ pub fn Looks.due(
     }
   }
 
-  if @owed.is_empty() or dwell?.purpose == :pointed { return none }
+  if @owed.is_empty() or dwell?.purpose == :look { return none }
   if @victims.any(id => pursuits.get(id)?.is_missing() == false) { return none }
   @owed.first_where(id => pursuits.get(id) is some(sought) and @allows(id, sought, dwell, now))
 }
@@ -153,5 +153,5 @@ pub fn Looks.record_burst(
 
 // Records that a dwell has run its whole length.
 pub fn Looks.record_dwell(edit self, dwell: Dwell) {
-  if dwell.purpose is not :pointed { @whole_dwell_at = dwell.request.opens }
+  if dwell.purpose is not :look { @whole_dwell_at = dwell.request.opens }
 }

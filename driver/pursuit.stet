@@ -6,15 +6,15 @@ import ./packet { Identity, Packet, burst_time }
 import ./report { Report, State, Totals }
 import ./restarts { Restarts }
 import ./schedule { Request, lead_time }
-import ./search { Look, Search }
+import ./search { Choice, Search }
 import ./track { Period, Track }
 import ./tries { Tries }
 import ./tuning { Tuning }
-import ./watch { Glance, Spell, Watch }
+import ./watch { WatchedBurst, Spell, Watch }
 
 pub type GiveUpTime = Duration where it > 0s
 
-// Where to look for a balloon. A narrower spread and a shorter period both find it sooner.
+// Where to search for a balloon. A narrower spread and a shorter period both find it sooner.
 pub data Balloon {
   id: Identity,
   near: Frequency,
@@ -124,11 +124,11 @@ pub data Dwell {
 // search is rationed if the balloon is watched, or was last heard over ten minutes ago. One that
 // keeps restarting is listened for in spare time, but for the search's claims while it's missing.
 // The look that follows a pointing is extra to the search.
-pub type Purpose = learning | search | rationed | restarting | pointed
+pub type Purpose = learning | search | rationed | restarting | look
 
 // Whether the watched balloons have to give way to it.
 pub fn Dwell.outranks_watching(self) -> Bool {
-  @purpose is :learning | :pointed or (@purpose is :search and @insists)
+  @purpose is :learning | :look or (@purpose is :search and @insists)
 }
 
 pub fn Pursuit.new(balloon: Balloon) -> Pursuit { Pursuit { balloon } }
@@ -239,16 +239,16 @@ pub fn Pursuit.aim(self, time: Duration) -> Tuning? {
 }
 
 // Returns none unless the balloon is watched.
-pub fn Pursuit.next_glance(self) -> Glance? {
+pub fn Pursuit.next_watched_burst(self) -> WatchedBurst? {
   if not @is_missing() { return none }
   @watch.next(@balloon.id, try @track, @ledger)
 }
 
-pub fn Pursuit.aim_glance(self, glance: Glance) -> Tuning? {
-  @watch.aim(try @track, glance.starts_at)
+pub fn Pursuit.aim_watched_burst(self, watched: WatchedBurst) -> Tuning? {
+  @watch.aim(try @track, watched.starts_at)
 }
 
-pub fn Pursuit.claim_glance(edit self) { @watch.claim_next() }
+pub fn Pursuit.claim_watched_burst(edit self) { @watch.claim_next() }
 
 // Whether it has no period, and is 10 s or more into a run of restarts. Each packet would otherwise
 // give it a new right to have its period learned.
@@ -315,10 +315,10 @@ pub fn Pursuit.start_dwell(
   }
 
   // One that has just been heard is likely to be there, so at first it needn't wait for spare time.
-  look = if not @is_missing() and @aim(now) is some(tuned) {
+  choice = if not @is_missing() and @aim(now) is some(tuned) {
     insists = purpose is :learning and (@claimed < claim_allowance or has_taken_little)
     if insists { @claimed += closes - now }
-    Look { tuning: tuned, insists }
+    Choice { tuning: tuned, insists }
   } else {
     may_insist = closes <= (promised_at else closes)
     (near, lost, head_start) = @lead(now)
@@ -327,7 +327,13 @@ pub fn Pursuit.start_dwell(
 
   @last_turn = now
   request = Request { id: @balloon.id, heard_at: @track?.heard_at, opens: now, closes }
-  Dwell { purpose, tuning: look.tuning, insists: look.insists, request, is_retry: look.is_retry }
+  Dwell {
+    purpose,
+    tuning: choice.tuning,
+    insists: choice.insists,
+    request,
+    is_retry: choice.is_retry,
+  }
 }
 
 // Returns the frequency and the track that the search goes by, since a tip stands in for both. The
@@ -408,7 +414,7 @@ pub fn Pursuit.start_look(edit self, now: Duration) -> Dwell {
     else Tuning.for_attempt(near, :above, :low, tip.looks)
   tip.looks += 1
   request = Request { id: @balloon.id, heard_at: none, opens: now, closes: now + @dwell_time() }
-  Dwell { purpose: :pointed, tuning, insists: true, request }
+  Dwell { purpose: :look, tuning, insists: true, request }
 }
 
 // Records that the receiver was given to this balloon, and no packet came.
@@ -489,7 +495,7 @@ pub fn Pursuit.receive(edit self, frame: Frame, tuned: Tuning) -> Reception {
 
 // It begins now, and has time to hear a whole burst that begins a longest period later.
 pub spec fn is_a_look(look: Dwell, sought: Balloon, frequency: Frequency, now: Duration) -> Bool {
-  look.purpose is :pointed
+  look.purpose is :look
     and look.request.id == sought.id
     and look.tuning.hears(frequency)
     and look.request.opens == now

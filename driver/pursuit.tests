@@ -171,12 +171,12 @@ fn lost_on(frequency: Frequency, time: Duration) -> Pursuit {
 test "a lost balloon is searched for as if it had just been lost at the tip" (earlier: Dwells) {
   var pointed = lost_on(402_100_000, 10s), fresh = lost_on(404_200_000, 1h)
   _ = pointed.searches(20s, earlier)
-  glance = pointed.next_glance() else panic("it has a period and a frequency")
-  watched = pointed.aim_glance(glance)
+  watched = pointed.next_watched_burst() else panic("it has a period and a frequency")
+  tuned = pointed.aim_watched_burst(watched)
   pointed.point(404_200_000)
   expect pointed.start_look(1h).tuning == Tuning(404_200_000, :below, :high)
   expect pointed.searches(1h, 200) == fresh.searches(1h, 200)
-  expect pointed.next_glance() == glance and pointed.aim_glance(glance) == watched
+  expect pointed.next_watched_burst() == watched and pointed.aim_watched_burst(watched) == tuned
 }
 
 test "a repeated tip changes nothing in the search, and each look tunes in the next way" (

@@ -64,7 +64,7 @@ pub fn Receiver.listen(edit self, wanted: Tuning) -> Accepted? {
   }
 }
 
-// The lock detector latches, so one look after the block has arrived covers all of its samples.
+// The lock detector latches, so one reading after the block has arrived covers all of its samples.
 fn read_if_locked() -> Block? {
   claim before Radio.lock() { Radio.read.calls.size == 1 }
   claim Radio.read.calls.size == 1 and Radio.lock.calls.size == 1 and Radio.tune never called

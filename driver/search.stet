@@ -1,4 +1,4 @@
-// Chooses where to look for a balloon that's missing. Each look is a dwell on one tuning.
+// Chooses the tuning for each dwell of the search for a balloon that's missing.
 import ../radio { Frequency, highest_frequency, lowest_frequency }
 import ./track { Track }
 import ./tuning { Tuning }
@@ -13,18 +13,18 @@ const widening = 50
 // with another. One in this many insists on the receiver, or a later one if it may not.
 const dwells_per_insistence = 8
 
-// A missing balloon has most likely faded, or is late, or its mirror is jammed. So one look in this
-// many goes back to where it should be, and tunes in another way each time.
-const looks_per_guess = 3
+// A missing balloon has most likely faded, or is late, or its mirror is jammed. So one dwell in
+// this many goes back to where it should be, and tunes in another way each time.
+const dwells_per_guess = 3
 
 // Rationed claims are too rare to keep up with the widening, so they would never come back to the
 // likeliest channels. Once they're beyond the spread, only one in this many goes on outward.
-const looks_per_step_outward = 6
+const dwells_per_step_outward = 6
 
 // A rationed claim is too dear to spend on a drift that was measured longer ago than this.
 const longest_drift = 10m
 
-pub data Look { tuning: Tuning, insists: Bool, is_retry: Bool = false }
+pub data Choice { tuning: Tuning, insists: Bool, is_retry: Bool = false }
 
 // The two kinds of dwell sweep separately, so that each kind visits every channel.
 pub type Search {
@@ -35,13 +35,13 @@ pub type Search {
 }
 
 type Sweep {
-  looks: Size = 0,
+  dwells: Size = 0,
   step: Size = 0,
   passes: Size = 0,
 
   // Where the center was when this pass began. If the channels moved with it, some might be missed.
   origin: Frequency? = none,
-  unfinished: Tuning? = none,  // Its latest look, if that was cut short.
+  unfinished: Tuning? = none,  // Its latest dwell, if that was cut short.
 }
 
 pub fn Search.new() -> Search { Search {} }
@@ -49,13 +49,13 @@ pub fn Search.new() -> Search { Search {} }
 // Begins every sweep again from its center. The count toward the next claim goes on.
 pub fn Search.start_afresh(edit self) { self = Search { yielded: @yielded } }
 
-// Has the latest look made again, so that its channel isn't skipped.
+// Has the latest dwell made again, so that its channel isn't skipped.
 pub fn Search.cut_short(edit self, tuned: Tuning, insisted: Bool) {
   if not insisted { @yielded -= 1 }
   edit sweep = if insisted { @insisting } else { @yielding }
 
   // A sweep that has just been started afresh has no use for it.
-  if sweep.looks > 0 { sweep.unfinished = tuned }
+  if sweep.dwells > 0 { sweep.unfinished = tuned }
 }
 
 pub fn Search.next(
@@ -67,7 +67,7 @@ pub fn Search.next(
   may_insist: Bool,
   is_rationed: Bool = false,
   head_start: Duration = 0s,  // How long it had been widening before `lost` was heard.
-) -> Look {
+) -> Choice {
   claim result.insists == (may_insist and old @yielded >= 7)
   claim @yielded == if result.insists { 0 } else { old @yielded + 1 }
 
@@ -75,31 +75,31 @@ pub fn Search.next(
   @yielded = if insists { 0 } else { @yielded + 1 }
   edit sweep = if insists { @insisting } else { @yielding }
   if sweep.unfinished.take() is some(again) {
-    return Look { tuning: again, insists, is_retry: true }
+    return Choice { tuning: again, insists, is_retry: true }
   }
 
-  look = sweep.looks
-  sweep.looks += 1
+  number = sweep.dwells
+  sweep.dwells += 1
   is_rare = insists and is_rationed
-  if look % looks_per_guess == 0 {
-    attempt = look / looks_per_guess
+  if number % dwells_per_guess == 0 {
+    attempt = number / dwells_per_guess
     guess = match lost {
       some(known) =>
         known.aim(if is_rare { min(now, known.heard_at + longest_drift) } else { now }, attempt)
       none => Tuning.for_attempt(near, :above, :low, attempt)
     }
 
-    return Look { tuning: guess, insists }
+    return Choice { tuning: guess, insists }
   }
 
-  known = lost else return Look { tuning: sweep.next_channel(near, spread), insists }
-  if is_rare and sweep.nearest_heard() >= spread and (look + 1) % looks_per_step_outward != 0 {
-    return Look { tuning: @nearby.next_channel(known.last_frequency(), spread), insists }
+  known = lost else return Choice { tuning: sweep.next_channel(near, spread), insists }
+  if is_rare and sweep.nearest_heard() >= spread and (number + 1) % dwells_per_step_outward != 0 {
+    return Choice { tuning: @nearby.next_channel(known.last_frequency(), spread), insists }
   }
 
   var reach = spread + widening * (head_start + (now - known.heard_at)).seconds()
   if is_rare { reach = min(reach, sweep.doubled(spread)) }
-  Look { tuning: sweep.next_channel(known.last_frequency(), reach), insists }
+  Choice { tuning: sweep.next_channel(known.last_frequency(), reach), insists }
 }
 
 // How far the next channel is from the origin, and where the stretch that it covers begins.

@@ -7,16 +7,16 @@ fn channel_of(tuned: Tuning) -> Int {
 
 test "a sweep works outward, and then starts again from the other side" {
   var sweep = Sweep {}
-  looks = List.filled_by(7, _ => sweep.next_channel(402_100_000, 25_000))
-  expect looks.map(look => channel_of(look) - 402_100_000)
+  tunings = List.filled_by(7, _ => sweep.next_channel(402_100_000, 25_000))
+  expect tunings.map(each => channel_of(each) - 402_100_000)
     == [0, 12_000, -12_000, 24_000, -24_000, 0, 12_000]
-  expect looks[4].side == :above and looks[5].side == :below
+  expect tunings[4].side == :above and tunings[5].side == :below
 }
 
-test "every third look goes back to the likeliest channel, in another way" {
+test "every third dwell goes back to the likeliest channel, in another way" {
   var search = Search()
-  looks = List.filled_by(7, _ => search.next(402_100_000, 500_000, none, 0s, true).tuning)
-  expect [0, 3, 6].map(at => looks[at].oscillator) == [402_400_000, 401_800_000, 402_550_000]
+  tunings = List.filled_by(7, _ => search.next(402_100_000, 500_000, none, 0s, true).tuning)
+  expect [0, 3, 6].map(at => tunings[at].oscillator) == [402_400_000, 401_800_000, 402_550_000]
 }
 
 test "both kinds of dwell come within 6 kHz of every frequency in the spread" (
@@ -27,8 +27,8 @@ test "both kinds of dwell come within 6 kHz of every frequency in the spread" (
   reach = max(spread, (real - near).abs())
   var search = Search(), kinds = Set<Bool>()
   for _ in 0..12 * 520 {
-    look = search.next(near, reach, none, 0s, true)
-    if (channel_of(look.tuning) - real).abs() <= 6_000 { kinds.add(look.insists) }
+    choice = search.next(near, reach, none, 0s, true)
+    if (channel_of(choice.tuning) - real).abs() <= 6_000 { kinds.add(choice.insists) }
     if kinds.size == 2 { break }
   }
 
@@ -45,17 +45,18 @@ test "the search for a lost balloon starts where it was, and widens with time" {
   lost = Track(frame, Tuning(403_100_000, :above, :low))
   (now, furthest) = each((1h + 1s, 0), (1h + 10m, 24_000))
   var search = Search()
-  looks = List.filled_by(100, _ => channel_of(search.next(402_100_000, 0, lost, now, true).tuning))
-  expect looks[0] == 403_100_000
-  expect looks.min() == 403_100_000 - furthest
+  channels =
+    List.filled_by(100, _ => channel_of(search.next(402_100_000, 0, lost, now, true).tuning))
+  expect channels[0] == 403_100_000
+  expect channels.min() == 403_100_000 - furthest
 }
 
 test "a pass skips no channel if its center moves, and the next one begins at the new center" {
   var sweep = Sweep {}
-  looks = List.filled_by(
+  tunings = List.filled_by(
     8,
     i => sweep.next_channel(if i == 0 { 402_100_000 } else { 402_125_000 }, 25_000),
   )
-  expect looks.map(look => channel_of(look) - 402_100_000)
+  expect tunings.map(each => channel_of(each) - 402_100_000)
     == [0, 12_000, 24_000, 36_000, 48_000, 25_000, 37_000, 13_000]
 }

@@ -31,7 +31,7 @@ pub data Spell {
 
 // A watched balloon's next burst. Its request covers just the burst, and ranks it by its last turn.
 // From `opens` until `closes`, it can also use time that no other burst needs.
-pub data Glance {
+pub data WatchedBurst {
   starts_at: Duration,
   request: Request,
   opens: Duration,
@@ -42,11 +42,12 @@ pub data Glance {
 }
 
 pub type Watch {
-  looks: Size = 0,    // How many bursts it has listened for.
-  yielded: Size = 0,  // How many have given way to a tracked balloon's since it claimed one.
+  attempts: Size = 0,  // How many bursts it has listened for.
+  yielded: Size = 0,   // How many have given way to a tracked balloon's since it claimed one.
   last_turn: Duration? = none,
 
-  // The burst after each look is left to the search, in case the balloon keeps time but has moved.
+  // The burst after each attempt is left to the search, in case the balloon keeps time but has
+  // moved.
   is_resting: Bool = false,
 
   // What has become of the next burst, up to `seen_to`.
@@ -59,7 +60,7 @@ pub type Watch {
 pub fn Watch.new() -> Watch { Watch {} }
 
 // Returns none if the track predicts too little, or the watch is over.
-pub fn Watch.next(self, id: Identity, lost: Track, ledger: Ledger) -> Glance? {
+pub fn Watch.next(self, id: Identity, lost: Track, ledger: Ledger) -> WatchedBurst? {
   period = try lost.period
   periods = ledger.size() + 1
   if lost.carrier is none or period * periods > watch_time { return none }
@@ -72,7 +73,7 @@ pub fn Watch.next(self, id: Identity, lost: Track, ledger: Ledger) -> Glance? {
     closes: starts_at + burst_time,
   }
 
-  Glance {
+  WatchedBurst {
     starts_at,
     request,
     opens: request.opens - slack,
@@ -88,7 +89,9 @@ pub fn Watch.claim_next(edit self) {
   @is_resting = false
 }
 
-pub fn Watch.aim(self, lost: Track, starts_at: Duration) -> Tuning { lost.aim(starts_at, @looks) }
+pub fn Watch.aim(self, lost: Track, starts_at: Duration) -> Tuning {
+  lost.aim(starts_at, @attempts)
+}
 
 fn Watch.is_unbroken(self) -> Bool { @fate is :silent | :damaged }
 
@@ -97,9 +100,9 @@ pub fn Watch.observe(edit self, spell: Spell, id: Identity, lost: Track, edit le
   // Less than half a sample is only the clock's error.
   gap_from = replace(edit @seen_to, spell.until)
   has_gap = spell.from - gap_from >= radio.sample_time / 2
-  while @next(id, lost, ledger) is some(glance) {
-    if has_gap and glance.is_during(gap_from, spell.from) { @suffer(:unwatched) }
-    if glance.is_during(spell.from, spell.until) {
+  while @next(id, lost, ledger) is some(burst) {
+    if has_gap and burst.is_during(gap_from, spell.from) { @suffer(:unwatched) }
+    if burst.is_during(spell.from, spell.until) {
       @suffer(spell.fate_of(id, lost))
       if spell.watches == id { @had_turn = true }
       if spell.serves { @gave_way = true }
@@ -107,19 +110,19 @@ pub fn Watch.observe(edit self, spell: Spell, id: Identity, lost: Track, edit le
 
     // The burst may be early or late, so damage counts anywhere in its window.
     if spell.is_damaged
-        and glance.opens < spell.until
-        and spell.from < glance.closes
+        and burst.opens < spell.until
+        and spell.from < burst.closes
         and spell.fate_of(id, lost) is :silent {
       @suffer(:damaged)
     }
 
-    if spell.until < glance.closes { return }
+    if spell.until < burst.closes { return }
     ledger.record(@fate, 1)
-    @move_on(glance)
+    @move_on(burst)
   }
 }
 
-fn Glance.is_during(self, from: Duration, until: Duration) -> Bool {
+fn WatchedBurst.is_during(self, from: Duration, until: Duration) -> Bool {
   @starts_at < until and from < @request.closes
 }
 
@@ -142,27 +145,27 @@ table precedence(reason: Reason) -> Int {
   :unlocked  => 4
 }
 
-// A look that was cut short uses up the balloon's turn, but is made again in the same way.
-fn Watch.move_on(edit self, passed: Glance) {
-  has_looked = @had_turn and @is_unbroken()
+// An attempt that was cut short uses up the balloon's turn, but is made again in the same way.
+fn Watch.move_on(edit self, passed: WatchedBurst) {
+  has_listened = @had_turn and @is_unbroken()
   self = Watch {
-    looks: @looks + Int(has_looked),
+    attempts: @attempts + Int(has_listened),
     yielded: @yielded + Int(@gave_way),
     last_turn: if @had_turn { passed.starts_at } else { @last_turn },
-    is_resting: has_looked,
+    is_resting: has_listened,
     seen_to: @seen_to,
   }
 }
 
 // Whether this burst would be cut short for a tracked balloon's. The receiver only turns to that
 // between blocks, so it may be over in time if the two barely overlap.
-pub fn Glance.is_blocked_by(self, burst: Request) -> Bool {
-  burst.opens < @request.closes - radio.block_time and @starts_at < burst.closes
+pub fn WatchedBurst.is_blocked_by(self, tracked: Request) -> Bool {
+  tracked.opens < @request.closes - radio.block_time and @starts_at < tracked.closes
 }
 
 // Returns the burst to listen for now. It's the nearest one that doesn't have to wait for its turn.
 // One that has claimed the receiver never does.
-pub fn choose(wanted: [Glance], claimant: Identity?, now: Duration) -> Glance? {
+pub fn choose(wanted: [WatchedBurst], claimant: Identity?, now: Duration) -> WatchedBurst? {
   rivals = wanted.map(each => each.request).filter(each => now < each.closes)
   wanted
     .filter(each => each.opens <= now < each.closes)
@@ -175,6 +178,6 @@ pub fn choose(wanted: [Glance], claimant: Identity?, now: Duration) -> Glance? {
 }
 
 // When to choose again. That's at once if the burst has gone by, since it's still to be entered.
-pub fn Glance.next_change(self, now: Duration) -> Duration {
+pub fn WatchedBurst.next_change(self, now: Duration) -> Duration {
   [@opens, @request.opens, @request.closes].first_where(time => time > now) else @closes
 }

@@ -23,7 +23,7 @@ fn Tuner.renew_dwell(edit self, now: Duration) {
     @dwell == old @dwell
   } else if @dwell is some(next) {
     is_next_in_turn(next.request.id, old @pursuits, now)
-      and next.purpose is not :pointed
+      and next.purpose is not :look
       and @pursuits.get(next.request.id)?.last_turn == now
   } else {
     every _, each in @pursuits { each.next_burst() is not none }

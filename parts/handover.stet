@@ -73,7 +73,7 @@ fn Tuner.late_burst(self, now: Duration) -> LateBurst? {
 fn Tuner.catch_up(edit self, now: Duration) {
   claim same_tracks(old @pursuits, @pursuits) and same_missing(old @pursuits, @pursuits)
 
-  // Usually none has, and looking ahead isn't free.
+  // Usually none has, and working out the next one isn't free.
   if not @pursuits.any((_, each) => each.next_burst() is some(burst) and burst.starts_at <= now) {
     return
   }

@@ -136,7 +136,7 @@ fn Tuner.deliver(edit self, frame: Frame, tuned: Tuning) -> Reception? {
 
   id = frame.packet.id
   if not @pursuits.has(id) { return none }
-  @stop_looking_for(id)
+  @drop_plans_for(id)
   edit sender = @pursuits.get(id) else panic("it's followed")
   if @may_be_missing { sender.earn_credit() }
   was_predictable = sender.next_burst() is not none
@@ -191,7 +191,7 @@ fn Tuner.write_off(edit self, time: Duration, reason: account.Reason) {
     @count_taken(dwell.request, time)
   }
 
-  if @dwell?.purpose == :pointed { @looks.record_victims(@pursuits, time) }
+  if @dwell?.purpose == :look { @looks.record_victims(@pursuits, time) }
   for _, edit each in @pursuits { each.write_off(time, reason) }
 }
 

@@ -20,8 +20,8 @@ fn Tuner.plan(edit self, now: Duration) -> Job {
   }
 
   // No other look begins, and none is cut short.
-  claim if due_look is none and @dwell?.purpose == :pointed { @dwell == old @dwell }
-  claim if (old @dwell)?.purpose == :pointed { @dwell == old @dwell }
+  claim if due_look is none and @dwell?.purpose == :look { @dwell == old @dwell }
+  claim if (old @dwell)?.purpose == :look { @dwell == old @dwell }
 
   due = @looks.due(@pursuits, @dwell, now)
   @catch_up(now)
@@ -76,7 +76,7 @@ fn Tuner.next_job(self, now: Duration) -> Job {
   }
 
   // Nothing takes the receiver from a look.
-  claim if @dwell is some(look) and look.purpose is :pointed {
+  claim if @dwell is some(look) and look.purpose is :look {
     if result.served() is some(served) {
       not served.overlaps(look.request)
     } else {
@@ -123,24 +123,24 @@ fn Tuner.next_decision_at(self, bursts: [Burst], chosen: Burst?, now: Duration) 
 // The time between tracked balloons' bursts goes to a watched balloon, if one of theirs is due.
 fn Tuner.job_between_bursts(self, bursts: [Burst], deadline: Duration, now: Duration) -> Job {
   claim result.served() is none and result.until <= deadline
-  claim if @dwell is some(look) and look.purpose is :pointed {
+  claim if @dwell is some(look) and look.purpose is :look {
     result == Job { task: :spare, tuning: look.tuning, until: deadline }
   }
 
   if not @may_be_missing or @dwell?.outranks_watching() == true { return @spare_job(deadline) }
-  glances = @pursuits.filter_map((_, each) => each.next_glance())
+  watched = @pursuits.filter_map((_, each) => each.next_watched_burst())
   var until = deadline
-  for glance in glances { until = min(until, glance.next_change(now)) }
+  for each in watched { until = min(until, each.next_change(now)) }
 
   claimant = @claimed_burst?.id
-  wanted = glances.filter(glance => {
-    is_blocked = bursts.any(burst => glance.is_blocked_by(burst.request))
-    glance.is_due and (glance.request.id == claimant or not is_blocked)
+  wanted = watched.filter(each => {
+    is_blocked = bursts.any(burst => each.is_blocked_by(burst.request))
+    each.is_due and (each.request.id == claimant or not is_blocked)
   })
 
   chosen = watch.choose(wanted, claimant, now) else return @spare_job(until)
   Request { id, opens, closes, .. } = chosen.request
-  tuning = @pursuits.get(id)?.aim_glance(chosen) else panic("a watched balloon has a track")
+  tuning = @pursuits.get(id)?.aim_watched_burst(chosen) else panic("a watched balloon has a track")
   if now < opens { return Job { task: :spare, tuning, until } }
   watching = Watching { id, is_over: now >= closes, is_read: chosen.is_read }
   Job { task: :watch(watching), tuning, until }

@@ -74,23 +74,23 @@ fn Tuner.renew_claimed_burst(edit self, now: Duration) {
   if not @may_be_missing or @hold() is not none or @dwell?.purpose == :learning { return }
 
   claims = @pursuits.filter_map((_, each) => {
-    glance = try each.next_glance()
-    request = Request { ..glance.request, heard_at: each.track?.heard_at }
-    if not @should_claim(glance, request, now) { return none }
-    (glance.request.heard_at, request)
+    watched = try each.next_watched_burst()
+    request = Request { ..watched.request, heard_at: each.track?.heard_at }
+    if not @should_claim(watched, request, now) { return none }
+    (watched.request.heard_at, request)
   })
 
   (_, request) =
     claims.min_by(((turn, each)) => (turn is not none, turn else 0s, each.id)) else return
   edit claimant = @pursuits.get(request.id) else panic("it has just been listed")
-  claimant.claim_glance()
+  claimant.claim_watched_burst()
   @claimed_burst = request
   @insisted_at = now
 }
 
 // A claim is only made once the receiver is wanted, and if it would win over every burst in its
 // way.
-fn Tuner.should_claim(self, glance: Glance, request: Request, now: Duration) -> Bool {
+fn Tuner.should_claim(self, watched: WatchedBurst, request: Request, now: Duration) -> Bool {
   claim if result {
     every _, each in @pursuits {
       if each.next_burst() is some(burst) and burst.request.overlaps(request) {
@@ -100,11 +100,11 @@ fn Tuner.should_claim(self, glance: Glance, request: Request, now: Duration) -> 
     }
   }
 
-  if not glance.may_claim or now > glance.starts_at { return false }
+  if not watched.may_claim or now > watched.starts_at { return false }
   rivals = @pursuits
     .filter_map((_, each) => each.next_burst()?.request)
     .filter(rival => rival.overlaps(request))
-  rivals.any(rival => min(rival.opens, glance.opens) <= now)
+  rivals.any(rival => min(rival.opens, watched.opens) <= now)
     and rivals.all(rival => request.beats(rival))
     and rivals.all(rival => @was_heard_since_a_claim(rival.heard_at))
 }
