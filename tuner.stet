@@ -79,8 +79,8 @@ pub type Tuner {
   dwell: Dwell?,
   job: Job?,
   looks: Looks = Looks(),
-  claimed_burst: Request? = none,  // A watched balloon's burst that insists on the receiver.
-  insisted_at: Duration? = none,   // When a dwell or a watch last began to insist.
+  watch_claim: Request? = none,     // The burst for which a watch has claimed the receiver.
+  last_claim_at: Duration? = none,  // When the latest claim was made, by a dwell or a watch.
 
   // How many bursts a balloon's claims to learn its period have taken since its latest packet.
   taken: Map<Taking, Size> = Map(),
@@ -95,12 +95,12 @@ pub type Tuner {
   // The receiver is only ever held for a balloon that's followed.
   claim if @dwell is some(dwell) { @pursuits.has(dwell.request.id) }
   claim if @job?.served() is some(served) { @pursuits.has(served.id) }
-  claim if @claimed_burst is some(watched) { @pursuits.has(watched.id) }
+  claim if @watch_claim is some(watched) { @pursuits.has(watched.id) }
   claim every id in @looks.owed { @pursuits.has(id) }
 
   // A look outranks every balloon that has been heard.
   claim if @dwell is some(look) and look.purpose is :look {
-    look.insists and look.request.heard_at is none
+    look.is_claim and look.request.heard_at is none
   }
 
   // A balloon's look is remembered until it's heard, or is no longer followed.
@@ -229,7 +229,7 @@ fn Tuner.release(edit self, id: Identity) -> Pursuit? {
 
 fn Tuner.drop_plans_for(edit self, id: Identity) {
   if @dwell?.request.id == id { @dwell = none }
-  if @claimed_burst?.id == id { @claimed_burst = none }
+  if @watch_claim?.id == id { @watch_claim = none }
   @looks.clear(id)
   @taken.retain((each, _) => each.claimant != id)
 }

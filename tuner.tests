@@ -171,7 +171,7 @@ test "a jammed mirror costs one burst" {
   expect costs.sorted() == [0, 1]
 }
 
-// The middle one needs a dwell that both insists and uses the high filter, which takes a while.
+// The middle one needs a claim that uses the high filter, which takes a while.
 test "balloons that send together on each other's mirrors are all heard" {
   var (tuner, sky) = aloft(
     List.filled_by(3, i => Transmitter {

@@ -97,7 +97,7 @@ fn Looks.allows(self, id: Identity, sought: Pursuit, dwell: Dwell?, now: Duratio
 
   earlier = @began_at.get(id) else return true
   has_search_had_a_turn = @whole_dwell_at is some(time) and time > earlier
-  was_cut_short_before = dwell is some(current) and current.insists and current.is_retry
+  was_cut_short_before = dwell is some(current) and current.is_claim and current.is_retry
   now >= rest_ends_at(sought, earlier) and has_search_had_a_turn and not was_cut_short_before
 }
 

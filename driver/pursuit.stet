@@ -74,8 +74,8 @@ pub type Pursuit {
   pub readonly listened: Duration = 0s,
   counts_from: Duration? = none,
 
-  // How long its dwells have insisted since its latest packet, not counting the search's.
-  claimed: Duration = 0s,
+  // How long its claims have lasted since its latest packet, not counting the search's.
+  claim_time: Duration = 0s,
 
   search: Search = Search(),
   watch: Watch = Watch(),
@@ -98,7 +98,7 @@ pub type Pursuit {
   // After each packet, a balloon has at most ten attempts, and only another packet gives it more.
   claim @failures <= 5 and @excused <= 5
   claim every pub method except [receive] { @attempts_left() <= (old self).attempts_left() }
-  claim every pub method except [receive, start_dwell, cut_short] { @claimed == old @claimed }
+  claim every pub method except [receive, start_dwell, cut_short] { @claim_time == old @claim_time }
 
   // Only a missing balloon has a count toward giving up, and only `observe` adds to it.
   claim @listened >= 0s
@@ -115,7 +115,7 @@ pub data Burst { starts_at: Duration, request: Request }
 pub data Dwell {
   purpose: Purpose,
   tuning: Tuning,
-  insists: Bool,
+  is_claim: Bool,  // Whether it claims the receiver, and so doesn't give way to every burst.
   request: Request,
   is_retry: Bool = false,  // Whether it's being made again, because a look cut it short.
 }
@@ -128,7 +128,7 @@ pub type Purpose = learning | search | rationed | restarting | look
 
 // Whether the watched balloons have to give way to it.
 pub fn Dwell.outranks_watching(self) -> Bool {
-  @purpose is :learning | :look or (@purpose is :search and @insists)
+  @purpose is :learning | :look or (@purpose is :search and @is_claim)
 }
 
 pub fn Pursuit.new(balloon: Balloon) -> Pursuit { Pursuit { balloon } }
@@ -268,7 +268,7 @@ pub fn Pursuit.dwell_purpose(self, now: Duration) -> Purpose {
   if can_be_watched or now - known.heard_at > watch.watch_time { :rationed } else { :search }
 }
 
-pub fn Pursuit.dwells_since_a_claim(self) -> Size { @search.yielded }
+pub fn Pursuit.dwells_since_a_claim(self) -> Size { @search.dwells_since_a_claim }
 
 pub fn Pursuit.earn_credit(edit self) { @credit += 1 }
 
@@ -284,7 +284,7 @@ pub fn Pursuit.spend_credit(edit self, until: Duration) {
   if @next_burst() is some(burst) and burst.request.opens < until { @credit = 0 }
 }
 
-// The search for a missing balloon doesn't insist on a dwell that would last beyond `promised_at`.
+// The search for a missing balloon doesn't make a claim that would last beyond `promised_at`.
 pub fn Pursuit.start_dwell(
   edit self,
   now: Duration,
@@ -295,17 +295,17 @@ pub fn Pursuit.start_dwell(
   claim result.request.id == @balloon.id and result.request.heard_at == @track?.heard_at
   claim @last_turn == now
   claim result.purpose == (old self).dwell_purpose(now)
-  claim if result.insists and @is_missing() and promised_at is some(time) {
+  claim if result.is_claim and @is_missing() and promised_at is some(time) {
     result.request.closes <= time
   }
 
-  // One that isn't missing insists just while its claims add up to less than 10 s or have taken
-  // little, unless it keeps restarting.
+  // One that isn't missing makes a claim just while its claims add up to less than 10 s or have
+  // taken little, unless it keeps restarting.
   claim if not @is_missing() {
-    result.insists == ((old @claimed < 10s or has_taken_little) and not @keeps_restarting(now))
-      and @claimed
-        == old @claimed
-          + if result.insists { result.request.closes - result.request.opens } else { 0s }
+    result.is_claim == ((old @claim_time < 10s or has_taken_little) and not @keeps_restarting(now))
+      and @claim_time
+        == old @claim_time
+          + if result.is_claim { result.request.closes - result.request.opens } else { 0s }
   }
 
   purpose = @dwell_purpose(now)
@@ -316,13 +316,13 @@ pub fn Pursuit.start_dwell(
 
   // One that has just been heard is likely to be there, so at first it needn't wait for spare time.
   choice = if not @is_missing() and @aim(now) is some(tuned) {
-    insists = purpose is :learning and (@claimed < claim_allowance or has_taken_little)
-    if insists { @claimed += closes - now }
-    Choice { tuning: tuned, insists }
+    is_claim = purpose is :learning and (@claim_time < claim_allowance or has_taken_little)
+    if is_claim { @claim_time += closes - now }
+    Choice { tuning: tuned, is_claim }
   } else {
-    may_insist = closes <= (promised_at else closes)
+    may_claim = closes <= (promised_at else closes)
     (near, lost, head_start) = @lead(now)
-    @search.next(near, @balloon.spread, lost, now, may_insist, purpose is :rationed, head_start)
+    @search.next(near, @balloon.spread, lost, now, may_claim, purpose is :rationed, head_start)
   }
 
   @last_turn = now
@@ -330,7 +330,7 @@ pub fn Pursuit.start_dwell(
   Dwell {
     purpose,
     tuning: choice.tuning,
-    insists: choice.insists,
+    is_claim: choice.is_claim,
     request,
     is_retry: choice.is_retry,
   }
@@ -355,20 +355,20 @@ pub fn Pursuit.dwelt_in_vain(edit self, dwell: Dwell) {
 // Records that a look has cut its dwell short. A claim to learn its period only counts for the time
 // that it had. A search keeps its turn, and makes the dwell again.
 pub fn Pursuit.cut_short(edit self, dwell: Dwell, now: Duration) {
-  spec unused = if dwell.purpose is :learning and dwell.insists {
+  spec unused = if dwell.purpose is :learning and dwell.is_claim {
     dwell.request.closes - now
   } else {
     0s
   }
 
-  claim @claimed == old @claimed - max(unused, 0s)
+  claim @claim_time == old @claim_time - max(unused, 0s)
 
-  if dwell.purpose is :learning and dwell.insists and now < dwell.request.closes {
-    @claimed -= dwell.request.closes - now
+  if dwell.purpose is :learning and dwell.is_claim and now < dwell.request.closes {
+    @claim_time -= dwell.request.closes - now
   }
 
   if @is_missing() {
-    @search.cut_short(dwell.tuning, dwell.insists)
+    @search.cut_short(dwell.tuning, dwell.is_claim)
     @last_turn = none
   }
 }
@@ -414,7 +414,7 @@ pub fn Pursuit.start_look(edit self, now: Duration) -> Dwell {
     else Tuning.for_attempt(near, :above, :low, tip.looks)
   tip.looks += 1
   request = Request { id: @balloon.id, heard_at: none, opens: now, closes: now + @dwell_time() }
-  Dwell { purpose: :look, tuning, insists: true, request }
+  Dwell { purpose: :look, tuning, is_claim: true, request }
 }
 
 // Records that the receiver was given to this balloon, and no packet came.
@@ -452,7 +452,7 @@ pub fn Pursuit.receive(edit self, frame: Frame, tuned: Tuning) -> Reception {
     and now.carrier?.frequency == result.frequency
     and track.avoids_the_mirror(old @track, tuned, now)
   claim accounts_for_the_gap(result, old @track)
-  claim @claimed == 0s and @listened == 0s and not @is_missing()
+  claim @claim_time == 0s and @listened == 0s and not @is_missing()
   claim adds_up(old @totals, result, @totals)
 
   // A balloon that was missing may be anywhere, so no earlier packet has a say in its frequency.

@@ -63,14 +63,14 @@ test "five failures lose a balloon, and leave its track alone" {
   expect pursuit.track == tracked().track
 }
 
-test "a dwell spans a period, and insists only once the balloon has been heard" {
+test "a dwell spans a period, and is a claim only once the balloon has been heard" {
   var pursuit = Pursuit(Balloon { id: 1, near: 402_100_000 })
   first = pursuit.start_dwell(5s, none)
-  expect not first.insists and first.tuning.side == :above
+  expect not first.is_claim and first.tuning.side == :above
   expect first.request == Request { id: 1, heard_at: none, opens: 5s, closes: 7_087_450us }
   _ = pursuit.hear(6, 6s)
   second = pursuit.start_dwell(7s, none)
-  expect second.insists and second.tuning.side == :below
+  expect second.is_claim and second.tuning.side == :below
 }
 
 test "a burst that was written off and then heard leaves the other reasons standing" {
@@ -112,18 +112,18 @@ test is_a_restart {
   4_000_000_000, 1h => false
 }
 
-// How many of its five dwells insist, for a balloon that was heard once.
+// How many of its five dwells are claims, for a balloon that was heard once.
 fn claims(longest_period: Period) -> Int {
   var pursuit = Pursuit(Balloon { id: 1, near: 402_100_000, longest_period }), count = 0
   _ = pursuit.hear(0, 0s)
   while not pursuit.is_missing() {
-    count += Int(pursuit.start_dwell(1s, none).insists)
+    count += Int(pursuit.start_dwell(1s, none).is_claim)
     pursuit.listened_in_vain(:silent)
   }
 
   // Another packet gives it a new allowance, if that doesn't give its period.
   _ = pursuit.hear(0, 10m)
-  expect pursuit.start_dwell(10m, none).insists
+  expect pursuit.start_dwell(10m, none).is_claim
   count
 }
 

@@ -9,20 +9,24 @@ pub const lead_time: Duration = radio.block_time + radio.settling_time * 9
 // unheard for longer than any other.
 pub data Request { id: Identity, heard_at: Duration?, opens: Duration, closes: Duration }
 
-// Returns the position of the first burst that doesn't have to give way. `hold` is a search that
-// claims the receiver too.
-pub fn choose(bursts: [Request], hold: Request?) -> Int? {
-  claim if result is some(at) { 0 <= at < bursts.size and is_free(bursts[at], bursts, hold) }
+// Returns the position of the first burst that doesn't have to give way. They may also have to give
+// way to the current claim, of a dwell or a watch.
+pub fn choose(bursts: [Request], current_claim: Request?) -> Int? {
+  claim if result is some(at) {
+    0 <= at < bursts.size and is_free(bursts[at], bursts, current_claim)
+  }
 
   // No burst is passed over without a reason.
   claim every burst in bursts {
-    if is_free(burst, bursts, hold) { result is some(at) and bursts[at].opens <= burst.opens }
+    if is_free(burst, bursts, current_claim) {
+      result is some(at) and bursts[at].opens <= burst.opens
+    }
   }
 
   var chosen: Int? = none
   for at, burst in bursts {
     if chosen is some(earlier) and bursts[earlier].opens <= burst.opens { continue }
-    if hold is some(search) and search.beats(burst) { continue }
+    if current_claim is some(claimant) and claimant.beats(burst) { continue }
     if not bursts.any(other => other.beats(burst)) { chosen = at }
   }
 
@@ -46,9 +50,9 @@ fn Request.outranks(self, other: Request) -> Bool {
   mine < theirs
 }
 
-pub spec fn is_free(burst: Request, bursts: [Request], hold: Request?) -> Bool {
+pub spec fn is_free(burst: Request, bursts: [Request], current_claim: Request?) -> Bool {
   (every rival in bursts { not must_give_way(burst, rival) })
-    and not (hold is some(search) and must_give_way(burst, search))
+    and not (current_claim is some(claimant) and must_give_way(burst, claimant))
 }
 
 // When bursts conflict, the balloon unheard for longest gets the receiver, with ties going to the

@@ -15,7 +15,7 @@ test "a tie goes to the lower identity" {
   expect choose([burst(9, 4s, 5000ms), burst(2, 4s, 5010ms), burst(5, 4s, 5020ms)], none) == 1
 }
 
-test "a search holds the receiver only against balloons that were heard more recently" {
+test "a claim only takes the receiver from balloons that were heard more recently" {
   bursts = [burst(1, 4s, 5000ms), burst(2, 2s, 5500ms)]
   search = Request { id: 3, heard_at: 3s, opens: 4500ms, closes: 6500ms }
   expect choose(bursts, search) == 1

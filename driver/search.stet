@@ -10,8 +10,8 @@ const channel_step = 12_000
 const widening = 50
 
 // A dwell usually gives way to every predicted burst, so it can't hear a balloon that sends in step
-// with another. One in this many insists on the receiver, or a later one if it may not.
-const dwells_per_insistence = 8
+// with another. One in this many claims the receiver, or a later one if it may not.
+const dwells_per_claim = 8
 
 // A missing balloon has most likely faded, or is late, or its mirror is jammed. So one dwell in
 // this many goes back to where it should be, and tunes in another way each time.
@@ -24,13 +24,13 @@ const dwells_per_step_outward = 6
 // A rationed claim is too dear to spend on a drift that was measured longer ago than this.
 const longest_drift = 10m
 
-pub data Choice { tuning: Tuning, insists: Bool, is_retry: Bool = false }
+pub data Choice { tuning: Tuning, is_claim: Bool, is_retry: Bool = false }
 
-// The two kinds of dwell sweep separately, so that each kind visits every channel.
+// Dwells in spare time and claims sweep separately, so that each kind visits every channel.
 pub type Search {
-  pub readonly yielded: Size = 0,  // How many dwells there have been since one insisted.
-  yielding: Sweep = Sweep {},
-  insisting: Sweep = Sweep {},
+  pub readonly dwells_since_a_claim: Size = 0,
+  spare: Sweep = Sweep {},
+  claims: Sweep = Sweep {},
   nearby: Sweep = Sweep {},
 }
 
@@ -47,12 +47,14 @@ type Sweep {
 pub fn Search.new() -> Search { Search {} }
 
 // Begins every sweep again from its center. The count toward the next claim goes on.
-pub fn Search.start_afresh(edit self) { self = Search { yielded: @yielded } }
+pub fn Search.start_afresh(edit self) {
+  self = Search { dwells_since_a_claim: @dwells_since_a_claim }
+}
 
 // Has the latest dwell made again, so that its channel isn't skipped.
-pub fn Search.cut_short(edit self, tuned: Tuning, insisted: Bool) {
-  if not insisted { @yielded -= 1 }
-  edit sweep = if insisted { @insisting } else { @yielding }
+pub fn Search.cut_short(edit self, tuned: Tuning, was_a_claim: Bool) {
+  if not was_a_claim { @dwells_since_a_claim -= 1 }
+  edit sweep = if was_a_claim { @claims } else { @spare }
 
   // A sweep that has just been started afresh has no use for it.
   if sweep.dwells > 0 { sweep.unfinished = tuned }
@@ -64,23 +66,23 @@ pub fn Search.next(
   spread: Size,
   lost: Track?,
   now: Duration,
-  may_insist: Bool,
+  may_claim: Bool,
   is_rationed: Bool = false,
   head_start: Duration = 0s,  // How long it had been widening before `lost` was heard.
 ) -> Choice {
-  claim result.insists == (may_insist and old @yielded >= 7)
-  claim @yielded == if result.insists { 0 } else { old @yielded + 1 }
+  claim result.is_claim == (may_claim and old @dwells_since_a_claim >= 7)
+  claim @dwells_since_a_claim == if result.is_claim { 0 } else { old @dwells_since_a_claim + 1 }
 
-  insists = may_insist and @yielded + 1 >= dwells_per_insistence
-  @yielded = if insists { 0 } else { @yielded + 1 }
-  edit sweep = if insists { @insisting } else { @yielding }
+  is_claim = may_claim and @dwells_since_a_claim + 1 >= dwells_per_claim
+  @dwells_since_a_claim = if is_claim { 0 } else { @dwells_since_a_claim + 1 }
+  edit sweep = if is_claim { @claims } else { @spare }
   if sweep.unfinished.take() is some(again) {
-    return Choice { tuning: again, insists, is_retry: true }
+    return Choice { tuning: again, is_claim, is_retry: true }
   }
 
   number = sweep.dwells
   sweep.dwells += 1
-  is_rare = insists and is_rationed
+  is_rare = is_claim and is_rationed
   if number % dwells_per_guess == 0 {
     attempt = number / dwells_per_guess
     guess = match lost {
@@ -89,17 +91,17 @@ pub fn Search.next(
       none => Tuning.for_attempt(near, :above, :low, attempt)
     }
 
-    return Choice { tuning: guess, insists }
+    return Choice { tuning: guess, is_claim }
   }
 
-  known = lost else return Choice { tuning: sweep.next_channel(near, spread), insists }
+  known = lost else return Choice { tuning: sweep.next_channel(near, spread), is_claim }
   if is_rare and sweep.nearest_heard() >= spread and (number + 1) % dwells_per_step_outward != 0 {
-    return Choice { tuning: @nearby.next_channel(known.last_frequency(), spread), insists }
+    return Choice { tuning: @nearby.next_channel(known.last_frequency(), spread), is_claim }
   }
 
   var reach = spread + widening * (head_start + (now - known.heard_at)).seconds()
   if is_rare { reach = min(reach, sweep.doubled(spread)) }
-  Choice { tuning: sweep.next_channel(known.last_frequency(), reach), insists }
+  Choice { tuning: sweep.next_channel(known.last_frequency(), reach), is_claim }
 }
 
 // How far the next channel is from the origin, and where the stretch that it covers begins.

@@ -28,7 +28,7 @@ test "both kinds of dwell come within 6 kHz of every frequency in the spread" (
   var search = Search(), kinds = Set<Bool>()
   for _ in 0..12 * 520 {
     choice = search.next(near, reach, none, 0s, true)
-    if (channel_of(choice.tuning) - real).abs() <= 6_000 { kinds.add(choice.insists) }
+    if (channel_of(choice.tuning) - real).abs() <= 6_000 { kinds.add(choice.is_claim) }
     if kinds.size == 2 { break }
   }
 

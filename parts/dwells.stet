@@ -29,25 +29,25 @@ fn Tuner.renew_dwell(edit self, now: Duration) {
     every _, each in @pursuits { each.next_burst() is not none }
   }
 
-  // A search never insists over a balloon that hasn't been heard since a dwell last insisted.
-  claim if old @dwell is none and @dwell is some(dwell) and dwell.insists {
+  // A search never claims the burst of a balloon that hasn't been heard since the last claim.
+  claim if old @dwell is none and @dwell is some(dwell) and dwell.is_claim {
     search = dwell.request
-    @insisted_at == now and every _, each in old @pursuits {
+    @last_claim_at == now and every _, each in old @pursuits {
       if (old self).is_missing(search.id)
           and each.next_burst() is some(burst)
           and schedule.must_give_way(burst.request, search)
-          and old @insisted_at is some(last_time) {
+          and old @last_claim_at is some(last_time) {
         each.track is some(known) and known.heard_at >= last_time
       }
     }
   } else {
-    @insisted_at == old @insisted_at
+    @last_claim_at == old @last_claim_at
   }
 
   // A rationed search never claims the next burst of a balloon with under fifty packets of credit.
   claim if old @dwell is none
       and @dwell is some(dwell)
-      and dwell.insists
+      and dwell.is_claim
       and dwell.purpose is :rationed {
     every _, each in old @pursuits {
       if each.next_burst() is some(burst) and max(now, burst.request.opens) < dwell.request.closes {
@@ -62,9 +62,9 @@ fn Tuner.renew_dwell(edit self, now: Duration) {
   has_taken_little = @has_taken_little(id)
   edit next = @pursuits.get(id) else panic("it has just been listed")
   dwell = next.start_dwell(now, promised_at, has_taken_little)
-  if dwell.insists { @insisted_at = now }
+  if dwell.is_claim { @last_claim_at = now }
   @dwell = dwell
-  if dwell.insists and dwell.purpose is :rationed { @spend_credit(dwell.request.closes) }
+  if dwell.is_claim and dwell.purpose is :rationed { @spend_credit(dwell.request.closes) }
 }
 
 fn Tuner.next_to_dwell(self, now: Duration) -> Identity? {
@@ -105,5 +105,5 @@ fn Tuner.begin_look(edit self, id: Identity, now: Duration) {
   edit sought = @pursuits.get(id) else panic("a look is dropped with its balloon")
   @dwell = sought.start_look(now)
   @looks.begin(id, @pursuits, now)
-  @insisted_at = now
+  @last_claim_at = now
 }

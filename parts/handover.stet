@@ -34,7 +34,7 @@ fn Tuner.tune_ahead(edit self, after: Occasion) {
 
   // A dwell only gives up the chip for a burst that the program's work could otherwise cost. A
   // claim doesn't at all, and an ending may come just as the dwell is hearing a packet.
-  if after is :ending or @dwell?.insists == true { return }
+  if after is :ending or @dwell?.is_claim == true { return }
   now = Radio.now()
   @catch_up(@too_late_at(now))
   next = @upcoming() else return

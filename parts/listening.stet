@@ -187,7 +187,7 @@ fn Tuner.end_job(edit self, time: Duration) {
 fn Tuner.write_off(edit self, time: Duration, reason: account.Reason) {
   claim same_tracks(old @pursuits, @pursuits) and same_missing(old @pursuits, @pursuits)
 
-  if @dwell is some(dwell) and dwell.purpose is :learning and dwell.insists {
+  if @dwell is some(dwell) and dwell.purpose is :learning and dwell.is_claim {
     @count_taken(dwell.request, time)
   }
 
@@ -196,11 +196,11 @@ fn Tuner.write_off(edit self, time: Duration, reason: account.Reason) {
 }
 
 // Counts the bursts that have given way to a claim by that time, just before they're written off.
-fn Tuner.count_taken(edit self, hold: Request, time: Duration) {
+fn Tuner.count_taken(edit self, dwell: Request, time: Duration) {
   for victim, each in @pursuits {
-    if each.next_burst() is some(burst) and hold.beats(burst.request) {
-      count = each.bursts_begun(min(time, hold.closes))
-      @taken.get_or_insert(Taking { claimant: hold.id, victim }, 0) += count
+    if each.next_burst() is some(burst) and dwell.beats(burst.request) {
+      count = each.bursts_begun(min(time, dwell.closes))
+      @taken.get_or_insert(Taking { claimant: dwell.id, victim }, 0) += count
     }
   }
 }

@@ -34,7 +34,7 @@ fn Tuner.plan(edit self, now: Duration) -> Job {
   }
 
   @renew_dwell(now)
-  @renew_claimed_burst(now)
+  @renew_watch_claim(now)
   @next_job(now)
 }
 
@@ -85,7 +85,8 @@ fn Tuner.next_job(self, now: Duration) -> Job {
   }
 
   bursts = @pursuits.filter_map((_, each) => each.next_burst())
-  chosen = schedule.choose(bursts.map(burst => burst.request), @hold()).map(at => bursts[at])
+  chosen =
+    schedule.choose(bursts.map(burst => burst.request), @current_claim()).map(at => bursts[at])
 
   // This step makes both claims about waiting quick to prove.
   prove every burst in bursts {
@@ -99,7 +100,7 @@ fn Tuner.next_job(self, now: Duration) -> Job {
   }
 
   until = @next_decision_at(bursts, chosen, now)
-  if @dwell is not none and @hold() is none and @late_burst(now) is some(late) {
+  if @dwell is not none and @current_claim() is none and @late_burst(now) is some(late) {
     return Job { task: :catch_late, tuning: late.tuning, until: min(until, late.closes) }
   }
 
@@ -132,7 +133,7 @@ fn Tuner.job_between_bursts(self, bursts: [Burst], deadline: Duration, now: Dura
   var until = deadline
   for each in watched { until = min(until, each.next_change(now)) }
 
-  claimant = @claimed_burst?.id
+  claimant = @watch_claim?.id
   wanted = watched.filter(each => {
     is_blocked = bursts.any(burst => each.is_blocked_by(burst.request))
     each.is_due and (each.request.id == claimant or not is_blocked)

@@ -1,15 +1,17 @@
 // Limits what a search or a watch may take from the balloons that are tracked.
 part of tuner
 
-fn Tuner.hold(self) -> Request? {
-  if @dwell is some(dwell) and dwell.insists { dwell.request } else { @claimed_burst }
+// A claim is a dwell or a watched burst that competes with the tracked balloons' bursts, instead of
+// giving way to them all.
+fn Tuner.current_claim(self) -> Request? {
+  if @dwell is some(dwell) and dwell.is_claim { dwell.request } else { @watch_claim }
 }
 
 // If the search could take another burst before then, it would silence a balloon that sends in step
 // with it.
 fn Tuner.was_heard_since_a_claim(self, heard_at: Duration?) -> Bool {
-  insisted_at = @insisted_at else return true
-  heard_at is some(time) and time >= insisted_at
+  last_claim_at = @last_claim_at else return true
+  heard_at is some(time) and time >= last_claim_at
 }
 
 // When the receiver is next needed by a balloon that hasn't been heard since it was last claimed.
@@ -54,24 +56,24 @@ fn Tuner.spend_credit(edit self, until: Duration) {
 }
 
 // Lets a watched balloon claim its next burst, if it has given way often enough.
-fn Tuner.renew_claimed_burst(edit self, now: Duration) {
+fn Tuner.renew_watch_claim(edit self, now: Duration) {
   claim same_tracks(old @pursuits, @pursuits) and same_missing(old @pursuits, @pursuits)
   claim counts_at_most(0s, old @pursuits, @pursuits)
 
   // A watch only claims over balloons that it outranks, and that were heard since the last claim.
-  claim if @claimed_burst is some(watched) and @claimed_burst != old @claimed_burst {
-    @insisted_at == now and every _, each in old @pursuits {
+  claim if @watch_claim is some(watched) and @watch_claim != old @watch_claim {
+    @last_claim_at == now and every _, each in old @pursuits {
       if each.next_burst() is some(burst) and burst.request.overlaps(watched) {
         schedule.must_give_way(burst.request, watched)
-          and if old @insisted_at is some(last_time) {
+          and if old @last_claim_at is some(last_time) {
             each.track is some(known) and known.heard_at >= last_time
           }
       }
     }
   }
 
-  if @claimed_burst is some(watched) and now >= watched.closes { @claimed_burst = none }
-  if not @may_be_missing or @hold() is not none or @dwell?.purpose == :learning { return }
+  if @watch_claim is some(watched) and now >= watched.closes { @watch_claim = none }
+  if not @may_be_missing or @current_claim() is not none or @dwell?.purpose == :learning { return }
 
   claims = @pursuits.filter_map((_, each) => {
     watched = try each.next_watched_burst()
@@ -84,8 +86,8 @@ fn Tuner.renew_claimed_burst(edit self, now: Duration) {
     claims.min_by(((turn, each)) => (turn is not none, turn else 0s, each.id)) else return
   edit claimant = @pursuits.get(request.id) else panic("it has just been listed")
   claimant.claim_watched_burst()
-  @claimed_burst = request
-  @insisted_at = now
+  @watch_claim = request
+  @last_claim_at = now
 }
 
 // A claim is only made once the receiver is wanted, and if it would win over every burst in its

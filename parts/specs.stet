@@ -18,7 +18,7 @@ spec fn Tuner.has_begun_look(self, id: Identity, now: Duration) -> Bool {
 
 // Whether a burst has to give way, to a search or to another balloon's next burst.
 spec fn Tuner.is_outranked(self, request: Request) -> Bool {
-  (@hold() is some(search) and schedule.must_give_way(request, search))
+  (@current_claim() is some(search) and schedule.must_give_way(request, search))
     or any _, rival in @pursuits {
       rival.next_burst() is some(other) and schedule.must_give_way(request, other.request)
     }
