@@ -161,7 +161,7 @@ pub fn Tuner.point(edit self, id: Identity, frequency: Frequency) fails Pointing
 
   // It's owed one look, at this tip, and keeps any place that it had in the line.
   claim if succeeds {
-    @pursuits.get(id)?.pointed_at() == frequency
+    @pursuits.get(id)?.expected_frequency() == frequency
       and @looks.owed
         == if (old @looks.owed).has(id) { old @looks.owed } else { old @looks.owed + [id] }
   }
@@ -215,7 +215,7 @@ fn Tuner.release(edit self, id: Identity) -> Pursuit? {
   claim every other: Identity {
     other == id
       or (@report(other) == (old self).report(other)
-        and same_track((old @pursuits).get(other), @pursuits.get(other)))
+        and same_history((old @pursuits).get(other), @pursuits.get(other)))
   }
 
   if not @pursuits.has(id) { return none }
@@ -308,7 +308,7 @@ pub fn Tuner.listen(edit self, timeout: Duration) -> Heard uses Radio {
   deadline = Radio.now() + timeout
   loop {
     invariant (old self).idles_needlessly() or not @idles_needlessly()
-    invariant same_tracks(old @pursuits, @pursuits) and identical(@ended, old @ended)
+    invariant same_histories(old @pursuits, @pursuits) and identical(@ended, old @ended)
     invariant remembers_looks(old @looks, @looks, cleared: none)
 
     // A dwell's end may lose its balloon, which has to be announced before any more is heard.

@@ -284,18 +284,18 @@ pub fn Pursuit.spend_credit(edit self, until: Duration) {
   if @next_burst() is some(burst) and burst.request.opens < until { @credit = 0 }
 }
 
-// The search for a missing balloon doesn't make a claim that would last beyond `promised_at`.
+// The search for a missing balloon doesn't make a claim that would last beyond `claim_deadline`.
 pub fn Pursuit.start_dwell(
   edit self,
   now: Duration,
-  promised_at: Duration?,
+  claim_deadline: Duration?,
   has_taken_little: Bool = false,
 ) -> Dwell {
   claim identical(@track, old @track) and @balloon == old @balloon
   claim result.request.id == @balloon.id and result.request.heard_at == @track?.heard_at
   claim @last_turn == now
   claim result.purpose == (old self).dwell_purpose(now)
-  claim if result.is_claim and @is_missing() and promised_at is some(time) {
+  claim if result.is_claim and @is_missing() and claim_deadline is some(time) {
     result.request.closes <= time
   }
 
@@ -320,7 +320,7 @@ pub fn Pursuit.start_dwell(
     if is_claim { @claim_time += closes - now }
     Choice { tuning: tuned, is_claim }
   } else {
-    may_claim = closes <= (promised_at else closes)
+    may_claim = closes <= (claim_deadline else closes)
     (near, lost, head_start) = @lead(now)
     @search.next(near, @balloon.spread, lost, now, may_claim, purpose is :rationed, head_start)
   }
@@ -375,7 +375,7 @@ pub fn Pursuit.cut_short(edit self, dwell: Dwell, now: Duration) {
 
 // Moves the search to that frequency. It starts afresh there, unless this repeats the last tip.
 pub fn Pursuit.point(edit self, frequency: Frequency) {
-  claim @pointed_at() == frequency
+  claim @expected_frequency() == frequency
 
   // The watch goes on where it was.
   claim identical(@track, old @track) and identical(@watch, old @watch)
@@ -397,12 +397,12 @@ pub fn Pursuit.point(edit self, frequency: Frequency) {
 }
 
 // Where it's expected, which is its latest tip if it has one.
-pub spec fn Pursuit.pointed_at(self) -> Frequency { @tip?.near else @balloon.near }
+pub spec fn Pursuit.expected_frequency(self) -> Frequency { @tip?.near else @balloon.near }
 
 // Returns a look at its latest tip. The look ranks as never heard, so every burst gives way to it.
 // It isn't a turn at the search, which might otherwise never get one.
 pub fn Pursuit.start_look(edit self, now: Duration) -> Dwell {
-  claim is_a_look(result, @balloon, (old self).pointed_at(), now)
+  claim is_a_look(result, @balloon, (old self).expected_frequency(), now)
 
   // The watch goes on where it was.
   claim identical(@track, old @track) and identical(@watch, old @watch)

@@ -2,7 +2,7 @@
 part of tuner
 
 fn Tuner.end_dwell_if_due(edit self, now: Duration) {
-  claim same_tracks(old @pursuits, @pursuits)
+  claim same_histories(old @pursuits, @pursuits)
   claim counts_at_most(0s, old @pursuits, @pursuits)
   claim @dwell
     == if old @dwell is some(dwell) and now < dwell.request.closes { dwell } else { none }
@@ -17,7 +17,7 @@ fn Tuner.end_dwell_if_due(edit self, now: Duration) {
 
 // The balloons whose bursts can't be predicted take turns at a dwell.
 fn Tuner.renew_dwell(edit self, now: Duration) {
-  claim same_tracks(old @pursuits, @pursuits) and same_missing(old @pursuits, @pursuits)
+  claim same_histories(old @pursuits, @pursuits) and same_missing(old @pursuits, @pursuits)
   claim counts_at_most(0s, old @pursuits, @pursuits)
   claim if old @dwell is not none {
     @dwell == old @dwell
@@ -58,10 +58,10 @@ fn Tuner.renew_dwell(edit self, now: Duration) {
 
   if @dwell is not none { return }
   id = @next_to_dwell(now) else return
-  promised_at = [@promised_at(), @rationed_until(id, now)].filter_map(time => time).min()
+  claim_deadline = @claim_deadline(id, now)
   has_taken_little = @has_taken_little(id)
   edit next = @pursuits.get(id) else panic("it has just been listed")
-  dwell = next.start_dwell(now, promised_at, has_taken_little)
+  dwell = next.start_dwell(now, claim_deadline, has_taken_little)
   if dwell.is_claim { @last_claim_at = now }
   @dwell = dwell
   if dwell.is_claim and dwell.purpose is :rationed { @spend_credit(dwell.request.closes) }
@@ -92,7 +92,7 @@ fn Tuner.is_learning(self, now: Duration) -> Bool {
 
 // Gives the balloon its look, in place of any other dwell.
 fn Tuner.begin_look(edit self, id: Identity, now: Duration) {
-  claim same_tracks(old @pursuits, @pursuits)
+  claim same_histories(old @pursuits, @pursuits)
   claim counts_at_most(0s, old @pursuits, @pursuits)
   claim same_missing(old @pursuits, @pursuits)
   claim @has_begun_look(id, now)

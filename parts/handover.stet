@@ -22,7 +22,7 @@ data LateBurst { tuning: Tuning, closes: Duration }
 // Tunes for the next burst, so that the chip queues its start while the program is busy. If the
 // oscillator doesn't lock, the next step tries again and reports it.
 fn Tuner.tune_ahead(edit self, after: Occasion) {
-  claim same_tracks(old @pursuits, @pursuits) and @job == old @job
+  claim same_histories(old @pursuits, @pursuits) and @job == old @job
   claim counts_at_most(0s, old @pursuits, @pursuits)
 
   if @job is not none { return }
@@ -71,7 +71,7 @@ fn Tuner.late_burst(self, now: Duration) -> LateBurst? {
 // Writes off the bursts that have begun, but not one that the chip is tuned for and still has in
 // its queue. Any before that one had to give way, whether or not the program was listening.
 fn Tuner.catch_up(edit self, now: Duration) {
-  claim same_tracks(old @pursuits, @pursuits) and same_missing(old @pursuits, @pursuits)
+  claim same_histories(old @pursuits, @pursuits) and same_missing(old @pursuits, @pursuits)
 
   // Usually none has, and working out the next one isn't free.
   if not @pursuits.any((_, each) => each.next_burst() is some(burst) and burst.starts_at <= now) {

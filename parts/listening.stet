@@ -5,7 +5,7 @@ part of tuner
 fn Tuner.step(edit self) -> (Heard, Duration) {
   claim match result.0 {
     :packet(reception) => has_received(reception, old @pursuits, @pursuits)
-    :nothing | :unlocked => same_tracks(old @pursuits, @pursuits)
+    :nothing | :unlocked => same_histories(old @pursuits, @pursuits)
     :lost(_) | :ended(_) => false
   }
 
@@ -86,7 +86,7 @@ fn Tuner.step(edit self) -> (Heard, Duration) {
 
 // Tells each missing balloon what became of a block. It's none if the oscillator was unlocked.
 fn Tuner.observe(edit self, accepted: Accepted?, asked_at: Duration) {
-  claim same_tracks(old @pursuits, @pursuits)
+  claim same_histories(old @pursuits, @pursuits)
   claim counts_at_most(
     if accepted is none { 0s } else { radio.block_time },
     old @pursuits,
@@ -115,7 +115,7 @@ fn Tuner.deliver(edit self, frame: Frame, tuned: Tuning) -> Reception? {
   claim if result is some(reception) {
     reception.packet == frame.packet and has_received(reception, old @pursuits, @pursuits)
   } else {
-    same_tracks(old @pursuits, @pursuits) and not @pursuits.has(frame.packet.id)
+    same_histories(old @pursuits, @pursuits) and not @pursuits.has(frame.packet.id)
   }
 
   claim if result is not none {
@@ -151,7 +151,7 @@ fn Tuner.deliver(edit self, frame: Frame, tuned: Tuning) -> Reception? {
 }
 
 fn Tuner.end_job_if_due(edit self, time: Duration) {
-  claim same_tracks(old @pursuits, @pursuits)
+  claim same_histories(old @pursuits, @pursuits)
   claim counts_at_most(0s, old @pursuits, @pursuits)
   claim @job
     == if old @job is some(job) and time < job.until { Job { ..job, reached: time } } else { none }
@@ -176,7 +176,7 @@ fn Tuner.end_job_if_due(edit self, time: Duration) {
 // The bursts that began during a job lost out to it. Any after its time only went by because the
 // program didn't call.
 fn Tuner.end_job(edit self, time: Duration) {
-  claim same_tracks(old @pursuits, @pursuits) and @job is none
+  claim same_histories(old @pursuits, @pursuits) and @job is none
   claim counts_at_most(0s, old @pursuits, @pursuits)
 
   job = @job.take() else return
@@ -185,7 +185,7 @@ fn Tuner.end_job(edit self, time: Duration) {
 }
 
 fn Tuner.write_off(edit self, time: Duration, reason: account.Reason) {
-  claim same_tracks(old @pursuits, @pursuits) and same_missing(old @pursuits, @pursuits)
+  claim same_histories(old @pursuits, @pursuits) and same_missing(old @pursuits, @pursuits)
 
   if @dwell is some(dwell) and dwell.purpose is :learning and dwell.is_claim {
     @count_taken(dwell.request, time)

@@ -4,7 +4,7 @@ part of tuner
 fn Tuner.plan(edit self, now: Duration) -> Job {
   spec due_look = (old @looks).due(old @pursuits, old @dwell, now)
 
-  claim same_tracks(old @pursuits, @pursuits)
+  claim same_histories(old @pursuits, @pursuits)
   claim counts_at_most(0s, old @pursuits, @pursuits)
   claim same_missing(old @pursuits, @pursuits)
   claim remembers_looks(old @looks, @looks, cleared: none)

@@ -14,6 +14,11 @@ fn Tuner.was_heard_since_a_claim(self, heard_at: Duration?) -> Bool {
   heard_at is some(time) and time >= last_claim_at
 }
 
+// When a claim of this balloon's search would have to be over, if anything limits it.
+fn Tuner.claim_deadline(self, id: Identity, now: Duration) -> Duration? {
+  [@promised_at(), @rationed_until(id, now)].filter_map(time => time).min()
+}
+
 // When the receiver is next needed by a balloon that hasn't been heard since it was last claimed.
 fn Tuner.promised_at(self) -> Duration? {
   @pursuits
@@ -50,14 +55,14 @@ fn Tuner.rationed_until(self, id: Identity, now: Duration) -> Duration? {
 }
 
 fn Tuner.spend_credit(edit self, until: Duration) {
-  claim same_tracks(old @pursuits, @pursuits)
+  claim same_histories(old @pursuits, @pursuits)
 
   for _, edit each in @pursuits { each.spend_credit(until) }
 }
 
 // Lets a watched balloon claim its next burst, if it has given way often enough.
 fn Tuner.renew_watch_claim(edit self, now: Duration) {
-  claim same_tracks(old @pursuits, @pursuits) and same_missing(old @pursuits, @pursuits)
+  claim same_histories(old @pursuits, @pursuits) and same_missing(old @pursuits, @pursuits)
   claim counts_at_most(0s, old @pursuits, @pursuits)
 
   // A watch only claims over balloons that it outranks, and that were heard since the last claim.

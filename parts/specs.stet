@@ -12,7 +12,7 @@ spec fn Tuner.idles_needlessly(self) -> Bool {
 spec fn Tuner.has_begun_look(self, id: Identity, now: Duration) -> Bool {
   @dwell is some(look)
     and @pursuits.get(id) is some(sought)
-    and pursuit.is_a_look(look, sought.balloon, sought.pointed_at(), now)
+    and pursuit.is_a_look(look, sought.balloon, sought.expected_frequency(), now)
     and @looks.began_at.get(id) == now
 }
 
@@ -97,12 +97,13 @@ spec fn is_news(heard: Heard, id: Identity, before: State?, after: State?) -> Bo
   }
 }
 
-// No track has changed, and nor has anything else that only a packet or a notice may change.
-spec fn same_tracks(before: Map<Identity, Pursuit>, after: Map<Identity, Pursuit>) -> Bool {
-  every id: Identity { same_track(before.get(id), after.get(id)) }
+spec fn same_histories(before: Map<Identity, Pursuit>, after: Map<Identity, Pursuit>) -> Bool {
+  every id: Identity { same_history(before.get(id), after.get(id)) }
 }
 
-spec fn same_track(before: Pursuit?, after: Pursuit?) -> Bool {
+// A balloon's history is what only a packet or a notice may change: its track, its totals, and
+// whether its loss has been announced.
+spec fn same_history(before: Pursuit?, after: Pursuit?) -> Bool {
   after?.track == before?.track
     and after?.totals == before?.totals
     and after?.is_announced == before?.is_announced
@@ -123,7 +124,7 @@ spec fn counts_at_most(
   }
 }
 
-// The sender has recorded this packet, and no other track has changed.
+// The sender has recorded this packet, and no other history has changed.
 spec fn has_received(
   reception: Reception,
   before: Map<Identity, Pursuit>,
@@ -131,7 +132,7 @@ spec fn has_received(
 ) -> Bool {
   sender = reception.packet.id
   records(reception, before.get(sender), after.get(sender))
-    and every id: Identity { id == sender or same_track(before.get(id), after.get(id)) }
+    and every id: Identity { id == sender or same_history(before.get(id), after.get(id)) }
 }
 
 // The track has moved on to this packet, the bursts in between are accounted for, and the totals
