@@ -210,10 +210,15 @@ pub fn Pursuit.next_burst(self) -> Burst? {
       and burst.request.closes - burst.request.opens <= period + burst_time + 5ms
   }
 
+  @burst_after(0)
+}
+
+// The burst that will be next if that many more are missed.
+pub fn Pursuit.burst_after(self, missed: Size) -> Burst? {
   if @is_missing() { return none }
   known = try @track
   period = try known.period
-  periods = @ledger.size() + 1
+  periods = @ledger.size() + missed + 1
   starts_at = known.heard_at + period * periods
   slack = min(margin + margin_per_period * periods, period / 2)
   request = Request {

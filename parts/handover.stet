@@ -90,19 +90,20 @@ fn Tuner.catch_up(edit self, now: Duration) {
 // This leaves out any search. It isn't always the burst that would be chosen now, since an earlier
 // one is freed if its rival goes by first.
 fn Tuner.upcoming(self) -> Upcoming? {
-  var pursuits = @pursuits.values(), passed: Duration? = none
-  pursuits.retain(each => each.next_burst() is not none)
+  var passed: Duration? = none
   loop {
-    bursts = pursuits.filter_map(each => each.next_burst())
+    bursts = @pursuits.filter_map((_, each) => {
+      each.burst_after(if passed is some(time) { each.bursts_begun(time) } else { 0 })
+    })
+
     at = try schedule.choose(bursts.map(burst => burst.request), none)
     Burst { starts_at, request } = bursts[at]
     first = try bursts.map(burst => burst.starts_at).min()
     if request.opens < first {
-      tuning = pursuits[at].aim(starts_at) else panic("a burst has a track")
+      tuning = @pursuits.get(request.id)?.aim(starts_at) else panic("a burst has a track")
       return Upcoming { tuning, due_at: max(request.opens, passed else request.opens), starts_at }
     }
 
-    for edit each in pursuits { each.write_off(first, :conflict) }
     passed = first
   }
 }
