@@ -63,12 +63,6 @@ PointingRefused is Shown {
   }
 }
 
-// Past its first 10 s of claims, a balloon with no period stops once it has taken this many bursts
-// from any other.
-const burst_allowance = 10
-
-data Taking { claimant: Identity, victim: Identity }
-
 pub type Tuner {
   pursuits: Map<Identity, Pursuit>,
 
@@ -81,9 +75,6 @@ pub type Tuner {
   looks: Looks = Looks(),
   watch_claim: Request? = none,     // The burst for which a watch has claimed the receiver.
   last_claim_at: Duration? = none,  // When the latest claim was made, by a dwell or a watch.
-
-  // How many bursts a balloon's claims to learn its period have taken since its latest packet.
-  taken: Map<Taking, Size> = Map(),
 
   // While this is false, the balloons don't have to be gone through after every block.
   may_be_missing: Bool = false,
@@ -220,7 +211,7 @@ fn Tuner.release(edit self, id: Identity) -> Pursuit? {
 
   if not @pursuits.has(id) { return none }
   @drop_plans_for(id)
-  @taken.retain((each, _) => each.victim != id)
+  for _, edit each in @pursuits { each.forget_victim(id) }
 
   // A job that serves nobody may be carrying out this balloon's dwell, or waiting for its burst.
   if @job is some(job) and not @serves_other_than(id) { @end_job(job.reached) }
@@ -231,7 +222,6 @@ fn Tuner.drop_plans_for(edit self, id: Identity) {
   if @dwell?.request.id == id { @dwell = none }
   if @watch_claim?.id == id { @watch_claim = none }
   @looks.clear(id)
-  @taken.retain((each, _) => each.claimant != id)
 }
 
 fn Tuner.followed(self, id: Identity) -> read Pursuit? { @pursuits.get(id) else @ended.get(id) }

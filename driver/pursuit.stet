@@ -1,6 +1,7 @@
 // One balloon that the driver follows: its track, and what has happened since its latest packet.
 import ../radio { Frequency }
 import ./account { Ledger, Missed, Reason }
+import ./allowance { Allowance }
 import ./decoder { Frame }
 import ./packet { Identity, Packet, burst_time }
 import ./report { Report, State, Totals }
@@ -45,10 +46,6 @@ const patience = 5
 // only excused this many times, or a slow program would wait for a dead balloon for ever.
 const excuses = 5
 
-// A balloon whose period isn't known may begin a claim on the receiver until its claims since its
-// latest packet add up to this, and after that while they have cost the others little.
-const claim_allowance = 10s
-
 // A rationed search may take one burst from a balloon for this many of its packets.
 const packets_per_burst = 50
 
@@ -74,9 +71,7 @@ pub type Pursuit {
   pub readonly listened: Duration = 0s,
   counts_from: Duration? = none,
 
-  // How long its claims have lasted since its latest packet, not counting the search's.
-  claim_time: Duration = 0s,
-
+  allowance: Allowance = Allowance(),
   search: Search = Search(),
   watch: Watch = Watch(),
 
@@ -98,7 +93,9 @@ pub type Pursuit {
   // After each packet, a balloon has at most ten attempts, and only another packet gives it more.
   claim @failures <= 5 and @excused <= 5
   claim every pub method except [receive] { @attempts_left() <= (old self).attempts_left() }
-  claim every pub method except [receive, start_dwell, cut_short] { @claim_time == old @claim_time }
+  claim every pub method except [receive, start_dwell, cut_short] {
+    @allowance.time_claimed == old @allowance.time_claimed
+  }
 
   // Only a missing balloon has a count toward giving up, and only `observe` adds to it.
   claim @listened >= 0s
@@ -290,12 +287,7 @@ pub fn Pursuit.spend_credit(edit self, until: Duration) {
 }
 
 // The search for a missing balloon doesn't make a claim that would last beyond `claim_deadline`.
-pub fn Pursuit.start_dwell(
-  edit self,
-  now: Duration,
-  claim_deadline: Duration?,
-  has_taken_little: Bool = false,
-) -> Dwell {
+pub fn Pursuit.start_dwell(edit self, now: Duration, claim_deadline: Duration?) -> Dwell {
   claim identical(@track, old @track) and @balloon == old @balloon
   claim result.request.id == @balloon.id and result.request.heard_at == @track?.heard_at
   claim @last_turn == now
@@ -307,10 +299,11 @@ pub fn Pursuit.start_dwell(
   // One that isn't missing makes a claim just while its claims add up to less than 10 s or have
   // taken little, unless it keeps restarting.
   claim if not @is_missing() {
-    result.is_claim == ((old @claim_time < 10s or has_taken_little) and not @keeps_restarting(now))
-      and @claim_time
-        == old @claim_time
-          + if result.is_claim { result.request.closes - result.request.opens } else { 0s }
+    was = old @allowance
+    has_taken_little = every _, count in was.bursts_taken { count < 10 }
+    length = result.request.closes - result.request.opens
+    result.is_claim == ((was.time_claimed < 10s or has_taken_little) and not @keeps_restarting(now))
+      and @allowance.time_claimed == was.time_claimed + if result.is_claim { length } else { 0s }
   }
 
   purpose = @dwell_purpose(now)
@@ -321,8 +314,8 @@ pub fn Pursuit.start_dwell(
 
   // One that has just been heard is likely to be there, so at first it needn't wait for spare time.
   choice = if not @is_missing() and @aim(now) is some(tuned) {
-    is_claim = purpose is :learning and (@claim_time < claim_allowance or has_taken_little)
-    if is_claim { @claim_time += closes - now }
+    is_claim = purpose is :learning and @allowance.has_room()
+    if is_claim { @allowance.spend(closes - now) }
     Choice { tuning: tuned, is_claim }
   } else {
     may_claim = closes <= (claim_deadline else closes)
@@ -350,6 +343,13 @@ fn Pursuit.lead(edit self, now: Duration) -> (Frequency, Track?, Duration) {
   (tip.near, @track.map(known => known.as_if_heard_on(tip.near, at)), at - first_at)
 }
 
+// Records that a claim to learn its period has taken that many bursts from another balloon.
+pub fn Pursuit.record_taken(edit self, victim: Identity, count: Size) {
+  @allowance.record_taken(victim, count)
+}
+
+pub fn Pursuit.forget_victim(edit self, victim: Identity) { @allowance.forget(victim) }
+
 // Records that its dwell has run its time with no packet. One that only had what was left of a
 // run's first 10 s doesn't count as an attempt.
 pub fn Pursuit.dwelt_in_vain(edit self, dwell: Dwell) {
@@ -366,10 +366,10 @@ pub fn Pursuit.cut_short(edit self, dwell: Dwell, now: Duration) {
     0s
   }
 
-  claim @claim_time == old @claim_time - max(unused, 0s)
+  claim @allowance.time_claimed == old @allowance.time_claimed - max(unused, 0s)
 
   if dwell.purpose is :learning and dwell.is_claim and now < dwell.request.closes {
-    @claim_time -= dwell.request.closes - now
+    @allowance.refund(dwell.request.closes - now)
   }
 
   if @is_missing() {
@@ -457,7 +457,7 @@ pub fn Pursuit.receive(edit self, frame: Frame, tuned: Tuning) -> Reception {
     and now.carrier?.frequency == result.frequency
     and track.avoids_the_mirror(old @track, tuned, now)
   claim accounts_for_the_gap(result, old @track)
-  claim @claim_time == 0s and @listened == 0s and not @is_missing()
+  claim identical(@allowance, Allowance()) and @listened == 0s and not @is_missing()
   claim adds_up(old @totals, result, @totals)
 
   // A balloon that was missing may be anywhere, so no earlier packet has a say in its frequency.

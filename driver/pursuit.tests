@@ -69,6 +69,7 @@ test "a dwell spans a period, and is a claim only once the balloon has been hear
   expect not first.is_claim and first.tuning.side == :above
   expect first.request == Request { id: 1, heard_at: none, opens: 5s, closes: 7_087_450us }
   _ = pursuit.hear(6, 6s)
+  pursuit.record_taken(2, 10)
   second = pursuit.start_dwell(7s, none)
   expect second.is_claim and second.tuning.side == :below
 }
@@ -112,10 +113,12 @@ test is_a_restart {
   4_000_000_000, 1h => false
 }
 
-// How many of its five dwells are claims, for a balloon that was heard once.
+// How many of its five dwells are claims, for a balloon that was heard once and has already taken
+// ten bursts from another.
 fn claims(longest_period: Period) -> Int {
   var pursuit = Pursuit(Balloon { id: 1, near: 402_100_000, longest_period }), count = 0
   _ = pursuit.hear(0, 0s)
+  pursuit.record_taken(2, 10)
   while not pursuit.is_missing() {
     count += Int(pursuit.start_dwell(1s, none).is_claim)
     pursuit.listened_in_vain(:silent)
@@ -123,6 +126,7 @@ fn claims(longest_period: Period) -> Int {
 
   // Another packet gives it a new allowance, if that doesn't give its period.
   _ = pursuit.hear(0, 10m)
+  pursuit.record_taken(2, 10)
   expect pursuit.start_dwell(10m, none).is_claim
   count
 }

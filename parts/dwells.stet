@@ -59,9 +59,8 @@ fn Tuner.renew_dwell(edit self, now: Duration) {
   if @dwell is not none { return }
   id = @next_to_dwell(now) else return
   claim_deadline = @claim_deadline(id, now)
-  has_taken_little = @has_taken_little(id)
   edit next = @pursuits.get(id) else panic("it has just been listed")
-  dwell = next.start_dwell(now, claim_deadline, has_taken_little)
+  dwell = next.start_dwell(now, claim_deadline)
   if dwell.is_claim { @last_claim_at = now }
   @dwell = dwell
   if dwell.is_claim and dwell.purpose is :rationed { @spend_credit(dwell.request.closes) }

@@ -197,14 +197,11 @@ fn Tuner.write_off(edit self, time: Duration, reason: account.Reason) {
 
 // Counts the bursts that have given way to a claim by that time, just before they're written off.
 fn Tuner.count_taken(edit self, dwell: Request, time: Duration) {
-  for victim, each in @pursuits {
-    if each.next_burst() is some(burst) and dwell.beats(burst.request) {
-      count = each.bursts_begun(min(time, dwell.closes))
-      @taken.get_or_insert(Taking { claimant: dwell.id, victim }, 0) += count
-    }
-  }
-}
+  taken = @pursuits.filter_map((victim, each) => {
+    if not dwell.beats((try each.next_burst()).request) { return none }
+    (victim, each.bursts_begun(min(time, dwell.closes)))
+  })
 
-fn Tuner.has_taken_little(self, id: Identity) -> Bool {
-  @taken.all((each, count) => each.claimant != id or count < burst_allowance)
+  edit claimant = @pursuits.get(dwell.id) else panic("a dwell is dropped with its balloon")
+  for (victim, count) in taken { claimant.record_taken(victim, count) }
 }
