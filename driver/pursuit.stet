@@ -93,7 +93,7 @@ pub type Pursuit {
   // After each packet, a balloon has at most ten attempts, and only another packet gives it more.
   claim @failures <= 5 and @excused <= 5
   claim every pub method except [receive] { @attempts_left() <= (old self).attempts_left() }
-  claim every pub method except [receive, start_dwell, cut_short] {
+  claim every pub method except [receive, start_learning, cut_short] {
     @allowance.time_claimed == old @allowance.time_claimed
   }
 
@@ -286,52 +286,54 @@ pub fn Pursuit.spend_credit(edit self, until: Duration) {
   if @next_burst() is some(burst) and burst.request.opens < until { @credit = 0 }
 }
 
-// The search for a missing balloon doesn't make a claim that would last beyond `claim_deadline`.
-pub fn Pursuit.start_dwell(edit self, now: Duration, claim_deadline: Duration?) -> Dwell {
-  claim identical(@track, old @track) and @balloon == old @balloon
-  claim result.request.id == @balloon.id and result.request.heard_at == @track?.heard_at
-  claim @last_turn == now
-  claim result.purpose == (old self).dwell_purpose(now)
-  claim if result.is_claim and @is_missing() and claim_deadline is some(time) {
-    result.request.closes <= time
-  }
+// Returns a dwell for a balloon that has no period yet. One that has just been heard is likely to
+// be there, so at first it needn't wait for spare time.
+pub fn Pursuit.start_learning(edit self, now: Duration) -> Dwell {
+  spec was = old @allowance
+  spec has_taken_little = every _, count in was.bursts_taken { count < 10 }
 
-  // One that isn't missing makes a claim just while its claims add up to less than 10 s or have
-  // taken little, unless it keeps restarting.
-  claim if not @is_missing() {
-    was = old @allowance
-    has_taken_little = every _, count in was.bursts_taken { count < 10 }
-    length = result.request.closes - result.request.opens
-    result.is_claim == ((was.time_claimed < 10s or has_taken_little) and not @keeps_restarting(now))
-      and @allowance.time_claimed == was.time_claimed + if result.is_claim { length } else { 0s }
-  }
+  proved require not @is_missing()
+  claim takes_a_turn(result, old self, self, now)
+
+  // It makes a claim just while its claims add up to less than 10 s or have taken little, unless it
+  // keeps restarting.
+  claim result.is_claim
+    == ((was.time_claimed < 10s or has_taken_little) and not @keeps_restarting(now))
+  claim @allowance.time_claimed
+    == was.time_claimed
+      + if result.is_claim { result.request.closes - result.request.opens } else { 0s }
 
   purpose = @dwell_purpose(now)
-  var closes = now + @dwell_time()
+  var request = @dwell_request(now)
   if purpose is :learning and @restarts.grace_ends_at(now) is some(time) {
-    closes = min(closes, time)
+    request.closes = min(request.closes, time)
   }
 
-  // One that has just been heard is likely to be there, so at first it needn't wait for spare time.
-  choice = if not @is_missing() and @aim(now) is some(tuned) {
-    is_claim = purpose is :learning and @allowance.has_room()
-    if is_claim { @allowance.spend(closes - now) }
-    Choice { tuning: tuned, is_claim }
-  } else {
-    may_claim = closes <= (claim_deadline else closes)
-    (near, lost, head_start) = @lead(now)
-    @search.next(near, @balloon.spread, lost, now, may_claim, purpose is :rationed, head_start)
-  }
-
+  is_claim = purpose is :learning and @allowance.has_room()
+  if is_claim { @allowance.spend(request.closes - now) }
   @last_turn = now
-  request = Request { id: @balloon.id, heard_at: @track?.heard_at, opens: now, closes }
-  Dwell {
-    purpose,
-    tuning: choice.tuning,
-    is_claim: choice.is_claim,
-    request,
-    is_retry: choice.is_retry,
-  }
+  tuning = @aim(now) else panic("one that isn't missing has a track")
+  Dwell { purpose, tuning, is_claim, request }
+}
+
+// Returns a dwell for a balloon that's missing. It's no claim if it would outlast `claim_deadline`.
+pub fn Pursuit.start_search(edit self, now: Duration, claim_deadline: Duration?) -> Dwell {
+  proved require @is_missing()
+  claim takes_a_turn(result, old self, self, now)
+  claim if result.is_claim and claim_deadline is some(time) { result.request.closes <= time }
+
+  purpose = @dwell_purpose(now)
+  request = @dwell_request(now)
+  may_claim = request.closes <= (claim_deadline else request.closes)
+  (near, lost, head_start) = @lead(now)
+  Choice { tuning, is_claim, is_retry } =
+    @search.next(near, @balloon.spread, lost, now, may_claim, purpose is :rationed, head_start)
+  @last_turn = now
+  Dwell { purpose, tuning, is_claim, request, is_retry }
+}
+
+fn Pursuit.dwell_request(self, now: Duration) -> Request {
+  Request { id: @balloon.id, heard_at: @track?.heard_at, opens: now, closes: now + @dwell_time() }
 }
 
 // Returns the frequency and the track that the search goes by, since a tip stands in for both. The
@@ -418,7 +420,7 @@ pub fn Pursuit.start_look(edit self, now: Duration) -> Dwell {
   tuning = @track?.as_if_heard_on(near, now).aim(now, tip.looks)
     else Tuning.for_attempt(near, :above, :low, tip.looks)
   tip.looks += 1
-  request = Request { id: @balloon.id, heard_at: none, opens: now, closes: now + @dwell_time() }
+  request = Request { ..@dwell_request(now), heard_at: none }
   Dwell { purpose: :look, tuning, is_claim: true, request }
 }
 
@@ -496,6 +498,16 @@ pub fn Pursuit.receive(edit self, frame: Frame, tuned: Tuning) -> Reception {
     missed,
     restarted,
   }
+}
+
+// The dwell is this balloon's, ranks as its bursts would, and uses up its turn.
+pub spec fn takes_a_turn(dwell: Dwell, before: Pursuit, after: Pursuit, now: Duration) -> Bool {
+  identical(after.track, before.track)
+    and after.balloon == before.balloon
+    and dwell.request.id == after.balloon.id
+    and dwell.request.heard_at == after.track?.heard_at
+    and after.last_turn == now
+    and dwell.purpose == before.dwell_purpose(now)
 }
 
 // It begins now, and has time to hear a whole burst that begins a longest period later.

@@ -65,12 +65,12 @@ test "five failures lose a balloon, and leave its track alone" {
 
 test "a dwell spans a period, and is a claim only once the balloon has been heard" {
   var pursuit = Pursuit(Balloon { id: 1, near: 402_100_000 })
-  first = pursuit.start_dwell(5s, none)
+  first = pursuit.start_search(5s, none)
   expect not first.is_claim and first.tuning.side == :above
   expect first.request == Request { id: 1, heard_at: none, opens: 5s, closes: 7_087_450us }
   _ = pursuit.hear(6, 6s)
   pursuit.record_taken(2, 10)
-  second = pursuit.start_dwell(7s, none)
+  second = pursuit.start_learning(7s)
   expect second.is_claim and second.tuning.side == :below
 }
 
@@ -96,7 +96,7 @@ test "a dwell spans the longer of the period that was given and the one that was
   var pursuit = Pursuit(Balloon { id: 1, near: 402_100_000 })
   for n in 0..3 { _ = pursuit.hear(u32(n), period * n) }
   for _ in 0..5 { pursuit.listened_in_vain(:silent) }
-  expect pursuit.start_dwell(100s, none).request.closes == closes
+  expect pursuit.start_search(100s, none).request.closes == closes
 }
 
 // Whether a packet is a restart, if the last was number 11, at 11 s.
@@ -120,14 +120,14 @@ fn claims(longest_period: Period) -> Int {
   _ = pursuit.hear(0, 0s)
   pursuit.record_taken(2, 10)
   while not pursuit.is_missing() {
-    count += Int(pursuit.start_dwell(1s, none).is_claim)
+    count += Int(pursuit.start_learning(1s).is_claim)
     pursuit.listened_in_vain(:silent)
   }
 
   // Another packet gives it a new allowance, if that doesn't give its period.
   _ = pursuit.hear(0, 10m)
   pursuit.record_taken(2, 10)
-  expect pursuit.start_dwell(10m, none).is_claim
+  expect pursuit.start_learning(10m).is_claim
   count
 }
 
@@ -143,7 +143,7 @@ type Dwells = Int where 0 <= it <= 200
 
 // Returns where its next dwells are tuned, with no claims.
 fn Pursuit.searches(edit self, from: Duration, count: Size) -> List<Tuning> {
-  List.filled_by(count, i => @start_dwell(from + 2s * i, 0s).tuning)
+  List.filled_by(count, i => @start_search(from + 2s * i, 0s).tuning)
 }
 
 test "a balloon that was never heard is searched for as if it had been followed at the tip" (

@@ -60,7 +60,12 @@ fn Tuner.renew_dwell(edit self, now: Duration) {
   id = @next_to_dwell(now) else return
   claim_deadline = @claim_deadline(id, now)
   edit next = @pursuits.get(id) else panic("it has just been listed")
-  dwell = next.start_dwell(now, claim_deadline)
+  dwell = if next.is_missing() {
+    next.start_search(now, claim_deadline)
+  } else {
+    next.start_learning(now)
+  }
+
   if dwell.is_claim { @last_claim_at = now }
   @dwell = dwell
   if dwell.is_claim and dwell.purpose is :rationed { @spend_credit(dwell.request.closes) }
