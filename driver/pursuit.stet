@@ -7,7 +7,7 @@ import ./packet { Identity, Packet, burst_time }
 import ./report { Report, State, Totals }
 import ./restarts { Restarts }
 import ./schedule { Request, lead_time }
-import ./search { Choice, Search }
+import ./search { Choice, Permit, Search, Target }
 import ./track { Period, Track }
 import ./tries { Tries }
 import ./tuning { Tuning }
@@ -105,6 +105,11 @@ pub type Pursuit {
 // The latest tip. `point` has no clock, so a tip is dated by the first dwell that goes by it. A
 // repeat takes over `first_at` and `looks` from the tip before.
 data Tip { near: Frequency, at: Duration? = none, first_at: Duration? = none, looks: Size = 0 }
+
+fn Tip.date(edit self, now: Duration) {
+  @at = @at else now
+  @first_at = @first_at else now
+}
 
 pub data Burst { starts_at: Duration, request: Request }
 
@@ -324,10 +329,16 @@ pub fn Pursuit.start_search(edit self, now: Duration, claim_deadline: Duration?)
 
   purpose = @dwell_purpose(now)
   request = @dwell_request(now)
-  may_claim = request.closes <= (claim_deadline else request.closes)
-  (near, lost, head_start) = @lead(now)
-  Choice { tuning, is_claim, is_retry } =
-    @search.next(near, @balloon.spread, lost, now, may_claim, purpose is :rationed, head_start)
+  permit: Permit = if claim_deadline is some(time) and request.closes > time {
+    :spare_time
+  } else if purpose is :rationed {
+    :rationed_claim
+  } else {
+    :full_claim
+  }
+
+  if edit @tip is some(tip) { tip.date(now) }
+  Choice { tuning, is_claim, is_retry } = @search.next(@target(), permit, now)
   @last_turn = now
   Dwell { purpose, tuning, is_claim, request, is_retry }
 }
@@ -336,13 +347,13 @@ fn Pursuit.dwell_request(self, now: Duration) -> Request {
   Request { id: @balloon.id, heard_at: @track?.heard_at, opens: now, closes: now + @dwell_time() }
 }
 
-// Returns the frequency and the track that the search goes by, since a tip stands in for both. The
-// time is how long the search had been going when the tip was last repeated.
-fn Pursuit.lead(edit self, now: Duration) -> (Frequency, Track?, Duration) {
-  edit tip = @tip else return (@balloon.near, @track, 0s)
-  (at, first_at) = (tip.at else now, tip.first_at else now)
-  tip = Tip { ..tip, at, first_at }
-  (tip.near, @track.map(known => known.as_if_heard_on(tip.near, at)), at - first_at)
+// A tip stands in for both the frequency that the balloon was followed on and its track.
+fn Pursuit.target(self) -> Target {
+  spread = @balloon.spread
+  tip = @tip else return Target { near: @balloon.near, spread, lost: @track }
+  (some(at), some(first_at)) = (tip.at, tip.first_at) else panic("a dwell has dated it")
+  lost = @track?.as_if_heard_on(tip.near, at)
+  Target { near: tip.near, spread, lost, head_start: at - first_at }
 }
 
 // Records that a claim to learn its period has taken that many bursts from another balloon.
@@ -415,10 +426,10 @@ pub fn Pursuit.start_look(edit self, now: Duration) -> Dwell {
   claim identical(@track, old @track) and identical(@watch, old @watch)
   claim identical(@ledger, old @ledger)
 
-  (near, _, _) = @lead(now)
   edit tip = @tip else panic("a look follows a pointing")
-  tuning = @track?.as_if_heard_on(near, now).aim(now, tip.looks)
-    else Tuning.for_attempt(near, :above, :low, tip.looks)
+  tip.date(now)
+  tuning = @track?.as_if_heard_on(tip.near, now).aim(now, tip.looks)
+    else Tuning.for_attempt(tip.near, :above, :low, tip.looks)
   tip.looks += 1
   request = Request { ..@dwell_request(now), heard_at: none }
   Dwell { purpose: :look, tuning, is_claim: true, request }

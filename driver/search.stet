@@ -24,6 +24,17 @@ const dwells_per_step_outward = 6
 // A rationed claim is too dear to spend on a drift that was measured longer ago than this.
 const longest_drift = 10m
 
+// What the search goes by.
+pub data Target {
+  near: Frequency,
+  spread: Size,
+  lost: Track? = none,        // If the balloon has been heard, this takes the place of `near`.
+  head_start: Duration = 0s,  // How long the search had been widening before `lost` was heard.
+}
+
+// The most that the next dwell may be, if it's time for a claim.
+pub type Permit = spare_time | full_claim | rationed_claim
+
 pub data Choice { tuning: Tuning, is_claim: Bool, is_retry: Bool = false }
 
 // Dwells in spare time and claims sweep separately, so that each kind visits every channel.
@@ -60,29 +71,21 @@ pub fn Search.cut_short(edit self, tuned: Tuning, was_a_claim: Bool) {
   if sweep.dwells > 0 { sweep.unfinished = tuned }
 }
 
-pub fn Search.next(
-  edit self,
-  near: Frequency,
-  spread: Size,
-  lost: Track?,
-  now: Duration,
-  may_claim: Bool,
-  is_rationed: Bool = false,
-  head_start: Duration = 0s,  // How long it had been widening before `lost` was heard.
-) -> Choice {
-  claim result.is_claim == (may_claim and old @dwells_since_a_claim >= 7)
+pub fn Search.next(edit self, target: Target, permit: Permit, now: Duration) -> Choice {
+  claim result.is_claim == (permit != :spare_time and old @dwells_since_a_claim >= 7)
   claim @dwells_since_a_claim == if result.is_claim { 0 } else { old @dwells_since_a_claim + 1 }
 
-  is_claim = may_claim and @dwells_since_a_claim + 1 >= dwells_per_claim
+  is_claim = permit != :spare_time and @dwells_since_a_claim + 1 >= dwells_per_claim
   @dwells_since_a_claim = if is_claim { 0 } else { @dwells_since_a_claim + 1 }
   edit sweep = if is_claim { @claims } else { @spare }
   if sweep.unfinished.take() is some(again) {
     return Choice { tuning: again, is_claim, is_retry: true }
   }
 
+  Target { near, spread, lost, head_start } = target
   number = sweep.dwells
   sweep.dwells += 1
-  is_rare = is_claim and is_rationed
+  is_rare = is_claim and permit is :rationed_claim
   if number % dwells_per_guess == 0 {
     attempt = number / dwells_per_guess
     guess = match lost {

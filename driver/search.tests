@@ -15,7 +15,8 @@ test "a sweep works outward, and then starts again from the other side" {
 
 test "every third dwell goes back to the likeliest channel, in another way" {
   var search = Search()
-  tunings = List.filled_by(7, _ => search.next(402_100_000, 500_000, none, 0s, true).tuning)
+  target = Target { near: 402_100_000, spread: 500_000 }
+  tunings = List.filled_by(7, _ => search.next(target, :full_claim, 0s).tuning)
   expect [0, 3, 6].map(at => tunings[at].oscillator) == [402_400_000, 401_800_000, 402_550_000]
 }
 
@@ -27,7 +28,7 @@ test "both kinds of dwell come within 6 kHz of every frequency in the spread" (
   reach = max(spread, (real - near).abs())
   var search = Search(), kinds = Set<Bool>()
   for _ in 0..12 * 520 {
-    choice = search.next(near, reach, none, 0s, true)
+    choice = search.next(Target { near, spread: reach }, :full_claim, 0s)
     if (channel_of(choice.tuning) - real).abs() <= 6_000 { kinds.add(choice.is_claim) }
     if kinds.size == 2 { break }
   }
@@ -45,8 +46,8 @@ test "the search for a lost balloon starts where it was, and widens with time" {
   lost = Track(frame, Tuning(403_100_000, :above, :low))
   (now, furthest) = each((1h + 1s, 0), (1h + 10m, 24_000))
   var search = Search()
-  channels =
-    List.filled_by(100, _ => channel_of(search.next(402_100_000, 0, lost, now, true).tuning))
+  target = Target { near: 402_100_000, spread: 0, lost }
+  channels = List.filled_by(100, _ => channel_of(search.next(target, :full_claim, now).tuning))
   expect channels[0] == 403_100_000
   expect channels.min() == 403_100_000 - furthest
 }
