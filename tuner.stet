@@ -202,6 +202,7 @@ fn Tuner.release(edit self, id: Identity) -> Pursuit? {
   claim result?.report() == (old @pursuits).get(id)?.report()
     and result?.track == (old @pursuits).get(id)?.track
   claim not @pursuits.has(id) and identical(@ended, old @ended)
+  claim (old self).idles_needlessly() or not @idles_needlessly()
   claim remembers_looks(old @looks, @looks, cleared: id)
   claim every other: Identity {
     other == id

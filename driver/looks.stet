@@ -109,7 +109,8 @@ fn rest_ends_at(sought: Pursuit, began_at: Duration) -> Duration {
 pub fn Looks.next_change(self, pursuits: Map<Identity, Pursuit>, now: Duration) -> Duration? {
   var soonest: Duration? = none
   for id in @owed {
-    (some(sought), some(earlier)) = (pursuits.get(id), @began_at.get(id)) else continue
+    earlier = @began_at.get(id) else continue
+    sought = pursuits.get(id) else panic("a look is dropped with its balloon")
     time = rest_ends_at(sought, earlier)
     if time > now { soonest = min(time, soonest else time) }
   }

@@ -24,6 +24,7 @@ data LateBurst { tuning: Tuning, closes: Duration }
 fn Tuner.tune_ahead(edit self, after: Occasion) {
   claim same_histories(old @pursuits, @pursuits) and @job == old @job
   claim counts_at_most(0s, old @pursuits, @pursuits)
+  claim (old self).idles_needlessly() or not @idles_needlessly()
 
   if @job is not none { return }
   if @can_predict_all() or after is :loss {
