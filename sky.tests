@@ -77,3 +77,6 @@ test "a transmitter drifts fastest at first" {
   cooling = Transmitter { ..balloon, on_at: 0s, drift: -10_000, cooling_time: 10m }
   expect [0m, 10m, 20m].map(time => cooling.frequency_at(time) - 402_500_000) == [0, -6_321, -8_646]
 }
+
+// The oscillator and the filter's center, for a spy that joins a flight.
+pub fn tuning_of(sky: Sky) -> (Int, Int) { (sky.oscillator, sky.filter.center) }

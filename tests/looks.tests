@@ -148,13 +148,7 @@ type Millis = Int where 0 <= it <= 3_000
 data Neighbor { period: PeriodMillis, phase: u8, dies: Bool }
 type Neighbors = List<Neighbor> where it.size <= 3
 
-test "in any company, a look is heard from the end of one burst for a whole longest period" (
-  neighbors: Neighbors,
-  tip: Frequency,
-  at: Millis,
-  was_heard: Bool,
-) {
-  set_time_limit(120s)
+fn expect_a_whole_look(neighbors: Neighbors, tip: Frequency, at: Millis, was_heard: Bool) {
   others = List.filled_by(neighbors.size, i => Transmitter {
     id: u16(3 + i),
     frequency: 400_500_000 + 1_300_000 * i,
@@ -180,13 +174,30 @@ test "in any company, a look is heard from the end of one burst for a whole long
   }
 
   // A burst's window is about 70 ms long, and a little longer after some have been missed.
-  delay = List
-      .filled_by(90, i => 1ms * i)
-      .first_where(each => spy.listened_for(tip, pointed_at + each))
-    else panic("the look didn't begin in time")
-  for tenth in 0..=10 {
-    expect spy.listened_for(tip, pointed_at + delay + 50ms * tenth)
-  }
+  starts = List.filled_by(90, i => pointed_at + 1ms * i)
+  expect starts.any(
+    from => List.filled_by(11, i => from + 50ms * i).all(time => spy.listened_for(tip, time))
+  )
+}
+
+test "in any company, a look is heard from the end of one burst for a whole longest period" (
+  neighbors: Neighbors,
+  tip: Frequency,
+  at: Millis,
+  was_heard: Bool,
+) {
+  set_time_limit(120s)
+  expect_a_whole_look(neighbors, tip, at, was_heard)
+}
+
+// A generated flight found this. The search is already tuned there, so the look needs no retune.
+test "a look is heard on the tuning that the search was using" {
+  expect_a_whole_look([], second.frequency, 266, false)
+}
+
+// A generated flight found this. The tip is near enough to be heard during the watched burst too.
+test "a look is whole after a watched burst that hears its tip" {
+  expect_a_whole_look([Neighbor { period: 647, phase: 0, dies: false }], 402_692_199, 2_363, true)
 }
 
 // Balloon 1's next burst would otherwise be lost to the search's eighth dwell.

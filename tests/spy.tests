@@ -1,6 +1,6 @@
 // A sky that keeps its own record of when and where the chip listened.
 import ../radio { Band, Block, Filter, Lock, OscillatorFrequency, Radio }
-import ../sky { Sky }
+import ../sky { Sky, tuning_of }
 
 // A stretch of samples that were read without a break, with the oscillator locked.
 data Run { from: Duration, until: Duration, oscillator: Int, center: Int }
@@ -8,11 +8,11 @@ data Run { from: Duration, until: Duration, oscillator: Int, center: Int }
 pub type Spy {
   pub sky: Sky,
   runs: List<Run> = [],
-  tuned: (Int, Int) = (0, 0),
+  tuned: (Int, Int),
   unchecked: Duration? = none,  // When the block began that has just been read.
 }
 
-pub fn Spy.new(take sky: Sky) -> Spy { Spy { sky } }
+pub fn Spy.new(take sky: Sky) -> Spy { Spy { tuned: tuning_of(sky), sky } }
 
 pub Spy is Radio {
   fn now(self) -> Duration { @sky.time }
