@@ -1,10 +1,7 @@
 import ./flight { fly, fly_and_work, following, missed_by, senders, sequences }
 import ./radio { Frequency }
 import ./sky { Mishap, Scenario, Sky, Transmitter, Trouble }
-
-const first = Transmitter { id: 1, frequency: 401_200_000, on_at: 100ms }
-const second = Transmitter { id: 2, frequency: 402_700_000, on_at: 400ms }
-const third = Transmitter { id: 3, frequency: 404_550_000, on_at: 700ms }
+import ./tests/fixtures { first, second, third }
 
 // Returns a tuner that has had time to find all of the balloons.
 fn aloft(

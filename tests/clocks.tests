@@ -3,6 +3,7 @@ import ../flight { following }
 import ../radio { Band, Block, Filter, Lock, OscillatorFrequency, Radio }
 import ../sky { Scenario, Sky, Transmitter }
 import ../tuner { Missed }
+import ./fixtures { first }
 
 // A sky whose blocks' times are off by each of these errors in turn.
 type RoughClock { sky: Sky, errors: List<Duration>, blocks: Size = 0 }
@@ -27,7 +28,7 @@ RoughClock is Radio {
 
 // Returns the number of each packet that's heard in five seconds, and the bursts missed before it.
 fn heard_with(errors: List<Duration>) -> List<(u32, Missed)> {
-  transmitters: List<Transmitter> = [Transmitter { id: 1, frequency: 401_200_000, on_at: 100ms }]
+  transmitters: List<Transmitter> = [first]
   var tuner = following(transmitters), heard = List<(u32, Missed)>()
   with Radio = RoughClock { sky: Sky(Scenario { transmitters }), errors } {
     while Radio.now() < 5s {

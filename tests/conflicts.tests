@@ -1,5 +1,6 @@
 import ../flight { fly, following, senders }
 import ../sky { Scenario, Sky, Transmitter }
+import ./fixtures { spaced }
 import ./referee { Rhythm, Rhythms, balloons, take_off }
 
 test "every burst of a flight is heard or missed as the conflict rule says" (rhythms: Rhythms) {
@@ -29,8 +30,7 @@ test "a balloon that dies goes missing, and then no other is left unheard" (rhyt
 fn heard_of(one: Int, two: Int, three: Int) -> List<Int> {
   transmitters = [(1, one, 1_400ms), (2, two, 1_200ms), (3, three, 1s)].map(
     ((id, offset, period)) => Transmitter {
-      id: u16(id),
-      frequency: 400_500_000 + 1_300_000 * id,
+      ..spaced(id),
       period,
       on_at: 21s + 1ms * offset - period * 14,
     }

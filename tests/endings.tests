@@ -1,12 +1,10 @@
 import ../flight { Log, fly, fly_and_work, record, sequences, start_giving_up }
 import ../sky { Mishap, Scenario, Sky, Transmitter }
 import ../tuner { AlreadyFollowed, Balloon, GiveUpTime, Totals, Tuner }
-
-const first = Transmitter { id: 1, frequency: 401_200_000, on_at: 100ms }
-const second = Transmitter { id: 2, frequency: 402_700_000, on_at: 400ms, off_at: 100s }
+import ./fixtures { dead_second, first, second }
 
 test "a flight ends after its give-up time, and then costs the others nothing" {
-  var (tuner, sky) = start_giving_up(2, 60s, [first, second])
+  var (tuner, sky) = start_giving_up(2, 60s, [first, dead_second])
   expect record(edit tuner, edit sky, 100s).notices == []
   track = tuner.track(2)
   log = record(edit tuner, edit sky, 166s)
@@ -25,7 +23,7 @@ test "a flight ends after its give-up time, and then costs the others nothing" {
 }
 
 test "a pause doesn't count toward giving up" {
-  var (tuner, sky) = start_giving_up(2, 60s, [first, second])
+  var (tuner, sky) = start_giving_up(2, 60s, [first, dead_second])
   expect record(edit tuner, edit sky, 120s).said() == [:lost(2)]
   sky.pass(2h)
 
@@ -36,13 +34,13 @@ test "a pause doesn't count toward giving up" {
 
 test "time with the oscillator unlocked doesn't count toward giving up" {
   unlock = Mishap { trouble: :unlock, from: 120s, until: 420s }
-  var (tuner, sky) = start_giving_up(2, 60s, [first, second], [unlock])
+  var (tuner, sky) = start_giving_up(2, 60s, [first, dead_second], [unlock])
   log = record(edit tuner, edit sky, 500s)
   expect log.said() == [:lost(2), :lost(1), :ended(2)] and 464s < log.notices[2].at < 466s
 }
 
 test "brief pauses count toward giving up, since the chip goes on listening" {
-  var (tuner, sky) = start_giving_up(2, 10s, [Transmitter { ..second, on_at: 1h }])
+  var (tuner, sky) = start_giving_up(2, 10s, [Transmitter { ..dead_second, on_at: 1h }])
   _ = fly_and_work(edit tuner, edit sky, 10_100ms, timeout: 0s, work: 3ms)
   expect tuner.report(2)?.state == :ended
 }
@@ -60,10 +58,10 @@ test "samples that were queued before a balloon was followed don't count toward 
 }
 
 // Follows balloons 4 and 3, in that order and on the same frequency. Only 3 ever sends.
-fn unlaunched(fourth: Duration, third: Duration) -> (Tuner, Sky) {
+fn unlaunched(limit_for_4: Duration, limit_for_3: Duration) -> (Tuner, Sky) {
   var tuner = Tuner()
-  tuner.follow(Balloon { id: 4, near: first.frequency, give_up_after: fourth })
-  tuner.follow(Balloon { id: 3, near: first.frequency, give_up_after: third })
+  tuner.follow(Balloon { id: 4, near: first.frequency, give_up_after: limit_for_4 })
+  tuner.follow(Balloon { id: 3, near: first.frequency, give_up_after: limit_for_3 })
   (tuner, Sky(Scenario { transmitters: [Transmitter { ..first, id: 3, on_at: 40_600ms }] }))
 }
 
@@ -111,7 +109,7 @@ test "an ending costs no packet, even if the program works for 45 ms after it" {
 }
 
 test "an ending doesn't cut short a packet that the search for another balloon is hearing" {
-  var tuner = Tuner(), sky = Sky(Scenario { transmitters: [first, second] })
+  var tuner = Tuner(), sky = Sky(Scenario { transmitters: [first, dead_second] })
   tuner.follow(Balloon { id: 1, near: first.frequency })
   _ = fly(edit tuner, edit sky, 5_200ms)
   tuner.follow(Balloon { id: 2, near: second.frequency })
@@ -123,7 +121,7 @@ test "an ending doesn't cut short a packet that the search for another balloon i
 // Balloon 1 never sends, and its first dwell takes just over a minute.
 fn behind_a_long_dwell(give_up_after: GiveUpTime?) -> Log {
   var tuner = Tuner()
-  var sky = Sky(Scenario { transmitters: [Transmitter { ..second, off_at: none }] })
+  var sky = Sky(Scenario { transmitters: [second] })
   tuner.follow(Balloon { id: 1, near: first.frequency, longest_period: 1m })
   tuner.follow(Balloon { id: 2, near: second.frequency, give_up_after })
   record(edit tuner, edit sky, 70s)

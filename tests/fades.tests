@@ -3,6 +3,7 @@
 import ../flight { fly, listen, sequences, start }
 import ../sky { Mishap, Transmitter }
 import ../tuner { Missed }
+import ./fixtures { first }
 
 fn fade(from: Duration, until: Duration) -> Mishap { Mishap { trouble: :fade(1), from, until } }
 
@@ -25,8 +26,7 @@ test "a balloon that drifts onto its own mirror in a fade isn't taken to have st
 }
 
 test "a fade only costs a balloon its frequency if it goes missing" {
-  steady = Transmitter { id: 1, frequency: 401_200_000, on_at: 100ms }
-  var (tuner, sky) = start([steady], [fade(30s, 60s), fade(100s, 103s)])
+  var (tuner, sky) = start([first], [fade(30s, 60s), fade(100s, 103s)])
   before = fly(edit tuner, edit sky, 59s)
   expect tuner.is_missing(1) and tuner.track(1)?.carrier?.frequency == before.last()?.frequency
   expect before.last()?.frequency is not none
@@ -53,7 +53,7 @@ test "after a balloon has been missing, it's the second packet that has a freque
     fades.push(fade(from, time))
   }
 
-  var (tuner, sky) = start([Transmitter { id: 1, frequency: 401_200_000, on_at: 100ms }], fades)
+  var (tuner, sky) = start([first], fades)
   var was_missing = true, had_frequency = false, has_lost_a_round = false
   while sky.time < time + 30s {
     was_missing = was_missing or tuner.is_missing(1)

@@ -2,9 +2,7 @@
 import ../flight { fly, following, missed_by, record, sequences, unheard }
 import ../sky { Scenario, Sky, Transmitter }
 import ../tuner { Balloon, Period, Tuner }
-
-const first = Transmitter { id: 1, frequency: 401_200_000, on_at: 100ms }
-const second = Transmitter { id: 2, frequency: 402_700_000, on_at: 400ms }
+import ./fixtures { first, second, spaced, third }
 
 fn slow_pair(period: Duration) -> List<Transmitter> {
   [Transmitter { ..first, period }, Transmitter { ..second, period, on_at: period * 2 + 130ms }]
@@ -47,8 +45,7 @@ test "in a clear sky, balloons that send in step are never announced lost" (
   set_time_limit(120s)
   period = 1ms * millis
   transmitters = List.filled_by(offsets.size + 1, i => Transmitter {
-    id: u16(i),
-    frequency: 400_500_000 + 1_300_000 * i,
+    ..spaced(i),
     period,
     on_at: 100ms + 1ms * (offsets.get(i - 1) else 0),
   })
@@ -97,7 +94,7 @@ test cost_of_dying {
 test "what a claim took from a balloon that has been forgotten no longer counts" {
   slow = Transmitter { ..first, period: 10s }
   hidden = Transmitter { ..second, period: 10s, on_at: 130ms }
-  quick = Transmitter { id: 3, frequency: 404_550_000, period: 500ms, on_at: 300ms }
+  quick = Transmitter { ..third, period: 500ms, on_at: 300ms }
   var tuner = following([slow, quick])
   var sky = Sky(Scenario { transmitters: [slow, hidden, quick] })
   _ = fly(edit tuner, edit sky, 59s)

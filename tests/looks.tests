@@ -3,16 +3,14 @@ import ../flight { fly, following, record_and_point, senders, sequences, start, 
 import ../radio { Frequency, Radio }
 import ../sky { Mishap, Scenario, Sky, Transmitter }
 import ../tuner { Balloon, Missed, Tuner }
+import ./fixtures { first, nowhere, second, spaced, third }
 import ./spy { Spy }
 
-const first = Transmitter { id: 1, frequency: 401_200_000, on_at: 100ms }
-const second = Transmitter { id: 2, frequency: 402_700_000, on_at: 400ms }
-const dead = Transmitter { ..second, off_at: 20s }
-const nowhere = 405_000_000
+const short_lived = Transmitter { ..second, off_at: 20s }
 
 test "a look waits for a burst that's under way, and begins as soon as that ends" {
   var (tuner, sky) =
-    start([first, dead, Transmitter { id: 2, frequency: nowhere, on_at: 30_160ms }])
+    start([first, short_lived, Transmitter { id: 2, frequency: nowhere, on_at: 30_160ms }])
   _ = fly(edit tuner, edit sky, 30_100ms + 4ms * each(0..12))
   tuner.point(2, nowhere)
   expect senders(fly(edit tuner, edit sky, 30_220ms)) == [1, 2]
@@ -20,14 +18,14 @@ test "a look waits for a burst that's under way, and begins as soon as that ends
 
 test "a look doesn't wait for a burst that's still to come" {
   var (tuner, sky) =
-    start([first, dead, Transmitter { id: 2, frequency: nowhere, on_at: 30_090ms }])
+    start([first, short_lived, Transmitter { id: 2, frequency: nowhere, on_at: 30_090ms }])
   _ = fly(edit tuner, edit sky, 30_084ms)
   tuner.point(2, nowhere)
   expect senders(fly(edit tuner, edit sky, 30_220ms)) == [2]
 }
 
 test "a look waits for a burst that began while the program was working on a notice" {
-  var (tuner, sky) = start([first, Transmitter { ..dead, on_at: 20ms }])
+  var (tuner, sky) = start([first, Transmitter { ..short_lived, on_at: 20ms }])
   _ = fly(edit tuner, edit sky, 24s)
   expect (with Radio = edit sky { tuner.listen(5s) }) == :lost(2)
   sky.pass(45ms)
@@ -37,7 +35,7 @@ test "a look waits for a burst that began while the program was working on a not
 
 // The third one's watch has the receiver decide again in the middle of the second one's burst.
 test "a look waits for a watched burst, even its own balloon's" {
-  behind = Transmitter { id: 3, frequency: 404_550_000, on_at: 470ms, off_at: 20s }
+  behind = Transmitter { ..third, on_at: 470ms, off_at: 20s }
   fade = Mishap { trouble: :fade(2), from: 20s, until: 100s }
   var (tuner, sky) = start([second, behind], [fade])
   _ = fly(edit tuner, edit sky, 101_400ms + 3_200us * each(0..15))
@@ -54,8 +52,8 @@ test "a look waits for a watched burst, even its own balloon's" {
 
 // The later one begins in the block that ends the earlier one's packet, so it's written off first.
 test "a look waits for a burst that was only just caught" {
-  behind = Transmitter { id: 3, frequency: 404_550_000, on_at: 152ms }
-  var (tuner, sky) = start([first, dead, behind])
+  behind = Transmitter { ..third, on_at: 152ms }
+  var (tuner, sky) = start([first, short_lived, behind])
   _ = fly(edit tuner, edit sky, 30s)
   for at in 30..40 {
     _ = fly(edit tuner, edit sky, 1s * at + 170ms)
@@ -82,9 +80,9 @@ test "a look waits for just one burst, even if the next one's window is open by 
 
 // The new one is in step with the first, and one claim of 20 s uses up its allowance.
 test "looks that cut short the learning of a period don't lose that balloon" {
-  hidden = Transmitter { id: 3, frequency: 404_550_000, on_at: 30_100ms }
-  var (tuner, _) = start([first, dead])
-  var sky = Sky(Scenario { transmitters: [first, dead, hidden] })
+  hidden = Transmitter { ..third, on_at: 30_100ms }
+  var (tuner, _) = start([first, short_lived])
+  var sky = Sky(Scenario { transmitters: [first, short_lived, hidden] })
   _ = fly(edit tuner, edit sky, 30s)
   tuner.follow(Balloon { id: 3, near: hidden.frequency, longest_period: 20s })
   tuner.point(3, hidden.frequency)
@@ -102,7 +100,7 @@ test "looks that cut short the learning of a period don't lose that balloon" {
 test "a look waits until a balloon that lost a burst to the last is heard or goes missing" {
   (fades_at, found_at) = each((1h, 70_400ms), (65s, 110_400ms))
   slow = Transmitter { ..first, period: 10s }
-  hidden = Transmitter { id: 3, frequency: 404_550_000, on_at: 400ms }
+  hidden = Transmitter { ..third, on_at: 400ms }
   fade = Mishap { trouble: :fade(1), from: fades_at, until: 2h }
   var tuner = following([slow])
   var sky = Sky(Scenario { transmitters: [slow, hidden], mishaps: [fade] })
@@ -122,7 +120,7 @@ test "a look waits until a balloon that lost a burst to the last is heard or goe
 
 // A look leaves the live one a gap of two bursts, and no claim of the search falls in this time.
 test "an unheard balloon's next look begins as soon as ten of its longest periods are up" {
-  var (tuner, sky) = start([first, dead])
+  var (tuner, sky) = start([first, short_lived])
   _ = fly(edit tuner, edit sky, 25_500ms)
   tuner.point(2, nowhere)
   _ = fly(edit tuner, edit sky, 1s * each(26, 30, 45))
@@ -135,7 +133,7 @@ test "an unheard balloon's next look begins as soon as ten of its longest period
 test "a look doesn't wait for the ten periods if its balloon has been heard since the last" {
   brief = Transmitter { id: 2, frequency: nowhere, on_at: 30_400ms, off_at: 33s }
   hidden = Transmitter { id: 2, frequency: 404_000_000, on_at: 39_100ms }
-  var (tuner, sky) = start([first, dead, brief, hidden])
+  var (tuner, sky) = start([first, short_lived, brief, hidden])
   _ = fly(edit tuner, edit sky, 30s)
   tuner.point(2, nowhere)
   _ = fly(edit tuner, edit sky, 39s)
@@ -150,8 +148,8 @@ type Neighbors = List<Neighbor> where it.size <= 3
 
 fn expect_a_whole_look(neighbors: Neighbors, tip: Frequency, at: Millis, was_heard: Bool) {
   others = List.filled_by(neighbors.size, i => Transmitter {
+    ..spaced(i),
     id: u16(3 + i),
-    frequency: 400_500_000 + 1_300_000 * i,
     period: 1ms * neighbors[i].period,
     on_at: 3ms * Int(neighbors[i].phase),
     off_at: if neighbors[i].dies { 12s } else { none },
@@ -219,7 +217,7 @@ test "a dwell that a look cuts short is made again on the same channel" {
   tuner.follow(Balloon { id: 2, near: second.frequency })
   expect fly(edit tuner, edit sky, 4_500ms) == []
   if is_cut_short {
-    tuner.follow(Balloon { id: 3, near: 404_550_000 })
+    tuner.follow(Balloon { id: 3, near: third.frequency })
     tuner.point(3, nowhere)
   }
 
@@ -236,20 +234,19 @@ test "looks are spaced by the measured period, if that's above the longest perio
 // The second look has to wait for balloon 1, so balloon 3 is found on its turn at the search.
 test "a balloon with no period is taken to have lost a burst to a look" {
   slow = Transmitter { ..first, period: 10s }
-  astray = Transmitter { id: 3, frequency: 404_550_000, on_at: 700ms }
-  var tuner = following([slow]), sky = Sky(Scenario { transmitters: [slow, astray] })
+  var tuner = following([slow]), sky = Sky(Scenario { transmitters: [slow, third] })
   _ = fly(edit tuner, edit sky, 1s)
   tuner.follow(Balloon { id: 2, near: second.frequency })
   tuner.follow(Balloon { id: 3, near: 404_000_000 })
   tuner.point(2, nowhere)
-  tuner.point(3, astray.frequency)
+  tuner.point(3, third.frequency)
   expect fly(edit tuner, edit sky, 10s).first_where(each => each.packet.id == 3)?.sent_at == 5_700ms
 }
 
 // Only a claim can hear balloon 3. A look cuts short the first, and has to leave the second alone.
 test "looks don't cut short the same claim twice" {
   set_time_limit(120s)
-  hidden = Transmitter { id: 3, frequency: 404_550_000, period: 30s, on_at: 50_100ms }
+  hidden = Transmitter { ..third, period: 30s, on_at: 50_100ms }
   var tuner = Tuner(), sky = Sky(Scenario { transmitters: [first, hidden] })
   tuner.follow(Balloon { id: 1, near: first.frequency })
   _ = fly(edit tuner, edit sky, 10s)

@@ -1,11 +1,9 @@
-import ../flight { fly, record, sequences, start }
+import ../flight { fly, listen, record, sequences, start }
 import ../radio { Frequency, Radio }
 import ../sky { Mishap, Scenario, Sky, Transmitter, Trouble }
 import ../tuner { Balloon, State, Tuner }
+import ./fixtures { first, second, spaced }
 import ./spy { Spy }
-
-const first = Transmitter { id: 1, frequency: 401_200_000, on_at: 100ms }
-const second = Transmitter { id: 2, frequency: 402_700_000, on_at: 400ms }
 
 test "a balloon is announced lost at once, each time that it goes missing" {
   fades = [10s, 30s].map(from => Mishap { trouble: :fade(1), from, until: from + 10s })
@@ -47,8 +45,7 @@ test "whatever happens, the notices tell each change just once, and each ending 
 ) {
   set_time_limit(120s)
   transmitters = List.filled_by(3, i => Transmitter {
-    id: u16(i),
-    frequency: 400_500_000 + 1_300_000 * i,
+    ..spaced(i),
     period: 200ms + 30ms * i,
     off_at: 5s * (i + 1),
   })

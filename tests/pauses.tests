@@ -2,6 +2,7 @@
 import ../flight { fly, fly_and_work, listen, record, sequences, start }
 import ../sky { Sky, Transmitter }
 import ../tuner { Missed, Reception, Tuner }
+import ./fixtures { first, second, spaced }
 import ./referee { Burst, Flight, Rhythms, balloons, take_off }
 
 // The program calls `listen(timeout)`, and then works.
@@ -68,11 +69,8 @@ test "a pause only costs a burst if it's over 5 ms, and comes just as the burst 
 
 // Returns how many of each balloon's 300 packets are heard. They send each second, at these times.
 fn packets_heard(phases: List<Int>, timeout: Duration, work: Duration) -> List<Int> {
-  transmitters = List.filled_by(phases.size, i => Transmitter {
-    id: u16(i),
-    frequency: 400_500_000 + 1_300_000 * i,
-    on_at: 1ms * phases[i],
-  })
+  transmitters =
+    List.filled_by(phases.size, i => Transmitter { ..spaced(i), on_at: 1ms * phases[i] })
 
   var (flight, tuner, sky) = take_off(transmitters)
   from = sky.time
@@ -94,10 +92,7 @@ test packets_heard {
 
 // Two balloons that send each second, the first from 100 ms.
 fn pair(second_on_at: Duration) -> List<Transmitter> {
-  [
-    Transmitter { id: 1, frequency: 401_200_000, on_at: 100ms },
-    Transmitter { id: 2, frequency: 402_700_000, on_at: second_on_at },
-  ]
+  [first, Transmitter { ..second, on_at: second_on_at }]
 }
 
 test "work after one balloon's packet doesn't starve the next" {

@@ -2,14 +2,7 @@
 import ../flight { fly, record, senders, sequences, start, start_giving_up }
 import ../sky { Mishap, Scenario, Sky, Transmitter }
 import ../tuner { Balloon, Identity, PointingRefused, Reception, Tuner }
-
-const first = Transmitter { id: 1, frequency: 401_200_000, on_at: 100ms }
-const second = Transmitter { id: 2, frequency: 402_700_000, on_at: 400ms }
-const third = Transmitter { id: 3, frequency: 404_550_000, on_at: 700ms }
-
-const dead = Transmitter { ..second, off_at: 100s }
-const moved = Transmitter { id: 2, frequency: 403_000_000, on_at: 130_400ms }
-const nowhere = 405_000_000
+import ./fixtures { dead_second, first, moved_second, nowhere, second, third }
 
 // Returns the balloon's first packet, which has to come by that time.
 fn found_by(edit tuner: Tuner, edit sky: Sky, id: Identity, until: Duration) -> Reception {
@@ -23,17 +16,17 @@ fn expect_to_give(edit tuner: Tuner, edit sky: Sky, sender: Transmitter, by: Dur
 }
 
 test "a balloon that restarted far away is heard where it's pointed, and keeps its report" {
-  var (tuner, sky) = start([first, dead, moved])
+  var (tuner, sky) = start([first, dead_second, moved_second])
   _ = record(edit tuner, edit sky, 150s)
   tuner.point(2, 403_000_000)
   expect found_by(edit tuner, edit sky, 2, 153s).restarted
-  expect_to_give(edit tuner, edit sky, moved, 160s)
+  expect_to_give(edit tuner, edit sky, moved_second, 160s)
   totals = tuner.report(2)?.totals else panic("it's followed")
   expect totals.restarts == 1 and totals.first_at is some(time) and time < 100s
 }
 
 test "so is one that restarted in step with another" {
-  var (tuner, sky) = start([first, dead, Transmitter { ..moved, on_at: 130_110ms }])
+  var (tuner, sky) = start([first, dead_second, Transmitter { ..moved_second, on_at: 130_110ms }])
   _ = record(edit tuner, edit sky, 150s)
   tuner.point(2, 403_000_000)
   expect found_by(edit tuner, edit sky, 2, 155s).restarted
@@ -51,7 +44,7 @@ test "a balloon that was followed in the wrong place is heard where it's pointed
 }
 
 test "pointing doesn't put off giving up, and is refused once the flight has ended" {
-  var (tuner, sky) = start_giving_up(2, 60s, [first, dead])
+  var (tuner, sky) = start_giving_up(2, 60s, [first, dead_second])
   expect record(edit tuner, edit sky, 150s).said() == [:lost(2)]
   (report, track) = (tuner.report(2), tuner.track(2))
   tuner.point(2, 403_000_000)
@@ -90,7 +83,7 @@ test "a refusal says why" {
 }
 
 test "each pointing has a look of one longest period, and the bursts in it are conflicts" {
-  var (tuner, sky) = start([first, dead])
+  var (tuner, sky) = start([first, dead_second])
   for at in [105, 126, 147] {
     _ = fly(edit tuner, edit sky, 1s * at + 500ms)
     tuner.point(2, nowhere)
@@ -101,22 +94,25 @@ test "each pointing has a look of one longest period, and the bursts in it are c
 
 test "a look takes the receiver even from a balloon that has been unheard for longer" {
   slow = Transmitter { ..third, period: 30s, on_at: 410ms }
-  var (tuner, _) = start([dead])
-  var sky = Sky(Scenario { transmitters: [slow, dead, Transmitter { ..moved, on_at: 110_400ms }] })
+  var (tuner, _) = start([dead_second])
+  var sky = Sky(Scenario {
+    transmitters: [slow, dead_second, Transmitter { ..moved_second, on_at: 110_400ms }],
+  })
+
   tuner.follow(Balloon { id: 3, near: slow.frequency, longest_period: 30s })
   _ = fly(edit tuner, edit sky, 120s)
   expect tuner.track(3)?.period == 30s and tuner.track(3)?.heard_at == 90_410ms
   expect tuner.report(2)?.state == :missing and tuner.track(2)?.heard_at == 99_400ms
-  tuner.point(2, moved.frequency)
+  tuner.point(2, moved_second.frequency)
   expect senders(fly(edit tuner, edit sky, 121s)) == [2]
 }
 
 // Both of the old times are in step with the new one.
 test "a look takes the receiver from every watch" {
   also_dead = Transmitter { ..third, on_at: 400ms, off_at: 100s }
-  var (tuner, sky) = start([dead, also_dead, moved])
+  var (tuner, sky) = start([dead_second, also_dead, moved_second])
   _ = fly(edit tuner, edit sky, 1s * each(150..154))
-  tuner.point(2, moved.frequency)
+  tuner.point(2, moved_second.frequency)
   expect senders(fly(edit tuner, edit sky, sky.time + 1s)) == [2]
 }
 
@@ -133,7 +129,7 @@ test "a look ends when its balloon is heard, is forgotten or has ended" {
 }
 
 test "a pointing is forgotten with its balloon" {
-  var (tuner, sky) = start([first, dead])
+  var (tuner, sky) = start([first, dead_second])
   _ = fly(edit tuner, edit sky, 110s)
   tuner.point(2, nowhere)
   expect tuner.forget(2)
@@ -181,19 +177,19 @@ test "balloons that are pointed together each have one look, and the first keeps
 // The look tunes from above with the low filter, unless another way has worked for this balloon.
 test "a balloon that's pointed at its mirror is given its real frequency" {
   (off_at, mirror) = each((0s, -600_000), (100s, 900_000))
-  var (tuner, sky) = start([first, Transmitter { ..dead, off_at }, moved])
+  var (tuner, sky) = start([first, Transmitter { ..dead_second, off_at }, moved_second])
   _ = fly(edit tuner, edit sky, 150s)
-  tuner.point(2, moved.frequency + mirror)
+  tuner.point(2, moved_second.frequency + mirror)
   expect found_by(edit tuner, edit sky, 2, 151s).frequency is none
-  expect_to_give(edit tuner, edit sky, moved, 160s)
+  expect_to_give(edit tuner, edit sky, moved_second, 160s)
 }
 
 test "the search goes on around a tip that's a little out" {
-  var (tuner, sky) = start([first, dead, moved])
+  var (tuner, sky) = start([first, dead_second, moved_second])
   _ = record(edit tuner, edit sky, 150s)
   tuner.point(2, 403_030_000)
   expect found_by(edit tuner, edit sky, 2, 240s).restarted
-  expect_to_give(edit tuner, edit sky, moved, 250s)
+  expect_to_give(edit tuner, edit sky, moved_second, 250s)
 }
 
 test "a wrong tip doesn't stop the watch, and only lasts until the next packet" {
@@ -211,17 +207,18 @@ test "a wrong tip doesn't stop the watch, and only lasts until the next packet" 
 }
 
 test "a second tip replaces the first, for a balloon that was lost or was never heard" {
-  var (tuner, sky) = start([first, Transmitter { ..dead, off_at: each(0s, 100s) }, moved])
+  var (tuner, sky) =
+    start([first, Transmitter { ..dead_second, off_at: each(0s, 100s) }, moved_second])
   _ = fly(edit tuner, edit sky, 150s)
   tuner.point(2, nowhere)
   expect not senders(fly(edit tuner, edit sky, 200s)).has(2)
-  tuner.point(2, moved.frequency + each(-48_000, 48_000))
+  tuner.point(2, moved_second.frequency + each(-48_000, 48_000))
   expect senders(fly(edit tuner, edit sky, 235s)).has(2)
 }
 
 test "a look and the search after it are extra to the one packet in fifty" {
   set_time_limit(120s)
-  var (tuner, sky) = start([first, dead])
+  var (tuner, sky) = start([first, dead_second])
   _ = fly(edit tuner, edit sky, 110_500ms)
   var heard = 0
   for _ in 0..50 {

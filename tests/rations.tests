@@ -2,14 +2,11 @@
 import ../flight { fly, following, record, sequences, start }
 import ../sky { Mishap, Scenario, Sky, Transmitter }
 import ../tuner { Balloon, Heard }
-
-const first = Transmitter { id: 1, frequency: 401_200_000, on_at: 100ms }
-const second = Transmitter { id: 2, frequency: 402_700_000, on_at: 400ms, off_at: 100s }
-const third = Transmitter { id: 3, frequency: 404_550_000, on_at: 700ms, off_at: 100s }
+import ./fixtures { dead_second, dead_third, first, second, spaced, third }
 
 test "dead balloons together cost another one packet in fifty" {
   set_time_limit(120s)
-  dead = [second, third].first_items(each(1, 2))
+  dead = [dead_second, dead_third].first_items(each(1, 2))
   var (tuner, sky) = start([first] + dead)
   log = record(edit tuner, edit sky, 3_710s)
   expect log.said() == dead.map(each => Heard.lost(each.id))
@@ -20,7 +17,7 @@ test "dead balloons together cost another one packet in fifty" {
 test "a balloon that restarts while it's watched is found, on another channel or in step" {
   (on_at, frequency, heard_by) =
     each((130_400ms, 402_730_000, 190s), (130_110ms, 402_700_000, 310s))
-  var (tuner, sky) = start([first, second, Transmitter { id: 2, frequency, on_at }])
+  var (tuner, sky) = start([first, dead_second, Transmitter { id: 2, frequency, on_at }])
   _ = fly(edit tuner, edit sky, on_at)
   found = fly(edit tuner, edit sky, heard_by).first_where(each => each.packet.id == 2)
   expect found?.restarted == true
@@ -42,8 +39,7 @@ test "whatever the periods, a rationed search never has more than one packet in 
   period = 1ms * millis
   live = Transmitter { ..first, period, on_at: 0s }
   others = List.filled_by(dead, i => Transmitter {
-    id: u16(2 + i),
-    frequency: 402_700_000 + 1_300_000 * i,
+    ..spaced(i, from: second),
     period,
     on_at: period / 2,
     off_at: 60s,
@@ -77,7 +73,7 @@ test "whatever the periods, a rationed search never has more than one packet in 
 // Balloon 2 comes back in step with balloon 1, while balloon 3 stays dead if it flew at all.
 fn minutes_to_find(back_at: Duration, moved: Int, with_third: Bool) -> Int {
   again = Transmitter { id: 2, frequency: second.frequency + moved, on_at: back_at + 110ms }
-  var (tuner, sky) = start([first, second, again] + [third].first_items(Int(with_third)))
+  var (tuner, sky) = start([first, dead_second, again] + [dead_third].first_items(Int(with_third)))
   _ = fly(edit tuner, edit sky, back_at)
   var minutes = 0
   while tuner.is_missing(2) and minutes < 300 {
@@ -107,7 +103,7 @@ test "one that moves beyond its spread is found too" {
 
 test "dead balloons don't hold up the learning of a new one's period" {
   launched = Transmitter { ..first, on_at: 120_100ms }
-  var (tuner, sky) = start([launched, second, third])
+  var (tuner, sky) = start([launched, dead_second, dead_third])
   expect tuner.forget(1)
   _ = fly(edit tuner, edit sky, 120s + 1s * each(0..5))
   tuner.follow(Balloon { id: 1, near: first.frequency })
@@ -117,8 +113,10 @@ test "dead balloons don't hold up the learning of a new one's period" {
 
 // With nobody else to pay for it, the dead balloon's eighth dwell claims a long time.
 test "a claim that's under way doesn't silence a balloon that's found" {
-  var (tuner, sky) =
-    start([first, second], [Mishap { trouble: :fade(1), from: 100s, until: 10s * each(25..32) }])
+  var (tuner, sky) = start(
+    [first, dead_second],
+    [Mishap { trouble: :fade(1), from: 100s, until: 10s * each(25..32) }],
+  )
   expect tuner.forget(2)
   tuner.follow(Balloon { id: 2, near: second.frequency, longest_period: 20s })
   heard = fly(edit tuner, edit sky, 400s).filter(each => each.sent_at > 110s)
@@ -127,8 +125,8 @@ test "a claim that's under way doesn't silence a balloon that's found" {
 
 // The later one begins in the block that ends the earlier one's packet, so it's only just caught.
 test "a rationed search doesn't keep a balloon from being caught just after another" {
-  behind = Transmitter { ..third, on_at: 100ms + 1ms * each(52, 53, 54), off_at: none }
-  var (tuner, sky) = start([first, second, behind])
+  behind = Transmitter { ..third, on_at: 100ms + 1ms * each(52, 53, 54) }
+  var (tuner, sky) = start([first, dead_second, behind])
   _ = fly(edit tuner, edit sky, 110s)
   heard = fly(edit tuner, edit sky, 1_610s)
   expect sequences(heard, 1).size >= 1_470 and sequences(heard, 3).size >= 1_470

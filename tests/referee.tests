@@ -3,6 +3,7 @@
 import ../flight { fly, following }
 import ../sky { Scenario, Sky, Transmitter }
 import ../tuner { Identity, Reception, Tuner }
+import ./fixtures { spaced }
 
 const burst_time: Duration = 51_200us
 
@@ -17,8 +18,7 @@ pub type Rhythms = List<Rhythm> where 2 <= it.size <= 4
 // The balloons don't drift, so their bursts' times are exact. None is on another's mirror.
 pub fn balloons(rhythms: Rhythms) -> List<Transmitter> {
   List.filled_by(rhythms.size, i => Transmitter {
-    id: u16(i),
-    frequency: 400_500_000 + 1_300_000 * i,
+    ..spaced(i),
     period: 1ms * rhythms[i].period,
     on_at: 1ms * Int(rhythms[i].phase),
   })

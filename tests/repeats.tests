@@ -2,14 +2,12 @@
 import ../flight { fly, following, record_and_point, senders, start }
 import ../sky { Mishap, Scenario, Sky, Transmitter }
 import ../tuner { Balloon }
-
-const first = Transmitter { id: 1, frequency: 401_200_000, on_at: 100ms }
-const dead = Transmitter { id: 2, frequency: 402_700_000, on_at: 400ms, off_at: 100s }
+import ./fixtures { dead_second, first, moved_second }
 
 // Balloon 1 sends at the same time, on the mirror of the first look.
 test "repeating a right tip finds a balloon whose mirror is busy" {
   var (tuner, sky) =
-    start([first, dead, Transmitter { id: 2, frequency: 402_100_000, on_at: 130_110ms }])
+    start([first, dead_second, Transmitter { id: 2, frequency: 402_100_000, on_at: 130_110ms }])
   _ = fly(edit tuner, edit sky, 150s)
   expect senders(record_and_point(edit tuner, edit sky, 280s, 1m, [(2, 402_100_000)]).packets)
     .has(2)
@@ -23,8 +21,7 @@ test "it does so for a balloon that was never heard too" {
 }
 
 test "the search goes on around tips that are a little out, and keep coming" {
-  var (tuner, sky) =
-    start([first, dead, Transmitter { id: 2, frequency: 403_000_000, on_at: 130_400ms }])
+  var (tuner, sky) = start([first, dead_second, moved_second])
   _ = fly(edit tuner, edit sky, 150s)
   for round in 0..9 {
     _ = record_and_point(edit tuner, edit sky, 160s + 10s * round, 10s, [
@@ -55,7 +52,7 @@ test "however a tip is repeated, the search finds a balloon that's within its sp
 ) {
   set_time_limit(120s)
   live = Transmitter { ..first, period: 200ms }
-  before = Transmitter { ..dead, period: 200ms, off_at: if was_heard { 5s } else { 0s } }
+  before = Transmitter { ..dead_second, period: 200ms, off_at: if was_heard { 5s } else { 0s } }
   on_at = if is_in_step { 9_100ms } else { 9_200ms }
   sought = Transmitter { id: 2, frequency: 404_200_000, period: 200ms, on_at }
   mirrors: List<Int> = [-900_000, -600_000, 600_000, 900_000]

@@ -1,9 +1,7 @@
 import ../flight { fly, missed_by, start }
 import ../sky { Mishap, Transmitter, Trouble }
 import ../tuner { Balloon, Identity, Reception, Report, Totals }
-
-const first = Transmitter { id: 1, frequency: 401_200_000, on_at: 100ms }
-const second = Transmitter { id: 2, frequency: 402_700_000, on_at: 400ms }
+import ./fixtures { first, second }
 
 test "a report has each time once there is one, and goes when its balloon is forgotten" {
   var (tuner, sky) = start([Transmitter { ..first, off_at: 2s }])

@@ -3,10 +3,11 @@
 import ../flight { fly, following, listen, missed_by, start }
 import ../sky { Mishap, Scenario, Sky, Transmitter }
 import ../tuner { Missed }
+import ./fixtures { first }
 
 test "a restart is reported even if the balloon has counted past its old number" {
-  before = Transmitter { id: 1, frequency: 401_200_000, on_at: 100ms, off_at: 5s }
-  after = Transmitter { id: 1, frequency: 401_200_000, on_at: 10_400ms }
+  before = Transmitter { ..first, off_at: 5s }
+  after = Transmitter { ..first, on_at: 10_400ms }
   var (tuner, sky) = start([before, after], [Mishap { trouble: :fade(1), from: 10s, until: 30s }])
   expect fly(edit tuner, edit sky, 30s).last()?.packet.sequence == 4
   heard = fly(edit tuner, edit sky, 90s)
@@ -16,7 +17,7 @@ test "a restart is reported even if the balloon has counted past its old number"
 }
 
 test "a balloon that's restarted on its own mirror isn't taken to have stayed" {
-  before = Transmitter { id: 1, frequency: 401_200_000, on_at: 100ms, off_at: 5s }
+  before = Transmitter { ..first, off_at: 5s }
   after = Transmitter { id: 1, frequency: 401_800_000, on_at: 20_400ms }
   var tuner = following([before]), sky = Sky(Scenario { transmitters: [before, after] })
   _ = fly(edit tuner, edit sky, 20s)

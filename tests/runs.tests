@@ -2,9 +2,8 @@
 import ../flight { fly, following, record, record_and_point, sequences, start, start_giving_up }
 import ../sky { Mishap, Scenario, Sky, Transmitter }
 import ../tuner { Balloon, Reception, Tuner }
+import ./fixtures { first, second }
 
-const first = Transmitter { id: 1, frequency: 401_200_000, on_at: 100ms }
-const second = Transmitter { id: 2, frequency: 402_700_000, on_at: 400ms }
 const fade = Mishap { trouble: :fade(2), from: 200s, until: 210s }
 
 // The balloon is switched off at `from`, and then sends just one burst each time that it restarts.

@@ -2,20 +2,13 @@
 import ../flight {
   fly, following, record, record_and_point, senders, sequences, start, start_giving_up,
 }
-import ../sky { Mishap, Scenario, Sky, Transmitter }
 import ../radio { Frequency }
+import ../sky { Mishap, Scenario, Sky, Transmitter }
 import ../tuner { Balloon, Identity, Tuner }
-
-const first = Transmitter { id: 1, frequency: 401_200_000, on_at: 100ms }
-const second = Transmitter { id: 2, frequency: 402_700_000, on_at: 400ms }
-const third = Transmitter { id: 3, frequency: 404_550_000, on_at: 700ms, off_at: 100s }
-
-const dead = Transmitter { ..second, off_at: 100s }
-const moved = Transmitter { id: 2, frequency: 403_000_000, on_at: 130_400ms }
-const nowhere = 405_000_000
+import ./fixtures { dead_second, dead_third, first, moved_second, nowhere, second }
 
 test "a dead balloon that's pointed every second leaves a live one most of its packets" {
-  var (tuner, sky) = start([first, dead])
+  var (tuner, sky) = start([first, dead_second])
   _ = fly(edit tuner, edit sky, 150s)
   log = record_and_point(edit tuner, edit sky, 450s, 1s, [(2, 403_000_000)])
   expect sequences(log.packets, 1).size >= 240
@@ -23,7 +16,7 @@ test "a dead balloon that's pointed every second leaves a live one most of its p
 
 test "a balloon that faded is found again while another is pointed every second" {
   fade = Mishap { trouble: :fade(1), from: 140s, until: 165s }
-  var (tuner, sky) = start_giving_up(1, 60s, [first, dead], [fade])
+  var (tuner, sky) = start_giving_up(1, 60s, [first, dead_second], [fade])
   _ = fly(edit tuner, edit sky, 150s)
   log = record_and_point(edit tuner, edit sky, 450s, 1s, [(2, 403_000_000)])
   expect log.packets[0].sent_at < 175s and not log.said().has(:ended(1))
@@ -38,7 +31,7 @@ test "wrong tips every second don't stop a balloon's own watch" {
 
 test "looks that keep in step with a slow balloon leave it every second packet" {
   slow = Transmitter { ..first, period: 20s }
-  var (tuner, _) = start([dead]), sky = Sky(Scenario { transmitters: [slow, dead] })
+  var (tuner, _) = start([dead_second]), sky = Sky(Scenario { transmitters: [slow, dead_second] })
   tuner.follow(Balloon { id: 1, near: slow.frequency, longest_period: 20s })
   _ = fly(edit tuner, edit sky, 399s)
   log = record_and_point(edit tuner, edit sky, 999s, 1s, [(2, 403_000_000)])
@@ -46,7 +39,7 @@ test "looks that keep in step with a slow balloon leave it every second packet" 
 }
 
 test "two balloons that are pointed every second each have their looks" {
-  var (tuner, sky) = start([first, dead, moved, third])
+  var (tuner, sky) = start([first, dead_second, moved_second, dead_third])
   _ = fly(edit tuner, edit sky, 150s)
   heard = record_and_point(edit tuner, edit sky, 750s, 1s, [(2, 403_000_000), (3, nowhere)]).packets
   expect heard.any(each => each.packet.id == 2 and each.sent_at < 160s)
@@ -56,7 +49,7 @@ test "two balloons that are pointed every second each have their looks" {
 test "a wrong tip can be corrected, even while its look is under way" {
   (on_at, corrected_at, by) =
     each((130_110ms, 150s, 152s), (130_110ms, 151s, 175s), (130_400ms, 151s, 165s))
-  var (tuner, sky) = start([first, dead, Transmitter { ..moved, on_at }])
+  var (tuner, sky) = start([first, dead_second, Transmitter { ..moved_second, on_at }])
   _ = fly(edit tuner, edit sky, 150s)
   tuner.point(2, nowhere)
   _ = fly(edit tuner, edit sky, corrected_at)

@@ -2,13 +2,14 @@
 import ../flight { fly, following, missed_by, sequences, start }
 import ../sky { Scenario, Sky, Transmitter }
 import ../tuner { Balloon }
+import ./fixtures { first, second }
 
 // Eight dwells of 2 s take 16.71 s.
 test "a balloon that sends in step with the search isn't silenced by it" {
-  live = Transmitter { id: 1, frequency: 401_200_000, period: 16_710ms, on_at: 100ms }
+  live = Transmitter { ..first, period: 16_710ms }
   var tuner = following([live]), sky = Sky(Scenario { transmitters: [live] })
   _ = fly(edit tuner, edit sky, live.period * 3)
-  tuner.follow(Balloon { id: 2, near: 402_700_000 })
+  tuner.follow(Balloon { id: 2, near: second.frequency })
   heard = fly(edit tuner, edit sky, live.period * 103)
   expect heard.size >= 80 and heard.all(each => each.missed.total() <= 1)
 }
@@ -25,10 +26,10 @@ test "the search never costs a slower balloon two bursts in a row" (beat: Beat) 
   longest_period = 1ms * beat.longest
   dwell = longest_period * 65 / 64 + 56ms + 1us * beat.slip_micros
   period = dwell * each(8, beat.dwells)
-  live = Transmitter { id: 1, frequency: 401_200_000, period, on_at: 100ms }
+  live = Transmitter { ..first, period }
   var tuner = following([live]), sky = Sky(Scenario { transmitters: [live] })
   _ = fly(edit tuner, edit sky, period * 2 + period * Int(beat.phase) / 256)
-  tuner.follow(Balloon { id: 2, near: 402_700_000, longest_period })
+  tuner.follow(Balloon { id: 2, near: second.frequency, longest_period })
   heard = fly(edit tuner, edit sky, sky.time + period * 12)
   expect heard.size >= 6 and heard.all(each => each.missed.total() <= 1)
 }
@@ -52,18 +53,16 @@ test "a search that has to wait for the others still gets its turn" {
 }
 
 test "a balloon is looked for as soon as it's followed" {
-  slow = Transmitter { id: 1, frequency: 401_200_000, period: 1m, on_at: 100ms }
-  added = Transmitter { id: 2, frequency: 402_700_000, on_at: 400ms }
-  var tuner = following([slow]), sky = Sky(Scenario { transmitters: [slow, added] })
+  slow = Transmitter { ..first, period: 1m }
+  var tuner = following([slow]), sky = Sky(Scenario { transmitters: [slow, second] })
   _ = fly(edit tuner, edit sky, 125s)
-  tuner.follow(Balloon { id: 2, near: added.frequency })
+  tuner.follow(Balloon { id: 2, near: second.frequency })
   expect sequences(fly(edit tuner, edit sky, 128s), 2) == [125, 126, 127]
 }
 
 test "a slow balloon that's heard once and dies silences another for one dwell" {
-  live = Transmitter { id: 1, frequency: 401_200_000, on_at: 100ms }
-  dying = Transmitter { id: 2, frequency: 402_700_000, on_at: 30_500ms, off_at: 31s }
-  var (tuner, _) = start([live]), sky = Sky(Scenario { transmitters: [live, dying] })
+  dying = Transmitter { ..second, on_at: 30_500ms, off_at: 31s }
+  var (tuner, _) = start([first]), sky = Sky(Scenario { transmitters: [first, dying] })
   var heard = fly(edit tuner, edit sky, 30s)
   tuner.follow(Balloon { id: 2, near: dying.frequency, longest_period: 1m })
   heard.append(fly(edit tuner, edit sky, 600s))
@@ -79,10 +78,9 @@ test "a balloon that's heard once and dies costs another under 10 s and one more
   phase: u8,
 ) {
   set_time_limit(120s)
-  live = Transmitter { id: 1, frequency: 401_200_000, on_at: 100ms }
   on_at = 5_200ms + 3ms * Int(phase)
-  dying = Transmitter { id: 2, frequency: 402_700_000, on_at, off_at: 6s }
-  var (tuner, _) = start([live]), sky = Sky(Scenario { transmitters: [live, dying] })
+  dying = Transmitter { ..second, on_at, off_at: 6s }
+  var (tuner, _) = start([first]), sky = Sky(Scenario { transmitters: [first, dying] })
   _ = fly(edit tuner, edit sky, 5s)
   tuner.follow(Balloon { id: 2, near: dying.frequency, longest_period: 1ms * longest })
   dwell = 1ms * longest * 65 / 64 + 60ms

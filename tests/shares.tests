@@ -2,10 +2,7 @@
 // works after each packet.
 import ../flight { fly, record, sequences, start }
 import ../sky { Transmitter }
-
-const first = Transmitter { id: 1, frequency: 401_200_000, on_at: 100ms }
-const second = Transmitter { id: 2, frequency: 402_700_000, on_at: 400ms }
-const third = Transmitter { id: 3, frequency: 404_550_000, on_at: 700ms }
+import ./fixtures { first, second, spaced, third }
 
 test "a silent balloon only takes its share from two that send close together" {
   set_time_limit(120s)
@@ -34,12 +31,7 @@ test "however close the live balloons send, and whatever the work, a search keep
   var live = List<Transmitter>(), on_at = 0ms
   for i, gap in [0] + gaps.map(each => if is_back_to_back { 51_400 + each % 4_000 } else { each }) {
     on_at += 1us * gap
-    live.push(Transmitter {
-      id: u16(i),
-      frequency: 400_500_000 + 1_300_000 * i,
-      period: 500ms,
-      on_at,
-    })
+    live.push(Transmitter { ..spaced(i), period: 500ms, on_at })
   }
 
   off_at = if was_heard { 40s } else { 0s }

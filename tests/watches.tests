@@ -3,10 +3,8 @@ import ../flight { fly, missed_by, record, sequences, start, start_giving_up }
 import ../radio { Radio }
 import ../sky { Mishap, Transmitter }
 import ../tuner { Balloon, Identity, Missed, Reception }
+import ./fixtures { first, second, spaced }
 import ./spy { Spy }
-
-const first = Transmitter { id: 1, frequency: 401_200_000, on_at: 100ms }
-const second = Transmitter { id: 2, frequency: 402_700_000, on_at: 400ms }
 
 fn fade(id: Identity, from: Duration, until: Duration) -> Mishap {
   Mishap { trouble: :fade(id), from, until }
@@ -80,11 +78,7 @@ test "the watch tunes each way in turn, so three jammed mirrors can't hide a bal
 test "watched balloons whose bursts overlap take turns" {
   count = each(2, 3, 4)
   apart = each(0ms, 15ms)
-  together = List.filled_by(count, i => Transmitter {
-    id: u16(i),
-    frequency: 400_500_000 + 1_300_000 * i,
-    on_at: 100ms + apart * i,
-  })
+  together = List.filled_by(count, i => Transmitter { ..spaced(i), on_at: 100ms + apart * i })
 
   // Only the last comes back.
   fades = together.map(each => fade(each.id, 60s, if each.id == count - 1 { 200s } else { 1h }))
