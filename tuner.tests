@@ -1,7 +1,7 @@
 import ./flight { fly, fly_and_work, following, missed_by, senders, sequences }
 import ./radio { Frequency }
 import ./sky { Mishap, Scenario, Sky, Transmitter, Trouble }
-import ./tests/fixtures { first, second, third }
+import ./tests/fixtures { Accident, fade, first, jam, mishaps_of, second, third }
 
 // Returns a tuner that has had time to find all of the balloons.
 fn aloft(
@@ -161,7 +161,7 @@ test "a program that polls, and works in between, loses nothing" {
 test "a jammed mirror costs one burst" {
   var costs = List<Int>()
   for jammed in [first.frequency - 600_000, first.frequency + 600_000] {
-    var (tuner, sky) = aloft([first], 5s, [Mishap { trouble: :jam(jammed), from: 5s, until: 1h }])
+    var (tuner, sky) = aloft([first], 5s, [jam(jammed, 5s, 1h)])
     costs.push(10 - fly(edit tuner, edit sky, 15s).size)
   }
 
@@ -185,7 +185,7 @@ test "balloons that send together on each other's mirrors are all heard" {
 
 test "a balloon that drifts during a long fade is found again" {
   cooling = Transmitter { ..first, drift: -200_000 }
-  var (tuner, sky) = aloft([cooling], 40s, [Mishap { trouble: :fade(1), from: 40s, until: 140s }])
+  var (tuner, sky) = aloft([cooling], 40s, [fade(1, 40s, 140s)])
   track = tuner.track(1)
   expect fly(edit tuner, edit sky, 140s) == []
   expect tuner.is_missing(1) and tuner.track(1) == track
@@ -324,7 +324,6 @@ type Misjudged = Int where -17_000 <= it <= 17_000
 type Cooling = Int where -30_000 <= it <= 30_000
 data Launch { channel: u8, misjudged: Misjudged, period: PeriodMillis, at: Millis, drift: Cooling }
 type Launches = List<Launch> where 1 <= it.size <= 3
-data Accident { trouble: Trouble, at: Millis, lasts: Millis }
 
 // Each balloon has a part of the band to itself, since two on one channel can jam each other.
 fn launch(launches: Launches, mishaps: List<Mishap>) -> (Tuner, Sky) {
@@ -350,12 +349,7 @@ test "whatever goes wrong, each burst is accounted for and none is taken while u
   accidents: List<Accident>,
 ) {
   set_time_limit(120s)
-  mishaps = accidents.first_items(4).map(each => Mishap {
-    trouble: if each.trouble is :fade(id) { :fade(id % 3) } else { each.trouble },
-    from: 2ms * each.at,
-    until: 2ms * each.at + 1ms * each.lasts,
-  })
-
+  mishaps = mishaps_of(accidents.first_items(4), ids: [0, 1, 2])
   var (tuner, sky) = launch(launches, mishaps)
   heard = fly(edit tuner, edit sky, 30s)
   for id in 0..launches.size {

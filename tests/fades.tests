@@ -3,9 +3,7 @@
 import ../flight { fly, listen, sequences, start }
 import ../sky { Mishap, Transmitter }
 import ../tuner { Missed }
-import ./fixtures { first }
-
-fn fade(from: Duration, until: Duration) -> Mishap { Mishap { trouble: :fade(1), from, until } }
+import ./fixtures { fade, first }
 
 test "a balloon that drifts onto its own mirror in a fade isn't taken to have stayed" {
   cooling = Transmitter {
@@ -16,7 +14,7 @@ test "a balloon that drifts onto its own mirror in a fade isn't taken to have st
     cooling_time: 90s,
   }
 
-  var (tuner, sky) = start([cooling], [fade(5s, 300s)])
+  var (tuner, sky) = start([cooling], [fade(1, 5s, 300s)])
   heard = fly(edit tuner, edit sky, 1_200s)
   expect heard.first_where(each => each.sent_at > 300s) is some(found) and found.frequency is none
   expect not heard.any(each => each.restarted)
@@ -26,7 +24,7 @@ test "a balloon that drifts onto its own mirror in a fade isn't taken to have st
 }
 
 test "a fade only costs a balloon its frequency if it goes missing" {
-  var (tuner, sky) = start([first], [fade(30s, 60s), fade(100s, 103s)])
+  var (tuner, sky) = start([first], [fade(1, 30s, 60s), fade(1, 100s, 103s)])
   before = fly(edit tuner, edit sky, 59s)
   expect tuner.is_missing(1) and tuner.track(1)?.carrier?.frequency == before.last()?.frequency
   expect before.last()?.frequency is not none
@@ -50,7 +48,7 @@ test "after a balloon has been missing, it's the second packet that has a freque
   for spell in spells {
     from = time + 100ms * spell.clear_for
     time = from + 100ms * spell.faded_for
-    fades.push(fade(from, time))
+    fades.push(fade(1, from, time))
   }
 
   var (tuner, sky) = start([first], fades)

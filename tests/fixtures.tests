@@ -1,5 +1,7 @@
 // The balloons and mishaps that tests share.
-import ../sky { Transmitter }
+import ../radio { Frequency }
+import ../sky { Mishap, Transmitter, Trouble }
+import ../tuner { Identity }
 
 // These send every second, never conflict, and are never switched off.
 pub const first = Transmitter { id: 1, frequency: 401_200_000, on_at: 100ms }
@@ -24,4 +26,36 @@ pub fn spaced(position: Size, from: Transmitter = lowest) -> Transmitter {
     id: from.id + u16(position),
     frequency: from.frequency + 1_300_000 * position,
   }
+}
+
+pub fn fade(id: Identity, from: Duration, until: Duration) -> Mishap {
+  Mishap { trouble: :fade(id), from, until }
+}
+
+pub fn jam(frequency: Frequency, from: Duration, until: Duration) -> Mishap {
+  Mishap { trouble: :jam(frequency), from, until }
+}
+
+const whole = 10_000
+
+pub type Portion = Int where 0 <= it <= whole
+
+// A mishap for a test to draw.
+pub data Accident { trouble: Trouble, at: Portion, lasts: Portion }
+
+// Each begins within that long of power-on, and a fade falls on one of the balloons in `ids`.
+pub fn mishaps_of(
+  accidents: [Accident],
+  ids: [Identity],
+  within: Duration = 20s,
+  longest: Duration = 10s,
+) -> List<Mishap> {
+  accidents.map(each => {
+    from = within * each.at / whole
+    until = from + longest * each.lasts / whole
+    match each.trouble {
+      :fade(id) => fade(ids[Int(id) % ids.size], from, until)
+      trouble => Mishap { trouble, from, until }
+    }
+  })
 }

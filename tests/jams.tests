@@ -3,20 +3,16 @@ import ../flight { fly, sequences, start }
 import ../radio { Frequency }
 import ../sky { Mishap, Scenario, Sky, Transmitter }
 import ../tuner { Balloon, Tuner }
-import ./fixtures { first }
-
-fn jam(frequency: Frequency, until: Duration) -> Mishap {
-  Mishap { trouble: :jam(frequency), from: 0s, until }
-}
+import ./fixtures { fade, first, jam }
 
 test "a balloon that's jammed from its other side keeps most of its packets" {
-  var (tuner, sky) = start([first], [jam(400_600_000, 600s), jam(400_300_000, 600s)])
+  var (tuner, sky) = start([first], [jam(400_600_000, 0s, 600s), jam(400_300_000, 0s, 600s)])
   heard = fly(edit tuner, edit sky, 600s)
   expect heard.size >= 520 and heard.all(each => each.frequency is none)
 }
 
 test "a jammed balloon gets its frequency once the jams end" {
-  var (tuner, sky) = start([first], [jam(400_600_000, 300s), jam(400_300_000, 300s)])
+  var (tuner, sky) = start([first], [jam(400_600_000, 0s, 300s), jam(400_300_000, 0s, 300s)])
   expect fly(edit tuner, edit sky, 360s).last()?.frequency is not none
 }
 
@@ -30,7 +26,7 @@ test "after one round of tries, a jam costs one burst in ten, until it ends" (
 ) {
   set_time_limit(120s)
   period = 1ms * millis
-  jams = [jam(channel - 600_000, period * 140), jam(channel - 900_000, period * 140)]
+  jams = [jam(channel - 600_000, 0s, period * 140), jam(channel - 900_000, 0s, period * 140)]
   var (tuner, sky) = start([Transmitter { ..first, frequency: channel, period }], jams)
   heard = fly(edit tuner, edit sky, period * 140)
   expect heard.all(each => each.frequency is none)
@@ -52,7 +48,10 @@ test "whichever way comes clear first, it's tried within forty bursts" {
 
   cleared_at = 1s * each(30, 40, 50, 60)
   (freed, kept) = each((600_000, 900_000), (900_000, 600_000))
-  mishaps: List<Mishap> = [jam(real + toward * freed, cleared_at), jam(real + toward * kept, 1h)]
+  mishaps: List<Mishap> = [
+    jam(real + toward * freed, 0s, cleared_at),
+    jam(real + toward * kept, 0s, 1h),
+  ]
   var tuner = Tuner()
   var sky = Sky(Scenario { transmitters: [Transmitter { ..first, frequency: real }], mishaps })
   tuner.follow(Balloon { id: 1, near })
@@ -61,8 +60,8 @@ test "whichever way comes clear first, it's tried within forty bursts" {
 }
 
 test "a jammed balloon that goes missing doesn't pay for another round" {
-  fade = Mishap { trouble: :fade(1), from: 30s, until: 50s }
-  var (tuner, sky) = start([first], [jam(400_600_000, 1h), jam(400_300_000, 1h), fade])
+  fading = fade(1, 30s, 50s)
+  var (tuner, sky) = start([first], [jam(400_600_000, 0s, 1h), jam(400_300_000, 0s, 1h), fading])
   _ = fly(edit tuner, edit sky, 50s)
   expect tuner.is_missing(1)
   heard = fly(edit tuner, edit sky, 120s)
@@ -70,7 +69,7 @@ test "a jammed balloon that goes missing doesn't pay for another round" {
 }
 
 test "a round that failed in a long fade isn't taken for a jam" {
-  var (tuner, sky) = start([first], [Mishap { trouble: :fade(1), from: 1s, until: 30s }])
+  var (tuner, sky) = start([first], [fade(1, 1s, 30s)])
   heard = fly(edit tuner, edit sky, 40s)
   expect heard[..3].map(each => each.frequency is none) == [true, true, false]
 }

@@ -1,9 +1,9 @@
 // When the look that follows a pointing begins, and what it does to whatever had the receiver.
 import ../flight { fly, following, record_and_point, senders, sequences, start, unheard }
 import ../radio { Frequency, Radio }
-import ../sky { Mishap, Scenario, Sky, Transmitter }
+import ../sky { Scenario, Sky, Transmitter }
 import ../tuner { Balloon, Missed, Tuner }
-import ./fixtures { first, nowhere, second, spaced, third }
+import ./fixtures { fade, first, jam, nowhere, second, spaced, third }
 import ./spy { Spy }
 
 const short_lived = Transmitter { ..second, off_at: 20s }
@@ -36,8 +36,8 @@ test "a look waits for a burst that began while the program was working on a not
 // The third one's watch has the receiver decide again in the middle of the second one's burst.
 test "a look waits for a watched burst, even its own balloon's" {
   behind = Transmitter { ..third, on_at: 470ms, off_at: 20s }
-  fade = Mishap { trouble: :fade(2), from: 20s, until: 100s }
-  var (tuner, sky) = start([second, behind], [fade])
+  fading = fade(2, 20s, 100s)
+  var (tuner, sky) = start([second, behind], [fading])
   _ = fly(edit tuner, edit sky, 101_400ms + 3_200us * each(0..15))
   pause = each(0ms, 45ms)
   sky.pass(pause)
@@ -67,8 +67,7 @@ test "a look waits for a burst that was only just caught" {
 // With its other side jammed, the first one is heard on the same tuning again and again.
 test "a look waits for just one burst, even if the next one's window is open by then" {
   busy = Transmitter { ..first, period: 60ms }
-  jam = Mishap { trouble: :jam(first.frequency - 600_000), from: 0s, until: 1h }
-  jams = [jam, Mishap { ..jam, trouble: :jam(first.frequency - 900_000) }]
+  jams = [jam(first.frequency - 600_000, 0s, 1h), jam(first.frequency - 900_000, 0s, 1h)]
   var tuner = Tuner(), sky = Sky(Scenario { transmitters: [busy], mishaps: jams })
   tuner.follow(Balloon { id: 1, near: busy.frequency, longest_period: busy.period })
   _ = fly(edit tuner, edit sky, 10s + 70ms * each(0..10))
@@ -101,9 +100,9 @@ test "a look waits until a balloon that lost a burst to the last is heard or goe
   (fades_at, found_at) = each((1h, 70_400ms), (65s, 110_400ms))
   slow = Transmitter { ..first, period: 10s }
   hidden = Transmitter { ..third, on_at: 400ms }
-  fade = Mishap { trouble: :fade(1), from: fades_at, until: 2h }
+  fading = fade(1, fades_at, 2h)
   var tuner = following([slow])
-  var sky = Sky(Scenario { transmitters: [slow, hidden], mishaps: [fade] })
+  var sky = Sky(Scenario { transmitters: [slow, hidden], mishaps: [fading] })
   _ = fly(edit tuner, edit sky, 59s)
   tuner.follow(Balloon { id: 2, near: second.frequency, longest_period: 2s })
   tuner.point(2, nowhere)

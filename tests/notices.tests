@@ -1,12 +1,12 @@
 import ../flight { fly, listen, record, sequences, start }
 import ../radio { Frequency, Radio }
-import ../sky { Mishap, Scenario, Sky, Transmitter, Trouble }
+import ../sky { Scenario, Sky, Transmitter }
 import ../tuner { Balloon, State, Tuner }
-import ./fixtures { first, second, spaced }
+import ./fixtures { Accident, fade, first, mishaps_of, second, spaced }
 import ./spy { Spy }
 
 test "a balloon is announced lost at once, each time that it goes missing" {
-  fades = [10s, 30s].map(from => Mishap { trouble: :fade(1), from, until: from + 10s })
+  fades = [10s, 30s].map(from => fade(1, from, from + 10s))
   var (tuner, sky) = start([first], fades)
   log = record(edit tuner, edit sky, 50s)
   expect log.said() == [:lost(1), :lost(1)]
@@ -30,7 +30,6 @@ test "a loss costs no packet, even if the program works for 45 ms after the noti
 
 type Millis = Int where 0 <= it <= 8_000
 type Id = u16 where it < 3
-data Accident { trouble: Trouble, at: Millis, lasts: Millis }
 type Accidents = List<Accident> where it.size <= 6
 type Step = listen(u8) | work(u8) | follow_afresh(Id) | point(Id, Id)
 type Steps = List<Step> where it.size <= 6
@@ -57,12 +56,7 @@ test "whatever happens, the notices tell each change just once, and each ending 
     give_up_after: 1ms * give_up[each.id] + 1us,
   })
 
-  mishaps = accidents.map(each => Mishap {
-    trouble: if each.trouble is :fade(id) { :fade(id % 3) } else { each.trouble },
-    from: 2ms * each.at,
-    until: 2ms * each.at + 500us * each.lasts,
-  })
-
+  mishaps = mishaps_of(accidents, ids: [0, 1, 2], within: 16s, longest: 4s)
   var tuner = Tuner(), spy = Spy(Sky(Scenario { transmitters, mishaps }))
   var beliefs = [Belief { state: :never_heard, since: 0s }; 3]
   for each in balloons { tuner.follow(each) }

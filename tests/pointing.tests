@@ -1,8 +1,8 @@
 // A program can point the search for a missing or never-heard balloon at a frequency.
 import ../flight { fly, record, senders, sequences, start, start_giving_up }
-import ../sky { Mishap, Scenario, Sky, Transmitter }
+import ../sky { Scenario, Sky, Transmitter }
 import ../tuner { Balloon, Identity, PointingRefused, Reception, Tuner }
-import ./fixtures { dead_second, first, moved_second, nowhere, second, third }
+import ./fixtures { dead_second, fade, first, moved_second, nowhere, second, third }
 
 // Returns the balloon's first packet, which has to come by that time.
 fn found_by(edit tuner: Tuner, edit sky: Sky, id: Identity, until: Duration) -> Reception {
@@ -194,8 +194,8 @@ test "the search goes on around a tip that's a little out" {
 
 test "a wrong tip doesn't stop the watch, and only lasts until the next packet" {
   again = Transmitter { id: 2, frequency: 402_730_000, on_at: 830_400ms }
-  fade = Mishap { trouble: :fade(2), from: 100s, until: 690s }
-  var (tuner, sky) = start([first, Transmitter { ..second, off_at: 800s }, again], [fade])
+  fading = fade(2, 100s, 690s)
+  var (tuner, sky) = start([first, Transmitter { ..second, off_at: 800s }, again], [fading])
   expect record(edit tuner, edit sky, 150s).said() == [:lost(2)]
   tuner.point(2, nowhere)
   early = record(edit tuner, edit sky, 200s)

@@ -1,8 +1,8 @@
 // The search is rationed for a balloon that's watched, or was last heard over ten minutes ago.
 import ../flight { fly, following, record, sequences, start }
-import ../sky { Mishap, Scenario, Sky, Transmitter }
+import ../sky { Scenario, Sky, Transmitter }
 import ../tuner { Balloon, Heard }
-import ./fixtures { dead_second, dead_third, first, second, spaced, third }
+import ./fixtures { dead_second, dead_third, fade, first, second, spaced, third }
 
 test "dead balloons together cost another one packet in fifty" {
   set_time_limit(120s)
@@ -113,10 +113,7 @@ test "dead balloons don't hold up the learning of a new one's period" {
 
 // With nobody else to pay for it, the dead balloon's eighth dwell claims a long time.
 test "a claim that's under way doesn't silence a balloon that's found" {
-  var (tuner, sky) = start(
-    [first, dead_second],
-    [Mishap { trouble: :fade(1), from: 100s, until: 10s * each(25..32) }],
-  )
+  var (tuner, sky) = start([first, dead_second], [fade(1, 100s, 10s * each(25..32))])
   expect tuner.forget(2)
   tuner.follow(Balloon { id: 2, near: second.frequency, longest_period: 20s })
   heard = fly(edit tuner, edit sky, 400s).filter(each => each.sent_at > 110s)

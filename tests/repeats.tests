@@ -1,8 +1,8 @@
 // A tip within the balloon's spread of the one before, with no packet between, is a repeat.
 import ../flight { fly, following, record_and_point, senders, start }
-import ../sky { Mishap, Scenario, Sky, Transmitter }
+import ../sky { Scenario, Sky, Transmitter }
 import ../tuner { Balloon }
-import ./fixtures { dead_second, first, moved_second }
+import ./fixtures { dead_second, first, jam, moved_second }
 
 // Balloon 1 sends at the same time, on the mirror of the first look.
 test "repeating a right tip finds a balloon whose mirror is busy" {
@@ -56,11 +56,7 @@ test "however a tip is repeated, the search finds a balloon that's within its sp
   on_at = if is_in_step { 9_100ms } else { 9_200ms }
   sought = Transmitter { id: 2, frequency: 404_200_000, period: 200ms, on_at }
   mirrors: List<Int> = [-900_000, -600_000, 600_000, 900_000]
-  mishaps = [jammed].filter_map(way => Mishap {
-    trouble: :jam(sought.frequency + mirrors[try way]),
-    from: 0s,
-    until: 1h,
-  })
+  mishaps = [jammed].filter_map(way => jam(sought.frequency + mirrors[try way], 0s, 1h))
 
   var tuner = following([live])
   var sky = Sky(Scenario { transmitters: [live, before, sought], mishaps })

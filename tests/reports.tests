@@ -1,7 +1,7 @@
 import ../flight { fly, missed_by, start }
-import ../sky { Mishap, Transmitter, Trouble }
+import ../sky { Transmitter }
 import ../tuner { Balloon, Identity, Reception, Report, Totals }
-import ./fixtures { first, second }
+import ./fixtures { Accident, first, mishaps_of, second }
 
 test "a report has each time once there is one, and goes when its balloon is forgotten" {
   var (tuner, sky) = start([Transmitter { ..first, off_at: 2s }])
@@ -37,7 +37,6 @@ fn totals_of(heard: [Reception], id: Identity) -> Totals {
 }
 
 type Millis = Int where 0 <= it <= 10_000
-data Accident { trouble: Trouble, at: Millis, lasts: Millis }
 type Accidents = List<Accident> where it.size <= 4
 
 test "through accidents and a restart, a report adds up the packets that were returned" (
@@ -45,12 +44,7 @@ test "through accidents and a restart, a report adds up the packets that were re
   off_for: Millis,
 ) {
   set_time_limit(120s)
-  mishaps = accidents.map(each => Mishap {
-    trouble: if each.trouble is :fade(id) { :fade(id % 2 + 1) } else { each.trouble },
-    from: 2ms * each.at,
-    until: 2ms * each.at + 1ms * each.lasts,
-  })
-
+  mishaps = mishaps_of(accidents, ids: [1, 2])
   again = Transmitter { ..second, on_at: 10s + 1ms * off_for }
   var (tuner, sky) = start([first, Transmitter { ..second, off_at: 10s }, again], mishaps)
   var heard = List<Reception>()

@@ -1,14 +1,14 @@
 // A restart doesn't show in the sequence numbers if the balloon has counted past its old number by
 // the time it's found again.
 import ../flight { fly, following, listen, missed_by, start }
-import ../sky { Mishap, Scenario, Sky, Transmitter }
+import ../sky { Scenario, Sky, Transmitter }
 import ../tuner { Missed }
-import ./fixtures { first }
+import ./fixtures { fade, first }
 
 test "a restart is reported even if the balloon has counted past its old number" {
   before = Transmitter { ..first, off_at: 5s }
   after = Transmitter { ..first, on_at: 10_400ms }
-  var (tuner, sky) = start([before, after], [Mishap { trouble: :fade(1), from: 10s, until: 30s }])
+  var (tuner, sky) = start([before, after], [fade(1, 10s, 30s)])
   expect fly(edit tuner, edit sky, 30s).last()?.packet.sequence == 4
   heard = fly(edit tuner, edit sky, 90s)
   expect heard[0].packet.sequence == 20 and heard[0].missed == Missed { unwatched: 20 }

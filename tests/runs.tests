@@ -2,9 +2,7 @@
 import ../flight { fly, following, record, record_and_point, sequences, start, start_giving_up }
 import ../sky { Mishap, Scenario, Sky, Transmitter }
 import ../tuner { Balloon, Reception, Tuner }
-import ./fixtures { first, second }
-
-const fade = Mishap { trouble: :fade(2), from: 200s, until: 210s }
+import ./fixtures { fade, first, second }
 
 // The balloon is switched off at `from`, and then sends just one burst each time that it restarts.
 // From the last of that many restarts, it counts on normally.
@@ -28,7 +26,7 @@ test "a balloon that faded is found again while another keeps restarting" {
   set_time_limit(120s)
   twins: List<Transmitter> = [first, Transmitter { ..first, on_at: 100_600ms }]
   failing = each(failing_battery(1s), failing_battery(3s), failing_battery(10s), twins)
-  var (tuner, sky) = start_giving_up(2, 2m, failing + [second], [fade])
+  var (tuner, sky) = start_giving_up(2, 2m, failing + [second], [fade(2, 200s, 210s)])
   log = record(edit tuner, edit sky, 340s)
   expect sequences(log.packets, 2).any(number => 210 <= number < 216)
   expect not log.said().has(:ended(2))
@@ -119,7 +117,7 @@ test "however a balloon keeps restarting, it doesn't hold up another's watch" (
   set_time_limit(120s)
   from = 1ms * fades_at
   until = from + 5s
-  var (tuner, sky) = beside(failure, [Mishap { ..fade, from, until }])
+  var (tuner, sky) = beside(failure, [fade(2, from, until)])
   heard = fly(edit tuner, edit sky, until + 1s)
   expect heard.any(each => each.packet.id == 2 and each.sent_at > from)
     or not is_well_into_a_run(heard, until)
@@ -154,7 +152,7 @@ test "looks for a balloon that keeps restarting don't hold up another's watch" {
   })
 
   watched = Transmitter { ..second, period: 2s, on_at: 1_800ms }
-  var (tuner, sky) = start(lives + [watched], [Mishap { ..fade, from: 20s, until: 50s }])
+  var (tuner, sky) = start(lives + [watched], [fade(2, 20s, 50s)])
   _ = fly(edit tuner, edit sky, 40s)
   log = record_and_point(edit tuner, edit sky, 60s, 10ms, [(1, first.frequency)])
   expect sequences(log.packets, 2) != []
@@ -164,7 +162,7 @@ test "in a run of restarts, even a claim of the search gives way to a watch" {
   set_time_limit(120s)
   lives = restarting(first, 100s, 1s, 31).filter(each => each.off_at is not none)
   until = 1s * each(150..=185)
-  var (tuner, sky) = start(lives + [second], [Mishap { ..fade, from: 120s, until }])
+  var (tuner, sky) = start(lives + [second], [fade(2, 120s, until)])
   expect fly(edit tuner, edit sky, until + 2s)
     .any(each => each.packet.id == 2 and each.sent_at > until)
 }

@@ -3,9 +3,9 @@ import ../flight {
   fly, following, record, record_and_point, senders, sequences, start, start_giving_up,
 }
 import ../radio { Frequency }
-import ../sky { Mishap, Scenario, Sky, Transmitter }
+import ../sky { Scenario, Sky, Transmitter }
 import ../tuner { Balloon, Identity, Tuner }
-import ./fixtures { dead_second, dead_third, first, moved_second, nowhere, second }
+import ./fixtures { dead_second, dead_third, fade, first, moved_second, nowhere, second }
 
 test "a dead balloon that's pointed every second leaves a live one most of its packets" {
   var (tuner, sky) = start([first, dead_second])
@@ -15,15 +15,15 @@ test "a dead balloon that's pointed every second leaves a live one most of its p
 }
 
 test "a balloon that faded is found again while another is pointed every second" {
-  fade = Mishap { trouble: :fade(1), from: 140s, until: 165s }
-  var (tuner, sky) = start_giving_up(1, 60s, [first, dead_second], [fade])
+  fading = fade(1, 140s, 165s)
+  var (tuner, sky) = start_giving_up(1, 60s, [first, dead_second], [fading])
   _ = fly(edit tuner, edit sky, 150s)
   log = record_and_point(edit tuner, edit sky, 450s, 1s, [(2, 403_000_000)])
   expect log.packets[0].sent_at < 175s and not log.said().has(:ended(1))
 }
 
 test "wrong tips every second don't stop a balloon's own watch" {
-  var (tuner, sky) = start([first, second], [Mishap { trouble: :fade(2), from: 100s, until: 200s }])
+  var (tuner, sky) = start([first, second], [fade(2, 100s, 200s)])
   _ = fly(edit tuner, edit sky, 150s)
   expect senders(record_and_point(edit tuner, edit sky, 206s, 1s, [(2, 403_000_000)]).packets)
     .has(2)
@@ -112,19 +112,15 @@ test "however silent balloons are pointed, another is found after its launch or 
   set_time_limit(120s)
   period = each(2s, 100ms * tenths)
   sought = Transmitter { ..first, period, on_at: period * Int(phase) / 256 }
-  fade = Mishap {
-    trouble: :fade(1),
-    from: if was_heard { period * 3 } else { 0s },
-    until: period * 12,
-  }
+  fading = fade(1, if was_heard { period * 3 } else { 0s }, period * 12)
 
-  var tuner = following([sought]), sky = Sky(Scenario { transmitters: [sought], mishaps: [fade] })
+  var tuner = following([sought]), sky = Sky(Scenario { transmitters: [sought], mishaps: [fading] })
   _ = fly(edit tuner, edit sky, period * 10)
   tips = follow_silent(edit tuner, List.filled(silent, 200ms))
 
   // It may need four turns at the search, and each turn may have to wait for a round of looks.
   while tuner.is_missing(1) {
-    expect sky.time < fade.until + (3_500ms * (silent + 1) + period) * 4
+    expect sky.time < fading.until + (3_500ms * (silent + 1) + period) * 4
     _ = record_and_point(edit tuner, edit sky, sky.time + 1ms * pace, 1ms * pace, tips)
   }
 }

@@ -3,12 +3,8 @@ import ../flight { fly, missed_by, record, sequences, start, start_giving_up }
 import ../radio { Radio }
 import ../sky { Mishap, Transmitter }
 import ../tuner { Balloon, Identity, Missed, Reception }
-import ./fixtures { first, second, spaced }
+import ./fixtures { fade, first, jam, second, spaced }
 import ./spy { Spy }
-
-fn fade(id: Identity, from: Duration, until: Duration) -> Mishap {
-  Mishap { trouble: :fade(id), from, until }
-}
 
 fn first_after(heard: [Reception], id: Identity, time: Duration) -> Reception {
   heard.first_where(each => each.packet.id == id and each.sent_at >= time)
@@ -66,7 +62,7 @@ test "the watch tunes each way in turn, so three jammed mirrors can't hide a bal
   balloon = Transmitter { ..second, frequency: 402_200_000 }
   jams = mirrors
     .filter(offset => offset != mirrors[clear])
-    .map(offset => Mishap { trouble: :jam(balloon.frequency + offset), from: 20s, until: 1h })
+    .map(offset => jam(balloon.frequency + offset, 20s, 1h))
 
   // With so long a dwell, the search is no help.
   var (tuner, sky) = start([balloon], jams + [fade(2, 10s, 40s)])
