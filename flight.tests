@@ -3,23 +3,8 @@ import ./radio { Frequency, Radio }
 import ./sky { Mishap, Scenario, Sky, Transmitter, Truth }
 import ./tuner { Balloon, GiveUpTime, Heard, Identity, Missed, Reception, Tuner }
 
-pub fn following(transmitters: [Transmitter]) -> Tuner {
-  var tuner = Tuner()
-  for each in transmitters {
-    tuner.follow(Balloon {
-      id: each.id,
-      near: each.frequency,
-      longest_period: each.period,
-    }) catch _ {
-      panic("the identities are different")
-    }
-  }
-
-  tuner
-}
-
-// Starts a flight in which each balloon is followed on its own frequency, with the defaults.
-pub fn start(transmitters: List<Transmitter>, mishaps: List<Mishap> = []) -> (Tuner, Sky) {
+// Follows each balloon on its own frequency with the defaults, so its longest period is 2 s.
+pub fn following_with_defaults(transmitters: [Transmitter]) -> Tuner {
   var tuner = Tuner()
   for each in transmitters {
     // One that's restarted is listed twice.
@@ -28,17 +13,47 @@ pub fn start(transmitters: List<Transmitter>, mishaps: List<Mishap> = []) -> (Tu
     }
   }
 
-  (tuner, Sky(Scenario { transmitters, mishaps }))
+  tuner
 }
 
-// The same, but the balloon `id` has a give-up time.
+// Follows each balloon on its own frequency, with its own period as its longest.
+pub fn following_with_own_periods(transmitters: [Transmitter]) -> Tuner {
+  var tuner = Tuner()
+  for each in transmitters {
+    balloon = Balloon { id: each.id, near: each.frequency, longest_period: each.period }
+    tuner.follow(balloon) catch e { panic("{e}") }
+  }
+
+  tuner
+}
+
+pub fn sky_of(transmitters: List<Transmitter>, mishaps: List<Mishap> = []) -> Sky {
+  Sky(Scenario { transmitters, mishaps })
+}
+
+// These start a flight in which every balloon is followed.
+pub fn start_with_defaults(
+  transmitters: List<Transmitter>,
+  mishaps: List<Mishap> = [],
+) -> (Tuner, Sky) {
+  (following_with_defaults(transmitters), sky_of(transmitters, mishaps))
+}
+
+pub fn start_with_own_periods(
+  transmitters: List<Transmitter>,
+  mishaps: List<Mishap> = [],
+) -> (Tuner, Sky) {
+  (following_with_own_periods(transmitters), sky_of(transmitters, mishaps))
+}
+
+// Starts a flight with the defaults, except that the balloon `id` has a give-up time.
 pub fn start_giving_up(
   id: Identity,
   give_up_after: GiveUpTime,
   transmitters: List<Transmitter>,
   mishaps: List<Mishap> = [],
 ) -> (Tuner, Sky) {
-  var (tuner, sky) = start(transmitters, mishaps)
+  var (tuner, sky) = start_with_defaults(transmitters, mishaps)
   near = transmitters.first_where(each => each.id == id)?.frequency else panic("it's listed")
   expect tuner.forget(id)
   tuner.follow(Balloon { id, near, give_up_after }) catch e { panic("{e}") }

@@ -1,4 +1,7 @@
-import ./flight { fly, fly_and_work, following, missed_by, senders, sequences }
+import ./flight {
+  fly, fly_and_work, following_with_own_periods, missed_by, senders, sequences, sky_of,
+  start_with_own_periods,
+}
 import ./radio { Frequency }
 import ./sky { Mishap, Scenario, Sky, Transmitter, Trouble }
 import ./tests/fixtures { Accident, fade, first, jam, mishaps_of, second, third }
@@ -9,7 +12,7 @@ fn aloft(
   settled_at: Duration = 20s,
   mishaps: List<Mishap> = [],
 ) -> (Tuner, Sky) {
-  var tuner = following(transmitters), sky = Sky(Scenario { transmitters, mishaps })
+  var (tuner, sky) = start_with_own_periods(transmitters, mishaps)
   _ = fly(edit tuner, edit sky, settled_at)
   expect transmitters.all(each => tuner.track(each.id)?.carrier is not none)
   (tuner, sky)
@@ -38,14 +41,15 @@ test "balloons whose bursts all conflict take turns" {
 test "of balloons that have never been heard, the lower identity gets the receiver first" {
   together = [first, second, third].map(each => Transmitter { ..each, on_at: 500ms })
   order = each([0, 1, 2], [2, 1, 0], [1, 2, 0])
-  var tuner = following(order.map(at => together[at]))
-  var sky = Sky(Scenario { transmitters: together })
+  var tuner = following_with_own_periods(order.map(at => together[at]))
+  var sky = sky_of(together)
   sky.pass(each(0s, 10s))
   expect senders(fly(edit tuner, edit sky, sky.time + 3s)) == [1, 2, 3]
 }
 
 test "a balloon that isn't there has one dwell, and then it's the next one's turn" {
-  var tuner = following([first, second]), sky = Sky(Scenario { transmitters: [second] })
+  var tuner = following_with_own_periods([first, second])
+  var sky = sky_of([second])
   expect sequences(fly(edit tuner, edit sky, 2s), 2) == [1]
 }
 
@@ -59,7 +63,7 @@ test "a balloon is followed far outside the filter as it cools" {
 }
 
 test "a mirror is unmasked" {
-  var tuner = Tuner(), sky = Sky(Scenario { transmitters: [first] })
+  var tuner = Tuner(), sky = sky_of([first])
   tuner.follow(Balloon { id: 1, near: 400_600_000, longest_period: 1s })
   heard = fly(edit tuner, edit sky, 6s)
   expect sequences(heard, 1) == [0, 2, 3, 4, 5]
@@ -72,7 +76,7 @@ fn expect_to_be_unmasked(near: Channel, miss: i8) {
   oscillator = Tuning(near, :above, :low).oscillator
   real = 2 * oscillator - near + 50 * Int(miss)
   var tuner = Tuner()
-  var sky = Sky(Scenario { transmitters: [Transmitter { ..first, frequency: real }] })
+  var sky = sky_of([Transmitter { ..first, frequency: real }])
   tuner.follow(Balloon { id: 1, near, longest_period: 1s })
   heard = fly(edit tuner, edit sky, 4s)
   expect heard.map(each => each.frequency is none) == [true, false, false]
@@ -90,7 +94,7 @@ test "a mirror is unmasked even if it seems to be just outside the band" {
 
 test "a balloon that has drifted just outside the band is still heard, without a frequency" {
   leaving = Transmitter { ..first, frequency: 406_100_000, drift: 4_000, cooling_time: 1s }
-  var tuner = following([leaving]), sky = Sky(Scenario { transmitters: [leaving] })
+  var (tuner, sky) = start_with_own_periods([leaving])
   _ = fly(edit tuner, edit sky, 5s)
   expect fly(edit tuner, edit sky, 15s).map(each => each.frequency) == List.filled(10, none)
 }
@@ -98,7 +102,8 @@ test "a balloon that has drifted just outside the band is still heard, without a
 test "a stranger's packets aren't returned, and change no track" {
   stranger = Transmitter { id: 9, frequency: first.frequency + 3_000, on_at: 10_100ms }
   transmitters = [Transmitter { ..first, off_at: 10s }, stranger]
-  var tuner = following([first]), sky = Sky(Scenario { transmitters })
+  var tuner = following_with_own_periods([first])
+  var sky = sky_of(transmitters)
   _ = fly(edit tuner, edit sky, 10s)
   track = tuner.track(1)
   expect fly(edit tuner, edit sky, 25s) == []
@@ -106,7 +111,7 @@ test "a stranger's packets aren't returned, and change no track" {
 }
 
 test "a balloon can't be followed twice" {
-  var tuner = following([first])
+  var tuner = following_with_own_periods([first])
   expect tuner.follow(Balloon { id: 1, near: 405_000_000 }) fails AlreadyFollowed { id: 1 }
 }
 
@@ -219,7 +224,8 @@ test "a dead balloon goes missing even if another is heard in its place" {
   offset = each(2_000, 600_000, -600_000)
   heir = Transmitter { id: 2, frequency: first.frequency + offset, on_at: 30_090ms }
   transmitters = [Transmitter { ..first, off_at: 30s }, heir, third]
-  var tuner = following([first, third]), sky = Sky(Scenario { transmitters })
+  var tuner = following_with_own_periods([first, third])
+  var sky = sky_of(transmitters)
   _ = fly(edit tuner, edit sky, 30s)
   tuner.follow(Balloon { id: 2, near: heir.frequency, longest_period: 1s })
   _ = fly(edit tuner, edit sky, 50s)
@@ -238,7 +244,7 @@ test "a dead balloon goes missing even if the program keeps dropping samples" {
 }
 
 test "a balloon that's forgotten during its dwell gives up the receiver at once" {
-  var tuner = Tuner(), sky = Sky(Scenario { transmitters: [first] })
+  var tuner = Tuner(), sky = sky_of([first])
   tuner.follow(Balloon { id: 2, near: second.frequency, longest_period: 1m })
   _ = fly(edit tuner, edit sky, 1s)
   tuner.follow(Balloon { id: 1, near: first.frequency })
@@ -266,7 +272,7 @@ test "forgetting a balloon doesn't disturb another's burst" {
 }
 
 test "a balloon that's forgotten and followed again is looked for in the new place" {
-  var tuner = Tuner(), sky = Sky(Scenario { transmitters: [first] })
+  var tuner = Tuner(), sky = sky_of([first])
   tuner.follow(Balloon { id: 1, near: second.frequency, longest_period: 1m })
   _ = fly(edit tuner, edit sky, 1s)
   expect tuner.forget(1)
@@ -276,7 +282,8 @@ test "a balloon that's forgotten and followed again is looked for in the new pla
 
 test "a balloon that's launched in step with another is found" {
   hidden = Transmitter { ..second, on_at: 10_100ms }
-  var tuner = following([first]), sky = Sky(Scenario { transmitters: [first, hidden] })
+  var tuner = following_with_own_periods([first])
+  var sky = sky_of([first, hidden])
   _ = fly(edit tuner, edit sky, 10s)
   tuner.follow(Balloon { id: 2, near: hidden.frequency, longest_period: 1s })
   _ = fly(edit tuner, edit sky, 25s)
@@ -292,7 +299,8 @@ test "a balloon that restarts is learned afresh" {
   }
 
   transmitters = [Transmitter { ..first, off_at: 60s }, again]
-  var tuner = following([first]), sky = Sky(Scenario { transmitters })
+  var tuner = following_with_own_periods([first])
+  var sky = sky_of(transmitters)
   _ = fly(edit tuner, edit sky, 60s)
   heard = fly(edit tuner, edit sky, 80s)
   expect heard[0].restarted and heard[0].missed == Missed { unwatched: heard[0].packet.sequence }
@@ -302,7 +310,8 @@ test "a balloon that restarts is learned afresh" {
 
 test "a balloon that's slower than it was said to be is learned, and leaves the others alone" {
   transmitters = [first, Transmitter { ..second, period: 3s }]
-  var tuner = following([first, second]), sky = Sky(Scenario { transmitters })
+  var tuner = following_with_own_periods([first, second])
+  var sky = sky_of(transmitters)
   _ = fly(edit tuner, edit sky, 60s)
   heard = fly(edit tuner, edit sky, 90s)
   expect tuner.track(2)?.period == 3s
@@ -311,7 +320,8 @@ test "a balloon that's slower than it was said to be is learned, and leaves the 
 
 test "a balloon that's heard just once holds the receiver for at most five dwells" {
   transmitters = [first, Transmitter { ..second, on_at: 5_400ms, off_at: 6s }]
-  var tuner = following([first]), sky = Sky(Scenario { transmitters })
+  var tuner = following_with_own_periods([first])
+  var sky = sky_of(transmitters)
   _ = fly(edit tuner, edit sky, 5s)
   tuner.follow(Balloon { id: 2, near: second.frequency, longest_period: 1s })
   heard = fly(edit tuner, edit sky, 15s)
@@ -341,7 +351,7 @@ fn launch(launches: Launches, mishaps: List<Mishap>) -> (Tuner, Sky) {
     })
   }
 
-  (tuner, Sky(Scenario { transmitters, mishaps }))
+  (tuner, sky_of(transmitters, mishaps))
 }
 
 test "whatever goes wrong, each burst is accounted for and none is taken while unlocked" (

@@ -1,7 +1,7 @@
 // On real hardware a block's time is read from a clock, so it's never quite exact.
-import ../flight { following }
+import ../flight { following_with_own_periods, sky_of }
 import ../radio { Band, Block, Filter, Lock, OscillatorFrequency, Radio }
-import ../sky { Scenario, Sky, Transmitter }
+import ../sky { Sky, Transmitter }
 import ../tuner { Missed }
 import ./fixtures { first }
 
@@ -29,8 +29,8 @@ RoughClock is Radio {
 // Returns the number of each packet that's heard in five seconds, and the bursts missed before it.
 fn heard_with(errors: List<Duration>) -> List<(u32, Missed)> {
   transmitters: List<Transmitter> = [first]
-  var tuner = following(transmitters), heard = List<(u32, Missed)>()
-  with Radio = RoughClock { sky: Sky(Scenario { transmitters }), errors } {
+  var tuner = following_with_own_periods(transmitters), heard = List<(u32, Missed)>()
+  with Radio = RoughClock { sky: sky_of(transmitters), errors } {
     while Radio.now() < 5s {
       if tuner.listen(50ms) is :packet(got) { heard.push((got.packet.sequence, got.missed)) }
     }

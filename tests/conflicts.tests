@@ -1,5 +1,5 @@
-import ../flight { fly, following, senders }
-import ../sky { Scenario, Sky, Transmitter }
+import ../flight { fly, senders, start_with_own_periods }
+import ../sky { Transmitter }
 import ./fixtures { spaced }
 import ./referee { Rhythm, Rhythms, balloons, take_off }
 
@@ -36,7 +36,7 @@ fn heard_of(one: Int, two: Int, three: Int) -> List<Int> {
     }
   )
 
-  var tuner = following(transmitters), sky = Sky(Scenario { transmitters })
+  var (tuner, sky) = start_with_own_periods(transmitters)
   expect senders(fly(edit tuner, edit sky, 20_500ms)).last_items(3) == [1, 2, 3]
   senders(fly(edit tuner, edit sky, 21_500ms)).map(id => Int(id))
 }

@@ -1,4 +1,6 @@
-import ../flight { Log, fly, fly_and_work, record, sequences, start_giving_up }
+import ../flight {
+  Log, fly, fly_and_work, following_with_defaults, record, sequences, sky_of, start_giving_up,
+}
 import ../sky { Mishap, Scenario, Sky, Transmitter }
 import ../tuner { AlreadyFollowed, Balloon, GiveUpTime, Totals, Tuner }
 import ./fixtures { dead_second, first, second }
@@ -46,8 +48,8 @@ test "brief pauses count toward giving up, since the chip goes on listening" {
 }
 
 test "samples that were queued before a balloon was followed don't count toward giving it up" {
-  var tuner = Tuner(), sky = Sky(Scenario {})
-  tuner.follow(Balloon { id: 1, near: first.frequency })
+  var tuner = following_with_defaults([first])
+  var sky = Sky(Scenario {})
   _ = fly(edit tuner, edit sky, 100ms)
   sky.pass(50ms)
   followed_at = sky.time
@@ -62,7 +64,7 @@ fn unlaunched(limit_for_4: Duration, limit_for_3: Duration) -> (Tuner, Sky) {
   var tuner = Tuner()
   tuner.follow(Balloon { id: 4, near: first.frequency, give_up_after: limit_for_4 })
   tuner.follow(Balloon { id: 3, near: first.frequency, give_up_after: limit_for_3 })
-  (tuner, Sky(Scenario { transmitters: [Transmitter { ..first, id: 3, on_at: 40_600ms }] }))
+  (tuner, sky_of([Transmitter { ..first, id: 3, on_at: 40_600ms }]))
 }
 
 test "balloons that never send end without being lost, and can be followed again once forgotten" {
@@ -109,8 +111,8 @@ test "an ending costs no packet, even if the program works for 45 ms after it" {
 }
 
 test "an ending doesn't cut short a packet that the search for another balloon is hearing" {
-  var tuner = Tuner(), sky = Sky(Scenario { transmitters: [first, dead_second] })
-  tuner.follow(Balloon { id: 1, near: first.frequency })
+  var tuner = following_with_defaults([first])
+  var sky = sky_of([first, dead_second])
   _ = fly(edit tuner, edit sky, 5_200ms)
   tuner.follow(Balloon { id: 2, near: second.frequency })
   tuner.follow(Balloon { id: 3, near: 404_000_000, give_up_after: 225ms })
@@ -121,7 +123,7 @@ test "an ending doesn't cut short a packet that the search for another balloon i
 // Balloon 1 never sends, and its first dwell takes just over a minute.
 fn behind_a_long_dwell(give_up_after: GiveUpTime?) -> Log {
   var tuner = Tuner()
-  var sky = Sky(Scenario { transmitters: [second] })
+  var sky = sky_of([second])
   tuner.follow(Balloon { id: 1, near: first.frequency, longest_period: 1m })
   tuner.follow(Balloon { id: 2, near: second.frequency, give_up_after })
   record(edit tuner, edit sky, 70s)

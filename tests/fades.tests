@@ -1,6 +1,6 @@
 // A balloon may be anywhere by the time it's found again, even on its own mirror. `fly` checks each
 // frequency that it's given.
-import ../flight { fly, listen, sequences, start }
+import ../flight { fly, listen, sequences, start_with_defaults }
 import ../sky { Mishap, Transmitter }
 import ../tuner { Missed }
 import ./fixtures { fade, first }
@@ -14,7 +14,7 @@ test "a balloon that drifts onto its own mirror in a fade isn't taken to have st
     cooling_time: 90s,
   }
 
-  var (tuner, sky) = start([cooling], [fade(1, 5s, 300s)])
+  var (tuner, sky) = start_with_defaults([cooling], [fade(1, 5s, 300s)])
   heard = fly(edit tuner, edit sky, 1_200s)
   expect heard.first_where(each => each.sent_at > 300s) is some(found) and found.frequency is none
   expect not heard.any(each => each.restarted)
@@ -24,7 +24,7 @@ test "a balloon that drifts onto its own mirror in a fade isn't taken to have st
 }
 
 test "a fade only costs a balloon its frequency if it goes missing" {
-  var (tuner, sky) = start([first], [fade(1, 30s, 60s), fade(1, 100s, 103s)])
+  var (tuner, sky) = start_with_defaults([first], [fade(1, 30s, 60s), fade(1, 100s, 103s)])
   before = fly(edit tuner, edit sky, 59s)
   expect tuner.is_missing(1) and tuner.track(1)?.carrier?.frequency == before.last()?.frequency
   expect before.last()?.frequency is not none
@@ -51,7 +51,7 @@ test "after a balloon has been missing, it's the second packet that has a freque
     fades.push(fade(1, from, time))
   }
 
-  var (tuner, sky) = start([first], fades)
+  var (tuner, sky) = start_with_defaults([first], fades)
   var was_missing = true, had_frequency = false, has_lost_a_round = false
   while sky.time < time + 30s {
     was_missing = was_missing or tuner.is_missing(1)

@@ -1,18 +1,20 @@
 // A balloon that's jammed from its other side can be heard, but can't be told from its mirror.
-import ../flight { fly, sequences, start }
+import ../flight { fly, sequences, sky_of, start_with_defaults }
 import ../radio { Frequency }
-import ../sky { Mishap, Scenario, Sky, Transmitter }
+import ../sky { Mishap, Transmitter }
 import ../tuner { Balloon, Tuner }
 import ./fixtures { fade, first, jam }
 
 test "a balloon that's jammed from its other side keeps most of its packets" {
-  var (tuner, sky) = start([first], [jam(400_600_000, 0s, 600s), jam(400_300_000, 0s, 600s)])
+  var (tuner, sky) =
+    start_with_defaults([first], [jam(400_600_000, 0s, 600s), jam(400_300_000, 0s, 600s)])
   heard = fly(edit tuner, edit sky, 600s)
   expect heard.size >= 520 and heard.all(each => each.frequency is none)
 }
 
 test "a jammed balloon gets its frequency once the jams end" {
-  var (tuner, sky) = start([first], [jam(400_600_000, 0s, 300s), jam(400_300_000, 0s, 300s)])
+  var (tuner, sky) =
+    start_with_defaults([first], [jam(400_600_000, 0s, 300s), jam(400_300_000, 0s, 300s)])
   expect fly(edit tuner, edit sky, 360s).last()?.frequency is not none
 }
 
@@ -27,7 +29,8 @@ test "after one round of tries, a jam costs one burst in ten, until it ends" (
   set_time_limit(120s)
   period = 1ms * millis
   jams = [jam(channel - 600_000, 0s, period * 140), jam(channel - 900_000, 0s, period * 140)]
-  var (tuner, sky) = start([Transmitter { ..first, frequency: channel, period }], jams)
+  var (tuner, sky) =
+    start_with_defaults([Transmitter { ..first, frequency: channel, period }], jams)
   heard = fly(edit tuner, edit sky, period * 140)
   expect heard.all(each => each.frequency is none)
 
@@ -53,7 +56,7 @@ test "whichever way comes clear first, it's tried within forty bursts" {
     jam(real + toward * kept, 0s, 1h),
   ]
   var tuner = Tuner()
-  var sky = Sky(Scenario { transmitters: [Transmitter { ..first, frequency: real }], mishaps })
+  var sky = sky_of([Transmitter { ..first, frequency: real }], mishaps)
   tuner.follow(Balloon { id: 1, near })
   expect fly(edit tuner, edit sky, cleared_at).all(each => each.frequency is none)
   expect fly(edit tuner, edit sky, cleared_at + 40s).last()?.frequency is not none
@@ -61,7 +64,8 @@ test "whichever way comes clear first, it's tried within forty bursts" {
 
 test "a jammed balloon that goes missing doesn't pay for another round" {
   fading = fade(1, 30s, 50s)
-  var (tuner, sky) = start([first], [jam(400_600_000, 0s, 1h), jam(400_300_000, 0s, 1h), fading])
+  var (tuner, sky) =
+    start_with_defaults([first], [jam(400_600_000, 0s, 1h), jam(400_300_000, 0s, 1h), fading])
   _ = fly(edit tuner, edit sky, 50s)
   expect tuner.is_missing(1)
   heard = fly(edit tuner, edit sky, 120s)
@@ -69,7 +73,7 @@ test "a jammed balloon that goes missing doesn't pay for another round" {
 }
 
 test "a round that failed in a long fade isn't taken for a jam" {
-  var (tuner, sky) = start([first], [fade(1, 1s, 30s)])
+  var (tuner, sky) = start_with_defaults([first], [fade(1, 1s, 30s)])
   heard = fly(edit tuner, edit sky, 40s)
   expect heard[..3].map(each => each.frequency is none) == [true, true, false]
 }

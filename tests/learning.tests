@@ -1,6 +1,9 @@
 // A balloon that's found in step with another has to claim the receiver until its period is known.
-import ../flight { fly, following, missed_by, record, sequences, unheard }
-import ../sky { Scenario, Sky, Transmitter }
+import ../flight {
+  fly, following_with_defaults, following_with_own_periods, missed_by, record, sequences, sky_of,
+  start_with_own_periods, unheard,
+}
+import ../sky { Transmitter }
 import ../tuner { Balloon, Period, Tuner }
 import ./fixtures { first, second, spaced, third }
 
@@ -11,7 +14,7 @@ fn slow_pair(period: Duration) -> List<Transmitter> {
 test "slow balloons that send in step take turns, with no notice" {
   set_time_limit(120s)
   period = each(5s, 10s, 30s)
-  var tuner = following(slow_pair(period)), sky = Sky(Scenario { transmitters: slow_pair(period) })
+  var (tuner, sky) = start_with_own_periods(slow_pair(period))
   expect record(edit tuner, edit sky, period * 60).notices == []
   log = record(edit tuner, edit sky, period * 120)
   expect log.notices == []
@@ -20,7 +23,8 @@ test "slow balloons that send in step take turns, with no notice" {
 
 test "so they do if one is found by pointing, and its flight doesn't end" {
   transmitters = slow_pair(5s)
-  var tuner = following(transmitters[..1]), sky = Sky(Scenario { transmitters })
+  var tuner = following_with_own_periods(transmitters[..1])
+  var sky = sky_of(transmitters)
   tuner.follow(Balloon { id: 2, near: second.frequency, longest_period: 5s, give_up_after: 30s })
   _ = fly(edit tuner, edit sky, 20s)
   tuner.point(2, second.frequency)
@@ -50,7 +54,7 @@ test "in a clear sky, balloons that send in step are never announced lost" (
     on_at: 100ms + 1ms * (offsets.get(i - 1) else 0),
   })
 
-  var tuner = Tuner(), sky = Sky(Scenario { transmitters })
+  var tuner = Tuner(), sky = sky_of(transmitters)
   for each in transmitters {
     _ = fly(edit tuner, edit sky, sky.time + period * Int(delay) / 256)
     tuner.follow(Balloon {
@@ -70,7 +74,8 @@ test "in a clear sky, balloons that send in step are never announced lost" (
 fn cost_of_dying(period: Duration, longest_period: Period) -> Int {
   live = Transmitter { ..first, period }
   dying = Transmitter { ..second, on_at: 60_400ms, off_at: 61s }
-  var tuner = following([live]), sky = Sky(Scenario { transmitters: [live, dying] })
+  var tuner = following_with_own_periods([live])
+  var sky = sky_of([live, dying])
   _ = fly(edit tuner, edit sky, 60_300ms)
   tuner.follow(Balloon { id: 2, near: dying.frequency, longest_period })
   heard = fly(edit tuner, edit sky, 61s + longest_period * 6 + period)
@@ -95,8 +100,8 @@ test "what a claim took from a balloon that has been forgotten no longer counts"
   slow = Transmitter { ..first, period: 10s }
   hidden = Transmitter { ..second, period: 10s, on_at: 130ms }
   quick = Transmitter { ..third, period: 500ms, on_at: 300ms }
-  var tuner = following([slow, quick])
-  var sky = Sky(Scenario { transmitters: [slow, hidden, quick] })
+  var tuner = following_with_own_periods([slow, quick])
+  var sky = sky_of([slow, hidden, quick])
   _ = fly(edit tuner, edit sky, 59s)
   tuner.follow(Balloon { id: 2, near: hidden.frequency, longest_period: 10s })
   tuner.point(2, hidden.frequency)
@@ -108,8 +113,8 @@ test "what a claim took from a balloon that has been forgotten no longer counts"
 
 test "the ten bursts are counted afresh from each packet" {
   once = [60_400ms, 200_400ms].map(on_at => Transmitter { ..second, on_at, off_at: on_at + 1ms })
-  var tuner = Tuner(), sky = Sky(Scenario { transmitters: [first] + once })
-  tuner.follow(Balloon { id: 1, near: first.frequency })
+  var tuner = following_with_defaults([first])
+  var sky = sky_of([first] + once)
   var heard = fly(edit tuner, edit sky, 60_300ms)
   tuner.follow(Balloon { id: 2, near: second.frequency, longest_period: 9_900ms })
   heard.append(fly(edit tuner, edit sky, 200_300ms))

@@ -1,7 +1,10 @@
 // When the look that follows a pointing begins, and what it does to whatever had the receiver.
-import ../flight { fly, following, record_and_point, senders, sequences, start, unheard }
+import ../flight {
+  fly, following_with_defaults, following_with_own_periods, record_and_point, senders, sequences,
+  sky_of, start_with_defaults, start_with_own_periods, unheard,
+}
 import ../radio { Frequency, Radio }
-import ../sky { Scenario, Sky, Transmitter }
+import ../sky { Transmitter }
 import ../tuner { Balloon, Missed, Tuner }
 import ./fixtures { fade, first, jam, nowhere, second, spaced, third }
 import ./spy { Spy }
@@ -9,23 +12,29 @@ import ./spy { Spy }
 const short_lived = Transmitter { ..second, off_at: 20s }
 
 test "a look waits for a burst that's under way, and begins as soon as that ends" {
-  var (tuner, sky) =
-    start([first, short_lived, Transmitter { id: 2, frequency: nowhere, on_at: 30_160ms }])
+  var (tuner, sky) = start_with_defaults([
+    first,
+    short_lived,
+    Transmitter { id: 2, frequency: nowhere, on_at: 30_160ms },
+  ])
   _ = fly(edit tuner, edit sky, 30_100ms + 4ms * each(0..12))
   tuner.point(2, nowhere)
   expect senders(fly(edit tuner, edit sky, 30_220ms)) == [1, 2]
 }
 
 test "a look doesn't wait for a burst that's still to come" {
-  var (tuner, sky) =
-    start([first, short_lived, Transmitter { id: 2, frequency: nowhere, on_at: 30_090ms }])
+  var (tuner, sky) = start_with_defaults([
+    first,
+    short_lived,
+    Transmitter { id: 2, frequency: nowhere, on_at: 30_090ms },
+  ])
   _ = fly(edit tuner, edit sky, 30_084ms)
   tuner.point(2, nowhere)
   expect senders(fly(edit tuner, edit sky, 30_220ms)) == [2]
 }
 
 test "a look waits for a burst that began while the program was working on a notice" {
-  var (tuner, sky) = start([first, Transmitter { ..short_lived, on_at: 20ms }])
+  var (tuner, sky) = start_with_defaults([first, Transmitter { ..short_lived, on_at: 20ms }])
   _ = fly(edit tuner, edit sky, 24s)
   expect (with Radio = edit sky { tuner.listen(5s) }) == :lost(2)
   sky.pass(45ms)
@@ -37,7 +46,7 @@ test "a look waits for a burst that began while the program was working on a not
 test "a look waits for a watched burst, even its own balloon's" {
   behind = Transmitter { ..third, on_at: 470ms, off_at: 20s }
   fading = fade(2, 20s, 100s)
-  var (tuner, sky) = start([second, behind], [fading])
+  var (tuner, sky) = start_with_defaults([second, behind], [fading])
   _ = fly(edit tuner, edit sky, 101_400ms + 3_200us * each(0..15))
   pause = each(0ms, 45ms)
   sky.pass(pause)
@@ -53,7 +62,7 @@ test "a look waits for a watched burst, even its own balloon's" {
 // The later one begins in the block that ends the earlier one's packet, so it's written off first.
 test "a look waits for a burst that was only just caught" {
   behind = Transmitter { ..third, on_at: 152ms }
-  var (tuner, sky) = start([first, short_lived, behind])
+  var (tuner, sky) = start_with_defaults([first, short_lived, behind])
   _ = fly(edit tuner, edit sky, 30s)
   for at in 30..40 {
     _ = fly(edit tuner, edit sky, 1s * at + 170ms)
@@ -68,7 +77,7 @@ test "a look waits for a burst that was only just caught" {
 test "a look waits for just one burst, even if the next one's window is open by then" {
   busy = Transmitter { ..first, period: 60ms }
   jams = [jam(first.frequency - 600_000, 0s, 1h), jam(first.frequency - 900_000, 0s, 1h)]
-  var tuner = Tuner(), sky = Sky(Scenario { transmitters: [busy], mishaps: jams })
+  var tuner = Tuner(), sky = sky_of([busy], jams)
   tuner.follow(Balloon { id: 1, near: busy.frequency, longest_period: busy.period })
   _ = fly(edit tuner, edit sky, 10s + 70ms * each(0..10))
   expect tuner.track(1)?.period is not none and tuner.track(1)?.carrier is none
@@ -80,8 +89,8 @@ test "a look waits for just one burst, even if the next one's window is open by 
 // The new one is in step with the first, and one claim of 20 s uses up its allowance.
 test "looks that cut short the learning of a period don't lose that balloon" {
   hidden = Transmitter { ..third, on_at: 30_100ms }
-  var (tuner, _) = start([first, short_lived])
-  var sky = Sky(Scenario { transmitters: [first, short_lived, hidden] })
+  var tuner = following_with_defaults([first, short_lived])
+  var sky = sky_of([first, short_lived, hidden])
   _ = fly(edit tuner, edit sky, 30s)
   tuner.follow(Balloon { id: 3, near: hidden.frequency, longest_period: 20s })
   tuner.point(3, hidden.frequency)
@@ -101,8 +110,8 @@ test "a look waits until a balloon that lost a burst to the last is heard or goe
   slow = Transmitter { ..first, period: 10s }
   hidden = Transmitter { ..third, on_at: 400ms }
   fading = fade(1, fades_at, 2h)
-  var tuner = following([slow])
-  var sky = Sky(Scenario { transmitters: [slow, hidden], mishaps: [fading] })
+  var tuner = following_with_own_periods([slow])
+  var sky = sky_of([slow, hidden], [fading])
   _ = fly(edit tuner, edit sky, 59s)
   tuner.follow(Balloon { id: 2, near: second.frequency, longest_period: 2s })
   tuner.point(2, nowhere)
@@ -119,7 +128,7 @@ test "a look waits until a balloon that lost a burst to the last is heard or goe
 
 // A look leaves the live one a gap of two bursts, and no claim of the search falls in this time.
 test "an unheard balloon's next look begins as soon as ten of its longest periods are up" {
-  var (tuner, sky) = start([first, short_lived])
+  var (tuner, sky) = start_with_defaults([first, short_lived])
   _ = fly(edit tuner, edit sky, 25_500ms)
   tuner.point(2, nowhere)
   _ = fly(edit tuner, edit sky, 1s * each(26, 30, 45))
@@ -132,7 +141,7 @@ test "an unheard balloon's next look begins as soon as ten of its longest period
 test "a look doesn't wait for the ten periods if its balloon has been heard since the last" {
   brief = Transmitter { id: 2, frequency: nowhere, on_at: 30_400ms, off_at: 33s }
   hidden = Transmitter { id: 2, frequency: 404_000_000, on_at: 39_100ms }
-  var (tuner, sky) = start([first, short_lived, brief, hidden])
+  var (tuner, sky) = start_with_defaults([first, short_lived, brief, hidden])
   _ = fly(edit tuner, edit sky, 30s)
   tuner.point(2, nowhere)
   _ = fly(edit tuner, edit sky, 39s)
@@ -155,8 +164,7 @@ fn expect_a_whole_look(neighbors: Neighbors, tip: Frequency, at: Millis, was_hea
   })
 
   sought = Transmitter { ..second, period: 500ms, off_at: if was_heard { 6s } else { 0s } }
-  var tuner = following([sought] + others)
-  var sky = Sky(Scenario { transmitters: [sought] + others })
+  var (tuner, sky) = start_with_own_periods([sought] + others)
   while sky.time < 15s or not tuner.is_missing(2) {
     expect sky.time < 1m
     _ = fly(edit tuner, edit sky, sky.time + 1s)
@@ -200,7 +208,7 @@ test "a look is whole after a watched burst that hears its tip" {
 // Balloon 1's next burst would otherwise be lost to the search's eighth dwell.
 test "a look is a claim, so the next claim waits" {
   slow = Transmitter { ..first, period: 5s }
-  var tuner = following([slow]), sky = Sky(Scenario { transmitters: [slow] })
+  var (tuner, sky) = start_with_own_periods([slow])
   _ = fly(edit tuner, edit sky, 20s)
   tuner.follow(Balloon { id: 2, near: second.frequency })
   expect fly(edit tuner, edit sky, 34s).last()?.sent_at == 30_100ms
@@ -212,7 +220,7 @@ test "a look is a claim, so the next claim waits" {
 test "a dwell that a look cuts short is made again on the same channel" {
   (is_cut_short, heard_at) = each((false, 5_400ms), (true, 7_400ms))
   astray = Transmitter { ..second, frequency: 402_712_000, period: 2s, on_at: 1_400ms }
-  var tuner = Tuner(), sky = Sky(Scenario { transmitters: [astray] })
+  var tuner = Tuner(), sky = sky_of([astray])
   tuner.follow(Balloon { id: 2, near: second.frequency })
   expect fly(edit tuner, edit sky, 4_500ms) == []
   if is_cut_short {
@@ -224,7 +232,8 @@ test "a dwell that a look cuts short is made again on the same channel" {
 }
 
 test "looks are spaced by the measured period, if that's above the longest period" {
-  var (tuner, sky) = start([first, Transmitter { ..second, period: 3s, off_at: 100s }])
+  var (tuner, sky) =
+    start_with_defaults([first, Transmitter { ..second, period: 3s, off_at: 100s }])
   var heard = fly(edit tuner, edit sky, 150_500ms)
   heard.append(record_and_point(edit tuner, edit sky, 250s, 1s, [(2, nowhere)]).packets)
   expect unheard(heard, 1, 150, 250) == [151, 152, 153, 181, 182, 183, 211, 212, 213, 241, 242, 243]
@@ -233,7 +242,8 @@ test "looks are spaced by the measured period, if that's above the longest perio
 // The second look has to wait for balloon 1, so balloon 3 is found on its turn at the search.
 test "a balloon with no period is taken to have lost a burst to a look" {
   slow = Transmitter { ..first, period: 10s }
-  var tuner = following([slow]), sky = Sky(Scenario { transmitters: [slow, third] })
+  var tuner = following_with_own_periods([slow])
+  var sky = sky_of([slow, third])
   _ = fly(edit tuner, edit sky, 1s)
   tuner.follow(Balloon { id: 2, near: second.frequency })
   tuner.follow(Balloon { id: 3, near: 404_000_000 })
@@ -246,8 +256,8 @@ test "a balloon with no period is taken to have lost a burst to a look" {
 test "looks don't cut short the same claim twice" {
   set_time_limit(120s)
   hidden = Transmitter { ..third, period: 30s, on_at: 50_100ms }
-  var tuner = Tuner(), sky = Sky(Scenario { transmitters: [first, hidden] })
-  tuner.follow(Balloon { id: 1, near: first.frequency })
+  var tuner = following_with_defaults([first])
+  var sky = sky_of([first, hidden])
   _ = fly(edit tuner, edit sky, 10s)
   tuner.follow(Balloon { id: 2, near: second.frequency })
   tuner.follow(Balloon { id: 3, near: hidden.frequency, longest_period: 30s })

@@ -1,13 +1,13 @@
-import ../flight { fly, listen, record, sequences, start }
+import ../flight { fly, listen, record, sequences, sky_of, start_with_defaults }
 import ../radio { Frequency, Radio }
-import ../sky { Scenario, Sky, Transmitter }
+import ../sky { Transmitter }
 import ../tuner { Balloon, State, Tuner }
 import ./fixtures { Accident, fade, first, mishaps_of, second, spaced }
 import ./spy { Spy }
 
 test "a balloon is announced lost at once, each time that it goes missing" {
   fades = [10s, 30s].map(from => fade(1, from, from + 10s))
-  var (tuner, sky) = start([first], fades)
+  var (tuner, sky) = start_with_defaults([first], fades)
   log = record(edit tuner, edit sky, 50s)
   expect log.said() == [:lost(1), :lost(1)]
   expect 14_150ms < log.notices[0].at < 14_170ms and 34_150ms < log.notices[1].at < 34_170ms
@@ -15,14 +15,14 @@ test "a balloon is announced lost at once, each time that it goes missing" {
 
 test "a balloon that was heard just once is announced lost, and one that never was isn't" {
   var (tuner, sky) =
-    start([Transmitter { ..first, off_at: 1s }, Transmitter { ..second, on_at: 1h }])
+    start_with_defaults([Transmitter { ..first, off_at: 1s }, Transmitter { ..second, on_at: 1h }])
   expect record(edit tuner, edit sky, 1m).said() == [:lost(1)]
 }
 
 // These come as near as they can without a conflict, by the time that the window has widened.
 test "a loss costs no packet, even if the program works for 45 ms after the notice" {
   dying = Transmitter { ..second, on_at: 1ms * each(0, 10, 20, 30, 175, 185), off_at: 20s }
-  var (tuner, sky) = start([first, dying])
+  var (tuner, sky) = start_with_defaults([first, dying])
   _ = fly(edit tuner, edit sky, 20s)
   log = record(edit tuner, edit sky, 26s, work: each(0ms, 45ms))
   expect log.said() == [:lost(2)] and sequences(log.packets, 1) == [20, 21, 22, 23, 24, 25]
@@ -57,7 +57,7 @@ test "whatever happens, the notices tell each change just once, and each ending 
   })
 
   mishaps = mishaps_of(accidents, ids: [0, 1, 2], within: 16s, longest: 4s)
-  var tuner = Tuner(), spy = Spy(Sky(Scenario { transmitters, mishaps }))
+  var tuner = Tuner(), spy = Spy(sky_of(transmitters, mishaps))
   var beliefs = [Belief { state: :never_heard, since: 0s }; 3]
   for each in balloons { tuner.follow(each) }
   for round in 0..60 {

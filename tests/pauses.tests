@@ -1,5 +1,5 @@
 // What a program can rely on if it works between calls of `listen`, as README.md words it.
-import ../flight { fly, fly_and_work, listen, record, sequences, start }
+import ../flight { fly, fly_and_work, listen, record, sequences, start_with_defaults }
 import ../sky { Sky, Transmitter }
 import ../tuner { Missed, Reception, Tuner }
 import ./fixtures { first, second, spaced }
@@ -97,7 +97,7 @@ fn pair(second_on_at: Duration) -> List<Transmitter> {
 
 test "work after one balloon's packet doesn't starve the next" {
   (on_at, timeout, work) = each((400ms, 5s, 250ms), (180ms, 5s, 40ms), (155ms, 1s, 5ms))
-  var (tuner, sky) = start(pair(on_at))
+  var (tuner, sky) = start_with_defaults(pair(on_at))
   _ = fly(edit tuner, edit sky, 60s)
   heard =
     fly_and_work(edit tuner, edit sky, 360s, timeout, work).filter(each => each.sent_at < 360s)
@@ -180,7 +180,7 @@ test "a brief pause after a timeout only costs a burst if it holds up the packet
 test "after a pause of hours, a dead balloon only keeps another waiting for five periods" {
   var transmitters = pair(400ms)
   transmitters[0].off_at = 60s
-  var (tuner, sky) = start(transmitters)
+  var (tuner, sky) = start_with_defaults(transmitters)
   _ = fly(edit tuner, edit sky, 60s)
   sky.pass(2h)
   log = record(edit tuner, edit sky, sky.time + 7s)
@@ -190,7 +190,7 @@ test "after a pause of hours, a dead balloon only keeps another waiting for five
 test "45 ms of work costs nothing between balloons that overhear each other" {
   var transmitters = pair(1ms * each(152, 155, 160, 170, 195))
   transmitters[1].frequency = transmitters[0].frequency + each(0, 2_000, 600_000, -600_000)
-  var (tuner, sky) = start(transmitters)
+  var (tuner, sky) = start_with_defaults(transmitters)
   _ = fly(edit tuner, edit sky, 60s)
   var busy_tuner = copy tuner, busy_sky = copy sky
   for _ in 0..20 {

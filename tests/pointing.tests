@@ -1,5 +1,8 @@
 // A program can point the search for a missing or never-heard balloon at a frequency.
-import ../flight { fly, record, senders, sequences, start, start_giving_up }
+import ../flight {
+  fly, following_with_defaults, record, senders, sequences, sky_of, start_giving_up,
+  start_with_defaults,
+}
 import ../sky { Scenario, Sky, Transmitter }
 import ../tuner { Balloon, Identity, PointingRefused, Reception, Tuner }
 import ./fixtures { dead_second, fade, first, moved_second, nowhere, second, third }
@@ -16,7 +19,7 @@ fn expect_to_give(edit tuner: Tuner, edit sky: Sky, sender: Transmitter, by: Dur
 }
 
 test "a balloon that restarted far away is heard where it's pointed, and keeps its report" {
-  var (tuner, sky) = start([first, dead_second, moved_second])
+  var (tuner, sky) = start_with_defaults([first, dead_second, moved_second])
   _ = record(edit tuner, edit sky, 150s)
   tuner.point(2, 403_000_000)
   expect found_by(edit tuner, edit sky, 2, 153s).restarted
@@ -26,15 +29,16 @@ test "a balloon that restarted far away is heard where it's pointed, and keeps i
 }
 
 test "so is one that restarted in step with another" {
-  var (tuner, sky) = start([first, dead_second, Transmitter { ..moved_second, on_at: 130_110ms }])
+  var (tuner, sky) =
+    start_with_defaults([first, dead_second, Transmitter { ..moved_second, on_at: 130_110ms }])
   _ = record(edit tuner, edit sky, 150s)
   tuner.point(2, 403_000_000)
   expect found_by(edit tuner, edit sky, 2, 155s).restarted
 }
 
 test "a balloon that was followed in the wrong place is heard where it's pointed" {
-  var (tuner, _) = start([first, second])
-  var sky = Sky(Scenario { transmitters: [first, second, third] })
+  var tuner = following_with_defaults([first, second])
+  var sky = sky_of([first, second, third])
   tuner.follow(Balloon { id: 3, near: 404_400_000 })
   _ = record(edit tuner, edit sky, 60s)
   expect tuner.report(3)?.state == :never_heard
@@ -55,7 +59,7 @@ test "pointing doesn't put off giving up, and is refused once the flight has end
 }
 
 test "pointing is refused for a balloon that's tracked or isn't followed, and costs nothing" {
-  var (tuner, sky) = start([first, second])
+  var (tuner, sky) = start_with_defaults([first, second])
   _ = record(edit tuner, edit sky, 50s)
   expect tuner.point(1, 403_000_000) fails PointingRefused.tracked(1)
   expect tuner.point(9, 403_000_000) fails PointingRefused.not_followed(9)
@@ -83,7 +87,7 @@ test "a refusal says why" {
 }
 
 test "each pointing has a look of one longest period, and the bursts in it are conflicts" {
-  var (tuner, sky) = start([first, dead_second])
+  var (tuner, sky) = start_with_defaults([first, dead_second])
   for at in [105, 126, 147] {
     _ = fly(edit tuner, edit sky, 1s * at + 500ms)
     tuner.point(2, nowhere)
@@ -94,10 +98,8 @@ test "each pointing has a look of one longest period, and the bursts in it are c
 
 test "a look takes the receiver even from a balloon that has been unheard for longer" {
   slow = Transmitter { ..third, period: 30s, on_at: 410ms }
-  var (tuner, _) = start([dead_second])
-  var sky = Sky(Scenario {
-    transmitters: [slow, dead_second, Transmitter { ..moved_second, on_at: 110_400ms }],
-  })
+  var tuner = following_with_defaults([dead_second])
+  var sky = sky_of([slow, dead_second, Transmitter { ..moved_second, on_at: 110_400ms }])
 
   tuner.follow(Balloon { id: 3, near: slow.frequency, longest_period: 30s })
   _ = fly(edit tuner, edit sky, 120s)
@@ -110,15 +112,15 @@ test "a look takes the receiver even from a balloon that has been unheard for lo
 // Both of the old times are in step with the new one.
 test "a look takes the receiver from every watch" {
   also_dead = Transmitter { ..third, on_at: 400ms, off_at: 100s }
-  var (tuner, sky) = start([dead_second, also_dead, moved_second])
+  var (tuner, sky) = start_with_defaults([dead_second, also_dead, moved_second])
   _ = fly(edit tuner, edit sky, 1s * each(150..154))
   tuner.point(2, moved_second.frequency)
   expect senders(fly(edit tuner, edit sky, sky.time + 1s)) == [2]
 }
 
 test "a look ends when its balloon is heard, is forgotten or has ended" {
-  var tuner = Tuner(), sky = Sky(Scenario { transmitters: [first, second] })
-  tuner.follow(Balloon { id: 1, near: first.frequency })
+  var tuner = following_with_defaults([first])
+  var sky = sky_of([first, second])
   _ = fly(edit tuner, edit sky, 10_200ms)
   (id, give_up_after) = each((u16(2), 1h), (u16(3), 1h), (u16(4), 1s))
   tuner.follow(Balloon { id, near: nowhere, longest_period: 1m, give_up_after })
@@ -129,7 +131,7 @@ test "a look ends when its balloon is heard, is forgotten or has ended" {
 }
 
 test "a pointing is forgotten with its balloon" {
-  var (tuner, sky) = start([first, dead_second])
+  var (tuner, sky) = start_with_defaults([first, dead_second])
   _ = fly(edit tuner, edit sky, 110s)
   tuner.point(2, nowhere)
   expect tuner.forget(2)
@@ -140,8 +142,8 @@ test "a pointing is forgotten with its balloon" {
 // Follows balloons 2 and 3 in the wrong place. Both send in step with balloon 1.
 fn hidden_pair() -> (Tuner, Sky) {
   hidden = [second, third].map(each => Transmitter { ..each, on_at: first.on_at })
-  var (tuner, _) = start([first])
-  var sky = Sky(Scenario { transmitters: [first] + hidden })
+  var tuner = following_with_defaults([first])
+  var sky = sky_of([first] + hidden)
   _ = fly(edit tuner, edit sky, 10_500ms)
   for each in hidden {
     tuner.follow(Balloon { id: each.id, near: nowhere }) catch e { panic("{e}") }
@@ -177,7 +179,8 @@ test "balloons that are pointed together each have one look, and the first keeps
 // The look tunes from above with the low filter, unless another way has worked for this balloon.
 test "a balloon that's pointed at its mirror is given its real frequency" {
   (off_at, mirror) = each((0s, -600_000), (100s, 900_000))
-  var (tuner, sky) = start([first, Transmitter { ..dead_second, off_at }, moved_second])
+  var (tuner, sky) =
+    start_with_defaults([first, Transmitter { ..dead_second, off_at }, moved_second])
   _ = fly(edit tuner, edit sky, 150s)
   tuner.point(2, moved_second.frequency + mirror)
   expect found_by(edit tuner, edit sky, 2, 151s).frequency is none
@@ -185,7 +188,7 @@ test "a balloon that's pointed at its mirror is given its real frequency" {
 }
 
 test "the search goes on around a tip that's a little out" {
-  var (tuner, sky) = start([first, dead_second, moved_second])
+  var (tuner, sky) = start_with_defaults([first, dead_second, moved_second])
   _ = record(edit tuner, edit sky, 150s)
   tuner.point(2, 403_030_000)
   expect found_by(edit tuner, edit sky, 2, 240s).restarted
@@ -195,7 +198,8 @@ test "the search goes on around a tip that's a little out" {
 test "a wrong tip doesn't stop the watch, and only lasts until the next packet" {
   again = Transmitter { id: 2, frequency: 402_730_000, on_at: 830_400ms }
   fading = fade(2, 100s, 690s)
-  var (tuner, sky) = start([first, Transmitter { ..second, off_at: 800s }, again], [fading])
+  var (tuner, sky) =
+    start_with_defaults([first, Transmitter { ..second, off_at: 800s }, again], [fading])
   expect record(edit tuner, edit sky, 150s).said() == [:lost(2)]
   tuner.point(2, nowhere)
   early = record(edit tuner, edit sky, 200s)
@@ -207,8 +211,11 @@ test "a wrong tip doesn't stop the watch, and only lasts until the next packet" 
 }
 
 test "a second tip replaces the first, for a balloon that was lost or was never heard" {
-  var (tuner, sky) =
-    start([first, Transmitter { ..dead_second, off_at: each(0s, 100s) }, moved_second])
+  var (tuner, sky) = start_with_defaults([
+    first,
+    Transmitter { ..dead_second, off_at: each(0s, 100s) },
+    moved_second,
+  ])
   _ = fly(edit tuner, edit sky, 150s)
   tuner.point(2, nowhere)
   expect not senders(fly(edit tuner, edit sky, 200s)).has(2)
@@ -218,7 +225,7 @@ test "a second tip replaces the first, for a balloon that was lost or was never 
 
 test "a look and the search after it are extra to the one packet in fifty" {
   set_time_limit(120s)
-  var (tuner, sky) = start([first, dead_second])
+  var (tuner, sky) = start_with_defaults([first, dead_second])
   _ = fly(edit tuner, edit sky, 110_500ms)
   var heard = 0
   for _ in 0..50 {

@@ -1,13 +1,13 @@
 // The search is rationed for a balloon that's watched, or was last heard over ten minutes ago.
-import ../flight { fly, following, record, sequences, start }
-import ../sky { Scenario, Sky, Transmitter }
+import ../flight { fly, following_with_own_periods, record, sequences, sky_of, start_with_defaults }
+import ../sky { Transmitter }
 import ../tuner { Balloon, Heard }
 import ./fixtures { dead_second, dead_third, fade, first, second, spaced, third }
 
 test "dead balloons together cost another one packet in fifty" {
   set_time_limit(120s)
   dead = [dead_second, dead_third].first_items(each(1, 2))
-  var (tuner, sky) = start([first] + dead)
+  var (tuner, sky) = start_with_defaults([first] + dead)
   log = record(edit tuner, edit sky, 3_710s)
   expect log.said() == dead.map(each => Heard.lost(each.id))
     and dead.all(each => tuner.is_missing(each.id))
@@ -17,7 +17,8 @@ test "dead balloons together cost another one packet in fifty" {
 test "a balloon that restarts while it's watched is found, on another channel or in step" {
   (on_at, frequency, heard_by) =
     each((130_400ms, 402_730_000, 190s), (130_110ms, 402_700_000, 310s))
-  var (tuner, sky) = start([first, dead_second, Transmitter { id: 2, frequency, on_at }])
+  var (tuner, sky) =
+    start_with_defaults([first, dead_second, Transmitter { id: 2, frequency, on_at }])
   _ = fly(edit tuner, edit sky, on_at)
   found = fly(edit tuner, edit sky, heard_by).first_where(each => each.packet.id == 2)
   expect found?.restarted == true
@@ -45,7 +46,8 @@ test "whatever the periods, a rationed search never has more than one packet in 
     off_at: 60s,
   })
 
-  var tuner = following([live]), sky = Sky(Scenario { transmitters: [live] + others })
+  var tuner = following_with_own_periods([live])
+  var sky = sky_of([live] + others)
   for each in others {
     tuner.follow(Balloon {
       id: each.id,
@@ -73,7 +75,8 @@ test "whatever the periods, a rationed search never has more than one packet in 
 // Balloon 2 comes back in step with balloon 1, while balloon 3 stays dead if it flew at all.
 fn minutes_to_find(back_at: Duration, moved: Int, with_third: Bool) -> Int {
   again = Transmitter { id: 2, frequency: second.frequency + moved, on_at: back_at + 110ms }
-  var (tuner, sky) = start([first, dead_second, again] + [dead_third].first_items(Int(with_third)))
+  var (tuner, sky) =
+    start_with_defaults([first, dead_second, again] + [dead_third].first_items(Int(with_third)))
   _ = fly(edit tuner, edit sky, back_at)
   var minutes = 0
   while tuner.is_missing(2) and minutes < 300 {
@@ -103,7 +106,7 @@ test "one that moves beyond its spread is found too" {
 
 test "dead balloons don't hold up the learning of a new one's period" {
   launched = Transmitter { ..first, on_at: 120_100ms }
-  var (tuner, sky) = start([launched, dead_second, dead_third])
+  var (tuner, sky) = start_with_defaults([launched, dead_second, dead_third])
   expect tuner.forget(1)
   _ = fly(edit tuner, edit sky, 120s + 1s * each(0..5))
   tuner.follow(Balloon { id: 1, near: first.frequency })
@@ -113,7 +116,7 @@ test "dead balloons don't hold up the learning of a new one's period" {
 
 // With nobody else to pay for it, the dead balloon's eighth dwell claims a long time.
 test "a claim that's under way doesn't silence a balloon that's found" {
-  var (tuner, sky) = start([first, dead_second], [fade(1, 100s, 10s * each(25..32))])
+  var (tuner, sky) = start_with_defaults([first, dead_second], [fade(1, 100s, 10s * each(25..32))])
   expect tuner.forget(2)
   tuner.follow(Balloon { id: 2, near: second.frequency, longest_period: 20s })
   heard = fly(edit tuner, edit sky, 400s).filter(each => each.sent_at > 110s)
@@ -123,7 +126,7 @@ test "a claim that's under way doesn't silence a balloon that's found" {
 // The later one begins in the block that ends the earlier one's packet, so it's only just caught.
 test "a rationed search doesn't keep a balloon from being caught just after another" {
   behind = Transmitter { ..third, on_at: 100ms + 1ms * each(52, 53, 54) }
-  var (tuner, sky) = start([first, dead_second, behind])
+  var (tuner, sky) = start_with_defaults([first, dead_second, behind])
   _ = fly(edit tuner, edit sky, 110s)
   heard = fly(edit tuner, edit sky, 1_610s)
   expect sequences(heard, 1).size >= 1_470 and sequences(heard, 3).size >= 1_470

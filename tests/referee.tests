@@ -1,7 +1,7 @@
 // Holds a whole flight to the conflict rule, as NOTES.md words it. It works from what the balloons
 // really sent and what `listen` returned, and shares no code or constants with the driver.
-import ../flight { fly, following }
-import ../sky { Scenario, Sky, Transmitter }
+import ../flight { fly, start_with_own_periods }
+import ../sky { Sky, Transmitter }
 import ../tuner { Identity, Reception, Tuner }
 import ./fixtures { spaced }
 
@@ -29,7 +29,7 @@ pub data Flight { transmitters: List<Transmitter>, found_at: Duration, heard: Li
 
 // Flies until every balloon has been found.
 pub fn take_off(transmitters: List<Transmitter>) -> (Flight, Tuner, Sky) {
-  var tuner = following(transmitters), sky = Sky(Scenario { transmitters })
+  var (tuner, sky) = start_with_own_periods(transmitters)
   var heard = List<Reception>()
   while transmitters.any(
     each => tuner.is_missing(each.id) or tuner.track(each.id)?.period is none

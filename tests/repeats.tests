@@ -1,27 +1,33 @@
 // A tip within the balloon's spread of the one before, with no packet between, is a repeat.
-import ../flight { fly, following, record_and_point, senders, start }
-import ../sky { Scenario, Sky, Transmitter }
+import ../flight {
+  fly, following_with_own_periods, record_and_point, senders, sky_of, start_with_defaults,
+}
+import ../sky { Transmitter }
 import ../tuner { Balloon }
 import ./fixtures { dead_second, first, jam, moved_second }
 
 // Balloon 1 sends at the same time, on the mirror of the first look.
 test "repeating a right tip finds a balloon whose mirror is busy" {
-  var (tuner, sky) =
-    start([first, dead_second, Transmitter { id: 2, frequency: 402_100_000, on_at: 130_110ms }])
+  var (tuner, sky) = start_with_defaults([
+    first,
+    dead_second,
+    Transmitter { id: 2, frequency: 402_100_000, on_at: 130_110ms },
+  ])
   _ = fly(edit tuner, edit sky, 150s)
   expect senders(record_and_point(edit tuner, edit sky, 280s, 1m, [(2, 402_100_000)]).packets)
     .has(2)
 }
 
 test "it does so for a balloon that was never heard too" {
-  var (tuner, sky) = start([first, Transmitter { id: 2, frequency: 400_600_000, on_at: 20_100ms }])
+  var (tuner, sky) =
+    start_with_defaults([first, Transmitter { id: 2, frequency: 400_600_000, on_at: 20_100ms }])
   _ = fly(edit tuner, edit sky, 20s)
   expect senders(record_and_point(edit tuner, edit sky, 85s, 30s, [(2, 400_600_000)]).packets)
     .has(2)
 }
 
 test "the search goes on around tips that are a little out, and keep coming" {
-  var (tuner, sky) = start([first, dead_second, moved_second])
+  var (tuner, sky) = start_with_defaults([first, dead_second, moved_second])
   _ = fly(edit tuner, edit sky, 150s)
   for round in 0..9 {
     _ = record_and_point(edit tuner, edit sky, 160s + 10s * round, 10s, [
@@ -58,8 +64,8 @@ test "however a tip is repeated, the search finds a balloon that's within its sp
   mirrors: List<Int> = [-900_000, -600_000, 600_000, 900_000]
   mishaps = [jammed].filter_map(way => jam(sought.frequency + mirrors[try way], 0s, 1h))
 
-  var tuner = following([live])
-  var sky = Sky(Scenario { transmitters: [live, before, sought], mishaps })
+  var tuner = following_with_own_periods([live])
+  var sky = sky_of([live, before, sought], mishaps)
   tuner.follow(Balloon { id: 2, near: before.frequency, spread, longest_period: 200ms })
   _ = fly(edit tuner, edit sky, 10s)
 

@@ -1,10 +1,10 @@
-import ../flight { fly, missed_by, start }
+import ../flight { fly, missed_by, start_with_defaults }
 import ../sky { Transmitter }
 import ../tuner { Balloon, Identity, Reception, Report, Totals }
 import ./fixtures { Accident, first, mishaps_of, second }
 
 test "a report has each time once there is one, and goes when its balloon is forgotten" {
-  var (tuner, sky) = start([Transmitter { ..first, off_at: 2s }])
+  var (tuner, sky) = start_with_defaults([Transmitter { ..first, off_at: 2s }])
   expect tuner.report(1) == Report { state: :never_heard, totals: Totals {} }
   expect tuner.report(2) is none
 
@@ -46,7 +46,8 @@ test "through accidents and a restart, a report adds up the packets that were re
   set_time_limit(120s)
   mishaps = mishaps_of(accidents, ids: [1, 2])
   again = Transmitter { ..second, on_at: 10s + 1ms * off_for }
-  var (tuner, sky) = start([first, Transmitter { ..second, off_at: 10s }, again], mishaps)
+  var (tuner, sky) =
+    start_with_defaults([first, Transmitter { ..second, off_at: 10s }, again], mishaps)
   var heard = List<Reception>()
   while sky.time < 35s {
     heard.append(fly(edit tuner, edit sky, sky.time + 700ms))

@@ -1,14 +1,14 @@
 // A restart doesn't show in the sequence numbers if the balloon has counted past its old number by
 // the time it's found again.
-import ../flight { fly, following, listen, missed_by, start }
-import ../sky { Scenario, Sky, Transmitter }
+import ../flight { fly, following_with_own_periods, listen, missed_by, sky_of, start_with_defaults }
+import ../sky { Transmitter }
 import ../tuner { Missed }
 import ./fixtures { fade, first }
 
 test "a restart is reported even if the balloon has counted past its old number" {
   before = Transmitter { ..first, off_at: 5s }
   after = Transmitter { ..first, on_at: 10_400ms }
-  var (tuner, sky) = start([before, after], [fade(1, 10s, 30s)])
+  var (tuner, sky) = start_with_defaults([before, after], [fade(1, 10s, 30s)])
   expect fly(edit tuner, edit sky, 30s).last()?.packet.sequence == 4
   heard = fly(edit tuner, edit sky, 90s)
   expect heard[0].packet.sequence == 20 and heard[0].missed == Missed { unwatched: 20 }
@@ -19,7 +19,8 @@ test "a restart is reported even if the balloon has counted past its old number"
 test "a balloon that's restarted on its own mirror isn't taken to have stayed" {
   before = Transmitter { ..first, off_at: 5s }
   after = Transmitter { id: 1, frequency: 401_800_000, on_at: 20_400ms }
-  var tuner = following([before]), sky = Sky(Scenario { transmitters: [before, after] })
+  var tuner = following_with_own_periods([before])
+  var sky = sky_of([before, after])
   _ = fly(edit tuner, edit sky, 20s)
   sky.pass(10s)
 
@@ -51,7 +52,8 @@ test "after any restart, a balloon is only ever given its real frequency" (
   on_at = off_at + 1ms * restart.off_for
   after = Transmitter { id: 1, frequency: before.frequency + moved, period, on_at }
 
-  var tuner = following([before]), sky = Sky(Scenario { transmitters: [before, after] })
+  var tuner = following_with_own_periods([before])
+  var sky = sky_of([before, after])
   expect fly(edit tuner, edit sky, off_at).last()?.frequency is not none
   sky.pass(1ms * (restart.off_for + restart.unwatched_for))
   while listen(edit tuner, edit sky, 1s)?.frequency is none { expect sky.time < 5m }
@@ -67,7 +69,8 @@ test "a restart that keeps the period is reported once, and every burst since is
   off_at = period * restart.bursts
   before = Transmitter { id: 1, frequency: 402_200_000, period, on_at: 100ms, off_at }
   after = Transmitter { ..before, on_at: off_at + 1ms * restart.off_for, off_at: none }
-  var tuner = following([before]), sky = Sky(Scenario { transmitters: [before, after] })
+  var tuner = following_with_own_periods([before])
+  var sky = sky_of([before, after])
   expect not fly(edit tuner, edit sky, off_at).any(each => each.restarted)
   sky.pass(1ms * (restart.off_for + restart.unwatched_for))
   heard = fly(edit tuner, edit sky, sky.time + period * 20)

@@ -1,6 +1,9 @@
 // Restarts that each come within a minute of the one before are a run, as on a failing battery.
-import ../flight { fly, following, record, record_and_point, sequences, start, start_giving_up }
-import ../sky { Mishap, Scenario, Sky, Transmitter }
+import ../flight {
+  fly, following_with_defaults, following_with_own_periods, record, record_and_point, sequences,
+  sky_of, start_giving_up, start_with_defaults,
+}
+import ../sky { Mishap, Sky, Transmitter }
 import ../tuner { Balloon, Reception, Tuner }
 import ./fixtures { fade, first, second }
 
@@ -35,7 +38,7 @@ test "a balloon that faded is found again while another keeps restarting" {
 test "a balloon that keeps restarting leaves another its packets, and is still heard" {
   set_time_limit(120s)
   apart = each(1s, 3s, 10s)
-  var (tuner, sky) = start(failing_battery(apart) + [second])
+  var (tuner, sky) = start_with_defaults(failing_battery(apart) + [second])
   _ = fly(edit tuner, edit sky, 100s)
   heard = fly(edit tuner, edit sky, 1_000s)
   expect sequences(heard, 2).size >= 750
@@ -67,7 +70,8 @@ const healthy = Transmitter { ..second, period: 250ms }
 fn beside(failure: Failure, mishaps: List<Mishap> = []) -> (Tuner, Sky) {
   apart = 1ms * failure.apart
   transmitters = restarting(first, 10s, apart, 70s / apart + 2) + [healthy]
-  var tuner = following([healthy]), sky = Sky(Scenario { transmitters, mishaps })
+  var tuner = following_with_own_periods([healthy])
+  var sky = sky_of(transmitters, mishaps)
   tuner.follow(Balloon {
     id: 1,
     near: first.frequency,
@@ -125,7 +129,8 @@ test "however a balloon keeps restarting, it doesn't hold up another's watch" (
 
 test "a claim that began early in a run ends 10 s into it, and doesn't count as an attempt" {
   lives = restarting(first, 20s, 7s, 3).filter(each => each.off_at is not none)
-  var (tuner, _) = start([second]), sky = Sky(Scenario { transmitters: lives + [second] })
+  var tuner = following_with_defaults([second])
+  var sky = sky_of(lives + [second])
   tuner.follow(Balloon { id: 1, near: first.frequency, longest_period: 1m })
   _ = fly(edit tuner, edit sky, 28s)
   expect tuner.report(1)?.totals.restarts == 2
@@ -137,7 +142,7 @@ test "a claim that began early in a run ends 10 s into it, and doesn't count as 
 test "a balloon that has moved is still searched for while another keeps restarting" {
   moved = Transmitter { id: 2, frequency: second.frequency + 30_000, on_at: 60_400ms }
   failing = restarting(first, 10s, each(1s, 3s, 10s), 150)
-  var (tuner, sky) = start(failing + [Transmitter { ..second, off_at: 50s }, moved])
+  var (tuner, sky) = start_with_defaults(failing + [Transmitter { ..second, off_at: 50s }, moved])
   _ = fly(edit tuner, edit sky, 150s)
   expect tuner.report(2)?.totals.restarts == 1
 }
@@ -152,7 +157,7 @@ test "looks for a balloon that keeps restarting don't hold up another's watch" {
   })
 
   watched = Transmitter { ..second, period: 2s, on_at: 1_800ms }
-  var (tuner, sky) = start(lives + [watched], [fade(2, 20s, 50s)])
+  var (tuner, sky) = start_with_defaults(lives + [watched], [fade(2, 20s, 50s)])
   _ = fly(edit tuner, edit sky, 40s)
   log = record_and_point(edit tuner, edit sky, 60s, 10ms, [(1, first.frequency)])
   expect sequences(log.packets, 2) != []
@@ -162,7 +167,7 @@ test "in a run of restarts, even a claim of the search gives way to a watch" {
   set_time_limit(120s)
   lives = restarting(first, 100s, 1s, 31).filter(each => each.off_at is not none)
   until = 1s * each(150..=185)
-  var (tuner, sky) = start(lives + [second], [fade(2, 120s, until)])
+  var (tuner, sky) = start_with_defaults(lives + [second], [fade(2, 120s, until)])
   expect fly(edit tuner, edit sky, until + 2s)
     .any(each => each.packet.id == 2 and each.sent_at > until)
 }

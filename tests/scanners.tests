@@ -1,14 +1,15 @@
 // A program that passes on a scanner's sweeps points a balloon again and again.
 import ../flight {
-  fly, following, record, record_and_point, senders, sequences, start, start_giving_up,
+  fly, following_with_defaults, record, record_and_point, senders, sequences, sky_of,
+  start_giving_up, start_with_defaults, start_with_own_periods,
 }
 import ../radio { Frequency }
-import ../sky { Scenario, Sky, Transmitter }
+import ../sky { Transmitter }
 import ../tuner { Balloon, Identity, Tuner }
 import ./fixtures { dead_second, dead_third, fade, first, moved_second, nowhere, second }
 
 test "a dead balloon that's pointed every second leaves a live one most of its packets" {
-  var (tuner, sky) = start([first, dead_second])
+  var (tuner, sky) = start_with_defaults([first, dead_second])
   _ = fly(edit tuner, edit sky, 150s)
   log = record_and_point(edit tuner, edit sky, 450s, 1s, [(2, 403_000_000)])
   expect sequences(log.packets, 1).size >= 240
@@ -23,7 +24,7 @@ test "a balloon that faded is found again while another is pointed every second"
 }
 
 test "wrong tips every second don't stop a balloon's own watch" {
-  var (tuner, sky) = start([first, second], [fade(2, 100s, 200s)])
+  var (tuner, sky) = start_with_defaults([first, second], [fade(2, 100s, 200s)])
   _ = fly(edit tuner, edit sky, 150s)
   expect senders(record_and_point(edit tuner, edit sky, 206s, 1s, [(2, 403_000_000)]).packets)
     .has(2)
@@ -31,7 +32,8 @@ test "wrong tips every second don't stop a balloon's own watch" {
 
 test "looks that keep in step with a slow balloon leave it every second packet" {
   slow = Transmitter { ..first, period: 20s }
-  var (tuner, _) = start([dead_second]), sky = Sky(Scenario { transmitters: [slow, dead_second] })
+  var tuner = following_with_defaults([dead_second])
+  var sky = sky_of([slow, dead_second])
   tuner.follow(Balloon { id: 1, near: slow.frequency, longest_period: 20s })
   _ = fly(edit tuner, edit sky, 399s)
   log = record_and_point(edit tuner, edit sky, 999s, 1s, [(2, 403_000_000)])
@@ -39,7 +41,7 @@ test "looks that keep in step with a slow balloon leave it every second packet" 
 }
 
 test "two balloons that are pointed every second each have their looks" {
-  var (tuner, sky) = start([first, dead_second, moved_second, dead_third])
+  var (tuner, sky) = start_with_defaults([first, dead_second, moved_second, dead_third])
   _ = fly(edit tuner, edit sky, 150s)
   heard = record_and_point(edit tuner, edit sky, 750s, 1s, [(2, 403_000_000), (3, nowhere)]).packets
   expect heard.any(each => each.packet.id == 2 and each.sent_at < 160s)
@@ -49,7 +51,8 @@ test "two balloons that are pointed every second each have their looks" {
 test "a wrong tip can be corrected, even while its look is under way" {
   (on_at, corrected_at, by) =
     each((130_110ms, 150s, 152s), (130_110ms, 151s, 175s), (130_400ms, 151s, 165s))
-  var (tuner, sky) = start([first, dead_second, Transmitter { ..moved_second, on_at }])
+  var (tuner, sky) =
+    start_with_defaults([first, dead_second, Transmitter { ..moved_second, on_at }])
   _ = fly(edit tuner, edit sky, 150s)
   tuner.point(2, nowhere)
   _ = fly(edit tuner, edit sky, corrected_at)
@@ -81,7 +84,7 @@ test "however silent balloons are pointed, each takes one look in ten of its lon
 ) {
   set_time_limit(120s)
   live = Transmitter { ..first, period: 1ms * millis }
-  var tuner = following([live]), sky = Sky(Scenario { transmitters: [live] })
+  var (tuner, sky) = start_with_own_periods([live])
   _ = fly(edit tuner, edit sky, live.period * 3)
   tips = follow_silent(edit tuner, longests.map(each => 1ms * each))
   heard = record_and_point(edit tuner, edit sky, sky.time + 60s, 1ms * pace, tips).packets
@@ -114,7 +117,7 @@ test "however silent balloons are pointed, another is found after its launch or 
   sought = Transmitter { ..first, period, on_at: period * Int(phase) / 256 }
   fading = fade(1, if was_heard { period * 3 } else { 0s }, period * 12)
 
-  var tuner = following([sought]), sky = Sky(Scenario { transmitters: [sought], mishaps: [fading] })
+  var (tuner, sky) = start_with_own_periods([sought], [fading])
   _ = fly(edit tuner, edit sky, period * 10)
   tips = follow_silent(edit tuner, List.filled(silent, 200ms))
 

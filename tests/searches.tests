@@ -1,13 +1,16 @@
 // What the search for one balloon costs the others, and how soon it starts.
-import ../flight { fly, following, missed_by, sequences, start }
-import ../sky { Scenario, Sky, Transmitter }
+import ../flight {
+  fly, following_with_defaults, following_with_own_periods, missed_by, sequences, sky_of,
+  start_with_own_periods,
+}
+import ../sky { Transmitter }
 import ../tuner { Balloon }
 import ./fixtures { first, second }
 
 // Eight dwells of 2 s take 16.71 s.
 test "a balloon that sends in step with the search isn't silenced by it" {
   live = Transmitter { ..first, period: 16_710ms }
-  var tuner = following([live]), sky = Sky(Scenario { transmitters: [live] })
+  var (tuner, sky) = start_with_own_periods([live])
   _ = fly(edit tuner, edit sky, live.period * 3)
   tuner.follow(Balloon { id: 2, near: second.frequency })
   heard = fly(edit tuner, edit sky, live.period * 103)
@@ -27,7 +30,7 @@ test "the search never costs a slower balloon two bursts in a row" (beat: Beat) 
   dwell = longest_period * 65 / 64 + 56ms + 1us * beat.slip_micros
   period = dwell * each(8, beat.dwells)
   live = Transmitter { ..first, period }
-  var tuner = following([live]), sky = Sky(Scenario { transmitters: [live] })
+  var (tuner, sky) = start_with_own_periods([live])
   _ = fly(edit tuner, edit sky, period * 2 + period * Int(beat.phase) / 256)
   tuner.follow(Balloon { id: 2, near: second.frequency, longest_period })
   heard = fly(edit tuner, edit sky, sky.time + period * 12)
@@ -42,7 +45,8 @@ test "a search that has to wait for the others still gets its turn" {
     period: 200ms,
   })
 
-  var tuner = following(transmitters[..10]), sky = Sky(Scenario { transmitters })
+  var tuner = following_with_own_periods(transmitters[..10])
+  var sky = sky_of(transmitters)
   _ = fly(edit tuner, edit sky, 1m)
   for each in transmitters[10..] {
     tuner.follow(Balloon { id: each.id, near: each.frequency, longest_period: each.period })
@@ -54,7 +58,8 @@ test "a search that has to wait for the others still gets its turn" {
 
 test "a balloon is looked for as soon as it's followed" {
   slow = Transmitter { ..first, period: 1m }
-  var tuner = following([slow]), sky = Sky(Scenario { transmitters: [slow, second] })
+  var tuner = following_with_own_periods([slow])
+  var sky = sky_of([slow, second])
   _ = fly(edit tuner, edit sky, 125s)
   tuner.follow(Balloon { id: 2, near: second.frequency })
   expect sequences(fly(edit tuner, edit sky, 128s), 2) == [125, 126, 127]
@@ -62,7 +67,8 @@ test "a balloon is looked for as soon as it's followed" {
 
 test "a slow balloon that's heard once and dies silences another for one dwell" {
   dying = Transmitter { ..second, on_at: 30_500ms, off_at: 31s }
-  var (tuner, _) = start([first]), sky = Sky(Scenario { transmitters: [first, dying] })
+  var tuner = following_with_defaults([first])
+  var sky = sky_of([first, dying])
   var heard = fly(edit tuner, edit sky, 30s)
   tuner.follow(Balloon { id: 2, near: dying.frequency, longest_period: 1m })
   heard.append(fly(edit tuner, edit sky, 600s))
@@ -80,7 +86,8 @@ test "a balloon that's heard once and dies costs another under 10 s and one more
   set_time_limit(120s)
   on_at = 5_200ms + 3ms * Int(phase)
   dying = Transmitter { ..second, on_at, off_at: 6s }
-  var (tuner, _) = start([first]), sky = Sky(Scenario { transmitters: [first, dying] })
+  var tuner = following_with_defaults([first])
+  var sky = sky_of([first, dying])
   _ = fly(edit tuner, edit sky, 5s)
   tuner.follow(Balloon { id: 2, near: dying.frequency, longest_period: 1ms * longest })
   dwell = 1ms * longest * 65 / 64 + 60ms

@@ -1,6 +1,6 @@
 // The search keeps to its share beside balloons that send close together, and while the program
 // works after each packet.
-import ../flight { fly, record, sequences, start }
+import ../flight { fly, record, sequences, start_with_defaults }
 import ../sky { Transmitter }
 import ./fixtures { first, second, spaced, third }
 
@@ -9,7 +9,7 @@ test "a silent balloon only takes its share from two that send close together" {
   (on_at, work, off_at, least) =
     each((180ms, 40ms, 100s, 970), (180ms, 40ms, 0s, 850), (153ms, 0ms, 0s, 850))
   var (tuner, sky) =
-    start([first, Transmitter { ..second, on_at }, Transmitter { ..third, off_at }])
+    start_with_defaults([first, Transmitter { ..second, on_at }, Transmitter { ..third, off_at }])
   _ = fly(edit tuner, edit sky, 800s)
   heard = record(edit tuner, edit sky, 1_800s, work).packets
   expect sequences(heard, 1).size >= least and sequences(heard, 2).size >= least
@@ -36,7 +36,7 @@ test "however close the live balloons send, and whatever the work, a search keep
 
   off_at = if was_heard { 40s } else { 0s }
   silent = Transmitter { ..third, period: 500ms, on_at: 350ms, off_at }
-  var (tuner, sky) = start(live + [silent])
+  var (tuner, sky) = start_with_defaults(live + [silent])
   while sky.time < 45s or live.any(each => tuner.track(each.id)?.carrier is none) {
     expect sky.time < 10m
     _ = fly(edit tuner, edit sky, sky.time + 5s)

@@ -1,5 +1,8 @@
 // A missing balloon is watched where its track says that it should be.
-import ../flight { fly, missed_by, record, sequences, start, start_giving_up }
+import ../flight {
+  fly, following_with_defaults, missed_by, record, sequences, sky_of, start_giving_up,
+  start_with_defaults,
+}
 import ../radio { Radio }
 import ../sky { Mishap, Transmitter }
 import ../tuner { Balloon, Identity, Missed, Reception }
@@ -27,7 +30,8 @@ test "a balloon is heard within two bursts of a fade's end, which clears its cou
 }
 
 test "bursts that go by while the oscillator is unlocked are put down to that" {
-  var (tuner, sky) = start([first, second], [Mishap { trouble: :unlock, from: 100s, until: 160s }])
+  var (tuner, sky) =
+    start_with_defaults([first, second], [Mishap { trouble: :unlock, from: 100s, until: 160s }])
   log = record(edit tuner, edit sky, 162s)
   expect log.said() == [:lost(1), :lost(2)]
   for id in [first.id, second.id] {
@@ -42,14 +46,14 @@ test "a watched balloon's damaged packets are counted" {
     until: 20_440ms + 1s * i,
   })
 
-  var (tuner, sky) = start([second], crackles + [fade(2, 10s, 20s)])
+  var (tuner, sky) = start_with_defaults([second], crackles + [fade(2, 10s, 20s)])
   missed = first_after(fly(edit tuner, edit sky, 32s), 2, 10s).missed
   expect missed.damaged >= 5 and missed.silent >= 7
   expect missed.damaged + missed.silent + missed.unwatched == missed.total()
 }
 
 test "a watched balloon's bursts are unwatched during a pause, and the watch then goes on" {
-  var (tuner, sky) = start([second], [fade(2, 10s, 60s)])
+  var (tuner, sky) = start_with_defaults([second], [fade(2, 10s, 60s)])
   _ = fly(edit tuner, edit sky, 15s)
   sky.pass(45s)
   expect fly(edit tuner, edit sky, 61s).map(each => each.missed)
@@ -65,7 +69,7 @@ test "the watch tunes each way in turn, so three jammed mirrors can't hide a bal
     .map(offset => jam(balloon.frequency + offset, 20s, 1h))
 
   // With so long a dwell, the search is no help.
-  var (tuner, sky) = start([balloon], jams + [fade(2, 10s, 40s)])
+  var (tuner, sky) = start_with_defaults([balloon], jams + [fade(2, 10s, 40s)])
   _ = fly(edit tuner, edit sky, 10s)
   tuner.follow(Balloon { id: 3, near: 405_000_000, longest_period: 1m })
   expect first_after(fly(edit tuner, edit sky, 48s), 2, 40s).missed.silent >= 17
@@ -78,14 +82,14 @@ test "watched balloons whose bursts overlap take turns" {
 
   // Only the last comes back.
   fades = together.map(each => fade(each.id, 60s, if each.id == count - 1 { 200s } else { 1h }))
-  var (tuner, sky) = start(together, fades)
+  var (tuner, sky) = start_with_defaults(together, fades)
   found = first_after(fly(edit tuner, edit sky, 200s + 1s * count), u16(count - 1), 60s)
   expect (found.missed.silent - 5 - (140 - 5 * count) / count).abs() <= 1
   expect found.missed.silent + found.missed.conflict == found.missed.total()
 }
 
 test "the watch ends ten minutes after the latest packet" {
-  var (tuner, sky) = start([second], [fade(2, 10s, 1_000s)])
+  var (tuner, sky) = start_with_defaults([second], [fade(2, 10s, 1_000s)])
   missed = first_after(fly(edit tuner, edit sky, 1_010s), 2, 10s).missed
   expect missed.silent >= 300 and missed.unwatched >= 390
 }
@@ -102,15 +106,16 @@ test "a drifting balloon is heard within two bursts of a fade's end" (
   set_time_limit(120s)
   period = 1us * micros
   until = 30s + period * bursts
-  var (tuner, sky) = start([Transmitter { ..second, period, drift }], [fade(2, 30s, until)])
+  var (tuner, sky) =
+    start_with_defaults([Transmitter { ..second, period, drift }], [fade(2, 30s, until)])
   found = first_after(fly(edit tuner, edit sky, until + period * 2 + 60ms), 2, 31s)
   expect 2 * found.missed.silent >= found.missed.total()
 }
 
 test "a watch doesn't hide a balloon that's launched in step with it" {
   launched = Transmitter { ..first, on_at: 30_400ms }
-  var (tuner, _) = start([second])
-  var (_, sky) = start([launched, Transmitter { ..second, off_at: 10s }])
+  var tuner = following_with_defaults([second])
+  var sky = sky_of([launched, Transmitter { ..second, off_at: 10s }])
   _ = fly(edit tuner, edit sky, 30s + 1s * each(0..4))
   tuner.follow(Balloon { id: 1, near: launched.frequency })
   expect sequences(fly(edit tuner, edit sky, sky.time + 10s), 1).size >= 5
@@ -118,7 +123,7 @@ test "a watch doesn't hide a balloon that's launched in step with it" {
 
 test "a watch takes one in eight of the bursts that overlap another balloon's" {
   in_step = Transmitter { ..second, on_at: 1ms * each(120, 100, 80, 55, 145) }
-  var (tuner, sky) = start([first, in_step], [fade(2, 100s, 400s)])
+  var (tuner, sky) = start_with_defaults([first, in_step], [fade(2, 100s, 400s)])
   heard = fly(edit tuner, edit sky, 412s)
   missed = first_after(heard, 2, 100s).missed
   expect missed.silent >= 30 and missed.conflict >= 200
@@ -135,7 +140,7 @@ test "beside any other balloon, the right bursts are watched and each gets its t
   set_time_limit(120s)
   faded = Transmitter { ..second, period: 1ms * watched }
   live = Transmitter { ..first, period: 1ms * other, on_at: 3ms * Int(phase) }
-  var (tuner, sky) = start([live, faded], [fade(2, 20s, 60s)])
+  var (tuner, sky) = start_with_defaults([live, faded], [fade(2, 20s, 60s)])
   last = fly(edit tuner, edit sky, 20_100ms).last_where(each => each.packet.id == 2)
     else panic("it has had time to be found")
   var spy = Spy(sky), heard = List<Reception>(), lost_at = 1h
