@@ -1,12 +1,14 @@
-// When the look that follows a pointing begins, and what it does to whatever had the receiver.
+// The look that follows a pointing: when it begins, how long it lasts and what it costs the others.
 import ../flight {
   fly, following_with_defaults, following_with_own_periods, record_and_point, senders, sequences,
-  sky_of, start_with_defaults, start_with_own_periods, unheard,
+  sky_of, start_giving_up, start_with_defaults, start_with_own_periods, unheard,
 }
 import ../radio { Frequency, Radio }
-import ../sky { Transmitter }
-import ../tuner { Balloon, Missed, Tuner }
-import ./fixtures { fade, first, jam, nowhere, second, spaced, third }
+import ../sky { Sky, Transmitter }
+import ../tuner { Balloon, Identity, Missed, Tuner }
+import ./fixtures {
+  dead_second, dead_third, fade, first, jam, moved_second, nowhere, second, spaced, third,
+}
 import ./spy { Spy }
 
 const short_lived = Transmitter { ..second, off_at: 20s }
@@ -263,4 +265,211 @@ test "looks don't cut short the same claim twice" {
   tuner.follow(Balloon { id: 3, near: hidden.frequency, longest_period: 30s })
   heard = record_and_point(edit tuner, edit sky, 780s, 1s, [(2, nowhere)]).packets
   expect heard.first_where(each => each.packet.id == 3)?.sent_at == 770_100ms
+}
+
+// How long a look lasts, what it takes the receiver from, and the order of looks.
+
+test "each pointing has a look of one longest period, and the bursts in it are conflicts" {
+  var (tuner, sky) = start_with_defaults([first, dead_second])
+  for at in [105, 126, 147] {
+    _ = fly(edit tuner, edit sky, 1s * at + 500ms)
+    tuner.point(2, nowhere)
+    heard = fly(edit tuner, edit sky, 1s * at + 5_500ms)
+    expect sequences(heard, 1) == [at + 3, at + 4, at + 5] and heard[0].missed.conflict == 2
+  }
+}
+
+test "a look takes the receiver even from a balloon that has been unheard for longer" {
+  slow = Transmitter { ..third, period: 30s, on_at: 410ms }
+  var tuner = following_with_defaults([dead_second])
+  var sky = sky_of([slow, dead_second, Transmitter { ..moved_second, on_at: 110_400ms }])
+
+  tuner.follow(Balloon { id: 3, near: slow.frequency, longest_period: 30s })
+  _ = fly(edit tuner, edit sky, 120s)
+  expect tuner.track(3)?.period == 30s and tuner.track(3)?.heard_at == 90_410ms
+  expect tuner.report(2)?.state == :missing and tuner.track(2)?.heard_at == 99_400ms
+  tuner.point(2, moved_second.frequency)
+  expect senders(fly(edit tuner, edit sky, 121s)) == [2]
+}
+
+// Both of the old times are in step with the new one.
+test "a look takes the receiver from every watch" {
+  also_dead = Transmitter { ..third, on_at: 400ms, off_at: 100s }
+  var (tuner, sky) = start_with_defaults([dead_second, also_dead, moved_second])
+  _ = fly(edit tuner, edit sky, 1s * each(150..154))
+  tuner.point(2, moved_second.frequency)
+  expect senders(fly(edit tuner, edit sky, sky.time + 1s)) == [2]
+}
+
+test "a look ends when its balloon is heard, is forgotten or has ended" {
+  var tuner = following_with_defaults([first])
+  var sky = sky_of([first, second])
+  _ = fly(edit tuner, edit sky, 10_200ms)
+  (id, give_up_after) = each((u16(2), 1h), (u16(3), 1h), (u16(4), 1s))
+  tuner.follow(Balloon { id, near: nowhere, longest_period: 1m, give_up_after })
+  tuner.point(id, if id == 2 { second.frequency } else { nowhere })
+  _ = fly(edit tuner, edit sky, 11_500ms)
+  if id == 3 { expect tuner.forget(3) }
+  expect sequences(fly(edit tuner, edit sky, 15s), 1) == [12, 13, 14]
+}
+
+test "a look and the search after it are extra to the one packet in fifty" {
+  set_time_limit(120s)
+  var (tuner, sky) = start_with_defaults([first, dead_second])
+  _ = fly(edit tuner, edit sky, 110_500ms)
+  var heard = 0
+  for _ in 0..50 {
+    tuner.point(2, nowhere)
+    heard += fly(edit tuner, edit sky, sky.time + 20s).size
+  }
+
+  // The looks take 100 of the thousand, and the search has its share of the rest.
+  expect 900 - 900 / 50 <= heard <= 900 - 900 / 100
+}
+
+// Follows balloons 2 and 3 in the wrong place. Both send in step with balloon 1.
+fn hidden_pair() -> (Tuner, Sky) {
+  hidden = [second, third].map(each => Transmitter { ..each, on_at: first.on_at })
+  var tuner = following_with_defaults([first])
+  var sky = sky_of([first] + hidden)
+  _ = fly(edit tuner, edit sky, 10_500ms)
+  for each in hidden {
+    tuner.follow(Balloon { id: each.id, near: nowhere }) catch e { panic("{e}") }
+  }
+
+  (tuner, sky)
+}
+
+test "a look cuts short a search's dwell" {
+  var (tuner, sky) = hidden_pair()
+  expect fly(edit tuner, edit sky, 11s) == []
+  tuner.point(2, nowhere)
+  expect senders(fly(edit tuner, edit sky, 15s)) == [1, 1]
+}
+
+test "a pointing doesn't cut a look short, even its own balloon's" {
+  var (tuner, sky) = hidden_pair()
+  tuner.point(3, third.frequency)
+  expect fly(edit tuner, edit sky, 11s) == []
+  tuner.point(each(u16(2), u16(3)), nowhere)
+  expect senders(fly(edit tuner, edit sky, 12s)) == [3]
+}
+
+// The second look waits until balloon 1, which lost a burst to the first, has been heard.
+test "balloons that are pointed together each have one look, and the first keeps its place" {
+  var (tuner, sky) = hidden_pair()
+  tuner.point(2, nowhere)
+  tuner.point(3, third.frequency)
+  tuner.point(2, second.frequency)
+  expect senders(fly(edit tuner, edit sky, 14s)) == [2, 1, 3]
+}
+
+// A program that passes on a scanner's sweeps points a balloon again and again.
+
+test "a dead balloon that's pointed every second leaves a live one most of its packets" {
+  var (tuner, sky) = start_with_defaults([first, dead_second])
+  _ = fly(edit tuner, edit sky, 150s)
+  log = record_and_point(edit tuner, edit sky, 450s, 1s, [(2, 403_000_000)])
+  expect sequences(log.packets, 1).size >= 240
+}
+
+test "a balloon that faded is found again while another is pointed every second" {
+  fading = fade(1, 140s, 165s)
+  var (tuner, sky) = start_giving_up(1, 60s, [first, dead_second], [fading])
+  _ = fly(edit tuner, edit sky, 150s)
+  log = record_and_point(edit tuner, edit sky, 450s, 1s, [(2, 403_000_000)])
+  expect log.packets[0].sent_at < 175s and not log.said().has(:ended(1))
+}
+
+test "wrong tips every second don't stop a balloon's own watch" {
+  var (tuner, sky) = start_with_defaults([first, second], [fade(2, 100s, 200s)])
+  _ = fly(edit tuner, edit sky, 150s)
+  expect senders(record_and_point(edit tuner, edit sky, 206s, 1s, [(2, 403_000_000)]).packets)
+    .has(2)
+}
+
+test "looks that keep in step with a slow balloon leave it every second packet" {
+  slow = Transmitter { ..first, period: 20s }
+  var tuner = following_with_defaults([dead_second])
+  var sky = sky_of([slow, dead_second])
+  tuner.follow(Balloon { id: 1, near: slow.frequency, longest_period: 20s })
+  _ = fly(edit tuner, edit sky, 399s)
+  log = record_and_point(edit tuner, edit sky, 999s, 1s, [(2, 403_000_000)])
+  expect sequences(log.packets, 1).size >= 14
+}
+
+test "two balloons that are pointed every second each have their looks" {
+  var (tuner, sky) = start_with_defaults([first, dead_second, moved_second, dead_third])
+  _ = fly(edit tuner, edit sky, 150s)
+  heard = record_and_point(edit tuner, edit sky, 750s, 1s, [(2, 403_000_000), (3, nowhere)]).packets
+  expect heard.any(each => each.packet.id == 2 and each.sent_at < 160s)
+  expect sequences(heard, 1).size >= 470
+}
+
+type PaceMillis = Int where 10 <= it <= 4_000
+type LongestMillis = Int where 200 <= it <= 600
+type Longests = List<LongestMillis> where 1 <= it.size <= 3
+type LiveMillis = Int where 200 <= it <= 4_000
+
+// Follows balloons that never send, and returns a tip for each.
+fn follow_silent(edit tuner: Tuner, longests: [Duration]) -> List<(Identity, Frequency)> {
+  List.filled_by(longests.size, i => {
+    id = u16(10 + i)
+    tuner.follow(Balloon { id, near: nowhere, longest_period: longests[i] }) catch e {
+      panic("{e}")
+    }
+
+    (id, nowhere)
+  })
+}
+
+test "however silent balloons are pointed, each takes one look in ten of its longest periods" (
+  longests: Longests,
+  pace: PaceMillis,
+  millis: LiveMillis,
+) {
+  set_time_limit(120s)
+  live = Transmitter { ..first, period: 1ms * millis }
+  var (tuner, sky) = start_with_own_periods([live])
+  _ = fly(edit tuner, edit sky, live.period * 3)
+  tips = follow_silent(edit tuner, longests.map(each => 1ms * each))
+  heard = record_and_point(edit tuner, edit sky, sky.time + 60s, 1ms * pace, tips).packets
+
+  // A dwell costs the bursts that come within 150 ms more than a longest period.
+  costs = longests.map(each => (each + 150).ceil_div(millis))
+  worst = costs.max() else panic("there's at least one")
+  looks = List.filled_by(longests.size, i => costs[i] * (6_000 / longests[i] + 1)).sum()
+  claims = worst * (60_000 / (8 * (longests.min() else panic("there's at least one"))) + 1)
+  expect heard.size >= max(60_000 / millis - looks - claims, 60_000 / millis / (2 * worst + 1))
+
+  // A look can follow a claim of the search, but not another look.
+  expect heard.all(each => each.missed.total() <= 2 * worst)
+}
+
+type Silent = Int where 1 <= it <= 12
+type Tenths = Int where 2 <= it <= 40
+
+// Ten silent balloons have looks enough to fill all the time, and a period of 2 s or 4 s keeps in
+// step with the looks of one.
+test "however silent balloons are pointed, another is found after its launch or a fade" (
+  silent: Silent,
+  pace: PaceMillis,
+  tenths: Tenths,
+  phase: u8,
+  was_heard: Bool,
+) {
+  set_time_limit(120s)
+  period = each(2s, 100ms * tenths)
+  sought = Transmitter { ..first, period, on_at: period * Int(phase) / 256 }
+  fading = fade(1, if was_heard { period * 3 } else { 0s }, period * 12)
+
+  var (tuner, sky) = start_with_own_periods([sought], [fading])
+  _ = fly(edit tuner, edit sky, period * 10)
+  tips = follow_silent(edit tuner, List.filled(silent, 200ms))
+
+  // It may need four turns at the search, and each turn may have to wait for a round of looks.
+  while tuner.is_missing(1) {
+    expect sky.time < fading.until + (3_500ms * (silent + 1) + period) * 4
+    _ = record_and_point(edit tuner, edit sky, sky.time + 1ms * pace, 1ms * pace, tips)
+  }
 }

@@ -1,11 +1,12 @@
-// A program can point the search for a missing or never-heard balloon at a frequency.
+// Which balloons can be pointed, and where the search goes once one has been. The look that follows
+// a pointing is tested in looks.tests.
 import ../flight {
-  fly, following_with_defaults, record, senders, sequences, sky_of, start_giving_up,
-  start_with_defaults,
+  fly, following_with_defaults, following_with_own_periods, record, record_and_point, senders,
+  sequences, sky_of, start_giving_up, start_with_defaults,
 }
 import ../sky { Scenario, Sky, Transmitter }
 import ../tuner { Balloon, Identity, PointingRefused, Reception, Tuner }
-import ./fixtures { dead_second, fade, first, moved_second, nowhere, second, third }
+import ./fixtures { dead_second, fade, first, jam, moved_second, nowhere, second, third }
 
 // Returns the balloon's first packet, which has to come by that time.
 fn found_by(edit tuner: Tuner, edit sky: Sky, id: Identity, until: Duration) -> Reception {
@@ -86,50 +87,6 @@ test "a refusal says why" {
     == "balloon 9 can't be pointed, since it isn't being followed"
 }
 
-test "each pointing has a look of one longest period, and the bursts in it are conflicts" {
-  var (tuner, sky) = start_with_defaults([first, dead_second])
-  for at in [105, 126, 147] {
-    _ = fly(edit tuner, edit sky, 1s * at + 500ms)
-    tuner.point(2, nowhere)
-    heard = fly(edit tuner, edit sky, 1s * at + 5_500ms)
-    expect sequences(heard, 1) == [at + 3, at + 4, at + 5] and heard[0].missed.conflict == 2
-  }
-}
-
-test "a look takes the receiver even from a balloon that has been unheard for longer" {
-  slow = Transmitter { ..third, period: 30s, on_at: 410ms }
-  var tuner = following_with_defaults([dead_second])
-  var sky = sky_of([slow, dead_second, Transmitter { ..moved_second, on_at: 110_400ms }])
-
-  tuner.follow(Balloon { id: 3, near: slow.frequency, longest_period: 30s })
-  _ = fly(edit tuner, edit sky, 120s)
-  expect tuner.track(3)?.period == 30s and tuner.track(3)?.heard_at == 90_410ms
-  expect tuner.report(2)?.state == :missing and tuner.track(2)?.heard_at == 99_400ms
-  tuner.point(2, moved_second.frequency)
-  expect senders(fly(edit tuner, edit sky, 121s)) == [2]
-}
-
-// Both of the old times are in step with the new one.
-test "a look takes the receiver from every watch" {
-  also_dead = Transmitter { ..third, on_at: 400ms, off_at: 100s }
-  var (tuner, sky) = start_with_defaults([dead_second, also_dead, moved_second])
-  _ = fly(edit tuner, edit sky, 1s * each(150..154))
-  tuner.point(2, moved_second.frequency)
-  expect senders(fly(edit tuner, edit sky, sky.time + 1s)) == [2]
-}
-
-test "a look ends when its balloon is heard, is forgotten or has ended" {
-  var tuner = following_with_defaults([first])
-  var sky = sky_of([first, second])
-  _ = fly(edit tuner, edit sky, 10_200ms)
-  (id, give_up_after) = each((u16(2), 1h), (u16(3), 1h), (u16(4), 1s))
-  tuner.follow(Balloon { id, near: nowhere, longest_period: 1m, give_up_after })
-  tuner.point(id, if id == 2 { second.frequency } else { nowhere })
-  _ = fly(edit tuner, edit sky, 11_500ms)
-  if id == 3 { expect tuner.forget(3) }
-  expect sequences(fly(edit tuner, edit sky, 15s), 1) == [12, 13, 14]
-}
-
 test "a pointing is forgotten with its balloon" {
   var (tuner, sky) = start_with_defaults([first, dead_second])
   _ = fly(edit tuner, edit sky, 110s)
@@ -137,43 +94,6 @@ test "a pointing is forgotten with its balloon" {
   expect tuner.forget(2)
   tuner.follow(Balloon { id: 2, near: second.frequency })
   expect sequences(fly(edit tuner, edit sky, 113s), 1) == [110, 111, 112]
-}
-
-// Follows balloons 2 and 3 in the wrong place. Both send in step with balloon 1.
-fn hidden_pair() -> (Tuner, Sky) {
-  hidden = [second, third].map(each => Transmitter { ..each, on_at: first.on_at })
-  var tuner = following_with_defaults([first])
-  var sky = sky_of([first] + hidden)
-  _ = fly(edit tuner, edit sky, 10_500ms)
-  for each in hidden {
-    tuner.follow(Balloon { id: each.id, near: nowhere }) catch e { panic("{e}") }
-  }
-
-  (tuner, sky)
-}
-
-test "a look cuts short a search's dwell" {
-  var (tuner, sky) = hidden_pair()
-  expect fly(edit tuner, edit sky, 11s) == []
-  tuner.point(2, nowhere)
-  expect senders(fly(edit tuner, edit sky, 15s)) == [1, 1]
-}
-
-test "a pointing doesn't cut a look short, even its own balloon's" {
-  var (tuner, sky) = hidden_pair()
-  tuner.point(3, third.frequency)
-  expect fly(edit tuner, edit sky, 11s) == []
-  tuner.point(each(u16(2), u16(3)), nowhere)
-  expect senders(fly(edit tuner, edit sky, 12s)) == [3]
-}
-
-// The second look waits until balloon 1, which lost a burst to the first, has been heard.
-test "balloons that are pointed together each have one look, and the first keeps its place" {
-  var (tuner, sky) = hidden_pair()
-  tuner.point(2, nowhere)
-  tuner.point(3, third.frequency)
-  tuner.point(2, second.frequency)
-  expect senders(fly(edit tuner, edit sky, 14s)) == [2, 1, 3]
 }
 
 // The look tunes from above with the low filter, unless another way has worked for this balloon.
@@ -223,16 +143,89 @@ test "a second tip replaces the first, for a balloon that was lost or was never 
   expect senders(fly(edit tuner, edit sky, 235s)).has(2)
 }
 
-test "a look and the search after it are extra to the one packet in fifty" {
-  set_time_limit(120s)
-  var (tuner, sky) = start_with_defaults([first, dead_second])
-  _ = fly(edit tuner, edit sky, 110_500ms)
-  var heard = 0
-  for _ in 0..50 {
-    tuner.point(2, nowhere)
-    heard += fly(edit tuner, edit sky, sky.time + 20s).size
+test "a wrong tip can be corrected, even while its look is under way" {
+  (on_at, corrected_at, by) =
+    each((130_110ms, 150s, 152s), (130_110ms, 151s, 175s), (130_400ms, 151s, 165s))
+  var (tuner, sky) =
+    start_with_defaults([first, dead_second, Transmitter { ..moved_second, on_at }])
+  _ = fly(edit tuner, edit sky, 150s)
+  tuner.point(2, nowhere)
+  _ = fly(edit tuner, edit sky, corrected_at)
+  tuner.point(2, 403_000_000)
+  expect senders(record(edit tuner, edit sky, by).packets).has(2)
+}
+
+// A tip within the balloon's spread of the one before, with no packet between, is a repeat.
+
+// Balloon 1 sends at the same time, on the mirror of the first look.
+test "repeating a right tip finds a balloon whose mirror is busy" {
+  var (tuner, sky) = start_with_defaults([
+    first,
+    dead_second,
+    Transmitter { id: 2, frequency: 402_100_000, on_at: 130_110ms },
+  ])
+  _ = fly(edit tuner, edit sky, 150s)
+  expect senders(record_and_point(edit tuner, edit sky, 280s, 1m, [(2, 402_100_000)]).packets)
+    .has(2)
+}
+
+test "it does so for a balloon that was never heard too" {
+  var (tuner, sky) =
+    start_with_defaults([first, Transmitter { id: 2, frequency: 400_600_000, on_at: 20_100ms }])
+  _ = fly(edit tuner, edit sky, 20s)
+  expect senders(record_and_point(edit tuner, edit sky, 85s, 30s, [(2, 400_600_000)]).packets)
+    .has(2)
+}
+
+test "the search goes on around tips that are a little out, and keep coming" {
+  var (tuner, sky) = start_with_defaults([first, dead_second, moved_second])
+  _ = fly(edit tuner, edit sky, 150s)
+  for round in 0..9 {
+    _ = record_and_point(edit tuner, edit sky, 160s + 10s * round, 10s, [
+      (2, 403_030_000 + 1_000 * (round % 2)),
+    ])
   }
 
-  // The looks take 100 of the thousand, and the search has its share of the rest.
-  expect 900 - 900 / 50 <= heard <= 900 - 900 / 100
+  expect tuner.report(2)?.totals.restarts == 1
+}
+
+const spread = 20_000
+
+type PaceMillis = Int where 50 <= it <= 25_000
+type Error = Int where -spread <= it <= spread
+type Wobble = Int where 0 <= it <= spread
+type Wobbles = List<Wobble> where 1 <= it.size <= 3
+type Way = Int where 0 <= it < 4
+
+// Every tip is within the spread of the balloon, and of each other tip. The periods are short, so
+// that a claim of the rationed search comes every 20 s.
+test "however a tip is repeated, the search finds a balloon that's within its spread" (
+  pace: PaceMillis,
+  error: Error,
+  wobbles: Wobbles,
+  jammed: Way?,
+  is_in_step: Bool,
+  was_heard: Bool,
+) {
+  set_time_limit(120s)
+  live = Transmitter { ..first, period: 200ms }
+  before = Transmitter { ..dead_second, period: 200ms, off_at: if was_heard { 5s } else { 0s } }
+  on_at = if is_in_step { 9_100ms } else { 9_200ms }
+  sought = Transmitter { id: 2, frequency: 404_200_000, period: 200ms, on_at }
+  mirrors: List<Int> = [-900_000, -600_000, 600_000, 900_000]
+  mishaps = [jammed].filter_map(way => jam(sought.frequency + mirrors[try way], 0s, 1h))
+
+  var tuner = following_with_own_periods([live])
+  var sky = sky_of([live, before, sought], mishaps)
+  tuner.follow(Balloon { id: 2, near: before.frequency, spread, longest_period: 200ms })
+  _ = fly(edit tuner, edit sky, 10s)
+
+  var round = 0
+  while tuner.is_missing(2) {
+    expect sky.time < if is_in_step and was_heard { 30m } else { 3m }
+    wobble = wobbles[round % wobbles.size]
+    tip = sought.frequency + error + if error > 0 { -wobble } else { wobble }
+    _ = record_and_point(edit tuner, edit sky, sky.time + 1ms * pace, 1ms * pace, [(2, tip)])
+    round += 1
+  }
 }
