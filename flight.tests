@@ -60,6 +60,18 @@ pub fn start_giving_up(
   (tuner, sky)
 }
 
+// Starts a flight with the balloons' own periods, and flies until it has had time to find them all.
+pub fn aloft(
+  transmitters: List<Transmitter>,
+  settled_at: Duration = 20s,
+  mishaps: List<Mishap> = [],
+) -> (Tuner, Sky) {
+  var (tuner, sky) = start_with_own_periods(transmitters, mishaps)
+  _ = fly(edit tuner, edit sky, settled_at)
+  expect transmitters.all(each => tuner.track(each.id)?.carrier is not none)
+  (tuner, sky)
+}
+
 // Returns the packets that arrive by that time.
 pub fn fly(edit tuner: Tuner, edit sky: Sky, until: Duration) -> List<Reception> {
   var receptions = List<Reception>()

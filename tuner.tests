@@ -1,22 +1,10 @@
 import ./flight {
-  fly, fly_and_work, following_with_own_periods, missed_by, senders, sequences, sky_of,
+  aloft, fly, fly_and_work, following_with_own_periods, missed_by, senders, sequences, sky_of,
   start_with_own_periods,
 }
 import ./radio { Frequency }
 import ./sky { Mishap, Scenario, Sky, Transmitter, Trouble }
 import ./tests/fixtures { Accident, fade, first, jam, mishaps_of, second, third }
-
-// Returns a tuner that has had time to find all of the balloons.
-fn aloft(
-  transmitters: List<Transmitter>,
-  settled_at: Duration = 20s,
-  mishaps: List<Mishap> = [],
-) -> (Tuner, Sky) {
-  var (tuner, sky) = start_with_own_periods(transmitters, mishaps)
-  _ = fly(edit tuner, edit sky, settled_at)
-  expect transmitters.all(each => tuner.track(each.id)?.carrier is not none)
-  (tuner, sky)
-}
 
 test "three balloons that don't conflict are heard in full, with one retune for each burst" {
   var (tuner, sky) = aloft([first, second, third])
@@ -36,21 +24,6 @@ test "balloons whose bursts all conflict take turns" {
   heard = fly(edit tuner, edit sky, 72s)
   expect heard.size == 12
   expect heard.all(each => each.missed == Missed { conflict: 2 })
-}
-
-test "of balloons that have never been heard, the lower identity gets the receiver first" {
-  together = [first, second, third].map(each => Transmitter { ..each, on_at: 500ms })
-  order = each([0, 1, 2], [2, 1, 0], [1, 2, 0])
-  var tuner = following_with_own_periods(order.map(at => together[at]))
-  var sky = sky_of(together)
-  sky.pass(each(0s, 10s))
-  expect senders(fly(edit tuner, edit sky, sky.time + 3s)) == [1, 2, 3]
-}
-
-test "a balloon that isn't there has one dwell, and then it's the next one's turn" {
-  var tuner = following_with_own_periods([first, second])
-  var sky = sky_of([second])
-  expect sequences(fly(edit tuner, edit sky, 2s), 2) == [1]
 }
 
 test "a balloon is followed far outside the filter as it cools" {
@@ -211,15 +184,6 @@ test "a balloon that drifts onto its own mirror while it's unheard isn't taken t
   expect heard[0].frequency is none and heard[1].frequency is not none
 }
 
-test "a dead balloon costs the one it conflicted with an eighth, and nothing once it's forgotten" {
-  var (tuner, sky) = aloft([first, Transmitter { ..second, on_at: 110ms, off_at: 30s }], 30s)
-  expect sequences(fly(edit tuner, edit sky, 40s), 1).size >= 4
-  expect 34 <= fly(edit tuner, edit sky, 80s).size <= 36
-  expect tuner.forget(2) and not tuner.forget(2)
-  expect tuner.track(2) is none and not tuner.is_missing(2)
-  expect fly(edit tuner, edit sky, 100s).size == 20
-}
-
 test "a dead balloon goes missing even if another is heard in its place" {
   offset = each(2_000, 600_000, -600_000)
   heir = Transmitter { id: 2, frequency: first.frequency + offset, on_at: 30_090ms }
@@ -280,16 +244,6 @@ test "a balloon that's forgotten and followed again is looked for in the new pla
   expect sequences(fly(edit tuner, edit sky, 4s), 1) == [1, 2, 3]
 }
 
-test "a balloon that's launched in step with another is found" {
-  hidden = Transmitter { ..second, on_at: 10_100ms }
-  var tuner = following_with_own_periods([first])
-  var sky = sky_of([first, hidden])
-  _ = fly(edit tuner, edit sky, 10s)
-  tuner.follow(Balloon { id: 2, near: hidden.frequency, longest_period: 1s })
-  _ = fly(edit tuner, edit sky, 25s)
-  expect senders(fly(edit tuner, edit sky, 29s)).sorted() == [1, 1, 2, 2]
-}
-
 test "a balloon that restarts is learned afresh" {
   again = Transmitter {
     ..first,
@@ -316,16 +270,6 @@ test "a balloon that's slower than it was said to be is learned, and leaves the 
   heard = fly(edit tuner, edit sky, 90s)
   expect tuner.track(2)?.period == 3s
   expect sequences(heard, 1).size == 30 and sequences(heard, 2).size == 10
-}
-
-test "a balloon that's heard just once holds the receiver for at most five dwells" {
-  transmitters = [first, Transmitter { ..second, on_at: 5_400ms, off_at: 6s }]
-  var tuner = following_with_own_periods([first])
-  var sky = sky_of(transmitters)
-  _ = fly(edit tuner, edit sky, 5s)
-  tuner.follow(Balloon { id: 2, near: second.frequency, longest_period: 1s })
-  heard = fly(edit tuner, edit sky, 15s)
-  expect sequences(heard, 2) == [0] and sequences(heard, 1) == [5, 6, 11, 12, 13, 14]
 }
 
 type Millis = Int where 0 <= it <= 10_000

@@ -1,4 +1,4 @@
-// A balloon that's found in step with another has to claim the receiver until its period is known.
+// A balloon that has just been found claims the receiver until its period is known, within limits.
 import ../flight {
   fly, following_with_defaults, following_with_own_periods, missed_by, record, sequences, sky_of,
   start_with_own_periods, unheard,
@@ -124,4 +124,46 @@ test "the ten bursts are counted afresh from each packet" {
     == [60_400ms, 200_400ms]
   expect unheard(heard, 1, 60, 110) == List.filled_by(19, i => 62 + i)
   expect unheard(heard, 1, 200, 250) == List.filled_by(19, i => 202 + i)
+}
+
+test "a balloon that's heard just once holds the receiver for at most five dwells" {
+  transmitters = [first, Transmitter { ..second, on_at: 5_400ms, off_at: 6s }]
+  var tuner = following_with_own_periods([first])
+  var sky = sky_of(transmitters)
+  _ = fly(edit tuner, edit sky, 5s)
+  tuner.follow(Balloon { id: 2, near: second.frequency, longest_period: 1s })
+  heard = fly(edit tuner, edit sky, 15s)
+  expect sequences(heard, 2) == [0] and sequences(heard, 1) == [5, 6, 11, 12, 13, 14]
+}
+
+test "a slow balloon that's heard once and dies silences another for one dwell" {
+  dying = Transmitter { ..second, on_at: 30_500ms, off_at: 31s }
+  var tuner = following_with_defaults([first])
+  var sky = sky_of([first, dying])
+  var heard = fly(edit tuner, edit sky, 30s)
+  tuner.follow(Balloon { id: 2, near: dying.frequency, longest_period: 1m })
+  heard.append(fly(edit tuner, edit sky, 600s))
+  expect sequences(heard, 2) == [0] and sequences(heard, 1).last() == 599
+  expect heard.all(each => each.missed.total() <= 63)
+  expect sequences(heard, 1).count(number => 100 <= number < 400) == 300
+}
+
+type SlowMillis = Int where 1_000 <= it <= 20_000
+
+test "a balloon that's heard once and dies costs another under 10 s and one more dwell" (
+  longest: SlowMillis,
+  phase: u8,
+) {
+  set_time_limit(120s)
+  on_at = 5_200ms + 3ms * Int(phase)
+  dying = Transmitter { ..second, on_at, off_at: 6s }
+  var tuner = following_with_defaults([first])
+  var sky = sky_of([first, dying])
+  _ = fly(edit tuner, edit sky, 5s)
+  tuner.follow(Balloon { id: 2, near: dying.frequency, longest_period: 1ms * longest })
+  dwell = 1ms * longest * 65 / 64 + 60ms
+  heard = fly(edit tuner, edit sky, 8s + dwell * 5)
+  expect sequences(heard, 2) == [0] and tuner.is_missing(2)
+  expect sequences(heard, 1).has(sky.time.seconds() - 1)
+  expect 1s * missed_by(heard, 1).total() < 10s + dwell
 }

@@ -1,40 +1,25 @@
-// What the search for one balloon costs the others, and how soon it starts.
+// Whose turn it is at the search, and how soon it finds a balloon. What it costs the others is
+// tested in shares.tests.
 import ../flight {
-  fly, following_with_defaults, following_with_own_periods, missed_by, sequences, sky_of,
-  start_with_own_periods,
+  fly, following_with_own_periods, senders, sequences, sky_of, start_with_defaults,
 }
 import ../sky { Transmitter }
 import ../tuner { Balloon }
-import ./fixtures { first, second }
+import ./fixtures { dead_second, dead_third, first, second, third }
 
-// Eight dwells of 2 s take 16.71 s.
-test "a balloon that sends in step with the search isn't silenced by it" {
-  live = Transmitter { ..first, period: 16_710ms }
-  var (tuner, sky) = start_with_own_periods([live])
-  _ = fly(edit tuner, edit sky, live.period * 3)
-  tuner.follow(Balloon { id: 2, near: second.frequency })
-  heard = fly(edit tuner, edit sky, live.period * 103)
-  expect heard.size >= 80 and heard.all(each => each.missed.total() <= 1)
+test "of balloons that have never been heard, the lower identity gets the receiver first" {
+  together = [first, second, third].map(each => Transmitter { ..each, on_at: 500ms })
+  order = each([0, 1, 2], [2, 1, 0], [1, 2, 0])
+  var tuner = following_with_own_periods(order.map(at => together[at]))
+  var sky = sky_of(together)
+  sky.pass(each(0s, 10s))
+  expect senders(fly(edit tuner, edit sky, sky.time + 3s)) == [1, 2, 3]
 }
 
-type LongestMillis = Int where 100 <= it <= 300
-type Dwells = Int where 2 <= it <= 17
-type Slip = Int where 0 <= it <= 4_000
-data Beat { longest: LongestMillis, dwells: Dwells, slip_micros: Slip, phase: u8 }
-
-// The live balloon's period is close to a whole number of dwells, so that it keeps in step with
-// any pattern that they have.
-test "the search never costs a slower balloon two bursts in a row" (beat: Beat) {
-  set_time_limit(120s)
-  longest_period = 1ms * beat.longest
-  dwell = longest_period * 65 / 64 + 56ms + 1us * beat.slip_micros
-  period = dwell * each(8, beat.dwells)
-  live = Transmitter { ..first, period }
-  var (tuner, sky) = start_with_own_periods([live])
-  _ = fly(edit tuner, edit sky, period * 2 + period * Int(beat.phase) / 256)
-  tuner.follow(Balloon { id: 2, near: second.frequency, longest_period })
-  heard = fly(edit tuner, edit sky, sky.time + period * 12)
-  expect heard.size >= 6 and heard.all(each => each.missed.total() <= 1)
+test "a balloon that isn't there has one dwell, and then it's the next one's turn" {
+  var tuner = following_with_own_periods([first, second])
+  var sky = sky_of([second])
+  expect sequences(fly(edit tuner, edit sky, 2s), 2) == [1]
 }
 
 // At any time, one of these has been unheard for longer than eight dwells.
@@ -65,34 +50,56 @@ test "a balloon is looked for as soon as it's followed" {
   expect sequences(fly(edit tuner, edit sky, 128s), 2) == [125, 126, 127]
 }
 
-test "a slow balloon that's heard once and dies silences another for one dwell" {
-  dying = Transmitter { ..second, on_at: 30_500ms, off_at: 31s }
-  var tuner = following_with_defaults([first])
-  var sky = sky_of([first, dying])
-  var heard = fly(edit tuner, edit sky, 30s)
-  tuner.follow(Balloon { id: 2, near: dying.frequency, longest_period: 1m })
-  heard.append(fly(edit tuner, edit sky, 600s))
-  expect sequences(heard, 2) == [0] and sequences(heard, 1).last() == 599
-  expect heard.all(each => each.missed.total() <= 63)
-  expect sequences(heard, 1).count(number => 100 <= number < 400) == 300
+test "a balloon that's launched in step with another is found" {
+  hidden = Transmitter { ..second, on_at: 10_100ms }
+  var tuner = following_with_own_periods([first])
+  var sky = sky_of([first, hidden])
+  _ = fly(edit tuner, edit sky, 10s)
+  tuner.follow(Balloon { id: 2, near: hidden.frequency, longest_period: 1s })
+  _ = fly(edit tuner, edit sky, 25s)
+  expect senders(fly(edit tuner, edit sky, 29s)).sorted() == [1, 1, 2, 2]
 }
 
-type SlowMillis = Int where 1_000 <= it <= 20_000
+test "a balloon that restarts while it's watched is found, on another channel or in step" {
+  (on_at, frequency, heard_by) =
+    each((130_400ms, 402_730_000, 190s), (130_110ms, 402_700_000, 310s))
+  var (tuner, sky) =
+    start_with_defaults([first, dead_second, Transmitter { id: 2, frequency, on_at }])
+  _ = fly(edit tuner, edit sky, on_at)
+  found = fly(edit tuner, edit sky, heard_by).first_where(each => each.packet.id == 2)
+  expect found?.restarted == true
+  totals = tuner.report(2)?.totals else panic("it's followed")
+  expect totals.restarts == 1 and totals.first_at is some(time) and time < 100s
+}
 
-test "a balloon that's heard once and dies costs another under 10 s and one more dwell" (
-  longest: SlowMillis,
-  phase: u8,
-) {
+// Balloon 2 comes back in step with balloon 1, while balloon 3 stays dead if it flew at all.
+fn minutes_to_find(back_at: Duration, moved: Int, with_third: Bool) -> Int {
+  again = Transmitter { id: 2, frequency: second.frequency + moved, on_at: back_at + 110ms }
+  var (tuner, sky) =
+    start_with_defaults([first, dead_second, again] + [dead_third].first_items(Int(with_third)))
+  _ = fly(edit tuner, edit sky, back_at)
+  var minutes = 0
+  while tuner.is_missing(2) and minutes < 300 {
+    minutes += 1
+    _ = fly(edit tuner, edit sky, back_at + 1m * minutes)
+  }
+
+  minutes
+}
+
+test "a balloon that comes back in step is found within minutes, however long it was gone" {
   set_time_limit(120s)
-  on_at = 5_200ms + 3ms * Int(phase)
-  dying = Transmitter { ..second, on_at, off_at: 6s }
-  var tuner = following_with_defaults([first])
-  var sky = sky_of([first, dying])
-  _ = fly(edit tuner, edit sky, 5s)
-  tuner.follow(Balloon { id: 2, near: dying.frequency, longest_period: 1ms * longest })
-  dwell = 1ms * longest * 65 / 64 + 60ms
-  heard = fly(edit tuner, edit sky, 8s + dwell * 5)
-  expect sequences(heard, 2) == [0] and tuner.is_missing(2)
-  expect sequences(heard, 1).has(sky.time.seconds() - 1)
-  expect 1s * missed_by(heard, 1).total() < 10s + dwell
+  with_third = each(false, true)
+  expect minutes_to_find(each(5m, 40m, 3h), 0, with_third) <= if with_third { 11 } else { 6 }
+}
+
+test "one that also moves is found, even if the search has already passed its channel" {
+  set_time_limit(120s)
+  expect minutes_to_find(each(20m, 1h), each(-48_000, 30_000), false) <= 35
+}
+
+test "one that moves beyond its spread is found too" {
+  set_time_limit(120s)
+  (back_at, minutes) = each((20m, 60), (1h, 120))
+  expect minutes_to_find(back_at, 70_000, false) <= minutes
 }
