@@ -177,6 +177,16 @@ In simulation, a balloon that had restarted 300 kHz away was heard this long aft
 - A balloon that's jammed from its other side has no frequency. After one round of tries, it loses
   at most one burst in ten to further ones, so the frequency can take forty bursts to come once the
   jam ends. Until then its drift isn't followed, so it goes missing if it drifts out of the filter.
+- A flight can end before its balloon's first turn at the search, if another balloon's longest
+  period takes up the whole give-up time.
+- One wrong tip can lose a balloon for hours, if it comes back on its old frequency when it's not
+  being watched. In simulation, one that faded for just over ten minutes took over seven hours.
+- A channel near a whistle has fewer than four ways to tune, so one neighbor can deny a balloon its
+  frequency. Those channels are within 40 kHz of 300, 450, 550 or 700 kHz past a whole megahertz.
+- A lone balloon that sends about every 60 ms or faster is told of conflicts, though there's no
+  other balloon.
+- Code that provides `Radio` can't call `tasks.sleep` or `io.read`, since the port doesn't declare
+  that it waits. It has to block instead, as `read_exact` on a device file does.
 
 ## Pauses
 The driver only retunes inside `listen`. But it leaves the chip tuned for the next burst, and the
