@@ -1,4 +1,4 @@
-// What a program can rely on if it works between calls of `listen`, as README.md words it.
+// What a program can rely on if it works between calls of `listen`, as NOTES.md words it.
 import ../flight { fly, fly_and_work, listen, record, sequences, start_with_defaults }
 import ../sky { Sky, Transmitter }
 import ../tuner { Missed, Reception, Tuner }
