@@ -1,6 +1,10 @@
 // A driver that shares one radio receiver among several drifting weather balloons.
 //
 // Tell a Tuner which balloons to `follow`, provide `Radio`, and call `listen` in a loop.
+//
+// This file has the public calls, and README.md explains their terms. The tuner's other methods are
+// in parts/, and the types that they're built from are in driver/. To follow a call of `listen`,
+// read parts/listening.stet and then parts/planning.stet.
 
 pub module
 
@@ -290,6 +294,7 @@ pub fn Tuner.listen(edit self, timeout: Duration) -> Heard uses Radio {
 
   claim if result is :packet(reception) { has_no_frequency_if_it_was_missing(reception) }
 
+  // Only a balloon's packet or its ending makes the tuner forget its latest look.
   claim remembers_looks(old @looks, @looks, cleared: heard_or_ended(result))
 
   claim never uses Radio.read except [Receiver.listen]

@@ -128,7 +128,7 @@ fn Tuner.deliver(edit self, frame: Frame, tuned: Tuning) -> Reception? {
   claim @job == old @job
   claim if result is none { identical(self, old self) }
 
-  // The sender holds up no more looks, and its own start afresh.
+  // The sender holds up no more looks, and only its own latest look is forgotten.
   claim remembers_looks(old @looks, @looks, cleared: frame.packet.id)
   claim if result is not none {
     not @looks.victims.has(frame.packet.id) and not @looks.began_at.has(frame.packet.id)
