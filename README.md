@@ -150,6 +150,8 @@ least ten of its longest periods apart. NOTES.md has the finer rules for all of 
   up its whole give-up time.
 - One wrong tip can lose a balloon for hours, if it comes back on its old frequency when it's not
   being watched. In simulation, one that faded for just over ten minutes took over seven hours.
+- A look should only wait for the burst that's under way. If that one is watched, or was only just
+  caught, the look can wait for a tracked burst right after it too, which takes about 70 ms more.
 - A new balloon that's in step with a slow one can be announced lost in a clear sky, if its claims
   take 10 s and ten bursts from a quicker balloon before its second packet comes. So can the sixth
   or later of balloons that are all in step. The search finds it again, unless its flight ends

@@ -4,7 +4,7 @@
 // - for a look that's under way, or that has been owed longer and may begin too
 // - for each balloon that lost a burst to the last look to be heard, or to go missing
 // - if its balloon has stayed unheard since an earlier look, for what `allows` says
-// - for one burst, if the receiver is already on it
+// - for a burst that the receiver is already on, unless `has_waited_for_a_burst`
 //
 // The tuner tells `Looks` what has happened, and asks it which look is `due`.
 import ./packet { Identity }
@@ -26,7 +26,7 @@ pub type Looks {
   // When the latest dwell began that ran its whole length, not counting looks.
   whole_dwell_at: Duration? = none,
 
-  // True if the look that's due has already waited for one burst, and so won't wait for another.
+  // True if a burst has been served since the look fell due, so that it won't wait for another.
   pub readonly has_waited_for_a_burst: Bool = false,
 }
   // A balloon's latest look is remembered until its next, or until it's cleared.

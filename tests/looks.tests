@@ -180,7 +180,8 @@ fn expect_a_whole_look(neighbors: Neighbors, tip: Frequency, at: Millis, was_hea
     while Radio.now() < pointed_at + 1s { _ = tuner.listen(10ms) }
   }
 
-  // A burst's window is about 70 ms long, and a little longer after some have been missed.
+  // A burst's window is about 70 ms long, and a little longer after some have been missed. A long
+  // run can draw a look that waits for two bursts and so fails here, as README.md's limits say.
   starts = List.filled_by(90, i => pointed_at + 1ms * i)
   expect starts.any(
     from => List.filled_by(11, i => from + 50ms * i).all(time => spy.listened_for(tip, time))
